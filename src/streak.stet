@@ -1,0 +1,28 @@
+// The separate days on which the same thing was seen.
+
+import ./policy { Policy, day }
+
+pub type Streak { pub readonly times: List<Moment> = [] }
+  claim are_separate_days(@times)
+
+// Days are separate if they're 24 hours apart, so that no midnight makes one bad hour count twice.
+pub spec fn are_separate_days(times: [Moment]) -> Bool {
+  every i in 1..times.size { times[i] - times[i - 1] >= 24h }
+}
+
+pub fn Streak.new() -> Streak {
+  claim result.times.is_empty()
+
+  Streak {}
+}
+
+// Counts a sighting, unless it's less than a day after the last one that counted.
+pub fn Streak.add(edit self, at: Moment) {
+  if @times.last() is some(last) and at - last < day { return }
+  @times.push(at)
+}
+
+pub fn Streak.is_enough(self, policy: Policy) -> Bool {
+  [first, ..] = @times else return false
+  @times.size >= policy.required_days and @times[@times.size - 1] - first >= policy.evidence_span
+}
