@@ -3,9 +3,16 @@
 import ./policy { Policy }
 import ./streak { Streak }
 
+// The bot's hash of a page's text. Two pages are taken to be the same if theirs are equal.
+pub type Fingerprint = u64
+
+pub data Destination { url: Text, fingerprint: Fingerprint }
+
 // What one check found.
 pub type Verdict =
-  | alive
+  | alive(Fingerprint)
+  // The page works at a new address, which it redirects to permanently.
+  | moved(Destination)
   // The page is gone from a site that's up. This is the only verdict that counts as a failure.
   | missing
   // The page claimed success, but it may not be the one that was cited.
@@ -13,7 +20,7 @@ pub type Verdict =
   // Nothing was learned about the page.
   | unknown(Reason)
 
-// Why a link couldn't be settled.
+// Why a link needs a person.
 pub type Reason =
   // The site refuses the bot.
   | blocked
@@ -31,54 +38,146 @@ pub type Reason =
   | all_alike
   // The page claims success, but the requests that would confirm it got no usable answer.
   | unverified
+  // The checks keep contradicting each other, as when each redirect names a different address.
+  | inconsistent
+  // The link has moved, but the page there isn't the one that was last seen at the old address.
+  | content_changed
+  // The link was marked dead, and works again. Its domain may have a new owner.
+  | revived
 
 pub type Standing =
   | unchecked
   | alive
   // The last check didn't find it alive, and there's no decision yet.
   | suspect
+  // A person was asked about it.
+  | referred
+  | moved
   | dead
 
-pub type Decision = mark_dead(List<Moment>)
+// Each list has the days on which the evidence was seen.
+pub type Decision =
+  | mark_dead(List<Moment>)
+  | update(Text, List<Moment>)
+  // The text is the address that the link has moved to, if it has.
+  | ask(Reason, Text?)
 
 pub type Evidence {
   pub readonly standing: Standing = :unchecked,
   // The failures since the last success.
   pub readonly failures: Streak = Streak.new(),
+  move: Move? = none,
+  // What the page was when it was last alive.
+  fingerprint: Fingerprint? = none,
+  // When it last became suspect.
+  suspect_since: Moment = Moment.epoch(),
 }
+
+// A permanent redirect that every check has agreed on since it was first seen.
+data Move { url: Text, sightings: Streak = Streak.new(), is_decided: Bool = false }
 
 pub fn Evidence.new() -> Evidence { Evidence {} }
 
 // Adds the verdict of a check. A decision is returned once, by the check that completes it.
 pub fn Evidence.record(edit self, verdict: Verdict, at: Moment, policy: Policy) -> Decision? {
+  if @standing is :dead { return @record_while_dead(verdict) }
+
   match verdict {
-    :alive => {
-      @failures = Streak.new()
-      @standing = :alive
+    :alive(fingerprint) => {
+      self = Evidence { standing: :alive, fingerprint }
+      none
     }
-    :missing => return @record_failure(at, policy)
-    :doubtful(_) => {
+    :moved(destination) => @record_move(destination, at, policy)
+    :missing => @record_failure(at, policy)
+    :doubtful(reason) => {
       // It may have been a real success, so the failures before it can't be relied on.
       @failures = Streak.new()
-      @suspect()
+      @move = none
+      @record_concern(reason, at, policy)
     }
-    :unknown(_) => @suspect()
+    :unknown(reason) => @record_concern(reason, at, policy)
+  }
+}
+
+// Only a person takes back a mark, so all that matters now is whether the link works again.
+fn Evidence.record_while_dead(edit self, verdict: Verdict) -> Decision? {
+  new_url: Text? = match verdict {
+    :alive(_) => none
+    :moved(destination) => destination.url
+    :missing | :doubtful(_) | :unknown(_) => return none
   }
 
-  none
+  @failures = Streak.new()
+  @standing = :referred
+  :ask(:revived, new_url)
 }
 
 fn Evidence.record_failure(edit self, at: Moment, policy: Policy) -> Decision? {
-  if @standing is :dead { return none }
-  @suspect()
+  was_moving = @move is not none
+  @move = none
   @failures.add(at)
-  if not @failures.is_enough(policy) { return none }
-  @standing = :dead
-  :mark_dead(@failures.times)
+  if @failures.is_enough(policy) {
+    @standing = :dead
+    return :mark_dead(@failures.times)
+  }
+
+  if was_moving { return @record_concern(:inconsistent, at, policy) }
+  @suspect(at)
+  none
 }
 
-fn Evidence.suspect(edit self) {
-  if @standing is not :dead { @standing = :suspect }
+fn Evidence.record_move(
+  edit self,
+  destination: Destination,
+  at: Moment,
+  policy: Policy,
+) -> Decision? {
+  is_contradiction =
+    not @failures.times.is_empty() or (@move is some(earlier) and earlier.url != destination.url)
+  @failures = Streak.new()
+  if is_contradiction { @move = none }
+
+  var move = @move else Move { url: destination.url }
+  if move.is_decided { return none }
+  move.sightings.add(at)
+  move.is_decided = move.sightings.is_enough(policy)
+  @move = move
+
+  if not move.is_decided {
+    if is_contradiction { return @record_concern(:inconsistent, at, policy) }
+    @suspect(at)
+    return none
+  }
+
+  if @fingerprint is some(known) and known != destination.fingerprint {
+    @standing = :referred
+    return :ask(:content_changed, destination.url)
+  }
+
+  @standing = :moved
+  :update(destination.url, move.sightings.times)
+}
+
+// Handles a check that brought no decision closer, and asks a person if it has been long enough.
+fn Evidence.record_concern(edit self, reason: Reason, at: Moment, policy: Policy) -> Decision? {
+  @suspect(at)
+  if at - @suspect_since < policy.patience { return none }
+  @refer(reason)
+}
+
+fn Evidence.suspect(edit self, at: Moment) {
+  if @move is some(move) and move.is_decided { return }
+  if @standing is :unchecked | :alive | :moved {
+    @standing = :suspect
+    @suspect_since = at
+  }
+}
+
+// Asks a person, unless the bot has already been told what to do about this link.
+pub fn Evidence.refer(edit self, reason: Reason) -> Decision? {
+  if @standing is :referred | :moved | :dead { return none }
+  @standing = :referred
+  :ask(reason, none)
 }
 
 pub fn Evidence.time_to_next_check(self, policy: Policy) -> Duration {

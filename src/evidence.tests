@@ -16,6 +16,13 @@ fn decisions(checks: [(Int, Verdict)], policy: Policy = Policy {}) -> List<(Int,
 
 fn dead_on(days: [Int]) -> Decision { :mark_dead(days.map(on_day)) }
 
+fn moved_to(url: Str) -> Verdict { :moved(Destination { url, fingerprint: 1 }) }
+
+// The same verdict once a week, from the first day to the last.
+fn weekly(verdict: Verdict, first: Int, last: Int) -> List<(Int, Verdict)> {
+  List.filled_by((last - first) / 7 + 1, week => (first + 7 * week, verdict))
+}
+
 test "three failures over two weeks mark a link dead, once" {
   expect decisions([(0, :missing), (7, :missing), (14, :missing), (21, :missing)])
     == [(14, dead_on([0, 7, 14]))]
@@ -40,7 +47,7 @@ test "a clock that jumps back adds no failures" {
 }
 
 test "a success starts the count again, even a doubtful one" {
-  success = each(Verdict.alive, :doubtful(:unverified))
+  success = each(Verdict.alive(1), moved_to("b"), :doubtful(:unverified))
   expect decisions([(0, :missing), (7, :missing), (8, success), (14, :missing), (21, :missing)])
     .is_empty()
 }
@@ -53,8 +60,61 @@ test "a check that learned nothing neither counts nor starts the count again" {
 
 test "a link that's in question is checked sooner" {
   var evidence = Evidence.new()
-  _ = evidence.record(:alive, on_day(0), Policy {})
+  _ = evidence.record(:alive(1), on_day(0), Policy {})
   expect evidence.time_to_next_check(Policy {}) == 30 * day
   _ = evidence.record(:missing, on_day(30), Policy {})
   expect evidence.time_to_next_check(Policy {}) == 7 * day
+}
+
+test "a move that holds for two weeks updates the citation, once" {
+  checks = weekly(moved_to("b"), 0, 21)
+    + weekly(:unknown(:outage), 28, 70)
+    + weekly(moved_to("b"), 77, 140)
+  expect decisions(checks) == [(14, Decision.update("b", [0, 7, 14].map(on_day)))]
+}
+
+test "anything that contradicts a move starts its count again" {
+  other = each(moved_to("c"), :alive(1), :missing, :doubtful(:home_redirect))
+  checks = weekly(moved_to("b"), 0, 7) + [(8, other)] + weekly(moved_to("b"), 14, 28)
+  expect decisions(checks) == [(28, Decision.update("b", [14, 21, 28].map(on_day)))]
+}
+
+test "a move to different content goes to a person" {
+  expect decisions(weekly(:alive(2), 0, 0) + weekly(moved_to("b"), 7, 70))
+    == [(21, Decision.ask(:content_changed, "b"))]
+  expect decisions(weekly(:alive(1), 0, 0) + weekly(moved_to("b"), 7, 70)) is [(21, :update(_, _))]
+}
+
+test "a link that stays in question goes to a person, once" {
+  expect decisions(weekly(:unknown(:blocked), 0, 700)) == [(35, Decision.ask(:blocked, none))]
+  expect decisions(weekly(:doubtful(:all_alike), 0, 700)) == [(35, Decision.ask(:all_alike, none))]
+}
+
+test "a success starts the wait for a person again" {
+  blocked = Verdict.unknown(:blocked)
+  expect decisions(weekly(blocked, 0, 28) + weekly(:alive(1), 29, 29) + weekly(blocked, 35, 63))
+    .is_empty()
+}
+
+test "checks that keep contradicting each other go to a person" {
+  other = each(moved_to("c"), :missing)
+  checks = List.filled_by(20, week => (7 * week, if week % 2 == 0 { moved_to("b") } else { other }))
+  expect decisions(checks) == [(35, Decision.ask(:inconsistent, none))]
+}
+
+test "a link that a person was asked about can still be marked dead" {
+  expect decisions(weekly(:unknown(:outage), 0, 35) + weekly(:missing, 42, 56))
+    == [(35, Decision.ask(:outage, none)), (56, dead_on([42, 49, 56]))]
+}
+
+test "a dead link that works again goes to a person, and needs new failures to die again" {
+  checks = weekly(:missing, 0, 14)
+    + weekly(:unknown(:outage), 21, 70)
+    + weekly(:alive(1), 77, 84)
+    + weekly(:missing, 91, 105)
+  expect decisions(checks) == [
+    (14, dead_on([0, 7, 14])),
+    (77, Decision.ask(:revived, none)),
+    (105, dead_on([91, 98, 105])),
+  ]
 }
