@@ -1,0 +1,58 @@
+// Follows an address through its redirects. Each hop is a request of its own, so that it waits for
+// its own site's turn.
+
+import ./address { Address }
+import ./evidence { Fingerprint }
+import ./response { Response }
+
+// Browsers give up at the same number.
+const max_redirects = 20
+
+pub data Walk {
+  start: Address,
+  // Where the walk has got to.
+  address: Address,
+  redirects: Size = 0,
+  // Whether every redirect so far was permanent.
+  is_permanent: Bool = true,
+}
+
+// How a walk ended.
+pub type Outcome =
+  | page(Fingerprint)
+  | gone
+  | blocked
+  | throttled
+  // The server answered with an error, or with a redirect that can't be followed.
+  | error
+  | no_answer
+
+pub fn Walk.new(start: Address) -> Walk { Walk { start, address: start } }
+
+// Takes in the response to a request for `address`. Returns none if another request is needed.
+pub fn Walk.step(edit self, response: Response) -> Outcome? {
+  answer = match response {
+    :answer(answer) => answer
+    :no_answer => return :no_answer
+    :blocked => return :blocked
+    :abandoned => return none
+  }
+
+  match answer.meaning() {
+    :success => :page(answer.fingerprint)
+    :permanent_redirect => @follow(answer.location, is_permanent: true)
+    :temporary_redirect => @follow(answer.location, is_permanent: false)
+    :gone => :gone
+    :refused => :blocked
+    :throttled => :throttled
+    :error => :error
+  }
+}
+
+fn Walk.follow(edit self, location: Str, is_permanent: Bool) -> Outcome? {
+  if @redirects >= max_redirects { return :error }
+  @address = @address.follow(location) else return :error
+  @redirects += 1
+  @is_permanent = @is_permanent and is_permanent
+  none
+}
