@@ -1,0 +1,45 @@
+// One check of one link: a walk to the page, and then to each control that its verdict needs.
+
+import siphash
+import ./address { Address }
+import ./evidence { Verdict }
+import ./findings { Findings, Landing }
+import ./response { Response }
+import ./walk { Walk }
+
+pub type Check {
+  walk: Walk,
+  // This is none until the walk to the page has ended.
+  findings: Findings? = none,
+}
+
+// The verdict of a check, and when the page gave the answer that it's about.
+pub data Conclusion { verdict: Verdict, at: Moment }
+
+pub fn Check.new(cited: Address) -> Check { Check { walk: Walk.new(cited) } }
+
+pub fn Check.next_address(self) -> read Address { @walk.address }
+
+// Takes in the response for `next_address`. Returns none if another request is needed.
+pub fn Check.step(edit self, response: Response, now: Moment) -> Conclusion? {
+  outcome = try @walk.step(response)
+  landing = Landing { walk: @walk, outcome, at: now }
+  var findings = match @findings.take() {
+    some(earlier) => Findings { ..earlier, controls: earlier.controls + [landing] }
+    none => Findings { page: landing, invented_name: invented_name(@walk.start, now) }
+  }
+
+  verdict = findings.verdict() catch needed {
+    @walk = Walk.new(needed.address)
+    @findings = findings
+    return none
+  }
+
+  Conclusion { verdict, at: findings.page.at }
+}
+
+// The name tells a webmaster what the request was for. It only has to be new, and needn't be
+// secret, so the hash has no key.
+fn invented_name(cited: Address, now: Moment) -> Text {
+  "link-patrol-probe-{siphash.siphash([0; 16], "{cited.request_url()} {now}").hex(16)}"
+}

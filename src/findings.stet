@@ -1,0 +1,93 @@
+// Judges a link by where it led, and by where some control addresses led: home pages, to tell an
+// outage from a missing page, and invented addresses, to learn how a site treats a missing page.
+
+import ./address { Address }
+import ./evidence { Fingerprint, Verdict }
+import ./policy { day }
+import ./walk { Outcome, Walk }
+
+// A walk that has ended.
+pub data Landing { walk: Walk, outcome: Outcome, at: Moment }
+
+pub data Findings {
+  page: Landing,
+  controls: List<Landing> = [],
+  // A page name that no site has.
+  invented_name: Text,
+}
+
+// There's no verdict until this address has been walked, and its landing added to the controls.
+pub data NeedsControl { address: Address }
+
+pub fn Findings.verdict(self) -> Verdict fails NeedsControl {
+  match @page.outcome {
+    :page(fingerprint) => @judge_page(fingerprint)
+    :gone => @judge_gone()
+    :blocked => :unknown(:blocked)
+    :throttled => :unknown(:throttled)
+
+    // These are never failures, since an overloaded server or a firewall gives them too.
+    :error | :no_answer => {
+      :unknown(
+        if @control(@page.walk.address.home()).outcome is :page(_) { :broken } else { :outage }
+      )
+    }
+  }
+}
+
+fn Findings.control(self, address: Address) -> read Landing fails NeedsControl {
+  @controls.first_where(control => control.walk.start == address) else fail NeedsControl { address }
+}
+
+fn Findings.judge_gone(self) -> Verdict {
+  home = @control(@page.walk.address.home())
+  match home.outcome {
+    :page(_) if @is_the_link(home) => :doubtful(:inconsistent)
+    :page(_) => if @is_timely(home) { :missing } else { :unknown(:unverified) }
+    :blocked => :unknown(:blocked)
+    :throttled => :unknown(:throttled)
+    :gone | :error | :no_answer => :unknown(:outage)
+  }
+}
+
+// Whether a control turned out to be another visit to the link itself.
+fn Findings.is_the_link(self, control: Landing) -> Bool {
+  control.walk.start.is_same_page(@page.walk.start)
+    or control.walk.address.is_same_page(@page.walk.address)
+}
+
+// A home page that's fetched much later says nothing about whether the site was up.
+fn Findings.is_timely(self, home: Landing) -> Bool { 0s <= home.at - @page.at <= day }
+
+fn Findings.judge_page(self, fingerprint: Fingerprint) -> Verdict {
+  Walk { start: cited, address: reached, .. } = @page.walk
+
+  // A citation of a home page is meant to lead to one, so there's nothing to compare it with.
+  if cited.looks_like_home() and cited.query is none and reached.site == cited.site {
+    return :alive(fingerprint)
+  }
+
+  // The probe is at the top of the site, because many sites ignore the end of an address such as
+  // /story/123/any-title, and would give the live page itself for an invented one beside it.
+  probe = @control(reached.home().sibling(@invented_name))
+  if probe.is_unanswered() { return :doubtful(:unverified) }
+  if probe.outcome == :page(fingerprint) { return @judge_error_page(fingerprint, probe) }
+  :alive(fingerprint)
+}
+
+// Judges a page that's the same as the one that an invented address gave.
+fn Findings.judge_error_page(self, fingerprint: Fingerprint, probe: Landing) -> Verdict {
+  home = @control(@page.walk.address.home())
+  :page(home_fingerprint) = home.outcome else return :doubtful(:unverified)
+  if home_fingerprint == fingerprint { return :doubtful(:all_alike) }
+
+  // A shared page that's reached by a redirect is as likely to be a sign-in wall as an error.
+  if @page.has_left_page() or probe.has_left_page() { return :doubtful(:catch_all_redirect) }
+  if @is_timely(home) and not @is_the_link(home) { :missing } else { :doubtful(:unverified) }
+}
+
+// A refusal or a server error is an answer, and is how many sites treat any unknown address.
+fn Landing.is_unanswered(self) -> Bool { @outcome is :throttled | :no_answer }
+
+// Whether it was redirected by more than a change such as http to https.
+fn Landing.has_left_page(self) -> Bool { not @walk.address.is_same_page(@walk.start) }
