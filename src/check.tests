@@ -1,4 +1,4 @@
-import ./evidence { Reason }
+import ./evidence { Destination, Reason }
 import ./web { Web, code, page, redirect, respond }
 
 // Checks a link to its end, with a pause before each request.
@@ -87,4 +87,68 @@ test "a sign-in wall isn't an error page" {
 
 test "a site that ignores the end of an address isn't taken for an error page" {
   expect verdict_for(link, [(home, page(2)), ("https://a.org/news/*", page(1))]) == :alive(1)
+}
+
+fn moved_to(url: Str) -> Verdict { :moved(Destination { url, fingerprint: 1 }) }
+
+// A web in which the link redirects to a page whose fingerprint is 1.
+fn redirected(status: Int, target: Str) -> Web {
+  [(link, redirect(status, target)), (target, page(1))]
+}
+
+test "a permanent redirect is a move, and keeps the citation's fragment" {
+  target = each("https://a.org/archive/x", "https://b.org/x?id=1")
+  web = redirected(each(301, 308), target) + [(home, page(2))]
+  expect verdict_for("{link}#part", web) == moved_to("{target}#part")
+}
+
+test "a change from http to https is a move, but not the reverse" {
+  plain = "http://a.org/news/x"
+  expect verdict_for(plain, [(plain, redirect(301, link)), (link, page(1))]) == moved_to(link)
+  expect verdict_for(link, redirected(301, plain)) == :alive(1)
+}
+
+test "a temporary redirect leaves the link alive" {
+  expect verdict_for(link, redirected(each(302, 303, 307), "https://b.org/x")) == :alive(1)
+}
+
+test "a redirect to a home page isn't a move, however that's spelled" {
+  target = each(home, "https://www.a.org/en/index.html", "https://a.org/?from=x", "https://b.org/")
+  expect verdict_for(link, redirected(each(301, 302), target)) == :doubtful(:home_redirect)
+}
+
+test "a redirect to where either site's home page leads isn't a move" {
+  target = "https://b.org/portal/view.do"
+  home_page = each(redirect(302, "{target}?session=1"), page(1))
+  web = redirected(301, target) + [(each(home, "https://b.org/"), home_page)]
+  expect verdict_for(link, web) == :doubtful(:home_redirect)
+}
+
+test "a move isn't trusted while a home page can't be seen" {
+  home_page = each(code(403), code(429), code(500), :no_answer)
+  web = redirected(301, "https://b.org/x") + [(each(home, "https://b.org/"), home_page)]
+  expect verdict_for(link, web) == :doubtful(:unverified)
+}
+
+test "a cited home page is never replaced" {
+  web: Web = [
+    ("http://a.org/", redirect(301, home)),
+    ("http://a.org/?p=1", redirect(301, "{home}?p=1")),
+  ]
+  pages: Web = [(home, page(2)), ("{home}?p=1", page(1))]
+  expect verdict_for("http://a.org/", web + pages) == :alive(2)
+  expect verdict_for("http://a.org/?p=1", web + pages) == :alive(1)
+  expect verdict_for("http://old.org/", pages + [("http://old.org/", redirect(301, home))])
+    == :doubtful(:home_redirect)
+}
+
+test "a redirect that takes a whole section to one page isn't a move" {
+  web: Web = [("https://a.org/news/*", redirect(301, "/latest")), ("{home}latest", page(1))]
+  expect verdict_for(link, web) == :doubtful(:catch_all_redirect)
+}
+
+test "a redirect to another site's error page isn't a move" {
+  web = redirected(301, "https://b.org/x")
+    + [("https://b.org/", page(2)), ("https://b.org/*", page(1))]
+  expect verdict_for(link, web) == :doubtful(:catch_all_redirect)
 }

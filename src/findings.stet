@@ -2,7 +2,7 @@
 // outage from a missing page, and invented addresses, to learn how a site treats a missing page.
 
 import ./address { Address }
-import ./evidence { Fingerprint, Verdict }
+import ./evidence { Destination, Fingerprint, Reason, Verdict }
 import ./policy { day }
 import ./walk { Outcome, Walk }
 
@@ -67,12 +67,47 @@ fn Findings.judge_page(self, fingerprint: Fingerprint) -> Verdict {
     return :alive(fingerprint)
   }
 
+  if @page.has_left_page() and reached.looks_like_home() { return :doubtful(:home_redirect) }
+
   // The probe is at the top of the site, because many sites ignore the end of an address such as
   // /story/123/any-title, and would give the live page itself for an invented one beside it.
   probe = @control(reached.home().sibling(@invented_name))
   if probe.is_unanswered() { return :doubtful(:unverified) }
   if probe.outcome == :page(fingerprint) { return @judge_error_page(fingerprint, probe) }
+
+  if @page.has_left_page() {
+    // A site that drops a section often sends all of its pages to one place.
+    beside = @control(cited.sibling(@invented_name))
+    if beside.is_unanswered() { return :doubtful(:unverified) }
+    if beside.led_to(reached, fingerprint) { return :doubtful(:catch_all_redirect) }
+  }
+
+  is_downgrade = cited.is_secure() and not reached.is_secure()
+  is_new = reached.request_url() != cited.request_url()
+  if @page.walk.is_permanent and is_new and not is_downgrade { return @judge_move(fingerprint) }
   :alive(fingerprint)
+}
+
+// Judges a permanent redirect, which may replace the citation once it's known not to lead home.
+fn Findings.judge_move(self, fingerprint: Fingerprint) -> Verdict {
+  reached = @page.walk.address
+  doubt: Reason? = if reached.looks_like_home() {
+    :home_redirect
+  } else {
+    @doubt_from_home(reached, fingerprint) else @doubt_from_home(@page.walk.start, fingerprint)
+  }
+
+  reason = doubt else return :moved(Destination { url: reached.citation_url(), fingerprint })
+
+  // After a change such as http to https it's still the cited page, so the citation can stay.
+  if @page.has_left_page() { :doubtful(reason) } else { :alive(fingerprint) }
+}
+
+// A home page can have any address, so this compares the page with where a site's "/" leads.
+fn Findings.doubt_from_home(self, on_site: Address, fingerprint: Fingerprint) -> Reason? {
+  home = @control(on_site.home())
+  if home.led_to(@page.walk.address, fingerprint) { return :home_redirect }
+  if home.outcome is :page(_) | :gone { none } else { :unverified }
 }
 
 // Judges a page that's the same as the one that an invented address gave.
@@ -91,3 +126,8 @@ fn Landing.is_unanswered(self) -> Bool { @outcome is :throttled | :no_answer }
 
 // Whether it was redirected by more than a change such as http to https.
 fn Landing.has_left_page(self) -> Bool { not @walk.address.is_same_page(@walk.start) }
+
+// Whether it ended at this page, going by either the path or the content.
+fn Landing.led_to(self, page: Address, fingerprint: Fingerprint) -> Bool {
+  @walk.address.has_same_path(page) or @outcome == :page(fingerprint)
+}
