@@ -1,0 +1,74 @@
+// How long one site is left alone after each request.
+
+import ./address { Address }
+import ./evidence { Reason }
+import ./policy { Policy, day }
+import ./response { Response }
+
+const first_backoff = 1m
+
+// After this many bad responses in a row, the doubled backoff has reached a day.
+const max_strikes = 12
+
+pub type Pace {
+  // No request may start before this. It's none if the site has never been visited.
+  pub readonly rests_until: Moment? = none,
+  trouble: Trouble? = none,
+}
+
+// A run of bad responses with no good one among them.
+data Trouble { since: Moment, strikes: Int, reason: Reason } where 1 <= strikes <= max_strikes
+
+pub fn Pace.new() -> Pace { Pace {} }
+
+// Starts the site's rest, now that a request for `address` has ended.
+pub fn Pace.record(edit self, address: Address, response: Response, now: Moment, policy: Policy) {
+  if trouble_in(response) is some(reason) {
+    @trouble = match @trouble {
+      some(run) => Trouble { since: run.since, strikes: min(run.strikes + 1, max_strikes), reason }
+      none => Trouble { since: now, strikes: 1, reason }
+    }
+  } else if shows_health(address, response) {
+    @trouble = none
+  }
+
+  // A wrong Retry-After could otherwise hide all of a site's links for years.
+  asked = if response is :answer(answer) { min(answer.retry_after, policy.patience) } else { 0s }
+  @rest_until(now + max(policy.site_gap, max(asked, @backoff())))
+}
+
+// Makes the rest last at least until `end`.
+pub fn Pace.rest_until(edit self, end: Moment) { @rests_until = max(@rests_until else end, end) }
+
+fn Pace.backoff(self) -> Duration {
+  run = @trouble else return 0s
+  min(first_backoff * (1 << (run.strikes - 1)), day)
+}
+
+// Says what's wrong, if the site has given many bad responses and no good one for too long.
+pub fn Pace.lasting_trouble(self, now: Moment, policy: Policy) -> Reason? {
+  run = try @trouble
+  if run.strikes == max_strikes and now - run.since >= policy.patience { run.reason } else { none }
+}
+
+fn trouble_in(response: Response) -> Reason? {
+  match response {
+    :answer(answer) => match answer.meaning() {
+      :refused => :blocked
+      :throttled => :throttled
+      :error => :outage
+      :success | :permanent_redirect | :temporary_redirect | :gone => none
+    }
+    :no_answer => :outage
+    :blocked => :blocked
+    :abandoned => none
+  }
+}
+
+// A redirect within the site shows nothing yet. If it ended the backoff, a site that sends http to
+// https and then refuses would never get a longer rest.
+fn shows_health(address: Address, response: Response) -> Bool {
+  :answer(answer) = response else return false
+  if answer.meaning() is :success | :gone { return true }
+  address.follow(answer.location) is some(target) and target.site != address.site
+}
