@@ -1,1 +1,143 @@
-// Chooses which cited links to recheck, and decides when one is dead or has moved.
+// Chooses which cited links to recheck, and decides when one is dead or has moved. The bot that
+// calls this keeps the network, the edits and the clock.
+
+import ./src/address { Address }
+import ./src/check { Check }
+import ./src/evidence { Decision, Evidence, Standing }
+import ./src/policy { Policy }
+import ./src/response { Response }
+import ./src/schedule { Schedule }
+
+pub type Patrol {
+  policy: Policy,
+  // Each link is under its address as it was cited, which is what the bot has to find and edit.
+  links: Map<Text, Link> = Map(),
+  // A link waits in here, unless it has a request open.
+  schedule: Schedule = Schedule.new(),
+  requests: Map<Int, Request> = Map(),
+  next_ticket: Int = 1,
+}
+
+type Link {
+  due: Moment,
+  evidence: Evidence = Evidence.new(),
+  // It's boxed because most links are between checks.
+  check: Box<Check>? = none,
+  // The request that's open for this link.
+  ticket: Int? = none,
+}
+
+// A fetch that hasn't been reported yet.
+data Request { link: Text, address: Address, started_at: Moment }
+
+// Tells the bot to request one address, without following redirects, and to report by the ticket.
+pub data Fetch { ticket: Int, site: Text, url: Text }
+
+// Tells the bot what to do about a link, which is spelled as it was added.
+pub data Instruction { link: Text, decision: Decision }
+
+pub data Status { standing: Standing, failures: List<Moment>, due: Moment }
+
+pub type Problem = bad_policy(Text) | bad_url | bad_status | unknown_ticket
+
+export fn default_policy() -> Policy { Policy {} }
+
+export fn Patrol.new(policy: Policy) -> Patrol fails Problem {
+  if policy.flaw() is some(flaw) { fail :bad_policy(flaw) }
+  Patrol { policy }
+}
+
+// Puts a link on patrol, with its first check at `due`. Returns false if it was there already.
+export fn Patrol.add(edit self, url: Str, due: Moment) -> Bool fails Problem {
+  address = Address.parse(url) else fail :bad_url
+  if @links.has(url) { return false }
+  @links[url] = Link { due }
+  @schedule.enqueue(address.site, url, due)
+  true
+}
+
+// Forgets a link, and returns false if it wasn't there. A fetch that's open for it still has to be
+// reported.
+export fn Patrol.remove(edit self, url: Str) -> Bool {
+  link = @links.swap_remove(url) else return false
+  if link.ticket is none {
+    @schedule.dequeue(link.next_address(url).site, url, link.due)
+  }
+
+  true
+}
+
+fn Link.next_address(self, url: Str) -> Address {
+  if @check is some(check) { return check.next_address() }
+  Address.parse(url) else panic("a link's address was read when it was added")
+}
+
+export fn Patrol.status(self, url: Str) -> Status? {
+  link = try @links.get(url)
+  Status { standing: link.evidence.standing, failures: link.evidence.failures.times, due: link.due }
+}
+
+// When `next_fetch` will next have something, unless a link is added or a fetch is reported first.
+export fn Patrol.next_fetch_time(self) -> Moment? { @schedule.next_start() }
+
+// Returns a request that the bot may start now. Its site gets no other until it has been reported.
+export fn Patrol.next_fetch(edit self, now: Moment) -> Fetch? {
+  turn = try @schedule.start(now)
+  edit link = @links.get(turn.link) else panic("a link leaves the schedule when it's removed")
+  address = link.next_address(turn.link)
+  if address.site != turn.site { panic("a link waits at the site of its next request") }
+
+  ticket = @next_ticket
+  @next_ticket += 1
+  link.ticket = ticket
+  if link.check is none { link.check = Box.of(Check.new(address)) }
+  @requests[ticket] = Request { link: turn.link, address, started_at: now }
+  Fetch { ticket, site: turn.site, url: address.request_url() }
+}
+
+// Takes in how a fetch ended, and returns what the bot should now do. Each instruction is given
+// once.
+export fn Patrol.report(
+  edit self,
+  ticket: Int,
+  response: Response,
+  now: Moment,
+) -> List<Instruction> fails Problem {
+  if response is :answer(answer) and not 100 <= answer.status <= 999 { fail :bad_status }
+  request = @requests.swap_remove(ticket) else fail :unknown_ticket
+  site = request.address.site
+
+  // If the clock was set back during the request, the site still gets all of its rest.
+  ended_at = max(now, request.started_at)
+  var pace = @schedule.pace(site)
+  pace.record(request.address, response, ended_at, @policy)
+  @schedule.finish(site, pace)
+
+  var instructions = List<Instruction>()
+  if @advance(request.link, ticket, response, ended_at) is some(decision) {
+    instructions.push(Instruction { link: request.link, decision })
+  }
+
+  instructions
+}
+
+// Gives a response to the link that was waiting for it, and queues that link's next request.
+fn Patrol.advance(edit self, url: Str, ticket: Int, response: Response, now: Moment) -> Decision? {
+  // The link may have been removed since, and even added again.
+  edit link = try @links.get(url)
+  if link.ticket != ticket { return none }
+  link.ticket = none
+
+  decision = link.take_in(response, now, @policy)
+  @schedule.enqueue(link.next_address(url).site, url, link.due)
+  decision
+}
+
+fn Link.take_in(edit self, response: Response, now: Moment, policy: Policy) -> Decision? {
+  edit check = @check else panic("a link with a request open is being checked")
+  conclusion = try check.step(response, now)
+  @check = none
+  decision = @evidence.record(conclusion.verdict, conclusion.at, policy)
+  @due = now + @evidence.time_to_next_check(policy)
+  decision
+}

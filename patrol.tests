@@ -1,0 +1,114 @@
+import ./src/evidence { Reason }
+import ./src/policy { day }
+import ./src/web { Web, code, page, redirect, respond }
+
+const link = "https://a.org/news/x"
+const home = "https://a.org/"
+
+fn on_day(number: Int) -> Moment { Moment.epoch() + number * day }
+
+// A bot that makes each request as soon as it may, and gets its answer at once.
+type Bot { patrol: Patrol, now: Moment = Moment.epoch(), fetched: List<Text> = [] }
+
+fn Bot.new(urls: [Str]) -> Bot {
+  var patrol = Patrol.new(Policy {})
+  for url in urls { _ = patrol.add(url, on_day(0)) }
+  Bot { patrol }
+}
+
+fn Bot.run(edit self, web: Web, until_day: Int) -> List<Instruction> {
+  var instructions = List<Instruction>()
+  while @patrol.next_fetch_time() is some(time) and time < on_day(until_day) {
+    @now = max(@now, time)
+    fetch = @patrol.next_fetch(@now) else panic("a fetch was promised for now")
+    @fetched.push(fetch.url)
+    instructions.append(@patrol.report(fetch.ticket, respond(web, fetch.url), @now))
+  }
+
+  instructions
+}
+
+fn Bot.standing(self, url: Str) -> Standing? { @patrol.status(url)?.standing }
+
+test "a healthy link is checked once a month" {
+  var bot = Bot.new([link])
+  expect bot.standing(link) == :unchecked
+  expect bot.run([(link, page(1))], 100).is_empty()
+  expect bot.standing(link) == :alive and bot.fetched.count(url => url == link) == 4
+}
+
+test "a missing page is marked dead after two weeks" {
+  var bot = Bot.new([link])
+  expect bot.run([(home, page(2))], 14).is_empty() and bot.standing(link) == :suspect
+  expect bot.run([(home, page(2))], 365) is [Instruction { link: dead, decision: :mark_dead(days) }]
+    and dead == link
+    and days.map(time => (time - on_day(0)) / day) == [0, 7, 14]
+}
+
+test "a moved page is updated after two weeks, under the spelling that was cited" {
+  cited = "HTTPS://A.org/news/x#part"
+  var bot = Bot.new([cited])
+  web: Web = [(link, redirect(301, "https://b.org/x")), ("https://b.org/x", page(1))]
+  expect bot.run(web, 14).is_empty()
+  expect bot.run(web, 365) is [Instruction { link: moved, decision: :update(new_url, _) }]
+    and moved == cited
+    and new_url == "https://b.org/x#part"
+}
+
+test "a year of blocks, throttling, outage or home redirects only leads to one question" {
+  (response, reason) = each(
+    (code(403), Reason.blocked),
+    (code(429), Reason.throttled),
+    (code(404), Reason.outage),
+    (Response.no_answer, Reason.outage),
+  )
+
+  var bot = Bot.new([link])
+  expect bot.run([("*", response)], 365) == [Instruction { link, decision: :ask(reason, none) }]
+
+  bot = Bot.new([link])
+  expect bot.run([(home, page(2)), ("*", redirect(301, "/"))], 365)
+    == [Instruction { link, decision: :ask(:home_redirect, none) }]
+}
+
+test "a redirect waits for its turn at the other site" {
+  var patrol = Bot.new([link, "http://www.b.org/busy"]).patrol
+  first = patrol.next_fetch(on_day(0)) else panic("a.org is ready")
+  other = patrol.next_fetch(on_day(0)) else panic("b.org is ready")
+  _ = patrol.report(first.ticket, redirect(301, "https://b.org/x"), on_day(0))
+  expect patrol.next_fetch(on_day(1)) is none
+
+  _ = patrol.report(other.ticket, code(429), on_day(1))
+  expect patrol.next_fetch(on_day(1) + 59s) is none
+  expect patrol.next_fetch(on_day(1) + 60s)?.url == "https://b.org/x"
+}
+
+test "a link that's removed during a fetch keeps its site busy, and starts afresh if it's added" {
+  var patrol = Bot.new([link]).patrol
+  fetch = patrol.next_fetch(on_day(0)) else panic("a.org is ready")
+  expect patrol.remove(link) and not patrol.remove(link) and patrol.status(link) is none
+  expect patrol.add(link, on_day(0)) and not patrol.add(link, on_day(0))
+  expect patrol.next_fetch(on_day(1)) is none
+
+  expect patrol.report(fetch.ticket, code(403), on_day(1)).is_empty()
+  expect patrol.status(link)?.standing == :unchecked
+  expect patrol.next_fetch(on_day(2))?.url == link
+}
+
+test "a clock that's set back during a fetch doesn't shorten the rest" {
+  var patrol = Bot.new([link]).patrol
+  fetch = patrol.next_fetch(on_day(5)) else panic("a.org is ready")
+  _ = patrol.report(fetch.ticket, code(404), on_day(4))
+  expect patrol.next_fetch_time() == on_day(5) + 10s
+}
+
+test "bad input is refused, and a bad report leaves the fetch open" {
+  expect Patrol.new(Policy { required_days: 0 }) fails :bad_policy(_)
+  var patrol = Bot.new([link]).patrol
+  expect patrol.add("a.org/x", on_day(0)) fails :bad_url
+
+  fetch = patrol.next_fetch(on_day(0)) else panic("a.org is ready")
+  expect patrol.report(fetch.ticket, code(each(0, 99, 1000)), on_day(0)) fails :bad_status
+  expect patrol.report(fetch.ticket, page(1), on_day(0)) succeeds
+  expect patrol.report(fetch.ticket, page(1), on_day(0)) fails :unknown_ticket
+}
