@@ -3,7 +3,7 @@
 
 import ./src/address { Address }
 import ./src/check { Check }
-import ./src/evidence { Decision, Evidence, Standing }
+import ./src/evidence { Decision, Evidence, Reason, Standing }
 import ./src/policy { Policy }
 import ./src/response { Response }
 import ./src/schedule { Schedule }
@@ -116,6 +116,24 @@ export fn Patrol.report(
   var instructions = List<Instruction>()
   if @advance(request.link, ticket, response, ended_at) is some(decision) {
     instructions.push(Instruction { link: request.link, decision })
+  }
+
+  if pace.lasting_trouble(ended_at, @policy) is some(reason) {
+    instructions.append(@refer_links_at(site, reason))
+  }
+
+  instructions
+}
+
+// A site in lasting trouble is visited once a day, so with many links it would take years for each
+// to be checked and to reach a person by itself.
+fn Patrol.refer_links_at(edit self, site: Str, reason: Reason) -> List<Instruction> {
+  var instructions = List<Instruction>()
+  for url in @schedule.links_waiting_at(site) {
+    edit link = @links.get(url) else panic("a link leaves the schedule when it's removed")
+    if link.evidence.refer(reason) is some(decision) {
+      instructions.push(Instruction { link: url, decision })
+    }
   }
 
   instructions

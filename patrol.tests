@@ -1,4 +1,3 @@
-import ./src/evidence { Reason }
 import ./src/policy { day }
 import ./src/web { Web, code, page, redirect, respond }
 
@@ -111,4 +110,15 @@ test "bad input is refused, and a bad report leaves the fetch open" {
   expect patrol.report(fetch.ticket, code(each(0, 99, 1000)), on_day(0)) fails :bad_status
   expect patrol.report(fetch.ticket, page(1), on_day(0)) succeeds
   expect patrol.report(fetch.ticket, page(1), on_day(0)) fails :unknown_ticket
+}
+
+test "a large site that stays down is left in peace, and all its links go to a person" {
+  urls = List.filled_by(500, i => "https://a.org/{i}/x")
+  var bot = Bot.new(urls.map(url => url[..]))
+  expect bot.run([("*", :no_answer)], 30).is_empty()
+
+  asked = bot.run([("*", :no_answer)], 60)
+  expect asked.all(instruction => instruction.decision == :ask(:outage, none))
+  expect asked.map(instruction => instruction.link).sorted() == urls.sorted()
+  expect bot.fetched.size <= 12 + 60
 }
