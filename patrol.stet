@@ -5,6 +5,7 @@ import ./src/address { Address }
 import ./src/check { Check }
 import ./src/evidence { Decision, Evidence, Reason, Standing }
 import ./src/policy { Policy }
+import ./src/probes { Probes }
 import ./src/response { Response }
 import ./src/schedule { Schedule }
 
@@ -16,6 +17,7 @@ pub type Patrol {
   schedule: Schedule = Schedule.new(),
   requests: Map<Int, Request> = Map(),
   next_ticket: Int = 1,
+  probes: Probes = Probes.new(),
 }
 
 type Link {
@@ -146,14 +148,20 @@ fn Patrol.advance(edit self, url: Str, ticket: Int, response: Response, now: Mom
   if link.ticket != ticket { return none }
   link.ticket = none
 
-  decision = link.take_in(response, now, @policy)
+  decision = link.take_in(response, now, @policy, edit @probes)
   @schedule.enqueue(link.next_address(url).site, url, link.due)
   decision
 }
 
-fn Link.take_in(edit self, response: Response, now: Moment, policy: Policy) -> Decision? {
+fn Link.take_in(
+  edit self,
+  response: Response,
+  now: Moment,
+  policy: Policy,
+  edit probes: Probes,
+) -> Decision? {
   edit check = @check else panic("a link with a request open is being checked")
-  conclusion = try check.step(response, now)
+  conclusion = try check.step(response, now, edit probes)
   @check = none
   decision = @evidence.record(conclusion.verdict, conclusion.at, policy)
   @due = now + @evidence.time_to_next_check(policy)

@@ -122,3 +122,15 @@ test "a large site that stays down is left in peace, and all its links go to a p
   expect asked.map(instruction => instruction.link).sorted() == urls.sorted()
   expect bot.fetched.size <= 12 + 60
 }
+
+fn Bot.probe_count(self) -> Int { @fetched.count(url => url.contains("link-patrol-probe-")) }
+
+test "one probe a day serves a site's healthy links, but each error page gets its own" {
+  var bot = Bot.new(["{link}1", "{link}2", "{link}3"])
+  _ = bot.run([("{link}*", page(1)), (home, page(2)), ("*", page(9))], 1)
+  expect bot.probe_count() == 1
+
+  _ = bot.run([("{link}1", page(1)), (home, page(2)), ("*", page(9))], 31)
+  expect bot.probe_count() == 4
+  expect bot.standing("{link}1") == :alive and bot.standing("{link}3") == :suspect
+}

@@ -4,6 +4,7 @@ import siphash
 import ./address { Address }
 import ./evidence { Verdict }
 import ./findings { Findings, Landing }
+import ./probes { Probes }
 import ./response { Response }
 import ./walk { Walk }
 
@@ -21,7 +22,7 @@ pub fn Check.new(cited: Address) -> Check { Check { walk: Walk.new(cited) } }
 pub fn Check.next_address(self) -> read Address { @walk.address }
 
 // Takes in the response for `next_address`. Returns none if another request is needed.
-pub fn Check.step(edit self, response: Response, now: Moment) -> Conclusion? {
+pub fn Check.step(edit self, response: Response, now: Moment, edit probes: Probes) -> Conclusion? {
   outcome = try @walk.step(response)
   landing = Landing { walk: @walk, outcome, at: now }
   var findings = match @findings.take() {
@@ -29,12 +30,13 @@ pub fn Check.step(edit self, response: Response, now: Moment) -> Conclusion? {
     none => Findings { page: landing, invented_name: invented_name(@walk.start, now) }
   }
 
-  verdict = findings.verdict() catch needed {
+  verdict = findings.verdict(probes) catch needed {
     @walk = Walk.new(needed.address)
     @findings = findings
     return none
   }
 
+  findings.share_probe(edit probes)
   Conclusion { verdict, at: findings.page.at }
 }
 

@@ -4,10 +4,11 @@ import ./web { Web, code, page, redirect, respond }
 // Checks a link to its end, with a pause before each request.
 fn verdict_for(url: Str, web: Web, pause: Duration = 10s) -> Verdict {
   var check = Check.new(Address.parse(url) else panic("not an address")), now = Moment.epoch()
+  var probes = Probes.new()
   loop {
     now += pause
     response = respond(web, check.next_address().request_url())
-    if check.step(response, now) is some(conclusion) { return conclusion.verdict }
+    if check.step(response, now, edit probes) is some(conclusion) { return conclusion.verdict }
   }
 }
 
@@ -45,9 +46,9 @@ test "after a redirect, it's the site where the page is gone that has to be up" 
 }
 
 test "a cited home page that fails once and then works isn't missing" {
-  var check = Check.new(Address.parse(home) else panic("it's valid"))
-  expect check.step(code(404), Moment.epoch()) is none
-  expect check.step(page(2), Moment.epoch())?.verdict == :doubtful(:inconsistent)
+  var check = Check.new(Address.parse(home) else panic("it's valid")), probes = Probes.new()
+  expect check.step(code(404), Moment.epoch(), edit probes) is none
+  expect check.step(page(2), Moment.epoch(), edit probes)?.verdict == :doubtful(:inconsistent)
 }
 
 test "being blocked or throttled, at the page or the home page, says nothing about the link" {

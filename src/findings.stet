@@ -4,6 +4,7 @@
 import ./address { Address }
 import ./evidence { Destination, Fingerprint, Reason, Verdict }
 import ./policy { day }
+import ./probes { Probes }
 import ./walk { Outcome, Walk }
 
 // A walk that has ended.
@@ -19,9 +20,9 @@ pub data Findings {
 // There's no verdict until this address has been walked, and its landing added to the controls.
 pub data NeedsControl { address: Address }
 
-pub fn Findings.verdict(self) -> Verdict fails NeedsControl {
+pub fn Findings.verdict(self, probes: Probes) -> Verdict fails NeedsControl {
   match @page.outcome {
-    :page(fingerprint) => @judge_page(fingerprint)
+    :page(fingerprint) => @judge_page(fingerprint, probes)
     :gone => @judge_gone()
     :blocked => :unknown(:blocked)
     :throttled => :unknown(:throttled)
@@ -59,7 +60,7 @@ fn Findings.is_the_link(self, control: Landing) -> Bool {
 // A home page that's fetched much later says nothing about whether the site was up.
 fn Findings.is_timely(self, home: Landing) -> Bool { 0s <= home.at - @page.at <= day }
 
-fn Findings.judge_page(self, fingerprint: Fingerprint) -> Verdict {
+fn Findings.judge_page(self, fingerprint: Fingerprint, probes: Probes) -> Verdict {
   Walk { start: cited, address: reached, .. } = @page.walk
 
   // A citation of a home page is meant to lead to one, so there's nothing to compare it with.
@@ -69,11 +70,11 @@ fn Findings.judge_page(self, fingerprint: Fingerprint) -> Verdict {
 
   if @page.has_left_page() and reached.looks_like_home() { return :doubtful(:home_redirect) }
 
-  // The probe is at the top of the site, because many sites ignore the end of an address such as
-  // /story/123/any-title, and would give the live page itself for an invented one beside it.
-  probe = @control(reached.home().sibling(@invented_name))
-  if probe.is_unanswered() { return :doubtful(:unverified) }
-  if probe.outcome == :page(fingerprint) { return @judge_error_page(fingerprint, probe) }
+  if not probes.clears(reached, fingerprint, @page.at) {
+    probe = @control(@probe_address())
+    if probe.is_unanswered() { return :doubtful(:unverified) }
+    if probe.outcome == :page(fingerprint) { return @judge_error_page(fingerprint, probe) }
+  }
 
   if @page.has_left_page() {
     // A site that drops a section often sends all of its pages to one place.
@@ -86,6 +87,16 @@ fn Findings.judge_page(self, fingerprint: Fingerprint) -> Verdict {
   is_new = reached.request_url() != cited.request_url()
   if @page.walk.is_permanent and is_new and not is_downgrade { return @judge_move(fingerprint) }
   :alive(fingerprint)
+}
+
+// The probe is at the top of the site, because many sites ignore the end of an address such as
+// /story/123/any-title, and would give the live page itself for an invented one beside it.
+fn Findings.probe_address(self) -> Address { @page.walk.address.home().sibling(@invented_name) }
+
+// Adds this check's probe to the memory, if it made one and that was answered.
+pub fn Findings.share_probe(self, edit probes: Probes) {
+  probe = @control(@probe_address()) catch _ { return }
+  if not probe.is_unanswered() { probes.remember(probe.walk.start, probe.outcome, probe.at) }
 }
 
 // Judges a permanent redirect, which may replace the citation once it's known not to lead home.
