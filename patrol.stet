@@ -1,9 +1,12 @@
 // Chooses which cited links to recheck, and decides when one is dead or has moved. The bot that
 // calls this keeps the network, the edits and the clock.
 
+import bytes { Bytes }
+import crc
 import ./src/address { Address }
 import ./src/check { Check }
 import ./src/evidence { Decision, Evidence, Reason, Standing }
+import ./src/pace { Pace }
 import ./src/policy { Policy }
 import ./src/probes { Probes }
 import ./src/response { Response }
@@ -29,6 +32,8 @@ type Link {
   ticket: Int? = none,
 }
 
+Link is Bytes { skip ticket }
+
 // A fetch that hasn't been reported yet.
 data Request { link: Text, address: Address, started_at: Moment }
 
@@ -40,7 +45,7 @@ pub data Instruction { link: Text, decision: Decision }
 
 pub data Status { standing: Standing, failures: List<Moment>, due: Moment }
 
-pub type Problem = bad_policy(Text) | bad_url | bad_status | unknown_ticket
+pub type Problem = bad_policy(Text) | bad_url | bad_status | unknown_ticket | damaged_snapshot
 
 export fn default_policy() -> Policy { Policy {} }
 
@@ -166,4 +171,45 @@ fn Link.take_in(
   decision = @evidence.record(conclusion.verdict, conclusion.at, policy)
   @due = now + @evidence.time_to_next_check(policy)
   decision
+}
+
+// A snapshot is this record's bytes, followed by their CRC-32.
+data Snapshot { links: Map<Text, Link>, paces: Map<Text, Pace>, next_ticket: Int }
+
+Snapshot is Bytes { is_saved = true }
+
+// Returns the links, their evidence and the sites' rests, for the bot to store.
+export fn Patrol.save(self) -> List<u8> {
+  snapshot = Snapshot { links: @links, paces: @schedule.paces(), next_ticket: @next_ticket }
+  var saved = bytes.encode(snapshot)
+  saved.put_le32(crc.crc32(0, saved))
+  saved
+}
+
+// Carries on from a snapshot. The bot that saved it has to have stopped, since the fetches that it
+// had open are handed out again.
+export fn Patrol.restore(saved: [u8], policy: Policy, now: Moment) -> Patrol fails Problem {
+  var patrol = Patrol.new(policy)
+  Snapshot { links, paces, next_ticket } = read_snapshot(saved) else fail :damaged_snapshot
+  for url, link in links {
+    if Address.parse(url) is none { fail :damaged_snapshot }
+    patrol.schedule.enqueue(link.next_address(url).site, url, link.due)
+  }
+
+  for site, pace in paces {
+    // Any site may have been visited after the snapshot was made.
+    var resumed = copy pace
+    resumed.rest_until(now + policy.site_gap)
+    patrol.schedule.finish(site, resumed)
+  }
+
+  patrol.links = links
+  patrol.next_ticket = next_ticket
+  patrol
+}
+
+fn read_snapshot(saved: [u8]) -> Snapshot? {
+  size = try Size.of(saved.size - 4)
+  if saved.le32(size) != crc.crc32(0, saved[..size]) { return none }
+  bytes.try_decode<Snapshot>(saved[..size])
 }

@@ -1,4 +1,5 @@
 import ./src/policy { day }
+import ./src/response { Answer }
 import ./src/web { Web, code, page, redirect, respond }
 
 const link = "https://a.org/news/x"
@@ -133,4 +134,49 @@ test "one probe a day serves a site's healthy links, but each error page gets it
   _ = bot.run([("{link}1", page(1)), (home, page(2)), ("*", page(9))], 31)
   expect bot.probe_count() == 4
   expect bot.standing("{link}1") == :alive and bot.standing("{link}3") == :suspect
+}
+
+fn Bot.restart(edit self) { @patrol = Patrol.restore(@patrol.save(), Policy {}, @now) }
+
+test "evidence survives a restart, and an instruction isn't repeated after one" {
+  var bot = Bot.new([link])
+  expect bot.run([(home, page(2))], 10).is_empty()
+  bot.restart()
+  expect bot.run([(home, page(2))], 15) is [Instruction { decision: :mark_dead(_), .. }]
+  bot.restart()
+  expect bot.run([(home, page(2))], 100).is_empty() and bot.standing(link) == :dead
+}
+
+test "a success isn't lost if the bot restarts before its check has ended" {
+  var bot = Bot.new([link])
+  _ = bot.run([(home, page(2))], 10)
+  bot.now = on_day(15)
+  fetch = bot.patrol.next_fetch(bot.now) else panic("the third check is due")
+  _ = bot.patrol.report(fetch.ticket, page(1), bot.now)
+  bot.restart()
+  expect bot.run([(home, page(2))], 50).is_empty()
+}
+
+test "after a restart, an open fetch is made again, and every site rests first" {
+  var bot = Bot.new([link, "https://b.org/x"])
+  open = bot.patrol.next_fetch(on_day(0)) else panic("a.org is ready")
+  throttled = bot.patrol.next_fetch(on_day(0)) else panic("b.org is ready")
+  _ = bot.patrol.report(throttled.ticket, :answer(Answer { status: 429, retry_after: 1h }), bot.now)
+  _ = bot.patrol.add("https://b.org/y", on_day(0))
+  bot.restart()
+
+  expect bot.patrol.next_fetch_time() == on_day(0) + 10s
+  expect bot.patrol.next_fetch(on_day(0) + 10s)?.url == link
+  expect bot.patrol.report(open.ticket, page(1), on_day(0) + 10s) fails :unknown_ticket
+  expect bot.patrol.next_fetch_time() == on_day(0) + 1h
+}
+
+test "a snapshot that's cut short or has a flipped bit is refused" {
+  saved = Bot.new([link]).patrol.save()
+  for at in 0..saved.size {
+    var flipped = copy saved
+    flipped[at] ^= 1
+    expect Patrol.restore(flipped, Policy {}, on_day(0)) fails :damaged_snapshot
+    expect Patrol.restore(saved[..at], Policy {}, on_day(0)) fails :damaged_snapshot
+  }
 }

@@ -1,5 +1,6 @@
 // Web addresses in one spelling, so that sites and pages can be compared.
 
+import bytes { Bytes }
 import url
 
 pub type Address {
@@ -11,6 +12,8 @@ pub type Address {
   pub readonly query: Text? = none,
   pub readonly fragment: Text? = none,
 }
+
+pub Address is Bytes
 
 // Reads an http or https address. One with a user name is refused, since a bot shouldn't sign in
 // with what it finds in an article.

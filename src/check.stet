@@ -1,5 +1,6 @@
 // One check of one link: a walk to the page, and then to each control that its verdict needs.
 
+import bytes { Bytes }
 import siphash
 import ./address { Address }
 import ./evidence { Verdict }
@@ -13,6 +14,8 @@ pub type Check {
   // This is none until the walk to the page has ended.
   findings: Findings? = none,
 }
+
+pub Check is Bytes
 
 // The verdict of a check, and when the page gave the answer that it's about.
 pub data Conclusion { verdict: Verdict, at: Moment }

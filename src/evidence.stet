@@ -1,5 +1,6 @@
 // What a link's checks add up to over the weeks, and when that's enough to act on.
 
+import bytes { Bytes }
 import ./policy { Policy }
 import ./streak { Streak }
 
@@ -72,6 +73,8 @@ pub type Evidence {
   // When it last became suspect.
   suspect_since: Moment = Moment.epoch(),
 }
+
+pub Evidence is Bytes
 
 // A permanent redirect that every check has agreed on since it was first seen.
 data Move { url: Text, sightings: Streak = Streak.new(), is_decided: Bool = false }

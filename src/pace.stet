@@ -1,5 +1,6 @@
 // How long one site is left alone after each request.
 
+import bytes { Bytes }
 import ./address { Address }
 import ./evidence { Reason }
 import ./policy { Policy, day }
@@ -15,6 +16,8 @@ pub type Pace {
   pub readonly rests_until: Moment? = none,
   trouble: Trouble? = none,
 }
+
+pub Pace is Bytes
 
 // A run of bad responses with no good one among them.
 data Trouble { since: Moment, strikes: Int, reason: Reason } where 1 <= strikes <= max_strikes

@@ -64,7 +64,11 @@ pub fn Schedule.start(edit self, now: Moment) -> Turn? {
 
 pub fn Schedule.pace(self, name: Str) -> Pace { @sites.get(name)?.pace else Pace.new() }
 
-// Closes the site's request. The pace says how long it now rests.
+pub fn Schedule.paces(self) -> Map<Text, Pace> {
+  Map.of_pairs(@sites.map((name, site) => (name, site.pace)))
+}
+
+// Closes the site's request, if it has one. The pace says how long it now rests.
 pub fn Schedule.finish(edit self, name: Str, pace: Pace) {
   @change_site(name, (edit site) => {
     site.is_open = false

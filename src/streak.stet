@@ -1,9 +1,12 @@
 // The separate days on which the same thing was seen.
 
+import bytes { Bytes }
 import ./policy { Policy, day }
 
 pub type Streak { pub readonly times: List<Moment> = [] }
   claim are_separate_days(@times)
+
+pub Streak is Bytes
 
 // Days are separate if they're 24 hours apart, so that no midnight makes one bad hour count twice.
 pub spec fn are_separate_days(times: [Moment]) -> Bool {
