@@ -1,3 +1,4 @@
+import ./src/evidence { Question, Update }
 import ./src/policy { day }
 import ./src/response { Answer }
 import ./src/web { Web, code, page, redirect, respond }
@@ -50,7 +51,8 @@ test "a moved page is updated after two weeks, under the spelling that was cited
   var bot = Bot.new([cited])
   web: Web = [(link, redirect(301, "https://b.org/x")), ("https://b.org/x", page(1))]
   expect bot.run(web, 14).is_empty()
-  expect bot.run(web, 365) is [Instruction { link: moved, decision: :update(new_url, _) }]
+  expect bot.run(web, 365)
+      is [Instruction { link: moved, decision: :update(Update { new_url, .. }) }]
     and moved == cited
     and new_url == "https://b.org/x#part"
 }
@@ -64,11 +66,12 @@ test "a year of blocks, throttling, outage or home redirects only leads to one q
   )
 
   var bot = Bot.new([link])
-  expect bot.run([("*", response)], 365) == [Instruction { link, decision: :ask(reason, none) }]
+  expect bot.run([("*", response)], 365)
+    == [Instruction { link, decision: :ask(Question { reason }) }]
 
   bot = Bot.new([link])
   expect bot.run([(home, page(2)), ("*", redirect(301, "/"))], 365)
-    == [Instruction { link, decision: :ask(:home_redirect, none) }]
+    == [Instruction { link, decision: :ask(Question { reason: :home_redirect }) }]
 }
 
 test "a redirect waits for its turn at the other site" {
@@ -119,7 +122,7 @@ test "a large site that stays down is left in peace, and all its links go to a p
   expect bot.run([("*", :no_answer)], 30).is_empty()
 
   asked = bot.run([("*", :no_answer)], 60)
-  expect asked.all(instruction => instruction.decision == :ask(:outage, none))
+  expect asked.all(instruction => instruction.decision == :ask(Question { reason: :outage }))
   expect asked.map(instruction => instruction.link).sorted() == urls.sorted()
   expect bot.fetched.size <= 12 + 60
 }

@@ -56,12 +56,14 @@ pub type Standing =
   | moved
   | dead
 
-// Each list has the days on which the evidence was seen.
-pub type Decision =
-  | mark_dead(List<Moment>)
-  | update(Text, List<Moment>)
-  // The text is the address that the link has moved to, if it has.
-  | ask(Reason, Text?)
+// A link is marked dead with the times of its failures.
+pub type Decision = mark_dead(List<Moment>) | update(Update) | ask(Question)
+
+// `seen` has the times when the link was found to redirect there.
+pub data Update { new_url: Text, seen: List<Moment> }
+
+// `new_url` is where the link has moved to, if it has.
+pub data Question { reason: Reason, new_url: Text? = none }
 
 pub type Evidence {
   pub readonly standing: Standing = :unchecked,
@@ -112,7 +114,7 @@ fn Evidence.record_while_dead(edit self, verdict: Verdict) -> Decision? {
 
   @failures = Streak.new()
   @standing = :referred
-  :ask(:revived, new_url)
+  :ask(Question { reason: :revived, new_url })
 }
 
 fn Evidence.record_failure(edit self, at: Moment, policy: Policy) -> Decision? {
@@ -154,11 +156,11 @@ fn Evidence.record_move(
 
   if @fingerprint is some(known) and known != destination.fingerprint {
     @standing = :referred
-    return :ask(:content_changed, destination.url)
+    return :ask(Question { reason: :content_changed, new_url: destination.url })
   }
 
   @standing = :moved
-  :update(destination.url, move.sightings.times)
+  :update(Update { new_url: destination.url, seen: move.sightings.times })
 }
 
 // Handles a check that brought no decision closer, and asks a person if it has been long enough.
@@ -180,7 +182,7 @@ fn Evidence.suspect(edit self, at: Moment) {
 pub fn Evidence.refer(edit self, reason: Reason) -> Decision? {
   if @standing is :referred | :moved | :dead { return none }
   @standing = :referred
-  :ask(reason, none)
+  :ask(Question { reason })
 }
 
 pub fn Evidence.time_to_next_check(self, policy: Policy) -> Duration {

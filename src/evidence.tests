@@ -16,6 +16,12 @@ fn decisions(checks: [(Int, Verdict)], policy: Policy = Policy {}) -> List<(Int,
 
 fn dead_on(days: [Int]) -> Decision { :mark_dead(days.map(on_day)) }
 
+fn update_to(new_url: Str, days: [Int]) -> Decision {
+  :update(Update { new_url, seen: days.map(on_day) })
+}
+
+fn ask(reason: Reason, new_url: Str? = none) -> Decision { :ask(Question { reason, new_url }) }
+
 fn moved_to(url: Str) -> Verdict { :moved(Destination { url, fingerprint: 1 }) }
 
 // The same verdict once a week, from the first day to the last.
@@ -70,24 +76,24 @@ test "a move that holds for two weeks updates the citation, once" {
   checks = weekly(moved_to("b"), 0, 21)
     + weekly(:unknown(:outage), 28, 70)
     + weekly(moved_to("b"), 77, 140)
-  expect decisions(checks) == [(14, Decision.update("b", [0, 7, 14].map(on_day)))]
+  expect decisions(checks) == [(14, update_to("b", [0, 7, 14]))]
 }
 
 test "anything that contradicts a move starts its count again" {
   other = each(moved_to("c"), :alive(1), :missing, :doubtful(:home_redirect))
   checks = weekly(moved_to("b"), 0, 7) + [(8, other)] + weekly(moved_to("b"), 14, 28)
-  expect decisions(checks) == [(28, Decision.update("b", [14, 21, 28].map(on_day)))]
+  expect decisions(checks) == [(28, update_to("b", [14, 21, 28]))]
 }
 
 test "a move to different content goes to a person" {
   expect decisions(weekly(:alive(2), 0, 0) + weekly(moved_to("b"), 7, 70))
-    == [(21, Decision.ask(:content_changed, "b"))]
-  expect decisions(weekly(:alive(1), 0, 0) + weekly(moved_to("b"), 7, 70)) is [(21, :update(_, _))]
+    == [(21, ask(:content_changed, "b"))]
+  expect decisions(weekly(:alive(1), 0, 0) + weekly(moved_to("b"), 7, 70)) is [(21, :update(_))]
 }
 
 test "a link that stays in question goes to a person, once" {
-  expect decisions(weekly(:unknown(:blocked), 0, 700)) == [(35, Decision.ask(:blocked, none))]
-  expect decisions(weekly(:doubtful(:all_alike), 0, 700)) == [(35, Decision.ask(:all_alike, none))]
+  expect decisions(weekly(:unknown(:blocked), 0, 700)) == [(35, ask(:blocked))]
+  expect decisions(weekly(:doubtful(:all_alike), 0, 700)) == [(35, ask(:all_alike))]
 }
 
 test "a success starts the wait for a person again" {
@@ -99,12 +105,12 @@ test "a success starts the wait for a person again" {
 test "checks that keep contradicting each other go to a person" {
   other = each(moved_to("c"), :missing)
   checks = List.filled_by(20, week => (7 * week, if week % 2 == 0 { moved_to("b") } else { other }))
-  expect decisions(checks) == [(35, Decision.ask(:inconsistent, none))]
+  expect decisions(checks) == [(35, ask(:inconsistent))]
 }
 
 test "a link that a person was asked about can still be marked dead" {
   expect decisions(weekly(:unknown(:outage), 0, 35) + weekly(:missing, 42, 56))
-    == [(35, Decision.ask(:outage, none)), (56, dead_on([42, 49, 56]))]
+    == [(35, ask(:outage)), (56, dead_on([42, 49, 56]))]
 }
 
 test "a dead link that works again goes to a person, and needs new failures to die again" {
@@ -112,9 +118,6 @@ test "a dead link that works again goes to a person, and needs new failures to d
     + weekly(:unknown(:outage), 21, 70)
     + weekly(:alive(1), 77, 84)
     + weekly(:missing, 91, 105)
-  expect decisions(checks) == [
-    (14, dead_on([0, 7, 14])),
-    (77, Decision.ask(:revived, none)),
-    (105, dead_on([91, 98, 105])),
-  ]
+  expect decisions(checks)
+    == [(14, dead_on([0, 7, 14])), (77, ask(:revived)), (105, dead_on([91, 98, 105]))]
 }
