@@ -1,0 +1,3 @@
+module citationpatrol
+
+go 1.24

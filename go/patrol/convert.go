@@ -1,0 +1,170 @@
+package patrol
+
+// #include "library.h"
+import "C"
+
+import (
+	"fmt"
+	"strings"
+	"time"
+	"unsafe"
+)
+
+// member reads a C union, which cgo shows as bytes, as one of its members.
+func member[T, Union any](union *Union) *T { return (*T)(unsafe.Pointer(union)) }
+
+// borrow lends a string for one call. It has to be valid UTF-8, or that call stops.
+func borrow(s string) C.patrol_Str {
+	return C.patrol_Str{data: (*C.char)(unsafe.Pointer(unsafe.StringData(s))), size: C.size_t(len(s))}
+}
+
+func fromText(text C.patrol_Text) string {
+	return string(unsafe.Slice((*byte)(unsafe.Pointer(text.data)), text.size))
+}
+
+func toMoment(t time.Time) (C.patrol_Moment, error) {
+	const limit = 1 << 59
+	if t.Before(time.UnixMicro(-limit)) || t.After(time.UnixMicro(limit)) {
+		return 0, ErrBadTime
+	}
+	return C.patrol_Moment(t.UnixMicro()), nil
+}
+
+func fromMoment(moment C.patrol_Moment) time.Time { return time.UnixMicro(int64(moment)).UTC() }
+
+func fromMoments(list C.patrol_MomentList) (times []time.Time) {
+	for _, moment := range unsafe.Slice(list.data, list.size) {
+		times = append(times, fromMoment(moment))
+	}
+	return times
+}
+
+func toDuration(d time.Duration) C.patrol_Duration { return C.patrol_Duration(d.Microseconds()) }
+
+func fromDuration(d C.patrol_Duration) time.Duration { return time.Duration(d) * time.Microsecond }
+
+func toPolicy(policy Policy) *C.patrol_Policy {
+	return &C.patrol_Policy{
+		site_gap:         toDuration(policy.SiteGap),
+		required_days:    C.int64_t(policy.RequiredDays),
+		evidence_span:    toDuration(policy.EvidenceSpan),
+		retry_interval:   toDuration(policy.RetryInterval),
+		recheck_interval: toDuration(policy.RecheckInterval),
+		patience:         toDuration(policy.Patience),
+	}
+}
+
+func fromPolicy(policy C.patrol_Policy) Policy {
+	return Policy{
+		SiteGap:         fromDuration(policy.site_gap),
+		RequiredDays:    int(policy.required_days),
+		EvidenceSpan:    fromDuration(policy.evidence_span),
+		RetryInterval:   fromDuration(policy.retry_interval),
+		RecheckInterval: fromDuration(policy.recheck_interval),
+		Patience:        fromDuration(policy.patience),
+	}
+}
+
+// withResponse lends the C form of a response to use.
+func withResponse(response Response, use func(*C.patrol_Response) error) error {
+	var converted C.patrol_Response
+	switch response := response.(type) {
+	case Answer:
+		// Go's collector can't see a pointer inside a union, so the text goes in C's memory.
+		location := escapeNonASCII(response.Location)
+		data := C.CString(location)
+		defer C.free(unsafe.Pointer(data))
+
+		converted.kind = C.patrol_Response_answer
+		*member[C.patrol_Answer](&converted.anon0) = C.patrol_Answer{
+			status:      C.int64_t(response.Status),
+			location:    C.patrol_Text{data: data, size: C.size_t(len(location))},
+			fingerprint: C.uint64_t(response.Fingerprint),
+			retry_after: toDuration(response.RetryAfter),
+		}
+	case NoAnswer:
+		converted.kind = C.patrol_Response_no_answer
+	case Blocked:
+		converted.kind = C.patrol_Response_blocked
+	case Abandoned:
+		converted.kind = C.patrol_Response_abandoned
+	default:
+		return ErrBadResponse
+	}
+	return use(&converted)
+}
+
+// A server can put any bytes in a header, and the library only takes UTF-8.
+func escapeNonASCII(location string) string {
+	var escaped strings.Builder
+	for _, b := range []byte(location) {
+		if b < 0x80 {
+			escaped.WriteByte(b)
+		} else {
+			fmt.Fprintf(&escaped, "%%%02X", b)
+		}
+	}
+	return escaped.String()
+}
+
+func fromInstruction(instruction *C.patrol_Instruction) Instruction {
+	link, decision := fromText(instruction.link), &instruction.decision
+	switch decision.kind {
+	case C.patrol_Decision_mark_dead:
+		seen := member[C.patrol_MomentList](&decision.anon0)
+		return Instruction{Action: MarkDead, Link: link, Seen: fromMoments(*seen)}
+	case C.patrol_Decision_update:
+		update := member[C.patrol_Update](&decision.anon0)
+		return Instruction{
+			Action: Update, Link: link, NewURL: fromText(update.new_url), Seen: fromMoments(update.seen),
+		}
+	case C.patrol_Decision_ask:
+		question := member[C.patrol_Question](&decision.anon0)
+		asked := Instruction{Action: AskPerson, Link: link, Reason: reasons[question.reason]}
+		if question.new_url.is_some {
+			asked.NewURL = fromText(question.new_url.value)
+		}
+		return asked
+	}
+	panic("patrol: the library has a decision that this package doesn't know")
+}
+
+var reasons = [...]Reason{
+	C.patrol_Reason_blocked:            ReasonBlocked,
+	C.patrol_Reason_throttled:          ReasonThrottled,
+	C.patrol_Reason_outage:             ReasonOutage,
+	C.patrol_Reason_broken:             ReasonBroken,
+	C.patrol_Reason_home_redirect:      ReasonHomeRedirect,
+	C.patrol_Reason_catch_all_redirect: ReasonCatchAllRedirect,
+	C.patrol_Reason_all_alike:          ReasonAllAlike,
+	C.patrol_Reason_unverified:         ReasonUnverified,
+	C.patrol_Reason_inconsistent:       ReasonInconsistent,
+	C.patrol_Reason_content_changed:    ReasonContentChanged,
+	C.patrol_Reason_revived:            ReasonRevived,
+}
+
+var standings = [...]Standing{
+	C.patrol_Standing_unchecked: Unchecked,
+	C.patrol_Standing_alive:     Alive,
+	C.patrol_Standing_suspect:   Suspect,
+	C.patrol_Standing_referred:  Referred,
+	C.patrol_Standing_moved:     Moved,
+	C.patrol_Standing_dead:      Dead,
+}
+
+// Only bad_policy owns memory, and that's freed with the heap of the Patrol that couldn't be made.
+func fromProblem(problem *C.patrol_Problem) error {
+	switch problem.kind {
+	case C.patrol_Problem_bad_policy:
+		return fmt.Errorf("%w: %s", ErrBadPolicy, fromText(*member[C.patrol_Text](&problem.anon0)))
+	case C.patrol_Problem_bad_url:
+		return ErrBadURL
+	case C.patrol_Problem_bad_status:
+		return ErrBadResponse
+	case C.patrol_Problem_unknown_ticket:
+		return ErrUnknownTicket
+	case C.patrol_Problem_damaged_snapshot:
+		return ErrDamagedSnapshot
+	}
+	panic("patrol: the library has a problem that this package doesn't know")
+}
