@@ -79,6 +79,8 @@ fn Link.next_address(self, url: Str) -> Address {
   Address.parse(url) else panic("a link's address was read when it was added")
 }
 
+export fn Patrol.urls(self) -> List<Text> { @links.keys() }
+
 export fn Patrol.status(self, url: Str) -> Status? {
   link = try @links.get(url)
   Status { standing: link.evidence.standing, failures: link.evidence.failures.times, due: link.due }

@@ -91,6 +91,7 @@ test "a link that's removed during a fetch keeps its site busy, and starts afres
   fetch = patrol.next_fetch(on_day(0)) else panic("a.org is ready")
   expect patrol.remove(link) and not patrol.remove(link) and patrol.status(link) is none
   expect patrol.add(link, on_day(0)) and not patrol.add(link, on_day(0))
+  expect patrol.urls() == [link]
   expect patrol.next_fetch(on_day(1)) is none
 
   expect patrol.report(fetch.ticket, code(403), on_day(1)).is_empty()

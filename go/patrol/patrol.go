@@ -108,6 +108,21 @@ func (p *Patrol) Remove(url string) (bool, error) {
 	return bool(wasThere), err
 }
 
+// Links returns every link on patrol, in no particular order.
+func (p *Patrol) Links() (urls []string, err error) {
+	err = p.call(func() error {
+		var result C.patrol_TextList
+		if err := p.check(C.patrol_try_Patrol_urls(p.heap, p.handle, &result)); err != nil {
+			return err
+		}
+		for _, url := range unsafe.Slice(result.data, result.size) {
+			urls = append(urls, fromText(url))
+		}
+		return p.check(C.patrol_try_drop_TextList(p.heap, &result))
+	})
+	return urls, err
+}
+
 // Status returns what's known about a link.
 func (p *Patrol) Status(url string) (status Status, err error) {
 	if !utf8.ValidString(url) {

@@ -123,6 +123,9 @@ func TestBadInputIsRefusedAndLosesNothing(t *testing.T) {
 	if !must(p.Remove("https://a.org/x")) {
 		t.Error("the link was lost")
 	}
+	if links := must(p.Links()); !reflect.DeepEqual(links, []string{"https://a.org/y"}) {
+		t.Errorf("the links are %v, want just the second", links)
+	}
 	p.Close()
 	expect(patrol.ErrClosed)(p.Save())
 }
