@@ -1,0 +1,108 @@
+package main
+
+import (
+	"encoding/json"
+	"fmt"
+	"net/http"
+	"net/http/httptest"
+	"os"
+	"path/filepath"
+	"slices"
+	"strings"
+	"sync/atomic"
+	"testing"
+	"time"
+
+	"citationpatrol/patrol"
+)
+
+func TestWeeklyRunsAgainstARealServer(t *testing.T) {
+	var open atomic.Int32
+	server := httptest.NewServer(http.HandlerFunc(func(w http.ResponseWriter, r *http.Request) {
+		if open.Add(1) > 1 {
+			t.Error("the site has two requests open")
+		}
+		defer open.Add(-1)
+		time.Sleep(time.Millisecond)
+		switch r.URL.Path {
+		case "/":
+			fmt.Fprint(w, "<h1>Welcome</h1>")
+		case "/alive", "/new":
+			fmt.Fprint(w, "<p>A story</p>")
+		case "/old":
+			http.Redirect(w, r, "/new", http.StatusMovedPermanently)
+		case "/retired":
+			http.Redirect(w, r, "/", http.StatusMovedPermanently)
+		case "/gone", "/uncited":
+			w.WriteHeader(http.StatusGone)
+		default:
+			fmt.Fprintf(w, "<p>Sorry, %s wasn't found at %d.</p>", r.URL.Path, time.Now().UnixNano())
+		}
+	}))
+	defer server.Close()
+
+	folder := t.TempDir()
+	links, state := filepath.Join(folder, "links"), filepath.Join(folder, "state")
+	paths := []string{"/alive", "/old", "/retired", "/gone", "/soft", "/uncited"}
+	var got []string
+	for run := range 6 {
+		if run == 1 {
+			paths = paths[:len(paths)-1]
+		}
+		text := server.URL + strings.Join(paths, "\n"+server.URL)
+		if err := os.WriteFile(links, []byte(text), 0o644); err != nil {
+			t.Fatal(err)
+		}
+
+		var out strings.Builder
+		b := bot{policy: patrol.DefaultPolicy(), transport: newTransport(true), out: &out}
+		b.policy.SiteGap = time.Millisecond
+		b.now = func() time.Time { return time.Now().Add(time.Duration(run) * 8 * 24 * time.Hour) }
+		if err := b.run(t.Context(), links, state, time.Minute); err != nil {
+			t.Fatal(err)
+		}
+		for line := range strings.Lines(strings.ReplaceAll(out.String(), server.URL, "")) {
+			var i patrol.Instruction
+			if err := json.Unmarshal([]byte(line), &i); err != nil {
+				t.Fatal(err)
+			}
+			got = append(got, fmt.Sprintf("day %d: %s %s [%s%s]", run*8, i.Action, i.Link, i.NewURL, i.Reason))
+		}
+	}
+
+	slices.Sort(got)
+	want := []string{
+		"day 16: mark-dead /gone []",
+		"day 16: mark-dead /soft []",
+		"day 16: update /old [/new]",
+		"day 32: ask-a-person /retired [home-redirect]",
+	}
+	if !slices.Equal(got, want) {
+		t.Errorf("got %q, want %q", got, want)
+	}
+}
+
+func TestAPrivateAddressIsNotFetched(t *testing.T) {
+	server := httptest.NewServer(http.HandlerFunc(func(http.ResponseWriter, *http.Request) {
+		t.Error("the server was reached")
+	}))
+	defer server.Close()
+	if got := fetch(t.Context(), newTransport(false), server.URL); got != (patrol.Blocked{}) {
+		t.Errorf("got %#v, want Blocked", got)
+	}
+}
+
+func TestRetryAfter(t *testing.T) {
+	now := time.Date(2027, 1, 4, 0, 0, 0, 0, time.UTC)
+	for header, want := range map[string]time.Duration{
+		"":                              0,
+		"soon":                          0,
+		"120":                           2 * time.Minute,
+		"99999999999999999999":          (1<<32 - 1) * time.Second,
+		"Mon, 04 Jan 2027 01:00:00 GMT": time.Hour,
+	} {
+		if got := retryAfter(header, now); got != want {
+			t.Errorf("%q: got %v, want %v", header, got, want)
+		}
+	}
+}
