@@ -51,6 +51,15 @@ test "a cited home page that fails once and then works isn't missing" {
   expect check.step(page(2), Moment.epoch(), edit probes)?.verdict == :doubtful(:inconsistent)
 }
 
+test "nor is a link that redirects to a home page which fails once and then leads on" {
+  var check = Check.new(Address.parse(link) else panic("it's valid")), probes = Probes.new()
+  for response in [redirect(301, "/"), code(404), redirect(302, "https://b.org/")] {
+    expect check.step(response, Moment.epoch(), edit probes) is none
+  }
+
+  expect check.step(page(2), Moment.epoch(), edit probes)?.verdict == :doubtful(:inconsistent)
+}
+
 test "being blocked or throttled, at the page or the home page, says nothing about the link" {
   (response, reason) = each(
     (code(403), Reason.blocked),

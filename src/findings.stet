@@ -53,8 +53,7 @@ fn Findings.judge_gone(self) -> Verdict {
 
 // Whether a control turned out to be another visit to the link itself.
 fn Findings.is_the_link(self, control: Landing) -> Bool {
-  control.walk.start.is_same_page(@page.walk.start)
-    or control.walk.address.is_same_page(@page.walk.address)
+  control.began_or_ended_at(@page.walk.start) or control.began_or_ended_at(@page.walk.address)
 }
 
 // A home page that's fetched much later says nothing about whether the site was up.
@@ -141,4 +140,8 @@ fn Landing.has_left_page(self) -> Bool { not @walk.address.is_same_page(@walk.st
 // Whether it ended at this page, going by either the path or the content.
 fn Landing.led_to(self, page: Address, fingerprint: Fingerprint) -> Bool {
   @walk.address.has_same_path(page) or @outcome == :page(fingerprint)
+}
+
+fn Landing.began_or_ended_at(self, page: Address) -> Bool {
+  @walk.start.is_same_page(page) or @walk.address.is_same_page(page)
 }
