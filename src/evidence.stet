@@ -85,6 +85,26 @@ pub fn Evidence.new() -> Evidence { Evidence {} }
 
 // Adds the verdict of a check. A decision is returned once, by the check that completes it.
 pub fn Evidence.record(edit self, verdict: Verdict, at: Moment, policy: Policy) -> Decision? {
+  spec before = old @failures.times
+
+  // Only a missing page adds a failure, and any sign of success clears them.
+  claim match verdict {
+    :missing => @failures.times == before or @failures.times == before + [at]
+    :unknown(_) => @failures.times == before
+    :alive(_) | :moved(_) => @failures.times.is_empty()
+    :doubtful(_) => @failures.times.is_empty() or @standing is :dead
+  }
+
+  // A link is marked dead exactly when a failure completes the evidence.
+  claim (result is some(:mark_dead(_)))
+    == (verdict is :missing and old @standing is not :dead and @failures.is_enough(policy))
+  claim if result is some(:mark_dead(times)) { times == @failures.times }
+
+  // A citation is only replaced by the address that this check found it to have moved to.
+  claim if result is some(:update(update)) {
+    verdict is :moved(destination) and update.new_url == destination.url
+  }
+
   if @standing is :dead { return @record_while_dead(verdict) }
 
   match verdict {
@@ -180,6 +200,9 @@ fn Evidence.suspect(edit self, at: Moment) {
 
 // Asks a person, unless the bot has already been told what to do about this link.
 pub fn Evidence.refer(edit self, reason: Reason) -> Decision? {
+  claim result is none | some(:ask(_))
+  claim @failures == old @failures
+
   if @standing is :referred | :moved | :dead { return none }
   @standing = :referred
   :ask(Question { reason })

@@ -21,6 +21,24 @@ pub data Findings {
 pub data NeedsControl { address: Address }
 
 pub fn Findings.verdict(self, probes: Probes) -> Verdict fails NeedsControl {
+  // A failure takes a page that's gone or is the same as an invented one, on a site that's up.
+  claim if succeeds and result is :missing {
+    (@page.outcome is :gone or (@page.outcome is :page(_) and @probe_gave_the_page()))
+      and @site_was_up()
+  }
+
+  // So a page that's blocked or throttled is never a failure, and a success is never overlooked.
+  claim if @page.outcome is :blocked | :throttled { succeeds and result is :unknown(_) }
+  claim if succeeds and @page.outcome is :page(_) { result is not :unknown(_) }
+
+  claim if succeeds and result is :moved(destination) {
+    destination.url == @page.walk.address.citation_url()
+      and @page.walk.is_permanent
+      and not @page.walk.address.looks_like_home()
+      and @is_unlike_home_of(@page.walk.start)
+      and @is_unlike_home_of(@page.walk.address)
+  }
+
   match @page.outcome {
     :page(fingerprint) => @judge_page(fingerprint, probes)
     :gone => @judge_gone()
@@ -33,6 +51,36 @@ pub fn Findings.verdict(self, probes: Probes) -> Verdict fails NeedsControl {
         if @control(@page.walk.address.home()).outcome is :page(_) { :broken } else { :outage }
       )
     }
+  }
+}
+
+spec fn is_home_of(control: Landing, address: Address) -> Bool {
+  start = control.walk.start
+  start.origin == address.origin and start.path == "/" and start.query is none
+}
+
+spec fn Findings.probe_gave_the_page(self) -> Bool {
+  any probe in @controls {
+    probe.walk.start == @probe_address() and probe.outcome == @page.outcome
+  }
+}
+
+spec fn Findings.site_was_up(self) -> Bool {
+  any home in @controls {
+    is_home_of(home, @page.walk.address)
+      and home.outcome is :page(_)
+      and 0s <= home.at - @page.at <= 24h
+  }
+}
+
+// The site's "/" was fetched, and led neither to the page's path nor to its content.
+spec fn Findings.is_unlike_home_of(self, address: Address) -> Bool {
+  reached = @page.walk.address
+  any home in @controls {
+    is_home_of(home, address)
+      and home.outcome is :page(_) | :gone
+      and home.outcome != @page.outcome
+      and not (home.walk.address.site == reached.site and home.walk.address.path == reached.path)
   }
 }
 

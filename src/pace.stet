@@ -26,6 +26,11 @@ pub fn Pace.new() -> Pace { Pace {} }
 
 // Starts the site's rest, now that a request for `address` has ended.
 pub fn Pace.record(edit self, address: Address, response: Response, now: Moment, policy: Policy) {
+  claim @rests_until is some(end) and end >= now + policy.site_gap
+  claim if response is :answer(answer) and answer.retry_after <= policy.patience {
+    @rests_until is some(end) and end >= now + answer.retry_after
+  }
+
   if trouble_in(response) is some(reason) {
     @trouble = match @trouble {
       some(run) => Trouble { since: run.since, strikes: min(run.strikes + 1, max_strikes), reason }

@@ -31,6 +31,11 @@ pub fn Walk.new(start: Address) -> Walk { Walk { start, address: start } }
 
 // Takes in the response to a request for `address`. Returns none if another request is needed.
 pub fn Walk.step(edit self, response: Response) -> Outcome? {
+  claim (result is some(:gone)) == (response is :answer(given) and given.status is 404 | 410)
+  claim (result is some(:page(_)))
+    == (response is :answer(given) and given.status is 200..=299 | 304 and given.status != 202)
+  claim @start == old @start
+
   answer = match response {
     :answer(answer) => answer
     :no_answer => return :no_answer

@@ -1,0 +1,46 @@
+// Laws about a whole series of calls. This file is only here for its proofs.
+
+import ./src/evidence { Evidence, Verdict }
+import ./src/policy { Policy }
+import ./src/streak { are_separate_days }
+
+pub data Checked { verdict: Verdict, at: Moment }
+
+// Some check failed at this time, and no check after it showed any sign of success.
+spec fn is_unanswered_failure(history: [Checked], time: Moment) -> Bool {
+  any i in 0..history.size {
+    history[i].verdict is :missing
+      and history[i].at == time
+      and every later in i..history.size { history[later].verdict is :missing | :unknown(_) }
+  }
+}
+
+// Gives a new link any history of checks. Returns the failures that the last check marks it dead
+// with, if it does.
+pub fn marked_dead(history: [Checked], policy: Policy) -> List<Moment>? {
+  claim if result is some(times) {
+    times.size >= policy.required_days
+      and are_separate_days(times)
+      and times[times.size - 1] - times[0] >= policy.evidence_span
+      and every time in times { is_unanswered_failure(history, time) }
+  }
+
+  var evidence = Evidence.new(), marked: List<Moment>? = none
+  for done, check in history {
+    invariant evidence.standing is :dead
+      or every time in evidence.failures.times { is_unanswered_failure(history[..done], time) }
+    invariant if marked is some(times) {
+      times.size >= policy.required_days
+        and are_separate_days(times)
+        and times[times.size - 1] - times[0] >= policy.evidence_span
+        and every time in times { is_unanswered_failure(history[..done], time) }
+    }
+
+    marked = match evidence.record(check.verdict, check.at, policy) {
+      some(:mark_dead(times)) => times
+      else => none
+    }
+  }
+
+  marked
+}
