@@ -1,6 +1,9 @@
 // Chooses which cited links to recheck, and decides when one is dead or has moved. The bot that
 // calls this keeps the network, the edits and the clock.
 
+// A panic would cost the bot all that it had learned since its last snapshot.
+must only panic explicitly
+
 import bytes { Bytes }
 import crc
 import ./src/address { Address }
@@ -22,6 +25,15 @@ pub type Patrol {
   next_ticket: Int = 1,
   probes: Probes = Probes.new(),
 }
+  // No site has two requests open.
+  claim every ticket, request in @requests {
+    every other_ticket, other in @requests {
+      ticket == other_ticket or request.address.site != other.address.site
+    }
+  }
+  claim every ticket, request in @requests {
+    ticket < @next_ticket and @schedule.is_open(request.address.site)
+  }
 
 type Link {
   due: Moment,
@@ -91,6 +103,16 @@ export fn Patrol.next_fetch_time(self) -> Moment? { @schedule.next_start() }
 
 // Returns a request that the bot may start now. Its site gets no other until it has been reported.
 export fn Patrol.next_fetch(edit self, now: Moment) -> Fetch? {
+  claim (result is not none) == ((old self).next_fetch_time() is some(time) and time <= now)
+  claim if result is some(fetch) {
+    @requests.get(fetch.ticket) is some(request)
+      and fetch.site == request.address.site
+      and fetch.url == request.address.request_url()
+      and now >= (@schedule.rests_until(fetch.site) else now)
+  }
+
+  claim every ticket, request in old @requests { @requests.get(ticket) == request }
+
   turn = try @schedule.start(now)
   edit link = @links.get(turn.link) else panic("a link leaves the schedule when it's removed")
   address = link.next_address(turn.link)
@@ -112,6 +134,18 @@ export fn Patrol.report(
   response: Response,
   now: Moment,
 ) -> List<Instruction> fails Problem {
+  // Only this request is closed, and its site now rests.
+  claim every other: Int {
+    other == ticket or @requests.get(other) == (old @requests).get(other)
+  }
+
+  claim if succeeds {
+    not @requests.has(ticket)
+      and (old @requests).get(ticket) is some(request)
+      and @schedule.rests_until(request.address.site) is some(end)
+      and end >= now + @policy.site_gap
+  }
+
   if response is :answer(answer) and not 100 <= answer.status <= 999 { fail :bad_status }
   request = @requests.swap_remove(ticket) else fail :unknown_ticket
   site = request.address.site

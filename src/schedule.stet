@@ -1,14 +1,20 @@
 // Decides whose turn it is. Each link waits at the site that its next request goes to, and each
 // site serves one request at a time, for the link that has been due the longest.
 
-import sorted { SortedSet }
+import sorted { SortedMap, SortedSet }
 import ./pace { Pace }
 
 pub type Schedule {
   sites: Map<Text, Site> = Map(),
-  // Each site that could start a request, under its `ready_at`.
-  agenda: SortedSet<(Moment, Text)> = SortedSet.new(),
+  // Each site that could start a request, under the time from which it could.
+  agenda: SortedMap<(Moment, Text), ()> = SortedMap.new(),
 }
+  claim @agenda.is_valid()
+  claim every entry in @agenda.entries() {
+    @sites.get(entry.key.1) is some(site)
+      and site.listed_at == entry.key.0
+      and site.is_free_at(entry.key.0)
+  }
 
 type Site {
   pace: Pace = Pace.new(),
@@ -16,6 +22,12 @@ type Site {
   queue: SortedSet<(Moment, Text)> = SortedSet.new(),
   // Whether a request has been handed out and not yet reported.
   is_open: Bool = false,
+  // Its time on the agenda.
+  listed_at: Moment? = none,
+}
+
+spec fn Site.is_free_at(self, time: Moment) -> Bool {
+  not @is_open and time >= (@pace.rests_until else time)
 }
 
 pub data Turn { site: Text, link: Text }
@@ -29,28 +41,55 @@ fn Site.ready_at(self) -> Moment? {
 
 pub fn Schedule.new() -> Schedule { Schedule {} }
 
+pub spec fn Schedule.is_open(self, name: Str) -> Bool {
+  @sites.get(name) is some(site) and site.is_open
+}
+
+pub spec fn Schedule.rests_until(self, name: Str) -> Moment? { @sites.get(name)?.pace.rests_until }
+
+pub spec fn Schedule.agrees_on(self, other: Schedule, name: Str) -> Bool {
+  @is_open(name) == other.is_open(name) and @rests_until(name) == other.rests_until(name)
+}
+
 // Every change to a site goes through here, which keeps the agenda in step with it.
 inline fn Schedule.change_site(edit self, name: Str, change: fn(edit Site)) {
   edit site = @sites.get_or_insert(name, Site {})
-  if site.ready_at() is some(before) { _ = @agenda.remove((before, name)) }
+  if site.listed_at is some(before) { _ = @agenda.remove((before, name)) }
   change(edit site)
-  if site.ready_at() is some(after) { _ = @agenda.add((after, name)) }
+  site.listed_at = site.ready_at()
+  if site.listed_at is some(after) { _ = @agenda.put((after, name), ()) }
 }
 
 pub fn Schedule.enqueue(edit self, name: Str, link: Str, due: Moment) {
+  claim every any_site: Text { @agrees_on(old self, any_site) }
+
   @change_site(name, (edit site) => { _ = site.queue.add((due, link)) })
 }
 
 pub fn Schedule.dequeue(edit self, name: Str, link: Str, due: Moment) {
+  claim every any_site: Text { @agrees_on(old self, any_site) }
+
   @change_site(name, (edit site) => { _ = site.queue.remove((due, link)) })
 }
 
 // When `start` will next have a request, unless something else changes first.
-pub fn Schedule.next_start(self) -> Moment? { (try @agenda.first()).0 }
+pub fn Schedule.next_start(self) -> Moment? { (try @agenda.first()).key.0 }
 
 // Opens the request that has been ready for the longest, if any is ready.
 pub fn Schedule.start(edit self, now: Moment) -> Turn? {
-  (ready_at, name) = copy try @agenda.first()
+  claim (result is not none) == ((old self).next_start() is some(time) and time <= now)
+  claim if result is some(turn) {
+    not (old self).is_open(turn.site)
+      and @is_open(turn.site)
+      and now >= (@rests_until(turn.site) else now)
+  }
+
+  claim every name: Text {
+    @rests_until(name) == (old self).rests_until(name)
+      and (result?.site == name or @is_open(name) == (old self).is_open(name))
+  }
+
+  (ready_at, name) = copy (try @agenda.first()).key
   if ready_at > now { return none }
 
   (due, link) = copy @sites.get(name)?.queue.first() else panic("a site on the agenda has a queue")
@@ -70,6 +109,9 @@ pub fn Schedule.paces(self) -> Map<Text, Pace> {
 
 // Closes the site's request, if it has one. The pace says how long it now rests.
 pub fn Schedule.finish(edit self, name: Str, pace: Pace) {
+  claim not @is_open(name) and @rests_until(name) == pace.rests_until
+  claim every other: Text { other == name or @agrees_on(old self, other) }
+
   @change_site(name, (edit site) => {
     site.is_open = false
     site.pace = pace
