@@ -23,7 +23,10 @@ const (
 	maxBodyBytes = 1 << 20
 )
 
-var errPrivate = errors.New("not a public address")
+var (
+	errPrivate = errors.New("not a public address")
+	errWall    = errors.New("a CAPTCHA or a sign-in form in place of the page")
+)
 
 // newTransport refuses private addresses unless they're allowed, since anyone can add a citation.
 func newTransport(allowPrivate bool) http.RoundTripper {
@@ -48,7 +51,7 @@ func fetch(ctx context.Context, transport http.RoundTripper, address string) pat
 		return answer
 	case ctx.Err() != nil:
 		return patrol.Abandoned{}
-	case errors.Is(err, errPrivate):
+	case errors.Is(err, errPrivate), errors.Is(err, errWall):
 		return patrol.Blocked{}
 	default:
 		return patrol.NoAnswer{}
@@ -80,6 +83,9 @@ func get(ctx context.Context, transport http.RoundTripper, address string) (patr
 		if err != nil {
 			return patrol.Answer{}, err
 		}
+		if isWall(string(body)) {
+			return patrol.Answer{}, errWall
+		}
 		answer.Fingerprint = fingerprint(string(body), request.URL)
 	}
 	return answer, nil
@@ -99,6 +105,17 @@ func retryAfter(header string, now time.Time) time.Duration {
 
 var notText = regexp.MustCompile(`(?is)<script.*?</script>|<style.*?</style>|<[^>]*>|[0-9]+`)
 
+var wallSigns = regexp.MustCompile(`(?i)captcha|type=["']?password`)
+
+// isWall spots a CAPTCHA or a sign-in form that's served with a 200, which the patrol would take
+// for an error page. A long page with one is probably an article with a form beside it.
+func isWall(body string) bool {
+	const maxWallWords = 200
+	return wallSigns.MatchString(body) && len(words(body)) <= maxWallWords
+}
+
+func words(body string) []string { return strings.Fields(notText.ReplaceAllString(body, " ")) }
+
 // fingerprint hashes a page's words. It leaves out what makes one error page differ from the next:
 // markup, numbers and the address that was asked for.
 func fingerprint(body string, address *url.URL) uint64 {
@@ -108,6 +125,6 @@ func fingerprint(body string, address *url.URL) uint64 {
 		).Replace(body)
 	}
 	hash := fnv.New64a()
-	io.WriteString(hash, strings.Join(strings.Fields(notText.ReplaceAllString(body, " ")), " "))
+	io.WriteString(hash, strings.Join(words(body), " "))
 	return hash.Sum64()
 }

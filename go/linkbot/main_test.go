@@ -92,6 +92,23 @@ func TestAPrivateAddressIsNotFetched(t *testing.T) {
 	}
 }
 
+func TestAWallThatClaimsSuccessIsBlocked(t *testing.T) {
+	for body, want := range map[string]bool{
+		`Please sign in. <input type="password">`:                       true,
+		`<div class="g-recaptcha"></div> Are you a robot?`:              true,
+		strings.Repeat("A long story. ", 100) + `<input type=password>`: false,
+		`Sorry, that page wasn't found.`:                                false,
+	} {
+		server := httptest.NewServer(http.HandlerFunc(func(w http.ResponseWriter, _ *http.Request) {
+			fmt.Fprint(w, body)
+		}))
+		if got := fetch(t.Context(), newTransport(true), server.URL); (got == patrol.Blocked{}) != want {
+			t.Errorf("%.40q: got %#v", body, got)
+		}
+		server.Close()
+	}
+}
+
 func TestRetryAfter(t *testing.T) {
 	now := time.Date(2027, 1, 4, 0, 0, 0, 0, time.UTC)
 	for header, want := range map[string]time.Duration{
