@@ -11,6 +11,12 @@
   it lasts, so a person is asked.
 - **Is a redirect to the home page a failure?** Not here, since consent walls and regional blocks do
   the same. A person is asked.
+- **Is an error page that claims success a failure?** Here it is, if it's served with no redirect and
+  the home page differs. A sign-in wall or an empty script-driven page that's served the same way looks
+  just like one, so the bot has to report those as blocked. linkbot only spots simple walls. Sending
+  all such pages to a person would be safer, and much more work for them.
+- **What if the bot never reports a fetch?** Its site stays closed until the patrol is restored, since
+  a timeout here could open a second request while the first was still running.
 
 ## Rules that must always hold
 1. A link is marked dead only after the required failures, on separate days, with no success between
@@ -20,3 +26,32 @@
 4. A site gets its rest between visits, and a longer one when it asks for that.
 5. A redirect to a home page never replaces a citation.
 6. No link is forgotten: each one is checked again, even after the bot restarts.
+
+## Other rules
+- A link is known by its exact text, so two spellings of one address are checked separately.
+- An address with a user name or a non-ASCII host is refused. Give such a host in its `xn--` form.
+- A policy needs a positive gap, at least 2 required days, and intervals and patience of at least a day.
+- 200 to 299 and 304 are successes. 202, 999 and any 4xx but 404, 408, 410 and 429 are blocks. 429, or
+  503 with a Retry-After, is throttling.
+- Server errors, timeouts and redirect loops are never failures. A check follows up to 20 redirects.
+- A site whose home page never works can't have its links marked dead. They go to a person.
+- A doubtful success, such as a redirect to the home page, also clears the failures. A block or an
+  outage leaves them as they were.
+- A block, throttling, a server error or no answer rests the site for a minute. That doubles with each
+  one in a row, up to a day.
+- After 12 or more of those in a row, over at least the policy's patience, every link that waits at the
+  site goes to a person.
+- Retry-After is followed up to the policy's patience.
+- A person is asked once about a link that stays in question. It stays on patrol, as a dead one does,
+  and can still be marked dead or updated.
+- A temporary redirect, or one from https to http, never updates a citation.
+- An update keeps the citation's fragment, unless the redirect gives its own.
+- An address looks like a home page if its path has only two-letter language codes and names such as
+  `index`, `default` or `home`, whatever its query. Such an address never replaces a citation.
+- A cited home page is alive if it leads to any working page on its own site.
+- A server gets about one probe a day for its healthy links. Each suspected error page, and each
+  redirect to another page, gets one of its own.
+- After a restore, every known site rests for one gap. A damaged snapshot is refused.
+- The bot's clock is trusted. If it jumps back, things only wait longer. A time far in the future
+  delays the links and sites that were given it until then.
+- linkbot doesn't fetch loopback or private addresses unless it's told to, and reports them as blocked.

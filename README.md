@@ -1,4 +1,100 @@
 # Citation Link Patrol
 
-A library for a Go bot. It chooses which cited web links to recheck, and decides when one is dead or
-has moved.
+A library for a Go bot that looks after an encyclopedia's cited links. It chooses which links to
+recheck, spaces the visits to each site, and gathers evidence over weeks before it calls a link dead
+or moved. The bot keeps the network, the edits and the clock.
+
+## Build it and try it
+This needs Stet, Go and a C compiler.
+
+    stet release patrol.stet --lib c -o go/patrol/lib
+    cd go
+    echo https://example.org/report > /tmp/links.txt
+    go run ./linkbot -links /tmp/links.txt -state /tmp/patrol.state -for 30s
+
+linkbot is a small caller, meant to be run every day. It checks the links that are due, and prints
+each instruction as a line of JSON, so it prints nothing in its first two weeks. It doesn't edit
+articles or read robots.txt.
+
+## Call it from Go
+The package is `citationpatrol/patrol`, in go/patrol. This is its example, without error handling:
+
+```go
+p, _ := patrol.New(patrol.DefaultPolicy())
+defer p.Close()
+now := time.Date(2027, 1, 4, 12, 0, 0, 0, time.UTC)
+p.Add("https://example.org/report", now)
+
+for range 6 {
+	now, _, _ = p.NextFetchTime() // A real bot would sleep until then.
+	fetch, _ := p.NextFetch(now)
+	answer := patrol.Answer{Status: 404}
+	if fetch.URL == "https://example.org/" {
+		answer = patrol.Answer{Status: 200, Fingerprint: 42}
+	}
+	instructions, _ := p.Report(fetch.Ticket, answer, now)
+	for _, todo := range instructions {
+		fmt.Println(now.Format(time.DateOnly), todo.Action, todo.Link)
+	}
+}
+// Output: 2027-01-18 mark-dead https://example.org/report
+```
+
+The bot has to:
+- **Make one request for each fetch, and follow no redirects.** Each hop comes back as a fetch of its
+  own, when its site is free.
+- **Report every fetch,** as `Abandoned` if need be. Its site gets no other until then.
+- **Fingerprint each page's text,** without what varies, such as dates and the requested address.
+- **Report `Blocked` for a CAPTCHA or a sign-in wall** that's served with a 200.
+- **Carry out or store each instruction before it saves,** since each is given once. After an update,
+  `Remove` the old link and `Add` the new one. `Save` and `Restore` keep the evidence between runs.
+
+## What it decides
+| Instruction | When, under the default policy |
+|-|-|
+| fetch | A link is due: every 30 days, or every 7 while it's in question. A site rests 10 seconds between requests. Home pages and invented addresses are fetched for comparison. |
+| mark-dead | On 3 separate days, over at least 14, the page gave a 404, a 410 or the same page as an invented address, while its home page worked. There was no success in between. |
+| update | On 3 separate days, over at least 14, the link redirected permanently to one working page, which isn't a home page, an error page or where invented addresses lead. |
+| ask-a-person | The link has been in question for 30 days. The last two reasons below don't wait for that. |
+
+| Reason | Meaning |
+|-|-|
+| blocked, throttled | The site refuses the bot, or tells it to slow down. |
+| outage | The home page doesn't work either. |
+| broken | The site is up, but the page has a server error, no answer or a bad redirect. |
+| home-redirect | The link leads to a home page. |
+| catch-all-redirect | The link leads where invented addresses do, such as an error or sign-in page. |
+| all-alike | Every address gives one page, as on a parked domain. |
+| unverified | The requests for comparison got no usable answer. |
+| inconsistent | The checks keep contradicting each other. |
+| content-changed | The link has moved, but to a page that differs from the one last seen. |
+| revived | A link that was marked dead works again. |
+
+NOTES.md has the finer rules. A million links take about 9 seconds to add, check once, save and
+restore, with a peak of 900 MB of memory and a 100 MB snapshot.
+
+## What's proved
+- **Dead links.** Whatever a link's checks find, it's marked dead only after the required failures, at
+  least 24 hours apart and over the required span, with no success since the first.
+- **Failures.** A check is a failure only if the page gave a 404, a 410 or the same page as an invented
+  address, and the site's home page worked within the next day. A page that's blocked or throttled is
+  never a failure.
+- **One request for each site.** A patrol never has two fetches open for one site, and only a report
+  closes one.
+- **Rests.** A report starts a rest of at least the site gap, and no fetch is handed out for a site
+  that's resting. A rest covers any Retry-After up to the policy's patience.
+- **Updates.** A citation is only replaced by an address that the check reached. Its path isn't `/`, and
+  neither its path nor its content is that of the page where the old or the new site's `/` led.
+
+Those are proofs about each stage: reading a response, judging a check, adding up the evidence, and
+scheduling. Some guards are only checked at run time: that a queued link exists and waits at the right
+site, and that a site whose turn it is has one.
+
+## What's only tested
+- That the stages hand each other the right values. A generated test checks the rules from outside, on
+  an erratic web with overlapping fetches and restarts.
+- Reading addresses, which site each belongs to, and other spellings of a home page, such as `/en/`.
+- That links do get rechecked, marked, updated and asked about, and the days that an update needs.
+- Backing off, sharing probes, saving and restoring.
+- The Go package and linkbot, with many goroutines, a real local server and a million links.
+  test/hosts.sh runs those tests.
