@@ -84,7 +84,7 @@ restore, with a peak of 900 MB of memory and a 100 MB snapshot.
 - **Rests.** A report starts a rest of at least the site gap, and no fetch is handed out for a site
   that's resting. A rest covers any Retry-After up to the policy's patience.
 - **Updates.** A citation is only replaced by an address that the check reached. Its path isn't `/`, and
-  neither its path nor its content is that of the page where the old or the new site's `/` led.
+  it isn't the page that the old or the new site's `/` led to, by either address or fingerprint.
 
 Those are proofs about each stage: reading a response, judging a check, adding up the evidence, and
 scheduling. Some guards are only checked at run time: that a queued link exists and waits at the right
@@ -97,4 +97,4 @@ site, and that a site whose turn it is has one.
 - That links do get rechecked, marked, updated and asked about, and the days that an update needs.
 - Backing off, sharing probes, saving and restoring.
 - The Go package and linkbot, with many goroutines, a real local server and a million links.
-  test/hosts.sh runs those tests.
+  test/hosts.sh runs those tests. It leaves an unproved build in go/patrol/lib, so build again to ship.

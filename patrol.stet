@@ -35,6 +35,16 @@ pub type Patrol {
     ticket < @next_ticket and @schedule.is_open(request.address.site)
   }
 
+  // Only a report closes a request, or changes a site's rest.
+  claim every method except [report] {
+    every ticket, request in old @requests { @requests.get(ticket) == request }
+  }
+  claim every method except [report] {
+    every site: Text {
+      @schedule.rests_until(site) == (old @schedule).rests_until(site)
+    }
+  }
+
 type Link {
   due: Moment,
   evidence: Evidence = Evidence.new(),
@@ -110,8 +120,6 @@ export fn Patrol.next_fetch(edit self, now: Moment) -> Fetch? {
       and fetch.url == request.address.request_url()
       and now >= (@schedule.rests_until(fetch.site) else now)
   }
-
-  claim every ticket, request in old @requests { @requests.get(ticket) == request }
 
   turn = try @schedule.start(now)
   edit link = @links.get(turn.link) else panic("a link leaves the schedule when it's removed")
