@@ -1,22 +1,7 @@
 # Notes
 
 ## Open questions about the spec
-- **What is a site?** Here it's a host name without a leading `www.`, whatever the scheme or port.
-  So `a.example.org` and `b.example.org` are two sites, and can be visited at the same time. Joining
-  them would need the public suffix list, and would make one site of every blog on a platform.
-- **How many failures are required?** The spec gives no numbers, so they're a policy. The default is
-  three failures over at least two weeks.
-- **What are separate days?** Here, at least 24 hours apart, so 23:59 and 00:01 count once.
-- **Is a site that never comes back dead?** Not by itself. An outage is never a failure, however long
-  it lasts, so a person is asked.
-- **Is a redirect to the home page a failure?** Not here, since consent walls and regional blocks do
-  the same. A person is asked.
-- **Is an error page that claims success a failure?** Here it is, if it's served with no redirect and
-  the home page differs. A sign-in wall or an empty script-driven page that's served the same way looks
-  just like one, so the bot has to report those as blocked. linkbot only spots simple walls. Sending
-  all such pages to a person would be safer, and much more work for them.
-- **What if the bot never reports a fetch?** Its site stays closed until the patrol is restored, since
-  a timeout here could open a second request while the first was still running.
+None.
 
 ## Rules that must always hold
 1. A link is marked dead only after the required failures, on separate days, with no success between
@@ -28,6 +13,16 @@
 6. No link is forgotten: each one is checked again, even after the bot restarts.
 
 ## Other rules
+- A site is a host name without a leading `www.`, whatever the scheme or port. So `a.example.org` and
+  `b.example.org` are two sites, and can be visited at the same time.
+- The required failures are a policy. The default is three over at least two weeks.
+- Separate days are at least 24 hours apart, so 23:59 and 00:01 count once.
+- An outage is never a failure, however long it lasts. A person is asked.
+- A redirect to the home page isn't a failure. A person is asked.
+- An error page that claims success is a failure if it's served with no redirect and the home page
+  differs. A sign-in wall or an empty script-driven page looks the same, so the bot has to report those
+  as blocked. linkbot only spots simple walls.
+- A fetch that's never reported keeps its site closed until the patrol is restored.
 - A link is known by its exact text, so two spellings of one address are checked separately.
 - An address with a user name or a non-ASCII host is refused. Give such a host in its `xn--` form.
 - A policy needs a positive gap, at least 2 required days, and intervals and patience of at least a day.
