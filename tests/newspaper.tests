@@ -1,0 +1,95 @@
+// One site with many pages, and a bot that fetches as soon as it may and is answered at once.
+
+import ../patrol { Instruction, Patrol }
+import ../src/evidence { Question, Reason }
+import ../src/policy { Policy, day }
+import ../src/response { Response }
+import ../src/web { code, page }
+
+pub const home = "https://news.example/"
+
+pub fn on_day(number: Int) -> Moment { Moment.epoch() + number * day }
+
+// What an address answers, before and after the day when the site changes.
+pub data Page { before: Response, after: Response }
+
+pub fn steady(response: Response) -> Page { Page { before: response, after: response } }
+
+pub data Newspaper {
+  pages: Map<Text, Page> = Map.of_pairs([(home, steady(page(0)))]),
+  // What every other address answers.
+  invented: Page = steady(code(404)),
+  change_day: Int = 0,
+}
+
+fn Newspaper.respond(self, url: Str, now: Moment) -> Response {
+  found = @pages.get(url) else @invented
+  if now < on_day(@change_day) { found.before } else { found.after }
+}
+
+pub data Given { instruction: Instruction, at: Moment }
+
+pub data Bot {
+  patrol: Patrol,
+  restarts_daily: Bool = false,
+  now: Moment = Moment.epoch(),
+  requests: List<Moment> = [],
+  visits: Map<Text, List<Moment>> = Map(),
+  // The instructions about each link.
+  given: Map<Text, List<Given>> = Map(),
+}
+
+pub fn Bot.new(urls: [Text]) -> Bot {
+  var patrol = Patrol.new(Policy {})
+  for url in urls { _ = patrol.add(url, on_day(0)) }
+  Bot { patrol }
+}
+
+pub fn Bot.run(edit self, site: Newspaper, until_day: Int = 120) {
+  for number in (@now - on_day(0)) / day..until_day {
+    @run_until(site, on_day(number + 1))
+    if @restarts_daily { @patrol = Patrol.restore(@patrol.save(), Policy {}, @now) }
+  }
+}
+
+fn Bot.run_until(edit self, site: Newspaper, end: Moment) {
+  while @patrol.next_fetch_time() is some(time) and time < end {
+    @now = max(@now, time)
+    fetch = @patrol.next_fetch(@now) else panic("a fetch was promised for now")
+    @requests.push(@now)
+    @visits.get_or_insert(fetch.url, []).push(@now)
+    for instruction in @patrol.report(fetch.ticket, site.respond(fetch.url, @now), @now) {
+      @given.get_or_insert(instruction.link, []).push(Given { instruction, at: @now })
+    }
+  }
+
+  @now = end
+}
+
+// The longest that an address has gone without a visit, from day 0 until now.
+pub fn Bot.longest_wait(self, url: Str) -> Duration {
+  var longest = 0s, last = on_day(0)
+  for time in (@visits.get(url) else []) + [@now] {
+    longest = max(longest, time - last)
+    last = time
+  }
+
+  longest
+}
+
+pub fn Bot.expect_working(self, url: Str) {
+  expect @given.get(url) is none
+  expect @longest_wait(url) <= 32 * day
+}
+
+pub fn Bot.expect_asked(self, url: Str, reason: Reason, first_day: Int, last_day: Int) {
+  expect @given.get(url) is some([only])
+    and only.instruction.decision == :ask(Question { reason })
+    and on_day(first_day) <= only.at <= on_day(last_day)
+}
+
+pub fn Bot.expect_dead(self, url: Str, last_day: Int) {
+  expect @given.get(url) is some([only])
+    and only.instruction.decision is :mark_dead(_)
+    and only.at <= on_day(last_day)
+}
