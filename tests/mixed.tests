@@ -1,0 +1,110 @@
+// Draws sites with any mix of working and forbidden pages, in any order. Each link has to get what
+// it would if it were the only one.
+
+import ../patrol { Patrol }
+import ../src/policy { Policy, day }
+import ../src/web { code, page, redirect }
+import ./newspaper { Bot, Newspaper, Page, home, on_day, steady }
+
+const change_day = 20
+
+// The last three work until the day of the change.
+type Fate = works | forbidden | closes | vanishes | moves
+
+type Count = Int where 1 <= it <= 60
+type Hours = Int where 0 <= it <= 48
+
+// Links that are checked one after another. They may be cited by way of another site's redirect.
+data Section { fate: Fate, count: Count, first_due: Hours, is_resolved: Bool }
+
+type Sections = List<Section> where it.size <= 6
+type Home = works | redirects | missing | refused
+
+data Cited { url: Text, fate: Fate, due: Moment }
+
+fn Newspaper.add_home(edit self, kind: Home) {
+  @pages["{home}en/"] = steady(page(0))
+  @pages[home] = steady(match kind {
+    :works => page(0)
+    :redirects => redirect(302, "/en/")
+    :missing => code(404)
+    :refused => code(403)
+  })
+
+  if kind is :refused { @invented = steady(code(403)) }
+}
+
+fn Newspaper.add_section(edit self, name: Str, section: Section) -> List<Cited> {
+  var links = List<Cited>()
+  for i in 0..section.count {
+    var url = "{home}{name}/story{i}"
+    story = page(u64(@pages.size))
+    @pages["{url}-new"] = steady(story)
+    @pages[url] = match section.fate {
+      :works => steady(story)
+      :forbidden => steady(code(403))
+      :closes => Page { before: story, after: code(403) }
+      :vanishes => Page { before: story, after: code(404) }
+      :moves => Page { before: story, after: redirect(301, "{url}-new") }
+    }
+
+    if section.is_resolved and section.fate is not :moves {
+      resolver = "https://doi.example/{name}/story{i}"
+      @pages[resolver] = steady(redirect(302, url))
+      url = resolver
+    }
+
+    links.push(Cited { url, fate: section.fate, due: on_day(0) + section.first_due * 1h })
+  }
+
+  links
+}
+
+// It takes a working home page to mark a link dead or to update it.
+fn can_be_judged(fate: Fate, kind: Home) -> Bool {
+  kind is :works | :redirects or fate is not :vanishes | :moves
+}
+
+fn expect_each_link_judged_alone(sections: [Section], kind: Home, restarts_daily: Bool) {
+  var site = Newspaper { change_day }, links = List<Cited>()
+  site.add_home(kind)
+  site.pages["https://doi.example/"] = steady(code(404))
+
+  // A site whose home page is refused can only be known by links that have worked.
+  if kind is :refused {
+    first = Section { fate: :works, count: 60, first_due: 0, is_resolved: false }
+    links = site.add_section("first", first)
+  }
+
+  for i, section in sections {
+    if can_be_judged(section.fate, kind) { links.append(site.add_section("section{i}", section)) }
+  }
+
+  var bot = Bot { patrol: Patrol.new(Policy {}), restarts_daily }
+  for link in links { _ = bot.patrol.add(link.url, link.due) }
+  bot.run(site, 80)
+
+  for link in links {
+    match link.fate {
+      :works => {
+        expect bot.given.get(link.url) is none and bot.longest_wait(link.url) <= 31 * day
+        expect bot.visits.get(link.url) is some([first, ..]) and first < link.due + day
+      }
+      :forbidden => bot.expect_asked(link.url, :blocked, 30, 40)
+      :closes => bot.expect_asked(link.url, :blocked, 60, 70)
+      :vanishes => bot.expect_dead(link.url, 50)
+      :moves => expect bot.given.get(link.url) is some([only])
+        and only.instruction.decision is :update(_)
+        and only.at <= on_day(50)
+    }
+  }
+}
+
+test "forbidden pages concern no other link" (
+  sections: Sections,
+  kind: Home,
+  restarts_daily: Bool,
+) {
+  set_time_limit(120s)
+  expect_each_link_judged_alone(sections, kind, restarts_daily)
+}

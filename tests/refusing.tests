@@ -1,0 +1,51 @@
+// A site that refuses everything, of any size, against a plain model of when it's visited. Requests
+// for comparison mustn't add to what a bot that only fetched the links would make.
+
+import ../patrol { Patrol }
+import ../src/policy { Policy, day }
+import ../src/web { code }
+import ./newspaper { Bot, Newspaper, home, on_day, steady }
+
+data ModelLink { due: Moment, first_blocked: Moment? = none, is_asked: Bool = false }
+
+// The times of the requests in 120 days, under the default policy.
+fn model_requests(dues: [Moment]) -> List<Moment> {
+  var links = dues.map(due => ModelLink { due }), requests = List<Moment>()
+  var rest = 1m, free_at = on_day(0)
+  while links.find_min_by(link => link.due) is some(next) {
+    now = max(links[next].due, free_at)
+    if now >= on_day(120) { break }
+    requests.push(now)
+    free_at = now + rest
+    rest = min(rest * 2, day)
+
+    edit link = links[next]
+    since = link.first_blocked else now
+    link.first_blocked = since
+    link.is_asked = link.is_asked or now - since >= 30 * day
+    link.due = now + if link.is_asked { 30 * day } else { 7 * day }
+    if requests.size >= 12 and now - requests[0] >= 30 * day {
+      for edit other in links { other.is_asked = true }
+    }
+  }
+
+  requests
+}
+
+fn expect_no_extra_requests(dues: [Moment]) {
+  var bot = Bot { patrol: Patrol.new(Policy {}) }
+  for i, due in dues { _ = bot.patrol.add("{home}story/{i}", due) }
+  bot.run(Newspaper { pages: Map(), invented: steady(code(403)) })
+  expect bot.requests == model_requests(dues)
+  for i in 0..dues.size { bot.expect_asked("{home}story/{i}", :blocked, 30, 70) }
+}
+
+test "links that are added together" {
+  expect_no_extra_requests(List.filled(each(1..45), on_day(0)))
+}
+
+type Hours = Int where 0 <= it <= 30 * 24
+
+test "links that are added over a month" (hours: List<Hours>) {
+  expect_no_extra_requests(hours.map(hour => on_day(0) + hour * 1h))
+}
