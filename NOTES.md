@@ -8,9 +8,12 @@ None.
    them.
 2. Being blocked or throttled never counts as a failure, and neither does a site's outage.
 3. A site never has two requests open, even when links on other sites redirect to it.
-4. A site gets its rest between visits, and a longer one when it asks for that.
+4. A site gets its rest between visits, and a longer one when it asks for that. One that refuses every
+   request is visited less and less often.
 5. A redirect to a home page never replaces a citation.
 6. No link is forgotten: each one is checked again, even after the bot restarts.
+7. On a site that goes on serving its working pages, blocked pages never send a working link to a
+   person, or keep it from being rechecked. README.md gives the limits.
 
 ## Other rules
 - A site is a host name without a leading `www.`, whatever the scheme or port. So `a.example.org` and
@@ -35,7 +38,15 @@ None.
 - A block, throttling, a server error or no answer rests the site for a minute. That doubles with each
   one in a row, up to a day.
 - After 12 or more of those in a row, over at least the policy's patience, every link that waits at the
-  site goes to a person.
+  site goes to a person. If the last was a block, two comparisons must have failed too.
+- After two blocks, a comparison takes the next link's turn: first the link that last worked at the
+  site, then the home page, then other links that worked. With few links due, it waits for up to 6 bad
+  responses in a row. Throttling or an outage alone never leads to one.
+- A page, a 404, a 410 or a redirect to another site ends a run of bad responses, in a comparison too.
+  What a comparison finds isn't evidence about the link that it fetched.
+- If a comparison fails, the link whose turn it took counts as blocked, unless it's on its way to being
+  marked dead or updated. It gets its place back as soon as the site serves anything, and never loses
+  two turns in a row.
 - Retry-After is followed up to the policy's patience.
 - A person is asked once about a link that stays in question. It stays on patrol, as a dead one does,
   and can still be marked dead or updated.

@@ -7,13 +7,15 @@ must only panic explicitly
 import bytes { Bytes }
 import crc
 import ./src/address { Address }
-import ./src/check { Check }
+import ./src/check { Check, Conclusion }
 import ./src/evidence { Decision, Evidence, Reason, Standing }
+import ./src/inquiry { Comparison, Inquiry, Witness }
 import ./src/pace { Pace }
 import ./src/policy { Policy }
 import ./src/probes { Probes }
 import ./src/response { Response }
-import ./src/schedule { Schedule }
+import ./src/schedule { Schedule, Turn }
+import ./src/walk { Walk }
 
 pub type Patrol {
   policy: Policy,
@@ -24,6 +26,10 @@ pub type Patrol {
   requests: Map<Int, Request> = Map(),
   next_ticket: Int = 1,
   probes: Probes = Probes.new(),
+  // By site, the link that last worked there.
+  witnesses: Map<Text, Witness> = Map(),
+  // One for each site that's in a run of bad responses.
+  inquiries: Map<Text, Inquiry> = Map(),
 }
   // No site has two requests open.
   claim every ticket, request in @requests {
@@ -57,7 +63,14 @@ type Link {
 Link is Bytes { skip ticket }
 
 // A fetch that hasn't been reported yet.
-data Request { link: Text, address: Address, started_at: Moment }
+data Request {
+  link: Text,
+  due: Moment,
+  address: Address,
+  started_at: Moment,
+  // The comparison that this is part of, if one has taken the link's turn.
+  comparison: Comparison?,
+}
 
 // Tells the bot to request one address, without following redirects, and to report by the ticket.
 pub data Fetch { ticket: Int, site: Text, url: Text }
@@ -122,17 +135,72 @@ export fn Patrol.next_fetch(edit self, now: Moment) -> Fetch? {
   }
 
   turn = try @schedule.start(now)
+  comparison = @comparison_for(turn, now)
   edit link = @links.get(turn.link) else panic("a link leaves the schedule when it's removed")
-  address = link.next_address(turn.link)
+  if link.check is none { link.check = Box.of(Check.new(link.next_address(turn.link))) }
+  address = comparison?.walk.address else link.next_address(turn.link)
   if address.site != turn.site { panic("a link waits at the site of its next request") }
 
   ticket = @next_ticket
   @next_ticket += 1
   link.ticket = ticket
-  if link.check is none { link.check = Box.of(Check.new(address)) }
-  @requests[ticket] = Request { link: turn.link, address, started_at: now }
+  @requests[ticket] = Request {
+    link: turn.link,
+    due: link.due,
+    address,
+    started_at: now,
+    comparison,
+  }
+
   Fetch { ticket, site: turn.site, url: address.request_url() }
 }
+
+// After this many bad responses in a row, a site rests for over half an hour.
+const many_strikes = 6
+
+// What to fetch in place of the link's own page, if its site's blocks call for a comparison.
+fn Patrol.comparison_for(self, turn: Turn, now: Moment) -> Comparison? {
+  inquiry = try @inquiries.get(turn.site)
+  link = @waiting_link(turn.link)
+
+  // If the comparison failed with few links behind this one, there'd be no turn left for a second.
+  // So a few blocks are waited out, and a link that's known to work serves as its own comparison.
+  is_pressing = @schedule.has_backlog(turn.site, now)
+    or (@schedule.pace(turn.site).strikes() >= many_strikes and not link.can_be_witness())
+  if not inquiry.wants_turn_of(turn.link, is_pressing) { return none }
+  if inquiry.redirected is some(comparison) { return comparison }
+
+  latest = @witness_at(turn.site)
+  witness = match inquiry.target(has_witness: latest is not none) {
+    :latest_witness => latest
+    :home => none
+    :other_witness => @other_witness_at(turn.site, inquiry) else latest
+  }
+
+  address = witness?.address else link.next_address(turn.link).home()
+  Comparison { walk: Walk.new(address), link: witness?.link }
+}
+
+fn Patrol.waiting_link(self, url: Str) -> read Link {
+  @links.get(url) else panic("a link leaves the schedule when it's removed")
+}
+
+fn Patrol.witness_at(self, site: Str) -> Witness? {
+  witness = try @witnesses.get(site)
+  if @links.get(witness.link) is some(link) and link.can_be_witness() { witness } else { none }
+}
+
+fn Patrol.other_witness_at(self, site: Str, inquiry: Inquiry) -> Witness? {
+  working = @schedule.links_waiting_at(site).filter(url => @waiting_link(url).can_be_witness())
+  url = try inquiry.pick(working)
+  Witness { link: url, address: @waiting_link(url).next_address(url) }
+}
+
+fn Link.has_reached_page(self) -> Bool { @check is some(check) and check.has_reached_page() }
+
+// A comparison adds nothing to its witness's evidence. So that link mustn't have failures, or be
+// about to get one, or a success between them would be missed.
+fn Link.can_be_witness(self) -> Bool { @evidence.is_known_to_work() and not @has_reached_page() }
 
 // Takes in how a fetch ended, and returns what the bot should now do. Each instruction is given
 // once.
@@ -164,16 +232,56 @@ export fn Patrol.report(
   pace.record(request.address, response, ended_at, @policy)
   @schedule.finish(site, pace)
 
+  var is_passed_over = false
+  if pace.strikes() == 0 {
+    @end_inquiry(request)
+  } else {
+    is_passed_over = @inquire(request, response)
+  }
+
   var instructions = List<Instruction>()
-  if @advance(request.link, ticket, response, ended_at) is some(decision) {
+  if @advance(request, ticket, response, is_passed_over, ended_at) is some(decision) {
     instructions.push(Instruction { link: request.link, decision })
   }
 
-  if pace.lasting_trouble(ended_at, @policy) is some(reason) {
+  if pace.lasting_trouble(ended_at, @policy) is some(reason)
+      and (reason is not :blocked or (@inquiries.get(site)?.shows_refusal() else false)) {
     instructions.append(@refer_links_at(site, reason))
   }
 
   instructions
+}
+
+// Takes in a response that leaves its site in trouble. Returns true if the link has lost its turn.
+fn Patrol.inquire(edit self, request: Request, response: Response) -> Bool {
+  edit inquiry = @inquiries.get_or_insert(request.address.site, Inquiry.new())
+  if request.comparison is some(comparison) {
+    return inquiry.record_comparison(comparison, response, request.link, request.due)
+  }
+
+  inquiry.record(request.link, response)
+  false
+}
+
+// The site has served this request, so the links that were passed over get their places back.
+fn Patrol.end_inquiry(edit self, request: Request) {
+  site = request.address.site
+  inquiry = @inquiries.swap_remove(site) else return
+  for url, due in inquiry.passed_over {
+    edit link = @links.get(url) else continue
+    if link.check is not none { continue }
+    cited_site = link.next_address(url).site
+    @schedule.dequeue(cited_site, url, link.due)
+    link.due = due
+    @schedule.enqueue(cited_site, url, due)
+  }
+
+  // The next inquiry starts with the page that settled this one.
+  comparison = request.comparison else return
+  match comparison.link {
+    some(link) => @witnesses[site] = Witness { link, address: request.address }
+    none => _ = @witnesses.swap_remove(site)
+  }
 }
 
 // A site in lasting trouble is visited once a day, so with many links it would take years for each
@@ -191,40 +299,73 @@ fn Patrol.refer_links_at(edit self, site: Str, reason: Reason) -> List<Instructi
 }
 
 // Gives a response to the link that was waiting for it, and queues that link's next request.
-fn Patrol.advance(edit self, url: Str, ticket: Int, response: Response, now: Moment) -> Decision? {
+fn Patrol.advance(
+  edit self,
+  request: Request,
+  ticket: Int,
+  response: Response,
+  is_passed_over: Bool,
+  now: Moment,
+) -> Decision? {
   // The link may have been removed since, and even added again.
+  url = request.link
   edit link = try @links.get(url)
   if link.ticket != ticket { return none }
   link.ticket = none
 
-  decision = link.take_in(response, now, @policy, edit @probes)
+  // A check that has reached its page isn't passed over, since what it found mustn't be lost.
+  var decision: Decision? = none
+  if is_passed_over and not link.has_reached_page() {
+    decision = link.evidence.pass_over(now, @policy)
+    link.end_check(now, @policy)
+  } else if request.comparison is none and link.step(response, now, edit @probes) is some(found) {
+    decision = link.evidence.record(found.verdict, found.at, @policy)
+    link.end_check(now, @policy)
+    if found.verdict is :alive(_) | :moved(_) {
+      Walk { start, address, .. } = take found.walk
+      if start.site != address.site {
+        @witnesses[start.site] = Witness { link: url, address: start }
+      }
+
+      @witnesses[address.site] = Witness { link: url, address }
+    }
+  }
+
   @schedule.enqueue(link.next_address(url).site, url, link.due)
   decision
 }
 
-fn Link.take_in(
-  edit self,
-  response: Response,
-  now: Moment,
-  policy: Policy,
-  edit probes: Probes,
-) -> Decision? {
+fn Link.step(edit self, response: Response, now: Moment, edit probes: Probes) -> Conclusion? {
   edit check = @check else panic("a link with a request open is being checked")
-  conclusion = try check.step(response, now, edit probes)
+  check.step(response, now, edit probes)
+}
+
+fn Link.end_check(edit self, now: Moment, policy: Policy) {
   @check = none
-  decision = @evidence.record(conclusion.verdict, conclusion.at, policy)
   @due = now + @evidence.time_to_next_check(policy)
-  decision
 }
 
 // A snapshot is this record's bytes, followed by their CRC-32.
-data Snapshot { links: Map<Text, Link>, paces: Map<Text, Pace>, next_ticket: Int }
+data Snapshot {
+  links: Map<Text, Link>,
+  paces: Map<Text, Pace>,
+  next_ticket: Int,
+  witnesses: Map<Text, Witness> = Map(),
+  inquiries: Map<Text, Inquiry> = Map(),
+}
 
 Snapshot is Bytes { is_saved = true }
 
 // Returns the links, their evidence and the sites' rests, for the bot to store.
 export fn Patrol.save(self) -> List<u8> {
-  snapshot = Snapshot { links: @links, paces: @schedule.paces(), next_ticket: @next_ticket }
+  snapshot = Snapshot {
+    links: @links,
+    paces: @schedule.paces(),
+    next_ticket: @next_ticket,
+    witnesses: @witnesses,
+    inquiries: @inquiries,
+  }
+
   var saved = bytes.encode(snapshot)
   saved.put_le32(crc.crc32(0, saved))
   saved
@@ -234,7 +375,8 @@ export fn Patrol.save(self) -> List<u8> {
 // had open are handed out again.
 export fn Patrol.restore(saved: [u8], policy: Policy, now: Moment) -> Patrol fails Problem {
   var patrol = Patrol.new(policy)
-  Snapshot { links, paces, next_ticket } = read_snapshot(saved) else fail :damaged_snapshot
+  Snapshot { links, paces, next_ticket, witnesses, inquiries } =
+    read_snapshot(saved) else fail :damaged_snapshot
   for url, link in links {
     if Address.parse(url) is none { fail :damaged_snapshot }
     patrol.schedule.enqueue(link.next_address(url).site, url, link.due)
@@ -249,6 +391,8 @@ export fn Patrol.restore(saved: [u8], policy: Policy, now: Moment) -> Patrol fai
 
   patrol.links = links
   patrol.next_ticket = next_ticket
+  patrol.witnesses = witnesses
+  patrol.inquiries = inquiries
   patrol
 }
 

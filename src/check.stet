@@ -17,12 +17,14 @@ pub type Check {
 
 pub Check is Bytes
 
-// The verdict of a check, and when the page gave the answer that it's about.
-pub data Conclusion { verdict: Verdict, at: Moment }
+// The verdict of a check, the walk to the page, and when that gave the answer that it's about.
+pub data Conclusion { verdict: Verdict, walk: Walk, at: Moment }
 
 pub fn Check.new(cited: Address) -> Check { Check { walk: Walk.new(cited) } }
 
 pub fn Check.next_address(self) -> read Address { @walk.address }
+
+pub fn Check.has_reached_page(self) -> Bool { @findings is not none }
 
 // Takes in the response for `next_address`. Returns none if another request is needed.
 pub fn Check.step(edit self, response: Response, now: Moment, edit probes: Probes) -> Conclusion? {
@@ -40,7 +42,7 @@ pub fn Check.step(edit self, response: Response, now: Moment, edit probes: Probe
   }
 
   findings.share_probe(edit probes)
-  Conclusion { verdict, at: findings.page.at }
+  Conclusion { verdict, walk: findings.page.walk, at: findings.page.at }
 }
 
 // The name tells a webmaster what the request was for. It only has to be new, and needn't be

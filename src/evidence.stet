@@ -72,7 +72,7 @@ pub type Evidence {
   move: Move? = none,
   // What the page was when it was last alive.
   fingerprint: Fingerprint? = none,
-  // When it last became suspect.
+  // When it last became suspect, or the epoch if it hasn't since it was last alive.
   suspect_since: Moment = Moment.epoch(),
 }
 
@@ -206,6 +206,22 @@ pub fn Evidence.refer(edit self, reason: Reason) -> Decision? {
   if @standing is :referred | :moved | :dead { return none }
   @standing = :referred
   :ask(Question { reason })
+}
+
+// Notes that the site refused a comparison in this link's turn. That counts as a block, unless the
+// link is on its way to being marked dead or updated, which a question mustn't get ahead of.
+pub fn Evidence.pass_over(edit self, at: Moment, policy: Policy) -> Decision? {
+  claim result is none | some(:ask(_))
+  claim @failures == old @failures
+
+  if @move is not none or not @failures.times.is_empty() { return none }
+  @record_concern(:blocked, at, policy)
+}
+
+// Whether the link was alive at its last check, or has been found at a new address. The standing
+// can't say, since a whole site's links may be referred without a check.
+pub fn Evidence.is_known_to_work(self) -> Bool {
+  @move is not none or (@fingerprint is not none and @suspect_since == Moment.epoch())
 }
 
 pub fn Evidence.time_to_next_check(self, policy: Policy) -> Duration {

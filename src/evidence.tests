@@ -121,3 +121,27 @@ test "a dead link that works again goes to a person, and needs new failures to d
   expect decisions(checks)
     == [(14, dead_on([0, 7, 14])), (77, ask(:revived)), (105, dead_on([91, 98, 105]))]
 }
+
+test "a lost turn counts as a block, but never gets ahead of a decision" {
+  (verdict, expected) = each<(Verdict, Decision?)>(
+    (Verdict.unknown(:blocked), ask(:blocked)),
+    (Verdict.missing, none),
+    (moved_to("https://b.org/x"), none),
+  )
+
+  var evidence = Evidence.new()
+  _ = evidence.record(verdict, on_day(0), Policy {})
+  expect evidence.pass_over(on_day(30), Policy {}) == expected
+}
+
+test "a link is known to work until a check says otherwise, even if its site is referred" {
+  var evidence = Evidence.new()
+  expect not evidence.is_known_to_work()
+  _ = evidence.record(:alive(1), on_day(0), Policy {})
+  expect evidence.is_known_to_work()
+
+  var referred = copy evidence
+  expect referred.refer(:blocked) is not none and referred.is_known_to_work()
+  _ = evidence.record(each(Verdict.missing, :unknown(:blocked)), on_day(30), Policy {})
+  expect not evidence.is_known_to_work()
+}

@@ -48,6 +48,9 @@ pub fn Pace.record(edit self, address: Address, response: Response, now: Moment,
 // Makes the rest last at least until `end`.
 pub fn Pace.rest_until(edit self, end: Moment) { @rests_until = max(@rests_until else end, end) }
 
+// How many bad responses the site has given in a row, up to the number that matters.
+pub fn Pace.strikes(self) -> Int { @trouble?.strikes else 0 }
+
 fn Pace.backoff(self) -> Duration {
   run = @trouble else return 0s
   min(first_backoff * (1 << (run.strikes - 1)), day)
@@ -59,7 +62,7 @@ pub fn Pace.lasting_trouble(self, now: Moment, policy: Policy) -> Reason? {
   if run.strikes == max_strikes and now - run.since >= policy.patience { run.reason } else { none }
 }
 
-fn trouble_in(response: Response) -> Reason? {
+pub fn trouble_in(response: Response) -> Reason? {
   match response {
     :answer(answer) => match answer.meaning() {
       :refused => :blocked

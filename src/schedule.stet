@@ -118,6 +118,12 @@ pub fn Schedule.finish(edit self, name: Str, pace: Pace) {
   })
 }
 
+// Whether more than one of the links that wait at the site is due.
+pub fn Schedule.has_backlog(self, name: Str, now: Moment) -> Bool {
+  site = @sites.get(name) else return false
+  site.queue.iter().get(1) is some((due, _)) and due <= now
+}
+
 pub fn Schedule.links_waiting_at(self, name: Str) -> List<Text> {
   site = @sites.get(name) else return []
   site.queue.keys().map(((_, link)) => link)

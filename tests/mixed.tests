@@ -9,7 +9,7 @@ import ./newspaper { Bot, Newspaper, Page, home, on_day, steady }
 const change_day = 20
 
 // The last three work until the day of the change.
-type Fate = works | forbidden | closes | vanishes | moves
+type Fate = works | forbidden | broken | closes | vanishes | moves
 
 type Count = Int where 1 <= it <= 60
 type Hours = Int where 0 <= it <= 48
@@ -34,7 +34,7 @@ fn Newspaper.add_home(edit self, kind: Home) {
   if kind is :refused { @invented = steady(code(403)) }
 }
 
-fn Newspaper.add_section(edit self, name: Str, section: Section) -> List<Cited> {
+fn Newspaper.add_section(edit self, name: Str, section: Section, start: Moment) -> List<Cited> {
   var links = List<Cited>()
   for i in 0..section.count {
     var url = "{home}{name}/story{i}"
@@ -43,6 +43,7 @@ fn Newspaper.add_section(edit self, name: Str, section: Section) -> List<Cited> 
     @pages[url] = match section.fate {
       :works => steady(story)
       :forbidden => steady(code(403))
+      :broken => steady(code(500))
       :closes => Page { before: story, after: code(403) }
       :vanishes => Page { before: story, after: code(404) }
       :moves => Page { before: story, after: redirect(301, "{url}-new") }
@@ -54,7 +55,7 @@ fn Newspaper.add_section(edit self, name: Str, section: Section) -> List<Cited> 
       url = resolver
     }
 
-    links.push(Cited { url, fate: section.fate, due: on_day(0) + section.first_due * 1h })
+    links.push(Cited { url, fate: section.fate, due: start + section.first_due * 1h })
   }
 
   links
@@ -70,14 +71,17 @@ fn expect_each_link_judged_alone(sections: [Section], kind: Home, restarts_daily
   site.add_home(kind)
   site.pages["https://doi.example/"] = steady(code(404))
 
-  // A site whose home page is refused can only be known by links that have worked.
+  // A site whose home page is refused can only be known by links that have worked, so some go
+  // first.
   if kind is :refused {
     first = Section { fate: :works, count: 60, first_due: 0, is_resolved: false }
-    links = site.add_section("first", first)
+    links = site.add_section("first", first, on_day(0))
   }
 
   for i, section in sections {
-    if can_be_judged(section.fate, kind) { links.append(site.add_section("section{i}", section)) }
+    if can_be_judged(section.fate, kind) {
+      links.append(site.add_section("section{i}", section, on_day(0) + 1h))
+    }
   }
 
   var bot = Bot { patrol: Patrol.new(Policy {}), restarts_daily }
@@ -87,10 +91,16 @@ fn expect_each_link_judged_alone(sections: [Section], kind: Home, restarts_daily
   for link in links {
     match link.fate {
       :works => {
-        expect bot.given.get(link.url) is none and bot.longest_wait(link.url) <= 31 * day
+        bot.expect_working(link.url)
         expect bot.visits.get(link.url) is some([first, ..]) and first < link.due + day
       }
       :forbidden => bot.expect_asked(link.url, :blocked, 30, 40)
+      :broken => bot.expect_asked(
+        link.url,
+        if kind is :works | :redirects { :broken } else { :outage },
+        30,
+        40,
+      )
       :closes => bot.expect_asked(link.url, :blocked, 60, 70)
       :vanishes => bot.expect_dead(link.url, 50)
       :moves => expect bot.given.get(link.url) is some([only])
@@ -107,4 +117,16 @@ test "forbidden pages concern no other link" (
 ) {
   set_time_limit(120s)
   expect_each_link_judged_alone(sections, kind, restarts_daily)
+}
+
+// Each of these links needs a probe at the resolver, and those come together once its links have
+// all been sent on.
+test "nor do invented addresses that are forbidden" {
+  sections = [
+    Section { fate: :forbidden, count: 2, first_due: 0, is_resolved: true },
+    Section { fate: :works, count: 1, first_due: 1, is_resolved: true },
+    Section { fate: :works, count: 11, first_due: 0, is_resolved: true },
+  ]
+
+  expect_each_link_judged_alone(sections, :refused, restarts_daily: false)
 }

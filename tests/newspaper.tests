@@ -33,6 +33,8 @@ pub data Bot {
   patrol: Patrol,
   restarts_daily: Bool = false,
   now: Moment = Moment.epoch(),
+  // Every block rests its site for at least a minute.
+  blocked_until: Map<Text, Moment> = Map(),
   requests: List<Moment> = [],
   visits: Map<Text, List<Moment>> = Map(),
   // The instructions about each link.
@@ -56,9 +58,13 @@ fn Bot.run_until(edit self, site: Newspaper, end: Moment) {
   while @patrol.next_fetch_time() is some(time) and time < end {
     @now = max(@now, time)
     fetch = @patrol.next_fetch(@now) else panic("a fetch was promised for now")
+    response = site.respond(fetch.url, @now)
+    expect @now >= (@blocked_until.get(fetch.site) else @now)
+    if response == code(403) or response is :blocked { @blocked_until[fetch.site] = @now + 1m }
+
     @requests.push(@now)
     @visits.get_or_insert(fetch.url, []).push(@now)
-    for instruction in @patrol.report(fetch.ticket, site.respond(fetch.url, @now), @now) {
+    for instruction in @patrol.report(fetch.ticket, response, @now) {
       @given.get_or_insert(instruction.link, []).push(Given { instruction, at: @now })
     }
   }

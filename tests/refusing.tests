@@ -32,12 +32,15 @@ fn model_requests(dues: [Moment]) -> List<Moment> {
   requests
 }
 
+// Links that are due together go in the order of their text, which this makes the model's order.
+fn story(index: Int) -> Text { "{home}story/{index.zero_pad(6)}" }
+
 fn expect_no_extra_requests(dues: [Moment]) {
   var bot = Bot { patrol: Patrol.new(Policy {}) }
-  for i, due in dues { _ = bot.patrol.add("{home}story/{i}", due) }
+  for i, due in dues { _ = bot.patrol.add(story(i), due) }
   bot.run(Newspaper { pages: Map(), invented: steady(code(403)) })
   expect bot.requests == model_requests(dues)
-  for i in 0..dues.size { bot.expect_asked("{home}story/{i}", :blocked, 30, 70) }
+  for i in 0..dues.size { bot.expect_asked(story(i), :blocked, 30, 70) }
 }
 
 test "links that are added together" {

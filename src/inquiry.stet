@@ -1,0 +1,90 @@
+// Finds out whether a site that keeps blocking the bot refuses it altogether, or only forbids some
+// pages, by fetching a page that ought to work. Such a comparison takes the turn of a link and
+// isn't added to it, so a site that does refuse everything gets no more requests.
+
+import bytes { Bytes }
+import ./address { Address }
+import ./evidence { Reason }
+import ./pace { trouble_in }
+import ./response { Response }
+import ./walk { Walk }
+
+// A link that worked at its last check, and an address of it that the site served or sent on.
+pub data Witness { link: Text, address: Address }
+
+// A walk to the page of a link that's known to work, or to the home page if there's no link.
+pub data Comparison { walk: Walk, link: Text? = none }
+
+pub type Target = latest_witness | home | other_witness
+
+// It lasts as long as the site's run of bad responses does.
+pub type Inquiry {
+  // The blocks since a comparison was last started, or the site last throttled the bot.
+  blocks: Size = 0,
+  pub readonly failed_comparisons: Size = 0,
+  // A comparison that has been redirected within the site, and needs another request.
+  pub readonly redirected: Comparison? = none,
+  // The links that lost their last turn to a comparison that failed, and when each had been due.
+  pub readonly passed_over: Map<Text, Moment> = Map(),
+}
+
+pub Inquiry is Bytes
+
+pub fn Inquiry.new() -> Inquiry { Inquiry {} }
+
+// Whether a comparison should take this link's turn. If the first fails, the second always follows.
+// No link loses two turns in a row, or it might never be checked.
+pub fn Inquiry.wants_turn_of(self, link: Str, is_pressing: Bool) -> Bool {
+  @blocks >= 2 and (is_pressing or @failed_comparisons == 1) and not @passed_over.has(link)
+}
+
+// What to compare with next. The home page is tried now and then, in case it has come back.
+pub fn Inquiry.target(self, has_witness: Bool) -> Target {
+  attempt = if has_witness { @failed_comparisons } else { @failed_comparisons + 1 }
+  if attempt == 0 { :latest_witness } else if attempt % 4 == 1 { :home } else { :other_witness }
+}
+
+// Chooses among a site's working links. Whole sections are closed at once, so steps of the golden
+// ratio keep each choice far from the earlier ones.
+pub fn Inquiry.pick(self, links: [Text]) -> read Text? {
+  thousandths = @failed_comparisons % 1000 * 618 % 1000
+  links.get(links.size * thousandths / 1000)
+}
+
+// Whether both the home page and a working link, if there is one, have had their chance.
+pub fn Inquiry.shows_refusal(self) -> Bool { @failed_comparisons >= 2 }
+
+// Takes in the response to a link's own request, which didn't end the run.
+pub fn Inquiry.record(edit self, link: Str, response: Response) {
+  reason = trouble_in(response) else return
+  _ = @passed_over.swap_remove(link)
+  @count(reason)
+}
+
+// Takes in a response to a comparison, which didn't end the run. Returns true if the comparison has
+// failed, and so the link whose turn it took is passed over.
+pub fn Inquiry.record_comparison(
+  edit self,
+  take comparison: Comparison,
+  response: Response,
+  link: Str,
+  due: Moment,
+) -> Bool {
+  if comparison.walk.step(response) is none {
+    @redirected = comparison
+    return false
+  }
+
+  @redirected = none
+  @failed_comparisons += 1
+  @passed_over[link] = due
+  @blocks = 0
+  if trouble_in(response) is some(reason) { @count(reason) }
+  true
+}
+
+// Throttling is about the bot and not about a page, so it needs no comparison.
+fn Inquiry.count(edit self, reason: Reason) {
+  if reason is :blocked { @blocks += 1 }
+  if reason is :throttled { @blocks = 0 }
+}
