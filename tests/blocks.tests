@@ -26,6 +26,14 @@ fn Newspaper.refuse_home_and_invented(edit self) {
   @invented = steady(code(403))
 }
 
+const vanishing: List<Int> = List.filled_by(10, i => 200 * i + 1)
+
+fn Newspaper.lose(edit self, numbers: [Int]) {
+  for number in numbers {
+    @pages[story(number)] = Page { before: page(u64(number)), after: code(404) }
+  }
+}
+
 fn Bot.expect_paywall_found(self, vanished: [Int] = []) {
   for number in 1..=2000 {
     if number % 20 == 0 {
@@ -46,13 +54,9 @@ test "only the forbidden stories go to a person" {
 
 test "stories that vanish among forbidden ones are marked dead" {
   var site = Newspaper { ..paywalled(), change_day: 20 }, bot = Bot.new(stories)
-  vanished = List.filled_by(10, i => 200 * i + 1)
-  for number in vanished {
-    site.pages[story(number)] = Page { before: page(u64(number)), after: code(404) }
-  }
-
+  site.lose(vanishing)
   bot.run(site)
-  bot.expect_paywall_found(vanished)
+  bot.expect_paywall_found(vanishing)
 }
 
 test "a file store that refuses its home page is known by its working links" {
@@ -199,4 +203,12 @@ test "a site that an older snapshot took to be refusing is found not to be" {
       bot.expect_asked(story(number), :blocked, 30, 70)
     }
   }
+}
+
+test "stories that vanish from a file store are marked dead too" {
+  var site = Newspaper { ..paywalled(), change_day: 20 }, bot = Bot.new(stories)
+  site.refuse_home_and_invented()
+  site.lose(vanishing)
+  bot.run(site)
+  bot.expect_paywall_found(vanishing)
 }
