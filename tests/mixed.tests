@@ -61,9 +61,11 @@ fn Newspaper.add_section(edit self, name: Str, section: Section, start: Moment) 
   links
 }
 
-// It takes a working home page to mark a link dead or to update it.
-fn can_be_judged(fate: Fate, kind: Home) -> Bool {
-  kind is :works | :redirects or fate is not :vanishes | :moves
+// A missing home page is an outage, and one that can't be seen might be where a link has moved to.
+table can_be_judged(fate: Fate, kind: Home) -> Bool {
+  :vanishes | :missing             => false
+  :moves    | :missing or :refused => false
+  _         | _                    => true
 }
 
 fn expect_each_link_judged_alone(sections: [Section], kind: Home, restarts_daily: Bool) {
