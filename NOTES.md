@@ -1,7 +1,8 @@
 # Notes
 
 ## Open questions about the spec
-None.
+- **Should a link be updated on a site that refuses its home page?** Not here, since the new address
+  can't be compared with the home page, and rule 5 comes first. A person is asked, as unverified.
 
 ## Rules that must always hold
 1. A link is marked dead only after the required failures, on separate days, with no success between
@@ -32,7 +33,8 @@ None.
 - 200 to 299 and 304 are successes. 202, 999 and any 4xx but 404, 408, 410 and 429 are blocks. 429, or
   503 with a Retry-After, is throttling.
 - Server errors, timeouts and redirect loops are never failures. A check follows up to 20 redirects.
-- A site whose home page never works can't have its links marked dead. They go to a person.
+- A site whose home page is missing or down can't have its links marked dead. They go to a person. If
+  the home page is refused, a 404 or 410 counts so long as the link that last worked there is served.
 - A doubtful success, such as a redirect to the home page, also clears the failures. A block or an
   outage leaves them as they were.
 - A block, throttling, a server error or no answer rests the site for a minute. That doubles with each

@@ -307,8 +307,10 @@ fn Patrol.advance(
   is_passed_over: Bool,
   now: Moment,
 ) -> Decision? {
-  // The link may have been removed since, and even added again.
   url = request.link
+  witness = @witness_for(request, response)
+
+  // The link may have been removed since, and even added again.
   edit link = try @links.get(url)
   if link.ticket != ticket { return none }
   link.ticket = none
@@ -318,7 +320,8 @@ fn Patrol.advance(
   if is_passed_over and not link.has_reached_page() {
     decision = link.evidence.pass_over(now, @policy)
     link.end_check(now, @policy)
-  } else if request.comparison is none and link.step(response, now, edit @probes) is some(found) {
+  } else if request.comparison is none
+      and link.step(response, now, edit @probes, witness) is some(found) {
     decision = link.evidence.record(found.verdict, found.at, @policy)
     link.end_check(now, @policy)
     if found.verdict is :alive(_) | :moved(_) {
@@ -335,9 +338,22 @@ fn Patrol.advance(
   decision
 }
 
-fn Link.step(edit self, response: Response, now: Moment, edit probes: Probes) -> Conclusion? {
+// Another link that can show that the site is up, if this response says that a page is gone.
+fn Patrol.witness_for(self, request: Request, response: Response) -> Address? {
+  if not (response is :answer(answer) and answer.meaning() is :gone) { return none }
+  witness = try @witness_at(request.address.site)
+  if witness.link == request.link { none } else { witness.address }
+}
+
+fn Link.step(
+  edit self,
+  response: Response,
+  now: Moment,
+  edit probes: Probes,
+  witness: Address?,
+) -> Conclusion? {
   edit check = @check else panic("a link with a request open is being checked")
-  check.step(response, now, edit probes)
+  check.step(response, now, edit probes, witness)
 }
 
 fn Link.end_check(edit self, now: Moment, policy: Policy) {

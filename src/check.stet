@@ -27,12 +27,19 @@ pub fn Check.next_address(self) -> read Address { @walk.address }
 pub fn Check.has_reached_page(self) -> Bool { @findings is not none }
 
 // Takes in the response for `next_address`. Returns none if another request is needed.
-pub fn Check.step(edit self, response: Response, now: Moment, edit probes: Probes) -> Conclusion? {
+// `witness` is where another link last worked at that site.
+pub fn Check.step(
+  edit self,
+  response: Response,
+  now: Moment,
+  edit probes: Probes,
+  witness: Address? = none,
+) -> Conclusion? {
   outcome = try @walk.step(response)
   landing = Landing { walk: @walk, outcome, at: now }
   var findings = match @findings.take() {
     some(earlier) => Findings { ..earlier, controls: earlier.controls + [landing] }
-    none => Findings { page: landing, invented_name: invented_name(@walk.start, now) }
+    none => Findings { page: landing, invented_name: invented_name(@walk.start, now), witness }
   }
 
   verdict = findings.verdict(probes) catch needed {

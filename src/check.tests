@@ -2,13 +2,15 @@ import ./evidence { Destination, Reason }
 import ./web { Web, code, page, redirect, respond }
 
 // Checks a link to its end, with a pause before each request.
-fn verdict_for(url: Str, web: Web, pause: Duration = 10s) -> Verdict {
+fn verdict_for(url: Str, web: Web, pause: Duration = 10s, witness: Address? = none) -> Verdict {
   var check = Check.new(Address.parse(url) else panic("not an address")), now = Moment.epoch()
   var probes = Probes.new()
   loop {
     now += pause
     response = respond(web, check.next_address().request_url())
-    if check.step(response, now, edit probes) is some(conclusion) { return conclusion.verdict }
+    if check.step(response, now, edit probes, witness) is some(conclusion) {
+      return conclusion.verdict
+    }
   }
 }
 
@@ -28,6 +30,19 @@ test "a page isn't trusted if the probe gets no answer" {
 
 test "a page is missing if it's gone and the home page works" {
   expect verdict_for(link, [(link, code(each(404, 410))), (home, page(2))]) == :missing
+}
+
+test "if the home page is refused, a link that last worked shows whether the site is up" {
+  other = "https://a.org/news/y"
+  witness = Address.parse(other)
+  web: Web = [(home, code(403)), (other, page(1))]
+  expect verdict_for(link, web, witness: witness) == :missing
+  expect verdict_for(link, web, 13h, witness) == :unknown(:unverified)
+
+  bad = each(code(403), code(404), code(429), code(500), :no_answer)
+  expect verdict_for(link, [(home, code(403)), (other, bad)], witness: witness) is :unknown(_)
+  expect verdict_for(link, [(home, code(500)), (other, page(1))], witness: witness)
+    == :unknown(:outage)
 }
 
 test "a page that's gone along with the home page is an outage" {

@@ -15,6 +15,8 @@ pub data Findings {
   controls: List<Landing> = [],
   // A page name that no site has.
   invented_name: Text,
+  // If the page is gone, the address of another link that last worked at its site.
+  witness: Address? = none,
 }
 
 // There's no verdict until this address has been walked, and its landing added to the controls.
@@ -24,7 +26,7 @@ pub fn Findings.verdict(self, probes: Probes) -> Verdict fails NeedsControl {
   // A failure takes a page that's gone or is the same as an invented one, on a site that's up.
   claim if succeeds and result is :missing {
     (@page.outcome is :gone or (@page.outcome is :page(_) and @probe_gave_the_page()))
-      and @site_was_up()
+      and (@home_worked() or (@page.outcome is :gone and @witness_worked_for_home()))
   }
 
   // So a page that's blocked or throttled is never a failure, and a success is never overlooked.
@@ -65,12 +67,25 @@ spec fn Findings.probe_gave_the_page(self) -> Bool {
   }
 }
 
-spec fn Findings.site_was_up(self) -> Bool {
+spec fn Findings.home_worked(self) -> Bool {
   any home in @controls {
     is_home_of(home, @page.walk.address)
       and home.outcome is :page(_)
       and 0s <= home.at - @page.at <= 24h
   }
+}
+
+// The home page was refused, and the same site served the witness.
+spec fn Findings.witness_worked_for_home(self) -> Bool {
+  (any home in @controls {
+    is_home_of(home, @page.walk.address) and home.outcome is :blocked
+  })
+    and any other in @controls {
+      other.walk.start == @witness
+        and other.walk.start.site == @page.walk.address.site
+        and other.outcome is :page(_)
+        and 0s <= other.at - @page.at <= 24h
+    }
 }
 
 // The site's "/" was fetched, and led neither to the page's path nor to its content.
@@ -88,11 +103,19 @@ fn Findings.control(self, address: Address) -> read Landing fails NeedsControl {
   @controls.first_where(control => control.walk.start == address) else fail NeedsControl { address }
 }
 
+// The address that shows whether the site is up. A file store refuses its home page, and serves the
+// rest.
+fn Findings.sign_of_life(self) -> Address {
+  home = @page.walk.address.home()
+  witness = @witness else return home
+  if @control(home).outcome is :blocked and witness.site == home.site { witness } else { home }
+}
+
 fn Findings.judge_gone(self) -> Verdict {
-  home = @control(@page.walk.address.home())
-  match home.outcome {
-    :page(_) if @is_the_link(home) => :doubtful(:inconsistent)
-    :page(_) => if @is_timely(home) { :missing } else { :unknown(:unverified) }
+  sign = @control(@sign_of_life())
+  match sign.outcome {
+    :page(_) if @is_the_link(sign) => :doubtful(:inconsistent)
+    :page(_) => if @is_timely(sign) { :missing } else { :unknown(:unverified) }
     :blocked => :unknown(:blocked)
     :throttled => :unknown(:throttled)
     :gone | :error | :no_answer => :unknown(:outage)
@@ -104,8 +127,8 @@ fn Findings.is_the_link(self, control: Landing) -> Bool {
   control.began_or_ended_at(@page.walk.start) or control.began_or_ended_at(@page.walk.address)
 }
 
-// A home page that's fetched much later says nothing about whether the site was up.
-fn Findings.is_timely(self, home: Landing) -> Bool { 0s <= home.at - @page.at <= day }
+// A control that's fetched much later says nothing about whether the site was up.
+fn Findings.is_timely(self, control: Landing) -> Bool { 0s <= control.at - @page.at <= day }
 
 fn Findings.judge_page(self, fingerprint: Fingerprint, probes: Probes) -> Verdict {
   Walk { start: cited, address: reached, .. } = @page.walk
