@@ -52,14 +52,14 @@ The bot has to:
 ## What it decides
 | Instruction | When, under the default policy |
 |-|-|
-| fetch | A link is due: every 30 days, or every 7 while it's in question. A site rests 10 seconds between requests. Home pages and invented addresses are fetched for comparison. |
-| mark-dead | On 3 separate days, over at least 14, the page gave a 404, a 410 or the same page as an invented address, while its home page worked. There was no success in between. |
+| fetch | A link is due: every 30 days, or every 7 while it's in question. A site rests 10 seconds between requests. Home pages, invented addresses and links that worked are fetched for comparison. |
+| mark-dead | On 3 separate days, over at least 14, the page gave a 404, a 410 or the same page as an invented address, while its home page worked. For a 404 or 410, a working link can stand in for a home page that's refused. There was no success in between. |
 | update | On 3 separate days, over at least 14, the link redirected permanently to one working page, which isn't a home page, an error page or where invented addresses lead. |
 | ask-a-person | The link has been in question for 30 days. The last two reasons below don't wait for that. |
 
 | Reason | Meaning |
 |-|-|
-| blocked, throttled | The site refuses the bot, or tells it to slow down. |
+| blocked, throttled | The site refuses the bot this page or all of them, or tells it to slow down. |
 | outage | The home page doesn't work either. |
 | broken | The site is up, but the page has a server error, no answer or a bad redirect. |
 | home-redirect | The link leads to a home page. |
@@ -70,15 +70,31 @@ The bot has to:
 | content-changed | The link has moved, but to a page that differs from the one last seen. |
 | revived | A link that was marked dead works again. |
 
-NOTES.md has the finer rules. A million links take about 9 seconds to add, check once, save and
-restore, with a peak of 900 MB of memory and a 100 MB snapshot.
+NOTES.md has the finer rules. A million links take about 15 seconds to add, check once, save and
+restore, with a peak of 1.1 GB of memory and a 120 MB snapshot.
+
+## Forbidden pages
+Every block rests its site for at least a minute. After a few in a row, the patrol fetches a link that
+worked at its last check, or the home page. If that's served, the blocks concern only their own links.
+If not, the rest goes on doubling up to a day, and after 30 days all of the site's links go to a person.
+These comparisons take the turns of links, so they add no requests to a site that refuses everything.
+
+A site that refuses its home page has these limits:
+- **If no link is known to work, the site may be taken to refuse everything.** That happens when the
+  first links to be checked there are forbidden, and then working ones can wait or go to a person.
+- The same can happen if nearly all the links that worked are closed at once, since a site that seems
+  to be refusing gets only one request a day in which to find the others.
+- If the link that worked last has closed or vanished, another link's check or mark can be a week late.
+- A link that has moved, or gives an error page that claims success, goes to a person, since it can't
+  be compared with the home page.
 
 ## What's proved
 - **Dead links.** Whatever a link's checks find, it's marked dead only after the required failures, at
   least 24 hours apart and over the required span, with no success since the first.
 - **Failures.** A check is a failure only if the page gave a 404, a 410 or the same page as an invented
-  address, and the site's home page worked within the next day. A page that's blocked or throttled is
-  never a failure.
+  address, and the site's home page worked within the next day. For a 404 or 410, if the home page was
+  refused, another address on the site may have worked instead. A page that's blocked or throttled is
+  never a failure, and nor is a turn that's lost to a comparison.
 - **One request for each site.** A patrol never has two fetches open for one site, and only a report
   closes one.
 - **Rests.** A report starts a rest of at least the site gap, and no fetch is handed out for a site
@@ -95,6 +111,9 @@ site, and that a site whose turn it is has one.
   an erratic web with overlapping fetches and restarts.
 - Reading addresses, which site each belongs to, and other spellings of a home page, such as `/en/`.
 - That links do get rechecked, marked, updated and asked about, and the days that an update needs.
+- That forbidden pages concern no other link, on drawn sites with any mix of pages, and that the address
+  which stands in for a home page is a link that worked.
+- That a site which refuses everything gets no extra requests, against a plain model.
 - Backing off, sharing probes, saving and restoring.
 - The Go package and linkbot, with many goroutines, a real local server and a million links.
   test/hosts.sh runs those tests. It leaves an unproved build in go/patrol/lib, so build again to ship.
