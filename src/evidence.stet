@@ -195,6 +195,9 @@ fn Evidence.suspect(edit self, at: Moment) {
   if @standing is :unchecked | :alive | :moved {
     @standing = :suspect
     @suspect_since = at
+  } else if @standing is :referred and @suspect_since == Moment.epoch() {
+    // It was referred along with its whole site, while it was alive.
+    @suspect_since = at
   }
 }
 
@@ -221,6 +224,10 @@ pub fn Evidence.pass_over(edit self, at: Moment, policy: Policy) -> Decision? {
 // Whether the link was alive at its last check, or has been found at a new address. The standing
 // can't say, since a whole site's links may be referred without a check.
 pub fn Evidence.is_known_to_work(self) -> Bool {
+  claim if result { @failures.times.is_empty() }
+
+  // An older snapshot can have failures on a link that never became suspect.
+  if not @failures.times.is_empty() { return false }
   @move is not none or (@fingerprint is not none and @suspect_since == Moment.epoch())
 }
 

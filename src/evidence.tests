@@ -145,3 +145,12 @@ test "a link is known to work until a check says otherwise, even if its site is 
   _ = evidence.record(each(Verdict.missing, :unknown(:blocked)), on_day(30), Policy {})
   expect not evidence.is_known_to_work()
 }
+
+test "a check also says otherwise of a link that has been referred" {
+  var evidence = Evidence.new()
+  _ = evidence.record(:alive(1), on_day(0), Policy {})
+  _ = evidence.refer(:blocked)
+  verdict = each(Verdict.missing, :unknown(:blocked), :doubtful(:all_alike))
+  expect evidence.record(verdict, on_day(30), Policy {}) is none
+  expect not evidence.is_known_to_work()
+}

@@ -37,6 +37,8 @@ pub data Bot {
   blocked_until: Map<Text, Moment> = Map(),
   requests: List<Moment> = [],
   visits: Map<Text, List<Moment>> = Map(),
+  // The visits that were answered with a 200.
+  served: Map<Text, List<Moment>> = Map(),
   // The instructions about each link.
   given: Map<Text, List<Given>> = Map(),
 }
@@ -48,22 +50,31 @@ pub fn Bot.new(urls: [Text]) -> Bot {
 }
 
 pub fn Bot.run(edit self, site: Newspaper, until_day: Int = 120) {
+  @run_against(until_day, (url, now, _) => site.respond(url, now))
+}
+
+// For a site whose answers depend on what the patrol is doing.
+pub fn Bot.run_against(edit self, until_day: Int, respond: fn(Str, Moment, Patrol) -> Response) {
   for number in (@now - on_day(0)) / day..until_day {
-    @run_until(site, on_day(number + 1))
+    @run_until(on_day(number + 1), respond)
     if @restarts_daily { @patrol = Patrol.restore(@patrol.save(), Policy {}, @now) }
   }
 }
 
-fn Bot.run_until(edit self, site: Newspaper, end: Moment) {
+fn Bot.run_until(edit self, end: Moment, respond: fn(Str, Moment, Patrol) -> Response) {
   while @patrol.next_fetch_time() is some(time) and time < end {
     @now = max(@now, time)
     fetch = @patrol.next_fetch(@now) else panic("a fetch was promised for now")
-    response = site.respond(fetch.url, @now)
+    response = respond(fetch.url, @now, @patrol)
     expect @now >= (@blocked_until.get(fetch.site) else @now)
     if response == code(403) or response is :blocked { @blocked_until[fetch.site] = @now + 1m }
 
     @requests.push(@now)
     @visits.get_or_insert(fetch.url, []).push(@now)
+    if response is :answer(answer) and answer.status == 200 {
+      @served.get_or_insert(fetch.url, []).push(@now)
+    }
+
     for instruction in @patrol.report(fetch.ticket, response, @now) {
       @given.get_or_insert(instruction.link, []).push(Given { instruction, at: @now })
     }
