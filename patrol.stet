@@ -8,13 +8,14 @@ import bytes { Bytes }
 import crc
 import ./src/address { Address }
 import ./src/check { Check, Conclusion }
-import ./src/evidence { Decision, Evidence, Reason, Standing }
+import ./src/evidence { Decision, Evidence, Reason, Standing, Verdict }
 import ./src/inquiry { Comparison, Inquiry, Witness }
 import ./src/pace { Pace }
 import ./src/policy { Policy }
 import ./src/probes { Probes }
 import ./src/response { Response }
 import ./src/schedule { Schedule, Turn }
+import ./src/served { Served }
 import ./src/walk { Walk }
 
 pub type Patrol {
@@ -30,6 +31,7 @@ pub type Patrol {
   witnesses: Map<Text, Witness> = Map(),
   // One for each site that's in a run of bad responses.
   inquiries: Map<Text, Inquiry> = Map(),
+  served: Served = Served.new(),
 }
   // No site has two requests open.
   claim every ticket, request in @requests {
@@ -70,6 +72,8 @@ data Request {
   started_at: Moment,
   // The comparison that this is part of, if one has taken the link's turn.
   comparison: Comparison?,
+  // Where its walk began, if that's a home page or a link that's fetched for comparison.
+  compared: Address?,
 }
 
 // Tells the bot to request one address, without following redirects, and to report by the ticket.
@@ -149,6 +153,7 @@ export fn Patrol.next_fetch(edit self, now: Moment) -> Fetch? {
     due: link.due,
     address,
     started_at: now,
+    compared: comparison?.walk.start else link.compared_address(),
     comparison,
   }
 
@@ -198,8 +203,9 @@ fn Patrol.other_witness_at(self, site: Str, inquiry: Inquiry) -> Witness? {
 
 fn Link.has_reached_page(self) -> Bool { @check is some(check) and check.has_reached_page() }
 
-// A comparison adds nothing to its witness's evidence. So that link mustn't have failures, or be
-// about to get one, or a success between them would be missed.
+fn Link.compared_address(self) -> Address? { (try @check).compared_address() }
+
+// A check that has reached its page may be about to find that the link no longer works.
 fn Link.can_be_witness(self) -> Bool { @evidence.is_known_to_work() and not @has_reached_page() }
 
 // Takes in how a fetch ended, and returns what the bot should now do. Each instruction is given
@@ -231,6 +237,11 @@ export fn Patrol.report(
   var pace = @schedule.pace(site)
   pace.record(request.address, response, ended_at, @policy)
   @schedule.finish(site, pace)
+
+  if request.compared is some(start) and response.is_page() {
+    @served.note(start, ended_at)
+    @served.note(request.address, ended_at)
+  }
 
   var is_passed_over = false
   if pace.strikes() == 0 {
@@ -322,7 +333,7 @@ fn Patrol.advance(
     link.end_check(now, @policy)
   } else if request.comparison is none
       and link.step(response, now, edit @probes, witness) is some(found) {
-    decision = link.evidence.record(found.verdict, found.at, @policy)
+    decision = link.evidence.record(link.weigh(found, @served), found.at, @policy)
     link.end_check(now, @policy)
     if found.verdict is :alive(_) | :moved(_) {
       Walk { start, address, .. } = take found.walk
@@ -356,6 +367,14 @@ fn Link.step(
   check.step(response, now, edit probes, witness)
 }
 
+// A failure doesn't count if a comparison has been served the page since the failures began.
+fn Link.weigh(self, found: Conclusion, served: Served) -> Verdict {
+  if found.verdict is not :missing { return found.verdict }
+  first = @evidence.failures.times.first() else found.at
+  is_contradicted = served.since(found.walk.start, first) or served.since(found.walk.address, first)
+  if is_contradicted { :doubtful(:inconsistent) } else { :missing }
+}
+
 fn Link.end_check(edit self, now: Moment, policy: Policy) {
   @check = none
   @due = now + @evidence.time_to_next_check(policy)
@@ -368,6 +387,7 @@ data Snapshot {
   next_ticket: Int,
   witnesses: Map<Text, Witness> = Map(),
   inquiries: Map<Text, Inquiry> = Map(),
+  served: Served = Served.new(),
 }
 
 Snapshot is Bytes { is_saved = true }
@@ -380,6 +400,7 @@ export fn Patrol.save(self) -> List<u8> {
     next_ticket: @next_ticket,
     witnesses: @witnesses,
     inquiries: @inquiries,
+    served: @served,
   }
 
   var saved = bytes.encode(snapshot)
@@ -391,7 +412,7 @@ export fn Patrol.save(self) -> List<u8> {
 // had open are handed out again.
 export fn Patrol.restore(saved: [u8], policy: Policy, now: Moment) -> Patrol fails Problem {
   var patrol = Patrol.new(policy)
-  Snapshot { links, paces, next_ticket, witnesses, inquiries } =
+  Snapshot { links, paces, next_ticket, witnesses, inquiries, served } =
     read_snapshot(saved) else fail :damaged_snapshot
   for url, link in links {
     if Address.parse(url) is none { fail :damaged_snapshot }
@@ -409,6 +430,7 @@ export fn Patrol.restore(saved: [u8], policy: Policy, now: Moment) -> Patrol fai
   patrol.next_ticket = next_ticket
   patrol.witnesses = witnesses
   patrol.inquiries = inquiries
+  patrol.served = served
   patrol
 }
 

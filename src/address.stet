@@ -57,6 +57,8 @@ pub fn Address.follow(self, location: Str) -> Address? {
   Address { ..target, fragment: target.fragment else @fragment }
 }
 
+pub fn Address.without_fragment(self) -> Address { Address { ..self, fragment: none } }
+
 pub fn Address.home(self) -> Address { Address { origin: @origin, site: @site, path: "/" } }
 
 // The address of another page in the same folder.

@@ -26,6 +26,12 @@ pub fn Check.next_address(self) -> read Address { @walk.address }
 
 pub fn Check.has_reached_page(self) -> Bool { @findings is not none }
 
+// Where the walk that's under way began, if it's to a home page or to another link.
+pub fn Check.compared_address(self) -> Address? {
+  findings = try @findings
+  if @walk.start.path == "/" or @walk.start == findings.witness { @walk.start } else { none }
+}
+
 // Takes in the response for `next_address`. Returns none if another request is needed.
 // `witness` is where another link last worked at that site.
 pub fn Check.step(

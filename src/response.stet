@@ -29,6 +29,8 @@ pub type Meaning =
   | throttled
   | error
 
+pub fn Response.is_page(self) -> Bool { self is :answer(answer) and answer.meaning() is :success }
+
 pub fn Answer.meaning(self) -> Meaning {
   claim (result is :gone) == (@status == 404 or @status == 410)
 

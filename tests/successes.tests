@@ -3,8 +3,8 @@
 
 import ../patrol { Patrol }
 import ../src/response { Response }
-import ../src/web { code, page }
-import ./newspaper { Bot, on_day }
+import ../src/web { code, page, redirect }
+import ./newspaper { Bot, Newspaper, on_day, steady }
 
 const store = "https://files.example/"
 
@@ -45,4 +45,59 @@ test "a link that went to a person with its whole site isn't served between its 
   bot.run_against(200, reopened_store)
   expect stories.any(link => bot.failures_of(link) is not none)
   for link in stories { bot.expect_no_success_between_failures(link, link) }
+}
+
+// The store's home page is cited too. Whenever that citation is due, it leads to a missing page.
+test "nor is a home page that's fetched for another link's sake" {
+  cited = each(store, "https://files.example", "HTTPS://Files.Example/#top")
+  var bot = Bot { ..Bot.new([cited]), restarts_daily: each(false, true) }
+  _ = bot.patrol.add(story(1), on_day(3))
+  bot.run_against(60, (url, now, patrol) => {
+    if url == store and is_due(patrol, cited, now) { return redirect(302, "https://b.example/x") }
+    if url.ends_with("/") { page(0) } else { code(404) }
+  })
+
+  bot.expect_no_success_between_failures(cited, store)
+  bot.expect_dead(story(1), 18)
+
+  // Once the other link is dead, it's seldom checked, and the failures can add up.
+  expect bot.failures_of(cited) is some([first, ..]) and first > on_day(17)
+}
+
+// Takes the next fetch as soon as it's ready, and expects it to be for this address.
+fn Bot.fetch(edit self, url: Str) -> Int {
+  @now = max(@now, @patrol.next_fetch_time() else panic("a link is waiting"))
+  fetch = @patrol.next_fetch(@now) else panic("a fetch was promised for now")
+  expect fetch.url == url
+  fetch.ticket
+}
+
+test "nor is a link that fails just after it was chosen to show that its site is up" {
+  resolved = "https://doi.example/1"
+  sent_on = redirect(302, story(1))
+  var site = Newspaper { pages: Map.of_pairs([(resolved, steady(sent_on))]) }
+  site.pages[story(1)] = steady(page(1))
+  var bot = Bot.new([resolved])
+  bot.run(site, 30)
+  _ = bot.patrol.add(story(2), on_day(30) + 1h)
+
+  // The resolver is slow, so the link that's due first reaches the store second.
+  slow = bot.fetch(resolved)
+  _ = bot.patrol.report(bot.fetch(story(2)), code(404), bot.now)
+  _ = bot.patrol.report(slow, sent_on, bot.now)
+  for (url, response) in [(story(1), code(404)), (store, page(0)), (store, code(403))] {
+    _ = bot.patrol.report(bot.fetch(url), response, bot.now)
+  }
+
+  // The success counts even if the link that it was fetched for has gone.
+  compared = bot.fetch(story(1))
+  if each(false, true) { expect bot.patrol.remove(story(2)) }
+  expect bot.patrol.status(resolved)?.failures.size == 1
+  _ = bot.patrol.report(compared, page(1), bot.now)
+
+  site.pages[story(1)] = steady(code(404))
+  site.pages[store] = steady(page(0))
+  served_at = bot.now
+  bot.run(site)
+  expect bot.failures_of(resolved) is some([first, ..]) and first > served_at
 }

@@ -1,0 +1,21 @@
+// Remembers when each address that's fetched for comparison last gave a page. That's a success for
+// any link to it, however the link is spelled, though it's no part of the link's own checks.
+
+import bytes { Bytes }
+import ./address { Address }
+
+pub type Served { times: Map<Address, Moment> = Map() }
+
+pub Served is Bytes
+
+pub fn Served.new() -> Served { Served {} }
+
+pub fn Served.note(edit self, address: Address, at: Moment) {
+  page = address.without_fragment()
+  @times[page] = max(@times.get(page) else at, at)
+}
+
+// Whether the address gave a page at that time or later.
+pub fn Served.since(self, address: Address, time: Moment) -> Bool {
+  @times.get(address.without_fragment()) is some(last) and last >= time
+}
