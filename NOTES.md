@@ -37,7 +37,8 @@
   503 with a Retry-After, is throttling.
 - Server errors, timeouts and redirect loops are never failures. A check follows up to 20 redirects.
 - A site whose home page is missing or down can't have its links marked dead. They go to a person. If
-  the home page is refused, a 404 or 410 counts so long as the link that last worked there is served.
+  the home page is refused, a 404 or 410 counts so long as the link that last worked there is served. If
+  that isn't served, the site's next working link takes its place, at most once a day.
 - A doubtful success, such as a redirect to the home page, also clears the failures. A block or an
   outage leaves them as they were.
 - A block, throttling, a server error or no answer rests the site for a minute. That doubles with each

@@ -84,7 +84,12 @@ A site that refuses its home page has these limits:
   first links to be checked there are forbidden, and then working ones can wait or go to a person.
 - The same can happen if nearly all the links that worked are closed at once, since a site that seems
   to be refusing gets only one request a day in which to find the others.
-- If the link that worked last has closed or vanished, another link's check or mark can be a week late.
+- If the link that worked last has closed or vanished, another link's check or mark can be a week late,
+  since the next working link is only tried at the next check. Each closed one that's tried costs another
+  week, until the site's links are rechecked. So a mark can be four or five weeks late if many close
+  together, or if all the working ones are cited by way of another site's redirect.
+- A missing page that's held up for longer goes to a person. It's then checked only once a month, so its
+  mark can be months late.
 - A link that has moved, or gives an error page that claims success, goes to a person, since it can't
   be compared with the home page.
 

@@ -9,9 +9,10 @@ import crc
 import ./src/address { Address }
 import ./src/check { Check, Conclusion }
 import ./src/evidence { Decision, Evidence, Reason, Standing, Verdict }
+import ./src/findings { Landing }
 import ./src/inquiry { Comparison, Inquiry, Witness }
 import ./src/pace { Pace }
-import ./src/policy { Policy }
+import ./src/policy { Policy, day }
 import ./src/probes { Probes }
 import ./src/response { Response }
 import ./src/schedule { Schedule, Turn }
@@ -27,8 +28,10 @@ pub type Patrol {
   requests: Map<Int, Request> = Map(),
   next_ticket: Int = 1,
   probes: Probes = Probes.new(),
-  // By site, the link that last worked there.
+  // By site, the link that last worked there, or the next to try if that has closed.
   witnesses: Map<Text, Witness> = Map(),
+  // By site, when its links were last searched for another that works. This isn't saved.
+  searched_at: Map<Text, Moment> = Map(),
   // One for each site that's in a run of bad responses.
   inquiries: Map<Text, Inquiry> = Map(),
   served: Served = Served.new(),
@@ -196,8 +199,14 @@ fn Patrol.witness_at(self, site: Str) -> Witness? {
 }
 
 fn Patrol.other_witness_at(self, site: Str, inquiry: Inquiry) -> Witness? {
-  working = @schedule.links_waiting_at(site).filter(url => @waiting_link(url).can_be_witness())
-  url = try inquiry.pick(working)
+  @as_witness(try inquiry.pick(@working_links_at(site)))
+}
+
+fn Patrol.working_links_at(self, site: Str) -> List<Text> {
+  @schedule.links_waiting_at(site).filter(url => @waiting_link(url).can_be_witness())
+}
+
+fn Patrol.as_witness(self, url: Str) -> Witness {
   Witness { link: url, address: @waiting_link(url).next_address(url) }
 }
 
@@ -327,26 +336,43 @@ fn Patrol.advance(
   link.ticket = none
 
   // A check that has reached its page isn't passed over, since what it found mustn't be lost.
-  var decision: Decision? = none
+  var decision: Decision? = none, conclusion: Conclusion? = none
   if is_passed_over and not link.has_reached_page() {
     decision = link.evidence.pass_over(now, @policy)
     link.end_check(now, @policy)
   } else if request.comparison is none
       and link.step(response, now, edit @probes, witness) is some(found) {
-    decision = link.evidence.record(link.weigh(found, @served), found.at, @policy)
+    decision = link.evidence.record(link.weigh(found, @served), found.findings.page.at, @policy)
     link.end_check(now, @policy)
-    if found.verdict is :alive(_) | :moved(_) {
-      Walk { start, address, .. } = take found.walk
-      if start.site != address.site {
-        @witnesses[start.site] = Witness { link: url, address: start }
-      }
-
-      @witnesses[address.site] = Witness { link: url, address }
-    }
+    conclusion = found
   }
 
   @schedule.enqueue(link.next_address(url).site, url, link.due)
+  if conclusion is some(found) { @update_witnesses(url, found, now) }
   decision
+}
+
+fn Patrol.update_witnesses(edit self, url: Str, found: Conclusion, now: Moment) {
+  Walk { start, address, .. } = found.findings.page.walk
+  if found.findings.lacked_witness() { @change_witness(address.site, now) }
+  if found.verdict is not :alive(_) | :moved(_) { return }
+  if start.site != address.site {
+    @witnesses[start.site] = Witness { link: url, address: start }
+  }
+
+  @witnesses[address.site] = Witness { link: url, address }
+}
+
+// Moves on to the site's next working link. Otherwise no page there could be found missing until
+// one of them was rechecked, which can take a month.
+fn Patrol.change_witness(edit self, site: Str, now: Moment) {
+  // A search goes through all of the site's links, so one for each missing page would be too slow.
+  if @searched_at.get(site) is some(last) and now - last < day { return }
+  @searched_at[site] = now
+  working = @working_links_at(site)
+  last_tried = working.find_where(url => url == @witnesses.get(site)?.link) else -1
+  url = working.get(last_tried + 1) else working.first() else return
+  @witnesses[site] = @as_witness(url)
 }
 
 // Another link that can show that the site is up, if this response says that a page is gone.
@@ -370,8 +396,9 @@ fn Link.step(
 // A failure doesn't count if a comparison has been served the page since the failures began.
 fn Link.weigh(self, found: Conclusion, served: Served) -> Verdict {
   if found.verdict is not :missing { return found.verdict }
-  first = @evidence.failures.times.first() else found.at
-  is_contradicted = served.since(found.walk.start, first) or served.since(found.walk.address, first)
+  Landing { walk, at, .. } = found.findings.page
+  first = @evidence.failures.times.first() else at
+  is_contradicted = served.since(walk.start, first) or served.since(walk.address, first)
   if is_contradicted { :doubtful(:inconsistent) } else { :missing }
 }
 

@@ -1,5 +1,4 @@
 import ./src/evidence { Question, Update }
-import ./src/policy { day }
 import ./src/response { Answer }
 import ./src/web { Web, code, page, redirect, respond }
 

@@ -17,8 +17,8 @@ pub type Check {
 
 pub Check is Bytes
 
-// The verdict of a check, the walk to the page, and when that gave the answer that it's about.
-pub data Conclusion { verdict: Verdict, walk: Walk, at: Moment }
+// The verdict of a check, and what it rests on.
+pub data Conclusion { verdict: Verdict, findings: Findings }
 
 pub fn Check.new(cited: Address) -> Check { Check { walk: Walk.new(cited) } }
 
@@ -55,7 +55,7 @@ pub fn Check.step(
   }
 
   findings.share_probe(edit probes)
-  Conclusion { verdict, walk: findings.page.walk, at: findings.page.at }
+  Conclusion { verdict, findings }
 }
 
 // The name tells a webmaster what the request was for. It only has to be new, and needn't be

@@ -111,6 +111,13 @@ fn Findings.sign_of_life(self) -> Address {
   if @control(home).outcome is :blocked and witness.site == home.site { witness } else { home }
 }
 
+// Whether the page is gone, and it took another link to show that the site is up, but none did.
+pub fn Findings.lacked_witness(self) -> Bool {
+  if @page.outcome is not :gone { return false }
+  is_refused = (@control(@page.walk.address.home()).outcome is :blocked) catch _ { false }
+  is_refused and not @controls.any(control => control.outcome is :page(_))
+}
+
 fn Findings.judge_gone(self) -> Verdict {
   sign = @control(@sign_of_life())
   match sign.outcome {
