@@ -2,73 +2,26 @@
 // the outside, going only by what was fetched, answered and instructed.
 
 import random
-import url
 import ../patrol { Fetch, Instruction, Patrol }
+import ../src/evidence { Decision, Question, Reason }
 import ../src/policy { Policy, day }
-import ../src/response { Answer, Response }
-import ../src/web { code, page, redirect }
-
-const hosts: List<Text> = ["a.org", "www.a.org", "b.org", "c.org"]
-
-// Each link has a path of its own, which it keeps through any redirect but one to a home page.
-const links: List<Text> = List.filled_by(8, i => "http://{hosts[i % 4]}/story{i}")
-
-const real_page = page(1)
-const home_page = page(2)
-const error_page = page(9)
+import ../src/response { Response }
+import ../src/web { code }
+import ./erratic { ErraticWeb, error_page, links, path_of, pick, real_page, site_of }
 
 data Visit { path: Text, response: Response, at: Moment }
 
 type World {
   rng: random.Rng,
+  web: ErraticWeb,
   patrol: Patrol,
   now: Moment = Moment.epoch(),
   open: List<Fetch> = [],
   rests_until: Map<Text, Moment> = Map(),
   visits: List<Visit> = [],
   instructions: List<Instruction> = [],
-}
-
-fn path_of(address: Str) -> Text { (url.parse(address) else panic("not an address")).path }
-
-fn site_of(address: Str) -> Text {
-  (url.parse(address)?.raw_host else panic("no host")).trim_prefix("www.")
-}
-
-fn World.pick<T: Copy>(edit self, items: [T]) -> T { items[@rng.below(items.size)] }
-
-// Each address has a usual response, so that evidence builds up, and often gives another.
-fn World.erratic_response(edit self, address: Str) -> Response {
-  path = path_of(address)
-  if @rng.chance(0.25) {
-    host = @pick(hosts)
-    return @pick([
-      if path.starts_with("/story") { real_page } else { home_page },
-      error_page,
-      code(403),
-      code(404),
-      code(500),
-      :answer(Answer { status: 429, retry_after: 5h }),
-      redirect(301, "http://{host}/"),
-      redirect(302, "http://{host}{path}"),
-      :no_answer,
-      :blocked,
-      :abandoned,
-    ])
-  }
-
-  match path {
-    "/" => home_page
-    "/story0" => real_page
-    "/story1" => if address.starts_with("https") {
-      real_page
-    } else {
-      redirect(301, "https://b.org{path}")
-    }
-    "/story2" => redirect(301, "/")
-    "/story3" => code(403)
-    else => if site_of(address) == "b.org" { error_page } else { code(404) }
-  }
+  // The questions that were asked about many links at once.
+  site_questions: List<Decision> = [],
 }
 
 fn World.start_fetches(edit self) {
@@ -84,10 +37,10 @@ fn World.report(edit self, fetch: Fetch, response: Response) {
   asked = if response is :answer(answer) { answer.retry_after } else { 0s }
   @rests_until[site_of(fetch.url)] = @now + max(asked, 10s)
   @visits.push(Visit { path: path_of(fetch.url), response, at: @now })
-  for instruction in @patrol.report(fetch.ticket, response, @now) {
-    @check(instruction)
-    @instructions.push(instruction)
-  }
+  instructions = @patrol.report(fetch.ticket, response, @now)
+  for instruction in instructions { @check(instruction) }
+  if instructions is [_, second, ..] { @site_questions.push(second.decision) }
+  @instructions.append(instructions)
 }
 
 fn World.check(self, instruction: Instruction) {
@@ -110,18 +63,18 @@ fn World.check(self, instruction: Instruction) {
 
 fn World.step(edit self) {
   @start_fetches()
-  @now += @pick([1s, 9s, 1m])
+  @now += pick(edit @rng, [1s, 9s, 1m])
   if @rng.chance(0.02) {
     @patrol = Patrol.restore(@patrol.save(), Policy {}, @now)
     @open = []
   } else if @rng.chance(0.01) {
-    link = @pick(links)
+    link = pick(edit @rng, links)
     expect @patrol.remove(link) and @patrol.add(link, @now)
   } else if @open.is_empty() {
     @now = max(@now, @patrol.next_fetch_time() else panic("every link has been forgotten"))
   } else {
     fetch = @open.swap_remove(@rng.below(@open.size))
-    @report(fetch, @erratic_response(fetch.url))
+    @report(fetch, @web.respond(fetch.url, @now))
   }
 }
 
@@ -139,9 +92,14 @@ fn World.recover(edit self) {
 }
 
 fn run(seed: Int) -> World {
-  var world = World { rng: random.new(seed), patrol: Patrol.new(Policy {}) }
+  var world = World {
+    rng: random.new(~seed),
+    web: ErraticWeb.new(seed),
+    patrol: Patrol.new(Policy {}),
+  }
+
   for link in links { _ = world.patrol.add(link, world.now) }
-  for _ in 0..1000 { world.step() }
+  while world.now < Moment.epoch() + 365 * day { world.step() }
   world.recover()
   world
 }
@@ -152,9 +110,14 @@ test "the rules hold on an erratic web, and no link is forgotten" (seed: Int) {
   for link in links { expect world.patrol.status(link)?.standing == :alive }
 }
 
-test "the erratic web leads to each kind of instruction" {
-  decisions = [1, 2, 3].flat_map(seed => run(seed).instructions.map(given => given.decision))
+test "the erratic web leads to each kind of instruction, and of lasting trouble" {
+  set_time_limit(120s)
+  worlds = List.filled_by(12, seed => run(seed))
+  decisions = worlds.flat_map(world => world.instructions.map(given => given.decision))
   expect decisions.any(decision => decision is :mark_dead(_))
   expect decisions.any(decision => decision is :update(_))
   expect decisions.any(decision => decision is :ask(_))
+  for reason in [Reason.blocked, :throttled, :outage] {
+    expect worlds.any(world => world.site_questions.has(:ask(Question { reason })))
+  }
 }
