@@ -75,6 +75,17 @@ test "nor is a link that redirects to a home page which fails once and then lead
   expect check.step(page(2), Moment.epoch(), edit probes)?.verdict == :doubtful(:inconsistent)
 }
 
+test "nor is either of them if the home page fails once and is then refused" {
+  (url, hops) = each<(Str, List<Response>)>((home, []), (link, [redirect(301, "/")]))
+  witness = Address.parse("https://a.org/news/y")
+  var check = Check.new(Address.parse(url) else panic("it's valid")), probes = Probes.new()
+  for response in hops + [code(404)] {
+    expect check.step(response, Moment.epoch(), edit probes, witness) is none
+  }
+
+  expect check.step(code(403), Moment.epoch(), edit probes)?.verdict == :unknown(:blocked)
+}
+
 test "being blocked or throttled, at the page or the home page, says nothing about the link" {
   (response, reason) = each(
     (code(403), Reason.blocked),

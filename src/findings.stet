@@ -75,11 +75,12 @@ spec fn Findings.home_worked(self) -> Bool {
   }
 }
 
-// The home page was refused, and the same site served the witness.
+// The home page was refused, it isn't the page that's gone, and the same site served the witness.
 spec fn Findings.witness_worked_for_home(self) -> Bool {
   (any home in @controls {
     is_home_of(home, @page.walk.address) and home.outcome is :blocked
   })
+    and not (@page.walk.address.path == "/" and @page.walk.address.query is none)
     and any other in @controls {
       other.walk.start == @witness
         and other.walk.start.site == @page.walk.address.site
@@ -108,14 +109,20 @@ fn Findings.control(self, address: Address) -> read Landing fails NeedsControl {
 fn Findings.sign_of_life(self) -> Address {
   home = @page.walk.address.home()
   witness = @witness else return home
-  if @control(home).outcome is :blocked and witness.site == home.site { witness } else { home }
+  if @needs_witness() and witness.site == home.site { witness } else { home }
+}
+
+// A home page that was missing a moment ago isn't simply refused, and nothing stands in for it.
+fn Findings.needs_witness(self) -> Bool {
+  home = @control(@page.walk.address.home())
+  home.outcome is :blocked and not @is_the_link(home)
 }
 
 // Whether the page is gone, and it took another link to show that the site is up, but none did.
 pub fn Findings.lacked_witness(self) -> Bool {
-  if @page.outcome is not :gone { return false }
-  is_refused = (@control(@page.walk.address.home()).outcome is :blocked) catch _ { false }
-  is_refused and not @controls.any(control => control.outcome is :page(_))
+  @page.outcome is :gone
+    and (@needs_witness() catch _ { false })
+    and not @controls.any(control => control.outcome is :page(_))
 }
 
 fn Findings.judge_gone(self) -> Verdict {

@@ -2,14 +2,13 @@
 // the outside, going only by what was fetched, answered and instructed.
 
 import random
-import ../patrol { Fetch, Instruction, Patrol }
+import ../patrol { Fetch, Instruction, Patrol, Status }
 import ../src/evidence { Decision, Question, Reason }
 import ../src/policy { Policy, day }
 import ../src/response { Response }
 import ../src/web { code }
-import ./erratic { ErraticWeb, error_page, links, path_of, pick, real_page, site_of }
-
-data Visit { path: Text, response: Response, at: Moment }
+import ./erratic { ErraticWeb, links, path_of, pick, real_page, site_of }
+import ./visits { Visit, Visits }
 
 type World {
   rng: random.Rng,
@@ -18,7 +17,7 @@ type World {
   now: Moment = Moment.epoch(),
   open: List<Fetch> = [],
   rests_until: Map<Text, Moment> = Map(),
-  visits: List<Visit> = [],
+  visits: Visits = Visits.new(),
   instructions: List<Instruction> = [],
   // The questions that were asked about many links at once.
   site_questions: List<Decision> = [],
@@ -36,37 +35,64 @@ fn World.start_fetches(edit self) {
 fn World.report(edit self, fetch: Fetch, response: Response) {
   asked = if response is :answer(answer) { answer.retry_after } else { 0s }
   @rests_until[site_of(fetch.url)] = @now + max(asked, 10s)
-  @visits.push(Visit { path: path_of(fetch.url), response, at: @now })
+  @visits.add(Visit { url: fetch.url, response, at: @now })
+
+  before = @statuses()
   instructions = @patrol.report(fetch.ticket, response, @now)
+  @check_new_failures(before)
   for instruction in instructions { @check(instruction) }
   if instructions is [_, second, ..] { @site_questions.push(second.decision) }
   @instructions.append(instructions)
 }
 
+fn expect_enough_days(times: [Moment]) {
+  expect times.size >= 3 and times[times.size - 1] - times[0] >= 14 * day
+  for i in 1..times.size { expect times[i] - times[i - 1] >= day }
+}
+
 fn World.check(self, instruction: Instruction) {
-  path = path_of(instruction.link)
-  visits = @visits.filter(visit => visit.path == path)
+  link = instruction.link
   match instruction.decision {
     :mark_dead(times) => {
-      expect times.size >= 3 and times[times.size - 1] - times[0] >= 14 * day
-      for i in 1..times.size { expect times[i] - times[i - 1] >= day }
-      for time in times {
-        expect visits.any(visit => visit.at == time and [code(404), error_page].has(visit.response))
-      }
-
-      expect not visits.any(visit => visit.at >= times[0] and visit.response == real_page)
+      expect_enough_days(times)
+      for time in times { expect @visits.shows_failure(link, time) }
+      expect not @visits.shows_success(link, times[0], @now)
     }
-    :update(update) => expect path_of(update.new_url) == path
+    :update(update) => {
+      expect path_of(update.new_url) == path_of(link)
+      expect_enough_days(update.seen)
+      for time in update.seen { expect @visits.shows_move(link, update.new_url, time) }
+    }
     :ask(_) => {}
   }
+}
+
+fn World.statuses(self) -> List<Status> {
+  links.map(link => @patrol.status(link) else panic("a link has been dropped"))
+}
+
+// Each failure is checked as it's counted, since most never lead to a mark.
+fn World.check_new_failures(self, before: [Status]) {
+  for i, status in @statuses() {
+    if status.failures == before[i].failures { continue }
+    latest = status.failures.last() else continue
+    expect status.failures == before[i].failures + [latest]
+    expect @visits.shows_failure(links[i], latest)
+  }
+}
+
+fn World.restart(edit self) {
+  before = @statuses()
+  @patrol = Patrol.restore(@patrol.save(), Policy {}, @now)
+  @open = []
+  expect @statuses() == before
 }
 
 fn World.step(edit self) {
   @start_fetches()
   @now += pick(edit @rng, [1s, 9s, 1m])
   if @rng.chance(0.02) {
-    @patrol = Patrol.restore(@patrol.save(), Policy {}, @now)
-    @open = []
+    @restart()
   } else if @rng.chance(0.01) {
     link = pick(edit @rng, links)
     expect @patrol.remove(link) and @patrol.add(link, @now)
