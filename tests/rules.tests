@@ -7,8 +7,24 @@ import ../src/evidence { Decision, Question, Reason }
 import ../src/policy { Policy, day }
 import ../src/response { Response }
 import ../src/web { code }
-import ./erratic { ErraticWeb, links, path_of, pick, real_page, site_of }
-import ./visits { Visit, Visits }
+import ./erratic { ErraticWeb, error_page, home_page, links, path_of, pick, real_page, site_of }
+import ./visits { Visit, Visits, redirect_target }
+
+// A plain model of how long a site is left alone.
+data Rest { until: Moment = Moment.epoch(), backoff: Duration = 0s }
+
+fn Rest.record(edit self, visit: Visit) {
+  if [code(404), real_page, home_page, error_page].has(visit.response) {
+    @backoff = 0s
+  } else if redirect_target(visit) is some(target) {
+    if site_of(target) != site_of(visit.url) { @backoff = 0s }
+  } else if visit.response is not :abandoned {
+    @backoff = min(max(2 * @backoff, 1m), day)
+  }
+
+  asked = if visit.response is :answer(answer) { answer.retry_after } else { 0s }
+  @until = visit.at + max(10s, max(asked, @backoff))
+}
 
 type World {
   rng: random.Rng,
@@ -16,7 +32,7 @@ type World {
   patrol: Patrol,
   now: Moment = Moment.epoch(),
   open: List<Fetch> = [],
-  rests_until: Map<Text, Moment> = Map(),
+  rests: Map<Text, Rest> = Map.of(links, link => (site_of(link), Rest {})),
   visits: Visits = Visits.new(),
   instructions: List<Instruction> = [],
   // The questions that were asked about many links at once.
@@ -27,15 +43,15 @@ fn World.start_fetches(edit self) {
   while @patrol.next_fetch(@now) is some(fetch) {
     site = site_of(fetch.url)
     expect not @open.any(other => site_of(other.url) == site)
-    expect @now >= (@rests_until.get(site) else @now)
+    expect @now >= @rests[site].until
     @open.push(fetch)
   }
 }
 
 fn World.report(edit self, fetch: Fetch, response: Response) {
-  asked = if response is :answer(answer) { answer.retry_after } else { 0s }
-  @rests_until[site_of(fetch.url)] = @now + max(asked, 10s)
-  @visits.add(Visit { url: fetch.url, response, at: @now })
+  visit = Visit { url: fetch.url, response, at: @now }
+  @rests[site_of(fetch.url)].record(visit)
+  @visits.add(visit)
 
   before = @statuses()
   instructions = @patrol.report(fetch.ticket, response, @now)
@@ -85,7 +101,33 @@ fn World.restart(edit self) {
   before = @statuses()
   @patrol = Patrol.restore(@patrol.save(), Policy {}, @now)
   @open = []
+  for _, edit rest in @rests { rest.until = max(rest.until, @now + 10s) }
   expect @statuses() == before
+}
+
+// Waits until the patrol has work. Only a site's rest may keep a link waiting after it's due.
+fn World.wait(edit self) {
+  next = @patrol.next_fetch_time() else panic("every link has been forgotten")
+  for i, status in @statuses() {
+    expect status.due <= @now + 30 * day
+
+    // At worst it loses one turn, and waits both times behind 20 links at a request a day.
+    expect @now - (@visits.last_time(links[i]) else Moment.epoch()) <= 2 * (30 + 20) * day
+    if status.due >= next { continue }
+
+    if not (@visits.last_time(links[i]) is some(time) and time >= status.due) {
+      site = site_of(links[i])
+      expect @rests[site].until >= next
+
+      // Nor is it passed over for ever. Each link that's ahead of it needs a few requests.
+      expect @visits.count_at(site, since: status.due) <= 5 * links.size
+    } else {
+      // Its check has begun, and may have been redirected to any site.
+      expect @rests.any((_, rest) => rest.until >= next)
+    }
+  }
+
+  @now = max(@now, next)
 }
 
 fn World.step(edit self) {
@@ -97,7 +139,7 @@ fn World.step(edit self) {
     link = pick(edit @rng, links)
     expect @patrol.remove(link) and @patrol.add(link, @now)
   } else if @open.is_empty() {
-    @now = max(@now, @patrol.next_fetch_time() else panic("every link has been forgotten"))
+    @wait()
   } else {
     fetch = @open.swap_remove(@rng.below(@open.size))
     @report(fetch, @web.respond(fetch.url, @now))
@@ -113,7 +155,7 @@ fn World.recover(edit self) {
       @report(fetch, if path_of(fetch.url).starts_with("/story") { real_page } else { code(404) })
     }
 
-    @now = max(@now, @patrol.next_fetch_time() else panic("every link has been forgotten"))
+    @wait()
   }
 }
 

@@ -8,12 +8,23 @@ import ./erratic { error_page, links, path_of, real_page, site_of }
 
 pub data Visit { url: Text, response: Response, at: Moment }
 
-pub type Visits { by_path: Map<Text, List<Visit>> = Map() }
+pub type Visits {
+  by_path: Map<Text, List<Visit>> = Map(),
+  times_by_site: Map<Text, List<Moment>> = Map(),
+}
 
 pub fn Visits.new() -> Visits { Visits {} }
 
 pub fn Visits.add(edit self, take visit: Visit) {
+  @times_by_site.get_or_insert(site_of(visit.url), []).push(visit.at)
   @by_path.get_or_insert(path_of(visit.url), []).push(visit)
+}
+
+pub fn Visits.last_time(self, link: Str) -> Moment? { (try @by_path.get(path_of(link))).last()?.at }
+
+pub fn Visits.count_at(self, site: Str, since: Moment) -> Int {
+  times = @times_by_site.get(site) else return 0
+  times.size - times.partition_point(time => time < since)
 }
 
 // The visits to the address's path, on any host, from one time to another.
