@@ -1,8 +1,8 @@
 // Laws about a whole series of calls. This file is only here for its proofs.
 
-import ./src/evidence { Evidence, Verdict }
+import ./src/evidence { Evidence, Update, Verdict }
 import ./src/policy { Policy }
-import ./src/streak { are_separate_days }
+import ./src/streak { are_required_days, are_separate_days }
 
 pub data Checked { verdict: Verdict, at: Moment }
 
@@ -43,4 +43,51 @@ pub fn marked_dead(history: [Checked], policy: Policy) -> List<Moment>? {
   }
 
   marked
+}
+
+spec fn is_move_to(verdict: Verdict, url: Str) -> Bool {
+  verdict is :moved(destination) and destination.url == url
+}
+
+// Some check found this move at this time, and no check after it found anything else.
+spec fn is_uncontradicted_move(history: [Checked], url: Str, time: Moment) -> Bool {
+  any i in 0..history.size {
+    is_move_to(history[i].verdict, url)
+      and history[i].at == time
+      and every later in i..history.size {
+        is_move_to(history[later].verdict, url) or history[later].verdict is :unknown(_)
+      }
+  }
+}
+
+// Gives a new link any history of checks. Returns the update that the last check calls for, if any.
+pub fn updated(history: [Checked], policy: Policy) -> Update? {
+  claim if result is some(update) {
+    are_required_days(update.seen, policy)
+      and every time in update.seen { is_uncontradicted_move(history, update.new_url, time) }
+  }
+
+  var evidence = Evidence.new(), latest: Update? = none
+  for done, check in history {
+    invariant every url: Text {
+      if evidence.standing is :dead { evidence.sightings(url).is_empty() }
+    }
+
+    invariant every url: Text {
+      every time in evidence.sightings(url) { is_uncontradicted_move(history[..done], url, time) }
+    }
+
+    invariant if latest is some(update) {
+      are_required_days(update.seen, policy) and every time in update.seen {
+        is_uncontradicted_move(history[..done], update.new_url, time)
+      }
+    }
+
+    latest = match evidence.record(check.verdict, check.at, policy) {
+      some(:update(update)) => update
+      else => none
+    }
+  }
+
+  latest
 }

@@ -2,7 +2,7 @@
 
 import bytes { Bytes }
 import ./policy { Policy }
-import ./streak { Streak }
+import ./streak { Streak, are_required_days }
 
 // The bot's hash of a page's text. Two pages are taken to be the same if theirs are equal.
 pub type Fingerprint = u64
@@ -83,6 +83,11 @@ data Move { url: Text, sightings: Streak = Streak.new(), is_decided: Bool = fals
 
 pub fn Evidence.new() -> Evidence { Evidence {} }
 
+// The days on which the link was found to have moved to this address.
+pub spec fn Evidence.sightings(self, url: Str) -> [Moment] {
+  if @move is some(move) and move.url == url { move.sightings.times } else { [] }
+}
+
 // Adds the verdict of a check. A decision is returned once, by the check that completes it.
 pub fn Evidence.record(edit self, verdict: Verdict, at: Moment, policy: Policy) -> Decision? {
   spec before = old @failures.times
@@ -100,9 +105,26 @@ pub fn Evidence.record(edit self, verdict: Verdict, at: Moment, policy: Policy) 
     == (verdict is :missing and old @standing is not :dead and @failures.is_enough(policy))
   claim if result is some(:mark_dead(times)) { times == @failures.times }
 
-  // A citation is only replaced by the address that this check found it to have moved to.
+  // Only a move to an address adds to its sightings, and any other news of the page clears them.
+  claim every url: Text {
+    if old @standing is :dead or verdict is :unknown(_) {
+      @sightings(url) == (old self).sightings(url)
+    } else if verdict is :moved(destination) and destination.url == url {
+      @sightings(url) == (old self).sightings(url)
+        or @sightings(url) == (old self).sightings(url) + [at]
+        or @sightings(url) == [at]
+    } else {
+      @sightings(url).is_empty()
+    }
+  }
+
+  // A citation is only replaced by the address that this check found it to have moved to, and once
+  // that has been seen on the required days.
   claim if result is some(:update(update)) {
-    verdict is :moved(destination) and update.new_url == destination.url
+    verdict is :moved(destination)
+      and update.new_url == destination.url
+      and update.seen == @sightings(update.new_url)
+      and are_required_days(update.seen, policy)
   }
 
   if @standing is :dead { return @record_while_dead(verdict) }

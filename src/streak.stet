@@ -13,6 +13,13 @@ pub spec fn are_separate_days(times: [Moment]) -> Bool {
   every i in 1..times.size { times[i] - times[i - 1] >= 24h }
 }
 
+// Whether these are the days that the policy requires before a link is marked dead or updated.
+pub spec fn are_required_days(times: [Moment], policy: Policy) -> Bool {
+  times.size >= max(1, policy.required_days)
+    and are_separate_days(times)
+    and times[times.size - 1] - times[0] >= policy.evidence_span
+}
+
 pub fn Streak.new() -> Streak {
   claim result.times.is_empty()
 
@@ -26,6 +33,8 @@ pub fn Streak.add(edit self, at: Moment) {
 }
 
 pub fn Streak.is_enough(self, policy: Policy) -> Bool {
+  claim result == are_required_days(@times, policy)
+
   [first, ..] = @times else return false
   @times.size >= policy.required_days and @times[@times.size - 1] - first >= policy.evidence_span
 }
