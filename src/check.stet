@@ -7,7 +7,7 @@ import ./evidence { Verdict }
 import ./findings { Findings, Landing }
 import ./probes { Probes }
 import ./response { Response }
-import ./walk { Walk }
+import ./walk { Walk, is_outcome_of, is_page }
 
 pub type Check {
   walk: Walk,
@@ -21,6 +21,28 @@ pub Check is Bytes
 pub data Conclusion { verdict: Verdict, findings: Findings }
 
 pub fn Check.new(cited: Address) -> Check { Check { walk: Walk.new(cited) } }
+
+// The address of the link that's being checked.
+pub spec fn Check.cited(self) -> Address { @findings?.page.walk.start else @walk.start }
+
+pub spec fn Check.found(self) -> Findings? { @findings }
+
+// Whether `next` is what this check has found so far, and one more landing for this response.
+pub spec fn Check.grows_into(self, next: Findings, response: Response, now: Moment) -> Bool {
+  match @findings {
+    none => next.controls.is_empty() and @lands(next.page, response, now)
+    some(earlier) => next.page == earlier.page
+      and next.witness == earlier.witness
+      and next.invented_name == earlier.invented_name
+      and next.controls.last() is some(landing)
+      and next.controls == earlier.controls + [landing]
+      and @lands(landing, response, now)
+  }
+}
+
+spec fn Check.lands(self, landing: Landing, response: Response, now: Moment) -> Bool {
+  landing.walk == @walk and landing.at == now and is_outcome_of(landing.outcome, response)
+}
 
 pub fn Check.next_address(self) -> read Address { @walk.address }
 
@@ -41,6 +63,15 @@ pub fn Check.step(
   edit probes: Probes,
   witness: Address? = none,
 ) -> Conclusion? {
+  // Findings are only added to, by the responses that were given, and no page is left out of them.
+  claim match result {
+    some(found) =>
+      (old self).grows_into(found.findings, response, now) and found.findings.support(found.verdict)
+    none => @cited() == (old self).cited()
+      and ((@findings is some(next) and (old self).grows_into(next, response, now))
+        or (@findings == old @findings and not is_page(response)))
+  }
+
   outcome = try @walk.step(response)
   landing = Landing { walk: @walk, outcome, at: now }
   var findings = match @findings.take() {

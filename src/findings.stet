@@ -24,10 +24,7 @@ pub data NeedsControl { address: Address }
 
 pub fn Findings.verdict(self, probes: Probes) -> Verdict fails NeedsControl {
   // A failure takes a page that's gone or is the same as an invented one, on a site that's up.
-  claim if succeeds and result is :missing {
-    (@page.outcome is :gone or (@page.outcome is :page(_) and @probe_gave_the_page()))
-      and (@home_worked() or (@page.outcome is :gone and @witness_worked_for_home()))
-  }
+  claim if succeeds and result is :missing { @show_failure() }
 
   // So a page that's blocked or throttled is never a failure, and a success is never overlooked.
   claim if @page.outcome is :blocked | :throttled { succeeds and result is :unknown(_) }
@@ -35,10 +32,8 @@ pub fn Findings.verdict(self, probes: Probes) -> Verdict fails NeedsControl {
 
   claim if succeeds and result is :moved(destination) {
     destination.url == @page.walk.address.citation_url()
-      and @page.walk.is_permanent
       and not @page.walk.address.looks_like_home()
-      and @is_unlike_home_of(@page.walk.start)
-      and @is_unlike_home_of(@page.walk.address)
+      and @show_move()
   }
 
   match @page.outcome {
@@ -53,6 +48,35 @@ pub fn Findings.verdict(self, probes: Probes) -> Verdict fails NeedsControl {
         if @control(@page.walk.address.home()).outcome is :page(_) { :broken } else { :outage }
       )
     }
+  }
+}
+
+pub spec fn Findings.show_failure(self) -> Bool {
+  (@page.outcome is :gone or (@page.outcome is :page(_) and @probe_gave_the_page()))
+    and (@home_worked() or (@page.outcome is :gone and @witness_worked_for_home()))
+}
+
+// The link led to a page, and an invented address didn't give the same one.
+pub spec fn Findings.show_success(self) -> Bool {
+  @page.outcome is :page(_) and not @probe_gave_the_page()
+}
+
+// The link led by permanent redirects to a page that isn't either site's home page.
+pub spec fn Findings.show_move(self) -> Bool {
+  @page.outcome is :page(_)
+    and @page.walk.is_permanent
+    and @page.walk.address.path != "/"
+    and @is_unlike_home_of(@page.walk.start)
+    and @is_unlike_home_of(@page.walk.address)
+}
+
+// Whether the verdict says no more than these findings show, and overlooks no success.
+pub spec fn Findings.support(self, verdict: Verdict) -> Bool {
+  match verdict {
+    :missing => @show_failure()
+    :moved(destination) => @show_move() and destination.url == @page.walk.address.citation_url()
+    :unknown(_) => @page.outcome is not :page(_)
+    :alive(_) | :doubtful(_) => true
   }
 }
 

@@ -27,14 +27,33 @@ pub type Outcome =
   | error
   | no_answer
 
+// Whether a walk may end in this way, given the last response. So a block, throttling or an error
+// is never taken for a missing page or a working one, and nor is either of those overlooked.
+pub spec fn is_outcome_of(outcome: Outcome, response: Response) -> Bool {
+  match response {
+    :answer(answer) if answer.status is 404 | 410 => outcome is :gone
+    :answer(answer) if is_page(response) => outcome == :page(answer.fingerprint)
+    else => outcome is not :gone | :page(_)
+  }
+}
+
+pub spec fn is_page(response: Response) -> Bool {
+  response is :answer(answer) and answer.status is 200..=299 | 304 and answer.status != 202
+}
+
 pub fn Walk.new(start: Address) -> Walk { Walk { start, address: start } }
 
 // Takes in the response to a request for `address`. Returns none if another request is needed.
 pub fn Walk.step(edit self, response: Response) -> Outcome? {
   claim (result is some(:gone)) == (response is :answer(given) and given.status is 404 | 410)
-  claim (result is some(:page(_)))
-    == (response is :answer(given) and given.status is 200..=299 | 304 and given.status != 202)
+  claim (result is some(:page(_))) == is_page(response)
+  claim if result is some(outcome) { is_outcome_of(outcome, response) and self == old self }
   claim @start == old @start
+
+  // A walk is only permanent if each of its redirects was.
+  claim if @is_permanent and self != old self {
+    old @is_permanent and response is :answer(given) and given.status is 301 | 308
+  }
 
   answer = match response {
     :answer(answer) => answer
