@@ -4,12 +4,14 @@
 // A panic would cost the bot all that it had learned since its last snapshot.
 must only panic explicitly
 
+part src/terms
+
 import bytes { Bytes }
 import crc
 import ./src/address { Address }
 import ./src/check { Check, Conclusion }
 import ./src/evidence { Decision, Evidence, Reason, Standing, Verdict }
-import ./src/findings { Landing }
+import ./src/findings { Findings, Landing }
 import ./src/inquiry { Comparison, Inquiry, Witness }
 import ./src/pace { Pace }
 import ./src/policy { Policy, day }
@@ -17,7 +19,8 @@ import ./src/probes { Probes }
 import ./src/response { Response }
 import ./src/schedule { Schedule, Turn }
 import ./src/served { Served }
-import ./src/walk { Walk }
+import ./src/streak { are_required_days }
+import ./src/walk { Walk, is_page }
 
 pub type Patrol {
   policy: Policy,
@@ -35,6 +38,8 @@ pub type Patrol {
   // One for each site that's in a run of bad responses.
   inquiries: Map<Text, Inquiry> = Map(),
   served: Served = Served.new(),
+  // The check that the last report ended, if it ended one.
+  pub readonly ended: ProofOnly<Ended?> = proof_only(none),
 }
   // No site has two requests open.
   claim every ticket, request in @requests {
@@ -237,6 +242,24 @@ export fn Patrol.report(
       and end >= now + @policy.site_gap
   }
 
+  // Each instruction has grounds in the check that this report ends, and in the evidence before it.
+  claim if succeeds {
+    every given in result { @has_grounds(old self, given.link, given.decision) }
+  }
+
+  // That check is all that changes any link's evidence.
+  claim if succeeds {
+    every url: Text {
+      if @ended is some(ended) and ended.link == url {
+        @has_taken_in(old self, url, ended.findings)
+      } else {
+        @has_same_evidence(old self, url)
+      }
+    }
+  }
+
+  claim if fails { identical(self, old self) }
+
   if response is :answer(answer) and not 100 <= answer.status <= 999 { fail :bad_status }
   request = @requests.swap_remove(ticket) else fail :unknown_ticket
   site = request.address.site
@@ -285,6 +308,8 @@ fn Patrol.inquire(edit self, request: Request, response: Response) -> Bool {
 
 // The site has served this request, so the links that were passed over get their places back.
 fn Patrol.end_inquiry(edit self, request: Request) {
+  claim every url: Text { @has_same_evidence(old self, url) }
+
   site = request.address.site
   inquiry = @inquiries.swap_remove(site) else return
   for url, due in inquiry.passed_over {
@@ -307,6 +332,9 @@ fn Patrol.end_inquiry(edit self, request: Request) {
 // A site in lasting trouble is visited once a day, so with many links it would take years for each
 // to be checked and to reach a person by itself.
 fn Patrol.refer_links_at(edit self, site: Str, reason: Reason) -> List<Instruction> {
+  claim every given in result { given.decision is :ask(_) }
+  claim every url: Text { @has_same_evidence(old self, url) }
+
   var instructions = List<Instruction>()
   for url in @schedule.links_waiting_at(site) {
     edit link = @links.get(url) else panic("a link leaves the schedule when it's removed")
@@ -327,6 +355,16 @@ fn Patrol.advance(
   is_passed_over: Bool,
   now: Moment,
 ) -> Decision? {
+  claim if result is some(decision) { @has_grounds(old self, request.link, decision) }
+  claim every url: Text {
+    if @ended is some(ended) and ended.link == url {
+      @has_taken_in(old self, url, ended.findings)
+    } else {
+      @has_same_evidence(old self, url)
+    }
+  }
+
+  @ended = proof_only(none)
   url = request.link
   witness = @witness_for(request, response)
 
@@ -344,6 +382,7 @@ fn Patrol.advance(
       and link.step(response, now, edit @probes, witness) is some(found) {
     decision = link.evidence.record(link.weigh(found, @served), found.findings.page.at, @policy)
     link.end_check(now, @policy)
+    @ended = proof_only(Ended { link: url, findings: found.findings })
     conclusion = found
   }
 

@@ -31,9 +31,7 @@ pub fn Findings.verdict(self, probes: Probes) -> Verdict fails NeedsControl {
   claim if succeeds and @page.outcome is :page(_) { result is not :unknown(_) }
 
   claim if succeeds and result is :moved(destination) {
-    destination.url == @page.walk.address.citation_url()
-      and not @page.walk.address.looks_like_home()
-      and @show_move()
+    not @page.walk.address.looks_like_home() and @show_move_to(destination.url)
   }
 
   match @page.outcome {
@@ -61,9 +59,11 @@ pub spec fn Findings.show_success(self) -> Bool {
   @page.outcome is :page(_) and not @probe_gave_the_page()
 }
 
-// The link led by permanent redirects to a page that isn't either site's home page.
-pub spec fn Findings.show_move(self) -> Bool {
+// The link led by permanent redirects to a page at this address, which isn't either site's home
+// page.
+pub spec fn Findings.show_move_to(self, url: Str) -> Bool {
   @page.outcome is :page(_)
+    and url == @page.walk.address.citation_url()
     and @page.walk.is_permanent
     and @page.walk.address.path != "/"
     and @is_unlike_home_of(@page.walk.start)
@@ -74,7 +74,7 @@ pub spec fn Findings.show_move(self) -> Bool {
 pub spec fn Findings.support(self, verdict: Verdict) -> Bool {
   match verdict {
     :missing => @show_failure()
-    :moved(destination) => @show_move() and destination.url == @page.walk.address.citation_url()
+    :moved(destination) => @show_move_to(destination.url)
     :unknown(_) => @page.outcome is not :page(_)
     :alive(_) | :doubtful(_) => true
   }
