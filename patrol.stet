@@ -51,6 +51,31 @@ pub type Patrol {
     ticket < @next_ticket and @schedule.is_open(request.address.site)
   }
 
+  // A fetch for a link's check goes to the address that the check is waiting for.
+  claim every ticket, request in @requests {
+    if @link_awaiting(ticket) is some(url) {
+      @check_of(url) is some(check) and check.next_address() == request.address
+    }
+  }
+
+  // The policy never changes, and a page that was served for comparison is never forgotten.
+  claim every method { @policy == old @policy }
+  claim every method {
+    every address: Address {
+      every time: Moment {
+        if (old self).was_served(address, time) { @was_served(address, time) }
+      }
+    }
+  }
+
+  // Only a report changes the evidence about a link that stays on patrol, or what its check has
+  // found.
+  claim every pub method except [report, remove] {
+    every url: Text {
+      @has_same_evidence(old self, url) and @findings_of(url) == (old self).findings_of(url)
+    }
+  }
+
   // Only a report closes a request, or changes a site's rest.
   claim every method except [report] {
     every ticket, request in old @requests { @requests.get(ticket) == request }
@@ -113,6 +138,12 @@ export fn Patrol.add(edit self, url: Str, due: Moment) -> Bool fails Problem {
 // Forgets a link, and returns false if it wasn't there. A fetch that's open for it still has to be
 // reported.
 export fn Patrol.remove(edit self, url: Str) -> Bool {
+  claim @failures_of(url).is_empty() and @check_of(url) is none
+  claim every other: Text {
+    other == url
+      or (@has_same_evidence(old self, other) and @check_of(other) == (old self).check_of(other))
+  }
+
   link = @links.swap_remove(url) else return false
   if link.ticket is none {
     @schedule.dequeue(link.next_address(url).site, url, link.due)
@@ -144,6 +175,26 @@ export fn Patrol.next_fetch(edit self, now: Moment) -> Fetch? {
       and fetch.site == request.address.site
       and fetch.url == request.address.request_url()
       and now >= (@schedule.rests_until(fetch.site) else now)
+  }
+
+  // A new check begins at the link's own address.
+  claim every url: Text {
+    @check_of(url) == (old self).check_of(url)
+      or ((old self).check_of(url) is none
+        and @check_of(url) is some(check)
+        and Address.parse(url) == check.cited())
+  }
+
+  // A fetch is either part of a link's check, or known to be for comparison. It's both if that
+  // check is on its way to a home page or to another link.
+  claim if result is some(fetch) {
+    if @link_awaiting(fetch.ticket) is some(url) {
+      @check_of(url) is some(check)
+        and if check.compared_address() is some(start) { @is_comparing(fetch.ticket, start) }
+    } else {
+      @requests.get(fetch.ticket)?.comparison is some(comparison)
+        and @is_comparing(fetch.ticket, comparison.walk.start)
+    }
   }
 
   turn = try @schedule.start(now)
@@ -240,6 +291,7 @@ export fn Patrol.report(
       and (old @requests).get(ticket) is some(request)
       and @schedule.rests_until(request.address.site) is some(end)
       and end >= now + @policy.site_gap
+      and if response is :answer(answer) { end >= now + min(answer.retry_after, @policy.patience) }
   }
 
   // Each instruction has grounds in the check that this report ends, and in the evidence before it.
@@ -258,6 +310,39 @@ export fn Patrol.report(
     }
   }
 
+  // The response goes to the check that was waiting for it, and to no other.
+  claim if succeeds {
+    every url: Text {
+      if (old self).link_awaiting(ticket) == url {
+        @has_heard(old self, url, response, (old self).end_of(ticket, now))
+      } else {
+        @has_heard_nothing(old self, url)
+      }
+    }
+  }
+
+  // A page that's served for comparison is remembered.
+  claim if succeeds and is_page(response) {
+    every address: Address {
+      if (old self).is_comparing(ticket, address) {
+        @was_served(address, (old self).end_of(ticket, now))
+      }
+    }
+  }
+
+  // The bot is told of each link that's found dead.
+  claim if succeeds {
+    every url: Text {
+      if @is_dead(url) and not (old self).is_dead(url) {
+        any given in result { given.link == url and given.decision is :mark_dead(_) }
+      }
+    }
+  }
+
+  // Any valid report of an open fetch is accepted, and one that's refused changes nothing.
+  claim succeeds
+    == ((old @requests).has(ticket)
+      and if response is :answer(answer) { 100 <= answer.status <= 999 })
   claim if fails { identical(self, old self) }
 
   if response is :answer(answer) and not 100 <= answer.status <= 999 { fail :bad_status }
@@ -308,7 +393,11 @@ fn Patrol.inquire(edit self, request: Request, response: Response) -> Bool {
 
 // The site has served this request, so the links that were passed over get their places back.
 fn Patrol.end_inquiry(edit self, request: Request) {
-  claim every url: Text { @has_same_evidence(old self, url) }
+  claim every url: Text {
+    @has_same_evidence(old self, url)
+      and @check_of(url) == (old self).check_of(url)
+      and @links.get(url)?.ticket == (old @links).get(url)?.ticket
+  }
 
   site = request.address.site
   inquiry = @inquiries.swap_remove(site) else return
@@ -333,7 +422,9 @@ fn Patrol.end_inquiry(edit self, request: Request) {
 // to be checked and to reach a person by itself.
 fn Patrol.refer_links_at(edit self, site: Str, reason: Reason) -> List<Instruction> {
   claim every given in result { given.decision is :ask(_) }
-  claim every url: Text { @has_same_evidence(old self, url) }
+  claim every url: Text {
+    @has_same_evidence(old self, url) and @check_of(url) == (old self).check_of(url)
+  }
 
   var instructions = List<Instruction>()
   for url in @schedule.links_waiting_at(site) {
@@ -355,6 +446,23 @@ fn Patrol.advance(
   is_passed_over: Bool,
   now: Moment,
 ) -> Decision? {
+  proved require if is_passed_over { request.comparison is not none }
+  claim every url: Text {
+    if url == request.link
+        and request.comparison is none
+        and (old @links).get(url)?.ticket == ticket {
+      @has_heard(old self, url, response, now)
+    } else {
+      @has_heard_nothing(old self, url)
+    }
+  }
+
+  claim every url: Text {
+    if @is_dead(url) and not (old self).is_dead(url) {
+      url == request.link and result is some(:mark_dead(_))
+    }
+  }
+
   claim if result is some(decision) { @has_grounds(old self, request.link, decision) }
   claim every url: Text {
     if @ended is some(ended) and ended.link == url {

@@ -104,6 +104,11 @@ pub fn Evidence.record(edit self, verdict: Verdict, at: Moment, policy: Policy) 
   claim (result is some(:mark_dead(_)))
     == (verdict is :missing and old @standing is not :dead and @failures.is_enough(policy))
   claim if result is some(:mark_dead(times)) { times == @failures.times }
+  claim if old @standing is :dead {
+    @standing is :dead or @failures.times.is_empty()
+  } else {
+    (@standing is :dead) == (result is some(:mark_dead(_)))
+  }
 
   // Only a move to an address adds to its sightings, and any other news of the page clears them.
   claim every url: Text {

@@ -27,8 +27,8 @@ pub fn Pace.new() -> Pace { Pace {} }
 // Starts the site's rest, now that a request for `address` has ended.
 pub fn Pace.record(edit self, address: Address, response: Response, now: Moment, policy: Policy) {
   claim @rests_until is some(end) and end >= now + policy.site_gap
-  claim if response is :answer(answer) and answer.retry_after <= policy.patience {
-    @rests_until is some(end) and end >= now + answer.retry_after
+  claim if response is :answer(answer) {
+    @rests_until is some(end) and end >= now + min(answer.retry_after, policy.patience)
   }
 
   if trouble_in(response) is some(reason) {

@@ -59,8 +59,8 @@ pub spec fn Patrol.has_grounds(self, before: Patrol, url: Str, decision: Decisio
       and ended.findings.show_failure()
       and adds_at_most(times, before.failures_of(url), ended.findings.page.at)
       and are_required_days(times, @policy)
-      and not @served.covers(ended.findings.page.walk.start, times[0])
-      and not @served.covers(ended.findings.page.walk.address, times[0])
+      and not @was_served(ended.findings.page.walk.start, times[0])
+      and not @was_served(ended.findings.page.walk.address, times[0])
     :update(update) => @ended is some(ended)
       and ended.link == url
       and ended.findings.show_move_to(update.new_url)
@@ -68,4 +68,57 @@ pub spec fn Patrol.has_grounds(self, before: Patrol, url: Str, decision: Decisio
       and are_required_days(update.seen, @policy)
     :ask(_) => true
   }
+}
+
+// The link whose own check is waiting for this fetch. A comparison that takes its turn doesn't
+// count.
+pub spec fn Patrol.link_awaiting(self, ticket: Int) -> Text? {
+  request = try @requests.get(ticket)
+  link = try @links.get(request.link)
+  if link.ticket == ticket and request.comparison is none { request.link } else { none }
+}
+
+pub spec fn Patrol.findings_of(self, url: Str) -> Findings? { (try @check_of(url)).found() }
+
+// The link's check has taken in the response. It never ignores a page, and only stops by ending.
+pub spec fn Patrol.has_heard(
+  self,
+  before: Patrol,
+  url: Str,
+  response: Response,
+  at: Moment,
+) -> Bool {
+  check = before.check_of(url) else return false
+  if @ended is some(ended) and ended.link == url {
+    return check.grows_into(ended.findings, response, at) and @check_of(url) is none
+  }
+
+  next = @check_of(url) else return false
+  next.cited() == check.cited()
+    and ((next.found() is some(found) and check.grows_into(found, response, at))
+      or (next.found() == check.found() and not is_page(response)))
+}
+
+// The link's check is as it was, unless it had found nothing yet and has lost its turn.
+pub spec fn Patrol.has_heard_nothing(self, before: Patrol, url: Str) -> Bool {
+  @ended?.link != url
+    and (@check_of(url) == before.check_of(url)
+      or (@check_of(url) is none and before.findings_of(url) is none))
+}
+
+// When a fetch that's reported now counts as having ended. That's never before it began.
+pub spec fn Patrol.end_of(self, ticket: Int, now: Moment) -> Moment {
+  max(now, @requests.get(ticket)?.started_at else now)
+}
+
+// Whether this is a fetch for comparison, in a walk that began at the address or has got to it.
+pub spec fn Patrol.is_comparing(self, ticket: Int, address: Address) -> Bool {
+  @requests.get(ticket) is some(request)
+    and request.compared is some(start)
+    and (address.without_fragment() == start.without_fragment()
+      or address.without_fragment() == request.address.without_fragment())
+}
+
+pub spec fn Patrol.was_served(self, address: Address, since: Moment) -> Bool {
+  @served.covers(address, since)
 }
