@@ -95,7 +95,7 @@ type Link {
   ticket: Int? = none,
 }
 
-Link is Bytes { skip ticket }
+Link is Bytes
 
 // A fetch that hasn't been reported yet.
 data Request {
@@ -568,6 +568,10 @@ Snapshot is Bytes { is_saved = true }
 
 // Returns the links, their evidence and the sites' rests, for the bot to store.
 export fn Patrol.save(self) -> List<u8> {
+  claim read_snapshot(result) is some(snapshot)
+    and @matches(snapshot)
+    and every site: Text { snapshot.paces.get(site)?.rests_until == @rests_until(site) }
+
   snapshot = Snapshot {
     links: @links,
     paces: @schedule.paces(),
@@ -585,6 +589,16 @@ export fn Patrol.save(self) -> List<u8> {
 // Carries on from a snapshot. The bot that saved it has to have stopped, since the fetches that it
 // had open are handed out again.
 export fn Patrol.restore(saved: [u8], policy: Policy, now: Moment) -> Patrol fails Problem {
+  claim if succeeds {
+    result.follows(policy)
+      and read_snapshot(saved) is some(snapshot)
+      and result.matches(snapshot)
+      and every site, pace in snapshot.paces {
+        result.rests_until(site) is some(end)
+          and end >= max(now + policy.site_gap, pace.rests_until else now)
+      }
+  }
+
   var patrol = Patrol.new(policy)
   Snapshot { links, paces, next_ticket, witnesses, inquiries, served } =
     read_snapshot(saved) else fail :damaged_snapshot
@@ -594,6 +608,12 @@ export fn Patrol.restore(saved: [u8], policy: Policy, now: Moment) -> Patrol fai
   }
 
   for site, pace in paces {
+    invariant every name, earlier in paces {
+      _rest.has(name)
+        or (patrol.rests_until(name) is some(end)
+          and end >= max(now + policy.site_gap, earlier.rests_until else now))
+    }
+
     // Any site may have been visited after the snapshot was made.
     var resumed = copy pace
     resumed.rest_until(now + policy.site_gap)
@@ -601,6 +621,7 @@ export fn Patrol.restore(saved: [u8], policy: Policy, now: Moment) -> Patrol fai
   }
 
   patrol.links = links
+  for _, edit link in patrol.links { link.ticket = none }
   patrol.next_ticket = next_ticket
   patrol.witnesses = witnesses
   patrol.inquiries = inquiries

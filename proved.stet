@@ -1,5 +1,7 @@
 // Laws about a whole series of calls. This file is only here for its proofs.
 
+import ./patrol { Patrol }
+import ./src/address { Address }
 import ./src/evidence { Evidence, Update, Verdict }
 import ./src/policy { Policy }
 import ./src/streak { are_required_days, are_separate_days }
@@ -90,4 +92,31 @@ pub fn updated(history: [Checked], policy: Policy) -> Update? {
   }
 
   latest
+}
+
+// Saving and restoring keeps all the evidence, and never shortens a site's rest.
+pub fn restarted(patrol: Patrol, policy: Policy, now: Moment) -> Patrol {
+  claim if succeeds {
+    result.follows(policy) and every url: Text {
+      result.has_same_evidence(patrol, url) and result.check_of(url) == patrol.check_of(url)
+    }
+  }
+
+  claim if succeeds {
+    every address: Address {
+      every time: Moment {
+        result.was_served(address, time) == patrol.was_served(address, time)
+      }
+    }
+  }
+
+  claim if succeeds {
+    every site: Text {
+      if patrol.rests_until(site) is some(before) {
+        result.rests_until(site) is some(end) and end >= max(before, now + policy.site_gap)
+      }
+    }
+  }
+
+  Patrol.restore(patrol.save(), policy, now)
 }

@@ -104,6 +104,8 @@ pub fn Schedule.start(edit self, now: Moment) -> Turn? {
 pub fn Schedule.pace(self, name: Str) -> Pace { @sites.get(name)?.pace else Pace.new() }
 
 pub fn Schedule.paces(self) -> Map<Text, Pace> {
+  claim every name: Text { result.get(name)?.rests_until == @rests_until(name) }
+
   Map.of_pairs(@sites.map((name, site) => (name, site.pace)))
 }
 

@@ -10,9 +10,13 @@ pub Served is Bytes
 
 pub fn Served.new() -> Served { Served {} }
 
+pub spec fn Served.last_time(self, address: Address) -> Moment? {
+  @times.get(address.without_fragment())
+}
+
 // Whether the address is remembered to have given a page at that time or later.
 pub spec fn Served.covers(self, address: Address, time: Moment) -> Bool {
-  @times.get(address.without_fragment()) is some(last) and last >= time
+  @last_time(address) is some(last) and last >= time
 }
 
 pub fn Served.note(edit self, address: Address, at: Moment) {

@@ -122,3 +122,16 @@ pub spec fn Patrol.is_comparing(self, ticket: Int, address: Address) -> Bool {
 pub spec fn Patrol.was_served(self, address: Address, since: Moment) -> Bool {
   @served.covers(address, since)
 }
+
+pub spec fn Patrol.rests_until(self, site: Str) -> Moment? { @schedule.rests_until(site) }
+
+pub spec fn Patrol.follows(self, policy: Policy) -> Bool { @policy == policy }
+
+// Whether the snapshot has these links with their evidence and checks, and the pages that were
+// served.
+spec fn Patrol.matches(self, snapshot: Snapshot) -> Bool {
+  @served == snapshot.served and every url: Text {
+    @links.get(url)?.evidence == snapshot.links.get(url)?.evidence
+      and @links.get(url)?.check == snapshot.links.get(url)?.check
+  }
+}
