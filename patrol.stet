@@ -128,6 +128,8 @@ export fn Patrol.new(policy: Policy) -> Patrol fails Problem {
 
 // Puts a link on patrol, with its first check at `due`. Returns false if it was there already.
 export fn Patrol.add(edit self, url: Str, due: Moment) -> Bool fails Problem {
+  claim every other: Text { @check_of(other) == (old self).check_of(other) }
+
   address = Address.parse(url) else fail :bad_url
   if @links.has(url) { return false }
   @links[url] = Link { due }

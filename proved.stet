@@ -1,10 +1,13 @@
 // Laws about a whole series of calls. This file is only here for its proofs.
 
-import ./patrol { Patrol }
+import ./patrol { Fetch, Instruction, Patrol }
 import ./src/address { Address }
 import ./src/evidence { Evidence, Update, Verdict }
+import ./src/findings { Findings, Landing }
 import ./src/policy { Policy }
+import ./src/response { Response }
 import ./src/streak { are_required_days, are_separate_days }
+import ./src/walk { is_outcome_of, is_page }
 
 pub data Checked { verdict: Verdict, at: Moment }
 
@@ -119,4 +122,132 @@ pub fn restarted(patrol: Patrol, policy: Policy, now: Moment) -> Patrol {
   }
 
   Patrol.restore(patrol.save(), policy, now)
+}
+
+// What the bot said about one fetch.
+pub spec data Report { address: Address, response: Response, at: Moment }
+
+// A patrol that a bot may call in any way and restart at any time, and the history of any one link.
+pub type Watched {
+  patrol: Patrol,
+  policy: Policy,
+  url: Text,
+  cited: Address,
+  // The reports of the fetches that were made for the link's checks.
+  reports: ProofOnly<List<Report>> = proof_only([]),
+  // Those checks, in the order that they ended.
+  checks: ProofOnly<List<Findings>> = proof_only([]),
+  // When the link's address gave a page in a fetch for comparison.
+  served: ProofOnly<List<Moment>> = proof_only([]),
+}
+  claim @patrol.follows(@policy)
+  claim if @patrol.check_of(@url) is some(check) { check.cited() == @cited }
+  claim if @patrol.findings_of(@url) is some(found) { was_all_reported(found, @reports) }
+  claim every found in @checks {
+    found.page.walk.start == @cited and was_all_reported(found, @reports)
+  }
+  claim every time in @patrol.failures_of(@url) { failed_for_good(@checks, time) }
+  claim every new_url: Text {
+    every time in @patrol.sightings_of(@url, new_url) { found_move(@checks, new_url, time) }
+  }
+  claim every time in @served { @patrol.was_served(@cited, time) }
+
+spec fn was_reported(landing: Landing, reports: [Report]) -> Bool {
+  any report in reports {
+    report.address == landing.walk.address
+      and report.at == landing.at
+      and is_outcome_of(landing.outcome, report.response)
+  }
+}
+
+spec fn was_all_reported(found: Findings, reports: [Report]) -> Bool {
+  was_reported(found.page, reports)
+    and every control in found.controls { was_reported(control, reports) }
+}
+
+// Some check showed a failure at this time, and no check since has shown a success.
+spec fn failed_for_good(checks: [Findings], time: Moment) -> Bool {
+  any i in 0..checks.size {
+    checks[i].show_failure()
+      and checks[i].page.at == time
+      and every later in i..checks.size { not checks[later].show_success() }
+  }
+}
+
+spec fn found_move(checks: [Findings], new_url: Str, time: Moment) -> Bool {
+  any found in checks { found.show_move_to(new_url) and found.page.at == time }
+}
+
+pub fn Watched.new(policy: Policy, url: Str) -> Watched? {
+  Watched { patrol: Patrol.new(policy), policy, url, cited: try Address.parse(url) }
+}
+
+pub fn Watched.add(edit self, url: Str, due: Moment) -> Bool { @patrol.add(url, due) }
+
+pub fn Watched.remove(edit self, url: Str) -> Bool { @patrol.remove(url) }
+
+pub fn Watched.next_fetch(edit self, now: Moment) -> Fetch? {
+  // `new` sees to this. A type's claim can't say it, since parsing isn't proved never to panic.
+  require Address.parse(@url) == @cited
+
+  @patrol.next_fetch(now)
+}
+
+pub fn Watched.restarted(self, policy: Policy, now: Moment) -> Watched {
+  Watched { ..self, patrol: restarted(@patrol, policy, now), policy }
+}
+
+pub fn Watched.report(
+  edit self,
+  ticket: Int,
+  response: Response,
+  now: Moment,
+) -> List<Instruction> {
+  // A link is marked dead only after the required failures on separate days, and with no success
+  // since the first, whether in one of its checks or in a fetch for comparison.
+  claim if succeeds {
+    every given in result {
+      if given.link == @url and given.decision is :mark_dead(times) {
+        are_required_days(times, @policy)
+          and (every time in times { failed_for_good(@checks, time) })
+          and every time in @served { time < times[0] }
+      }
+    }
+  }
+
+  // It's updated only after checks on the required days have each shown that move.
+  claim if succeeds {
+    every given in result {
+      if given.link == @url and given.decision is :update(update) {
+        are_required_days(update.seen, @policy)
+          and every time in update.seen { found_move(@checks, update.new_url, time) }
+      }
+    }
+  }
+
+  spec before = @patrol
+  spec at = before.end_of(ticket, now)
+  instructions = @patrol.report(ticket, response, now)
+
+  @reports = proof_only(
+    if before.link_awaiting(ticket) == @url and before.address_of(ticket) is some(address) {
+      @reports + [Report { address, response, at }]
+    } else {
+      @reports
+    }
+  )
+
+  @checks = proof_only(
+    if @patrol.ended is some(ended) and ended.link == @url {
+      @checks + [ended.findings]
+    } else {
+      @checks
+    }
+  )
+
+  @served = proof_only(
+    if is_page(response) and before.is_comparing(ticket, @cited) { @served + [at] } else { @served }
+  )
+
+  instructions
 }

@@ -106,6 +106,8 @@ pub spec fn Patrol.has_heard_nothing(self, before: Patrol, url: Str) -> Bool {
       or (@check_of(url) is none and before.findings_of(url) is none))
 }
 
+pub spec fn Patrol.address_of(self, ticket: Int) -> Address? { @requests.get(ticket)?.address }
+
 // When a fetch that's reported now counts as having ended. That's never before it began.
 pub spec fn Patrol.end_of(self, ticket: Int, now: Moment) -> Moment {
   max(now, @requests.get(ticket)?.started_at else now)
