@@ -76,6 +76,19 @@ pub type Patrol {
     }
   }
 
+  // No link is forgotten, unless the bot removes it.
+  claim every method except [remove] {
+    every url: Text {
+      if (old self).keeps_track_of(url) { @keeps_track_of(url) }
+    }
+  }
+  claim every method except [add, remove] {
+    every url: Text { @has_link(url) == (old self).has_link(url) }
+  }
+  claim every method {
+    if (old self).can_free_each_site() { @can_free_each_site() }
+  }
+
   // Only a report closes a request, or changes a site's rest.
   claim every method except [report] {
     every ticket, request in old @requests { @requests.get(ticket) == request }
@@ -129,6 +142,9 @@ export fn Patrol.new(policy: Policy) -> Patrol fails Problem {
 // Puts a link on patrol, with its first check at `due`. Returns false if it was there already.
 export fn Patrol.add(edit self, url: Str, due: Moment) -> Bool fails Problem {
   claim every other: Text { @check_of(other) == (old self).check_of(other) }
+  claim if succeeds {
+    result == not (old self).has_link(url) and if result { @keeps_track_of(url) }
+  }
 
   address = Address.parse(url) else fail :bad_url
   if @links.has(url) { return false }
@@ -144,6 +160,10 @@ export fn Patrol.remove(edit self, url: Str) -> Bool {
   claim every other: Text {
     other == url
       or (@has_same_evidence(old self, other) and @check_of(other) == (old self).check_of(other))
+  }
+
+  claim every other: Text {
+    if other != url and (old self).keeps_track_of(other) { @keeps_track_of(other) }
   }
 
   link = @links.swap_remove(url) else return false
@@ -465,6 +485,7 @@ fn Patrol.advance(
     }
   }
 
+  claim if (old @links).get(request.link)?.ticket == ticket { @keeps_track_of(request.link) }
   claim if result is some(decision) { @has_grounds(old self, request.link, decision) }
   claim every url: Text {
     if @ended is some(ended) and ended.link == url {
@@ -601,15 +622,30 @@ export fn Patrol.restore(saved: [u8], policy: Policy, now: Moment) -> Patrol fai
       }
   }
 
+  claim if succeeds {
+    result.can_free_each_site() and every url: Text {
+      if result.has_link(url) { result.keeps_track_of(url) }
+    }
+  }
+
   var patrol = Patrol.new(policy)
   Snapshot { links, paces, next_ticket, witnesses, inquiries, served } =
     read_snapshot(saved) else fail :damaged_snapshot
   for url, link in links {
+    invariant every earlier, queued in links {
+      _rest.has(earlier)
+        or any site: Text { patrol.schedule.has_waiting(site, earlier, queued.due) }
+    }
+
     if Address.parse(url) is none { fail :damaged_snapshot }
     patrol.schedule.enqueue(link.next_address(url).site, url, link.due)
   }
 
   for site, pace in paces {
+    invariant every url, link in links {
+      any name: Text { patrol.schedule.has_waiting(name, url, link.due) }
+    }
+
     invariant every name, earlier in paces {
       _rest.has(name)
         or (patrol.rests_until(name) is some(end)

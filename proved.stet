@@ -121,6 +121,11 @@ pub fn restarted(patrol: Patrol, policy: Policy, now: Moment) -> Patrol {
     }
   }
 
+  claim if succeeds {
+    result.can_free_each_site()
+      and every url: Text { result.keeps_track_of(url) == patrol.has_link(url) }
+  }
+
   Patrol.restore(patrol.save(), policy, now)
 }
 
@@ -133,6 +138,8 @@ pub type Watched {
   policy: Policy,
   url: Text,
   cited: Address,
+  // Whether the bot has added the link, and not removed it since.
+  is_added: Bool = false,
   // The reports of the fetches that were made for the link's checks.
   reports: ProofOnly<List<Report>> = proof_only([]),
   // Those checks, in the order that they ended.
@@ -140,6 +147,11 @@ pub type Watched {
   // When the link's address gave a page in a fetch for comparison.
   served: ProofOnly<List<Moment>> = proof_only([]),
 }
+  // The link is never forgotten, and no site is left busy with nothing to report.
+  claim if @is_added { @patrol.keeps_track_of(@url) } else { not @patrol.has_link(@url) }
+  claim @patrol.can_free_each_site()
+
+  // These tie what the patrol knows to the history.
   claim @patrol.follows(@policy)
   claim if @patrol.check_of(@url) is some(check) { check.cited() == @cited }
   claim if @patrol.findings_of(@url) is some(found) { was_all_reported(found, @reports) }
@@ -182,9 +194,16 @@ pub fn Watched.new(policy: Policy, url: Str) -> Watched? {
   Watched { patrol: Patrol.new(policy), policy, url, cited: try Address.parse(url) }
 }
 
-pub fn Watched.add(edit self, url: Str, due: Moment) -> Bool { @patrol.add(url, due) }
+pub fn Watched.add(edit self, url: Str, due: Moment) -> Bool {
+  is_new = @patrol.add(url, due)
+  if url == @url { @is_added = true }
+  is_new
+}
 
-pub fn Watched.remove(edit self, url: Str) -> Bool { @patrol.remove(url) }
+pub fn Watched.remove(edit self, url: Str) -> Bool {
+  if url == @url { @is_added = false }
+  @patrol.remove(url)
+}
 
 pub fn Watched.next_fetch(edit self, now: Moment) -> Fetch? {
   // `new` sees to this. A type's claim can't say it, since parsing isn't proved never to panic.

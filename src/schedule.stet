@@ -1,7 +1,7 @@
 // Decides whose turn it is. Each link waits at the site that its next request goes to, and each
 // site serves one request at a time, for the link that has been due the longest.
 
-import sorted { SortedMap, SortedSet }
+import sorted { SortedMap }
 import ./pace { Pace }
 
 pub type Schedule {
@@ -15,11 +15,16 @@ pub type Schedule {
       and site.listed_at == entry.key.0
       and site.is_free_at(entry.key.0)
   }
+  claim every name, site in @sites {
+    site.queue.is_valid()
+      and site.listed_at == site.ready_at()
+      and if site.listed_at is some(time) { @agenda.has((time, name)) }
+  }
 
 type Site {
   pace: Pace = Pace.new(),
   // Each link that waits here, under the time when it was due.
-  queue: SortedSet<(Moment, Text)> = SortedSet.new(),
+  queue: SortedMap<(Moment, Text), ()> = SortedMap.new(),
   // Whether a request has been handed out and not yet reported.
   is_open: Bool = false,
   // Its time on the agenda.
@@ -35,7 +40,7 @@ pub data Turn { site: Text, link: Text }
 // When the site can start its next request, or none if it's busy or has nothing to do.
 fn Site.ready_at(self) -> Moment? {
   if @is_open { return none }
-  (due, _) = try @queue.first()
+  (due, _) = (try @queue.first()).key
   max(due, @pace.rests_until else due)
 }
 
@@ -51,6 +56,26 @@ pub spec fn Schedule.agrees_on(self, other: Schedule, name: Str) -> Bool {
   @is_open(name) == other.is_open(name) and @rests_until(name) == other.rests_until(name)
 }
 
+pub spec fn Schedule.has_waiting(self, name: Str, link: Str, due: Moment) -> Bool {
+  @sites.get(name) is some(site) and site.queue.has((due, link))
+}
+
+// Whether the link still waits wherever it did before.
+pub spec fn Schedule.keeps_places(self, before: Schedule, link: Str) -> Bool {
+  every name: Text {
+    every due: Moment {
+      if before.has_waiting(name, link, due) { @has_waiting(name, link, due) }
+    }
+  }
+}
+
+// A link that waits is only held up by its site's open request or its rest.
+pub proof fn waiting_link_is_offered(schedule: Schedule, name: Str, link: Str, due: Moment) {
+  require schedule.has_waiting(name, link, due) and not schedule.is_open(name)
+  claim schedule.next_start() is some(time)
+    and time <= max(due, schedule.rests_until(name) else due)
+}
+
 // Every change to a site goes through here, which keeps the agenda in step with it.
 inline fn Schedule.change_site(edit self, name: Str, change: fn(edit Site)) {
   edit site = @sites.get_or_insert(name, Site {})
@@ -62,12 +87,15 @@ inline fn Schedule.change_site(edit self, name: Str, change: fn(edit Site)) {
 
 pub fn Schedule.enqueue(edit self, name: Str, link: Str, due: Moment) {
   claim every any_site: Text { @agrees_on(old self, any_site) }
+  claim @has_waiting(name, link, due)
+  claim every any_link: Text { @keeps_places(old self, any_link) }
 
-  @change_site(name, (edit site) => { _ = site.queue.add((due, link)) })
+  @change_site(name, (edit site) => { _ = site.queue.put((due, link), ()) })
 }
 
 pub fn Schedule.dequeue(edit self, name: Str, link: Str, due: Moment) {
   claim every any_site: Text { @agrees_on(old self, any_site) }
+  claim every other: Text { other == link or @keeps_places(old self, other) }
 
   @change_site(name, (edit site) => { _ = site.queue.remove((due, link)) })
 }
@@ -89,10 +117,13 @@ pub fn Schedule.start(edit self, now: Moment) -> Turn? {
       and (result?.site == name or @is_open(name) == (old self).is_open(name))
   }
 
+  claim every link: Text { result?.link == link or @keeps_places(old self, link) }
+
   (ready_at, name) = copy (try @agenda.first()).key
   if ready_at > now { return none }
 
-  (due, link) = copy @sites.get(name)?.queue.first() else panic("a site on the agenda has a queue")
+  (due, link) =
+    copy @sites.get(name)?.queue.first()?.key else panic("a site on the agenda has a queue")
   @change_site(name, (edit site) => {
     _ = site.queue.remove((due, link))
     site.is_open = true
@@ -113,6 +144,7 @@ pub fn Schedule.paces(self) -> Map<Text, Pace> {
 pub fn Schedule.finish(edit self, name: Str, pace: Pace) {
   claim not @is_open(name) and @rests_until(name) == pace.rests_until
   claim every other: Text { other == name or @agrees_on(old self, other) }
+  claim every link: Text { @keeps_places(old self, link) }
 
   @change_site(name, (edit site) => {
     site.is_open = false
@@ -123,7 +155,7 @@ pub fn Schedule.finish(edit self, name: Str, pace: Pace) {
 // Whether more than one of the links that wait at the site is due.
 pub fn Schedule.has_backlog(self, name: Str, now: Moment) -> Bool {
   site = @sites.get(name) else return false
-  site.queue.iter().get(1) is some((due, _)) and due <= now
+  site.queue.iter().get(1) is some(second) and second.key.0 <= now
 }
 
 pub fn Schedule.links_waiting_at(self, name: Str) -> List<Text> {

@@ -137,3 +137,23 @@ spec fn Patrol.matches(self, snapshot: Snapshot) -> Bool {
       and @links.get(url)?.check == snapshot.links.get(url)?.check
   }
 }
+
+pub spec fn Patrol.has_link(self, url: Str) -> Bool { @links.has(url) }
+
+// Whether the link has a fetch open, or waits at some site from the time when it's due.
+pub spec fn Patrol.keeps_track_of(self, url: Str) -> Bool {
+  link = @links.get(url) else return false
+  match link.ticket {
+    some(ticket) => @requests.get(ticket)?.link == url
+    none => any site: Text { @schedule.has_waiting(site, url, link.due) }
+  }
+}
+
+// Whether each site that's busy has a fetch that the bot can report.
+pub spec fn Patrol.can_free_each_site(self) -> Bool {
+  every site: Text {
+    if @schedule.is_open(site) {
+      any _, request in @requests { request.address.site == site }
+    }
+  }
+}
