@@ -57,7 +57,11 @@ pub fn Address.follow(self, location: Str) -> Address? {
   Address { ..target, fragment: target.fragment else @fragment }
 }
 
-pub fn Address.without_fragment(self) -> Address { Address { ..self, fragment: none } }
+pub fn Address.without_fragment(self) -> Address {
+  claim result.fragment is none and result.origin == @origin and result.is_same_page(self)
+
+  Address { ..self, fragment: none }
+}
 
 pub fn Address.home(self) -> Address { Address { origin: @origin, site: @site, path: "/" } }
 

@@ -50,6 +50,10 @@ pub fn Check.has_reached_page(self) -> Bool { @findings is not none }
 
 // Where the walk that's under way began, if it's to a home page or to another link.
 pub fn Check.compared_address(self) -> Address? {
+  claim if @findings is some(found) and (@walk.start.path == "/" or @walk.start == found.witness) {
+    result == @walk.start
+  }
+
   findings = try @findings
   if @walk.start.path == "/" or @walk.start == findings.witness { @walk.start } else { none }
 }
