@@ -183,3 +183,19 @@ test "a snapshot that's cut short or has a flipped bit is refused" {
     expect Patrol.restore(saved[..at], Policy {}, on_day(0)) fails :damaged_snapshot
   }
 }
+
+test "a link whose fetch was open at a restart can be removed" {
+  var bot = Bot.new([link])
+  expect bot.patrol.next_fetch(on_day(0)) is not none
+  bot.restart()
+  expect bot.patrol.remove(link) and bot.patrol.next_fetch_time() is none
+}
+
+test "a resolver that refuses its home page is shown to be up by a link that it sends on" {
+  (working, missing) = ("https://doi.example/1", "https://doi.example/2")
+  var bot = Bot.new([working])
+  _ = bot.patrol.add(missing, on_day(1))
+  web: Web = [("https://doi.example/", code(403)), (working, redirect(302, link)), (link, page(1))]
+  expect bot.run(web, 16) is [Instruction { link: dead, decision: :mark_dead(_) }]
+    and dead == missing
+}

@@ -188,3 +188,38 @@ test "a redirect to another site's error page isn't a move" {
     + [("https://b.org/", page(2)), ("https://b.org/*", page(1))]
   expect verdict_for(link, web) == :doubtful(:catch_all_redirect)
 }
+
+test "a move isn't trusted if the address beside the link gets no answer" {
+  web = redirected(301, "https://b.org/x") + [("https://a.org/news/*", each(code(429), :no_answer))]
+  expect verdict_for(link, web) == :doubtful(:unverified)
+}
+
+test "one temporary redirect anywhere on the way leaves the link alive" {
+  (first, second) = each((302, 301), (301, 302))
+  web: Web = [
+    (link, redirect(first, "https://b.org/x")),
+    ("https://b.org/x", redirect(second, "/y")),
+    ("https://b.org/y", page(1)),
+  ]
+
+  expect verdict_for(link, web) == :alive(1)
+}
+
+test "a home page may be several redirects away" {
+  web: Web = [
+    (home, redirect(301, "/en")),
+    ("{home}en", redirect(301, "/en/")),
+    ("{home}en/", page(2)),
+  ]
+
+  expect verdict_for(link, web) == :missing
+}
+
+test "an error page isn't missing if the home page then leads to it, and it works" {
+  var check = Check.new(Address.parse(link) else panic("it's valid")), probes = Probes.new()
+  for response in [page(9), page(9), redirect(302, link)] {
+    expect check.step(response, Moment.epoch(), edit probes) is none
+  }
+
+  expect check.step(page(2), Moment.epoch(), edit probes)?.verdict == :doubtful(:unverified)
+}

@@ -154,3 +154,8 @@ test "a check also says otherwise of a link that has been referred" {
   expect evidence.record(verdict, on_day(30), Policy {}) is none
   expect not evidence.is_known_to_work()
 }
+
+test "a dead link that turns up at a new address goes to a person, who is told where" {
+  expect decisions(weekly(:missing, 0, 14) + weekly(moved_to("b"), 44, 44))
+    == [(14, dead_on([0, 7, 14])), (44, ask(:revived, "b"))]
+}
