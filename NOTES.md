@@ -39,6 +39,7 @@
 - A site whose home page is missing or down can't have its links marked dead. They go to a person. If
   the home page is refused, a 404 or 410 counts so long as the link that last worked there is served. If
   that isn't served, the site's next working link takes its place, at most once a day.
+- No link stands in for a home page that is itself the missing page, as when a link redirects there.
 - A home page or a working link shows that its site is up if it leads to any page, even by a redirect.
 - A doubtful success, such as a redirect to the home page, also clears the failures. A block or an
   outage leaves them as they were.

@@ -53,7 +53,7 @@ The bot has to:
 | Instruction | When, under the default policy |
 |-|-|
 | fetch | A link is due: every 30 days, or every 7 while it's in question. A site rests 10 seconds between requests. Home pages, invented addresses and links that worked are fetched for comparison. |
-| mark-dead | On 3 separate days, over at least 14, the page gave a 404, a 410 or the same page as an invented address, while its home page worked. For a 404 or 410, a working link can stand in for a home page that's refused. There was no success in between. |
+| mark-dead | On 3 separate days, over at least 14, the page gave a 404, a 410 or the same page as an invented address, while its home page worked. For a 404 or 410, a working link can stand in for a home page that's refused. There was no success in between, even in a fetch for comparison. |
 | update | On 3 separate days, over at least 14, the link redirected permanently to one working page, which isn't a home page, an error page or where invented addresses lead. |
 | ask-a-person | The link has been in question for 30 days. The last two reasons below don't wait for that. |
 
@@ -94,31 +94,49 @@ A site that refuses its home page has these limits:
   be compared with the home page.
 
 ## What's proved
-- **Dead links.** Whatever a link's checks find, it's marked dead only after the required failures, at
-  least 24 hours apart and over the required span, with no success since the first.
-- **Failures.** A check is a failure only if the page gave a 404, a 410 or the same page as an invented
-  address, and the site's home page worked within the next day. For a 404 or 410, if the home page was
-  refused, another address on the site may have worked instead. A page that's blocked or throttled is
-  never a failure, and nor is a turn that's lost to a comparison.
+The first three hold of the instructions that a report returns, after any series of calls, responses and
+restarts. proved.stet states them.
+- **Dead links.** A link is marked dead only after the required failures, at least 24 hours apart and
+  over the required span. Since the first, none of its checks has been served a page, other than the one
+  that an invented address gave. Nor has a fetch of a home page or a link for comparison, if that began
+  or ended at the link's address.
+- **Failures.** A check is a failure only if the bot reported a 404, a 410 or the same page as for an
+  invented address, and reported that the site's home page worked within the next day. For a 404 or 410,
+  if the home page was refused, another address on the site may have worked instead. A page that's
+  blocked or throttled is never a failure, and nor is a turn that's lost to a comparison.
+- **Updates.** A citation is only replaced by an address that its checks reached on the required days,
+  at least 24 hours apart and over the required span. Its path isn't `/`, and on none of those days was
+  it the page that the old or the new site's `/` led to, by either address or fingerprint.
+- **No link is lost.** Until it's removed, a link has a fetch open or waits at a site. A site where a due
+  link waits offers a fetch as soon as it has rested and its open fetch has been reported. Any valid
+  report is accepted, and the one that finds a link dead says so.
 - **One request for each site.** A patrol never has two fetches open for one site, and only a report
   closes one.
 - **Rests.** A report starts a rest of at least the site gap, and no fetch is handed out for a site
   that's resting. A rest covers any Retry-After up to the policy's patience.
-- **Updates.** A citation is only replaced by an address that the check reached. Its path isn't `/`, and
-  it isn't the page that the old or the new site's `/` led to, by either address or fingerprint.
+- **Restarts.** Restoring what was saved keeps every link, its failures, the days on which it was seen
+  to have moved and the check that's under way, and shortens no rest.
 
-Those are proofs about each stage: reading a response, judging a check, adding up the evidence, and
-scheduling. Some guards are only checked at run time: that a queued link exists and waits at the right
-site, and that a site whose turn it is has one.
+Where the proofs stop:
+- They cover the calls that return. Some guards are only checked at run time: that a queued link exists,
+  has a readable address and waits at the right site, and that a site whose turn it is has one.
+- They take a restart to be from a snapshot that was just saved. What was reported after the last save
+  is lost, successes included, and a fetch that was open is handed out again. The failures in a snapshot
+  from an earlier release are taken as they stand.
+- A page that's served in another link's own check isn't a success for this one. NOTES.md says why.
+- They say when an instruction may be given, and not that a check ever leads to one.
 
 ## What's only tested
-- That the stages hand each other the right values. A generated test checks the rules from outside, on
-  an erratic web with overlapping fetches and restarts.
-- Reading addresses, which site each belongs to, and other spellings of a home page, such as `/en/`.
-- That links do get rechecked, marked, updated and asked about, and the days that an update needs.
+- Reading addresses and following redirects, which site each address belongs to, making invented ones,
+  and other spellings of a home page, such as `/en/`.
+- That each link's turn comes, and that links do get marked, updated and asked about, on time.
 - That forbidden pages concern no other link, on drawn sites with any mix of pages, and that the address
-  which stands in for a home page is a link that worked.
-- That a site which refuses everything gets no extra requests, against a plain model.
-- Backing off, sharing probes, saving and restoring.
+  which stands in for a home page is a link that worked. Late marks are tested on ten links.
+- Backing off, and that a site which refuses everything gets no extra requests, against plain models.
+- Sharing probes, that a good snapshot is accepted and a damaged one refused, and that a restore keeps
+  the rest of the patrol's state, such as which links have gone to a person.
+- All of this together, from outside. A generated test runs 40 links for a year on an erratic web, with
+  overlapping fetches, restarts, and blocks and outages that last for weeks. It checks each failure and
+  update against the visits, and at each wait that no link is overdue without cause.
 - The Go package and linkbot, with many goroutines, a real local server and a million links.
   test/hosts.sh runs those tests. It leaves an unproved build in go/patrol/lib, so build again to ship.

@@ -104,7 +104,8 @@ type Link {
   evidence: Evidence = Evidence.new(),
   // It's boxed because most links are between checks.
   check: Box<Check>? = none,
-  // The request that's open for this link.
+  // The request that's open for this link. A restore clears it. It's saved all the same, since a
+  // type that skips a field can't be proved to read back.
   ticket: Int? = none,
 }
 
