@@ -134,7 +134,7 @@ Where the proofs stop:
   which stands in for a home page is a link that worked. Late marks are tested on ten links.
 - Backing off, and that a site which refuses everything gets no extra requests, against plain models.
 - Sharing probes, that a good snapshot is accepted and a damaged one refused, and that a restore keeps
-  the rest of the patrol's state, such as which links have gone to a person.
+  the rest of the patrol's state, such as when each link is due.
 - All of this together, from outside. A generated test runs 40 links for a year on an erratic web, with
   overlapping fetches, restarts, and blocks and outages that last for weeks. It checks each failure and
   update against the visits, and at each wait that no link is overdue without cause.
