@@ -223,3 +223,27 @@ test "an error page isn't missing if the home page then leads to it, and it work
 
   expect check.step(page(2), Moment.epoch(), edit probes)?.verdict == :doubtful(:unverified)
 }
+
+test "a link that's sent to a home page isn't alive or moved because that page leads on" {
+  (passed, front) = each(
+    ("https://www.a.org/", "https://b.org/brands/a"),
+    ("https://c.org/", "https://b.org/brands/c"),
+    ("{home}index.php", "{home}portal/front"),
+  )
+
+  web: Web = [
+    (link, redirect(each(301, 302), passed)),
+    (passed, redirect(301, front)),
+    (front, page(1)),
+  ]
+
+  expect verdict_for(link, web) == :doubtful(:home_redirect)
+}
+
+test "a home page with a query is compared with the one without, since it may name a story" {
+  (passed, target) = ("https://c.org/?q=1", "https://b.org/y")
+  web: Web = [(link, redirect(301, passed)), (passed, redirect(301, target)), (target, page(1))]
+  expect verdict_for(link, web + [("https://c.org/", page(2))]) == moved_to(target)
+  expect verdict_for(link, web + [("https://c.org/", redirect(301, target))])
+    == :doubtful(:home_redirect)
+}
