@@ -60,7 +60,7 @@ pub spec fn Findings.show_success(self) -> Bool {
 }
 
 // The link led by permanent redirects to a page at this address, which isn't either site's home
-// page.
+// page. It wasn't sent to a home page on the way, unless a query made that a page of its own.
 pub spec fn Findings.show_move_to(self, url: Str) -> Bool {
   @page.outcome is :page(_)
     and url == @page.walk.address.citation_url()
@@ -68,6 +68,11 @@ pub spec fn Findings.show_move_to(self, url: Str) -> Bool {
     and @page.walk.address.path != "/"
     and @is_unlike_home_of(@page.walk.start)
     and @is_unlike_home_of(@page.walk.address)
+    and every hop in @page.walk.via {
+      if hop.path == "/" and not hop.is_same_page(@page.walk.start) {
+        hop.query is not none and @is_unlike_home_of(hop)
+      }
+    }
 }
 
 // Whether the verdict says no more than these findings show, and overlooks no success.

@@ -13,6 +13,8 @@ pub data Walk {
   // Where the walk has got to.
   address: Address,
   redirects: Size = 0,
+  // The addresses that redirected it, in order.
+  via: List<Address> = [],
   // Whether every redirect so far was permanent.
   is_permanent: Bool = true,
 }
@@ -50,6 +52,9 @@ pub fn Walk.step(edit self, response: Response) -> Outcome? {
   claim if result is some(outcome) { is_outcome_of(outcome, response) and self == old self }
   claim @start == old @start
 
+  // It never moves on from an address without remembering it.
+  claim self == old self or @via == old @via + [old @address]
+
   // A walk is only permanent if each of its redirects was.
   claim if @is_permanent and self != old self {
     old @is_permanent and response is :answer(given) and given.status is 301 | 308
@@ -75,7 +80,8 @@ pub fn Walk.step(edit self, response: Response) -> Outcome? {
 
 fn Walk.follow(edit self, location: Str, is_permanent: Bool) -> Outcome? {
   if @redirects >= max_redirects { return :error }
-  @address = @address.follow(location) else return :error
+  target = @address.follow(location) else return :error
+  @via.push(replace(edit @address, target))
   @redirects += 1
   @is_permanent = @is_permanent and is_permanent
   none
