@@ -64,6 +64,9 @@
 - An update keeps the citation's fragment, unless the redirect gives its own.
 - An address looks like a home page if its path has only two-letter language codes and names such as
   `index`, `default` or `home`, whatever its query. Such an address never replaces a citation.
+- A link that's sent to such an address goes to a person even if that leads on to another page. If the
+  address on the way has a query, it only stops an update, and only if its site's `/` leads there too
+  or can't be seen.
 - A cited home page is alive if it leads to any working page on its own site.
 - A server gets about one probe a day for its healthy links. Each suspected error page, and each
   redirect to another page, gets one of its own.

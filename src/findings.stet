@@ -181,7 +181,7 @@ fn Findings.judge_page(self, fingerprint: Fingerprint, probes: Probes) -> Verdic
     return :alive(fingerprint)
   }
 
-  if @page.has_left_page() and reached.looks_like_home() { return :doubtful(:home_redirect) }
+  if @page.has_left_page() and @page.came_to_home() { return :doubtful(:home_redirect) }
 
   if not probes.clears(reached, fingerprint, @page.at) {
     probe = @control(@probe_address())
@@ -215,10 +215,12 @@ pub fn Findings.share_probe(self, edit probes: Probes) {
 // Judges a permanent redirect, which may replace the citation once it's known not to lead home.
 fn Findings.judge_move(self, fingerprint: Fingerprint) -> Verdict {
   reached = @page.walk.address
-  doubt: Reason? = if reached.looks_like_home() {
+  doubt: Reason? = if @page.came_to_home() {
     :home_redirect
   } else {
-    @doubt_from_home(reached, fingerprint) else @doubt_from_home(@page.walk.start, fingerprint)
+    @doubt_from_home(reached, fingerprint)
+      else @doubt_from_home(@page.walk.start, fingerprint)
+      else @doubt_from_homes_passed(fingerprint)
   }
 
   reason = doubt else return :moved(Destination { url: reached.citation_url(), fingerprint })
@@ -232,6 +234,24 @@ fn Findings.doubt_from_home(self, on_site: Address, fingerprint: Fingerprint) ->
   home = @control(on_site.home())
   if home.led_to(@page.walk.address, fingerprint) { return :home_redirect }
   if home.outcome is :page(_) | :gone { none } else { :unverified }
+}
+
+fn Findings.doubt_from_homes_passed(self, fingerprint: Fingerprint) -> Reason? {
+  claim if succeeds and result is none {
+    every hop in @page.walk.via {
+      if @page.is_other_home(hop) and @page.outcome == :page(fingerprint) {
+        @is_unlike_home_of(hop)
+      }
+    }
+  }
+
+  for hop in @page.walk.via {
+    if @page.is_other_home(hop) and @doubt_from_home(hop, fingerprint) is some(reason) {
+      return reason
+    }
+  }
+
+  none
 }
 
 // Judges a page that's the same as the one that an invented address gave.
@@ -250,6 +270,16 @@ fn Landing.is_unanswered(self) -> Bool { @outcome is :throttled | :no_answer }
 
 // Whether it was redirected by more than a change such as http to https.
 fn Landing.has_left_page(self) -> Bool { not @walk.address.is_same_page(@walk.start) }
+
+// Whether it ended at a home page, or was sent to one that led on. On the way, an address with a
+// query may be a story's short link or a sign-in service, so its spelling doesn't settle it.
+fn Landing.came_to_home(self) -> Bool {
+  @walk.address.looks_like_home() or @walk.via.any(hop => @is_other_home(hop) and hop.query is none)
+}
+
+fn Landing.is_other_home(self, hop: Address) -> Bool {
+  hop.looks_like_home() and not hop.is_same_page(@walk.start)
+}
 
 // Whether it ended at this page, going by either the path or the content.
 fn Landing.led_to(self, page: Address, fingerprint: Fingerprint) -> Bool {
