@@ -247,3 +247,18 @@ test "a home page with a query is compared with the one without, since it may na
   expect verdict_for(link, web + [("https://c.org/", redirect(301, target))])
     == :doubtful(:home_redirect)
 }
+
+test "an error page isn't alive because its address is spelled like a home page" {
+  cited = home + each("main.pdf", "de/", "ab/cd", "index.html")
+  web: Web = [(home, page(2)), ("{home}oops", page(9))]
+  expect verdict_for(cited, web + [(anything, page(9))]) == :doubtful(:unverified)
+  expect verdict_for(cited, web + [(anything, redirect(302, "/oops"))])
+    == :doubtful(:catch_all_redirect)
+}
+
+test "but another spelling of a home page is alive, even if invented addresses lead there too" {
+  cited = home + each("de/", "index.html")
+  given = each(page(2), redirect(301, "/"))
+  invented = each(code(404), page(2), page(9), redirect(302, "/"))
+  expect verdict_for(cited, [(cited, given), (home, page(2)), (anything, invented)]) == :alive(2)
+}
