@@ -34,6 +34,9 @@ pub fn Findings.verdict(self, probes: Probes) -> Verdict fails NeedsControl {
     not @page.walk.address.looks_like_home() and @show_move_to(destination.url)
   }
 
+  // Nor is a missing page, or an error page that claims success, ever said to work.
+  claim if succeeds and result is :alive(_) | :moved(_) { @show_working_page(probes) }
+
   match @page.outcome {
     :page(fingerprint) => @judge_page(fingerprint, probes)
     :gone => @judge_gone()
@@ -57,6 +60,19 @@ pub spec fn Findings.show_failure(self) -> Bool {
 // The link led to a page, and an invented address didn't give the same one.
 pub spec fn Findings.show_success(self) -> Bool {
   @page.outcome is :page(_) and not @probe_gave_the_page()
+}
+
+// The link led to a page that differs from an invented address's, or cites a home page and got it.
+spec fn Findings.show_working_page(self, probes: Probes) -> Bool {
+  :page(fingerprint) = @page.outcome else return false
+  Walk { start: cited, address: reached, .. } = @page.walk
+  probes.clears(reached, fingerprint, @page.at)
+    or (any probe in @controls {
+      probe.walk.start == @probe_address() and probe.outcome != @page.outcome
+    })
+    or (cited.path == "/" and cited.query is none and reached.site == cited.site)
+    or (cited.looks_like_home()
+      and any home in @controls { is_home_of(home, reached) and home.outcome == @page.outcome })
 }
 
 // The link led by permanent redirects to a page at this address, which isn't either site's home
