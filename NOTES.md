@@ -67,7 +67,9 @@
 - A link that's sent to such an address goes to a person even if that leads on to another page. If the
   address on the way has a query, it only stops an update, and only if its site's `/` leads there too
   or can't be seen.
-- A cited home page is alive if it leads to any working page on its own site.
+- A cited `/` is alive if it leads to any page on its own site. So is a cited address that only looks
+  like a home page, unless it gives the same page as an invented address and `/` doesn't. That goes to a
+  person, and isn't a failure.
 - A server gets about one probe a day for its healthy links. Each suspected error page, and each
   redirect to another page, gets one of its own.
 - After a restore, every known site rests for one gap. A damaged snapshot is refused.

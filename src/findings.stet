@@ -192,9 +192,8 @@ fn Findings.is_timely(self, control: Landing) -> Bool { 0s <= control.at - @page
 fn Findings.judge_page(self, fingerprint: Fingerprint, probes: Probes) -> Verdict {
   Walk { start: cited, address: reached, .. } = @page.walk
 
-  // A citation of a home page is meant to lead to one, so there's nothing to compare it with.
   if cited.looks_like_home() and cited.query is none and reached.site == cited.site {
-    return :alive(fingerprint)
+    return @judge_cited_home(fingerprint, probes)
   }
 
   if @page.has_left_page() and @page.came_to_home() { return :doubtful(:home_redirect) }
@@ -216,6 +215,26 @@ fn Findings.judge_page(self, fingerprint: Fingerprint, probes: Probes) -> Verdic
   is_new = reached.request_url() != cited.request_url()
   if @page.walk.is_permanent and is_new and not is_downgrade { return @judge_move(fingerprint) }
   :alive(fingerprint)
+}
+
+// A citation of a home page is meant to lead to one, even if invented addresses do too. But only
+// "/" is sure to be one, and anything else may be a page that's gone.
+fn Findings.judge_cited_home(self, fingerprint: Fingerprint, probes: Probes) -> Verdict {
+  if @page.walk.start.path == "/" or probes.clears(@page.walk.address, fingerprint, @page.at) {
+    return :alive(fingerprint)
+  }
+
+  probe = @control(@probe_address())
+  if probe.is_unanswered() { return :doubtful(:unverified) }
+  if probe.outcome != :page(fingerprint) { return :alive(fingerprint) }
+
+  match @judge_error_page(fingerprint, probe) {
+    :doubtful(:all_alike) => :alive(fingerprint)
+    :doubtful(reason) => :doubtful(reason)
+
+    // It isn't a failure, since a site may give its English home page for any unknown address.
+    else => :doubtful(:unverified)
+  }
 }
 
 // The probe is at the top of the site, because many sites ignore the end of an address such as
