@@ -1,5 +1,5 @@
-// A page that's served while it's fetched for comparison is a success too, so no link may be marked
-// dead by failures on both sides of it.
+// A page that's served for comparison, or in another link's check, is a success too, so no link may
+// be marked dead by failures on both sides of it.
 
 import ../patrol { Patrol }
 import ../src/response { Response }
@@ -100,4 +100,34 @@ test "nor is a link that fails just after it was chosen to show that its site is
   served_at = bot.now
   bot.run(site)
   expect bot.failures_of(resolved) is some([first, ..]) and first > served_at
+}
+
+// Each leads to the first story.
+const twins: List<Text> = ["{story(1)}#page=2", "HTTPS://Files.Example/story/1", "{store}short"]
+
+// The story is only missing on every seventh day, which is when its own link is checked.
+test "nor is a page that's served in the check of another link to it" {
+  var bot = Bot { ..Bot.new([story(1)]), restarts_daily: each(false, true) }
+  _ = bot.patrol.add(each(twins), on_day(each(3, 10)))
+  bot.run_against(20, (url, now, _) => {
+    if url == store { return page(0) }
+    if url == "{store}short" { return redirect(302, story(1)) }
+    if url == story(1) and (now - on_day(0)) / 24h % 7 != 0 { page(1) } else { code(404) }
+  })
+
+  expect bot.served.has(story(1)) and bot.failures_of(story(1)) is none
+}
+
+test "but links to one error page don't keep each other from being marked dead" {
+  var bot = Bot.new([story(1)])
+  _ = bot.patrol.add(each(twins), on_day(each(0, 3)))
+  bot.run_against(20, (url, now, _) => {
+    if url == store { return page(0) }
+    if url == "{store}short" { return redirect(302, story(1)) }
+
+    // The error page has the day's headlines.
+    page(u64(1 + (now - on_day(0)) / 24h))
+  })
+
+  bot.expect_dead(story(1), 15)
 }
