@@ -144,7 +144,7 @@ pub type Watched {
   reports: ProofOnly<List<Report>> = proof_only([]),
   // Those checks, in the order that they ended.
   checks: ProofOnly<List<Findings>> = proof_only([]),
-  // When the link's address gave a page in a fetch for comparison.
+  // When the link's address gave a page, in a fetch for comparison or in any link's check.
   served: ProofOnly<List<Moment>> = proof_only([]),
 }
   // The link is never forgotten, and no site is left busy with nothing to report.
@@ -223,7 +223,7 @@ pub fn Watched.report(
   now: Moment,
 ) -> List<Instruction> {
   // A link is marked dead only after the required failures on separate days, and with no success
-  // since the first, whether in one of its checks or in a fetch for comparison.
+  // since the first, whether in one of its checks, in another link's or in a fetch for comparison.
   claim if succeeds {
     every given in result {
       if given.link == @url and given.decision is :mark_dead(times) {
@@ -266,6 +266,14 @@ pub fn Watched.report(
 
   @served = proof_only(
     if is_page(response) and before.is_comparing(ticket, @cited) { @served + [at] } else { @served }
+  )
+
+  @served = proof_only(
+    if @patrol.ended is some(ended) and ended.findings.show_success_at(@cited) {
+      @served + [ended.findings.page.at]
+    } else {
+      @served
+    }
   )
 
   instructions

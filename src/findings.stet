@@ -62,6 +62,13 @@ pub spec fn Findings.show_success(self) -> Bool {
   @page.outcome is :page(_) and not @probe_gave_the_page()
 }
 
+// That success began or ended at this address.
+pub spec fn Findings.show_success_at(self, address: Address) -> Bool {
+  @show_success()
+    and (address.without_fragment() == @page.walk.start.without_fragment()
+      or address.without_fragment() == @page.walk.address.without_fragment())
+}
+
 // The link led to a page that differs from an invented address's, or cites a home page and got it.
 spec fn Findings.show_working_page(self, probes: Probes) -> Bool {
   :page(fingerprint) = @page.outcome else return false
