@@ -3,13 +3,10 @@
 ## Open questions about the spec
 - **Should a link be updated on a site that refuses its home page?** Not here, since the new address
   can't be compared with the home page, and rule 5 comes first. A person is asked, as unverified.
-- **Is it a success for a link if another link's own check is served its page?** That happens with two
-  spellings of one address, or when one link redirects to another. Not here, since such links are checked
-  separately. Counting it would let two links to one error page clear each other's failures for ever.
 
 ## Rules that must always hold
 1. A link is marked dead only after the required failures, on separate days, with no success between
-   them, whether in its own check or in a fetch for comparison.
+   them, whether in its own check, in another link's or in a fetch for comparison.
 2. Being blocked or throttled never counts as a failure, and neither does a site's outage.
 3. A site never has two requests open, even when links on other sites redirect to it.
 4. A site gets its rest between visits, and a longer one when it asks for that. One that refuses every
@@ -51,9 +48,12 @@
   site, then the home page, then other links that worked. With few links due, it waits for up to 6 bad
   responses in a row. Throttling or an outage alone never leads to one.
 - A page, a 404, a 410 or a redirect to another site ends a run of bad responses, in a comparison too.
-- A home page or a link that's served for comparison is a success for every link to that address,
-  however it's spelled. If such a link already has failures, its next one clears them instead of adding
-  to them, and counts as inconsistent. Nothing else that a comparison finds is evidence about its link.
+- A page that's served for comparison, or in another link's check, is a success for every link to the
+  address where that fetch began or ended. In a check, it counts once the check has ended, unless an
+  invented address gave the same page. If such a link already has failures, its next one clears them
+  instead of adding to them, and counts as inconsistent. Its status lists them until then. Nothing else
+  that's found for another link is evidence about this one.
+- For that, the fragment and the case of the host don't matter. The scheme, `www.` and escapes do.
 - If a comparison fails, the link whose turn it took counts as blocked, unless it's on its way to being
   marked dead or updated. It gets its place back as soon as the site serves anything, and never loses
   two turns in a row.

@@ -53,7 +53,7 @@ The bot has to:
 | Instruction | When, under the default policy |
 |-|-|
 | fetch | A link is due: every 30 days, or every 7 while it's in question. A site rests 10 seconds between requests. Home pages, invented addresses and links that worked are fetched for comparison. |
-| mark-dead | On 3 separate days, over at least 14, the page gave a 404, a 410 or the same page as an invented address, while its home page worked. For a 404 or 410, a working link can stand in for a home page that's refused. There was no success in between, even in a fetch for comparison. |
+| mark-dead | On 3 separate days, over at least 14, the page gave a 404, a 410 or the same page as an invented address, while its home page worked. For a 404 or 410, a working link can stand in for a home page that's refused. There was no success in between, even in a fetch for comparison or for another link to the page. |
 | update | On 3 separate days, over at least 14, the link redirected permanently to one working page, which isn't a home page, an error page or where invented addresses lead. |
 | ask-a-person | The link has been in question for 30 days. The last two reasons below don't wait for that. |
 
@@ -71,7 +71,7 @@ The bot has to:
 | revived | A link that was marked dead works again. |
 
 NOTES.md has the finer rules. A million links take about 15 seconds to add, check once, save and
-restore, with a peak of 1.1 GB of memory and a 120 MB snapshot.
+restore, with a peak of 1.1 GB of memory and a 135 MB snapshot.
 
 ## Forbidden pages
 Every block rests its site for at least a minute. After a few in a row, the patrol fetches a link that
@@ -98,8 +98,8 @@ The first three hold of the instructions that a report returns, after any series
 restarts. proved.stet states them.
 - **Dead links.** A link is marked dead only after the required failures, at least 24 hours apart and
   over the required span. Since the first, none of its checks has been served a page, other than the one
-  that an invented address gave. Nor has a fetch of a home page or a link for comparison, if that began
-  or ended at the link's address.
+  that an invented address gave. Nor has another link's check that has ended, or a fetch of a home page
+  or a link for comparison, if that began or ended at the link's address.
 - **Failures.** A check is a failure only if the bot reported a 404, a 410 or the same page as for an
   invented address, and reported that the site's home page worked within the next day. For a 404 or 410,
   if the home page was refused, another address on the site may have worked instead. A page that's
@@ -123,7 +123,8 @@ Where the proofs stop:
 - They take a restart to be from a snapshot that was just saved. What was reported after the last save
   is lost, successes included, and a fetch that was open is handed out again. The failures in a snapshot
   from an earlier release are taken as they stand.
-- A page that's served in another link's own check isn't a success for this one. NOTES.md says why.
+- A page that's served in another link's check only counts from when that check ends, and never if that
+  link is removed first.
 - They say when an instruction may be given, and not that a check ever leads to one.
 
 ## What's only tested

@@ -58,7 +58,7 @@ pub type Patrol {
     }
   }
 
-  // The policy never changes, and a page that was served for comparison is never forgotten.
+  // The policy never changes, and a page that was served is never forgotten.
   claim every method { @policy == old @policy }
   claim every method {
     every address: Address {
@@ -353,6 +353,9 @@ export fn Patrol.report(
     }
   }
 
+  // So is one that a check finds to be a success.
+  claim if succeeds and @ended is some(ended) { @remembers(ended.findings) }
+
   // The bot is told of each link that's found dead.
   claim if succeeds {
     every url: Text {
@@ -488,6 +491,7 @@ fn Patrol.advance(
 
   claim if (old @links).get(request.link)?.ticket == ticket { @keeps_track_of(request.link) }
   claim if result is some(decision) { @has_grounds(old self, request.link, decision) }
+  claim if @ended is some(ended) { @remembers(ended.findings) }
   claim every url: Text {
     if @ended is some(ended) and ended.link == url {
       @has_taken_in(old self, url, ended.findings)
@@ -519,7 +523,11 @@ fn Patrol.advance(
   }
 
   @schedule.enqueue(link.next_address(url).site, url, link.due)
-  if conclusion is some(found) { @update_witnesses(url, found, now) }
+  if conclusion is some(found) {
+    found.findings.share_success(edit @served)
+    @update_witnesses(url, found, now)
+  }
+
   decision
 }
 
@@ -564,7 +572,7 @@ fn Link.step(
   check.step(response, now, edit probes, witness)
 }
 
-// A failure doesn't count if a comparison has been served the page since the failures began.
+// A failure doesn't count if the page has been served since the failures began.
 fn Link.weigh(self, found: Conclusion, served: Served) -> Verdict {
   if found.verdict is not :missing { return found.verdict }
   Landing { walk, at, .. } = found.findings.page

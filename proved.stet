@@ -144,7 +144,9 @@ pub type Watched {
   reports: ProofOnly<List<Report>> = proof_only([]),
   // Those checks, in the order that they ended.
   checks: ProofOnly<List<Findings>> = proof_only([]),
-  // When the link's address gave a page, in a fetch for comparison or in any link's check.
+  // The checks of all the links.
+  all_checks: ProofOnly<List<Findings>> = proof_only([]),
+  // When the link's address gave a page in a fetch for comparison.
   served: ProofOnly<List<Moment>> = proof_only([]),
 }
   // The link is never forgotten, and no site is left busy with nothing to report.
@@ -163,6 +165,9 @@ pub type Watched {
     every time in @patrol.sightings_of(@url, new_url) { found_move(@checks, new_url, time) }
   }
   claim every time in @served { @patrol.was_served(@cited, time) }
+  claim every found in @all_checks {
+    if found.show_success_at(@cited) { @patrol.was_served(@cited, found.page.at) }
+  }
 
 spec fn was_reported(landing: Landing, reports: [Report]) -> Bool {
   any report in reports {
@@ -229,7 +234,10 @@ pub fn Watched.report(
       if given.link == @url and given.decision is :mark_dead(times) {
         are_required_days(times, @policy)
           and (every time in times { failed_for_good(@checks, time) })
-          and every time in @served { time < times[0] }
+          and (every time in @served { time < times[0] })
+          and every found in @all_checks {
+            if found.show_success_at(@cited) { found.page.at < times[0] }
+          }
       }
     }
   }
@@ -247,6 +255,15 @@ pub fn Watched.report(
   spec before = @patrol
   spec at = before.end_of(ticket, now)
   instructions = @patrol.report(ticket, response, now)
+  prove if @patrol.ended is some(ended) and ended.link == @url {
+    ended.findings.page.walk.start == @cited
+  }
+
+  prove every given in instructions {
+    if given.link == @url and given.decision is :mark_dead(times) {
+      not @patrol.was_served(@cited, times[0])
+    }
+  }
 
   @reports = proof_only(
     if before.link_awaiting(ticket) == @url and before.address_of(ticket) is some(address) {
@@ -268,12 +285,8 @@ pub fn Watched.report(
     if is_page(response) and before.is_comparing(ticket, @cited) { @served + [at] } else { @served }
   )
 
-  @served = proof_only(
-    if @patrol.ended is some(ended) and ended.findings.show_success_at(@cited) {
-      @served + [ended.findings.page.at]
-    } else {
-      @served
-    }
+  @all_checks = proof_only(
+    if @patrol.ended is some(ended) { @all_checks + [ended.findings] } else { @all_checks }
   )
 
   instructions

@@ -5,6 +5,7 @@ import ./address { Address }
 import ./evidence { Destination, Fingerprint, Reason, Verdict }
 import ./policy { day }
 import ./probes { Probes }
+import ./served { Served }
 import ./walk { Outcome, Walk }
 
 // A walk that has ended.
@@ -252,6 +253,19 @@ fn Findings.probe_address(self) -> Address { @page.walk.address.home().sibling(@
 pub fn Findings.share_probe(self, edit probes: Probes) {
   probe = @control(@probe_address()) catch _ { return }
   if not probe.is_unanswered() { probes.remember(probe.walk.start, probe.outcome, probe.at) }
+}
+
+// Lets other links to this page know that it was served. An error page doesn't count, or two links
+// to one would clear each other's failures for ever.
+pub fn Findings.share_success(self, edit served: Served) {
+  if @page.outcome is not :page(_) { return }
+  probed = @probe_address()
+  if @controls.any(probe => probe.walk.start == probed and probe.outcome == @page.outcome) {
+    return
+  }
+
+  served.note(@page.walk.start, @page.at)
+  served.note(@page.walk.address, @page.at)
 }
 
 // Judges a permanent redirect, which may replace the citation once it's known not to lead home.

@@ -125,6 +125,12 @@ pub spec fn Patrol.was_served(self, address: Address, since: Moment) -> Bool {
   @served.covers(address, since)
 }
 
+pub spec fn Patrol.remembers(self, found: Findings) -> Bool {
+  every address: Address {
+    if found.show_success_at(address) { @was_served(address, found.page.at) }
+  }
+}
+
 pub spec fn Patrol.rests_until(self, site: Str) -> Moment? { @schedule.rests_until(site) }
 
 pub spec fn Patrol.follows(self, policy: Policy) -> Bool { @policy == policy }

@@ -2,6 +2,7 @@
 // be marked dead by failures on both sides of it.
 
 import ../patrol { Patrol }
+import ../src/policy { Policy }
 import ../src/response { Response }
 import ../src/web { code, page, redirect }
 import ./newspaper { Bot, Newspaper, on_day, steady }
@@ -130,4 +131,19 @@ test "but links to one error page don't keep each other from being marked dead" 
   })
 
   bot.expect_dead(story(1), 15)
+}
+
+// It was saved before addresses were hashed. The store's home page is cited, and has failed twice.
+// It was then served on day 10, for the first story's sake.
+const old_snapshot: [u8] = embed "day-11.snapshot"
+
+test "a success in an older snapshot still counts" {
+  var bot = Bot { patrol: Patrol.restore(old_snapshot, Policy {}, on_day(11)), now: on_day(11) }
+  expect bot.patrol.status(store)?.failures.size == 2
+  bot.run_against(15, (url, _, _) => {
+    if url == store { return redirect(302, "https://b.example/x") }
+    if url.ends_with("/") { page(0) } else { code(404) }
+  })
+
+  expect bot.given.is_empty() and bot.patrol.status(store)?.failures.size == 0
 }

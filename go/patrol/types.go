@@ -84,7 +84,7 @@ const (
 // Status is what's known about a link.
 type Status struct {
 	Standing Standing
-	Failures []time.Time // The failures that have counted since a check last succeeded.
+	Failures []time.Time // The failures that have counted since its own check last succeeded.
 	Due      time.Time   // When the next check is due, or when the one under way was.
 }
 
