@@ -127,6 +127,17 @@ test "a large site that stays down is left in peace, and all its links go to a p
   expect bot.fetched.size <= 12 + 60
 }
 
+test "a site that has come back isn't taken to be down because it begins with a redirect" {
+  urls = List.filled_by(50, i => "https://a.org/{i}/x")
+  var bot = Bot.new(urls.map(url => url[..]))
+  expect bot.run([("*", :no_answer)], 3).is_empty()
+
+  // The bot is switched off for four weeks.
+  fetch = bot.patrol.next_fetch(on_day(31)) else panic("a.org has rested")
+  response = each(redirect(301, "https://www.a.org/x"), :abandoned)
+  expect bot.patrol.report(fetch.ticket, response, on_day(31)).size == 0
+}
+
 fn Bot.probe_count(self) -> Int { @fetched.count(url => url.contains("link-patrol-probe-")) }
 
 test "one probe a day serves a site's healthy links, but each error page gets its own" {
