@@ -356,6 +356,11 @@ export fn Patrol.report(
   // So is one that a check finds to be a success.
   claim if succeeds and @ended is some(ended) { @remembers(ended.findings) }
 
+  // Only a bad response can send other links to a person.
+  claim if succeeds and is_harmless(response) {
+    every given in result { given.link == (old @requests).get(ticket)?.link }
+  }
+
   // The bot is told of each link that's found dead.
   claim if succeeds {
     every url: Text {

@@ -30,6 +30,13 @@ pub spec fn Patrol.has_same_evidence(self, other: Patrol, url: Str) -> Bool {
     }
 }
 
+// Whether the response says nothing against its site.
+spec fn is_harmless(response: Response) -> Bool {
+  response is :abandoned
+    or is_page(response)
+    or (response is :answer(answer) and answer.status is 301..=303 | 307 | 308 | 404 | 410)
+}
+
 spec fn adds_at_most(times: [Moment], before: [Moment], at: Moment) -> Bool {
   times == before or times == before + [at]
 }
