@@ -13,7 +13,7 @@ import ./src/check { Check, Conclusion }
 import ./src/evidence { Decision, Evidence, Reason, Standing, Verdict }
 import ./src/findings { Findings, Landing }
 import ./src/inquiry { Comparison, Inquiry, Witness }
-import ./src/pace { Pace }
+import ./src/pace { Pace, trouble_in }
 import ./src/policy { Policy, day }
 import ./src/probes { Probes }
 import ./src/response { Response }
@@ -403,7 +403,8 @@ export fn Patrol.report(
     instructions.push(Instruction { link: request.link, decision })
   }
 
-  if pace.lasting_trouble(ended_at, @policy) is some(reason)
+  if trouble_in(response) is not none
+      and pace.lasting_trouble(ended_at, @policy) is some(reason)
       and (reason is not :blocked or (@inquiries.get(site)?.shows_refusal() else false)) {
     instructions.append(@refer_links_at(site, reason))
   }
