@@ -1,0 +1,31 @@
+// A site that's partly down, as when an old port or its "www." name no longer answers.
+
+import ../src/web { code, page }
+import ./newspaper { Bot, Newspaper, Page, home, steady }
+
+const stories: List<Text> = List.filled_by(200, i => "{home}story/{i}")
+
+fn with_stories() -> Newspaper {
+  var site = Newspaper {}
+  for i, url in stories { site.pages[url] = steady(page(u64(i + 1))) }
+  site
+}
+
+test "only the links to the part that's down go to a person" {
+  part = each("http://news.example:8080/", "https://www.news.example/")
+  stranded = List.filled_by(each(6, 100), i => "{part}{i}")
+  var site = with_stories(), bot = Bot.new(stranded + stories)
+  for url in stranded + [part] { site.pages[url] = steady(:no_answer) }
+  bot.run(site)
+  for url in stories { bot.expect_working(url) }
+  for url in stranded { bot.expect_asked(url, :outage, 30, 40) }
+}
+
+test "the same goes for pages that break along with the home page, while the others work" {
+  broken = List.filled_by(100, i => "{home}app/{i}")
+  var site = Newspaper { ..with_stories(), change_day: 10 }, bot = Bot.new(broken + stories)
+  for url in broken + [home] { site.pages[url] = Page { before: page(0), after: code(500) } }
+  bot.run(site)
+  for url in stories { bot.expect_working(url) }
+  for url in broken { bot.expect_asked(url, :outage, 60, 70) }
+}
