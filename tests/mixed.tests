@@ -1,4 +1,4 @@
-// Draws sites with any mix of working and forbidden pages, in any order. Each link has to get what
+// Draws sites with any mix of working and failing pages, in any order. Each link has to get what
 // it would if it were the only one.
 
 import ../patrol { Patrol }
@@ -8,8 +8,11 @@ import ./newspaper { Bot, Newspaper, Page, home, on_day, steady }
 
 const change_day = 20
 
-// The last three work until the day of the change.
-type Fate = works | forbidden | broken | closes | vanishes | moves
+const old_port = "http://news.example:8080/"
+
+// A stranded link is at a port that doesn't answer. The last three work until the day of the
+// change.
+type Fate = works | forbidden | broken | stranded | closes | vanishes | moves
 
 type Count = Int where 1 <= it <= 60
 type Hours = Int where 0 <= it <= 48
@@ -37,13 +40,15 @@ fn Newspaper.add_home(edit self, kind: Home) {
 fn Newspaper.add_section(edit self, name: Str, section: Section, start: Moment) -> List<Cited> {
   var links = List<Cited>()
   for i in 0..section.count {
-    var url = "{home}{name}/story{i}"
+    top = if section.fate is :stranded { old_port } else { home }
+    var url = "{top}{name}/story{i}"
     story = page(u64(@pages.size))
     @pages["{url}-new"] = steady(story)
     @pages[url] = match section.fate {
       :works => steady(story)
       :forbidden => steady(code(403))
       :broken => steady(code(500))
+      :stranded => steady(:no_answer)
       :closes => Page { before: story, after: code(403) }
       :vanishes => Page { before: story, after: code(404) }
       :moves => Page { before: story, after: redirect(301, "{url}-new") }
@@ -71,6 +76,7 @@ table can_be_judged(fate: Fate, kind: Home) -> Bool {
 fn expect_each_link_judged_alone(sections: [Section], kind: Home, restarts_daily: Bool) {
   var site = Newspaper { change_day }, links = List<Cited>()
   site.add_home(kind)
+  site.pages[old_port] = steady(:no_answer)
   site.pages["https://doi.example/"] = steady(code(404))
 
   // A site whose home page is refused can only be known by links that have worked, so some go
@@ -103,6 +109,7 @@ fn expect_each_link_judged_alone(sections: [Section], kind: Home, restarts_daily
         30,
         40,
       )
+      :stranded => bot.expect_asked(link.url, :outage, 30, 40)
       :closes => bot.expect_asked(link.url, :blocked, 60, 70)
       :vanishes => bot.expect_dead(link.url, 50)
       :moves => expect bot.given.get(link.url) is some([only])
@@ -112,7 +119,7 @@ fn expect_each_link_judged_alone(sections: [Section], kind: Home, restarts_daily
   }
 }
 
-test "forbidden pages concern no other link" (
+test "forbidden and stranded pages concern no other link" (
   sections: Sections,
   kind: Home,
   restarts_daily: Bool,

@@ -1,5 +1,6 @@
-// A site that refuses everything, of any size, against a plain model of when it's visited. Requests
-// for comparison mustn't add to what a bot that only fetched the links would make.
+// A site that refuses everything or is down, of any size, against a plain model of when it's
+// visited. Requests for comparison mustn't add to what a bot that only checked the links would
+// make.
 
 import ../patrol { Patrol }
 import ../src/policy { Policy, day }
@@ -9,7 +10,7 @@ import ./newspaper { Bot, Newspaper, home, on_day, steady }
 data ModelLink { due: Moment, first_blocked: Moment? = none, is_asked: Bool = false }
 
 // The times of the requests in 120 days, under the default policy.
-fn model_requests(dues: [Moment]) -> List<Moment> {
+fn model_requests(dues: [Moment], requests_per_check: Int = 1) -> List<Moment> {
   var links = dues.map(due => ModelLink { due }), requests = List<Moment>()
   var rest = 1m, free_at = on_day(0)
   while links.find_min_by(link => link.due) is some(next) {
@@ -20,10 +21,14 @@ fn model_requests(dues: [Moment]) -> List<Moment> {
     rest = min(rest * 2, day)
 
     edit link = links[next]
-    since = link.first_blocked else now
-    link.first_blocked = since
-    link.is_asked = link.is_asked or now - since >= 30 * day
-    link.due = now + if link.is_asked { 30 * day } else { 7 * day }
+    if requests.size % requests_per_check == 0 {
+      checked_at = requests[requests.size - requests_per_check]
+      since = link.first_blocked else checked_at
+      link.first_blocked = since
+      link.is_asked = link.is_asked or checked_at - since >= 30 * day
+      link.due = now + if link.is_asked { 30 * day } else { 7 * day }
+    }
+
     if requests.size >= 12 and now - requests[0] >= 30 * day {
       for edit other in links { other.is_asked = true }
     }
@@ -51,4 +56,21 @@ type Hours = Int where 0 <= it <= 30 * 24
 
 test "links that are added over a month" (hours: List<Hours>) {
   expect_no_extra_requests(hours.map(hour => on_day(0) + hour * 1h))
+}
+
+// Each check of a site that's down takes two requests, for the page and for the home page.
+fn expect_no_extra_requests_when_down(dues: [Moment]) {
+  var bot = Bot { patrol: Patrol.new(Policy {}) }
+  for i, due in dues { _ = bot.patrol.add(story(i), due) }
+  bot.run(Newspaper { pages: Map(), invented: steady(:no_answer) })
+  expect bot.requests.size <= model_requests(dues, requests_per_check: 2).size
+  for i in 0..dues.size { bot.expect_asked(story(i), :outage, 30, 70) }
+}
+
+test "links that are added together to a site that's down" {
+  expect_no_extra_requests_when_down(List.filled(each(1..45), on_day(0)))
+}
+
+test "links that are added to it over a month" (hours: List<Hours>) {
+  expect_no_extra_requests_when_down(hours.map(hour => on_day(0) + hour * 1h))
 }
