@@ -13,8 +13,8 @@
    request is visited less and less often.
 5. A redirect to a home page never replaces a citation.
 6. No link is forgotten: each one is checked again, even after the bot restarts.
-7. On a site that goes on serving its working pages, blocked pages never send a working link to a
-   person, or keep it from being rechecked. README.md gives the limits.
+7. On a site that goes on serving its working pages, pages that are blocked or down never send a working
+   link to a person, or keep it from being rechecked. README.md gives the limits.
 
 ## Other rules
 - A site is a host name without a leading `www.`, whatever the scheme or port. So `a.example.org` and
@@ -43,10 +43,11 @@
 - A block, throttling, a server error or no answer rests the site for a minute. That doubles with each
   one in a row, up to a day.
 - After 12 or more of those in a row, over at least the policy's patience, every link that waits at the
-  site goes to a person. If the last was a block, two comparisons must have failed too.
-- After two blocks, a comparison takes the next link's turn: first the link that last worked at the
-  site, then the home page, then other links that worked. With few links due, it waits for up to 6 bad
-  responses in a row. Throttling or an outage alone never leads to one.
+  site goes to a person. Unless the last was throttling, two comparisons must have failed too.
+- After two blocks or errors, a comparison takes the next link's turn: first the link that last worked at
+  the site, then each home page that hasn't just failed, then other links that worked. A site has a home
+  page for each scheme, port and `www.` that its links use. With few links due, blocks are waited out for
+  up to 6 bad responses in a row. Throttling never leads to a comparison.
 - A page, a 404, a 410 or a redirect to another site ends a run of bad responses, in a comparison too.
 - A page that's served for comparison, or in another link's check, is a success for every link to the
   address where that fetch began or ended. In a check, it counts once the check has ended, unless an
@@ -54,9 +55,9 @@
   instead of adding to them, and counts as inconsistent. Its status lists them until then. Nothing else
   that's found for another link is evidence about this one.
 - For that, the fragment and the case of the host don't matter. The scheme, `www.` and escapes do.
-- If a comparison fails, the link whose turn it took counts as blocked, unless it's on its way to being
-  marked dead or updated. It gets its place back as soon as the site serves anything, and never loses
-  two turns in a row.
+- If a comparison fails, the link whose turn it took counts as having met the same trouble, unless it's
+  on its way to being marked dead or updated. It gets its place back as soon as the site serves anything,
+  and never loses two turns in a row.
 - Retry-After is followed up to the policy's patience.
 - A person is asked once about a link that stays in question. It stays on patrol, as a dead one does,
   and can still be marked dead or updated.

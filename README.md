@@ -73,11 +73,14 @@ The bot has to:
 NOTES.md has the finer rules. A million links take about 15 seconds to add, check once, save and
 restore, with a peak of 1.1 GB of memory and a 135 MB snapshot.
 
-## Forbidden pages
+## Forbidden pages, and sites that are partly down
 Every block rests its site for at least a minute. After a few in a row, the patrol fetches a link that
 worked at its last check, or the home page. If that's served, the blocks concern only their own links.
 If not, the rest goes on doubling up to a day, and after 30 days all of the site's links go to a person.
 These comparisons take the turns of links, so they add no requests to a site that refuses everything.
+
+Errors are treated in the same way, since an old port or a `www.` name can be down while the rest of its
+site works. If none of the site's links works, all of it may be taken to be down.
 
 A site that refuses its home page has these limits:
 - **If no link is known to work, the site may be taken to refuse everything.** That happens when the
@@ -131,9 +134,10 @@ Where the proofs stop:
 - Reading addresses and following redirects, which site each address belongs to, making invented ones,
   and other spellings of a home page, such as `/en/`.
 - That each link's turn comes, and that links do get marked, updated and asked about, on time.
-- That forbidden pages concern no other link, on drawn sites with any mix of pages, and that the address
+- That forbidden pages and a port that's down concern no other link, on drawn sites with any mix of pages, and that the address
   which stands in for a home page is a link that worked. Late marks are tested on ten links.
-- Backing off, and that a site which refuses everything gets no extra requests, against plain models.
+- Backing off, and that a site which refuses everything or is down gets no extra requests, against
+  plain models.
 - Sharing probes, that a good snapshot is accepted and a damaged one refused, and that a restore keeps
   the rest of the patrol's state, such as when each link is due.
 - All of this together, from outside. A generated test runs 40 links for a year on an erratic web, with

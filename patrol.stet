@@ -245,28 +245,44 @@ export fn Patrol.next_fetch(edit self, now: Moment) -> Fetch? {
 // After this many bad responses in a row, a site rests for over half an hour.
 const many_strikes = 6
 
-// What to fetch in place of the link's own page, if its site's blocks call for a comparison.
+// What to fetch in place of the link's own page, if its site's trouble calls for a comparison.
 fn Patrol.comparison_for(self, turn: Turn, now: Moment) -> Comparison? {
   inquiry = try @inquiries.get(turn.site)
   link = @waiting_link(turn.link)
 
   // If the comparison failed with few links behind this one, there'd be no turn left for a second.
   // So a few blocks are waited out, and a link that's known to work serves as its own comparison.
-  is_pressing = @schedule.has_backlog(turn.site, now)
-    or (@schedule.pace(turn.site).strikes() >= many_strikes and not link.can_be_witness())
-  if not inquiry.wants_turn_of(turn.link, is_pressing) { return none }
+  // Errors aren't waited out, since they come two to a check and soon add up to a day's rest.
+  has_waited = @schedule.pace(turn.site).strikes() >= many_strikes or inquiry.errors >= 2
+  is_pressing = @schedule.has_backlog(turn.site, now) or (has_waited and not link.can_be_witness())
+  if not inquiry.wants_turn_of(turn.link, is_pressing, link.has_reached_page()) { return none }
   if inquiry.redirected is some(comparison) { return comparison }
 
   latest = @witness_at(turn.site)
-  witness = match inquiry.target(has_witness: latest is not none) {
+  witness = match inquiry.target(has_witness: latest is not none, () => @home_for(turn, inquiry)) {
     :latest_witness => latest
     :home => none
     :other_witness => @other_witness_at(turn.site, inquiry) else latest
   }
 
-  address = witness?.address else link.next_address(turn.link).home()
+  address = witness?.address else @home_for(turn, inquiry)
   Comparison { walk: Walk.new(address), link: witness?.link }
 }
+
+// A site has a home page for each scheme, port and "www.", and only some of them may be down. This
+// is the one that has been tried the least.
+fn Patrol.home_for(self, turn: Turn, inquiry: Inquiry) -> Address {
+  var best = @home_of(turn.link)
+  if inquiry.tries_of(best) == 0 { return best }
+  for url in @schedule.links_waiting_at(turn.site) {
+    home = @home_of(url)
+    if inquiry.tries_of(home) < inquiry.tries_of(best) { best = home }
+  }
+
+  best
+}
+
+fn Patrol.home_of(self, url: Str) -> Address { @waiting_link(url).next_address(url).home() }
 
 fn Patrol.waiting_link(self, url: Str) -> read Link {
   @links.get(url) else panic("a link leaves the schedule when it's removed")
@@ -405,7 +421,7 @@ export fn Patrol.report(
 
   if trouble_in(response) is not none
       and pace.lasting_trouble(ended_at, @policy) is some(reason)
-      and (reason is not :blocked or (@inquiries.get(site)?.shows_refusal() else false)) {
+      and (reason is :throttled or (@inquiries.get(site)?.shows_refusal() else false)) {
     instructions.append(@refer_links_at(site, reason))
   }
 
@@ -415,6 +431,7 @@ export fn Patrol.report(
 // Takes in a response that leaves its site in trouble. Returns true if the link has lost its turn.
 fn Patrol.inquire(edit self, request: Request, response: Response) -> Bool {
   edit inquiry = @inquiries.get_or_insert(request.address.site, Inquiry.new())
+  if request.compared is some(start) and start == start.home() { inquiry.note_try(start) }
   if request.comparison is some(comparison) {
     return inquiry.record_comparison(comparison, response, request.link, request.due)
   }
@@ -518,7 +535,7 @@ fn Patrol.advance(
   // A check that has reached its page isn't passed over, since what it found mustn't be lost.
   var decision: Decision? = none, conclusion: Conclusion? = none
   if is_passed_over and not link.has_reached_page() {
-    decision = link.evidence.pass_over(now, @policy)
+    decision = link.evidence.pass_over(trouble_in(response) else :outage, now, @policy)
     link.end_check(now, @policy)
   } else if request.comparison is none
       and link.step(response, now, edit @probes, witness) is some(found) {

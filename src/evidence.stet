@@ -238,14 +238,14 @@ pub fn Evidence.refer(edit self, reason: Reason) -> Decision? {
   :ask(Question { reason })
 }
 
-// Notes that the site refused a comparison in this link's turn. That counts as a block, unless the
-// link is on its way to being marked dead or updated, which a question mustn't get ahead of.
-pub fn Evidence.pass_over(edit self, at: Moment, policy: Policy) -> Decision? {
+// Notes that a comparison failed in this link's turn. That counts as the link's own trouble, unless
+// it's on its way to being marked dead or updated, which a question mustn't get ahead of.
+pub fn Evidence.pass_over(edit self, reason: Reason, at: Moment, policy: Policy) -> Decision? {
   claim result is none | some(:ask(_))
   claim @failures == old @failures
 
   if @move is not none or not @failures.times.is_empty() { return none }
-  @record_concern(:blocked, at, policy)
+  @record_concern(reason, at, policy)
 }
 
 // Whether the link was alive at its last check, or has been found at a new address. The standing

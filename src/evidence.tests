@@ -131,7 +131,7 @@ test "a lost turn counts as a block, but never gets ahead of a decision" {
 
   var evidence = Evidence.new()
   _ = evidence.record(verdict, on_day(0), Policy {})
-  expect evidence.pass_over(on_day(30), Policy {}) == expected
+  expect evidence.pass_over(:blocked, on_day(30), Policy {}) == expected
 }
 
 test "a link is known to work until a check says otherwise, even if its site is referred" {

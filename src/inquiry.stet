@@ -1,6 +1,6 @@
-// Finds out whether a site that keeps blocking the bot refuses it altogether, or only forbids some
-// pages, by fetching a page that ought to work. Such a comparison takes the turn of a link and
-// isn't added to it, so a site that does refuse everything gets no more requests.
+// Finds out whether a site's blocks and errors concern all of it or only some pages, by fetching a
+// page that ought to work. Such a comparison takes the turn of a link and isn't added to it, so a
+// site that does refuse everything, or is down, gets no more requests.
 
 import bytes { Bytes }
 import ./address { Address }
@@ -19,9 +19,12 @@ pub type Target = latest_witness | home | other_witness
 
 // It lasts as long as the site's run of bad responses does.
 pub type Inquiry {
-  // The blocks since a comparison was last started, or the site last throttled the bot.
+  // The blocks and errors since a comparison last failed, or the site last throttled the bot.
   blocks: Size = 0,
+  pub readonly errors: Size = 0,
   pub readonly failed_comparisons: Size = 0,
+  // How many of the run's responses were for each home page.
+  home_tries: Map<Address, Size> = Map(),
   // A comparison that has been redirected within the site, and needs another request.
   pub readonly redirected: Comparison? = none,
   // The links that lost their last turn to a comparison that failed, and when each had been due.
@@ -33,15 +36,20 @@ pub Inquiry is Bytes
 pub fn Inquiry.new() -> Inquiry { Inquiry {} }
 
 // Whether a comparison should take this link's turn. If the first fails, the second always follows.
-// No link loses two turns in a row, or it might never be checked.
-pub fn Inquiry.wants_turn_of(self, link: Str, is_pressing: Bool) -> Bool {
-  @blocks >= 2 and (is_pressing or @failed_comparisons == 1) and not @passed_over.has(link)
+// No link loses two turns in a row, or it might never be checked. Errors don't interrupt a check,
+// since that goes on to the home page anyway.
+pub fn Inquiry.wants_turn_of(self, link: Str, is_pressing: Bool, has_reached_page: Bool) -> Bool {
+  (@blocks >= 2 or (@blocks + @errors >= 2 and not has_reached_page))
+    and (is_pressing or @failed_comparisons == 1)
+    and not @passed_over.has(link)
 }
 
-// What to compare with next. The home page is tried now and then, in case it has come back.
-pub fn Inquiry.target(self, has_witness: Bool) -> Target {
+// What to compare with next. A home page that has failed in this run is only tried now and then, in
+// case it has come back.
+pub fn Inquiry.target(self, has_witness: Bool, home: fn() -> Address) -> Target {
   attempt = if has_witness { @failed_comparisons } else { @failed_comparisons + 1 }
-  if attempt == 0 { :latest_witness } else if attempt % 4 == 1 { :home } else { :other_witness }
+  if attempt == 0 { return :latest_witness }
+  if (attempt > 1 and attempt % 4 == 1) or @tries_of(home()) == 0 { :home } else { :other_witness }
 }
 
 // Chooses among a site's working links. Whole sections are closed at once, so steps of the golden
@@ -50,6 +58,10 @@ pub fn Inquiry.pick(self, links: [Text]) -> read Text? {
   thousandths = @failed_comparisons % 1000 * 618 % 1000
   links.get(links.size * thousandths / 1000)
 }
+
+pub fn Inquiry.tries_of(self, home: Address) -> Size { @home_tries.get(home) else 0 }
+
+pub fn Inquiry.note_try(edit self, home: Address) { @home_tries.get_or_insert(home, 0) += 1 }
 
 // Whether both the home page and a working link, if there is one, have had their chance.
 pub fn Inquiry.shows_refusal(self) -> Bool { @failed_comparisons >= 2 }
@@ -79,6 +91,7 @@ pub fn Inquiry.record_comparison(
   @failed_comparisons += 1
   @passed_over[link] = due
   @blocks = 0
+  @errors = 0
   if trouble_in(response) is some(reason) { @count(reason) }
   true
 }
@@ -86,5 +99,9 @@ pub fn Inquiry.record_comparison(
 // Throttling is about the bot and not about a page, so it needs no comparison.
 fn Inquiry.count(edit self, reason: Reason) {
   if reason is :blocked { @blocks += 1 }
-  if reason is :throttled { @blocks = 0 }
+  if reason is :outage { @errors += 1 }
+  if reason is :throttled {
+    @blocks = 0
+    @errors = 0
+  }
 }

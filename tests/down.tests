@@ -29,3 +29,12 @@ test "the same goes for pages that break along with the home page, while the oth
   for url in stories { bot.expect_working(url) }
   for url in broken { bot.expect_asked(url, :outage, 60, 70) }
 }
+
+test "a home page that works is found, even if no link does" {
+  (stranded, forbidden) = ("http://news.example:8080/x", "{home}y")
+  var site = Newspaper { invented: steady(:no_answer) }, bot = Bot.new([stranded, forbidden])
+  site.pages[forbidden] = steady(code(403))
+  bot.run(site)
+  bot.expect_asked(stranded, :outage, 30, 40)
+  bot.expect_asked(forbidden, :blocked, 30, 40)
+}

@@ -92,6 +92,13 @@ fn expect_each_link_judged_alone(sections: [Section], kind: Home, restarts_daily
     }
   }
 
+  // If a port is down and no link works, the site may be taken to be down. So one works, behind
+  // them.
+  if sections.any(section => section.fate is :stranded) {
+    last = Section { fate: :works, count: 1, first_due: 1, is_resolved: false }
+    links.append(site.add_section("last", last, on_day(0)))
+  }
+
   var bot = Bot { patrol: Patrol.new(Policy {}), restarts_daily }
   for link in links { _ = bot.patrol.add(link.url, link.due) }
   bot.run(site, 80)
@@ -135,6 +142,17 @@ test "nor do invented addresses that are forbidden" {
     Section { fate: :forbidden, count: 2, first_due: 0, is_resolved: true },
     Section { fate: :works, count: 1, first_due: 1, is_resolved: true },
     Section { fate: :works, count: 11, first_due: 0, is_resolved: true },
+  ]
+
+  expect_each_link_judged_alone(sections, :refused, restarts_daily: false)
+}
+
+// The link that worked last has closed, so the others are only reached in time if no comparison is
+// spent on a home page that has just been refused.
+test "nor do pages with errors, on a site whose home page is refused" {
+  sections = [
+    Section { fate: :broken, count: 2, first_due: 46, is_resolved: false },
+    Section { fate: :closes, count: 1, first_due: 0, is_resolved: false },
   ]
 
   expect_each_link_judged_alone(sections, :refused, restarts_daily: false)
