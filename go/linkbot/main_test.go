@@ -123,3 +123,61 @@ func TestRetryAfter(t *testing.T) {
 		}
 	}
 }
+
+// weeklyRuns checks one path on a server for six weeks, and returns the instructions.
+func weeklyRuns(t *testing.T, path string, respond func(*http.Request) string) []patrol.Instruction {
+	server := httptest.NewServer(http.HandlerFunc(func(w http.ResponseWriter, r *http.Request) {
+		if r.URL.Path == "/" {
+			fmt.Fprint(w, "<h1>Welcome</h1>")
+		} else {
+			fmt.Fprint(w, respond(r))
+		}
+	}))
+	defer server.Close()
+
+	folder := t.TempDir()
+	links, state := filepath.Join(folder, "links"), filepath.Join(folder, "state")
+	if err := os.WriteFile(links, []byte(server.URL+path), 0o644); err != nil {
+		t.Fatal(err)
+	}
+	var out strings.Builder
+	for run := range 6 {
+		b := bot{policy: patrol.DefaultPolicy(), transport: newTransport(true), out: &out}
+		b.policy.SiteGap = time.Millisecond
+		b.now = func() time.Time { return time.Now().Add(time.Duration(run) * 8 * 24 * time.Hour) }
+		if err := b.run(t.Context(), links, state, time.Second); err != nil {
+			t.Fatal(err)
+		}
+	}
+
+	var given []patrol.Instruction
+	for line := range strings.Lines(out.String()) {
+		var instruction patrol.Instruction
+		if err := json.Unmarshal([]byte(line), &instruction); err != nil {
+			t.Fatal(err)
+		}
+		given = append(given, instruction)
+	}
+	return given
+}
+
+func TestAScriptDrivenPageGoesToAPerson(t *testing.T) {
+	given := weeklyRuns(t, "/story/1", func(*http.Request) string {
+		return `<title>Reader</title><div id="root"></div><script src="/app.js"></script>`
+	})
+	if len(given) != 1 || given[0].Reason != patrol.ReasonBlocked {
+		t.Errorf("got %v, want one question", given)
+	}
+}
+
+func TestAPageWithoutWordsIsNotTakenForABlankOne(t *testing.T) {
+	given := weeklyRuns(t, "/scan", func(r *http.Request) string {
+		if r.URL.Path == "/scan" {
+			return `<img src="page1.jpg">`
+		}
+		return ""
+	})
+	if len(given) != 0 {
+		t.Errorf("got %v, want nothing", given)
+	}
+}
