@@ -181,3 +181,40 @@ func TestAPageWithoutWordsIsNotTakenForABlankOne(t *testing.T) {
 		t.Errorf("got %v, want nothing", given)
 	}
 }
+
+func fetchBody(t *testing.T, path, body string) patrol.Response {
+	server := httptest.NewServer(http.HandlerFunc(func(w http.ResponseWriter, _ *http.Request) {
+		fmt.Fprint(w, body)
+	}))
+	defer server.Close()
+	return fetch(t.Context(), newTransport(true), server.URL+path)
+}
+
+// If two pages that a reader could tell apart are reported alike, one can be marked dead.
+func TestPagesThatDifferAreNeverReportedAlike(t *testing.T) {
+	contents := []string{
+		"", "12 34", "12 35", `<img src="a.jpg">`, `<img src="b.jpg">`, `<iframe src="a.pdf"></iframe>`,
+		"Not found", "A story", "一个故事",
+	}
+	seen := map[patrol.Response]string{}
+	for _, content := range contents {
+		for _, frame := range []string{"%s", "<html><body>%s</body></html>", "<style>p{}</style>%s"} {
+			got := fetchBody(t, "/page", fmt.Sprintf(frame, content))
+			if other, ok := seen[got]; (ok && other != content) || got == (patrol.Blocked{}) {
+				t.Errorf("%q gives %#v, and so does %q", content, got, other)
+			}
+			seen[got] = content
+		}
+
+		// A script can show anything at all in a page that has next to nothing.
+		for _, script := range []string{`<script src="app.js"></script>`, `<SCRIPT>start()</SCRIPT>`} {
+			if got := fetchBody(t, "/page", content+script); got != (patrol.Blocked{}) {
+				t.Errorf("%q gives %#v, want Blocked", content+script, got)
+			}
+			article := content + script + strings.Repeat("一个故事", 50)
+			if got := fetchBody(t, "/page", article); got == (patrol.Blocked{}) {
+				t.Errorf("%q with an article is blocked", content+script)
+			}
+		}
+	}
+}
