@@ -25,7 +25,7 @@
 - A redirect to the home page isn't a failure. A person is asked.
 - An error page that claims success is a failure if it's served with no redirect and the home page
   differs. A sign-in wall or an empty script-driven page looks the same, so the bot has to report those
-  as blocked. linkbot only spots simple walls.
+  as blocked. linkbot only spots simple walls, and pages with a script and at most 200 bytes of text.
 - A fetch that's never reported keeps its site closed until the patrol is restored.
 - A link is known by its exact text, so two spellings of one address are checked separately.
 - An address with a user name or a non-ASCII host is refused. Give such a host in its `xn--` form.

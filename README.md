@@ -45,7 +45,8 @@ The bot has to:
   own, when its site is free.
 - **Report every fetch,** as `Abandoned` if need be. Its site gets no other until then.
 - **Fingerprint each page's text,** without what varies, such as dates and the requested address.
-- **Report `Blocked` for a CAPTCHA or a sign-in wall** that's served with a 200.
+- **Report `Blocked` for a CAPTCHA, a sign-in wall or an empty script-driven page** that's
+  served with a 200.
 - **Carry out or store each instruction before it saves,** since each is given once. After an update,
   `Remove` the old link and `Add` the new one. `Save` and `Restore` keep the evidence between runs.
 

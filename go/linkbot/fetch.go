@@ -1,6 +1,7 @@
 package main
 
 import (
+	"cmp"
 	"context"
 	"errors"
 	"hash/fnv"
@@ -25,7 +26,7 @@ const (
 
 var (
 	errPrivate = errors.New("not a public address")
-	errWall    = errors.New("a CAPTCHA or a sign-in form in place of the page")
+	errWall    = errors.New("a CAPTCHA, a sign-in form or a script in place of the page")
 )
 
 // newTransport refuses private addresses unless they're allowed, since anyone can add a citation.
@@ -83,7 +84,7 @@ func get(ctx context.Context, transport http.RoundTripper, address string) (patr
 		if err != nil {
 			return patrol.Answer{}, err
 		}
-		if isWall(string(body)) {
+		if isWall(string(body)) || isShell(string(body)) {
 			return patrol.Answer{}, errWall
 		}
 		answer.Fingerprint = fingerprint(string(body), request.URL)
@@ -114,10 +115,18 @@ func isWall(body string) bool {
 	return wallSigns.MatchString(body) && len(words(body)) <= maxWallWords
 }
 
+// isShell spots a page that a script has to fill in, which is the same at every address. It counts
+// bytes, since some languages have no spaces between words.
+func isShell(body string) bool {
+	const maxShellBytes = 200
+	return strings.Contains(strings.ToLower(body), "<script") &&
+		len(strings.Join(words(body), " ")) <= maxShellBytes
+}
+
 func words(body string) []string { return strings.Fields(notText.ReplaceAllString(body, " ")) }
 
 // fingerprint hashes a page's words. It leaves out what makes one error page differ from the next:
-// markup, numbers and the address that was asked for.
+// markup, numbers and the address that was asked for. With no words, those are all that a page has.
 func fingerprint(body string, address *url.URL) uint64 {
 	if address.Path != "/" {
 		body = strings.NewReplacer(
@@ -125,6 +134,6 @@ func fingerprint(body string, address *url.URL) uint64 {
 		).Replace(body)
 	}
 	hash := fnv.New64a()
-	io.WriteString(hash, strings.Join(words(body), " "))
+	io.WriteString(hash, cmp.Or(strings.Join(words(body), " "), body))
 	return hash.Sum64()
 }
