@@ -3,6 +3,7 @@ package main
 import (
 	"encoding/json"
 	"fmt"
+	"html"
 	"net/http"
 	"net/http/httptest"
 	"os"
@@ -216,5 +217,16 @@ func TestPagesThatDifferAreNeverReportedAlike(t *testing.T) {
 				t.Errorf("%q with an article is blocked", content+script)
 			}
 		}
+	}
+}
+
+func errorPage(address string) string {
+	return "<style>p{color:red}</style><p>Sorry, " + html.EscapeString(address) + " wasn't found.</p>"
+}
+
+func TestAnErrorPageThatQuotesItsAddressIsMarkedDead(t *testing.T) {
+	given := weeklyRuns(t, "/view?id=5&lang=en", func(r *http.Request) string { return errorPage(r.RequestURI) })
+	if len(given) != 1 || given[0].Action != patrol.MarkDead {
+		t.Errorf("got %v, want a mark", given)
 	}
 }
