@@ -6,6 +6,7 @@ import (
 	"html"
 	"net/http"
 	"net/http/httptest"
+	"net/url"
 	"os"
 	"path/filepath"
 	"slices"
@@ -228,5 +229,19 @@ func TestAnErrorPageThatQuotesItsAddressIsMarkedDead(t *testing.T) {
 	given := weeklyRuns(t, "/view?id=5&lang=en", func(r *http.Request) string { return errorPage(r.RequestURI) })
 	if len(given) != 1 || given[0].Action != patrol.MarkDead {
 		t.Errorf("got %v, want a mark", given)
+	}
+}
+
+func TestAnErrorPageIsTheSameAtEveryAddress(t *testing.T) {
+	want := fetchBody(t, "/probe", errorPage("/probe"))
+	for _, path := range []string{"/a/b.pdf", "/p", "/s", "/style", "/it's", "/a%20b", "/Z%C3%BCrich", "/a&b"} {
+		for _, query := range []string{"", "?id=5", "?id=5&q=it's"} {
+			decoded, _ := url.PathUnescape(path)
+			for _, quoted := range []string{path + query, path, decoded} {
+				if fetchBody(t, path+query, errorPage(quoted)) != want {
+					t.Errorf("the page for %s differs if it quotes %s", path+query, quoted)
+				}
+			}
+		}
 	}
 }
