@@ -5,6 +5,7 @@ import (
 	"context"
 	"errors"
 	"hash/fnv"
+	"html"
 	"io"
 	"net"
 	"net/http"
@@ -104,7 +105,12 @@ func retryAfter(header string, now time.Time) time.Duration {
 	return 0
 }
 
-var notText = regexp.MustCompile(`(?is)<script.*?</script>|<style.*?</style>|<[^>]*>|[0-9]+`)
+const markupPattern = `(?is)<script.*?</script>|<style.*?</style>|<[^>]*>`
+
+var (
+	markup  = regexp.MustCompile(markupPattern)
+	notText = regexp.MustCompile(markupPattern + `|[0-9]+`)
+)
 
 var wallSigns = regexp.MustCompile(`(?i)captcha|type=["']?password`)
 
@@ -128,12 +134,19 @@ func words(body string) []string { return strings.Fields(notText.ReplaceAllStrin
 // fingerprint hashes a page's words. It leaves out what makes one error page differ from the next:
 // markup, numbers and the address that was asked for. With no words, those are all that a page has.
 func fingerprint(body string, address *url.URL) uint64 {
-	if address.Path != "/" {
-		body = strings.NewReplacer(
-			address.RequestURI(), "", address.EscapedPath(), "", address.Path, "",
-		).Replace(body)
-	}
+	text := withoutAddress(markup.ReplaceAllString(body, " "), address)
 	hash := fnv.New64a()
-	io.WriteString(hash, cmp.Or(strings.Join(words(body), " "), body))
+	io.WriteString(hash, cmp.Or(strings.Join(words(text), " "), withoutAddress(body, address)))
 	return hash.Sum64()
+}
+
+func withoutAddress(text string, address *url.URL) string {
+	if address.Path == "/" {
+		return text
+	}
+	var pairs []string
+	for _, spelling := range []string{address.RequestURI(), address.EscapedPath(), address.Path} {
+		pairs = append(pairs, html.EscapeString(spelling), "", spelling, "")
+	}
+	return strings.NewReplacer(pairs...).Replace(text)
 }
