@@ -245,3 +245,19 @@ func TestAnErrorPageIsTheSameAtEveryAddress(t *testing.T) {
 		}
 	}
 }
+
+// Each site rests for a gap after a restore, so a run that's no longer could never visit one.
+func TestARunThatIsTooShortToFetchIsRefused(t *testing.T) {
+	folder := t.TempDir()
+	links, state := filepath.Join(folder, "links"), filepath.Join(folder, "state")
+	if err := os.WriteFile(links, nil, 0o644); err != nil {
+		t.Fatal(err)
+	}
+	b := bot{policy: patrol.DefaultPolicy(), now: time.Now}
+	b.policy.SiteGap = 15 * time.Minute
+	for minutes, isRefused := range map[time.Duration]bool{-1: true, 10: true, 15: true, 16: false} {
+		if err := b.run(t.Context(), links, state, minutes*time.Minute); (err != nil) != isRefused {
+			t.Errorf("for %d minutes: got %v", minutes, err)
+		}
+	}
+}
