@@ -77,3 +77,4 @@
 - The bot's clock is trusted. If it jumps back, things only wait longer. A time far in the future
   delays the links and sites that were given it until then.
 - linkbot doesn't fetch loopback or private addresses unless it's told to, and reports them as blocked.
+- linkbot refuses a run that's no longer than the site gap, in which it could fetch nothing.

@@ -49,6 +49,10 @@ func main() {
 }
 
 func (b bot) run(ctx context.Context, linksPath, statePath string, limit time.Duration) error {
+	if limit <= b.policy.SiteGap {
+		return errors.New("-for has to be longer than -gap, since each site rests for a gap at the start")
+	}
+
 	// Two runs at once would each visit the same sites.
 	lock, err := os.OpenFile(statePath+".lock", os.O_CREATE|os.O_RDWR, 0o644)
 	if err != nil {
