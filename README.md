@@ -106,8 +106,9 @@ restarts. proved.stet states them.
   or a link for comparison, if that began or ended at the link's address.
 - **Failures.** A check is a failure only if the bot reported a 404, a 410 or the same page as for an
   invented address, and reported that the site's home page worked within the next day. For a 404 or 410,
-  if the home page was refused, another address on the site may have worked instead. A page that's
-  blocked or throttled is never a failure, and nor is a turn that's lost to a comparison.
+  if the home page was refused, another address on the site may have worked instead. An error page that
+  claims success has to differ from the home page, and be at the link's own path. A page that's blocked
+  or throttled is never a failure, and nor is a turn that's lost to a comparison.
 - **Updates.** A citation is only replaced by an address that its checks reached on the required days,
   at least 24 hours apart and over the required span. Its path isn't `/`, and on none of those days was
   it the page that the old or the new site's `/` led to, by either address or fingerprint.

@@ -54,8 +54,21 @@ pub fn Findings.verdict(self, probes: Probes) -> Verdict fails NeedsControl {
 }
 
 pub spec fn Findings.show_failure(self) -> Bool {
-  (@page.outcome is :gone or (@page.outcome is :page(_) and @probe_gave_the_page()))
+  (@page.outcome is :gone or @show_error_page())
     and (@home_worked() or (@page.outcome is :gone and @witness_worked_for_home()))
+}
+
+// An invented address gave the same page and the home page didn't, as it would in an outage. The
+// link wasn't redirected to it, as it would be to a sign-in wall.
+spec fn Findings.show_error_page(self) -> Bool {
+  @page.outcome is :page(_)
+    and @probe_gave_the_page()
+    and @page.walk.address.is_same_page(@page.walk.start)
+    and any home in @controls {
+      is_home_of(home, @page.walk.address)
+        and home.outcome is :page(_)
+        and home.outcome != @page.outcome
+    }
 }
 
 // The link led to a page, and an invented address didn't give the same one.
@@ -89,6 +102,7 @@ pub spec fn Findings.show_move_to(self, url: Str) -> Bool {
   @page.outcome is :page(_)
     and url == @page.walk.address.citation_url()
     and @page.walk.is_permanent
+    and (@page.walk.address.is_secure() or not @page.walk.start.is_secure())
     and @page.walk.address.path != "/"
     and @is_unlike_home_of(@page.walk.start)
     and @is_unlike_home_of(@page.walk.address)
@@ -137,6 +151,7 @@ spec fn Findings.witness_worked_for_home(self) -> Bool {
     and any other in @controls {
       other.walk.start == @witness
         and other.walk.start.site == @page.walk.address.site
+        and not other.walk.start.is_same_page(@page.walk.address)
         and other.outcome is :page(_)
         and 0s <= other.at - @page.at <= 24h
     }
