@@ -3,6 +3,17 @@
 ## Open questions about the spec
 - **Should a link be updated on a site that refuses its home page?** Not here, since the new address
   can't be compared with the home page, and rule 5 comes first. A person is asked, as unverified.
+- **Should the three cases in README.md's "What it can't tell" be caught?** Not here. The first and third
+  need one more request in the checks of many working links. The second needs a person to approve each
+  move of a link that was never seen alive.
+- **Should a link that has gone to a person be checked weekly again, once it fails or moves?** Not here,
+  so its mark takes two more months. The alternative is more requests, and a mark in two weeks.
+- **Should failures lapse, say after a year?** Not here. So the record of served pages is never pruned,
+  and grows by about 17 bytes of snapshot for each new address, including each session id in a redirect.
+- **Should a time far in the future be refused?** Not here, since the bot keeps the clock. One restore
+  with such a time rests every site until then, and only an earlier snapshot undoes it.
+- **Should a redirect within a site shorten a long rest?** Not here, since the site may go on to refuse.
+  So a redirect loop that's met just after an outage holds up the site's links for three weeks.
 
 ## Rules that must always hold
 1. A link is marked dead only after the required failures, on separate days, with no success between
@@ -22,7 +33,7 @@
 - The required failures are a policy. The default is three over at least two weeks.
 - Separate days are at least 24 hours apart, so 23:59 and 00:01 count once.
 - An outage is never a failure, however long it lasts. A person is asked.
-- A redirect to the home page isn't a failure. A person is asked.
+- A redirect to the home page isn't a failure. A person is asked, within the limits in README.md.
 - An error page that claims success is a failure if it's served with no redirect and the home page
   differs. A sign-in wall or an empty script-driven page looks the same, so the bot has to report those
   as blocked. linkbot only spots simple walls, and pages with a script and at most 200 bytes of text.
@@ -30,6 +41,8 @@
 - A link is known by its exact text, so two spellings of one address are checked separately.
 - An address with a user name or a non-ASCII host is refused. Give such a host in its `xn--` form.
 - A policy needs a positive gap, at least 2 required days, and intervals and patience of at least a day.
+- A home page only shows that its site was up if it's fetched within a day. So with a site gap of over a
+  day, missing pages go to a person and are never marked dead.
 - 200 to 299 and 304 are successes. 202, 999 and any 4xx but 404, 408, 410 and 429 are blocks. 429, or
   503 with a Retry-After, is throttling.
 - Server errors, timeouts and redirect loops are never failures. A check follows up to 20 redirects.

@@ -44,7 +44,8 @@ The bot has to:
 - **Make one request for each fetch, and follow no redirects.** Each hop comes back as a fetch of its
   own, when its site is free.
 - **Report every fetch,** as `Abandoned` if need be. Its site gets no other until then.
-- **Fingerprint each page's text,** without what varies, such as dates and the requested address.
+- **Fingerprint each page's text,** without what varies, such as dates and the requested address. For a
+  304, give the fingerprint that the page had before.
 - **Report `Blocked` for a CAPTCHA, a sign-in wall or an empty script-driven page** that's
   served with a 200.
 - **Carry out or store each instruction before it saves,** since each is given once. After an update,
@@ -55,7 +56,7 @@ The bot has to:
 |-|-|
 | fetch | A link is due: every 30 days, or every 7 while it's in question. A site rests 10 seconds between requests. Home pages, invented addresses and links that worked are fetched for comparison. |
 | mark-dead | On 3 separate days, over at least 14, the page gave a 404, a 410 or the same page as an invented address, while its home page worked. For a 404 or 410, a working link can stand in for a home page that's refused. There was no success in between, even in a fetch for comparison or for another link to the page. |
-| update | On 3 separate days, over at least 14, the link redirected permanently to one working page, which isn't a home page, an error page or where invented addresses lead. |
+| update | On 3 separate days, over at least 14, the link redirected permanently to one working page, which isn't a home page or reached through one, and isn't what invented addresses give. |
 | ask-a-person | The link has been in question for 30 days. The last two reasons below don't wait for that. |
 
 | Reason | Meaning |
@@ -97,6 +98,14 @@ A site that refuses its home page has these limits:
 - A link that has moved, or gives an error page that claims success, goes to a person, since it can't
   be compared with the home page.
 
+## What it can't tell
+- An error page that's only served in one section of a site is taken for a working page, since the
+  invented address is at the top of the site.
+- A permanent redirect to an error or subscription page replaces the citation, if the link was never seen
+  alive and invented addresses lead elsewhere.
+- A temporary redirect straight to a home page with an unusual address, such as `/portal/front`, leaves
+  the link alive, unless invented addresses lead there too.
+
 ## What's proved
 The first three hold of the instructions that a report returns, after any series of calls, responses and
 restarts. proved.stet states them.
@@ -111,7 +120,13 @@ restarts. proved.stet states them.
   or throttled is never a failure, and nor is a turn that's lost to a comparison.
 - **Updates.** A citation is only replaced by an address that its checks reached on the required days,
   at least 24 hours apart and over the required span. Its path isn't `/`, and on none of those days was
-  it the page that the old or the new site's `/` led to, by either address or fingerprint.
+  it the page that the old or the new site's `/` led to, by either address or fingerprint. Nor was the
+  link redirected to a plain `/` on its way there.
+- **Working links.** A check only finds a link alive or moved if it was served a page that differs from
+  an invented address's, or if it cites a home page. That may rest on a probe that's shared between links,
+  and the sharing is only tested.
+- **Questions.** A page, a redirect, a 404, a 410 or an abandoned fetch never leads to a question about
+  another link. When else a person is asked is only tested.
 - **No link is lost.** Until it's removed, a link has a fetch open or waits at a site. A site where a due
   link waits offers a fetch as soon as it has rested and its open fetch has been reported. Any valid
   report is accepted, and the one that finds a link dead says so.
