@@ -46,8 +46,7 @@ The bot has to:
 - **Report every fetch,** as `Abandoned` if need be. Its site gets no other until then.
 - **Fingerprint each page's text,** without what varies, such as dates and the requested address. For a
   304, give the fingerprint that the page had before.
-- **Report `Blocked` for a CAPTCHA, a sign-in wall or an empty script-driven page** that's
-  served with a 200.
+- **Report `Blocked` for a CAPTCHA, a sign-in wall or an empty script-driven page** with a 200.
 - **Carry out or store each instruction before it saves,** since each is given once. After an update,
   `Remove` the old link and `Add` the new one. `Save` and `Restore` keep the evidence between runs.
 
@@ -121,7 +120,7 @@ restarts. proved.stet states them.
 - **Updates.** A citation is only replaced by an address that its checks reached on the required days,
   at least 24 hours apart and over the required span. Its path isn't `/`, and on none of those days was
   it the page that the old or the new site's `/` led to, by either address or fingerprint. Nor was the
-  link redirected to a plain `/` on its way there.
+  link redirected to a plain `/` on its way there, other than the one that it cites.
 - **Working links.** A check only finds a link alive or moved if it was served a page that differs from
   an invented address's, or if it cites a home page. That may rest on a probe that's shared between links,
   and the sharing is only tested.
@@ -152,7 +151,8 @@ Where the proofs stop:
   and other spellings of a home page, such as `/en/`.
 - That each link's turn comes, and that links do get marked, updated and asked about, on time.
 - That forbidden pages and a port that's down concern no other link, on drawn sites with any mix of pages, and that the address
-  which stands in for a home page is a link that worked. Late marks are tested on ten links.
+  which stands in for a home page is a link that worked. Late marks are tested on ten
+  links.
 - Backing off, and that a site which refuses everything or is down gets no extra requests, against
   plain models.
 - Sharing probes, that a good snapshot is accepted and a damaged one refused, and that a restore keeps
