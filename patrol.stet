@@ -276,6 +276,7 @@ fn Patrol.home_for(self, turn: Turn, inquiry: Inquiry) -> Address {
   if inquiry.tries_of(best) == 0 { return best }
   for url in @schedule.links_waiting_at(turn.site) {
     home = @home_of(url)
+    if inquiry.tries_of(home) == 0 { return home }
     if inquiry.tries_of(home) < inquiry.tries_of(best) { best = home }
   }
 
