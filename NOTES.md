@@ -4,7 +4,7 @@
 - **Should a link be updated on a site that refuses its home page?** Not here, since the new address
   can't be compared with the home page, and rule 5 comes first. A person is asked, as unverified.
 - **Should the three cases in README.md's "What it can't tell" be caught?** Not here. The first and third
-  need one more request in the checks of many working links. The second needs a person to approve each
+  need more requests in the checks of many working links. The second needs a person to approve each
   move of a link that was never seen alive.
 - **Should a link that has gone to a person be checked weekly again, once it fails or moves?** Not here,
   so its mark takes two more months. The alternative is more requests, and a mark in two weeks.

@@ -81,7 +81,8 @@ If not, the rest goes on doubling up to a day, and after 30 days all of the site
 These comparisons take the turns of links, so they add no requests to a site that refuses everything.
 
 Errors are treated in the same way, since an old port or a `www.` name can be down while the rest of its
-site works. If none of the site's links works, all of it may be taken to be down.
+site works. All of a site may still be taken to be down if none of its links works, or if its home page is
+down too and none is known to work yet.
 
 A site that refuses its home page has these limits:
 - **If no link is known to work, the site may be taken to refuse everything.** That happens when the
@@ -103,7 +104,8 @@ A site that refuses its home page has these limits:
 - A permanent redirect to an error or subscription page replaces the citation, if the link was never seen
   alive and invented addresses lead elsewhere.
 - A temporary redirect straight to a home page with an unusual address, such as `/portal/front`, leaves
-  the link alive, unless invented addresses lead there too.
+  the link alive, unless invented addresses lead there too. A permanent one replaces the citation if
+  only another spelling of the site, such as its `www.` name, has its `/` lead there.
 
 ## What's proved
 The first three hold of the instructions that a report returns, after any series of calls, responses and
@@ -150,9 +152,9 @@ Where the proofs stop:
 - Reading addresses and following redirects, which site each address belongs to, making invented ones,
   and other spellings of a home page, such as `/en/`.
 - That each link's turn comes, and that links do get marked, updated and asked about, on time.
-- That forbidden pages and a port that's down concern no other link, on drawn sites with any mix of pages, and that the address
-  which stands in for a home page is a link that worked. Late marks are tested on ten
-  links.
+- That forbidden pages and a port that's down concern no other link, on drawn sites with any mix of
+  pages, and that the address which stands in for a home page is a link that worked. Late marks are
+  tested on ten links.
 - Backing off, and that a site which refuses everything or is down gets no extra requests, against
   plain models.
 - Sharing probes, that a good snapshot is accepted and a damaged one refused, and that a restore keeps
