@@ -45,6 +45,8 @@ pub type Reason =
   | content_changed
   // The link was marked dead, and works again. Its domain may have a new owner.
   | revived
+  // The link was never seen alive, and has moved to an address that doesn't keep its name.
+  | unconfirmed_move
 
 pub type Standing =
   | unchecked

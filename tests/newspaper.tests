@@ -4,7 +4,7 @@ import ../patrol { Instruction, Patrol }
 import ../src/evidence { Question, Reason }
 import ../src/policy { Policy, day }
 import ../src/response { Response }
-import ../src/web { code, page }
+import ../src/web { Web, code, page }
 
 pub const home = "https://news.example/"
 
@@ -51,6 +51,12 @@ pub fn Bot.new(urls: [Text]) -> Bot {
 
 pub fn Bot.run(edit self, site: Newspaper, until_day: Int = 120) {
   @run_against(until_day, (url, now, _) => site.respond(url, now))
+}
+
+// For sites that are given by their routes. The newspaper's home page works, unless one covers it.
+pub fn Bot.run_on(edit self, routes: Web, until_day: Int = 120) {
+  all_routes = routes + [(home, page(0))]
+  @run_against(until_day, (url, _, _) => web.respond(all_routes, url))
 }
 
 // For a site whose answers depend on what the patrol is doing.
@@ -103,6 +109,20 @@ pub fn Bot.expect_asked(self, url: Str, reason: Reason, first_day: Int, last_day
   expect @given.get(url) is some([only])
     and only.instruction.decision == :ask(Question { reason })
     and on_day(first_day) <= only.at <= on_day(last_day)
+}
+
+// Expects one question, which says where the link has moved to.
+pub fn Bot.expect_unconfirmed(self, url: Str, new_url: Str, number: Int) {
+  expect @given.get(url) is some([only])
+    and only.instruction.decision == :ask(Question { reason: :unconfirmed_move, new_url })
+    and on_day(number) <= only.at < on_day(number + 1)
+}
+
+pub fn Bot.expect_updated(self, url: Str, new_url: Str, number: Int) {
+  expect @given.get(url) is some([only])
+    and only.instruction.decision is :update(update)
+    and update.new_url == new_url
+    and on_day(number) <= only.at < on_day(number + 1)
 }
 
 pub fn Bot.expect_dead(self, url: Str, last_day: Int) {

@@ -141,6 +141,7 @@ var reasons = [...]Reason{
 	C.patrol_Reason_inconsistent:       ReasonInconsistent,
 	C.patrol_Reason_content_changed:    ReasonContentChanged,
 	C.patrol_Reason_revived:            ReasonRevived,
+	C.patrol_Reason_unconfirmed_move:   ReasonUnconfirmedMove,
 }
 
 var standings = [...]Standing{

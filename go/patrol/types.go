@@ -79,6 +79,7 @@ const (
 	ReasonInconsistent     Reason = "inconsistent"
 	ReasonContentChanged   Reason = "content-changed"
 	ReasonRevived          Reason = "revived"
+	ReasonUnconfirmedMove  Reason = "unconfirmed-move"
 )
 
 // Status is what's known about a link.
