@@ -164,6 +164,9 @@ pub type Watched {
   claim every new_url: Text {
     every time in @patrol.sightings_of(@url, new_url) { found_move(@checks, new_url, time) }
   }
+  claim if @patrol.was_seen_alive(@url) {
+    any found in @checks { found.show_alive() }
+  }
   claim every time in @served { @patrol.was_served(@cited, time) }
   claim every found in @all_checks {
     if found.show_success_at(@cited) { @patrol.was_served(@cited, found.page.at) }
@@ -248,6 +251,17 @@ pub fn Watched.report(
       if given.link == @url and given.decision is :update(update) {
         are_required_days(update.seen, @policy)
           and every time in update.seen { found_move(@checks, update.new_url, time) }
+      }
+    }
+  }
+
+  // If it was never seen alive, it's only updated to an address that keeps its name.
+  claim if succeeds and not any found in @checks { found.show_alive() } {
+    every given in result {
+      if given.link == @url and given.decision is :update(update) {
+        any found in @checks {
+          found.show_move_to(update.new_url) and found.show_name_kept()
+        }
       }
     }
   }

@@ -83,6 +83,17 @@ pub fn Address.is_same_page(self, other: Address) -> Bool {
   @has_same_path(other) and @query == other.query
 }
 
+// Whether this has the name of `cited` as a part of its path, and its query if it has one. The name
+// is the last part of a path, so "/" has none to keep.
+pub fn Address.keeps_name_of(self, cited: Address) -> Bool {
+  name = stem_of(cited.parts().last() else return false)
+  (cited.query is none or @query == cited.query) and @parts().any(part => stem_of(part) == name)
+}
+
+fn Address.parts(self) -> List<Str> { @path.split('/').filter(part => not part.is_empty()) }
+
+fn stem_of(part: Str) -> Text { part.cut_last('.').0.lower_ascii() }
+
 // Whether this is spelled like a home page, as "/", "/index.php" and "/en-us/home" are. The query
 // is ignored, because sites add one such as "?from=404" when they send a visitor home.
 pub fn Address.looks_like_home(self) -> Bool {

@@ -42,6 +42,32 @@ test sibling_of {
   "/a/b/"    => "/a/new"
 }
 
+fn keeps_name(cited: Str, new: Str) -> Bool {
+  address("https://other.org{new}").keeps_name_of(address("https://example.org{cited}"))
+}
+
+test keeps_name {
+  "/story/Big-Flood.html", "/2020/big-flood/" => true
+  "/story/7//", "/7.PHP/big-flood"            => true
+  "/a.tar.gz", "/a.tar.xz"                    => true
+  "/story/7#top", "/7?from=old#end"           => true
+  "/view.php?id=5", "/view?id=5"              => true
+  "/view.php?id=5", "/view.php"               => false
+  "/view.php?id=5", "/view.php?ID=5"          => false
+  "/view.php?id=5", "/view?id=5&a=b"          => false
+  "/view.php?id=5", "/gone?id=5"              => false
+  "/story/7", "/story/"                       => false
+  "/story/7", "/story/17"                     => false
+  "/story/7", "/7-big-flood"                  => false
+  "/story/7", "/in?to=/story/7"               => false
+  "/story/7", "/gone#/story/7"                => false
+  "/a.tar.gz", "/a.zip"                       => false
+  "/Ä", "/ä"                                  => false
+  "/.profile", "/gone/"                       => false
+  "/", "/front/"                              => false
+  "/?p=1", "/story/?p=1"                      => false
+}
+
 fn is_home(path: Str) -> Bool { address("https://example.org{path}").looks_like_home() }
 
 test is_home {

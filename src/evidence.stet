@@ -90,6 +90,8 @@ pub spec fn Evidence.sightings(self, url: Str) -> [Moment] {
   if @move is some(move) and move.url == url { move.sightings.times } else { [] }
 }
 
+pub spec fn Evidence.was_seen_alive(self) -> Bool { @fingerprint is not none }
+
 // Adds the verdict of a check. A decision is returned once, by the check that completes it.
 pub fn Evidence.record(edit self, verdict: Verdict, at: Moment, policy: Policy) -> Decision? {
   spec before = old @failures.times
@@ -124,6 +126,8 @@ pub fn Evidence.record(edit self, verdict: Verdict, at: Moment, policy: Policy) 
       @sightings(url).is_empty()
     }
   }
+
+  claim if @was_seen_alive() { (old self).was_seen_alive() or verdict is :alive(_) }
 
   // A citation is only replaced by the address that this check found it to have moved to, and once
   // that has been seen on the required days.

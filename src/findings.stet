@@ -37,6 +37,7 @@ pub fn Findings.verdict(self, probes: Probes) -> Verdict fails NeedsControl {
 
   // Nor is a missing page, or an error page that claims success, ever said to work.
   claim if succeeds and result is :alive(_) | :moved(_) { @show_working_page(probes) }
+  claim if succeeds and result is :alive(_) { @show_alive() }
 
   match @page.outcome {
     :page(fingerprint) => @judge_page(fingerprint, probes)
@@ -96,6 +97,21 @@ spec fn Findings.show_working_page(self, probes: Probes) -> Bool {
       and any home in @controls { is_home_of(home, reached) and home.outcome == @page.outcome })
 }
 
+// The link gave a page, and not by a lasting move to another, unless it cites a home page.
+pub spec fn Findings.show_alive(self) -> Bool {
+  Walk { start: cited, address: reached, is_permanent, .. } = @page.walk
+  @page.outcome is :page(_)
+    and (not is_permanent
+      or reached.is_same_page(cited)
+      or reached.request_url() == cited.request_url()
+      or (cited.is_secure() and not reached.is_secure())
+      or (cited.looks_like_home() and reached.site == cited.site))
+}
+
+pub spec fn Findings.show_name_kept(self) -> Bool {
+  @page.walk.address.keeps_name_of(@page.walk.start)
+}
+
 // The link led by permanent redirects to a page at this address, which isn't either site's home
 // page. It wasn't sent to a home page on the way, unless a query made that a page of its own.
 pub spec fn Findings.show_move_to(self, url: Str) -> Bool {
@@ -119,7 +135,8 @@ pub spec fn Findings.support(self, verdict: Verdict) -> Bool {
     :missing => @show_failure()
     :moved(destination) => @show_move_to(destination.url)
     :unknown(_) => @page.outcome is not :page(_)
-    :alive(_) | :doubtful(_) => true
+    :alive(_) => @show_alive()
+    :doubtful(_) => true
   }
 }
 

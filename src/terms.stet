@@ -20,11 +20,16 @@ pub spec fn Patrol.is_dead(self, url: Str) -> Bool {
   @links.get(url) is some(link) and link.evidence.standing is :dead
 }
 
+pub spec fn Patrol.was_seen_alive(self, url: Str) -> Bool {
+  @links.get(url) is some(link) and link.evidence.was_seen_alive()
+}
+
 pub spec fn Patrol.check_of(self, url: Str) -> Check? { (try @links.get(url)).check?.value }
 
 pub spec fn Patrol.has_same_evidence(self, other: Patrol, url: Str) -> Bool {
   @failures_of(url) == other.failures_of(url)
     and @is_dead(url) == other.is_dead(url)
+    and @was_seen_alive(url) == other.was_seen_alive(url)
     and every new_url: Text {
       @sightings_of(url, new_url) == other.sightings_of(url, new_url)
     }
@@ -42,12 +47,13 @@ spec fn adds_at_most(times: [Moment], before: [Moment], at: Moment) -> Bool {
 }
 
 // Only a failure adds to the failures, and a success clears them. Only a move to an address adds to
-// its sightings.
+// its sightings, and a link is only taken to have been alive if a check showed that.
 pub spec fn Patrol.has_taken_in(self, before: Patrol, url: Str, found: Findings) -> Bool {
   failures = @failures_of(url)
   (failures.is_empty()
       or (found.show_failure() and adds_at_most(failures, before.failures_of(url), found.page.at))
       or (found.page.outcome is not :page(_) and failures == before.failures_of(url)))
+    and (not @was_seen_alive(url) or before.was_seen_alive(url) or found.show_alive())
     and every new_url: Text {
       seen = @sightings_of(url, new_url)
       seen.is_empty()
@@ -71,6 +77,7 @@ pub spec fn Patrol.has_grounds(self, before: Patrol, url: Str, decision: Decisio
     :update(update) => @ended is some(ended)
       and ended.link == url
       and ended.findings.show_move_to(update.new_url)
+      and (before.was_seen_alive(url) or ended.findings.show_name_kept())
       and update.seen == @sightings_of(url, update.new_url)
       and are_required_days(update.seen, @policy)
     :ask(_) => true
