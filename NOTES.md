@@ -1,19 +1,8 @@
 # Notes
 
 ## Open questions about the spec
-- **Should a link be updated on a site that refuses its home page?** Not here, since the new address
-  can't be compared with the home page, and rule 5 comes first. A person is asked, as unverified.
-- **Should the three cases in README.md's "What it can't tell" be caught?** Not here. The first and third
-  need more requests in the checks of many working links. The second needs a person to approve each
-  move of a link that was never seen alive.
 - **Should a link that has gone to a person be checked weekly again, once it fails or moves?** Not here,
   so its mark takes two more months. The alternative is more requests, and a mark in two weeks.
-- **Should failures lapse, say after a year?** Not here. So the record of served pages is never pruned,
-  and grows by about 17 bytes of snapshot for each new address, including each session id in a redirect.
-- **Should a time far in the future be refused?** Not here, since the bot keeps the clock. One restore
-  with such a time rests every site until then, and only an earlier snapshot undoes it.
-- **Should a redirect within a site shorten a long rest?** Not here, since the site may go on to refuse.
-  So a redirect loop that's met just after an outage holds up the site's links for three weeks.
 
 ## Rules that must always hold
 1. A link is marked dead only after the required failures, on separate days, with no success between
@@ -26,6 +15,7 @@
 6. No link is forgotten: each one is checked again, even after the bot restarts.
 7. On a site that goes on serving its working pages, pages that are blocked or down never send a working
    link to a person, or keep it from being rechecked. README.md gives the limits.
+8. A link that was never seen alive is never updated to an address that doesn't keep its name.
 
 ## Other rules
 - A site is a host name without a leading `www.`, whatever the scheme or port. So `a.example.org` and
@@ -51,6 +41,8 @@
   that isn't served, the site's next working link takes its place, at most once a day.
 - No link stands in for a home page that is itself the missing page, as when a link redirects there.
 - A home page or a working link shows that its site is up if it leads to any page, even by a redirect.
+- Failures don't lapse. So the record of served pages is never pruned, and grows by about 17 bytes of
+  snapshot for each new address, including each session id in a redirect.
 - A doubtful success, such as a redirect to the home page, also clears the failures. A block or an
   outage leaves them as they were.
 - A block, throttling, a server error or no answer rests the site for a minute. That doubles with each
@@ -61,7 +53,8 @@
   the site, then each home page that hasn't just failed, then other links that worked. A site has a home
   page for each scheme, port and `www.` that its links use. With few links due, blocks are waited out for
   up to 6 bad responses in a row. Throttling never leads to a comparison.
-- A page, a 404, a 410 or a redirect to another site ends a run of bad responses, in a comparison too.
+- A page, a 404, a 410 or a redirect to another site ends a run of bad responses, in a comparison too. A
+  redirect within the site doesn't, so a loop that's met just after an outage holds it up for three weeks.
 - A page that's served for comparison, or in another link's check, is a success for every link to the
   address where that fetch began or ended. In a check, it counts once the check has ended, unless an
   invented address gave the same page. If such a link already has failures, its next one clears them
@@ -75,6 +68,8 @@
 - A person is asked once about a link that stays in question. It stays on patrol, as a dead one does,
   and can still be marked dead or updated.
 - A temporary redirect, or one from https to http, never updates a citation.
+- A link is seen alive when a check of its own finds it so, even one that revives it. A permanent
+  redirect to another page doesn't count. A link whose path is `/` has no name to keep.
 - An update keeps the citation's fragment, unless the redirect gives its own.
 - An address looks like a home page if its path has only two-letter language codes and names such as
   `index`, `default` or `home`, whatever its query. Such an address never replaces a citation.
@@ -88,6 +83,7 @@
   redirect to another page, gets one of its own.
 - After a restore, every known site rests for one gap. A damaged snapshot is refused.
 - The bot's clock is trusted. If it jumps back, things only wait longer. A time far in the future
-  delays the links and sites that were given it until then.
+  delays the links and sites that were given it until then. One restore with such a time rests every
+  site, and only an earlier snapshot undoes it.
 - linkbot doesn't fetch loopback or private addresses unless it's told to, and reports them as blocked.
 - linkbot refuses a run that's no longer than the site gap, in which it could fetch nothing.

@@ -55,8 +55,8 @@ The bot has to:
 |-|-|
 | fetch | A link is due: every 30 days, or every 7 while it's in question. A site rests 10 seconds between requests. Home pages, invented addresses and links that worked are fetched for comparison. |
 | mark-dead | On 3 separate days, over at least 14, the page gave a 404, a 410 or the same page as an invented address, while its home page worked. For a 404 or 410, a working link can stand in for a home page that's refused. There was no success in between, even in a fetch for comparison or for another link to the page. |
-| update | On 3 separate days, over at least 14, the link redirected permanently to one working page, which isn't a home page or reached through one, and isn't what invented addresses give. |
-| ask-a-person | The link has been in question for 30 days. The last two reasons below don't wait for that. |
+| update | On 3 separate days, over at least 14, the link redirected permanently to one working page, which isn't a home page or reached through one, and isn't what invented addresses give. It's the page that was last seen alive, or if none was, its address keeps the link's name. |
+| ask-a-person | The link has been in question for 30 days. The last three reasons below don't wait for that. |
 
 | Reason | Meaning |
 |-|-|
@@ -69,7 +69,12 @@ The bot has to:
 | unverified | The requests for comparison got no usable answer. |
 | inconsistent | The checks keep contradicting each other. |
 | content-changed | The link has moved, but to a page that differs from the one last seen. |
+| unconfirmed-move | The link was never seen alive, and has moved to an address that doesn't keep its name. The question gives that address. |
 | revived | A link that was marked dead works again. |
+
+A link's **name** is the last non-empty part of its path, between slashes. A new address keeps it if that's
+a whole part of its path, ignoring ASCII case and anything from a part's last dot on. If the link has a
+query, it needs the same one too. So `/story/Big-Flood.html` keeps its name in `/2020/big-flood/`.
 
 NOTES.md has the finer rules. A million links take about 15 seconds to add, check once, save and
 restore, with a peak of 1.1 GB of memory and a 135 MB snapshot.
@@ -101,11 +106,15 @@ A site that refuses its home page has these limits:
 ## What it can't tell
 - An error page that's only served in one section of a site is taken for a working page, since the
   invented address is at the top of the site.
-- A permanent redirect to an error or subscription page replaces the citation, if the link was never seen
-  alive and invented addresses lead elsewhere.
 - A temporary redirect straight to a home page with an unusual address, such as `/portal/front`, leaves
-  the link alive, unless invented addresses lead there too. A permanent one replaces the citation if
-  only another spelling of the site, such as its `www.` name, has its `/` lead there.
+  the link alive, unless invented addresses lead there too.
+
+Nothing can always tell a move from a redirect to an error, subscription or front page. For a link that
+was never seen alive, the rule of names:
+- **Misses** such a page if its address has the name, as when `/story/1` leads to `/subscribe/story/1`,
+  `/story/404` to `/errors/404.html` or `/story/1/index.html` to `/story/index.html`. That's an update.
+- **Asks needlessly** about a real move that changes the name, its escapes or the query, such as
+  `/story/8` to `/2020/big-flood`, and about any move of a link with no name, such as `/?p=8`.
 
 ## What's proved
 The first three hold of the instructions that a report returns, after any series of calls, responses and
@@ -122,7 +131,8 @@ restarts. proved.stet states them.
 - **Updates.** A citation is only replaced by an address that its checks reached on the required days,
   at least 24 hours apart and over the required span. Its path isn't `/`, and on none of those days was
   it the page that the old or the new site's `/` led to, by either address or fingerprint. Nor was the
-  link redirected to a plain `/` on its way there, other than the one that it cites.
+  link redirected to a plain `/` on its way there, other than the one that it cites. If none of its
+  checks found it alive, the new address keeps its name. Comparing names is only tested.
 - **Working links.** A check only finds a link alive or moved if it was served a page that differs from
   an invented address's, or if it cites a home page. That may rest on a probe that's shared between links,
   and the sharing is only tested.

@@ -125,7 +125,9 @@ test "a site that ignores the end of an address isn't taken for an error page" {
   expect verdict_for(link, [(home, page(2)), ("https://a.org/news/*", page(1))]) == :alive(1)
 }
 
-fn moved_to(url: Str) -> Verdict { :moved(Destination { url, fingerprint: 1 }) }
+fn moved_to(url: Str, keeps_name: Bool = true) -> Verdict {
+  :moved(Destination { url, fingerprint: 1, keeps_name })
+}
 
 // A web in which the link redirects to a page whose fingerprint is 1.
 fn redirected(status: Int, target: Str) -> Web {
@@ -243,7 +245,8 @@ test "a link that's sent to a home page isn't alive or moved because that page l
 test "a home page with a query is compared with the one without, since it may name a story" {
   (passed, target) = ("https://c.org/?q=1", "https://b.org/y")
   web: Web = [(link, redirect(301, passed)), (passed, redirect(301, target)), (target, page(1))]
-  expect verdict_for(link, web + [("https://c.org/", page(2))]) == moved_to(target)
+  expect verdict_for(link, web + [("https://c.org/", page(2))])
+    == moved_to(target, keeps_name: false)
   expect verdict_for(link, web + [("https://c.org/", redirect(301, target))])
     == :doubtful(:home_redirect)
 }

@@ -7,7 +7,8 @@ import ./streak { Streak, are_required_days }
 // The bot's hash of a page's text. Two pages are taken to be the same if theirs are equal.
 pub type Fingerprint = u64
 
-pub data Destination { url: Text, fingerprint: Fingerprint }
+// `keeps_name` says whether the new address has the name of the one that was cited.
+pub data Destination { url: Text, fingerprint: Fingerprint, keeps_name: Bool }
 
 // What one check found.
 pub type Verdict =
@@ -134,6 +135,7 @@ pub fn Evidence.record(edit self, verdict: Verdict, at: Moment, policy: Policy) 
   claim if result is some(:update(update)) {
     verdict is :moved(destination)
       and update.new_url == destination.url
+      and ((old self).was_seen_alive() or destination.keeps_name)
       and update.seen == @sightings(update.new_url)
       and are_required_days(update.seen, policy)
   }
@@ -165,6 +167,8 @@ fn Evidence.record_while_dead(edit self, verdict: Verdict) -> Decision? {
     :missing | :doubtful(_) | :unknown(_) => return none
   }
 
+  // A page from before the mark is kept, since the domain may have a new owner.
+  if verdict is :alive(fingerprint) and @fingerprint is none { @fingerprint = fingerprint }
   @failures = Streak.new()
   @standing = :referred
   :ask(Question { reason: :revived, new_url })
@@ -207,13 +211,22 @@ fn Evidence.record_move(
     return none
   }
 
-  if @fingerprint is some(known) and known != destination.fingerprint {
+  if @doubt_about(destination) is some(reason) {
     @standing = :referred
-    return :ask(Question { reason: :content_changed, new_url: destination.url })
+    return :ask(Question { reason, new_url: destination.url })
   }
 
   @standing = :moved
   :update(Update { new_url: destination.url, seen: move.sightings.times })
+}
+
+// A removed page can redirect just as a moved one does. If there's no earlier page to compare with,
+// only the name tells them apart.
+fn Evidence.doubt_about(self, destination: Destination) -> Reason? {
+  match @fingerprint {
+    some(known) => if known == destination.fingerprint { none } else { :content_changed }
+    none => if destination.keeps_name { none } else { :unconfirmed_move }
+  }
 }
 
 // Handles a check that brought no decision closer, and asks a person if it has been long enough.

@@ -22,7 +22,9 @@ fn update_to(new_url: Str, days: [Int]) -> Decision {
 
 fn ask(reason: Reason, new_url: Str? = none) -> Decision { :ask(Question { reason, new_url }) }
 
-fn moved_to(url: Str) -> Verdict { :moved(Destination { url, fingerprint: 1 }) }
+fn moved_to(url: Str) -> Verdict {
+  :moved(Destination { url, fingerprint: 1, keeps_name: true })
+}
 
 // The same verdict once a week, from the first day to the last.
 fn weekly(verdict: Verdict, first: Int, last: Int) -> List<(Int, Verdict)> {

@@ -32,7 +32,9 @@ pub fn Findings.verdict(self, probes: Probes) -> Verdict fails NeedsControl {
   claim if succeeds and @page.outcome is :page(_) { result is not :unknown(_) }
 
   claim if succeeds and result is :moved(destination) {
-    not @page.walk.address.looks_like_home() and @show_move_to(destination.url)
+    not @page.walk.address.looks_like_home()
+      and @show_move_to(destination.url)
+      and destination.keeps_name == @show_name_kept()
   }
 
   // Nor is a missing page, or an error page that claims success, ever said to work.
@@ -133,7 +135,8 @@ pub spec fn Findings.show_move_to(self, url: Str) -> Bool {
 pub spec fn Findings.support(self, verdict: Verdict) -> Bool {
   match verdict {
     :missing => @show_failure()
-    :moved(destination) => @show_move_to(destination.url)
+    :moved(destination) =>
+      @show_move_to(destination.url) and destination.keeps_name == @show_name_kept()
     :unknown(_) => @page.outcome is not :page(_)
     :alive(_) => @show_alive()
     :doubtful(_) => true
@@ -311,10 +314,13 @@ fn Findings.judge_move(self, fingerprint: Fingerprint) -> Verdict {
       else @doubt_from_homes_passed(fingerprint)
   }
 
-  reason = doubt else return :moved(Destination { url: reached.citation_url(), fingerprint })
+  if doubt is some(reason) {
+    // After a change such as http to https it's still the cited page, so the citation can stay.
+    return if @page.has_left_page() { :doubtful(reason) } else { :alive(fingerprint) }
+  }
 
-  // After a change such as http to https it's still the cited page, so the citation can stay.
-  if @page.has_left_page() { :doubtful(reason) } else { :alive(fingerprint) }
+  keeps_name = reached.keeps_name_of(@page.walk.start)
+  :moved(Destination { url: reached.citation_url(), fingerprint, keeps_name })
 }
 
 // A home page can have any address, so this compares the page with where a site's "/" leads.

@@ -31,7 +31,7 @@ func TestWeeklyRunsAgainstARealServer(t *testing.T) {
 			fmt.Fprint(w, "<h1>Welcome</h1>")
 		case "/alive", "/new":
 			fmt.Fprint(w, "<p>A story</p>")
-		case "/old":
+		case "/old", "/new.php":
 			http.Redirect(w, r, "/new", http.StatusMovedPermanently)
 		case "/retired":
 			http.Redirect(w, r, "/", http.StatusMovedPermanently)
@@ -45,7 +45,7 @@ func TestWeeklyRunsAgainstARealServer(t *testing.T) {
 
 	folder := t.TempDir()
 	links, state := filepath.Join(folder, "links"), filepath.Join(folder, "state")
-	paths := []string{"/alive", "/old", "/retired", "/gone", "/soft", "/uncited"}
+	paths := []string{"/alive", "/old", "/new.php", "/retired", "/gone", "/soft", "/uncited"}
 	var got []string
 	for run := range 6 {
 		if run == 1 {
@@ -68,15 +68,17 @@ func TestWeeklyRunsAgainstARealServer(t *testing.T) {
 			if err := json.Unmarshal([]byte(line), &i); err != nil {
 				t.Fatal(err)
 			}
-			got = append(got, fmt.Sprintf("day %d: %s %s [%s%s]", run*8, i.Action, i.Link, i.NewURL, i.Reason))
+			detail := strings.TrimSpace(i.NewURL + " " + string(i.Reason))
+			got = append(got, fmt.Sprintf("day %d: %s %s [%s]", run*8, i.Action, i.Link, detail))
 		}
 	}
 
 	slices.Sort(got)
 	want := []string{
+		"day 16: ask-a-person /old [/new unconfirmed-move]",
 		"day 16: mark-dead /gone []",
 		"day 16: mark-dead /soft []",
-		"day 16: update /old [/new]",
+		"day 16: update /new.php [/new]",
 		"day 32: ask-a-person /retired [home-redirect]",
 	}
 	if !slices.Equal(got, want) {

@@ -51,13 +51,15 @@ func run(p *patrol.Patrol, web map[string]patrol.Response, end time.Time) (all [
 
 func TestEachInstructionReachesGoAcrossARestart(t *testing.T) {
 	web := map[string]patrol.Response{
-		"https://gone.org/":        patrol.Answer{Status: 200, Fingerprint: 1},
-		"https://moved.org/old":    patrol.Answer{Status: 301, Location: "/caf\xe9"}, // Not UTF-8.
-		"https://moved.org/caf%E9": patrol.Answer{Status: 200, Fingerprint: 2},
-		"https://wall.org/page":    patrol.Blocked{},
-		"https://zzz.org/page":     patrol.NoAnswer{},
+		"https://gone.org/":            patrol.Answer{Status: 200, Fingerprint: 1},
+		"https://moved.org/old/caf%E9": patrol.Answer{Status: 301, Location: "/caf\xe9"}, // Not UTF-8.
+		"https://moved.org/renamed":    patrol.Answer{Status: 301, Location: "/caf%E9"},
+		"https://moved.org/caf%E9":     patrol.Answer{Status: 200, Fingerprint: 2},
+		"https://wall.org/page":        patrol.Blocked{},
+		"https://zzz.org/page":         patrol.NoAnswer{},
 	}
-	p := newPatrol(t, "https://gone.org/page", "https://moved.org/old", "https://wall.org/page", "https://zzz.org/page")
+	p := newPatrol(t, "https://gone.org/page", "https://moved.org/old/caf%E9", "https://moved.org/renamed",
+		"https://wall.org/page", "https://zzz.org/page")
 	got := run(p, web, start.Add(5*day))
 	p = must(patrol.Restore(must(p.Save()), patrol.DefaultPolicy(), start.Add(5*day)))
 	defer p.Close()
@@ -71,7 +73,11 @@ func TestEachInstructionReachesGoAcrossARestart(t *testing.T) {
 	weeks := []time.Time{start, start.Add(7 * day), start.Add(14 * day)}
 	want := []patrol.Instruction{
 		{Action: patrol.MarkDead, Link: "https://gone.org/page", Seen: weeks},
-		{Action: patrol.Update, Link: "https://moved.org/old", NewURL: "https://moved.org/caf%E9", Seen: weeks},
+		{Action: patrol.Update, Link: "https://moved.org/old/caf%E9", NewURL: "https://moved.org/caf%E9", Seen: weeks},
+		{
+			Action: patrol.AskPerson, Link: "https://moved.org/renamed",
+			Reason: patrol.ReasonUnconfirmedMove, NewURL: "https://moved.org/caf%E9",
+		},
 		{Action: patrol.AskPerson, Link: "https://wall.org/page", Reason: patrol.ReasonBlocked},
 		{Action: patrol.AskPerson, Link: "https://zzz.org/page", Reason: patrol.ReasonOutage},
 	}
