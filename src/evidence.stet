@@ -48,6 +48,8 @@ pub type Reason =
   | revived
   // The link was never seen alive, and has moved to an address that doesn't keep its name.
   | unconfirmed_move
+  // The page is the one that an invented address in its section gives.
+  | section_error
 
 pub type Standing =
   | unchecked

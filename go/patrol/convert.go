@@ -142,6 +142,7 @@ var reasons = [...]Reason{
 	C.patrol_Reason_content_changed:    ReasonContentChanged,
 	C.patrol_Reason_revived:            ReasonRevived,
 	C.patrol_Reason_unconfirmed_move:   ReasonUnconfirmedMove,
+	C.patrol_Reason_section_error:      ReasonSectionError,
 }
 
 var standings = [...]Standing{

@@ -80,6 +80,7 @@ const (
 	ReasonContentChanged   Reason = "content-changed"
 	ReasonRevived          Reason = "revived"
 	ReasonUnconfirmedMove  Reason = "unconfirmed-move"
+	ReasonSectionError     Reason = "section-error"
 )
 
 // Status is what's known about a link.
