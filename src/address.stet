@@ -71,6 +71,15 @@ pub fn Address.sibling(self, name: Str) -> Address {
   Address { origin: @origin, site: @site, path: "{folder}/{name}" }
 }
 
+// The address of a page directly in this one's section, if it's inside one. A first part with a
+// digit is no section, since it's often a story's number. The digits of an escape don't count.
+pub fn Address.in_section(self, name: Str) -> Address? {
+  [section, _, ..] = @parts() else return none
+  spelled = section.bytes.percent_decode() else section.bytes
+  if spelled.any(b => b.is_digit()) { return none }
+  Address { origin: @origin, site: @site, path: "/{section}/{name}" }
+}
+
 pub fn Address.is_secure(self) -> Bool { @origin.starts_with("https:") }
 
 // Whether the two differ at most in their scheme, port, "www.", query and fragment.

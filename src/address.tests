@@ -42,6 +42,23 @@ test sibling_of {
   "/a/b/"    => "/a/new"
 }
 
+fn in_section_of(path: Str) -> Text? {
+  address("https://example.org{path}").in_section("new")?.path
+}
+
+test in_section_of {
+  "/story/1?q=1#p"    => "/story/new"
+  "/story/123/title/" => "/story/new"
+  "//story//1"        => "/story/new"
+  "/städte/1"         => "/st%C3%A4dte/new"
+  "/"                 => none
+  "/story"            => none
+  "/story//?q=/1"     => none
+  "/456/title"        => none
+  "/v2/story/title"   => none
+  "/v%32/title"       => none
+}
+
 fn keeps_name(cited: Str, new: Str) -> Bool {
   address("https://other.org{new}").keeps_name_of(address("https://example.org{cited}"))
 }

@@ -39,7 +39,7 @@ pub fn Findings.verdict(self, probes: Probes) -> Verdict fails NeedsControl {
 
   // Nor is a missing page, or an error page that claims success, ever said to work.
   claim if succeeds and result is :alive(_) | :moved(_) { @show_working_page(probes) }
-  claim if succeeds and result is :alive(_) { @show_alive() }
+  claim if succeeds and result is :alive(_) { @show_alive() and @show_no_section_error(probes) }
 
   match @page.outcome {
     :page(fingerprint) => @judge_page(fingerprint, probes)
@@ -89,14 +89,35 @@ pub spec fn Findings.show_success_at(self, address: Address) -> Bool {
 // The link led to a page that differs from an invented address's, or cites a home page and got it.
 spec fn Findings.show_working_page(self, probes: Probes) -> Bool {
   :page(fingerprint) = @page.outcome else return false
-  Walk { start: cited, address: reached, .. } = @page.walk
-  probes.clears(reached, fingerprint, @page.at)
+  probes.clears(@page.walk.address, fingerprint, @page.at)
     or (any probe in @controls {
       probe.walk.start == @probe_address() and probe.outcome != @page.outcome
     })
-    or (cited.path == "/" and cited.query is none and reached.site == cited.site)
+    or @show_cited_home()
+}
+
+// The page isn't its section's error page, unless the link cites a home page and got it.
+spec fn Findings.show_no_section_error(self, probes: Probes) -> Bool {
+  :page(fingerprint) = @page.outcome else return false
+  invented = @section_probe_address() else return true
+  probes.clears(invented, fingerprint, @page.at) or @is_unlike_its_section() or @show_cited_home()
+}
+
+spec fn Findings.show_cited_home(self) -> Bool {
+  Walk { start: cited, address: reached, .. } = @page.walk
+  (cited.path == "/" and cited.query is none and reached.site == cited.site)
     or (cited.looks_like_home()
       and any home in @controls { is_home_of(home, reached) and home.outcome == @page.outcome })
+}
+
+// If the page is inside a section, this check's own probe there got some other answer.
+spec fn Findings.is_unlike_its_section(self) -> Bool {
+  invented = @section_probe_address() else return true
+  any probe in @controls {
+    probe.walk.start == invented
+      and probe.outcome != @page.outcome
+      and probe.outcome is not :throttled | :no_answer
+  }
 }
 
 // The link gave a page, and not by a lasting move to another, unless it cites a home page.
@@ -115,7 +136,8 @@ pub spec fn Findings.show_name_kept(self) -> Bool {
 }
 
 // The link led by permanent redirects to a page at this address, which isn't either site's home
-// page. It wasn't sent to a home page on the way, unless a query made that a page of its own.
+// page or its section's error page. It wasn't sent to a home page on the way, unless a query made
+// that a page of its own.
 pub spec fn Findings.show_move_to(self, url: Str) -> Bool {
   @page.outcome is :page(_)
     and url == @page.walk.address.citation_url()
@@ -124,6 +146,7 @@ pub spec fn Findings.show_move_to(self, url: Str) -> Bool {
     and @page.walk.address.path != "/"
     and @is_unlike_home_of(@page.walk.start)
     and @is_unlike_home_of(@page.walk.address)
+    and @is_unlike_its_section()
     and every hop in @page.walk.via {
       if hop.path == "/" and not hop.is_same_page(@page.walk.start) {
         hop.query is not none and @is_unlike_home_of(hop)
@@ -283,6 +306,10 @@ fn Findings.judge_cited_home(self, fingerprint: Fingerprint, probes: Probes) -> 
 // The probe is at the top of the site, because many sites ignore the end of an address such as
 // /story/123/any-title, and would give the live page itself for an invented one beside it.
 fn Findings.probe_address(self) -> Address { @page.walk.address.home().sibling(@invented_name) }
+
+fn Findings.section_probe_address(self) -> Address? {
+  @page.walk.address.in_section(@invented_name)
+}
 
 // Adds this check's probe to the memory, if it made one and that was answered.
 pub fn Findings.share_probe(self, edit probes: Probes) {

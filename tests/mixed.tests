@@ -9,10 +9,11 @@ import ./newspaper { Bot, Newspaper, Page, home, on_day, steady }
 const change_day = 20
 
 const old_port = "http://news.example:8080/"
+const no_such_story = page(404_404)
 
-// A stranded link is at a port that doesn't answer. The last three work until the day of the
-// change.
-type Fate = works | forbidden | broken | stranded | closes | vanishes | moves
+// A stranded link is at a port that doesn't answer, and a removed one gives its section's error
+// page. The last three work until the day of the change.
+type Fate = works | forbidden | broken | stranded | removed | closes | vanishes | moves
 
 type Count = Int where 1 <= it <= 60
 type Hours = Int where 0 <= it <= 48
@@ -38,6 +39,8 @@ fn Newspaper.add_home(edit self, kind: Home) {
 }
 
 fn Newspaper.add_section(edit self, name: Str, section: Section, start: Moment) -> List<Cited> {
+  if section.fate is :removed { @error_pages["{home}{name}"] = steady(no_such_story) }
+
   var links = List<Cited>()
   for i in 0..section.count {
     top = if section.fate is :stranded { old_port } else { home }
@@ -49,6 +52,7 @@ fn Newspaper.add_section(edit self, name: Str, section: Section, start: Moment) 
       :forbidden => steady(code(403))
       :broken => steady(code(500))
       :stranded => steady(:no_answer)
+      :removed => steady(no_such_story)
       :closes => Page { before: story, after: code(403) }
       :vanishes => Page { before: story, after: code(404) }
       :moves => Page { before: story, after: redirect(301, "{url}-new") }
@@ -88,7 +92,9 @@ fn expect_each_link_judged_alone(sections: [Section], kind: Home, restarts_daily
 
   for i, section in sections {
     if can_be_judged(section.fate, kind) {
-      links.append(site.add_section("section{i}", section, on_day(0) + 1h))
+      // A folder with a digit in its name isn't probed, so half of them have none.
+      name = if i % 2 == 0 or section.fate is :removed { "s".repeat(i + 1) } else { "section{i}" }
+      links.append(site.add_section(name, section, on_day(0) + 1h))
     }
   }
 
@@ -117,6 +123,7 @@ fn expect_each_link_judged_alone(sections: [Section], kind: Home, restarts_daily
         40,
       )
       :stranded => bot.expect_asked(link.url, :outage, 30, 40)
+      :removed => bot.expect_asked(link.url, :section_error, 30, 40)
       :closes => bot.expect_asked(link.url, :blocked, 60, 70)
       :vanishes => bot.expect_dead(link.url, 50)
       :moves => expect bot.given.get(link.url) is some([only])

@@ -17,13 +17,15 @@ pub fn steady(response: Response) -> Page { Page { before: response, after: resp
 
 pub data Newspaper {
   pages: Map<Text, Page> = Map.of_pairs([(home, steady(page(0)))]),
+  // The sections that answer every other address in them with a page of their own.
+  error_pages: Map<Text, Page> = Map(),
   // What every other address answers.
   invented: Page = steady(code(404)),
   change_day: Int = 0,
 }
 
 fn Newspaper.respond(self, url: Str, now: Moment) -> Response {
-  found = @pages.get(url) else @invented
+  found = @pages.get(url) else @error_pages.get(url.cut_last('/').0) else @invented
   if now < on_day(@change_day) { found.before } else { found.after }
 }
 
