@@ -1,6 +1,10 @@
 # Notes
 
 ## Open questions about the spec
+- **Should a cited home page be a section's error page, if `/portal/` gives it for any address?** Not
+  here. A link that cites a home page and gets it stays alive.
+- **Should a page be alive if the invented address in its section is throttled or gets no answer?** Not
+  here. It's unverified, as at the top of a site, so a working link goes to a person if that lasts.
 - **Should a link that has gone to a person be checked weekly again, once it fails or moves?** Not here,
   so its mark takes two more months. The alternative is more requests, and a mark in two weeks.
 
@@ -16,6 +20,7 @@
 7. On a site that goes on serving its working pages, pages that are blocked or down never send a working
    link to a person, or keep it from being rechecked. README.md gives the limits.
 8. A link that was never seen alive is never updated to an address that doesn't keep its name.
+9. A section's error page alone never has a link marked dead or updated.
 
 ## Other rules
 - A site is a host name without a leading `www.`, whatever the scheme or port. So `a.example.org` and
@@ -57,9 +62,9 @@
   redirect within the site doesn't, so a loop that's met just after an outage holds it up for three weeks.
 - A page that's served for comparison, or in another link's check, is a success for every link to the
   address where that fetch began or ended. In a check, it counts once the check has ended, unless an
-  invented address gave the same page. If such a link already has failures, its next one clears them
-  instead of adding to them, and counts as inconsistent. Its status lists them until then. Nothing else
-  that's found for another link is evidence about this one.
+  invented address at the top of the site gave the same page. If such a link already has failures, its
+  next one clears them instead of adding to them, and counts as inconsistent. Its status lists them until
+  then. Nothing else that's found for another link is evidence about this one.
 - For that, the fragment and the case of the host don't matter. The scheme, `www.` and escapes do.
 - If a comparison fails, the link whose turn it took counts as having met the same trouble, unless it's
   on its way to being marked dead or updated. It gets its place back as soon as the site serves anything,
@@ -79,8 +84,10 @@
 - A cited `/` is alive if it leads to any page on its own site. So is a cited address that only looks
   like a home page, unless it gives the same page as an invented address and `/` doesn't. That goes to a
   person, and isn't a failure.
-- A server gets about one probe a day for its healthy links. Each suspected error page, and each
-  redirect to another page, gets one of its own.
+- A server gets about one probe a day for its healthy links, and so does each of its sections. Each
+  suspected error page, each redirect to another page and each move into a section gets one of its own.
+- The section that's probed is that of the page where the link ends up. The digits of an escape don't
+  count, so `/st%C3%A4dte/` is a section.
 - After a restore, every known site rests for one gap. A damaged snapshot is refused.
 - The bot's clock is trusted. If it jumps back, things only wait longer. A time far in the future
   delays the links and sites that were given it until then. One restore with such a time rests every

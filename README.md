@@ -54,7 +54,7 @@ The bot has to:
 | Instruction | When, under the default policy |
 |-|-|
 | fetch | A link is due: every 30 days, or every 7 while it's in question. A site rests 10 seconds between requests. Home pages, invented addresses and links that worked are fetched for comparison. |
-| mark-dead | On 3 separate days, over at least 14, the page gave a 404, a 410 or the same page as an invented address, while its home page worked. For a 404 or 410, a working link can stand in for a home page that's refused. There was no success in between, even in a fetch for comparison or for another link to the page. |
+| mark-dead | On 3 separate days, over at least 14, the page gave a 404, a 410 or the same page as an invented address at the top of its site, while its home page worked. For a 404 or 410, a working link can stand in for a home page that's refused. There was no success in between, even in a fetch for comparison or for another link to the page. |
 | update | On 3 separate days, over at least 14, the link redirected permanently to one working page, which isn't a home page or reached through one, and isn't what invented addresses give. It's the page that was last seen alive, or if none was, its address keeps the link's name. |
 | ask-a-person | The link has been in question for 30 days. The last three reasons below don't wait for that. |
 
@@ -65,6 +65,7 @@ The bot has to:
 | broken | The site is up, but the page has a server error, no answer or a bad redirect. |
 | home-redirect | The link leads to a home page. |
 | catch-all-redirect | The link leads where invented addresses do, such as an error or sign-in page. |
+| section-error | The page is the one that an invented address directly in its section gives. |
 | all-alike | Every address gives one page, as on a parked domain. |
 | unverified | The requests for comparison got no usable answer. |
 | inconsistent | The checks keep contradicting each other. |
@@ -75,6 +76,10 @@ The bot has to:
 A link's **name** is the last non-empty part of its path, between slashes. A new address keeps it if that's
 a whole part of its path, ignoring ASCII case and anything from a part's last dot on. If the link has a
 query, it needs the same one too. So `/story/Big-Flood.html` keeps its name in `/2020/big-flood/`.
+
+A page is inside a **section** if its path has two or more non-empty parts, and the first has no digit. So
+`/story/123/big-flood` is compared with an invented address directly in `/story/`, and `/456/big-fire`
+only with one at the top of its site.
 
 NOTES.md has the finer rules. A million links take about 15 seconds to add, check once, save and
 restore, with a peak of 1.1 GB of memory and a 135 MB snapshot.
@@ -104,8 +109,6 @@ A site that refuses its home page has these limits:
   be compared with the home page.
 
 ## What it can't tell
-- An error page that's only served in one section of a site is taken for a working page, since the
-  invented address is at the top of the site.
 - A temporary redirect straight to a home page with an unusual address, such as `/portal/front`, leaves
   the link alive, unless invented addresses lead there too.
 
@@ -116,6 +119,15 @@ was never seen alive, the rule of names:
 - **Asks needlessly** about a real move that changes the name, its escapes or the query, such as
   `/story/8` to `/2020/big-flood`, and about any move of a link with no name, such as `/?p=8`.
 
+The rule of sections:
+- **Misses** an error page that's only served deeper down, as in `/news/archive/`, under a first part
+  with a digit, as in `/2020/`, or for a query, as at `/view.php?id=5`. It also misses one that the
+  invented address doesn't get, as when only numbers do. Those links stay alive. So can one whose error
+  page has changed since the day's shared probe, until its next check.
+- **Asks needlessly** about a working page that its section gives for any address, as when `/big-flood/`
+  ignores the rest of `/big-flood/photos`, and about those in a section where invented addresses are
+  throttled or get no answer. A site whose links each have a section of their own gets a probe for each.
+
 ## What's proved
 The first three hold of the instructions that a report returns, after any series of calls, responses and
 restarts. proved.stet states them.
@@ -124,18 +136,20 @@ restarts. proved.stet states them.
   that an invented address gave. Nor has another link's check that has ended, or a fetch of a home page
   or a link for comparison, if that began or ended at the link's address.
 - **Failures.** A check is a failure only if the bot reported a 404, a 410 or the same page as for an
-  invented address, and reported that the site's home page worked within the next day. For a 404 or 410,
-  if the home page was refused, another address on the site may have worked instead. An error page that
-  claims success has to differ from the home page, and be at the link's own path. A page that's blocked
-  or throttled is never a failure, and nor is a turn that's lost to a comparison.
+  invented address at the top of the site, and reported that the site's home page worked within the next
+  day. For a 404 or 410, if the home page was refused, another address on the site may have worked
+  instead. An error page that claims success has to differ from the home page, and be at the link's own
+  path. A page that's blocked or throttled is never a failure, and nor is a turn that's lost to a
+  comparison.
 - **Updates.** A citation is only replaced by an address that its checks reached on the required days,
   at least 24 hours apart and over the required span. Its path isn't `/`, and on none of those days was
   it the page that the old or the new site's `/` led to, by either address or fingerprint. Nor was the
   link redirected to a plain `/` on its way there, other than the one that it cites. If none of its
   checks found it alive, the new address keeps its name. Comparing names is only tested.
 - **Working links.** A check only finds a link alive or moved if it was served a page that differs from
-  an invented address's, or if it cites a home page. That may rest on a probe that's shared between links,
-  and the sharing is only tested.
+  an invented address's at the top of its site and in its section, or if it cites a home page. That may
+  rest on a probe that's shared between links, and the sharing is only tested. Each day of an update
+  rests on that check's own probe of the section. Which section a page is in is only tested.
 - **Questions.** A page, a redirect, a 404, a 410 or an abandoned fetch never leads to a question about
   another link. When else a person is asked is only tested.
 - **No link is lost.** Until it's removed, a link has a fetch open or waits at a site. A site where a due

@@ -138,15 +138,17 @@ test "a site that has come back isn't taken to be down because it begins with a 
   expect bot.patrol.report(fetch.ticket, response, on_day(31)).size == 0
 }
 
-fn Bot.probe_count(self) -> Int { @fetched.count(url => url.contains("link-patrol-probe-")) }
+fn Bot.probes_in(self, folder: Str) -> Int {
+  @fetched.count(url => url.starts_with("{folder}link-patrol-probe-"))
+}
 
 test "one probe a day serves a site's healthy links, but each error page gets its own" {
   var bot = Bot.new(["{link}1", "{link}2", "{link}3"])
   _ = bot.run([("{link}*", page(1)), (home, page(2)), ("*", page(9))], 1)
-  expect bot.probe_count() == 1
+  expect bot.probes_in(home) == 1 and bot.probes_in("{home}news/") == 1
 
   _ = bot.run([("{link}1", page(1)), (home, page(2)), ("*", page(9))], 31)
-  expect bot.probe_count() == 4
+  expect bot.probes_in(home) == 4 and bot.probes_in("{home}news/") == 2
   expect bot.standing("{link}1") == :alive and bot.standing("{link}3") == :suspect
 }
 

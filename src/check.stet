@@ -89,7 +89,7 @@ pub fn Check.step(
     return none
   }
 
-  findings.share_probe(edit probes)
+  findings.share_probes(edit probes)
   Conclusion { verdict, findings }
 }
 

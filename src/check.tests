@@ -122,7 +122,12 @@ test "a sign-in wall isn't an error page" {
 }
 
 test "a site that ignores the end of an address isn't taken for an error page" {
-  expect verdict_for(link, [(home, page(2)), ("https://a.org/news/*", page(1))]) == :alive(1)
+  folder = home + each("news/123/", "123/")
+  expect verdict_for("{folder}x", [(home, page(2)), ("{folder}*", page(1))]) == :alive(1)
+
+  // Directly in a section it can't be told from one, but it's no failure.
+  expect verdict_for(link, [(home, page(2)), ("{home}news/*", page(1))])
+    == :doubtful(:section_error)
 }
 
 fn moved_to(url: Str, keeps_name: Bool = true) -> Verdict {
@@ -264,4 +269,28 @@ test "but another spelling of a home page is alive, even if invented addresses l
   given = each(page(2), redirect(301, "/"))
   invented = each(code(404), page(2), page(9), redirect(302, "/"))
   expect verdict_for(cited, [(cited, given), (home, page(2)), (anything, invented)]) == :alive(2)
+}
+
+test "so it is inside a section, but only if that section's error page is the home page" {
+  cited = "{home}en/index.html"
+  section: Web = [("{home}en/*", page(9))]
+  expect verdict_for(cited, section + [(home, page(2))]) == :doubtful(:section_error)
+  expect verdict_for(each(cited, home), section + [(home, redirect(302, cited))]) == :alive(9)
+}
+
+test "a page that differs from an invented one in its section is alive" {
+  invented = each(code(404), code(403), code(500), page(9), redirect(302, "/"))
+  web: Web = [(link, page(1)), (home, page(2)), ("{home}news/*", invented)]
+  expect verdict_for(link, web) == :alive(1)
+}
+
+test "a page isn't trusted if the probe in its section gets no answer" {
+  invented = each(code(429), :no_answer)
+  expect verdict_for(link, [(link, page(1)), ("{home}news/*", invented)]) == :doubtful(:unverified)
+}
+
+test "after a redirect, it's the section of the page that was reached that's probed" {
+  web = redirected(each(301, 302), "https://b.org/archive/x")
+  expect verdict_for(link, web + [("https://b.org/archive/*", page(1))])
+    == :doubtful(:section_error)
 }

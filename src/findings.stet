@@ -89,7 +89,7 @@ pub spec fn Findings.show_success_at(self, address: Address) -> Bool {
 // The link led to a page that differs from an invented address's, or cites a home page and got it.
 spec fn Findings.show_working_page(self, probes: Probes) -> Bool {
   :page(fingerprint) = @page.outcome else return false
-  probes.clears(@page.walk.address, fingerprint, @page.at)
+  probes.clears(@probe_address(), fingerprint, @page.at)
     or (any probe in @controls {
       probe.walk.start == @probe_address() and probe.outcome != @page.outcome
     })
@@ -264,11 +264,13 @@ fn Findings.judge_page(self, fingerprint: Fingerprint, probes: Probes) -> Verdic
 
   if @page.has_left_page() and @page.came_to_home() { return :doubtful(:home_redirect) }
 
-  if not probes.clears(reached, fingerprint, @page.at) {
+  if not probes.clears(@probe_address(), fingerprint, @page.at) {
     probe = @control(@probe_address())
     if probe.is_unanswered() { return :doubtful(:unverified) }
     if probe.outcome == :page(fingerprint) { return @judge_error_page(fingerprint, probe) }
   }
+
+  if @doubt_from_section(fingerprint, probes) is some(reason) { return :doubtful(reason) }
 
   if @page.has_left_page() {
     // A site that drops a section often sends all of its pages to one place.
@@ -286,21 +288,34 @@ fn Findings.judge_page(self, fingerprint: Fingerprint, probes: Probes) -> Verdic
 // A citation of a home page is meant to lead to one, even if invented addresses do too. But only
 // "/" is sure to be one, and anything else may be a page that's gone.
 fn Findings.judge_cited_home(self, fingerprint: Fingerprint, probes: Probes) -> Verdict {
-  if @page.walk.start.path == "/" or probes.clears(@page.walk.address, fingerprint, @page.at) {
-    return :alive(fingerprint)
+  if @page.walk.start.path == "/" { return :alive(fingerprint) }
+
+  if not probes.clears(@probe_address(), fingerprint, @page.at) {
+    probe = @control(@probe_address())
+    if probe.is_unanswered() { return :doubtful(:unverified) }
+    if probe.outcome == :page(fingerprint) {
+      return match @judge_error_page(fingerprint, probe) {
+        :doubtful(:all_alike) => :alive(fingerprint)
+        :doubtful(reason) => :doubtful(reason)
+
+        // It isn't a failure, since a site may give its English home page for any unknown address.
+        else => :doubtful(:unverified)
+      }
+    }
   }
 
-  probe = @control(@probe_address())
-  if probe.is_unanswered() { return :doubtful(:unverified) }
-  if probe.outcome != :page(fingerprint) { return :alive(fingerprint) }
+  reason = @doubt_from_section(fingerprint, probes) else return :alive(fingerprint)
+  home = @control(@page.walk.address.home())
+  if home.outcome == :page(fingerprint) { :alive(fingerprint) } else { :doubtful(reason) }
+}
 
-  match @judge_error_page(fingerprint, probe) {
-    :doubtful(:all_alike) => :alive(fingerprint)
-    :doubtful(reason) => :doubtful(reason)
-
-    // It isn't a failure, since a site may give its English home page for any unknown address.
-    else => :doubtful(:unverified)
-  }
+// A section's error page is never a failure, since some sites give a working page for any address.
+fn Findings.doubt_from_section(self, fingerprint: Fingerprint, probes: Probes) -> Reason? {
+  invented = try @section_probe_address()
+  if probes.clears(invented, fingerprint, @page.at) { return none }
+  probe = @control(invented)
+  if probe.is_unanswered() { return :unverified }
+  if probe.outcome == :page(fingerprint) { :section_error } else { none }
 }
 
 // The probe is at the top of the site, because many sites ignore the end of an address such as
@@ -311,14 +326,19 @@ fn Findings.section_probe_address(self) -> Address? {
   @page.walk.address.in_section(@invented_name)
 }
 
-// Adds this check's probe to the memory, if it made one and that was answered.
-pub fn Findings.share_probe(self, edit probes: Probes) {
-  probe = @control(@probe_address()) catch _ { return }
+// Adds this check's probes to the memory, if it made any and they were answered.
+pub fn Findings.share_probes(self, edit probes: Probes) {
+  @share_probe(@probe_address(), edit probes)
+  if @section_probe_address() is some(invented) { @share_probe(invented, edit probes) }
+}
+
+fn Findings.share_probe(self, invented: Address, edit probes: Probes) {
+  probe = @control(invented) catch _ { return }
   if not probe.is_unanswered() { probes.remember(probe.walk.start, probe.outcome, probe.at) }
 }
 
-// Lets other links to this page know that it was served. An error page doesn't count, or two links
-// to one would clear each other's failures for ever.
+// Lets other links to this page know that it was served. The site's error page doesn't count, or
+// two links to one would clear each other's failures for ever.
 pub fn Findings.share_success(self, edit served: Served) {
   if @page.outcome is not :page(_) { return }
   probed = @probe_address()
@@ -345,6 +365,9 @@ fn Findings.judge_move(self, fingerprint: Fingerprint) -> Verdict {
     // After a change such as http to https it's still the cited page, so the citation can stay.
     return if @page.has_left_page() { :doubtful(reason) } else { :alive(fingerprint) }
   }
+
+  // An edit can't rest on another link's probe, since the error page may have changed since then.
+  if @doubt_from_section(fingerprint, Probes.new()) is some(reason) { return :doubtful(reason) }
 
   keeps_name = reached.keeps_name_of(@page.walk.start)
   :moved(Destination { url: reached.citation_url(), fingerprint, keeps_name })

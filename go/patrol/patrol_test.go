@@ -5,6 +5,7 @@ import (
 	"fmt"
 	"reflect"
 	"runtime"
+	"strings"
 	"sync"
 	"sync/atomic"
 	"testing"
@@ -172,5 +173,23 @@ func TestManyGoroutinesNeverShareASite(t *testing.T) {
 	workers.Wait()
 	if fetches.Load() < 200 {
 		t.Errorf("only %d fetches were made", fetches.Load())
+	}
+}
+
+func TestASectionsErrorPageGoesToAPerson(t *testing.T) {
+	const link = "https://a.org/story/1"
+	p := newPatrol(t, link)
+	var got []patrol.Instruction
+	for now := start; now.Before(start.Add(40 * day)); now, _, _ = p.NextFetchTime() {
+		fetch := must(p.NextFetch(now))
+		answer := patrol.Answer{Status: 404}
+		if strings.HasPrefix(fetch.URL, "https://a.org/story/") {
+			answer.Status = 200
+		}
+		got = append(got, must(p.Report(fetch.Ticket, answer, now))...)
+	}
+	want := []patrol.Instruction{{Action: patrol.AskPerson, Link: link, Reason: "section-error"}}
+	if !reflect.DeepEqual(got, want) {
+		t.Errorf("got %v, want %v", got, want)
 	}
 }

@@ -36,7 +36,7 @@ func TestAMillionLinks(t *testing.T) {
 		}
 		fetch := must(p.NextFetch(now))
 		answer := patrol.Answer{Status: 404}
-		if strings.Contains(fetch.URL, "/news/") {
+		if strings.Contains(fetch.URL, "/news/2019/") {
 			answer.Status = 200
 			pages++
 		}
