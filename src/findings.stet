@@ -41,6 +41,9 @@ pub fn Findings.verdict(self, probes: Probes) -> Verdict fails NeedsControl {
   claim if succeeds and result is :alive(_) | :moved(_) { @show_working_page(probes) }
   claim if succeeds and result is :alive(_) { @show_alive() and @show_no_section_error(probes) }
 
+  // Nor is a link that's redirected to where "/" leads, unless it cites a home page.
+  claim if succeeds and result is :alive(_) { @show_no_home_redirect() }
+
   match @page.outcome {
     :page(fingerprint) => @judge_page(fingerprint, probes)
     :gone => @judge_gone()
@@ -101,6 +104,14 @@ spec fn Findings.show_no_section_error(self, probes: Probes) -> Bool {
   :page(fingerprint) = @page.outcome else return false
   invented = @section_probe_address() else return true
   probes.clears(invented, fingerprint, @page.at) or @is_unlike_its_section() or @show_cited_home()
+}
+
+// The link got its own page, or cites a home page, or "/" was fetched and didn't lead to its page.
+spec fn Findings.show_no_home_redirect(self) -> Bool {
+  Walk { start: cited, address: reached, .. } = @page.walk
+  reached.is_same_page(cited)
+    or (cited.looks_like_home() and cited.query is none)
+    or any home in @controls { is_home_of(home, reached) and @is_unlike(home) }
 }
 
 spec fn Findings.show_cited_home(self) -> Bool {
@@ -202,13 +213,15 @@ spec fn Findings.witness_worked_for_home(self) -> Bool {
 
 // The site's "/" was fetched, and led neither to the page's path nor to its content.
 spec fn Findings.is_unlike_home_of(self, address: Address) -> Bool {
-  reached = @page.walk.address
   any home in @controls {
-    is_home_of(home, address)
-      and home.outcome is :page(_) | :gone
-      and home.outcome != @page.outcome
-      and not (home.walk.address.site == reached.site and home.walk.address.path == reached.path)
+    is_home_of(home, address) and home.outcome is :page(_) | :gone and @is_unlike(home)
   }
+}
+
+spec fn Findings.is_unlike(self, control: Landing) -> Bool {
+  (ended, reached) = (control.walk.address, @page.walk.address)
+  control.outcome != @page.outcome
+    and not (ended.site == reached.site and ended.path == reached.path)
 }
 
 fn Findings.control(self, address: Address) -> read Landing fails NeedsControl {

@@ -9,11 +9,13 @@ import ./newspaper { Bot, Newspaper, Page, home, on_day, steady }
 const change_day = 20
 
 const old_port = "http://news.example:8080/"
+const front = "{home}portal/front"
 const no_such_story = page(404_404)
 
 // A stranded link is at a port that doesn't answer, and a removed one gives its section's error
-// page. The last three work until the day of the change.
-type Fate = works | forbidden | broken | stranded | removed | closes | vanishes | moves
+// page. One that's sent home has a temporary redirect to a copy of the home page. The last three
+// work until the day of the change.
+type Fate = works | forbidden | broken | stranded | removed | sent_home | closes | vanishes | moves
 
 type Count = Int where 1 <= it <= 60
 type Hours = Int where 0 <= it <= 48
@@ -28,6 +30,7 @@ data Cited { url: Text, fate: Fate, due: Moment }
 
 fn Newspaper.add_home(edit self, kind: Home) {
   @pages["{home}en/"] = steady(page(0))
+  @pages[front] = steady(page(0))
   @pages[home] = steady(match kind {
     :works => page(0)
     :redirects => redirect(302, "/en/")
@@ -53,6 +56,7 @@ fn Newspaper.add_section(edit self, name: Str, section: Section, start: Moment) 
       :broken => steady(code(500))
       :stranded => steady(:no_answer)
       :removed => steady(no_such_story)
+      :sent_home => steady(redirect(302, front))
       :closes => Page { before: story, after: code(403) }
       :vanishes => Page { before: story, after: code(404) }
       :moves => Page { before: story, after: redirect(301, "{url}-new") }
@@ -124,6 +128,8 @@ fn expect_each_link_judged_alone(sections: [Section], kind: Home, restarts_daily
       )
       :stranded => bot.expect_asked(link.url, :outage, 30, 40)
       :removed => bot.expect_asked(link.url, :section_error, 30, 40)
+      :sent_home if kind is :missing | :refused => bot.expect_working(link.url)
+      :sent_home => bot.expect_asked(link.url, :home_redirect, 30, 40)
       :closes => bot.expect_asked(link.url, :blocked, 60, 70)
       :vanishes => bot.expect_dead(link.url, 50)
       :moves => expect bot.given.get(link.url) is some([only])
