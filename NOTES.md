@@ -81,6 +81,10 @@
 - A link that's sent to such an address goes to a person even if that leads on to another page. If the
   address on the way has a query, it only stops an update, and only if its site's `/` leads there too
   or can't be seen.
+- A link that's redirected to another page is compared with the `/` at that page's scheme, host and port,
+  in each check. They match by path or by fingerprint, and that comes before any other reason. A link
+  with a query doesn't count as citing a home page. If that `/` can't be seen, a temporary redirect leaves
+  the link alive, and a permanent one isn't an update.
 - A cited `/` is alive if it leads to any page on its own site. So is a cited address that only looks
   like a home page, unless it gives the same page as an invented address and `/` doesn't. That goes to a
   person, and isn't a failure.

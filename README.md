@@ -63,7 +63,7 @@ The bot has to:
 | blocked, throttled | The site refuses the bot this page or all of them, or tells it to slow down. |
 | outage | The home page doesn't work either. |
 | broken | The site is up, but the page has a server error, no answer or a bad redirect. |
-| home-redirect | The link leads to a home page. |
+| home-redirect | The link is redirected to a home page, or to where the `/` of that page's site leads. |
 | catch-all-redirect | The link leads where invented addresses do, such as an error or sign-in page. |
 | section-error | The page is the one that an invented address directly in its section gives. |
 | all-alike | Every address gives one page, as on a parked domain. |
@@ -107,10 +107,12 @@ A site that refuses its home page has these limits:
   mark can be months late.
 - A link that has moved, or gives an error page that claims success, goes to a person, since it can't
   be compared with the home page.
+- Each link that's redirected to another page there costs the site a minute's rest, for the refused `/`.
 
 ## What it can't tell
-- A temporary redirect straight to a home page with an unusual address, such as `/portal/front`, leaves
-  the link alive, unless invented addresses lead there too.
+A temporary redirect to a home page with an unusual address, such as `/portal/front`, leaves the link
+alive if that site's `/` can't be seen, or if only its `www.` name leads there. A working link goes to a
+person if it's redirected to the same path as `/` is, and only the query tells their pages apart.
 
 Nothing can always tell a move from a redirect to an error, subscription or front page. For a link that
 was never seen alive, the rule of names:
@@ -150,6 +152,8 @@ restarts. proved.stet states them.
   an invented address's at the top of its site and in its section, or if it cites a home page. That may
   rest on a probe that's shared between links, and the sharing is only tested. Each day of an update
   rests on that check's own probe of the section. Which section a page is in is only tested.
+- **Home pages.** A check only finds a link alive at another page if it fetched that site's `/`, and that
+  didn't lead to the same path or fingerprint, or if the link cites a home page.
 - **Questions.** A page, a redirect, a 404, a 410 or an abandoned fetch never leads to a question about
   another link. When else a person is asked is only tested.
 - **No link is lost.** Until it's removed, a link has a fetch open or waits at a site. A site where a due

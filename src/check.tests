@@ -167,6 +167,21 @@ test "a redirect to where either site's home page leads isn't a move" {
   expect verdict_for(link, web) == :doubtful(:home_redirect)
 }
 
+test "nor is it alive if it's temporary or insecure, even if invented addresses lead there too" {
+  (status, top) = each((302, home), (307, "https://b.org/"), (301, "http://a.org/"))
+  target = "{top}portal/view.do"
+  home_page = each(redirect(302, "{target}?session=1"), page(1))
+  invented = each(code(404), redirect(302, target))
+  web = redirected(status, target) + [(top, home_page), ("*", invented)]
+  expect verdict_for(link, web) == :doubtful(:home_redirect)
+}
+
+test "a link that only looks like a home page doesn't cite one if it has a query" {
+  (cited, target) = ("{home}?p=1", "{home}portal/front")
+  web: Web = [(cited, redirect(302, target)), (home, redirect(302, target)), (target, page(1))]
+  expect verdict_for(cited, web) == :doubtful(:home_redirect)
+}
+
 test "a move isn't trusted while a home page can't be seen" {
   home_page = each(code(403), code(429), code(500), :no_answer)
   web = redirected(301, "https://b.org/x") + [(each(home, "https://b.org/"), home_page)]

@@ -271,11 +271,15 @@ fn Findings.is_timely(self, control: Landing) -> Bool { 0s <= control.at - @page
 fn Findings.judge_page(self, fingerprint: Fingerprint, probes: Probes) -> Verdict {
   Walk { start: cited, address: reached, .. } = @page.walk
 
-  if cited.looks_like_home() and cited.query is none and reached.site == cited.site {
-    return @judge_cited_home(fingerprint, probes)
-  }
+  cites_home = cited.looks_like_home() and cited.query is none
+  if cites_home and reached.site == cited.site { return @judge_cited_home(fingerprint, probes) }
 
-  if @page.has_left_page() and @page.came_to_home() { return :doubtful(:home_redirect) }
+  if @page.has_left_page() {
+    if @page.came_to_home() { return :doubtful(:home_redirect) }
+    if not cites_home and @control(reached.home()).led_to(reached, fingerprint) {
+      return :doubtful(:home_redirect)
+    }
+  }
 
   if not probes.clears(@probe_address(), fingerprint, @page.at) {
     probe = @control(@probe_address())
