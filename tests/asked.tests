@@ -1,0 +1,50 @@
+// How often a link is checked once a person has been asked about it.
+
+import ../src/evidence { Decision, Question }
+import ../src/policy { day }
+import ../src/response { Response }
+import ../src/web { code, page, redirect }
+import ./newspaper { Bot, home, on_day }
+
+const link = "{home}story/1"
+const moved = "{home}archive/1"
+
+fn day_of(time: Moment) -> Int { (time - on_day(0)) / day }
+
+// The link is forbidden until day 60, and then gives this response.
+fn blocked_until_day_60(after: Response, until_day: Int = 150) -> Bot {
+  var bot = Bot { ..Bot.new([link]), restarts_daily: each(false, true) }
+  bot.run_on([(link, code(403))], 60)
+  bot.run_on([(link, after), (moved, page(1))], until_day)
+  bot
+}
+
+fn Bot.days_checked(self) -> List<Int> { @visits[link].map(day_of).filter(number => number >= 35) }
+
+fn Bot.decisions(self) -> List<(Int, Decision)> {
+  @given[link].map(given => (day_of(given.at), given.instruction.decision))
+}
+
+test "a link that fails after a person was asked is marked two weeks later" {
+  bot = blocked_until_day_60(code(404))
+  expect bot.decisions() is [(35, :ask(Question { reason: :blocked, .. })), (79, :mark_dead(times))]
+    and times.map(day_of) == [65, 72, 79]
+  expect bot.days_checked() == [35, 65, 72, 79, 109, 139]
+}
+
+test "and one that moves is updated two weeks later" {
+  bot = blocked_until_day_60(redirect(301, moved))
+  expect bot.decisions() is [(35, :ask(_)), (79, :update(_))]
+  expect bot.days_checked() == [35, 65, 72, 79, 109, 139]
+}
+
+test "any other stays monthly" {
+  bot = blocked_until_day_60(each(code(403), code(500), redirect(302, "/")))
+  expect bot.days_checked() == [35, 65, 95, 125]
+}
+
+test "so does one that's blocked again after a failure" {
+  var bot = blocked_until_day_60(code(404), 70)
+  bot.run_on([(link, code(403))], 150)
+  expect bot.days_checked() == [35, 65, 72, 102, 132]
+}
