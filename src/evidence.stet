@@ -142,6 +142,16 @@ pub fn Evidence.record(edit self, verdict: Verdict, at: Moment, policy: Policy) 
       and are_required_days(update.seen, policy)
   }
 
+  // A failure or a move that isn't decided yet is followed up soon, whoever has been asked. No
+  // other link that has gone to a person is.
+  claim if @standing is :suspect
+      or (verdict is :missing and @standing is not :dead)
+      or (verdict is :moved(_) and not @has_decided_move()) {
+    @time_to_next_check(policy) == policy.retry_interval
+  } else {
+    @time_to_next_check(policy) == policy.recheck_interval
+  }
+
   if @standing is :dead { return @record_while_dead(verdict) }
 
   match verdict {
@@ -238,8 +248,10 @@ fn Evidence.record_concern(edit self, reason: Reason, at: Moment, policy: Policy
   @refer(reason)
 }
 
+fn Evidence.has_decided_move(self) -> Bool { @move is some(move) and move.is_decided }
+
 fn Evidence.suspect(edit self, at: Moment) {
-  if @move is some(move) and move.is_decided { return }
+  if @has_decided_move() { return }
   if @standing is :unchecked | :alive | :moved {
     @standing = :suspect
     @suspect_since = at
