@@ -5,8 +5,6 @@
   here. A link that cites a home page and gets it stays alive.
 - **Should a page be alive if the invented address in its section is throttled or gets no answer?** Not
   here. It's unverified, as at the top of a site, so a working link goes to a person if that lasts.
-- **Should a link that has gone to a person be checked weekly again, once it fails or moves?** Not here,
-  so its mark takes two more months. The alternative is more requests, and a mark in two weeks.
 
 ## Rules that must always hold
 1. A link is marked dead only after the required failures, on separate days, with no success between
@@ -71,7 +69,9 @@
   and never loses two turns in a row.
 - Retry-After is followed up to the policy's patience.
 - A person is asked once about a link that stays in question. It stays on patrol, as a dead one does,
-  and can still be marked dead or updated.
+  and can still be marked dead or updated. Only its last check decides whether it's next due after the
+  retry interval, so one that fails and is then blocked waits a month. One whose redirect keeps naming
+  another address stays weekly.
 - A temporary redirect, or one from https to http, never updates a citation.
 - A link is seen alive when a check of its own finds it so, even one that revives it. A permanent
   redirect to another page doesn't count. A link whose path is `/` has no name to keep.

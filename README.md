@@ -53,7 +53,7 @@ The bot has to:
 ## What it decides
 | Instruction | When, under the default policy |
 |-|-|
-| fetch | A link is due: every 30 days, or every 7 while it's in question. A site rests 10 seconds between requests. Home pages, invented addresses and links that worked are fetched for comparison. |
+| fetch | A link is due: every 30 days, or every 7 while it's in question. Once a person has been asked, it's 7 only after a check that finds a failure or a move that isn't decided yet. A site rests 10 seconds between requests. Home pages, invented addresses and links that worked are fetched for comparison. |
 | mark-dead | On 3 separate days, over at least 14, the page gave a 404, a 410 or the same page as an invented address at the top of its site, while its home page worked. For a 404 or 410, a working link can stand in for a home page that's refused. There was no success in between, even in a fetch for comparison or for another link to the page. |
 | update | On 3 separate days, over at least 14, the link redirected permanently to one working page, which isn't a home page or reached through one, and isn't what invented addresses give. It's the page that was last seen alive, or if none was, its address keeps the link's name. |
 | ask-a-person | The link has been in question for 30 days. The last three reasons below don't wait for that. |
@@ -103,8 +103,8 @@ A site that refuses its home page has these limits:
   since the next working link is only tried at the next check. Each closed one that's tried costs another
   week, until the site's links are rechecked. So a mark can be four or five weeks late if many close
   together, or if all the working ones are cited by way of another site's redirect.
-- A missing page that's held up for longer goes to a person. It's then checked only once a month, so its
-  mark can be months late.
+- A missing page that's held up for longer goes to a person. It's then checked once a month until a
+  check finds a failure, so its mark can be a month or more later still.
 - A link that has moved, or gives an error page that claims success, goes to a person, since it can't
   be compared with the home page.
 - Each link that's redirected to another page there costs the site a minute's rest, for the refused `/`.

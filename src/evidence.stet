@@ -79,6 +79,8 @@ pub type Evidence {
   fingerprint: Fingerprint? = none,
   // When it last became suspect, or the epoch if it hasn't since it was last alive.
   suspect_since: Moment = Moment.epoch(),
+  // Whether the last check found a failure or a move, which are the evidence for an edit.
+  is_gathering: Bool = false,
 }
 
 pub Evidence is Bytes
@@ -152,6 +154,7 @@ pub fn Evidence.record(edit self, verdict: Verdict, at: Moment, policy: Policy) 
     @time_to_next_check(policy) == policy.recheck_interval
   }
 
+  @is_gathering = verdict is :missing | :moved(_)
   if @standing is :dead { return @record_while_dead(verdict) }
 
   match verdict {
@@ -292,5 +295,10 @@ pub fn Evidence.is_known_to_work(self) -> Bool {
 }
 
 pub fn Evidence.time_to_next_check(self, policy: Policy) -> Duration {
-  if @standing is :suspect { policy.retry_interval } else { policy.recheck_interval }
+  is_undecided = @is_gathering and @standing is not :dead and not @has_decided_move()
+  if @standing is :suspect or is_undecided {
+    policy.retry_interval
+  } else {
+    policy.recheck_interval
+  }
 }

@@ -136,6 +136,14 @@ test "a lost turn counts as a block, but never gets ahead of a decision" {
   expect evidence.pass_over(:blocked, on_day(30), Policy {}) == expected
 }
 
+test "nor does it make a link that's on its way to one wait a month, after a person was asked" {
+  var evidence = Evidence.new()
+  _ = evidence.refer(:blocked)
+  _ = evidence.record(each(Verdict.missing, moved_to("b")), on_day(0), Policy {})
+  _ = evidence.pass_over(:blocked, on_day(7), Policy {})
+  expect evidence.time_to_next_check(Policy {}) == 7 * day
+}
+
 test "a link is known to work until a check says otherwise, even if its site is referred" {
   var evidence = Evidence.new()
   expect not evidence.is_known_to_work()

@@ -64,5 +64,5 @@ test "if nearly all close, a person is asked first, and the mark is months late"
   var bot = Bot.new(working + [missing])
   bot.run(file_store([0, 1, 2, 3, 4, 6, 7, 8, 9], 1))
   expect bot.given.get(missing) is some([first, _]) and first.instruction.decision is :ask(_)
-  expect bot.day_marked() == 102
+  expect bot.day_marked() == 79
 }
