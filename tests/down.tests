@@ -30,6 +30,13 @@ test "the same goes for pages that break along with the home page, while the oth
   for url in broken { bot.expect_asked(url, :outage, 60, 70) }
 }
 
+test "links work even if every other address in their section is down or forbidden" {
+  var site = with_stories(), bot = Bot.new(stories)
+  site.error_pages["{home}story"] = steady(each(:no_answer, code(500), code(403)))
+  bot.run(site)
+  for url in stories { bot.expect_working(url) }
+}
+
 test "a home page that works is found, even if no link does" {
   (stranded, forbidden) = ("http://news.example:8080/x", "{home}y")
   var site = Newspaper { invented: steady(:no_answer) }, bot = Bot.new([stranded, forbidden])

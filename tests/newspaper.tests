@@ -17,7 +17,7 @@ pub fn steady(response: Response) -> Page { Page { before: response, after: resp
 
 pub data Newspaper {
   pages: Map<Text, Page> = Map.of_pairs([(home, steady(page(0)))]),
-  // The sections that answer every other address in them with a page of their own.
+  // The sections that have their own answer for every other address in them.
   error_pages: Map<Text, Page> = Map(),
   // What every other address answers.
   invented: Page = steady(code(404)),
