@@ -3,8 +3,9 @@
 ## Open questions about the spec
 - **Should a cited home page be a section's error page, if `/portal/` gives it for any address?** Not
   here. A link that cites a home page and gets it stays alive.
-- **Should a page be alive if the invented address in its section is throttled or gets no answer?** Not
-  here. It's unverified, as at the top of a site, so a working link goes to a person if that lasts.
+- **Should a page be unverified if the invented address in its section gets no answer,** as it is at the
+  top of a site? Not here, since rule 7 comes first. It's alive, though no link is updated to it, so one
+  timeout can delay the question about an error page. A throttled probe does leave it unverified.
 
 ## Rules that must always hold
 1. A link is marked dead only after the required failures, on separate days, with no success between

@@ -124,11 +124,11 @@ was never seen alive, the rule of names:
 The rule of sections:
 - **Misses** an error page that's only served deeper down, as in `/news/archive/`, under a first part
   with a digit, as in `/2020/`, or for a query, as at `/view.php?id=5`. It also misses one that the
-  invented address doesn't get, as when only numbers do. Those links stay alive. So can one whose error
-  page has changed since the day's shared probe, until its next check.
+  invented address doesn't get, as when only numbers do. Those links stay alive. So does one whose probe
+  times out, or whose error page has changed since the day's shared probe, until its next check.
 - **Asks needlessly** about a working page that its section gives for any address, as when `/big-flood/`
   ignores the rest of `/big-flood/photos`, and about those in a section where invented addresses are
-  throttled or get no answer. A site whose links each have a section of their own gets a probe for each.
+  always throttled. A site whose links each have a section of their own gets a probe for each.
 
 ## What's proved
 The first three hold of the instructions that a report returns, after any series of calls, responses and

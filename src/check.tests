@@ -299,9 +299,21 @@ test "a page that differs from an invented one in its section is alive" {
   expect verdict_for(link, web) == :alive(1)
 }
 
-test "a page isn't trusted if the probe in its section gets no answer" {
-  invented = each(code(429), :no_answer)
-  expect verdict_for(link, [(link, page(1)), ("{home}news/*", invented)]) == :doubtful(:unverified)
+test "a page isn't trusted if the probe in its section is throttled" {
+  expect verdict_for(link, [(link, page(1)), ("{home}news/*", code(429))]) == :doubtful(:unverified)
+}
+
+test "if that gets no answer, the page is alive, but no citation is updated to it" {
+  (plain, old_link) = ("http://a.org/news/x", "https://b.org/x")
+  web: Web = [
+    (plain, redirect(301, link)),
+    (old_link, redirect(301, link)),
+    (link, page(1)),
+    ("{home}news/*", :no_answer),
+  ]
+
+  expect verdict_for(each(link, plain), web) == :alive(1)
+  expect verdict_for(old_link, web) == :doubtful(:unverified)
 }
 
 test "after a redirect, it's the section of the page that was reached that's probed" {

@@ -99,11 +99,17 @@ spec fn Findings.show_working_page(self, probes: Probes) -> Bool {
     or @show_cited_home()
 }
 
-// The page isn't its section's error page, unless the link cites a home page and got it.
+// A probe of its section didn't give the page, unless the link cites a home page and got it.
 spec fn Findings.show_no_section_error(self, probes: Probes) -> Bool {
   :page(fingerprint) = @page.outcome else return false
   invented = @section_probe_address() else return true
-  probes.clears(invented, fingerprint, @page.at) or @is_unlike_its_section() or @show_cited_home()
+  probes.clears(invented, fingerprint, @page.at)
+    or (any probe in @controls {
+      probe.walk.start == invented
+        and probe.outcome != @page.outcome
+        and probe.outcome is not :throttled
+    })
+    or @show_cited_home()
 }
 
 // The link got its own page, or cites a home page, or "/" was fetched and didn't lead to its page.
@@ -327,11 +333,13 @@ fn Findings.judge_cited_home(self, fingerprint: Fingerprint, probes: Probes) -> 
 }
 
 // A section's error page is never a failure, since some sites give a working page for any address.
+// If the probe gets no answer, the rest of the section may be down, which says nothing of this
+// page.
 fn Findings.doubt_from_section(self, fingerprint: Fingerprint, probes: Probes) -> Reason? {
   invented = try @section_probe_address()
   if probes.clears(invented, fingerprint, @page.at) { return none }
   probe = @control(invented)
-  if probe.is_unanswered() { return :unverified }
+  if probe.outcome is :throttled { return :unverified }
   if probe.outcome == :page(fingerprint) { :section_error } else { none }
 }
 
@@ -370,7 +378,7 @@ pub fn Findings.share_success(self, edit served: Served) {
 // Judges a permanent redirect, which may replace the citation once it's known not to lead home.
 fn Findings.judge_move(self, fingerprint: Fingerprint) -> Verdict {
   reached = @page.walk.address
-  doubt: Reason? = if @page.came_to_home() {
+  var doubt: Reason? = if @page.came_to_home() {
     :home_redirect
   } else {
     @doubt_from_home(reached, fingerprint)
@@ -378,13 +386,18 @@ fn Findings.judge_move(self, fingerprint: Fingerprint) -> Verdict {
       else @doubt_from_homes_passed(fingerprint)
   }
 
+  // An edit needs an answer to its own probe, as the error page may have changed since a shared
+  // one.
+  if doubt is none and @section_probe_address() is some(invented) {
+    probe = @control(invented)
+    if probe.outcome == :page(fingerprint) { return :doubtful(:section_error) }
+    if probe.is_unanswered() { doubt = :unverified }
+  }
+
   if doubt is some(reason) {
     // After a change such as http to https it's still the cited page, so the citation can stay.
     return if @page.has_left_page() { :doubtful(reason) } else { :alive(fingerprint) }
   }
-
-  // An edit can't rest on another link's probe, since the error page may have changed since then.
-  if @doubt_from_section(fingerprint, Probes.new()) is some(reason) { return :doubtful(reason) }
 
   keeps_name = reached.keeps_name_of(@page.walk.start)
   :moved(Destination { url: reached.citation_url(), fingerprint, keeps_name })
