@@ -82,7 +82,7 @@ A page is inside a **section** if its path has two or more non-empty parts, and 
 only with one at the top of its site.
 
 NOTES.md has the finer rules. A million links take about 15 seconds to add, check once, save and
-restore, with a peak of 1.1 GB of memory and a 135 MB snapshot.
+restore, with a peak of 1.2 GB of memory and a 138 MB snapshot.
 
 ## Forbidden pages, and sites that are partly down
 Every block rests its site for at least a minute. After a few in a row, the patrol fetches a link that
@@ -135,8 +135,8 @@ The first three hold of the instructions that a report returns, after any series
 restarts. proved.stet states them.
 - **Dead links.** A link is marked dead only after the required failures, at least 24 hours apart and
   over the required span. Since the first, none of its checks has been served a page, other than the one
-  that an invented address gave. Nor has another link's check that has ended, or a fetch of a home page
-  or a link for comparison, if that began or ended at the link's address.
+  that an invented address at the top of the site gave. Nor has another link's check that has ended, or a
+  fetch of a home page or a link for comparison, if that began or ended at the link's address.
 - **Failures.** A check is a failure only if the bot reported a 404, a 410 or the same page as for an
   invented address at the top of the site, and reported that the site's home page worked within the next
   day. For a 404 or 410, if the home page was refused, another address on the site may have worked
@@ -146,8 +146,10 @@ restarts. proved.stet states them.
 - **Updates.** A citation is only replaced by an address that its checks reached on the required days,
   at least 24 hours apart and over the required span. Its path isn't `/`, and on none of those days was
   it the page that the old or the new site's `/` led to, by either address or fingerprint. Nor was the
-  link redirected to a plain `/` on its way there, other than the one that it cites. If none of its
-  checks found it alive, the new address keeps its name. Comparing names is only tested.
+  link redirected to a plain `/` on its way there, other than the one that it cites. The new address
+  keeps the link's name, unless one of its checks was served a page in some other way than by a permanent
+  redirect to another page, or it cites a home page or was sent from https to http. Comparing names is
+  only tested, and so is that such a check has to find the link alive.
 - **Working links.** A check only finds a link alive or moved if it was served a page that differs from
   an invented address's at the top of its site and in its section, or if it cites a home page. That may
   rest on a probe that's shared between links, and the sharing is only tested. Each day of an update
@@ -170,8 +172,8 @@ Where the proofs stop:
 - They cover the calls that return. Some guards are only checked at run time: that a queued link exists,
   has a readable address and waits at the right site, and that a site whose turn it is has one.
 - They take a restart to be from a snapshot that was just saved. What was reported after the last save
-  is lost, successes included, and a fetch that was open is handed out again. The failures in a snapshot
-  from an earlier release are taken as they stand.
+  is lost, successes included, and a fetch that was open is handed out again. The failures and moves in a
+  snapshot from an earlier release are taken as they stand, and so is a link that it saw alive.
 - A page that's served in another link's check only counts from when that check ends, and never if that
   link is removed first.
 - They say when an instruction may be given, and not that a check ever leads to one.
@@ -181,8 +183,8 @@ Where the proofs stop:
   and other spellings of a home page, such as `/en/`.
 - That each link's turn comes, and that links do get marked, updated and asked about, on time.
 - That forbidden pages and a port that's down concern no other link, on drawn sites with any mix of
-  pages, and that the address which stands in for a home page is a link that worked. Late marks are
-  tested on ten links.
+  pages, and that the address which stands in for a home page is a link that worked. Those sites also have
+  sections with error pages, and redirects to a front page. Late marks are tested on ten links.
 - Backing off, and that a site which refuses everything or is down gets no extra requests, against
   plain models.
 - Sharing probes, that a good snapshot is accepted and a damaged one refused, and that a restore keeps
