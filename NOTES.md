@@ -1,11 +1,11 @@
 # Notes
 
 ## Open questions about the spec
-- **Should a cited home page be a section's error page, if `/portal/` gives it for any address?** Not
-  here. A link that cites a home page and gets it stays alive.
-- **Should a page be unverified if the invented address in its section gets no answer,** as it is at the
-  top of a site? Not here, since rule 7 comes first. It's alive, though no link is updated to it, so one
-  timeout can delay the question about an error page. A throttled probe does leave it unverified.
+- **Should an `unrecorded` question give the address that its link had moved to?** Not here, since an
+  earlier release may have taken a home page for a move. So it can't be approved. Nor is its reason known,
+  so after `keep` the link's trouble is asked about once more, with its reason and any address.
+- **Should a kept link that has since been found alive get its 30 days of patience, once the 365 have run
+  out?** Not here. The first check of its own that finds the old trouble asks, however much later that is.
 
 ## Rules that must always hold
 1. A link is marked dead only after the required failures, on separate days, with no success between
@@ -20,6 +20,10 @@
    link to a person, or keep it from being rechecked. README.md gives the limits.
 8. A link that was never seen alive is never updated to an address that doesn't keep its name.
 9. A section's error page alone never has a link marked dead or updated.
+10. A ruling only settles open questions that were asked before its time, and changes no other link.
+11. An approval only returns an address that the link's checks found and haven't contradicted since, and
+    never a home page.
+12. A ruling is never evidence for a mark or an update, and a retired link gets neither.
 
 ## Other rules
 - A site is a host name without a leading `www.`, whatever the scheme or port. So `a.example.org` and
@@ -93,9 +97,27 @@
   suspected error page, each redirect to another page and each move into a section gets one of its own.
 - The section that's probed is that of the page where the link ends up. The digits of an escape don't
   count, so `/st%C3%A4dte/` is a section.
+- A link that cites a home page and gets it stays alive, even if its section gives that for any address.
+- If the invented address in a page's section gets no answer, the page is alive, though no link is updated
+  to it. A throttled probe leaves it unverified.
+- A question is asked at the time of the report that returns it. It's listed under its link's own site,
+  wherever the trouble was. Reasons that tie go in the order of their names.
+- A ruling has to spell a link or a site as the list does. One that names neither settles nothing.
+- A question loses its new address when a check ends that found the link missing, alive, or at a home page
+  or an error page, or that was redirected to any other address, even one that's blocked or down. It keeps
+  it through any other block, outage or unverified check. It never gets it back, and a later `gone` or
+  `keep` takes it to have had none.
+- A retired link never stands in for a home page, and isn't asked about along with its site.
+- A kept link's trouble is the reason and address that a person would be asked about. A turn that's lost to
+  a comparison can be that trouble too, but once the 365 days are over it's no reason to ask at once.
+- A question about some other trouble stays open when its link becomes `kept` again. If that was a move,
+  it has to be seen on the required days again.
 - After a restore, every known site rests for one gap. A damaged snapshot is refused.
 - The bot's clock is trusted. If it jumps back, things only wait longer. A time far in the future
   delays the links and sites that were given it until then. One restore with such a time rests every
   site, and only an earlier snapshot undoes it.
 - linkbot doesn't fetch loopback or private addresses unless it's told to, and reports them as blocked.
 - linkbot refuses a run that's no longer than the site gap, in which it could fetch nothing.
+- linkbot won't list the questions during another run, whose own questions would be missing from the list.
+- linkbot skips a ruling whose time is in the future, but doesn't remember that. So the same line can
+  settle questions once its time has come.
