@@ -16,6 +16,7 @@ import ./src/inquiry { Comparison, Inquiry, Witness }
 import ./src/pace { Pace, trouble_in }
 import ./src/policy { Policy, day }
 import ./src/probes { Probes }
+import ./src/questions { Asked, Group, OpenQuestion, groups_at }
 import ./src/response { Response }
 import ./src/schedule { Schedule, Turn }
 import ./src/served { Served }
@@ -38,6 +39,8 @@ pub type Patrol {
   // One for each site that's in a run of bad responses.
   inquiries: Map<Text, Inquiry> = Map(),
   served: Served = Served.new(),
+  // By site, the links that have an open question, and some that have had one. This isn't saved.
+  asked_about: Map<Text, Set<Text>> = Map(),
   // The check that the last report ended, if it ended one.
   pub readonly ended: ProofOnly<Ended?> = proof_only(none),
 }
@@ -107,6 +110,8 @@ type Link {
   // The request that's open for this link. A restore clears it. It's saved all the same, since a
   // type that skips a field can't be proved to read back.
   ticket: Int? = none,
+  // The question about it that's open. Read it by `open_question`.
+  asked: Box<Asked>? = none,
 }
 
 Link is Bytes
@@ -172,11 +177,16 @@ export fn Patrol.remove(edit self, url: Str) -> Bool {
     @schedule.dequeue(link.next_address(url).site, url, link.due)
   }
 
+  if edit @asked_about.get(address_of(url).site) is some(urls) { urls.swap_remove(url) }
   true
 }
 
 fn Link.next_address(self, url: Str) -> Address {
   if @check is some(check) { return check.next_address() }
+  address_of(url)
+}
+
+fn address_of(url: Str) -> Address {
   Address.parse(url) else panic("a link's address was read when it was added")
 }
 
@@ -185,6 +195,29 @@ export fn Patrol.urls(self) -> List<Text> { @links.keys() }
 export fn Patrol.status(self, url: Str) -> Status? {
   link = try @links.get(url)
   Status { standing: link.evidence.standing, failures: link.evidence.failures.times, due: link.due }
+}
+
+// The open questions, by site and reason. The largest group is first.
+export fn Patrol.questions(self) -> List<Group> {
+  var groups = List<Group>()
+  for site, _ in @asked_about { groups.append(groups_at(site, @questions_at(site))) }
+  groups.sort_by(group => (-group.questions.size, group.site[..], group.reason.name))
+  groups
+}
+
+fn Patrol.questions_at(self, site: Str) -> List<OpenQuestion> {
+  urls = @asked_about.get(site) else return []
+  urls.filter_map(url => OpenQuestion {
+    link: url,
+    asked: try (try @links.get(url)).open_question(),
+  })
+}
+
+fn Link.open_question(self) -> Asked? {
+  if @asked is some(asked) { return asked.value }
+
+  // Only an earlier release leaves a link referred without its question.
+  if @evidence.standing is :referred { Asked.unrecorded() } else { none }
 }
 
 // When `next_fetch` will next have something, unless a link is added or a fetch is reported first.
@@ -423,7 +456,13 @@ export fn Patrol.report(
   if trouble_in(response) is not none
       and pace.lasting_trouble(ended_at, @policy) is some(reason)
       and (reason is :throttled or (@inquiries.get(site)?.shows_refusal() else false)) {
-    instructions.append(@refer_links_at(site, reason))
+    instructions.append(@refer_links_at(site, reason, ended_at))
+  }
+
+  for given in instructions {
+    if given.decision is :ask(_) {
+      @asked_about.get_or_insert(address_of(given.link).site, Set()).add(given.link)
+    }
   }
 
   instructions
@@ -470,7 +509,7 @@ fn Patrol.end_inquiry(edit self, request: Request) {
 
 // A site in lasting trouble is visited once a day, so with many links it would take years for each
 // to be checked and to reach a person by itself.
-fn Patrol.refer_links_at(edit self, site: Str, reason: Reason) -> List<Instruction> {
+fn Patrol.refer_links_at(edit self, site: Str, reason: Reason, now: Moment) -> List<Instruction> {
   claim every given in result { given.decision is :ask(_) }
   claim every url: Text {
     @has_same_evidence(old self, url) and @check_of(url) == (old self).check_of(url)
@@ -480,6 +519,7 @@ fn Patrol.refer_links_at(edit self, site: Str, reason: Reason) -> List<Instructi
   for url in @schedule.links_waiting_at(site) {
     edit link = @links.get(url) else panic("a link leaves the schedule when it's removed")
     if link.evidence.refer(reason) is some(decision) {
+      link.note(decision, now)
       instructions.push(Instruction { link: url, decision })
     }
   }
@@ -540,12 +580,15 @@ fn Patrol.advance(
     link.end_check(now, @policy)
   } else if request.comparison is none
       and link.step(response, now, edit @probes, witness) is some(found) {
-    decision = link.evidence.record(link.weigh(found, @served), found.findings.page.at, @policy)
+    verdict = link.weigh(found, @served)
+    link.review_question(verdict, found.findings)
+    decision = link.evidence.record(verdict, found.findings.page.at, @policy)
     link.end_check(now, @policy)
     @ended = proof_only(Ended { link: url, findings: found.findings })
     conclusion = found
   }
 
+  if decision is some(made) { link.note(made, now) }
   @schedule.enqueue(link.next_address(url).site, url, link.due)
   if conclusion is some(found) {
     found.findings.share_success(edit @served)
@@ -603,6 +646,17 @@ fn Link.weigh(self, found: Conclusion, served: Served) -> Verdict {
   first = @evidence.failures.times.first() else at
   is_contradicted = served.since(walk.start, first) or served.since(walk.address, first)
   if is_contradicted { :doubtful(:inconsistent) } else { :missing }
+}
+
+fn Link.review_question(edit self, verdict: Verdict, findings: Findings) {
+  asked = @asked else return
+  @asked = asked.after(verdict, findings.led_to()).map(left => Box.of(left))
+}
+
+// A question replaces any that's open, and a mark or an update closes it. It dates from the report
+// and not from the page's fetch, since a list that was made in between didn't have it.
+fn Link.note(edit self, decision: Decision, now: Moment) {
+  @asked = if decision is :ask(question) { Box.of(Asked { question, at: now }) } else { none }
 }
 
 fn Link.end_check(edit self, now: Moment, policy: Policy) {
@@ -670,8 +724,11 @@ export fn Patrol.restore(saved: [u8], policy: Policy, now: Moment) -> Patrol fai
         or any site: Text { patrol.schedule.has_waiting(site, earlier, queued.due) }
     }
 
-    if Address.parse(url) is none { fail :damaged_snapshot }
+    cited = Address.parse(url) else fail :damaged_snapshot
     patrol.schedule.enqueue(link.next_address(url).site, url, link.due)
+    if link.open_question() is not none {
+      patrol.asked_about.get_or_insert(cited.site, Set()).add(url)
+    }
   }
 
   for site, pace in paces {

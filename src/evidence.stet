@@ -50,6 +50,8 @@ pub type Reason =
   | unconfirmed_move
   // The page is the one that an invented address in its section gives.
   | section_error
+  // An earlier release asked about it, and didn't record why.
+  | unrecorded
 
 pub type Standing =
   | unchecked

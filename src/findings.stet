@@ -255,6 +255,15 @@ pub fn Findings.lacked_witness(self) -> Bool {
     and not @controls.any(control => control.outcome is :page(_))
 }
 
+// Where the link led, unless it was neither served a page nor sent on to another.
+pub fn Findings.led_to(self) -> Text? {
+  if @page.outcome is :page(_) or @page.has_left_page() {
+    @page.walk.address.citation_url()
+  } else {
+    none
+  }
+}
+
 fn Findings.judge_gone(self) -> Verdict {
   sign = @control(@sign_of_life())
   match sign.outcome {

@@ -1,15 +1,12 @@
 // How often a link is checked once a person has been asked about it.
 
 import ../src/evidence { Decision, Question }
-import ../src/policy { day }
 import ../src/response { Response }
 import ../src/web { code, page, redirect }
-import ./newspaper { Bot, home, on_day }
+import ./newspaper { Bot, day_of, home }
 
 const link = "{home}story/1"
 const moved = "{home}archive/1"
-
-fn day_of(time: Moment) -> Int { (time - on_day(0)) / day }
 
 // The link is forbidden until day 60, and then gives this response.
 fn blocked_until_day_60(after: Response, until_day: Int = 150) -> Bot {

@@ -91,6 +91,14 @@ fn Bot.run_until(edit self, end: Moment, respond: fn(Str, Moment, Patrol) -> Res
   @now = end
 }
 
+pub fn day_of(time: Moment) -> Int { (time - on_day(0)) / day }
+
+// The open question about a link.
+pub fn Bot.question(self, url: Str) -> Question? {
+  listed = @patrol.questions().flat_map(group => group.questions)
+  listed.first_where(open => open.link == url)?.asked.question
+}
+
 // The longest that an address has gone without a visit, from day 0 until now.
 pub fn Bot.longest_wait(self, url: Str) -> Duration {
   var longest = 0s, last = on_day(0)

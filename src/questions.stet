@@ -1,0 +1,48 @@
+// The questions that wait for a person, and what later checks do to them.
+
+import bytes { Bytes }
+import ./evidence { Question, Reason, Verdict }
+
+// `at` is none if an earlier release asked it, and kept no record.
+pub data Asked { question: Question, at: Moment? }
+
+pub Asked is Bytes
+
+pub fn Asked.unrecorded() -> Asked {
+  Asked { question: Question { reason: :unrecorded }, at: none }
+}
+
+// What's left of the question after another check, or none if that closes it. `led_to` is where the
+// link led in that check, if it showed that.
+pub fn Asked.after(self, verdict: Verdict, led_to: Text?) -> Asked? {
+  // The article of a revived link has its mark until a person takes it out.
+  if verdict is :alive(_) and @question.reason is not :revived { return none }
+  new_url = @question.new_url else return self
+
+  is_contradicted = match verdict {
+    :moved(destination) => destination.url != new_url
+    :unknown(_) | :doubtful(:unverified) => led_to is some(url) and url != new_url
+
+    // Any other doubt means that it has led to a home page or an error page.
+    :alive(_) | :missing | :doubtful(_) => true
+  }
+
+  if is_contradicted {
+    Asked { ..self, question: Question { reason: @question.reason } }
+  } else {
+    self
+  }
+}
+
+pub data OpenQuestion { link: Text, asked: Asked }
+
+// The open questions about one site's links that have one reason.
+pub data Group { site: Text, reason: Reason, questions: List<OpenQuestion> }
+
+// Splits one site's questions by their reasons.
+pub fn groups_at(site: Str, questions: [OpenQuestion]) -> List<Group> {
+  questions
+    .sorted_by(open => open.link[..])
+    .group_by(open => open.asked.question.reason)
+    .map((reason, alike) => Group { site, reason, questions: alike })
+}

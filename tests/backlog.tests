@@ -1,0 +1,27 @@
+// A patrol with many questions for a person, which the tests of the list and of rulings share.
+
+import ../src/web { Web, code, page, redirect }
+import ./newspaper { Bot, home }
+
+pub const story = "{home}story/8"
+pub const flood = "{home}2020/big-flood"
+pub const vanished: List<Text> = List.filled_by(2000, i => "https://gone.example/{i}")
+
+pub fn paid(number: Int) -> Text { "{home}paid/{number}" }
+
+pub fn paywall() -> Web {
+  [(paid(1), code(403)), (paid(2), code(403)), (paid(3), code(403))]
+}
+
+pub fn moved_story() -> Web { [(story, redirect(301, flood)), (flood, page(8))] }
+
+pub fn troubled_web() -> Web {
+  paywall() + moved_story() + [("https://gone.example/*", :no_answer)]
+}
+
+// Runs the links of a vanished site, three forbidden ones and a moved one.
+pub fn backlog_on(number: Int) -> Bot {
+  var bot = Bot.new([story, paid(3), paid(1), paid(2)] + vanished)
+  bot.run_on(troubled_web(), number)
+  bot
+}
