@@ -16,7 +16,7 @@ import ./src/inquiry { Comparison, Inquiry, Witness }
 import ./src/pace { Pace, trouble_in }
 import ./src/policy { Policy, day }
 import ./src/probes { Probes }
-import ./src/questions { Asked, Group, OpenQuestion, groups_at }
+import ./src/questions { Asked, Group, OpenQuestion, Ruling, Settled, Subject, groups_at }
 import ./src/response { Response }
 import ./src/schedule { Schedule, Turn }
 import ./src/served { Served }
@@ -71,9 +71,9 @@ pub type Patrol {
     }
   }
 
-  // Only a report changes the evidence about a link that stays on patrol, or what its check has
-  // found.
-  claim every pub method except [report, remove] {
+  // Only a report or a ruling changes the evidence about a link that stays on patrol, or what its
+  // check has found.
+  claim every pub method except [report, remove, rule] {
     every url: Text {
       @has_same_evidence(old self, url) and @findings_of(url) == (old self).findings_of(url)
     }
@@ -136,7 +136,13 @@ pub data Instruction { link: Text, decision: Decision }
 
 pub data Status { standing: Standing, failures: List<Moment>, due: Moment }
 
-pub type Problem = bad_policy(Text) | bad_url | bad_status | unknown_ticket | damaged_snapshot
+pub type Problem =
+  | bad_policy(Text)
+  | bad_url
+  | bad_status
+  | unknown_ticket
+  | damaged_snapshot
+  | future_ruling
 
 export fn default_policy() -> Policy { Policy {} }
 
@@ -218,6 +224,40 @@ fn Link.open_question(self) -> Asked? {
 
   // Only an earlier release leaves a link referred without its question.
   if @evidence.standing is :referred { Asked.unrecorded() } else { none }
+}
+
+// Settles the open questions that a person has ruled on, and returns their links in text order.
+export fn Patrol.rule(edit self, ruling: Ruling, now: Moment) -> List<Settled> fails Problem {
+  if ruling.time > now { fail :future_ruling }
+
+  var settled = List<Settled>()
+  for url in @links_named_by(ruling.subject) {
+    edit link = @links.get(url) else continue
+    if link.settle(url, ruling) is some(done) { settled.push(done) }
+  }
+
+  settled
+}
+
+fn Patrol.links_named_by(self, subject: Subject) -> List<Text> {
+  match subject {
+    :link(url) => [url]
+    :group(name) => @questions_at(name.site)
+      .filter(open => open.asked.question.reason == name.reason)
+      .map(open => open.link)
+      .sorted()
+  }
+}
+
+fn Link.settle(edit self, url: Str, ruling: Ruling) -> Settled? {
+  asked = try @open_question()
+  if not asked.is_before(ruling.time) { return none }
+  match ruling.choice {
+    :gone => @evidence.retire(asked.question)
+  }
+
+  @asked = none
+  Settled { link: url }
 }
 
 // When `next_fetch` will next have something, unless a link is added or a fetch is reported first.
@@ -602,6 +642,9 @@ fn Patrol.update_witnesses(edit self, url: Str, found: Conclusion, now: Moment) 
   Walk { start, address, .. } = found.findings.page.walk
   if found.findings.lacked_witness() { @change_witness(address.site, now) }
   if found.verdict is not :alive(_) | :moved(_) { return }
+
+  // A retired link can't be a witness, so it mustn't take the place of one.
+  if @links.get(url)?.evidence.standing == :retired { return }
   if start.site != address.site {
     @witnesses[start.site] = Witness { link: url, address: start }
   }

@@ -62,6 +62,8 @@ pub type Standing =
   | referred
   | moved
   | dead
+  // A person ruled that it's gone.
+  | retired
 
 // A link is marked dead with the times of its failures.
 pub type Decision = mark_dead(List<Moment>) | update(Update) | ask(Question)
@@ -83,12 +85,17 @@ pub type Evidence {
   suspect_since: Moment = Moment.epoch(),
   // Whether the last check found a failure or a move, which are the evidence for an edit.
   is_gathering: Bool = false,
+  // The last ruling, while it has an effect. It's boxed because few links have one.
+  ruled: Box<Ruled>? = none,
 }
 
 pub Evidence is Bytes
 
 // A permanent redirect that every check has agreed on since it was first seen.
 data Move { url: Text, sightings: Streak = Streak.new(), is_decided: Bool = false }
+
+// A ruling, with the question that it settled.
+type Ruled = gone(Question)
 
 pub fn Evidence.new() -> Evidence { Evidence {} }
 
@@ -98,6 +105,9 @@ pub spec fn Evidence.sightings(self, url: Str) -> [Moment] {
 }
 
 pub spec fn Evidence.was_seen_alive(self) -> Bool { @fingerprint is not none }
+
+// Whether the article says that the link is dead, on the patrol's word or a person's.
+pub fn Evidence.is_marked(self) -> Bool { @standing is :dead | :retired }
 
 // Adds the verdict of a check. A decision is returned once, by the check that completes it.
 pub fn Evidence.record(edit self, verdict: Verdict, at: Moment, policy: Policy) -> Decision? {
@@ -157,7 +167,7 @@ pub fn Evidence.record(edit self, verdict: Verdict, at: Moment, policy: Policy) 
   }
 
   @is_gathering = verdict is :missing | :moved(_)
-  if @standing is :dead { return @record_while_dead(verdict) }
+  if @is_marked() { return @record_while_marked(verdict) }
 
   match verdict {
     :alive(fingerprint) => {
@@ -177,7 +187,7 @@ pub fn Evidence.record(edit self, verdict: Verdict, at: Moment, policy: Policy) 
 }
 
 // Only a person takes back a mark, so all that matters now is whether the link works again.
-fn Evidence.record_while_dead(edit self, verdict: Verdict) -> Decision? {
+fn Evidence.record_while_marked(edit self, verdict: Verdict) -> Decision? {
   new_url: Text? = match verdict {
     :alive(_) => none
     :moved(destination) => destination.url
@@ -187,8 +197,16 @@ fn Evidence.record_while_dead(edit self, verdict: Verdict) -> Decision? {
   // A page from before the mark is kept, since the domain may have a new owner.
   if verdict is :alive(fingerprint) and @fingerprint is none { @fingerprint = fingerprint }
   @failures = Streak.new()
+  if @is_gone_despite(new_url) { return none }
+  @ruled = none
   @standing = :referred
   :ask(Question { reason: :revived, new_url })
+}
+
+// Whether the person who retired the link knew that it gives a page, here or at this new address.
+fn Evidence.is_gone_despite(self, new_url: Text?) -> Bool {
+  @ruled?.value is some(:gone(question))
+    and (question.reason is :revived or (new_url is not none and new_url == question.new_url))
 }
 
 fn Evidence.record_failure(edit self, at: Moment, policy: Policy) -> Decision? {
@@ -271,7 +289,7 @@ pub fn Evidence.refer(edit self, reason: Reason) -> Decision? {
   claim result is none | some(:ask(_))
   claim @failures == old @failures
 
-  if @standing is :referred | :moved | :dead { return none }
+  if @standing is :referred | :moved | :dead | :retired { return none }
   @standing = :referred
   :ask(Question { reason })
 }
@@ -286,18 +304,25 @@ pub fn Evidence.pass_over(edit self, reason: Reason, at: Moment, policy: Policy)
   @record_concern(reason, at, policy)
 }
 
+// Takes in a person's ruling that the link is gone, which answers this question.
+pub fn Evidence.retire(edit self, question: Question) {
+  @standing = :retired
+  @move = none
+  @ruled = Box.of(Ruled.gone(question))
+}
+
 // Whether the link was alive at its last check, or has been found at a new address. The standing
 // can't say, since a whole site's links may be referred without a check.
 pub fn Evidence.is_known_to_work(self) -> Bool {
   claim if result { @failures.times.is_empty() }
 
   // An older snapshot can have failures on a link that never became suspect.
-  if not @failures.times.is_empty() { return false }
+  if not @failures.times.is_empty() or @standing is :retired { return false }
   @move is not none or (@fingerprint is not none and @suspect_since == Moment.epoch())
 }
 
 pub fn Evidence.time_to_next_check(self, policy: Policy) -> Duration {
-  is_undecided = @is_gathering and @standing is not :dead and not @has_decided_move()
+  is_undecided = @is_gathering and not @is_marked() and not @has_decided_move()
   if @standing is :suspect or is_undecided {
     policy.retry_interval
   } else {

@@ -1,4 +1,5 @@
-// The questions that wait for a person, and what later checks do to them.
+// The questions that wait for a person, what later checks do to them, and the rulings that settle
+// them.
 
 import bytes { Bytes }
 import ./evidence { Question, Reason, Verdict }
@@ -34,6 +35,11 @@ pub fn Asked.after(self, verdict: Verdict, led_to: Text?) -> Asked? {
   }
 }
 
+// Whether it was on the list at this time.
+pub fn Asked.is_before(self, time: Moment) -> Bool {
+  @at is none or (@at is some(at) and at < time)
+}
+
 pub data OpenQuestion { link: Text, asked: Asked }
 
 // The open questions about one site's links that have one reason.
@@ -46,3 +52,16 @@ pub fn groups_at(site: Str, questions: [OpenQuestion]) -> List<Group> {
     .group_by(open => open.asked.question.reason)
     .map((reason, alike) => Group { site, reason, questions: alike })
 }
+
+pub type Choice = gone
+
+// What a ruling is about. A link or a site is spelled as it's listed.
+pub type Subject = link(Text) | group(GroupName)
+
+pub data GroupName { site: Text, reason: Reason }
+
+// `time` is when the person looked at the list.
+pub data Ruling { choice: Choice, subject: Subject, time: Moment }
+
+// A link that the bot should edit on the person's word.
+pub data Settled { link: Text }

@@ -1,6 +1,6 @@
 // How often a link is checked once a person has been asked about it.
 
-import ../src/evidence { Decision, Question }
+import ../src/evidence { Question }
 import ../src/response { Response }
 import ../src/web { code, page, redirect }
 import ./newspaper { Bot, day_of, home }
@@ -18,20 +18,17 @@ fn blocked_until_day_60(after: Response, until_day: Int = 150) -> Bot {
 
 fn Bot.days_checked(self) -> List<Int> { @visits[link].map(day_of).filter(number => number >= 35) }
 
-fn Bot.decisions(self) -> List<(Int, Decision)> {
-  @given[link].map(given => (day_of(given.at), given.instruction.decision))
-}
-
 test "a link that fails after a person was asked is marked two weeks later" {
   bot = blocked_until_day_60(code(404))
-  expect bot.decisions() is [(35, :ask(Question { reason: :blocked, .. })), (79, :mark_dead(times))]
+  expect bot.decisions(link)
+      is [(35, :ask(Question { reason: :blocked, .. })), (79, :mark_dead(times))]
     and times.map(day_of) == [65, 72, 79]
   expect bot.days_checked() == [35, 65, 72, 79, 109, 139]
 }
 
 test "and one that moves is updated two weeks later" {
   bot = blocked_until_day_60(redirect(301, moved))
-  expect bot.decisions() is [(35, :ask(_)), (79, :update(_))]
+  expect bot.decisions(link) is [(35, :ask(_)), (79, :update(_))]
   expect bot.days_checked() == [35, 65, 72, 79, 109, 139]
 }
 

@@ -1,5 +1,6 @@
 // A patrol with many questions for a person, which the tests of the list and of rulings share.
 
+import ../src/evidence { Decision, Question, Reason }
 import ../src/web { Web, code, page, redirect }
 import ./newspaper { Bot, home }
 
@@ -8,6 +9,8 @@ pub const flood = "{home}2020/big-flood"
 pub const vanished: List<Text> = List.filled_by(2000, i => "https://gone.example/{i}")
 
 pub fn paid(number: Int) -> Text { "{home}paid/{number}" }
+
+pub fn ask(reason: Reason, new_url: Str? = none) -> Decision { :ask(Question { reason, new_url }) }
 
 pub fn paywall() -> Web {
   [(paid(1), code(403)), (paid(2), code(403)), (paid(3), code(403))]

@@ -1,8 +1,9 @@
 // One site with many pages, and a bot that fetches as soon as it may and is answered at once.
 
 import ../patrol { Instruction, Patrol }
-import ../src/evidence { Question, Reason }
+import ../src/evidence { Decision, Question, Reason, Standing }
 import ../src/policy { Policy, day }
+import ../src/questions { Choice, GroupName, Ruling, Settled }
 import ../src/response { Response }
 import ../src/web { Web, code, page }
 
@@ -97,6 +98,34 @@ pub fn day_of(time: Moment) -> Int { (time - on_day(0)) / day }
 pub fn Bot.question(self, url: Str) -> Question? {
   listed = @patrol.questions().flat_map(group => group.questions)
   listed.first_where(open => open.link == url)?.asked.question
+}
+
+pub fn Bot.standing(self, url: Str) -> Standing? { @patrol.status(url)?.standing }
+
+// The instructions about a link, with their days.
+pub fn Bot.decisions(self, url: Str) -> List<(Int, Decision)> {
+  (@given.get(url) else []).map(given => (day_of(given.at), given.instruction.decision))
+}
+
+// A ruling's time is when it's given, unless the person saw the list on an earlier day.
+pub fn Bot.rule(edit self, choice: Choice, url: Str, seen_on: Int? = none) -> List<Settled> {
+  @patrol.rule(Ruling { choice, subject: :link(url), time: seen_on.map(on_day) else @now }, @now)
+}
+
+pub fn Bot.rule_on_group(
+  edit self,
+  choice: Choice,
+  site: Str,
+  reason: Reason,
+  seen_on: Int? = none,
+) -> List<Text> {
+  ruling = Ruling {
+    choice,
+    subject: :group(GroupName { site, reason }),
+    time: seen_on.map(on_day) else @now,
+  }
+
+  @patrol.rule(ruling, @now).map(settled => settled.link)
 }
 
 // The longest that an address has gone without a visit, from day 0 until now.

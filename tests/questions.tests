@@ -80,7 +80,7 @@ test "a revived link stays on the list when it's found alive, but without a new 
   bot.run_on(moved_story(), 50)
   expect bot.question(story) == Question { reason: :revived, new_url: flood }
   bot.run_on([(story, page(8))], 120)
-  expect bot.patrol.status(story)?.standing == :alive
+  expect bot.standing(story) == :alive
   expect bot.question(story) == Question { reason: :revived }
 }
 
