@@ -252,12 +252,18 @@ fn Patrol.links_named_by(self, subject: Subject) -> List<Text> {
 fn Link.settle(edit self, url: Str, ruling: Ruling) -> Settled? {
   asked = try @open_question()
   if not asked.is_before(ruling.time) { return none }
+  var new_url: Text? = none
   match ruling.choice {
     :gone => @evidence.retire(asked.question)
+    :approve => {
+      approved = try asked.question.new_url
+      @evidence.approve(approved)
+      new_url = approved
+    }
   }
 
   @asked = none
-  Settled { link: url }
+  Settled { link: url, new_url }
 }
 
 // When `next_fetch` will next have something, unless a link is added or a fetch is reported first.

@@ -311,6 +311,14 @@ pub fn Evidence.retire(edit self, question: Question) {
   @ruled = Box.of(Ruled.gone(question))
 }
 
+// Takes in a person's ruling that the link has moved to this address.
+pub fn Evidence.approve(edit self, new_url: Str) {
+  @standing = :moved
+  @failures = Streak.new()
+  @move = Move { url: new_url, is_decided: true }
+  @ruled = none
+}
+
 // Whether the link was alive at its last check, or has been found at a new address. The standing
 // can't say, since a whole site's links may be referred without a check.
 pub fn Evidence.is_known_to_work(self) -> Bool {

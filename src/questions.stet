@@ -53,7 +53,7 @@ pub fn groups_at(site: Str, questions: [OpenQuestion]) -> List<Group> {
     .map((reason, alike) => Group { site, reason, questions: alike })
 }
 
-pub type Choice = gone
+pub type Choice = gone | approve
 
 // What a ruling is about. A link or a site is spelled as it's listed.
 pub type Subject = link(Text) | group(GroupName)
@@ -63,5 +63,5 @@ pub data GroupName { site: Text, reason: Reason }
 // `time` is when the person looked at the list.
 pub data Ruling { choice: Choice, subject: Subject, time: Moment }
 
-// A link that the bot should edit on the person's word.
-pub data Settled { link: Text }
+// A link that the bot should edit on the person's word. Only an approval gives a new address.
+pub data Settled { link: Text, new_url: Text? = none }

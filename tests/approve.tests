@@ -1,0 +1,60 @@
+// A person's ruling that a move is right.
+
+import ../src/evidence { Question }
+import ../src/questions { Settled }
+import ../src/web { Web, page, redirect }
+import ./backlog { ask, backlog_on, flood, moved_story, paid, story, troubled_web }
+import ./newspaper { Bot, day_of, home }
+
+test "an approval returns the new address, and the link gets no further instruction" {
+  var bot = backlog_on(40)
+  expect bot.rule(:approve, story) == [Settled { link: story, new_url: flood }]
+  expect bot.rule(:approve, story).is_empty()
+  expect bot.rule(:approve, paid(1)).is_empty()
+  expect bot.question(paid(1)) == Question { reason: :blocked }
+
+  bot.run_on(troubled_web(), 200)
+  expect bot.standing(story) == :moved
+  bot.expect_unconfirmed(story, flood, 14)
+}
+
+test "it settles nothing once a check has taken the address off the question" {
+  var bot = backlog_on(30)
+  bot.run_on([(story, redirect(301, "/"))] + troubled_web(), 44)
+  expect bot.question(story)?.new_url == flood
+  bot.run_on([(story, redirect(301, "/"))] + troubled_web(), 50)
+  expect bot.rule(:approve, story, seen_on: 20).is_empty()
+  expect bot.question(story) == Question { reason: :unconfirmed_move }
+}
+
+test "nor does it return an address that the person didn't see" {
+  other = "{home}2021/big-fire"
+  var bot = Bot.new([story])
+  bot.run_on(moved_story(), 30)
+  bot.run_on([(story, redirect(301, other)), (other, page(9))], 70)
+  expect bot.question(story)?.new_url == other
+  expect bot.rule(:approve, story, seen_on: 20).is_empty()
+}
+
+test "an approval of a group only settles the questions that still have an address" {
+  other = "{home}story/9"
+  var bot = Bot.new([story, other])
+  bot.run_on(moved_story() + [(other, redirect(301, flood))], 30)
+  bot.run_on(moved_story(), 50)
+  expect bot.rule_on_group(:approve, "news.example", :unconfirmed_move) == [story]
+  expect bot.question(other) == Question { reason: :unconfirmed_move }
+}
+
+test "a revived link's move can be approved before it has been seen on the required days" {
+  archived = "{home}archive/8"
+  routes: Web = [(story, redirect(301, archived)), (archived, page(8))]
+  var bot = Bot { ..Bot.new([story]), restarts_daily: each(false, true) }
+  bot.run_on([], 40)
+  bot.run_on(routes, each(45, 55))
+  expect bot.rule(:approve, story) == [Settled { link: story, new_url: archived }]
+
+  bot.run_on(routes, 150)
+  expect bot.decisions(story)[1..] == [(44, ask(:revived, archived))]
+  expect bot.standing(story) == :moved
+  expect bot.visits[story].map(day_of) is [.., earlier, last] and last - earlier == 30
+}
