@@ -260,6 +260,7 @@ fn Link.settle(edit self, url: Str, ruling: Ruling) -> Settled? {
       @evidence.approve(approved)
       new_url = approved
     }
+    :keep => @evidence.keep(asked.question, ruling.time)
   }
 
   @asked = none
@@ -564,7 +565,7 @@ fn Patrol.refer_links_at(edit self, site: Str, reason: Reason, now: Moment) -> L
   var instructions = List<Instruction>()
   for url in @schedule.links_waiting_at(site) {
     edit link = @links.get(url) else panic("a link leaves the schedule when it's removed")
-    if link.evidence.refer(reason) is some(decision) {
+    if link.evidence.refer(reason, now) is some(decision) {
       link.note(decision, now)
       instructions.push(Instruction { link: url, decision })
     }

@@ -1,7 +1,7 @@
 // What a link's checks add up to over the weeks, and when that's enough to act on.
 
 import bytes { Bytes }
-import ./policy { Policy }
+import ./policy { Policy, day }
 import ./streak { Streak, are_required_days }
 
 // The bot's hash of a page's text. Two pages are taken to be the same if theirs are equal.
@@ -64,6 +64,8 @@ pub type Standing =
   | dead
   // A person ruled that it's gone.
   | retired
+  // A person ruled that the citation works, and no check has found anything new since.
+  | kept
 
 // A link is marked dead with the times of its failures.
 pub type Decision = mark_dead(List<Moment>) | update(Update) | ask(Question)
@@ -95,7 +97,12 @@ pub Evidence is Bytes
 data Move { url: Text, sightings: Streak = Streak.new(), is_decided: Bool = false }
 
 // A ruling, with the question that it settled.
-type Ruled = gone(Question)
+type Ruled = gone(Question) | keep(Keep)
+
+// Nobody is asked this question again before `until`. It's remembered past then, until it's asked.
+data Keep { question: Question, until: Moment }
+
+const keep_period = 365 * day
 
 pub fn Evidence.new() -> Evidence { Evidence {} }
 
@@ -171,7 +178,7 @@ pub fn Evidence.record(edit self, verdict: Verdict, at: Moment, policy: Policy) 
 
   match verdict {
     :alive(fingerprint) => {
-      self = Evidence { standing: :alive, fingerprint }
+      self = Evidence { standing: :alive, fingerprint, ruled: @ruled }
       none
     }
     :moved(destination) => @record_move(destination, at, policy)
@@ -215,6 +222,7 @@ fn Evidence.record_failure(edit self, at: Moment, policy: Policy) -> Decision? {
   @failures.add(at)
   if @failures.is_enough(policy) {
     @standing = :dead
+    @ruled = none
     return :mark_dead(@failures.times)
   }
 
@@ -236,6 +244,14 @@ fn Evidence.record_move(
 
   var move = @move else Move { url: destination.url }
   if move.is_decided { return none }
+
+  doubt = @doubt_about(destination).map(reason => Question { reason, new_url: destination.url })
+  if doubt is some(question) and @kept_until(question) is not none {
+    // If a person is asked again, that decides the move, as it did the first time.
+    @move = Move { ..move, is_decided: not @is_kept(question, at) }
+    return @record_kept_trouble(question, at)
+  }
+
   move.sightings.add(at)
   move.is_decided = move.sightings.is_enough(policy)
   @move = move
@@ -246,12 +262,9 @@ fn Evidence.record_move(
     return none
   }
 
-  if @doubt_about(destination) is some(reason) {
-    @standing = :referred
-    return :ask(Question { reason, new_url: destination.url })
-  }
-
+  if doubt is some(question) { return @ask(question) }
   @standing = :moved
+  @ruled = none
   :update(Update { new_url: destination.url, seen: move.sightings.times })
 }
 
@@ -266,16 +279,56 @@ fn Evidence.doubt_about(self, destination: Destination) -> Reason? {
 
 // Handles a check that brought no decision closer, and asks a person if it has been long enough.
 fn Evidence.record_concern(edit self, reason: Reason, at: Moment, policy: Policy) -> Decision? {
+  question = Question { reason }
+  if @kept_until(question) is not none { return @record_kept_trouble(question, at) }
+  @ask_after_patience(reason, at, policy)
+}
+
+fn Evidence.ask_after_patience(edit self, reason: Reason, at: Moment, policy: Policy) -> Decision? {
   @suspect(at)
   if at - @suspect_since < policy.patience { return none }
-  @refer(reason)
+  @refer(reason, at)
+}
+
+// Handles the very trouble that a person ruled on. It needs no patience once the ruling has run
+// out.
+fn Evidence.record_kept_trouble(edit self, question: Question, at: Moment) -> Decision? {
+  // Either way, the link is no longer known to work.
+  @suspect(at)
+  if not @is_kept(question, at) { return @ask(question) }
+  @stand_as_kept()
+  none
+}
+
+// When the ruling to keep the link runs out, if it settled this same question.
+fn Evidence.kept_until(self, question: Question) -> Moment? {
+  :keep(keep) = try @ruled?.value else return none
+  if keep.question == question { keep.until } else { none }
+}
+
+fn Evidence.is_kept(self, question: Question, at: Moment) -> Bool {
+  @kept_until(question) is some(until) and at < until
+}
+
+fn Evidence.stand_as_kept(edit self) {
+  @standing = :kept
+  @is_gathering = false
+
+  // A decided move would hush the later checks, which have to count as they do for a working link.
+  if edit @move is some(move) and move.is_decided { move = Move { url: move.url } }
+}
+
+fn Evidence.ask(edit self, question: Question) -> Decision {
+  if @kept_until(question) is not none { @ruled = none }
+  @standing = :referred
+  :ask(question)
 }
 
 fn Evidence.has_decided_move(self) -> Bool { @move is some(move) and move.is_decided }
 
 fn Evidence.suspect(edit self, at: Moment) {
   if @has_decided_move() { return }
-  if @standing is :unchecked | :alive | :moved {
+  if @standing is :unchecked | :alive | :moved | :kept {
     @standing = :suspect
     @suspect_since = at
   } else if @standing is :referred and @suspect_since == Moment.epoch() {
@@ -285,13 +338,13 @@ fn Evidence.suspect(edit self, at: Moment) {
 }
 
 // Asks a person, unless the bot has already been told what to do about this link.
-pub fn Evidence.refer(edit self, reason: Reason) -> Decision? {
+pub fn Evidence.refer(edit self, reason: Reason, at: Moment) -> Decision? {
   claim result is none | some(:ask(_))
   claim @failures == old @failures
 
-  if @standing is :referred | :moved | :dead | :retired { return none }
-  @standing = :referred
-  :ask(Question { reason })
+  question = Question { reason }
+  if @standing is :referred | :moved | :dead | :retired or @is_kept(question, at) { return none }
+  @ask(question)
 }
 
 // Notes that a comparison failed in this link's turn. That counts as the link's own trouble, unless
@@ -301,7 +354,11 @@ pub fn Evidence.pass_over(edit self, reason: Reason, at: Moment, policy: Policy)
   claim @failures == old @failures
 
   if @move is not none or not @failures.times.is_empty() { return none }
-  @record_concern(reason, at, policy)
+
+  // The link itself may work, so a ruling that has run out is no reason to ask at once.
+  question = Question { reason }
+  if @is_kept(question, at) { return @record_kept_trouble(question, at) }
+  @ask_after_patience(reason, at, policy)
 }
 
 // Takes in a person's ruling that the link is gone, which answers this question.
@@ -317,6 +374,13 @@ pub fn Evidence.approve(edit self, new_url: Str) {
   @failures = Streak.new()
   @move = Move { url: new_url, is_decided: true }
   @ruled = none
+}
+
+// Takes in a person's ruling, as of `time`, that the citation works despite this question.
+pub fn Evidence.keep(edit self, question: Question, time: Moment) {
+  @failures = Streak.new()
+  @ruled = Box.of(Ruled.keep(Keep { question, until: time + keep_period }))
+  @stand_as_kept()
 }
 
 // Whether the link was alive at its last check, or has been found at a new address. The standing

@@ -138,7 +138,7 @@ test "a lost turn counts as a block, but never gets ahead of a decision" {
 
 test "nor does it make a link that's on its way to one wait a month, after a person was asked" {
   var evidence = Evidence.new()
-  _ = evidence.refer(:blocked)
+  _ = evidence.refer(:blocked, on_day(0))
   _ = evidence.record(each(Verdict.missing, moved_to("b")), on_day(0), Policy {})
   _ = evidence.pass_over(:blocked, on_day(7), Policy {})
   expect evidence.time_to_next_check(Policy {}) == 7 * day
@@ -151,7 +151,7 @@ test "a link is known to work until a check says otherwise, even if its site is 
   expect evidence.is_known_to_work()
 
   var referred = copy evidence
-  expect referred.refer(:blocked) is not none and referred.is_known_to_work()
+  expect referred.refer(:blocked, on_day(0)) is not none and referred.is_known_to_work()
   _ = evidence.record(each(Verdict.missing, :unknown(:blocked)), on_day(30), Policy {})
   expect not evidence.is_known_to_work()
 }
@@ -159,7 +159,7 @@ test "a link is known to work until a check says otherwise, even if its site is 
 test "a check also says otherwise of a link that has been referred" {
   var evidence = Evidence.new()
   _ = evidence.record(:alive(1), on_day(0), Policy {})
-  _ = evidence.refer(:blocked)
+  _ = evidence.refer(:blocked, on_day(0))
   verdict = each(Verdict.missing, :unknown(:blocked), :doubtful(:all_alike))
   expect evidence.record(verdict, on_day(30), Policy {}) is none
   expect not evidence.is_known_to_work()
@@ -168,4 +168,41 @@ test "a check also says otherwise of a link that has been referred" {
 test "a dead link that turns up at a new address goes to a person, who is told where" {
   expect decisions(weekly(:missing, 0, 14) + weekly(moved_to("b"), 44, 44))
     == [(14, dead_on([0, 7, 14])), (44, ask(:revived, "b"))]
+}
+
+// Kept on day 40, after a question with this reason.
+fn kept_for(reason: Reason) -> Evidence {
+  var evidence = Evidence.new()
+  evidence.keep(Question { reason }, on_day(40))
+  evidence
+}
+
+test "a kept link that loses its turn stays kept, and isn't asked about at once after its year" {
+  var evidence = kept_for(:blocked)
+  expect evidence.pass_over(:blocked, on_day(404), Policy {}) is none and evidence.standing is :kept
+  expect evidence.pass_over(:blocked, on_day(405), Policy {}) is none
+  expect evidence.record(:unknown(:blocked), on_day(405), Policy {}) == ask(:blocked)
+}
+
+test "a kept link is referred with its site for another reason, or after its year, and only once" {
+  var evidence = kept_for(:blocked)
+  expect evidence.refer(:blocked, on_day(405) - 1us) is none
+  (reason, number) = each((Reason.outage, 41), (Reason.blocked, 405))
+  expect evidence.refer(reason, on_day(number)) == ask(reason)
+  expect evidence.record(:unknown(reason), on_day(number + 1), Policy {}) is none
+}
+
+test "a link that's kept although its checks contradict each other is checked monthly" {
+  var evidence = kept_for(:inconsistent)
+  _ = evidence.record(moved_to("a"), on_day(41), Policy {})
+  expect evidence.record(moved_to("b"), on_day(48), Policy {}) is none
+    and evidence.standing is :kept
+  expect evidence.time_to_next_check(Policy {}) == 30 * day
+}
+
+test "a kept link isn't known to work once a check has met its trouble" {
+  var evidence = kept_for(:blocked)
+  _ = evidence.record(:alive(1), on_day(50), Policy {})
+  _ = evidence.record(:unknown(:blocked), on_day(80), Policy {})
+  expect evidence.standing is :kept and not evidence.is_known_to_work()
 }

@@ -53,7 +53,7 @@ pub fn groups_at(site: Str, questions: [OpenQuestion]) -> List<Group> {
     .map((reason, alike) => Group { site, reason, questions: alike })
 }
 
-pub type Choice = gone | approve
+pub type Choice = gone | approve | keep
 
 // What a ruling is about. A link or a site is spelled as it's listed.
 pub type Subject = link(Text) | group(GroupName)
