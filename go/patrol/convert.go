@@ -5,8 +5,10 @@ import "C"
 
 import (
 	"fmt"
+	"slices"
 	"strings"
 	"time"
+	"unicode/utf8"
 	"unsafe"
 )
 
@@ -16,6 +18,19 @@ func member[T, Union any](union *Union) *T { return (*T)(unsafe.Pointer(union)) 
 // borrow lends a string for one call. It has to be valid UTF-8, or that call stops.
 func borrow(s string) C.patrol_Str {
 	return C.patrol_Str{data: (*C.char)(unsafe.Pointer(unsafe.StringData(s))), size: C.size_t(len(s))}
+}
+
+// copyText puts a string in C's memory, since Go's collector can't see a pointer inside a union.
+// The caller frees its data.
+func copyText(s string) C.patrol_Text {
+	return C.patrol_Text{data: C.CString(s), size: C.size_t(len(s))}
+}
+
+func fromOptionalText(text C.patrol_TextOrNone) string {
+	if !text.is_some {
+		return ""
+	}
+	return fromText(text.value)
 }
 
 func fromText(text C.patrol_Text) string {
@@ -70,15 +85,13 @@ func withResponse(response Response, use func(*C.patrol_Response) error) error {
 	var converted C.patrol_Response
 	switch response := response.(type) {
 	case Answer:
-		// Go's collector can't see a pointer inside a union, so the text goes in C's memory.
-		location := escapeNonASCII(response.Location)
-		data := C.CString(location)
-		defer C.free(unsafe.Pointer(data))
+		location := copyText(escapeNonASCII(response.Location))
+		defer C.free(unsafe.Pointer(location.data))
 
 		converted.kind = C.patrol_Response_answer
 		*member[C.patrol_Answer](&converted.anon0) = C.patrol_Answer{
 			status:      C.int64_t(response.Status),
-			location:    C.patrol_Text{data: data, size: C.size_t(len(location))},
+			location:    location,
 			fingerprint: C.uint64_t(response.Fingerprint),
 			retry_after: toDuration(response.RetryAfter),
 		}
@@ -120,13 +133,69 @@ func fromInstruction(instruction *C.patrol_Instruction) Instruction {
 		}
 	case C.patrol_Decision_ask:
 		question := member[C.patrol_Question](&decision.anon0)
-		asked := Instruction{Action: AskPerson, Link: link, Reason: reasons[question.reason]}
-		if question.new_url.is_some {
-			asked.NewURL = fromText(question.new_url.value)
+		return Instruction{
+			Action: AskPerson, Link: link, Reason: reasons[question.reason], NewURL: fromOptionalText(question.new_url),
 		}
-		return asked
 	}
 	panic("patrol: the library has a decision that this package doesn't know")
+}
+
+func fromGroup(group *C.patrol_Group) Group {
+	converted := Group{Site: fromText(group.site), Reason: reasons[group.reason]}
+	for _, open := range unsafe.Slice(group.questions.data, group.questions.size) {
+		question := Question{
+			Link: fromText(open.link), Reason: converted.Reason, NewURL: fromOptionalText(open.asked.question.new_url),
+		}
+		if open.asked.at.is_some {
+			question.Asked = fromMoment(open.asked.at.value)
+		}
+		converted.Questions = append(converted.Questions, question)
+	}
+	return converted
+}
+
+// withRuling lends the C form of a ruling to use.
+func withRuling(ruling Ruling, use func(*C.patrol_Ruling) error) error {
+	choice, reason := slices.Index(choices[:], ruling.Choice), slices.Index(reasons[:], ruling.Reason)
+	namesLink := ruling.Link != "" && ruling.Site == "" && ruling.Reason == ""
+	namesGroup := ruling.Link == "" && ruling.Site != "" && ruling.Reason != ""
+	name := ruling.Link + ruling.Site
+	switch {
+	case choice < 0:
+		return fmt.Errorf("%w: %q isn't gone, approve or keep", ErrBadRuling, ruling.Choice)
+	case !namesLink && !namesGroup:
+		return fmt.Errorf("%w: it has to name either a link, or a site and a reason", ErrBadRuling)
+	case namesGroup && reason < 0:
+		return fmt.Errorf("%w: %q isn't a reason", ErrBadRuling, ruling.Reason)
+	case !utf8.ValidString(name):
+		return fmt.Errorf("%w: %q isn't UTF-8", ErrBadRuling, name)
+	case ruling.Time.IsZero():
+		return fmt.Errorf("%w: it has no time", ErrBadRuling)
+	}
+	moment, err := toMoment(ruling.Time)
+	if err != nil {
+		return err
+	}
+
+	text := copyText(name)
+	defer C.free(unsafe.Pointer(text.data))
+	converted := C.patrol_Ruling{choice: C.patrol_Choice(choice), time: moment}
+	if namesLink {
+		converted.subject.kind = C.patrol_Subject_link
+		*member[C.patrol_Text](&converted.subject.anon0) = text
+	} else {
+		converted.subject.kind = C.patrol_Subject_group
+		*member[C.patrol_GroupName](&converted.subject.anon0) = C.patrol_GroupName{
+			site: text, reason: C.patrol_Reason(reason),
+		}
+	}
+	return use(&converted)
+}
+
+var choices = [...]Choice{
+	C.patrol_Choice_gone:    Gone,
+	C.patrol_Choice_approve: Approve,
+	C.patrol_Choice_keep:    Keep,
 }
 
 var reasons = [...]Reason{
@@ -143,6 +212,7 @@ var reasons = [...]Reason{
 	C.patrol_Reason_revived:            ReasonRevived,
 	C.patrol_Reason_unconfirmed_move:   ReasonUnconfirmedMove,
 	C.patrol_Reason_section_error:      ReasonSectionError,
+	C.patrol_Reason_unrecorded:         ReasonUnrecorded,
 }
 
 var standings = [...]Standing{
@@ -152,6 +222,8 @@ var standings = [...]Standing{
 	C.patrol_Standing_referred:  Referred,
 	C.patrol_Standing_moved:     Moved,
 	C.patrol_Standing_dead:      Dead,
+	C.patrol_Standing_retired:   Retired,
+	C.patrol_Standing_kept:      Kept,
 }
 
 // Only bad_policy owns memory, and that's freed with the heap of the Patrol that couldn't be made.
@@ -167,6 +239,8 @@ func fromProblem(problem *C.patrol_Problem) error {
 		return ErrUnknownTicket
 	case C.patrol_Problem_damaged_snapshot:
 		return ErrDamagedSnapshot
+	case C.patrol_Problem_future_ruling:
+		return fmt.Errorf("%w: its time is in the future", ErrBadRuling)
 	}
 	panic("patrol: the library has a problem that this package doesn't know")
 }

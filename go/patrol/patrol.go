@@ -194,7 +194,45 @@ func (p *Patrol) Report(ticket int64, response Response, now time.Time) (todo []
 	return todo, err
 }
 
-// Save returns the links, their evidence and the sites' rests, for Restore.
+// Questions returns the open questions, by site and reason. The largest group is first. A ruling on
+// them should carry a time from just before this call.
+func (p *Patrol) Questions() (groups []Group, err error) {
+	err = p.call(func() error {
+		var result C.patrol_GroupList
+		if err := p.check(C.patrol_try_Patrol_questions(p.heap, p.handle, &result)); err != nil {
+			return err
+		}
+		for _, group := range unsafe.Slice(result.data, result.size) {
+			groups = append(groups, fromGroup(&group))
+		}
+		return p.check(C.patrol_try_drop_GroupList(p.heap, &result))
+	})
+	return groups, err
+}
+
+// Rule settles the open questions that a ruling names, if they were asked before its time. Their
+// links are returned once, in text order, so edit or store them before the next Save.
+func (p *Patrol) Rule(ruling Ruling, now time.Time) (settled []Settled, err error) {
+	err = withRuling(ruling, func(converted *C.patrol_Ruling) error {
+		return p.callAt(now, func(moment C.patrol_Moment) error {
+			var result C.patrol_SettledListOrProblem
+			if err := p.check(C.patrol_try_Patrol_rule(p.heap, p.handle, converted, moment, &result)); err != nil {
+				return err
+			}
+			if result.kind != C.patrol_SettledListOrProblem_ok {
+				return fromProblem(member[C.patrol_Problem](&result.anon0))
+			}
+			list := member[C.patrol_SettledList](&result.anon0)
+			for _, done := range unsafe.Slice(list.data, list.size) {
+				settled = append(settled, Settled{ruling.Choice, fromText(done.link), fromOptionalText(done.new_url)})
+			}
+			return p.check(C.patrol_try_drop_SettledList(p.heap, list))
+		})
+	})
+	return settled, err
+}
+
+// Save returns the links, their evidence and questions, and the sites' rests, for Restore.
 func (p *Patrol) Save() (snapshot []byte, err error) {
 	err = p.call(func() error {
 		var result C.patrol_U8List

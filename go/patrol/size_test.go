@@ -9,15 +9,19 @@ import (
 	"citationpatrol/patrol"
 )
 
-// A tenth of the links are on one large site, and the rest are spread over 100,000 small ones.
-func TestAMillionLinks(t *testing.T) {
-	const count = 1_000_000
+const count = 1_000_000
+
+// stopwatch returns a function that logs how long each stage took.
+func stopwatch(t *testing.T) func(string) {
 	began := time.Now()
-	lap := func(what string) {
+	return func(what string) {
 		t.Logf("%s in %v", what, time.Since(began).Round(time.Millisecond))
 		began = time.Now()
 	}
+}
 
+// A tenth of the links are on one large site, and the rest are spread over 100,000 small ones.
+func millionLinks(t *testing.T) *patrol.Patrol {
 	p := newPatrol(t)
 	for i := range count {
 		site := i % 100_000
@@ -26,6 +30,13 @@ func TestAMillionLinks(t *testing.T) {
 		}
 		must(p.Add(fmt.Sprintf("https://www.site%d.org/news/2019/a-story-with-a-title-%d", site, i), start))
 	}
+	return p
+}
+
+func TestAMillionLinks(t *testing.T) {
+	t.Parallel()
+	lap := stopwatch(t)
+	p := millionLinks(t)
 	lap("added")
 
 	pages := 0
@@ -55,5 +66,40 @@ func TestAMillionLinks(t *testing.T) {
 	lap("restored")
 	if got := len(must(p.Links())); got != count {
 		t.Errorf("%d links were restored", got)
+	}
+}
+
+// Every site throttles the bot, and then has a ruling of its own.
+func TestAMillionQuestions(t *testing.T) {
+	t.Parallel()
+	lap := stopwatch(t)
+	p := millionLinks(t)
+
+	// A dozen refusals over a month send all of a site's links to a person.
+	for round := range 12 {
+		now := start.Add(time.Duration(round) * 3 * day)
+		for fetch := must(p.NextFetch(now)); fetch != nil; fetch = must(p.NextFetch(now)) {
+			must(p.Report(fetch.Ticket, patrol.Answer{Status: 429}, now))
+		}
+	}
+	lap("asked")
+
+	now := start.Add(100 * day)
+	snapshot := must(p.Save())
+	p.Close()
+	lap(fmt.Sprintf("saved %d MB", len(snapshot)>>20))
+	p = must(patrol.Restore(snapshot, patrol.DefaultPolicy(), now))
+	defer p.Close()
+	lap("restored")
+
+	groups := must(p.Questions())
+	lap("listed")
+	settled := 0
+	for _, group := range groups {
+		settled += len(must(p.Rule(patrol.Ruling{Choice: patrol.Keep, Site: group.Site, Reason: group.Reason, Time: now}, now)))
+	}
+	lap("ruled")
+	if left := must(p.Questions()); settled != count || len(left) != 0 {
+		t.Errorf("%d questions were settled, and %d groups are left", settled, len(left))
 	}
 }

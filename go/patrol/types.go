@@ -81,12 +81,52 @@ const (
 	ReasonRevived          Reason = "revived"
 	ReasonUnconfirmedMove  Reason = "unconfirmed-move"
 	ReasonSectionError     Reason = "section-error"
+	ReasonUnrecorded       Reason = "unrecorded"
 )
+
+// Group has the open questions about one site's links that have one reason, in text order.
+type Group struct {
+	Site      string
+	Reason    Reason
+	Questions []Question
+}
+
+// Question is one that a person was asked, and that's still open.
+type Question struct {
+	Link   string    `json:"link"`
+	Reason Reason    `json:"reason"`
+	Asked  time.Time `json:"asked,omitzero"`    // Zero for ReasonUnrecorded.
+	NewURL string    `json:"new_url,omitempty"` // Where the link has moved to, unless a check has contradicted that.
+}
+
+// Ruling is what a person decided. It names either a Link, or a Site and a Reason, as they're listed.
+type Ruling struct {
+	Choice Choice    `json:"ruling"`
+	Link   string    `json:"link,omitempty"`
+	Site   string    `json:"site,omitempty"`
+	Reason Reason    `json:"reason,omitempty"`
+	Time   time.Time `json:"time"` // When the person looked at the list.
+}
+
+type Choice string
+
+const (
+	Gone    Choice = "gone"    // The page is gone, so the link is retired.
+	Approve Choice = "approve" // The move is right.
+	Keep    Choice = "keep"    // The citation works.
+)
+
+// Settled is a link whose question a ruling settled, for the bot to edit on the person's word.
+type Settled struct {
+	Choice Choice `json:"ruling"`
+	Link   string `json:"link"`
+	NewURL string `json:"new_url,omitempty"` // For Approve.
+}
 
 // Status is what's known about a link.
 type Status struct {
 	Standing Standing
-	Failures []time.Time // The failures that have counted since its own check last succeeded.
+	Failures []time.Time // The failures that have counted since its own check last succeeded, or it was kept.
 	Due      time.Time   // When the next check is due, or when the one under way was.
 }
 
@@ -99,6 +139,8 @@ const (
 	Referred  Standing = "referred" // A person was asked about it.
 	Moved     Standing = "moved"
 	Dead      Standing = "dead"
+	Retired   Standing = "retired" // A person ruled that it's gone.
+	Kept      Standing = "kept"    // A person ruled that it works.
 )
 
 // A call that returns one of these errors has changed nothing.
@@ -107,6 +149,7 @@ var (
 	ErrBadURL          = errors.New("patrol: not an http or https address with an ASCII host and no user name")
 	ErrBadResponse     = errors.New("patrol: the response is nil, or its status isn't 100 to 999")
 	ErrBadTime         = errors.New("patrol: the time is over 18,000 years from 1970")
+	ErrBadRuling       = errors.New("patrol: bad ruling")
 	ErrUnknownTicket   = errors.New("patrol: no fetch with that ticket is open")
 	ErrUnknownLink     = errors.New("patrol: that link isn't on patrol")
 	ErrDamagedSnapshot = errors.New("patrol: the snapshot is damaged")
