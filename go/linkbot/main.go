@@ -1,5 +1,6 @@
 // Linkbot is a small caller of the patrol. It checks the links in a file that are due, prints each
 // instruction as a line of JSON, and keeps its evidence in a state file. Run it every day.
+// It also lists the questions that wait for a person.
 package main
 
 import (
@@ -37,8 +38,15 @@ func main() {
 	state := flag.String("state", "patrol.state", "the file that keeps the evidence between runs")
 	limit := flag.Duration("for", 10*time.Minute, "how long to go on starting requests")
 	allowPrivate := flag.Bool("allow-private", false, "also fetch loopback and private addresses")
+	list := flag.Bool("list", false, "print the open questions, and fetch nothing")
 	flag.DurationVar(&b.policy.SiteGap, "gap", b.policy.SiteGap, "the rest between visits to a site")
 	flag.Parse()
+	if *list {
+		if err := b.list(*state); err != nil {
+			log.Fatal(err)
+		}
+		return
+	}
 	b.transport = newTransport(*allowPrivate)
 
 	ctx, stop := signal.NotifyContext(context.Background(), os.Interrupt, syscall.SIGTERM)
@@ -54,14 +62,11 @@ func (b bot) run(ctx context.Context, linksPath, statePath string, limit time.Du
 	}
 
 	// Two runs at once would each visit the same sites.
-	lock, err := os.OpenFile(statePath+".lock", os.O_CREATE|os.O_RDWR, 0o644)
+	lock, err := lockState(statePath)
 	if err != nil {
 		return err
 	}
 	defer lock.Close()
-	if err := syscall.Flock(int(lock.Fd()), syscall.LOCK_EX|syscall.LOCK_NB); err != nil {
-		return fmt.Errorf("can't lock %s, which another run may be using: %w", statePath, err)
-	}
 
 	p, err := b.load(statePath)
 	if err != nil {
@@ -158,6 +163,19 @@ func (b bot) checkLinks(ctx context.Context, p *patrol.Patrol, deadline time.Tim
 			}
 		}
 	}
+}
+
+// lockState keeps other runs off the state file until the result is closed.
+func lockState(path string) (io.Closer, error) {
+	lock, err := os.OpenFile(path+".lock", os.O_CREATE|os.O_RDWR, 0o644)
+	if err != nil {
+		return nil, err
+	}
+	if err := syscall.Flock(int(lock.Fd()), syscall.LOCK_EX|syscall.LOCK_NB); err != nil {
+		lock.Close()
+		return nil, fmt.Errorf("can't lock %s, which another run may be using: %w", path, err)
+	}
+	return lock, nil
 }
 
 func (b bot) load(path string) (*patrol.Patrol, error) {

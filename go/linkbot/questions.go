@@ -1,0 +1,50 @@
+package main
+
+import (
+	"encoding/json"
+	"time"
+
+	"citationpatrol/patrol"
+)
+
+// listedGroup is a line of the list. Its first three fields are the ones that a ruling on it needs.
+type listedGroup struct {
+	Site      string            `json:"site"`
+	Reason    patrol.Reason     `json:"reason"`
+	Time      time.Time         `json:"time"`
+	Count     int               `json:"count"`
+	Questions []patrol.Question `json:"questions"`
+}
+
+// list prints the open questions, with a line for each group.
+func (b bot) list(statePath string) error {
+	groups, seen, err := b.readQuestions(statePath)
+	if err != nil {
+		return err
+	}
+	for _, group := range groups {
+		line := listedGroup{group.Site, group.Reason, seen, len(group.Questions), group.Questions}
+		if err := json.NewEncoder(b.out).Encode(line); err != nil {
+			return err
+		}
+	}
+	return nil
+}
+
+// readQuestions returns the open questions, and a time before which no other was asked.
+func (b bot) readQuestions(statePath string) ([]patrol.Group, time.Time, error) {
+	// A run that's under way has questions that it hasn't saved, and a ruling would settle them unseen.
+	lock, err := lockState(statePath)
+	if err != nil {
+		return nil, time.Time{}, err
+	}
+	defer lock.Close()
+
+	p, err := b.load(statePath)
+	if err != nil {
+		return nil, time.Time{}, err
+	}
+	defer p.Close()
+	groups, err := p.Questions()
+	return groups, b.now().UTC().Truncate(time.Microsecond), err
+}
