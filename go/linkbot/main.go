@@ -1,6 +1,6 @@
 // Linkbot is a small caller of the patrol. It checks the links in a file that are due, prints each
 // instruction as a line of JSON, and keeps its evidence in a state file. Run it every day.
-// It also lists the questions that wait for a person.
+// It also lists the questions that wait for a person, and applies that person's rulings.
 package main
 
 import (
@@ -29,6 +29,7 @@ type bot struct {
 	transport http.RoundTripper
 	now       func() time.Time
 	out       io.Writer
+	rulings   string // The path of a file of rulings, if there is one.
 }
 
 func main() {
@@ -39,9 +40,13 @@ func main() {
 	limit := flag.Duration("for", 10*time.Minute, "how long to go on starting requests")
 	allowPrivate := flag.Bool("allow-private", false, "also fetch loopback and private addresses")
 	list := flag.Bool("list", false, "print the open questions, and fetch nothing")
+	flag.StringVar(&b.rulings, "rulings", "", "a file with one ruling on each line, to apply before fetching")
 	flag.DurationVar(&b.policy.SiteGap, "gap", b.policy.SiteGap, "the rest between visits to a site")
 	flag.Parse()
 	if *list {
+		if b.rulings != "" {
+			log.Fatal("-list changes nothing, so give -rulings in a run of its own")
+		}
 		if err := b.list(*state); err != nil {
 			log.Fatal(err)
 		}
@@ -76,7 +81,10 @@ func (b bot) run(ctx context.Context, linksPath, statePath string, limit time.Du
 	if err := b.syncLinks(p, linksPath); err != nil {
 		return err
 	}
-	// If this fails, nothing is saved, so an instruction that wasn't printed is given again.
+	// If either fails, nothing is saved, so a line that wasn't printed is given again.
+	if err := b.applyRulings(p); err != nil {
+		return err
+	}
 	if err := b.checkLinks(ctx, p, b.now().Add(limit)); err != nil {
 		return err
 	}

@@ -2,6 +2,11 @@ package main
 
 import (
 	"encoding/json"
+	"errors"
+	"fmt"
+	"log"
+	"os"
+	"strings"
 	"time"
 
 	"citationpatrol/patrol"
@@ -47,4 +52,46 @@ func (b bot) readQuestions(statePath string) ([]patrol.Group, time.Time, error) 
 	defer p.Close()
 	groups, err := p.Questions()
 	return groups, b.now().UTC().Truncate(time.Microsecond), err
+}
+
+// applyRulings applies each line of the file of rulings, and prints the links that it settles.
+func (b bot) applyRulings(p *patrol.Patrol) error {
+	if b.rulings == "" {
+		return nil
+	}
+	text, err := os.ReadFile(b.rulings)
+	if err != nil {
+		return err
+	}
+	for i, line := range strings.Split(string(text), "\n") {
+		if strings.TrimSpace(line) == "" {
+			continue
+		}
+		settled, err := b.applyRuling(p, line)
+		if errors.Is(err, patrol.ErrBadRuling) {
+			log.Printf("skipping line %d of %s: %v", i+1, b.rulings, err)
+		} else if err != nil {
+			return err
+		}
+		for _, link := range settled {
+			if err := json.NewEncoder(b.out).Encode(link); err != nil {
+				return err
+			}
+		}
+	}
+	return nil
+}
+
+func (b bot) applyRuling(p *patrol.Patrol, line string) ([]patrol.Settled, error) {
+	// A person who adds a field such as "new_url" means something that wouldn't be done.
+	decoder := json.NewDecoder(strings.NewReader(line))
+	decoder.DisallowUnknownFields()
+	var ruling patrol.Ruling
+	if err := decoder.Decode(&ruling); err != nil {
+		return nil, fmt.Errorf("%w: %v", patrol.ErrBadRuling, err)
+	}
+	if strings.TrimSpace(line[decoder.InputOffset():]) != "" {
+		return nil, fmt.Errorf("%w: there's more on its line", patrol.ErrBadRuling)
+	}
+	return p.Rule(ruling, b.now())
 }
