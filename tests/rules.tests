@@ -5,9 +5,11 @@ import random
 import ../patrol { Fetch, Instruction, Patrol, Status }
 import ../src/evidence { Decision, Question, Reason }
 import ../src/policy { Policy, day }
+import ../src/questions { Choice }
 import ../src/response { Response }
 import ../src/web { code }
 import ./erratic { ErraticWeb, error_page, home_page, links, path_of, pick, real_page, site_of }
+import ./person { Person }
 import ./visits { Visit, Visits, redirect_target }
 
 // A plain model of how long a site is left alone.
@@ -30,6 +32,7 @@ type World {
   rng: random.Rng,
   web: ErraticWeb,
   patrol: Patrol,
+  person: Person?,
   now: Moment = Moment.epoch(),
   open: List<Fetch> = [],
   rests: Map<Text, Rest> = Map.of(links, link => (site_of(link), Rest {})),
@@ -57,6 +60,7 @@ fn World.report(edit self, fetch: Fetch, response: Response) {
   instructions = @patrol.report(fetch.ticket, response, @now)
   @check_new_failures(before)
   for instruction in instructions { @check(instruction) }
+  if edit @person is some(person) { person.hear(instructions, @patrol, @now) }
   if instructions is [_, second, ..] { @site_questions.push(second.decision) }
   @instructions.append(instructions)
 }
@@ -133,11 +137,13 @@ fn World.wait(edit self) {
 fn World.step(edit self) {
   @start_fetches()
   @now += pick(edit @rng, [1s, 9s, 1m])
+  if edit @person is some(person) { person.act(edit @patrol, @now) }
   if @rng.chance(0.02) {
     @restart()
   } else if @rng.chance(0.01) {
     link = pick(edit @rng, links)
     expect @patrol.remove(link) and @patrol.add(link, @now)
+    if edit @person is some(person) { person.forget(link) }
   } else if @open.is_empty() {
     @wait()
   } else {
@@ -159,11 +165,12 @@ fn World.recover(edit self) {
   }
 }
 
-fn run(seed: Int) -> World {
+fn run(seed: Int, person: Person? = none) -> World {
   var world = World {
     rng: random.new(~seed),
     web: ErraticWeb.new(seed),
     patrol: Patrol.new(Policy {}),
+    person,
   }
 
   for link in links { _ = world.patrol.add(link, world.now) }
@@ -187,5 +194,23 @@ test "the erratic web leads to each kind of instruction, and of lasting trouble"
   expect decisions.any(decision => decision is :ask(_))
   for reason in [Reason.blocked, :throttled, :outage] {
     expect worlds.any(world => world.site_questions.has(:ask(Question { reason })))
+  }
+}
+
+test "they still hold while a person rules on the questions" (seed: Int) {
+  set_time_limit(120s)
+  world = run(seed, Person.new(seed ^ 1))
+  person = world.person else panic("it was given one")
+  for link in links {
+    expect world.patrol.status(link)?.standing
+      == if person.has_retired_for_good(link) { :retired } else { :alive }
+  }
+}
+
+test "that person makes use of each ruling" {
+  set_time_limit(120s)
+  people = List.filled_by(12, seed => run(seed, Person.new(seed ^ 1)).person)
+  for choice in Choice.all {
+    expect people.any(person => person?.used.has(choice) == true)
   }
 }
