@@ -10,7 +10,7 @@ import bytes { Bytes }
 import crc
 import ./src/address { Address }
 import ./src/check { Check, Conclusion }
-import ./src/evidence { Decision, Evidence, Reason, Standing, Verdict }
+import ./src/evidence { Decision, Evidence, Question, Reason, Standing, Verdict }
 import ./src/findings { Findings, Landing }
 import ./src/inquiry { Comparison, Inquiry, Witness }
 import ./src/pace { Pace, trouble_in }
@@ -77,6 +77,9 @@ pub type Patrol {
     every url: Text {
       @has_same_evidence(old self, url) and @findings_of(url) == (old self).findings_of(url)
     }
+  }
+  claim every pub method except [report, remove, rule] {
+    every url: Text { @question_of(url) == (old self).question_of(url) }
   }
 
   // No link is forgotten, unless the bot removes it.
@@ -170,6 +173,10 @@ export fn Patrol.add(edit self, url: Str, due: Moment) -> Bool fails Problem {
 export fn Patrol.remove(edit self, url: Str) -> Bool {
   claim @failures_of(url).is_empty() and @check_of(url) is none
   claim every other: Text {
+    @question_of(other) == if other == url { none } else { (old self).question_of(other) }
+  }
+
+  claim every other: Text {
     other == url
       or (@has_same_evidence(old self, other) and @check_of(other) == (old self).check_of(other))
   }
@@ -228,10 +235,50 @@ fn Link.open_question(self) -> Asked? {
 
 // Settles the open questions that a person has ruled on, and returns their links in text order.
 export fn Patrol.rule(edit self, ruling: Ruling, now: Moment) -> List<Settled> fails Problem {
+  claim fails == (ruling.time > now)
+  claim if fails { identical(self, old self) }
+
+  // It only settles open questions that were asked before its time, and changes no other link.
+  claim if succeeds {
+    every done in result {
+      (old self).is_open_to(ruling, done.link) and @has_settled(old self, ruling, done)
+    }
+  }
+
+  claim if succeeds {
+    every url: Text {
+      identical(@links.get(url), (old @links).get(url)) or any done in result { done.link == url }
+    }
+  }
+
+  // One that names such a question's link does settle it.
+  claim if succeeds and ruling.subject is :link(url) and (old self).is_open_to(ruling, url) {
+    result.size == 1
+  }
+
+  // It's no evidence, and it leaves due times and rests alone.
+  claim every url: Text { @has_gained_nothing(old self, url) }
+  claim identical(self, Patrol { ..old self, links: @links })
+
   if ruling.time > now { fail :future_ruling }
 
   var settled = List<Settled>()
-  for url in @links_named_by(ruling.subject) {
+  for at, url in @links_named_by(ruling.subject) {
+    invariant every done in settled {
+      (old self).is_open_to(ruling, done.link) and @has_settled(old self, ruling, done)
+    }
+
+    invariant every other: Text {
+      identical(@links.get(other), (old @links).get(other))
+        or any done in settled { done.link == other }
+    }
+
+    invariant if ruling.subject is :link(named) and (old self).is_open_to(ruling, named) {
+      settled.size == at
+    }
+
+    invariant every other: Text { @has_gained_nothing(old self, other) }
+
     edit link = @links.get(url) else continue
     if link.settle(url, ruling) is some(done) { settled.push(done) }
   }
@@ -242,16 +289,13 @@ export fn Patrol.rule(edit self, ruling: Ruling, now: Moment) -> List<Settled> f
 fn Patrol.links_named_by(self, subject: Subject) -> List<Text> {
   match subject {
     :link(url) => [url]
-    :group(name) => @questions_at(name.site)
-      .filter(open => open.asked.question.reason == name.reason)
-      .map(open => open.link)
-      .sorted()
+    :group(name) => @asked_about.get(name.site)?.keys().sorted() else []
   }
 }
 
 fn Link.settle(edit self, url: Str, ruling: Ruling) -> Settled? {
   asked = try @open_question()
-  if not asked.is_before(ruling.time) { return none }
+  if not ruling.covers(asked) { return none }
   var new_url: Text? = none
   match ruling.choice {
     :gone => @evidence.retire(asked.question)
@@ -430,6 +474,14 @@ export fn Patrol.report(
     }
   }
 
+  // A new question dates from this report, and any address that one has is from its link's checks.
+  claim if succeeds {
+    every url: Text {
+      is_new_or_left(@question_of(url), (old self).question_of(url), (old self).end_of(ticket, now))
+        and @has_grounds_for_new_url(old self, url)
+    }
+  }
+
   // The response goes to the check that was waiting for it, and to no other.
   claim if succeeds {
     every url: Text {
@@ -533,6 +585,8 @@ fn Patrol.end_inquiry(edit self, request: Request) {
     @has_same_evidence(old self, url)
       and @check_of(url) == (old self).check_of(url)
       and @links.get(url)?.ticket == (old @links).get(url)?.ticket
+      and @links.get(url)?.evidence == (old @links).get(url)?.evidence
+      and @question_of(url) == (old self).question_of(url)
   }
 
   site = request.address.site
@@ -558,6 +612,11 @@ fn Patrol.end_inquiry(edit self, request: Request) {
 // to be checked and to reach a person by itself.
 fn Patrol.refer_links_at(edit self, site: Str, reason: Reason, now: Moment) -> List<Instruction> {
   claim every given in result { given.decision is :ask(_) }
+  claim every url: Text {
+    @question_of(url) == (old self).question_of(url)
+      or @question_of(url) == Asked { question: Question { reason }, at: now }
+  }
+
   claim every url: Text {
     @has_same_evidence(old self, url) and @check_of(url) == (old self).check_of(url)
   }
@@ -604,6 +663,11 @@ fn Patrol.advance(
   claim if result is some(decision) { @has_grounds(old self, request.link, decision) }
   claim if @ended is some(ended) { @remembers(ended.findings) }
   claim every url: Text {
+    is_new_or_left(@question_of(url), (old self).question_of(url), now)
+      and @has_grounds_for_new_url(old self, url)
+  }
+
+  claim every url: Text {
     if @ended is some(ended) and ended.link == url {
       @has_taken_in(old self, url, ended.findings)
     } else {
@@ -623,19 +687,14 @@ fn Patrol.advance(
   // A check that has reached its page isn't passed over, since what it found mustn't be lost.
   var decision: Decision? = none, conclusion: Conclusion? = none
   if is_passed_over and not link.has_reached_page() {
-    decision = link.evidence.pass_over(trouble_in(response) else :outage, now, @policy)
-    link.end_check(now, @policy)
+    decision = link.pass_over(trouble_in(response) else :outage, now, @policy)
   } else if request.comparison is none
       and link.step(response, now, edit @probes, witness) is some(found) {
-    verdict = link.weigh(found, @served)
-    link.review_question(verdict, found.findings)
-    decision = link.evidence.record(verdict, found.findings.page.at, @policy)
-    link.end_check(now, @policy)
+    decision = link.conclude(found, @served, now, @policy)
     @ended = proof_only(Ended { link: url, findings: found.findings })
     conclusion = found
   }
 
-  if decision is some(made) { link.note(made, now) }
   @schedule.enqueue(link.next_address(url).site, url, link.due)
   if conclusion is some(found) {
     found.findings.share_success(edit @served)
@@ -698,9 +757,55 @@ fn Link.weigh(self, found: Conclusion, served: Served) -> Verdict {
   if is_contradicted { :doubtful(:inconsistent) } else { :missing }
 }
 
-fn Link.review_question(edit self, verdict: Verdict, findings: Findings) {
-  asked = @asked else return
-  @asked = asked.after(verdict, findings.led_to()).map(left => Box.of(left))
+// Ends a check with what it found.
+fn Link.conclude(
+  edit self,
+  found: Conclusion,
+  served: Served,
+  now: Moment,
+  policy: Policy,
+) -> Decision? {
+  proved require found.findings.support(found.verdict)
+  claim @check is none and @has_taken_in(old self, found.findings)
+  claim if result is some(decision) {
+    @has_grounds(old self, decision, found.findings, served, policy)
+  }
+
+  claim if @evidence.standing is :dead and old @evidence.standing is not :dead {
+    result is some(:mark_dead(_))
+  }
+
+  claim is_new_or_left(@open_question(), (old self).open_question(), now)
+  claim if @open_question()?.question.new_url is some(url) {
+    found.findings.show_move_to(url)
+      or ((old self).open_question()?.question.new_url == url
+        and not found.findings.show_other_end_than(url))
+  }
+
+  verdict = @weigh(found, served)
+  if @asked is some(asked) {
+    @asked = asked.after(verdict, found.findings.led_to()).map(left => Box.of(left))
+  }
+
+  decision = @evidence.record(verdict, found.findings.page.at, policy)
+  @end_check(decision, now, policy)
+  decision
+}
+
+// Ends a check that has lost its turn to a comparison.
+fn Link.pass_over(edit self, reason: Reason, now: Moment, policy: Policy) -> Decision? {
+  claim @check is none and result is none | some(:ask(_))
+  claim @open_failures() == (old self).open_failures()
+    and (@evidence.standing is :dead) == (old @evidence.standing is :dead)
+    and @evidence.was_seen_alive() == (old @evidence).was_seen_alive()
+    and every url: Text { @evidence.sightings(url) == (old @evidence).sightings(url) }
+  claim @open_question() == (old self).open_question()
+    or @open_question() == Asked { question: Question { reason }, at: now }
+    or @open_question() is none
+
+  decision = @evidence.pass_over(reason, now, policy)
+  @end_check(decision, now, policy)
+  decision
 }
 
 // A question replaces any that's open, and a mark or an update closes it. It dates from the report
@@ -709,7 +814,8 @@ fn Link.note(edit self, decision: Decision, now: Moment) {
   @asked = if decision is :ask(question) { Box.of(Asked { question, at: now }) } else { none }
 }
 
-fn Link.end_check(edit self, now: Moment, policy: Policy) {
+fn Link.end_check(edit self, decision: Decision?, now: Moment, policy: Policy) {
+  if decision is some(made) { @note(made, now) }
   @check = none
   @due = now + @evidence.time_to_next_check(policy)
 }

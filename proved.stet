@@ -5,6 +5,7 @@ import ./src/address { Address }
 import ./src/evidence { Evidence, Update, Verdict }
 import ./src/findings { Findings, Landing }
 import ./src/policy { Policy }
+import ./src/questions { Ruling, Settled }
 import ./src/response { Response }
 import ./src/streak { are_required_days, are_separate_days }
 import ./src/walk { is_outcome_of, is_page }
@@ -32,6 +33,7 @@ pub fn marked_dead(history: [Checked], policy: Policy) -> List<Moment>? {
 
   var evidence = Evidence.new(), marked: List<Moment>? = none
   for done, check in history {
+    invariant evidence.standing is not :retired
     invariant evidence.standing is :dead
       or every time in evidence.failures.times { is_unanswered_failure(history[..done], time) }
     invariant if marked is some(times) {
@@ -74,6 +76,7 @@ pub fn updated(history: [Checked], policy: Policy) -> Update? {
 
   var evidence = Evidence.new(), latest: Update? = none
   for done, check in history {
+    invariant evidence.standing is not :retired
     invariant every url: Text {
       if evidence.standing is :dead { evidence.sightings(url).is_empty() }
     }
@@ -101,7 +104,9 @@ pub fn updated(history: [Checked], policy: Policy) -> Update? {
 pub fn restarted(patrol: Patrol, policy: Policy, now: Moment) -> Patrol {
   claim if succeeds {
     result.follows(policy) and every url: Text {
-      result.has_same_evidence(patrol, url) and result.check_of(url) == patrol.check_of(url)
+      result.has_same_evidence(patrol, url)
+        and result.check_of(url) == patrol.check_of(url)
+        and result.question_of(url) == patrol.question_of(url)
     }
   }
 
@@ -164,6 +169,7 @@ pub type Watched {
   claim every new_url: Text {
     every time in @patrol.sightings_of(@url, new_url) { found_move(@checks, new_url, time) }
   }
+  claim if @patrol.new_url_of(@url) is some(new_url) { still_leads_to(@checks, new_url) }
   claim if @patrol.was_seen_alive(@url) {
     any found in @checks { found.show_alive() }
   }
@@ -198,6 +204,14 @@ spec fn found_move(checks: [Findings], new_url: Str, time: Moment) -> Bool {
   any found in checks { found.show_move_to(new_url) and found.page.at == time }
 }
 
+// Some check showed a move to this address, and no check since has ended anywhere else.
+spec fn still_leads_to(checks: [Findings], new_url: Str) -> Bool {
+  any i in 0..checks.size {
+    checks[i].show_move_to(new_url)
+      and every later in i..checks.size { not checks[later].show_other_end_than(new_url) }
+  }
+}
+
 pub fn Watched.new(policy: Policy, url: Str) -> Watched? {
   Watched { patrol: Patrol.new(policy), policy, url, cited: try Address.parse(url) }
 }
@@ -218,6 +232,18 @@ pub fn Watched.next_fetch(edit self, now: Moment) -> Fetch? {
   require Address.parse(@url) == @cited
 
   @patrol.next_fetch(now)
+}
+
+pub fn Watched.rule(edit self, ruling: Ruling, now: Moment) -> List<Settled> {
+  // Only an address that the link's checks found, and haven't contradicted, is ever returned. A
+  // check can't show a move to a home page.
+  claim if succeeds {
+    every done in result {
+      if done.link == @url and done.new_url is some(new_url) { still_leads_to(@checks, new_url) }
+    }
+  }
+
+  @patrol.rule(ruling, now)
 }
 
 pub fn Watched.restarted(self, policy: Policy, now: Moment) -> Watched {

@@ -113,8 +113,21 @@ pub spec fn Evidence.sightings(self, url: Str) -> [Moment] {
 
 pub spec fn Evidence.was_seen_alive(self) -> Bool { @fingerprint is not none }
 
+spec fn Evidence.has_keep(self) -> Bool { @ruled?.value is some(:keep(_)) }
+
+// A ruling to keep the link that hasn't run out stops its question from being asked again, and only
+// a mark or an update ends it.
+spec fn Evidence.honors_keep(self, before: Evidence, decision: Decision?, at: Moment) -> Bool {
+  some(:keep(keep)) = before.ruled?.value else return true
+  at >= keep.until or match decision {
+    some(:mark_dead(_) | :update(_)) => @ruled is none
+    some(:ask(question)) => question != keep.question and @ruled == before.ruled
+    none => @ruled == before.ruled
+  }
+}
+
 // Whether the article says that the link is dead, on the patrol's word or a person's.
-pub fn Evidence.is_marked(self) -> Bool { @standing is :dead | :retired }
+fn Evidence.is_marked(self) -> Bool { @standing is :dead | :retired }
 
 // Adds the verdict of a check. A decision is returned once, by the check that completes it.
 pub fn Evidence.record(edit self, verdict: Verdict, at: Moment, policy: Policy) -> Decision? {
@@ -125,12 +138,14 @@ pub fn Evidence.record(edit self, verdict: Verdict, at: Moment, policy: Policy) 
     :missing => @failures.times == before or @failures.times == before + [at]
     :unknown(_) => @failures.times == before
     :alive(_) | :moved(_) => @failures.times.is_empty()
-    :doubtful(_) => @failures.times.is_empty() or @standing is :dead
+    :doubtful(_) => @failures.times.is_empty() or @standing is :dead | :retired
   }
 
   // A link is marked dead exactly when a failure completes the evidence.
   claim (result is some(:mark_dead(_)))
-    == (verdict is :missing and old @standing is not :dead and @failures.is_enough(policy))
+    == (verdict is :missing
+      and old @standing is not :dead | :retired
+      and @failures.is_enough(policy))
   claim if result is some(:mark_dead(times)) { times == @failures.times }
   claim if old @standing is :dead {
     @standing is :dead or @failures.times.is_empty()
@@ -138,14 +153,28 @@ pub fn Evidence.record(edit self, verdict: Verdict, at: Moment, policy: Policy) 
     (@standing is :dead) == (result is some(:mark_dead(_)))
   }
 
-  // Only a move to an address adds to its sightings, and any other news of the page clears them.
+  // Only a ruling retires a link, and it then stays so until a person is asked again.
+  claim if old @standing is :retired and @standing is not :retired {
+    result is some(:ask(question)) and question.reason is :revived and @failures.times.is_empty()
+  } else {
+    (@standing is :retired) == (old @standing is :retired)
+  }
+
+  claim if @standing is :retired { result is none }
+
+  // Only a move to an address adds to its sightings, and any other news of the page clears them. So
+  // may a check of a link that a person has kept.
   claim every url: Text {
-    if old @standing is :dead or verdict is :unknown(_) {
+    is_reset = (old self).has_keep() and @sightings(url).is_empty()
+    if old @standing is :dead | :retired {
       @sightings(url) == (old self).sightings(url)
+    } else if verdict is :unknown(_) {
+      @sightings(url) == (old self).sightings(url) or is_reset
     } else if verdict is :moved(destination) and destination.url == url {
       @sightings(url) == (old self).sightings(url)
         or @sightings(url) == (old self).sightings(url) + [at]
         or @sightings(url) == [at]
+        or is_reset
     } else {
       @sightings(url).is_empty()
     }
@@ -164,13 +193,24 @@ pub fn Evidence.record(edit self, verdict: Verdict, at: Moment, policy: Policy) 
   }
 
   // A failure or a move that isn't decided yet is followed up soon, whoever has been asked. No
-  // other link that has gone to a person is.
+  // other link that has gone to a person is, and nor is one that stands as they ruled.
   claim if @standing is :suspect
-      or (verdict is :missing and @standing is not :dead)
-      or (verdict is :moved(_) and not @has_decided_move()) {
+      or (verdict is :missing and @standing is not :dead | :retired | :kept)
+      or (verdict is :moved(_) and not @has_decided_move() and @standing is not :retired | :kept) {
     @time_to_next_check(policy) == policy.retry_interval
   } else {
     @time_to_next_check(policy) == policy.recheck_interval
+  }
+
+  claim old @standing is :dead | :retired or @honors_keep(old self, result, at)
+
+  // A link is only referred by a question, and that only gives an address that this check found.
+  claim if @standing is :referred and result is not some(:ask(_)) {
+    result is none and old @standing is :referred and verdict is not :alive(_)
+  }
+
+  claim if result is some(:ask(question)) and question.new_url is some(url) {
+    verdict is :moved(destination) and destination.url == url
   }
 
   @is_gathering = verdict is :missing | :moved(_)
@@ -212,7 +252,8 @@ fn Evidence.record_while_marked(edit self, verdict: Verdict) -> Decision? {
 
 // Whether the person who retired the link knew that it gives a page, here or at this new address.
 fn Evidence.is_gone_despite(self, new_url: Text?) -> Bool {
-  @ruled?.value is some(:gone(question))
+  @standing is :retired
+    and @ruled?.value is some(:gone(question))
     and (question.reason is :revived or (new_url is not none and new_url == question.new_url))
 }
 
@@ -341,6 +382,7 @@ fn Evidence.suspect(edit self, at: Moment) {
 pub fn Evidence.refer(edit self, reason: Reason, at: Moment) -> Decision? {
   claim result is none | some(:ask(_))
   claim @failures == old @failures
+  claim @honors_keep(old self, result, at)
 
   question = Question { reason }
   if @standing is :referred | :moved | :dead | :retired or @is_kept(question, at) { return none }
@@ -352,8 +394,9 @@ pub fn Evidence.refer(edit self, reason: Reason, at: Moment) -> Decision? {
 pub fn Evidence.pass_over(edit self, reason: Reason, at: Moment, policy: Policy) -> Decision? {
   claim result is none | some(:ask(_))
   claim @failures == old @failures
+  claim @honors_keep(old self, result, at)
 
-  if @move is not none or not @failures.times.is_empty() { return none }
+  if @is_marked() or @move is not none or not @failures.times.is_empty() { return none }
 
   // The link itself may work, so a ruling that has run out is no reason to ask at once.
   question = Question { reason }
@@ -378,6 +421,8 @@ pub fn Evidence.approve(edit self, new_url: Str) {
 
 // Takes in a person's ruling, as of `time`, that the citation works despite this question.
 pub fn Evidence.keep(edit self, question: Question, time: Moment) {
+  claim @ruled?.value == Ruled.keep(Keep { question, until: time + 365 * 24h })
+
   @failures = Streak.new()
   @ruled = Box.of(Ruled.keep(Keep { question, until: time + keep_period }))
   @stand_as_kept()

@@ -171,6 +171,12 @@ pub spec fn Findings.show_move_to(self, url: Str) -> Bool {
     }
 }
 
+// The link was served a page at some other address, or was redirected to another page than this.
+pub spec fn Findings.show_other_end_than(self, url: Str) -> Bool {
+  Walk { start: cited, address: reached, .. } = @page.walk
+  (@page.outcome is :page(_) or not reached.is_same_page(cited)) and reached.citation_url() != url
+}
+
 // Whether the verdict says no more than these findings show, and overlooks no success.
 pub spec fn Findings.support(self, verdict: Verdict) -> Bool {
   match verdict {

@@ -16,6 +16,14 @@ pub fn Asked.unrecorded() -> Asked {
 // What's left of the question after another check, or none if that closes it. `led_to` is where the
 // link led in that check, if it showed that.
 pub fn Asked.after(self, verdict: Verdict, led_to: Text?) -> Asked? {
+  claim (result is none) == (verdict is :alive(_) and @question.reason is not :revived)
+  claim if result is some(left) { left.at == @at and left.question.reason == @question.reason }
+
+  // No address is added, and none outlasts a missing page or a redirect to a home page.
+  claim if result?.question.new_url is some(url) {
+    @question.new_url == url and verdict is not :missing | :doubtful(:home_redirect)
+  }
+
   // The article of a revived link has its mark until a person takes it out.
   if verdict is :alive(_) and @question.reason is not :revived { return none }
   new_url = @question.new_url else return self
@@ -36,9 +44,7 @@ pub fn Asked.after(self, verdict: Verdict, led_to: Text?) -> Asked? {
 }
 
 // Whether it was on the list at this time.
-pub fn Asked.is_before(self, time: Moment) -> Bool {
-  @at is none or (@at is some(at) and at < time)
-}
+fn Asked.is_before(self, time: Moment) -> Bool { @at is none or (@at is some(at) and at < time) }
 
 pub data OpenQuestion { link: Text, asked: Asked }
 
@@ -62,6 +68,12 @@ pub data GroupName { site: Text, reason: Reason }
 
 // `time` is when the person looked at the list.
 pub data Ruling { choice: Choice, subject: Subject, time: Moment }
+
+// Whether this answers a question about its link, or about a link of its site.
+pub fn Ruling.covers(self, asked: Asked) -> Bool {
+  if @subject is :group(name) and name.reason != asked.question.reason { return false }
+  asked.is_before(@time)
+}
 
 // A link that the bot should edit on the person's word. Only an approval gives a new address.
 pub data Settled { link: Text, new_url: Text? = none }

@@ -6,9 +6,13 @@ part of patrol
 pub spec data Ended { link: Text, findings: Findings }
 
 // The failures that could still lead to a mark.
+spec fn Link.open_failures(self) -> [Moment] {
+  if @evidence.standing is :dead | :retired { [] } else { @evidence.failures.times }
+}
+
 pub spec fn Patrol.failures_of(self, url: Str) -> [Moment] {
   link = @links.get(url) else return []
-  if link.evidence.standing is :dead { [] } else { link.evidence.failures.times }
+  link.open_failures()
 }
 
 pub spec fn Patrol.sightings_of(self, url: Str, new_url: Str) -> [Moment] {
@@ -48,40 +52,123 @@ spec fn adds_at_most(times: [Moment], before: [Moment], at: Moment) -> Bool {
 
 // Only a failure adds to the failures, and a success clears them. Only a move to an address adds to
 // its sightings, and a link is only taken to have been alive if a check showed that.
-pub spec fn Patrol.has_taken_in(self, before: Patrol, url: Str, found: Findings) -> Bool {
-  failures = @failures_of(url)
+spec fn Link.has_taken_in(self, before: Link, found: Findings) -> Bool {
+  failures = @open_failures()
   (failures.is_empty()
-      or (found.show_failure() and adds_at_most(failures, before.failures_of(url), found.page.at))
-      or (found.page.outcome is not :page(_) and failures == before.failures_of(url)))
-    and (not @was_seen_alive(url) or before.was_seen_alive(url) or found.show_alive())
+      or (found.show_failure() and adds_at_most(failures, before.open_failures(), found.page.at))
+      or (found.page.outcome is not :page(_) and failures == before.open_failures()))
+    and (not @evidence.was_seen_alive() or before.evidence.was_seen_alive() or found.show_alive())
     and every new_url: Text {
-      seen = @sightings_of(url, new_url)
+      seen = @evidence.sightings(new_url)
       seen.is_empty()
-        or seen == before.sightings_of(url, new_url)
+        or seen == before.evidence.sightings(new_url)
         or (found.show_move_to(new_url)
           and (seen == [found.page.at]
-            or seen == before.sightings_of(url, new_url) + [found.page.at]))
+            or seen == before.evidence.sightings(new_url) + [found.page.at]))
     }
 }
 
-// Whether the check that has just ended gives grounds for this decision about the link.
-pub spec fn Patrol.has_grounds(self, before: Patrol, url: Str, decision: Decision) -> Bool {
+pub spec fn Patrol.has_taken_in(self, before: Patrol, url: Str, found: Findings) -> Bool {
+  @links.get(url) is some(link)
+    and before.links.get(url) is some(earlier)
+    and link.has_taken_in(earlier, found)
+}
+
+// Whether these findings give grounds for this decision about the link.
+spec fn Link.has_grounds(
+  self,
+  before: Link,
+  decision: Decision,
+  found: Findings,
+  served: Served,
+  policy: Policy,
+) -> Bool {
   match decision {
-    :mark_dead(times) => @ended is some(ended)
-      and ended.link == url
-      and ended.findings.show_failure()
-      and adds_at_most(times, before.failures_of(url), ended.findings.page.at)
-      and are_required_days(times, @policy)
-      and not @was_served(ended.findings.page.walk.start, times[0])
-      and not @was_served(ended.findings.page.walk.address, times[0])
-    :update(update) => @ended is some(ended)
-      and ended.link == url
-      and ended.findings.show_move_to(update.new_url)
-      and (before.was_seen_alive(url) or ended.findings.show_name_kept())
-      and update.seen == @sightings_of(url, update.new_url)
-      and are_required_days(update.seen, @policy)
+    :mark_dead(times) => before.evidence.standing is not :retired
+      and found.show_failure()
+      and adds_at_most(times, before.open_failures(), found.page.at)
+      and are_required_days(times, policy)
+      and not served.covers(found.page.walk.start, times[0])
+      and not served.covers(found.page.walk.address, times[0])
+    :update(update) => before.evidence.standing is not :retired
+      and found.show_move_to(update.new_url)
+      and (before.evidence.was_seen_alive() or found.show_name_kept())
+      and update.seen == @evidence.sightings(update.new_url)
+      and are_required_days(update.seen, policy)
     :ask(_) => true
   }
+}
+
+// Whether the check that has just ended does, or it's only a question.
+pub spec fn Patrol.has_grounds(self, before: Patrol, url: Str, decision: Decision) -> Bool {
+  decision is :ask(_)
+    or (@ended is some(ended)
+      and ended.link == url
+      and @links.get(url) is some(link)
+      and before.links.get(url) is some(earlier)
+      and link.has_grounds(earlier, decision, ended.findings, @served, @policy))
+}
+
+pub spec fn Patrol.question_of(self, url: Str) -> Asked? { (try @links.get(url)).open_question() }
+
+// The address that an approval would return.
+pub spec fn Patrol.new_url_of(self, url: Str) -> Text? { @question_of(url)?.question.new_url }
+
+// A question only gains an address from a check that found that move, and only keeps it through a
+// check that didn't end somewhere else.
+pub spec fn Patrol.has_grounds_for_new_url(self, before: Patrol, url: Str) -> Bool {
+  new_url = @new_url_of(url) else return true
+  if @ended is some(ended) and ended.link == url {
+    ended.findings.show_move_to(new_url)
+      or (before.new_url_of(url) == new_url and not ended.findings.show_other_end_than(new_url))
+  } else {
+    before.new_url_of(url) == new_url
+  }
+}
+
+// The open question, if there is one, is either from this time or the one that was open before.
+spec fn is_new_or_left(open: Asked?, before: Asked?, time: Moment) -> Bool {
+  asked = open else return true
+  asked.at == time
+    or (before is some(earlier)
+      and asked.at == earlier.at
+      and asked.question.reason == earlier.question.reason
+      and (asked.question.new_url is none or asked.question.new_url == earlier.question.new_url))
+}
+
+// The link has an open question from before the ruling's time, of a kind that the ruling answers.
+pub spec fn Patrol.is_open_to(self, ruling: Ruling, url: Str) -> Bool {
+  asked = @question_of(url) else return false
+  (if asked.at is some(at) { at < ruling.time })
+    and (ruling.choice is not :approve or asked.question.new_url is not none)
+    and match ruling.subject {
+      :link(named) => url == named
+      :group(name) => asked.question.reason == name.reason
+    }
+}
+
+// The link's question is closed, and it stands as the ruling says.
+pub spec fn Patrol.has_settled(self, before: Patrol, ruling: Ruling, done: Settled) -> Bool {
+  link = @links.get(done.link) else return false
+  @question_of(done.link) is none and match ruling.choice {
+    :gone => link.evidence.standing is :retired and done.new_url is none
+    :approve => link.evidence.standing is :moved and done.new_url == before.new_url_of(done.link)
+    :keep => link.evidence.standing is :kept and done.new_url is none
+  }
+}
+
+// The link is no closer to a mark or an update, and its place in the patrol is as it was.
+pub spec fn Patrol.has_gained_nothing(self, before: Patrol, url: Str) -> Bool {
+  (@failures_of(url).is_empty() or @failures_of(url) == before.failures_of(url))
+    and (@new_url_of(url) is none or @new_url_of(url) == before.new_url_of(url))
+    and @was_seen_alive(url) == before.was_seen_alive(url)
+    and @check_of(url) == before.check_of(url)
+    and @links.get(url)?.due == before.links.get(url)?.due
+    and @links.get(url)?.ticket == before.links.get(url)?.ticket
+    and every new_url: Text {
+      seen = @sightings_of(url, new_url)
+      seen.is_empty() or seen == before.sightings_of(url, new_url)
+    }
 }
 
 // The link whose own check is waiting for this fetch. A comparison that takes its turn doesn't
@@ -149,12 +236,13 @@ pub spec fn Patrol.rests_until(self, site: Str) -> Moment? { @schedule.rests_unt
 
 pub spec fn Patrol.follows(self, policy: Policy) -> Bool { @policy == policy }
 
-// Whether the snapshot has these links with their evidence and checks, and the pages that were
-// served.
+// Whether the snapshot has these links with their evidence, checks and questions, and the pages
+// that were served.
 spec fn Patrol.matches(self, snapshot: Snapshot) -> Bool {
   @served == snapshot.served and every url: Text {
     @links.get(url)?.evidence == snapshot.links.get(url)?.evidence
       and @links.get(url)?.check == snapshot.links.get(url)?.check
+      and @links.get(url)?.asked == snapshot.links.get(url)?.asked
   }
 }
 
