@@ -103,10 +103,10 @@
 - A question is asked at the time of the report that returns it. It's listed under its link's own site,
   wherever the trouble was. Reasons that tie go in the order of their names.
 - A ruling has to spell a link or a site as the list does. One that names neither settles nothing.
-- A question loses its new address when a check ends that found the link missing, alive, or at a home page
-  or an error page, or that was redirected to any other address, even one that's blocked or down. It keeps
-  it through any other block, outage or unverified check. It never gets it back, and a later `gone` or
-  `keep` takes it to have had none.
+- A question loses its new address as soon as the link's redirects have ended at any other, even one that's
+  blocked or down, and when a check finds the link missing, alive, or at a home page or an error page. It
+  keeps it through any other block, outage or unverified check. It never gets it back, and a later `gone`
+  or `keep` takes it to have had none.
 - A retired link never stands in for a home page, and isn't asked about along with its site.
 - A kept link's trouble is the reason and address that a person would be asked about. A turn that's lost to
   a comparison can be that trouble too, but once the 365 days are over it's no reason to ask at once.

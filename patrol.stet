@@ -745,7 +745,11 @@ fn Link.step(
   witness: Address?,
 ) -> Conclusion? {
   edit check = @check else panic("a link with a request open is being checked")
-  check.step(response, now, edit probes, witness)
+  conclusion = check.step(response, now, edit probes, witness)
+
+  // The rest of a check can wait for days, and a ruling may come first.
+  if edit @asked is some(asked) { asked.value = asked.after_leading_to(check.led_to()) }
+  conclusion
 }
 
 // A failure doesn't count if the page has been served since the failures began.

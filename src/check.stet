@@ -48,6 +48,9 @@ pub fn Check.next_address(self) -> read Address { @walk.address }
 
 pub fn Check.has_reached_page(self) -> Bool { @findings is not none }
 
+// Where the link has led, if the check has shown that yet.
+pub fn Check.led_to(self) -> Text? { (try @findings).led_to() }
+
 // Where the walk that's under way began, if it's to a home page or to another link.
 pub fn Check.compared_address(self) -> Address? {
   claim if @findings is some(found) and (@walk.start.path == "/" or @walk.start == found.witness) {

@@ -26,21 +26,22 @@ pub fn Asked.after(self, verdict: Verdict, led_to: Text?) -> Asked? {
 
   // The article of a revived link has its mark until a person takes it out.
   if verdict is :alive(_) and @question.reason is not :revived { return none }
-  new_url = @question.new_url else return self
-
-  is_contradicted = match verdict {
-    :moved(destination) => destination.url != new_url
-    :unknown(_) | :doubtful(:unverified) => led_to is some(url) and url != new_url
+  match verdict {
+    :moved(destination) => @after_leading_to(destination.url)
+    :unknown(_) | :doubtful(:unverified) => @after_leading_to(led_to)
 
     // Any other doubt means that it has led to a home page or an error page.
-    :alive(_) | :missing | :doubtful(_) => true
+    :alive(_) | :missing | :doubtful(_) => @without_new_url()
   }
+}
 
-  if is_contradicted {
-    Asked { ..self, question: Question { reason: @question.reason } }
-  } else {
-    self
-  }
+// What's left of the question once a check has followed the link, whatever its verdict will be.
+pub fn Asked.after_leading_to(self, url: Text?) -> Asked {
+  if url is none or url == @question.new_url { self } else { @without_new_url() }
+}
+
+fn Asked.without_new_url(self) -> Asked {
+  Asked { ..self, question: Question { reason: @question.reason } }
 }
 
 // Whether it was on the list at this time.

@@ -27,6 +27,20 @@ test "it settles nothing once a check has taken the address off the question" {
   expect bot.question(story) == Question { reason: :unconfirmed_move }
 }
 
+test "even if that check is still waiting to compare the page that it was sent to" {
+  other = "{home}2021/big-fire"
+  var bot = Bot.new([story])
+  bot.run_on(moved_story(), 44)
+  for response in [redirect(301, other), page(9)] {
+    bot.now += 1h
+    fetch = bot.patrol.next_fetch(bot.now) else panic("the link is due")
+    _ = bot.patrol.report(fetch.ticket, response, bot.now)
+  }
+
+  expect bot.rule(:approve, story).is_empty()
+  expect bot.patrol.next_fetch(bot.now + 1h)?.url == home
+}
+
 test "nor does it return an address that the person didn't see" {
   other = "{home}2021/big-fire"
   var bot = Bot.new([story])
