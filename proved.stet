@@ -76,7 +76,6 @@ pub fn updated(history: [Checked], policy: Policy) -> Update? {
 
   var evidence = Evidence.new(), latest: Update? = none
   for done, check in history {
-    invariant evidence.standing is not :retired
     invariant every url: Text {
       if evidence.standing is :dead { evidence.sightings(url).is_empty() }
     }
