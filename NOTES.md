@@ -73,10 +73,10 @@
   on its way to being marked dead or updated. It gets its place back as soon as the site serves anything,
   and never loses two turns in a row.
 - Retry-After is followed up to the policy's patience.
-- A person is asked once about a link that stays in question. It stays on patrol, as a dead one does,
-  and can still be marked dead or updated. Only its last check decides whether it's next due after the
-  retry interval, so one that fails and is then blocked waits a month. One whose redirect keeps naming
-  another address stays weekly.
+- Until a ruling, a person is asked once about a link that stays in question. It stays on patrol, as a
+  dead one does, and can still be marked dead or updated. Only its last check decides whether it's next
+  due after the retry interval, so one that fails and is then blocked waits a month. One whose redirect
+  keeps naming another address stays weekly.
 - A temporary redirect, or one from https to http, never updates a citation.
 - A link is seen alive when a check of its own finds it so, even one that revives it. A permanent
   redirect to another page doesn't count. A link whose path is `/` has no name to keep.
@@ -102,7 +102,7 @@
   to it. A throttled probe leaves it unverified.
 - A question is asked at the time of the report that returns it. It's listed under its link's own site,
   wherever the trouble was. Reasons that tie go in the order of their names.
-- A ruling has to spell a link or a site as the list does. One that names neither settles nothing.
+- A ruling has to spell a link or a site as the list does. One that's spelled otherwise settles nothing.
 - A question loses its new address as soon as the link's redirects have ended at any other, even one that's
   blocked or down, and when a check finds the link missing, alive, or at a home page or an error page. It
   keeps it through any other block, outage or unverified check. It never gets it back, and a later `gone`
@@ -119,5 +119,8 @@
 - linkbot doesn't fetch loopback or private addresses unless it's told to, and reports them as blocked.
 - linkbot refuses a run that's no longer than the site gap, in which it could fetch nothing.
 - linkbot won't list the questions during another run, whose own questions would be missing from the list.
+  Nor will it list and apply rulings in one run.
+- A ruling is bad if it has no time, or names a link along with a site or a reason. For linkbot, so is a
+  line with any other field. It ignores blank lines, and a bad line doesn't change its exit code.
 - linkbot skips a ruling whose time is in the future, but doesn't remember that. So the same line can
   settle questions once its time has come.

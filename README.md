@@ -16,6 +16,42 @@ linkbot is a small caller, meant to be run every day. It checks the links that a
 each instruction as a line of JSON, so it prints nothing in its first two weeks. It doesn't edit
 articles or read robots.txt.
 
+## Rule on its questions
+`-list` prints the open questions and fetches nothing. Each line has one site's questions for one reason,
+and the largest group is first. Here the first line is cut short:
+
+    $ go run ./linkbot -state /tmp/patrol.state -list
+    {"site":"gone.example","reason":"outage","time":"2027-02-13T09:00:00Z","count":2000,"questions":[…]}
+    {"site":"news.example","reason":"blocked","time":"2027-02-13T09:00:00Z","count":1,"questions":[{"link":"https://news.example/paid/1","reason":"blocked","asked":"2027-02-08T06:00:10Z"}]}
+    {"site":"news.example","reason":"unconfirmed-move","time":"2027-02-13T09:00:00Z","count":1,"questions":[{"link":"https://news.example/story/8","reason":"unconfirmed-move","asked":"2027-01-18T06:01:00Z","new_url":"https://news.example/2020/big-flood"}]}
+
+Write a ruling on each line of a file. It names a link, or a site and a reason, and carries the list's
+`time`, so that it settles nothing that was asked since.
+
+    {"ruling":"gone","site":"gone.example","reason":"outage","time":"2027-02-13T09:00:00Z"}
+    {"ruling":"keep","link":"https://news.example/paid/1","time":"2027-02-13T09:00:00Z"}
+    {"ruling":"approve","link":"https://news.example/story/8","time":"2027-02-13T09:00:00Z"}
+
+The next run applies them before it fetches, and prints the links to edit on your word. It reports a bad
+line by its number on standard error, and skips it. Giving the same file again settles nothing more.
+
+    $ go run ./linkbot -links /tmp/links.txt -state /tmp/patrol.state -rulings /tmp/rulings.jsonl
+    {"ruling":"gone","link":"https://gone.example/1"}
+    …
+    {"ruling":"keep","link":"https://news.example/paid/1"}
+    {"ruling":"approve","link":"https://news.example/story/8","new_url":"https://news.example/2020/big-flood"}
+
+| Ruling | Standing | What follows |
+|-|-|-|
+| gone | retired | The link is checked monthly, and never marked dead or updated. If it's found alive or moved, a person is asked as `revived`, unless it has moved to its question's address or that question was itself `revived`. |
+| approve | moved | It's like a link that was updated. Only a question that still has a new address is settled. |
+| keep | kept | Its failures are cleared, but it doesn't count as seen alive. For 365 days from the ruling's time, the same reason and new address aren't asked about, and a check that finds them leaves it `kept` for another month. After that, the next such check asks. Anything else counts as it would for a working link. A mark, an update or a later ruling ends the 365 days. |
+
+A question is open until it's ruled on or replaced by a later one, or its link is removed, marked dead,
+updated or found alive. Being found alive doesn't close `revived`. A question loses its new address once a
+check finds the link missing or leading anywhere else. A ruling leaves due times and rests alone, and
+removing a link forgets its ruling.
+
 ## Call it from Go
 The package is `citationpatrol/patrol`, in go/patrol. This is its example, without error handling:
 
@@ -49,6 +85,8 @@ The bot has to:
 - **Report `Blocked` for a CAPTCHA, a sign-in wall or an empty script-driven page** with a 200.
 - **Carry out or store each instruction before it saves,** since each is given once. After an update,
   `Remove` the old link and `Add` the new one. `Save` and `Restore` keep the evidence between runs.
+- **Do the same with the links that `Rule` returns.** `Questions` gives the list, and a ruling on it
+  carries a time from just before that call. A bad ruling gives `ErrBadRuling`, and changes nothing.
 
 ## What it decides
 | Instruction | When, under the default policy |
@@ -56,7 +94,7 @@ The bot has to:
 | fetch | A link is due: every 30 days, or every 7 while it's in question. Once a person has been asked, it's 7 only after a check that finds a failure or a move that isn't decided yet. A site rests 10 seconds between requests. Home pages, invented addresses and links that worked are fetched for comparison. |
 | mark-dead | On 3 separate days, over at least 14, the page gave a 404, a 410 or the same page as an invented address at the top of its site, while its home page worked. For a 404 or 410, a working link can stand in for a home page that's refused. There was no success in between, even in a fetch for comparison or for another link to the page. |
 | update | On 3 separate days, over at least 14, the link redirected permanently to one working page, which isn't a home page or reached through one, and isn't what invented addresses give. It's the page that was last seen alive, or if none was, its address keeps the link's name. |
-| ask-a-person | The link has been in question for 30 days. The last three reasons below don't wait for that. |
+| ask-a-person | The link has been in question for 30 days. `content-changed`, `unconfirmed-move` and `revived` don't wait for that. |
 
 | Reason | Meaning |
 |-|-|
@@ -71,7 +109,8 @@ The bot has to:
 | inconsistent | The checks keep contradicting each other. |
 | content-changed | The link has moved, but to a page that differs from the one last seen. |
 | unconfirmed-move | The link was never seen alive, and has moved to an address that doesn't keep its name. The question gives that address. |
-| revived | A link that was marked dead works again. |
+| revived | A link that was marked dead or retired works again. |
+| unrecorded | An earlier release asked about the link. It's listed with no time or address, and counts as asked before any ruling. |
 
 A link's **name** is the last non-empty part of its path, between slashes. A new address keeps it if that's
 a whole part of its path, ignoring ASCII case and anything from a part's last dot on. If the link has a
@@ -82,7 +121,8 @@ A page is inside a **section** if its path has two or more non-empty parts, and 
 only with one at the top of its site.
 
 NOTES.md has the finer rules. A million links take about 15 seconds to add, check once, save and
-restore, with a peak of 1.2 GB of memory and a 138 MB snapshot.
+restore, with a peak of 1.2 GB of memory and a 143 MB snapshot. If each has a question, the peak is 1.4 GB,
+and it takes about a second to list them all and another to rule on them.
 
 ## Forbidden pages, and sites that are partly down
 Every block rests its site for at least a minute. After a few in a row, the patrol fetches a link that
@@ -131,7 +171,7 @@ The rule of sections:
   always throttled. A site whose links each have a section of their own gets a probe for each.
 
 ## What's proved
-The first three hold of the instructions that a report returns, after any series of calls, responses and
+The first four hold of what a report or a ruling returns, after any series of calls, responses, rulings and
 restarts. proved.stet states them.
 - **Dead links.** A link is marked dead only after the required failures, at least 24 hours apart and
   over the required span. Since the first, none of its checks has been served a page, other than the one
@@ -150,6 +190,18 @@ restarts. proved.stet states them.
   keeps the link's name, unless one of its checks was served a page in some other way than by a permanent
   redirect to another page, or it cites a home page or was sent from https to http. Comparing names is
   only tested, and so is that such a check has to find the link alive.
+- **Approvals.** An approval only returns an address that one of the link's checks found it to have moved
+  to, with the same tests for a home page as one day of an update. No check of the link that has ended
+  since was served a page at another address, or was redirected to another page. That a missing page takes
+  the address off, or one that has since become a home page, is proved of the rule and only tested in use.
+- **Rulings.** A ruling only settles open questions that were asked before its time, and that have its
+  link or its reason. Each is then closed, and its link stands as the ruling says. No other link changes,
+  and no due time or rest. A ruling adds no failure or day of a move, and has no link count as seen alive.
+  It's refused exactly if its time is in the future, and then changes nothing. One that names a link with
+  such a question settles it, unless it's an approval with no address. Finding a site's links is only tested.
+- **Retired and kept links.** A retired link is never marked dead or updated, and a check only takes it
+  out of retirement by asking as `revived`. While a `keep` lasts, its question isn't asked again, and a
+  check only ends it early by a mark or an update. That's proved of one link's evidence, a step at a time.
 - **Working links.** A check only finds a link alive or moved if it was served a page that differs from
   an invented address's at the top of its site and in its section, or if it cites a home page. That may
   rest on a probe that's shared between links, and the sharing is only tested. Each day of an update
@@ -157,7 +209,8 @@ restarts. proved.stet states them.
 - **Home pages.** A check only finds a link alive at another page if it fetched that site's `/`, and that
   didn't lead to the same path or fingerprint, or if the link cites a home page.
 - **Questions.** A page, a redirect, a 404, a 410 or an abandoned fetch never leads to a question about
-  another link. When else a person is asked is only tested.
+  another link. A new question dates from the report in which it's asked. When else a person is asked,
+  and when a question closes, are only tested.
 - **No link is lost.** Until it's removed, a link has a fetch open or waits at a site. A site where a due
   link waits offers a fetch as soon as it has rested and its open fetch has been reported. Any valid
   report is accepted, and the one that finds a link dead says so.
@@ -166,7 +219,7 @@ restarts. proved.stet states them.
 - **Rests.** A report starts a rest of at least the site gap, and no fetch is handed out for a site
   that's resting. A rest covers any Retry-After up to the policy's patience.
 - **Restarts.** Restoring what was saved keeps every link, its failures, the days on which it was seen
-  to have moved and the check that's under way, and shortens no rest.
+  to have moved, its open question and the check that's under way, and shortens no rest.
 
 Where the proofs stop:
 - They cover the calls that return. Some guards are only checked at run time: that a queued link exists,
@@ -188,9 +241,11 @@ Where the proofs stop:
 - Backing off, and that a site which refuses everything or is down gets no extra requests, against
   plain models.
 - Sharing probes, that a good snapshot is accepted and a damaged one refused, and that a restore keeps
-  the rest of the patrol's state, such as when each link is due.
+  the rest of the patrol's state, such as when each link is due and how it was ruled on.
+- The list's contents and order, when a retired link is revived, and what a kept link's checks lead to.
 - All of this together, from outside. A generated test runs 40 links for a year on an erratic web, with
   overlapping fetches, restarts, and blocks and outages that last for weeks. It checks each failure and
-  update against the visits, and at each wait that no link is overdue without cause.
-- The Go package and linkbot, with many goroutines, a real local server and a million links.
+  update against the visits, and at each wait that no link is overdue without cause. A second has a
+  person rule at random, and checks the list and each ruling against a plain model.
+- The Go package and linkbot, with many goroutines, a real local server and a million links and questions.
   test/hosts.sh runs those tests. It leaves an unproved build in go/patrol/lib, so build again to ship.
