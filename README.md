@@ -197,8 +197,9 @@ restarts. proved.stet states them.
 - **Rulings.** A ruling only settles open questions that were asked before its time, and that have its
   link or its reason. Each is then closed, and its link stands as the ruling says. No other link changes,
   and no due time or rest. A ruling adds no failure or day of a move, and has no link count as seen alive.
-  It's refused exactly if its time is in the future, and then changes nothing. One that names a link with
-  such a question settles it, unless it's an approval with no address. Finding a site's links is only tested.
+  One that's well formed is refused exactly if its time is in the future, and then changes nothing. One
+  that names a link with such a question settles it, unless it's an approval with no address. Finding a
+  site's links, and refusing a malformed ruling, are only tested.
 - **Retired and kept links.** A retired link is never marked dead or updated, and a check only takes it
   out of retirement by asking as `revived`. While a `keep` lasts, its question isn't asked again, and a
   check only ends it early by a mark or an update. That's proved of one link's evidence, a step at a time.
@@ -209,8 +210,8 @@ restarts. proved.stet states them.
 - **Home pages.** A check only finds a link alive at another page if it fetched that site's `/`, and that
   didn't lead to the same path or fingerprint, or if the link cites a home page.
 - **Questions.** A page, a redirect, a 404, a 410 or an abandoned fetch never leads to a question about
-  another link. A new question dates from the report in which it's asked. When else a person is asked,
-  and when a question closes, are only tested.
+  another link. If a report opens a question, or changes its reason or gives it an address, the question
+  dates from that report. When else a person is asked, and when a question closes, are only tested.
 - **No link is lost.** Until it's removed, a link has a fetch open or waits at a site. A site where a due
   link waits offers a fetch as soon as it has rested and its open fetch has been reported. Any valid
   report is accepted, and the one that finds a link dead says so.
