@@ -1,0 +1,115 @@
+// A site whose links were all kept for one trouble, and which then has a spell of another.
+
+import ../patrol { Patrol }
+import ../src/evidence { Reason }
+import ../src/policy { Policy }
+import ../src/response { Response }
+import ../src/web { code, page }
+import ./newspaper { Bot, day_of, on_day }
+
+const paper = "https://paper.example/"
+
+fn stories(count: Int = 2000) -> List<Text> { List.filled_by(count, i => "{paper}{i}") }
+
+// Every address gives the usual response, and the links are kept for it on day 40.
+fn kept_site(urls: [Text], usual: Response = code(403), reason: Reason = :blocked) -> Bot {
+  var bot = Bot.new(urls)
+  bot.run_on([("*", usual)], 40)
+  expect bot.rule_on_group(:keep, "paper.example", reason) == urls.sorted()
+  bot.given.clear()
+  bot
+}
+
+// Runs until day 405. Only the first request from this day on gets the odd response.
+fn Bot.run_with_one(edit self, odd: Response, from_day: Int, usual: Response = code(403)) {
+  var is_given = false
+  @run_against(405, (_, now, _) => {
+    if is_given or now < on_day(from_day) { return usual }
+    is_given = true
+    odd
+  })
+
+  expect is_given
+}
+
+fn Bot.expect_no_question(self) { expect @given.size == 0 and @patrol.questions().is_empty() }
+
+test "one timeout, server error or 429 doesn't undo the year" {
+  var bot = Bot { ..kept_site(stories()), restarts_daily: each(false, true) }
+  bot.run_with_one(each(:no_answer, code(500), code(429)), from_day: 100)
+  bot.expect_no_question()
+  bot.run_on([("*", code(403))], 450)
+  for url in stories() { bot.expect_asked(url, :blocked, 405, 407) }
+}
+
+test "nor does it on a site with few links" {
+  var bot = kept_site(stories(each(1, 3, 20)))
+  bot.run_with_one(:no_answer, from_day: 300)
+  bot.expect_no_question()
+}
+
+test "nor does one block, on a site that was kept for its outage" {
+  var bot = kept_site(stories(), usual: :no_answer, reason: :outage)
+  bot.run_with_one(code(403), from_day: 100, usual: :no_answer)
+  bot.expect_no_question()
+}
+
+test "nor do twenty days with no answer" {
+  var bot = kept_site(stories())
+  bot.run_against(405, (_, now, _) => if 100 <= day_of(now) < 120 { :no_answer } else { code(403) })
+  bot.expect_no_question()
+}
+
+test "short spells don't add up" {
+  var bot = kept_site(stories())
+  bot.run_against(405, (_, now, _) => {
+    code(if day_of(now) >= 60 and day_of(now) % 20 == 0 { 429 } else { 403 })
+  })
+
+  bot.expect_no_question()
+}
+
+test "a kept site that goes down for good reaches a person after the patience" {
+  var bot = Bot { ..kept_site(stories()), restarts_daily: each(false, true) }
+  bot.run_on([("*", code(403))], 100)
+  bot.run_on([("*", :no_answer)], 200)
+  for url in stories() { bot.expect_asked(url, :outage, 130, 132) }
+}
+
+test "a link that's added later is asked about alone" {
+  added = "{paper}new"
+  var bot = kept_site(stories())
+  bot.run_on([("*", code(403))], 200)
+  _ = bot.patrol.add(added, on_day(200))
+  bot.run_on([("*", code(403))], 405)
+  bot.expect_asked(added, :blocked, 200, 202)
+  expect bot.given.size == 1
+}
+
+test "a kept site's pages are marked dead if they go missing" {
+  var bot = kept_site(stories())
+  bot.run_on([("*", code(403))], 100)
+  bot.run_on([(paper, page(1))], 150)
+
+  // A link that was checked just before day 100 isn't due for a month.
+  for url in stories() { bot.expect_dead(url, 145) }
+  expect bot.given.values().map(given => day_of(given[0].at)).min() == 114
+}
+
+// It was saved before a site's kinds of trouble were told apart. Both sites have given 403 since
+// day 0, and their links were kept for that on day 40. The other site then had one timeout on day
+// 100, which sent its links to a person, who has just kept them for that outage.
+const old_snapshot: [u8] = embed "day-102.snapshot"
+
+test "a site in an older snapshot gets all of its patience" {
+  var bot = Bot { patrol: Patrol.restore(old_snapshot, Policy {}, on_day(102)), now: on_day(102) }
+  bot.run_against(200, (url, now, _) => {
+    if url.starts_with(paper) and day_of(now) < 110 { :no_answer } else { code(403) }
+  })
+
+  for i in 0..40 {
+    bot.expect_asked("https://other.example/{i}", :blocked, 132, 133)
+  }
+
+  expect bot.given.size == 40
+}
