@@ -3,7 +3,7 @@
 
 import random
 import ../patrol { Instruction, Patrol }
-import ../src/evidence { Question, Standing }
+import ../src/evidence { Question, Reason, Standing }
 import ../src/policy { day }
 import ../src/questions { Choice, GroupName, Ruling, Settled, Subject }
 import ./erratic { links, path_of, pick, site_of }
@@ -139,4 +139,10 @@ fn Person.note_settled(edit self, done: Settled, ruling: Ruling, standing: Stand
 // Whether the link was retired in the knowledge that it gives a page.
 pub fn Person.has_retired_for_good(self, link: Str) -> Bool {
   @retired.get(link)?.question.reason == :revived
+}
+
+// The reason that the link was kept for, while its year lasts.
+pub fn Person.kept_for(self, link: Str, now: Moment) -> Reason? {
+  note = try @kept.get(link)
+  if now < note.at + 365 * day { note.question.reason } else { none }
 }

@@ -60,9 +60,20 @@ fn World.report(edit self, fetch: Fetch, response: Response) {
   instructions = @patrol.report(fetch.ticket, response, @now)
   @check_new_failures(before)
   for instruction in instructions { @check(instruction) }
+  if instructions is [_, ..] {
+    // The first may be from a link's own check, and the rest are for the whole site.
+    for instruction in instructions[1..] { @check_patience(instruction.link, site_of(fetch.url)) }
+  }
+
   if edit @person is some(person) { person.hear(instructions, @patrol, @now) }
   if instructions is [_, second, ..] { @site_questions.push(second.decision) }
   @instructions.append(instructions)
+}
+
+// A kept link doesn't go to a person with its site if that has given its trouble in the last month.
+fn World.check_patience(self, link: Str, site: Str) {
+  kept = @person?.kept_for(link, @now) else return
+  if @visits.last_trouble(site, kept) is some(time) { expect @now - time > 30 * day }
 }
 
 fn expect_enough_days(times: [Moment]) {

@@ -2,7 +2,7 @@
 
 import ../patrol { Patrol }
 import ../src/evidence { Reason }
-import ../src/policy { Policy }
+import ../src/policy { Policy, day }
 import ../src/response { Response }
 import ../src/web { code, page }
 import ./newspaper { Bot, day_of, on_day }
@@ -112,4 +112,49 @@ test "a site in an older snapshot gets all of its patience" {
   }
 
   expect bot.given.size == 40
+}
+
+table Trouble | reason: Reason | response: Response {
+  forbidden   | :blocked       | code(403)
+  captcha     | :blocked       | :blocked
+  too_many    | :throttled     | code(429)
+  crashing    | :outage        | code(500)
+  silent      | :outage        | :no_answer
+}
+
+type Days = Int where 1 <= it <= 40
+
+data Spell { trouble: Trouble, days: Days, restarts_daily: Bool }
+
+// The site gets about a request a day, so none of these links has two turns, and each question is
+// about the whole site.
+test "a kept site is asked about just when other trouble has lasted for the patience" (
+  usual: Trouble,
+  spells: [Spell; 6],
+) {
+  urls = stories(300)
+  var bot = kept_site(urls, usual.response, usual.reason)
+  var other_since: Moment? = none, expected: (Moment, Reason)? = none
+  for Spell { trouble, days, restarts_daily } in spells {
+    bot.restarts_daily = restarts_daily
+    bot.run_against(day_of(bot.now) + days, (_, now, _) => {
+      other_since = if trouble.reason == usual.reason { none } else { other_since else now }
+      if expected is none and other_since is some(since) and now - since >= 30 * day {
+        expected = (now, trouble.reason)
+      }
+
+      trouble.response
+    })
+
+    if expected is some((time, reason)) {
+      for url in urls {
+        bot.expect_asked(url, reason, day_of(time), day_of(time) + 1)
+      }
+
+      expect bot.given.all((_, given) => given[0].at == time)
+      return
+    }
+
+    bot.expect_no_question()
+  }
 }

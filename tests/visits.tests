@@ -1,6 +1,7 @@
 // What a bot has fetched from the erratic web, and what an onlooker could conclude from that.
 
 import url
+import ../src/evidence { Reason }
 import ../src/policy { day }
 import ../src/response { Response }
 import ../src/web { code }
@@ -11,13 +12,26 @@ pub data Visit { url: Text, response: Response, at: Moment }
 pub type Visits {
   by_path: Map<Text, List<Visit>> = Map(),
   times_by_site: Map<Text, List<Moment>> = Map(),
+  // When each site last gave each kind of trouble.
+  troubles: Map<(Text, Reason), Moment> = Map(),
 }
 
 pub fn Visits.new() -> Visits { Visits {} }
 
 pub fn Visits.add(edit self, take visit: Visit) {
   @times_by_site.get_or_insert(site_of(visit.url), []).push(visit.at)
+  if trouble_of(visit) is some(reason) { @troubles[(site_of(visit.url), reason)] = visit.at }
   @by_path.get_or_insert(path_of(visit.url), []).push(visit)
+}
+
+fn trouble_of(visit: Visit) -> Reason? {
+  if [code(403), :blocked].has(visit.response) { return :blocked }
+  if [code(500), :no_answer].has(visit.response) { return :outage }
+  if status_of(visit.response) == 429 { :throttled } else { none }
+}
+
+pub fn Visits.last_trouble(self, site: Str, reason: Reason) -> Moment? {
+  @troubles.get((site, reason))
 }
 
 pub fn Visits.last_time(self, link: Str) -> Moment? { (try @by_path.get(path_of(link))).last()?.at }
