@@ -1,11 +1,12 @@
 # Notes
 
 ## Open questions about the spec
-- **Should an `unrecorded` question give the address that its link had moved to?** Not here, since an
-  earlier release may have taken a home page for a move. So it can't be approved. Nor is its reason known,
-  so after `keep` the link's trouble is asked about once more, with its reason and any address.
-- **Should a kept link that has since been found alive get its 30 days of patience, once the 365 have run
-  out?** Not here. The first check of its own that finds the old trouble asks, however much later that is.
+- **Should a kept link's own patience start again when its site gives the kept trouble to another link?** Not
+  here. So a link can be asked about alone if two of its turns in a row meet other trouble, 30 days or more
+  apart, even if one was lost to a comparison. On a site that gets one request a day, they can be months apart.
+- **When did other trouble begin, in a snapshot that didn't record it?** Here, at the site's first bad
+  response after the restore. So if a site was already down, its kept links can be asked about up to the
+  patience later than its others.
 
 ## Rules that must always hold
 1. A link is marked dead only after the required failures, on separate days, with no success between
@@ -24,6 +25,9 @@
 11. An approval only returns an address that the link's checks found and haven't contradicted since, and
     never a home page.
 12. A ruling is never evidence for a mark or an update, and a retired link gets neither.
+13. While a site goes on giving the trouble that its links were kept for, a spell of other trouble that's
+    shorter than the policy's patience never sends them all back to a person.
+14. A kept site that goes down for good still reaches a person, after the policy's patience.
 
 ## Other rules
 - A site is a host name without a leading `www.`, whatever the scheme or port. So `a.example.org` and
@@ -57,6 +61,9 @@
   one in a row, up to a day.
 - After 12 or more of those in a row, over at least the policy's patience, every link that waits at the
   site goes to a person. Unless the last was throttling, two comparisons must have failed too.
+- While its 365 days last, a link that was kept as `blocked`, `throttled` or `outage` only goes with them
+  once other trouble has lasted for the patience. That runs from the first bad response since the site last
+  gave the kept kind, and the other two kinds count together. A question gives the latest response's reason.
 - After two blocks or errors, a comparison takes the next link's turn: first the link that last worked at
   the site, then each home page that hasn't just failed, then other links that worked. A site has a home
   page for each scheme, port and `www.` that its links use. With few links due, blocks are waited out for
@@ -107,6 +114,10 @@
   blocked or down, and when a check finds the link missing, alive, or at a home page or an error page. It
   keeps it through any other block, outage or unverified check. It never gets it back, and a later `gone`
   or `keep` takes it to have had none.
+- An `unrecorded` question gives no address, so it can't be approved. After `keep`, the link's trouble is
+  asked about once more, with its reason and any address.
+- Once a kept link's 365 days are over, the first check of its own that finds the old trouble asks, even if
+  the link has been found alive since.
 - A retired link never stands in for a home page, and isn't asked about along with its site.
 - A kept link's trouble is the reason and address that a person would be asked about. A turn that's lost to
   a comparison can be that trouble too, but once the 365 days are over it's no reason to ask at once.

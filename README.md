@@ -47,6 +47,11 @@ line by its number on standard error, and skips it. Giving the same file again s
 | approve | moved | It's like a link that was updated. Only a question that still has a new address is settled. |
 | keep | kept | Its failures are cleared, but it doesn't count as seen alive. For 365 days from the ruling's time, the same reason and new address aren't asked about, and a check that finds them leaves it `kept` for another month. After that, the next such check asks. Anything else counts as it would for a working link. A mark, an update or a later ruling ends the 365 days. |
 
+A link that was kept as `blocked`, `throttled` or `outage` only goes to a person along with its whole site once
+other trouble has lasted there for 30 days, with no response of the kept kind among them. So one timeout at
+a site that refuses the bot asks nothing, and if that site goes down for good, all of its links are asked
+about 30 days later.
+
 A question is open until it's ruled on or replaced by a later one, or its link is removed, marked dead,
 updated or found alive. Being found alive doesn't close `revived`. A question loses its new address once a
 check finds the link missing or leading anywhere else. A ruling leaves due times and rests alone, and

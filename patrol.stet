@@ -621,9 +621,16 @@ fn Patrol.refer_links_at(edit self, site: Str, reason: Reason, now: Moment) -> L
     @has_same_evidence(old self, url) and @check_of(url) == (old self).check_of(url)
   }
 
+  pace = @schedule.pace(site)
   var instructions = List<Instruction>()
   for url in @schedule.links_waiting_at(site) {
     edit link = @links.get(url) else panic("a link leaves the schedule when it's removed")
+
+    // The trouble that a person has ruled on doesn't count toward the patience for any other.
+    if link.evidence.kept_for(now) is some(kept) and pace.may_still_have(kept, now, @policy) {
+      continue
+    }
+
     if link.evidence.refer(reason, now) is some(decision) {
       link.note(decision, now)
       instructions.push(Instruction { link: url, decision })

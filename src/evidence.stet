@@ -351,6 +351,12 @@ fn Evidence.is_kept(self, question: Question, at: Moment) -> Bool {
   @kept_until(question) is some(until) and at < until
 }
 
+// The reason that a person kept the link for, while that ruling lasts.
+pub fn Evidence.kept_for(self, at: Moment) -> Reason? {
+  :keep(keep) = try @ruled?.value else return none
+  if at < keep.until { keep.question.reason } else { none }
+}
+
 fn Evidence.stand_as_kept(edit self) {
   @standing = :kept
   @is_gathering = false

@@ -20,7 +20,20 @@ pub type Pace {
 pub Pace is Bytes
 
 // A run of bad responses with no good one among them.
-data Trouble { since: Moment, strikes: Int, reason: Reason } where 1 <= strikes <= max_strikes
+data Trouble { since: Moment, strikes: Int, reason: Reason, absences: Absences = Absences {} }
+  where 1 <= strikes <= max_strikes
+
+// For each kind of trouble, when the run first had another since it last had that one, if it has.
+// An older snapshot has none, so they begin with its site's next bad response.
+data Absences { blocked: Moment? = none, throttled: Moment? = none, outage: Moment? = none }
+
+fn Absences.after(self, reason: Reason, now: Moment) -> Absences {
+  Absences {
+    blocked: if reason is :blocked { none } else { @blocked else now },
+    throttled: if reason is :throttled { none } else { @throttled else now },
+    outage: if reason is :outage { none } else { @outage else now },
+  }
+}
 
 pub fn Pace.new() -> Pace { Pace {} }
 
@@ -32,9 +45,11 @@ pub fn Pace.record(edit self, address: Address, response: Response, now: Moment,
   }
 
   if trouble_in(response) is some(reason) {
-    @trouble = match @trouble {
-      some(run) => Trouble { since: run.since, strikes: min(run.strikes + 1, max_strikes), reason }
-      none => Trouble { since: now, strikes: 1, reason }
+    @trouble = Trouble {
+      since: @trouble?.since else now,
+      strikes: min(@strikes() + 1, max_strikes),
+      reason,
+      absences: (@trouble?.absences else Absences {}).after(reason, now),
     }
   } else if shows_health(address, response) {
     @trouble = none
@@ -60,6 +75,20 @@ fn Pace.backoff(self) -> Duration {
 pub fn Pace.lasting_trouble(self, now: Moment, policy: Policy) -> Reason? {
   run = try @trouble
   if run.strikes == max_strikes and now - run.since >= policy.patience { run.reason } else { none }
+}
+
+// Whether this kind of trouble may still be what's wrong, since no other has taken its place for as
+// long as the patience.
+pub fn Pace.may_still_have(self, kind: Reason, now: Moment, policy: Policy) -> Bool {
+  run = @trouble else return false
+  absent_since = match kind {
+    :blocked => run.absences.blocked
+    :throttled => run.absences.throttled
+    :outage => run.absences.outage
+    else => return false
+  }
+
+  now - (absent_since else now) < policy.patience
 }
 
 pub fn trouble_in(response: Response) -> Reason? {

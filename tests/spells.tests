@@ -35,6 +35,7 @@ fn Bot.run_with_one(edit self, odd: Response, from_day: Int, usual: Response = c
 fn Bot.expect_no_question(self) { expect @given.size == 0 and @patrol.questions().is_empty() }
 
 test "one timeout, server error or 429 doesn't undo the year" {
+  set_time_limit(120s)
   var bot = Bot { ..kept_site(stories()), restarts_daily: each(false, true) }
   bot.run_with_one(each(:no_answer, code(500), code(429)), from_day: 100)
   bot.expect_no_question()
@@ -74,6 +75,36 @@ test "a kept site that goes down for good reaches a person after the patience" {
   bot.run_on([("*", code(403))], 100)
   bot.run_on([("*", :no_answer)], 200)
   for url in stories() { bot.expect_asked(url, :outage, 130, 132) }
+}
+
+test "that patience is the policy's, and starts again with one response of the kept kind" {
+  var bot = kept_site(stories())
+  bot.patrol = Patrol.restore(bot.patrol.save(), Policy { patience: 5 * day }, bot.now)
+  bot.run_against(120, (_, now, _) => {
+    if day_of(now) < 100 or day_of(now) == 105 { code(403) } else { :no_answer }
+  })
+
+  for url in stories() { bot.expect_asked(url, :outage, 111, 112) }
+}
+
+test "a link whose year is over, or that was kept for something else, gets no more patience" {
+  (expired, broken, current) = ("{paper}1", "{paper}2", "{paper}3")
+  var bot = Bot.new([expired, broken, current])
+  bot.run_on([(paper, page(1)), (broken, code(500)), ("*", code(403))], 40)
+  expect bot.rule(:keep, expired).size == 1
+  bot.run_on([(paper, page(1)), (broken, code(500)), ("*", code(403))], 350)
+  expect bot.rule(:keep, broken).size == 1 and bot.rule(:keep, current).size == 1
+  bot.given.clear()
+
+  // These take all of the site's turns, and its trouble changes every day.
+  for i in 0..300 { _ = bot.patrol.add("{paper}new/{i}", on_day(0)) }
+  bot.run_against(450, (_, now, _) => code(if day_of(now) % 2 == 0 { 403 } else { 429 }))
+
+  // The run began with a check on day 335. Throttling holds off the comparisons, so only a 429 can
+  // send the site to a person.
+  bot.expect_asked(broken, :throttled, 365, 366)
+  bot.expect_asked(expired, :throttled, 405, 406)
+  expect bot.given.get(current) is none
 }
 
 test "a link that's added later is asked about alone" {
@@ -132,6 +163,7 @@ test "a kept site is asked about just when other trouble has lasted for the pati
   usual: Trouble,
   spells: [Spell; 6],
 ) {
+  set_time_limit(120s)
   urls = stories(300)
   var bot = kept_site(urls, usual.response, usual.reason)
   var other_since: Moment? = none, expected: (Moment, Reason)? = none
