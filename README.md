@@ -208,6 +208,11 @@ restarts. proved.stet states them.
 - **Retired and kept links.** A retired link is never marked dead or updated, and a check only takes it
   out of retirement by asking as `revived`. While a `keep` lasts, its question isn't asked again, and a
   check only ends it early by a mark or an update. That's proved of one link's evidence, a step at a time.
+- **Kept sites.** While its 365 days last, a kept link isn't asked about along with its site, other than in
+  a turn of its own, if its kind of trouble counts as going on there. A kind does from when the site gives
+  it, until the patience has passed since a response of another kind or the run of bad responses has ended.
+  That's proved a response at a time. Which kind a response is, that a restart keeps those times, and that
+  the links are asked about once the patience is over, are only tested.
 - **Working links.** A check only finds a link alive or moved if it was served a page that differs from
   an invented address's at the top of its site and in its section, or if it cites a home page. That may
   rest on a probe that's shared between links, and the sharing is only tested. Each day of an update
@@ -249,6 +254,8 @@ Where the proofs stop:
 - Sharing probes, that a good snapshot is accepted and a damaged one refused, and that a restore keeps
   the rest of the patrol's state, such as when each link is due and how it was ruled on.
 - The list's contents and order, when a retired link is revived, and what a kept link's checks lead to.
+- That a kept site's links are all asked about at the response that makes other trouble 30 days old, and no
+  sooner, on drawn spells of trouble with restarts.
 - All of this together, from outside. A generated test runs 40 links for a year on an erratic web, with
   overlapping fetches, restarts, and blocks and outages that last for weeks. It checks each failure and
   update against the visits, and at each wait that no link is overdue without cause. A second has a

@@ -510,6 +510,18 @@ export fn Patrol.report(
     every given in result { given.link == (old @requests).get(ticket)?.link }
   }
 
+  // And it sends none that's kept for trouble that may still be what's wrong at its site.
+  claim if succeeds and (old @requests).get(ticket) is some(request) {
+    every given in result {
+      given.link == request.link
+        or not @is_kept_for_trouble_at(
+          request.address.site,
+          given.link,
+          (old self).end_of(ticket, now),
+        )
+    }
+  }
+
   // The bot is told of each link that's found dead.
   claim if succeeds {
     every url: Text {
@@ -612,6 +624,7 @@ fn Patrol.end_inquiry(edit self, request: Request) {
 // to be checked and to reach a person by itself.
 fn Patrol.refer_links_at(edit self, site: Str, reason: Reason, now: Moment) -> List<Instruction> {
   claim every given in result { given.decision is :ask(_) }
+  claim every given in result { not @is_kept_for_trouble_at(site, given.link, now) }
   claim every url: Text {
     @question_of(url) == (old self).question_of(url)
       or @question_of(url) == Asked { question: Question { reason }, at: now }
@@ -624,6 +637,16 @@ fn Patrol.refer_links_at(edit self, site: Str, reason: Reason, now: Moment) -> L
   pace = @schedule.pace(site)
   var instructions = List<Instruction>()
   for url in @schedule.links_waiting_at(site) {
+    invariant every given in instructions { not @is_kept_for_trouble_at(site, given.link, now) }
+    invariant every other: Text {
+      @question_of(other) == (old self).question_of(other)
+        or @question_of(other) == Asked { question: Question { reason }, at: now }
+    }
+
+    invariant every other: Text {
+      @has_same_evidence(old self, other) and @check_of(other) == (old self).check_of(other)
+    }
+
     edit link = @links.get(url) else panic("a link leaves the schedule when it's removed")
 
     // The trouble that a person has ruled on doesn't count toward the patience for any other.

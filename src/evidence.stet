@@ -428,6 +428,9 @@ pub fn Evidence.approve(edit self, new_url: Str) {
 // Takes in a person's ruling, as of `time`, that the citation works despite this question.
 pub fn Evidence.keep(edit self, question: Question, time: Moment) {
   claim @ruled?.value == Ruled.keep(Keep { question, until: time + 365 * 24h })
+  claim every at: Moment {
+    @kept_for(at) == if at < time + 365 * 24h { question.reason } else { none }
+  }
 
   @failures = Streak.new()
   @ruled = Box.of(Ruled.keep(Keep { question, until: time + keep_period }))

@@ -44,6 +44,20 @@ pub fn Pace.record(edit self, address: Address, response: Response, now: Moment,
     @rests_until is some(end) and end >= now + min(answer.retry_after, policy.patience)
   }
 
+  // A kind of trouble counts as going on from when it's given, until the patience has passed since
+  // a response of another kind.
+  claim if trouble_in(response) is some(given) and policy.patience > 0s {
+    every time: Moment {
+      @may_still_have(given, time, policy) and every kind: Reason {
+        if (old self).may_still_have(kind, time, policy) and time - now < policy.patience {
+          @may_still_have(kind, time, policy)
+        }
+      }
+    }
+  }
+
+  claim trouble_in(response) is not none or @trouble is none or @trouble == old @trouble
+
   if trouble_in(response) is some(reason) {
     @trouble = Trouble {
       since: @trouble?.since else now,

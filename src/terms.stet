@@ -136,6 +136,13 @@ spec fn is_new_or_left(open: Asked?, before: Asked?, time: Moment) -> Bool {
       and (asked.question.new_url is none or asked.question.new_url == earlier.question.new_url))
 }
 
+// Whether a person has kept the link for trouble that may still be what's wrong at this site.
+pub spec fn Patrol.is_kept_for_trouble_at(self, site: Str, url: Str, now: Moment) -> Bool {
+  @links.get(url) is some(link)
+    and link.evidence.kept_for(now) is some(kept)
+    and @schedule.pace(site).may_still_have(kept, now, @policy)
+}
+
 // The link has an open question from before the ruling's time, of a kind that the ruling answers.
 pub spec fn Patrol.is_open_to(self, ruling: Ruling, url: Str) -> Bool {
   asked = @question_of(url) else return false
