@@ -26,7 +26,8 @@
     never a home page.
 12. A ruling is never evidence for a mark or an update, and a retired link gets neither.
 13. While a site goes on giving the trouble that its links were kept for, a spell of other trouble that's
-    shorter than the policy's patience never sends them all back to a person.
+    shorter than the policy's patience never sends them all back to a person. A link's own turns can still
+    lead to a question about it.
 14. A kept site that goes down for good still reaches a person, after the policy's patience.
 
 ## Other rules

@@ -211,8 +211,8 @@ restarts. proved.stet states them.
 - **Kept sites.** While its 365 days last, a kept link isn't asked about along with its site, other than in
   a turn of its own, if its kind of trouble counts as going on there. A kind does from when the site gives
   it, until the patience has passed since a response of another kind or the run of bad responses has ended.
-  That's proved a response at a time. Which kind a response is, that a restart keeps those times, and that
-  the links are asked about once the patience is over, are only tested.
+  That's proved a response at a time. Which kind a response is, what ends a run, that those times are kept
+  between reports and over a restart, and that the links are asked about in the end, are only tested.
 - **Working links.** A check only finds a link alive or moved if it was served a page that differs from
   an invented address's at the top of its site and in its section, or if it cites a home page. That may
   rest on a probe that's shared between links, and the sharing is only tested. Each day of an update
