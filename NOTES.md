@@ -1,12 +1,13 @@
 # Notes
 
 ## Open questions about the spec
-- **Should a kept link's own patience start again when its site gives the kept trouble to another link?** Not
-  here. So a link can be asked about alone if two of its turns in a row meet other trouble, 30 days or more
-  apart, even if one was lost to a comparison. On a site that gets one request a day, they can be months apart.
-- **When did other trouble begin, in a snapshot that didn't record it?** Here, at the site's first bad
-  response after the restore. So if a site was already down, its kept links can be asked about up to the
-  patience later than its others.
+- **May anything be fetched before a link that was asked for?** The ticket says that the next fetch is its own,
+  but rules 3, 4, 7 and 14 outrank that. So it waits for its site's open fetch and rest, while other sites
+  carry on, even with links that were asked for later. And a comparison can go first if many requested links
+  meet blocks or errors at one site, as the other rules below say.
+- **Should requests ever give way to a link that has waited too long?** Not here, as the ticket says. So if a
+  bot asks as fast as a site can be visited, its other links wait until the asking stops. At a site that
+  throttles the bot or fails its comparisons, one request a day is enough for that.
 
 ## Rules that must always hold
 1. A link is marked dead only after the required failures, on separate days, with no success between
@@ -29,6 +30,9 @@
     shorter than the policy's patience never sends them all back to a person. A link's own turns can still
     lead to a question about it.
 14. A kept site that goes down for good still reaches a person, after the policy's patience.
+15. Asking for a check changes no link's evidence, question or ruling, and no other link's due time.
+16. A request for a check isn't lost until its link has been checked or removed.
+17. A patrol that's never asked for a check behaves as if it couldn't be.
 
 ## Other rules
 - A site is a host name without a leading `www.`, whatever the scheme or port. So `a.example.org` and
@@ -65,6 +69,10 @@
 - While its 365 days last, a link that was kept as `blocked`, `throttled` or `outage` only goes with them
   once other trouble has lasted for the patience. That runs from the first bad response since the site last
   gave the kept kind, and the other two kinds count together. A question gives the latest response's reason.
+  If a snapshot didn't record when other trouble began, it runs from the first bad response after the restore.
+- A kept link's own patience doesn't start again when its site gives the kept trouble to another link. So it
+  can be asked about alone if two of its turns in a row meet other trouble, 30 days or more apart, even if one
+  was lost to a comparison.
 - After two blocks or errors, a comparison takes the next link's turn: first the link that last worked at
   the site, then each home page that hasn't just failed, then other links that worked. A site has a home
   page for each scheme, port and `www.` that its links use. With few links due, blocks are waited out for
@@ -80,6 +88,12 @@
 - If a comparison fails, the link whose turn it took counts as having met the same trouble, unless it's
   on its way to being marked dead or updated. It gets its place back as soon as the site serves anything,
   and never loses two turns in a row.
+- A comparison only goes ahead of a requested link if another link is due at its site, and requested links
+  have had bad responses there since an ordinary link's last turn. Those responses and the requested links
+  that still wait there have to number more than 6. If a comparison fails in a requested link's turn, that
+  says nothing about the link, which goes next.
+- A requested link that was already due keeps its due time. Requests go in the order of the calls, whatever
+  their times. A ruling doesn't end one, and nor does a fetch of its page for comparison or for another link.
 - Retry-After is followed up to the policy's patience.
 - Until a ruling, a person is asked once about a link that stays in question. It stays on patrol, as a
   dead one does, and can still be marked dead or updated. Only its last check decides whether it's next
@@ -131,8 +145,10 @@
 - linkbot doesn't fetch loopback or private addresses unless it's told to, and reports them as blocked.
 - linkbot refuses a run that's no longer than the site gap, in which it could fetch nothing.
 - linkbot won't list the questions during another run, whose own questions would be missing from the list.
-  Nor will it list and apply rulings in one run.
+  Nor will it list in the same run as it applies rulings or asks for checks.
 - A ruling is bad if it has no time, or names a link along with a site or a reason. For linkbot, so is a
   line with any other field. It ignores blank lines, and a bad line doesn't change its exit code.
 - linkbot skips a ruling whose time is in the future, but doesn't remember that. So the same line can
   settle questions once its time has come.
+- linkbot only prints the links in this run's `-check` file, though an earlier run's requests still go first.
+  Giving the file again asks again for those that have been checked.
