@@ -1,13 +1,17 @@
 // Decides whose turn it is. Each link waits at the site that its next request goes to, and each
-// site serves one request at a time, for the link that has been due the longest.
+// site serves one request at a time, for the link that has been due the longest. A link that's
+// given a rank goes ahead of those that have none, on any site, and the lowest rank goes first.
 
 import sorted { SortedMap }
+import ./lane { Entry, Lane }
 import ./pace { Pace }
 
 pub type Schedule {
   sites: Map<Text, Site> = Map(),
   // Each site that could start a request, under the time from which it could.
   agenda: SortedMap<(Moment, Text), ()> = SortedMap.new(),
+  // Those of them where a link with a rank waits.
+  lane: Lane = Lane.new(),
 }
   claim @agenda.is_valid()
   claim every entry in @agenda.entries() {
@@ -17,6 +21,7 @@ pub type Schedule {
   }
   claim every name, site in @sites {
     site.queue.is_valid()
+      and site.ranked.is_valid()
       and site.listed_at == site.ready_at()
       and if site.listed_at is some(time) { @agenda.has((time, name)) }
   }
@@ -25,6 +30,8 @@ type Site {
   pace: Pace = Pace.new(),
   // Each link that waits here, under the time when it was due.
   queue: SortedMap<(Moment, Text), ()> = SortedMap.new(),
+  // Those of them that have a rank, under that.
+  ranked: SortedMap<(Int, Moment, Text), ()> = SortedMap.new(),
   // Whether a request has been handed out and not yet reported.
   is_open: Bool = false,
   // Its time on the agenda.
@@ -42,6 +49,23 @@ fn Site.ready_at(self) -> Moment? {
   if @is_open { return none }
   (due, _) = (try @queue.first()).key
   max(due, @pace.rests_until else due)
+}
+
+fn Site.lane_entry(self, name: Str) -> Entry? {
+  rank = (try @ranked.first()).key.0
+  Entry { site: name, time: try @listed_at, rank }
+}
+
+// The rank, due time and link of the one that goes next here.
+fn Site.first_in_line(self) -> (Int?, Moment, Text) {
+  if @ranked.first()?.key is some((rank, due, link)) { return (rank, due, link) }
+  (due, link) = @queue.first()?.key else panic("a site on the agenda has a queue")
+  (none, due, link)
+}
+
+fn Site.remove(edit self, link: Str, due: Moment, rank: Int?) {
+  _ = @queue.remove((due, link))
+  if rank is some(number) { _ = @ranked.remove((number, due, link)) }
 }
 
 pub fn Schedule.new() -> Schedule { Schedule {} }
@@ -80,30 +104,36 @@ pub proof fn waiting_link_is_offered(schedule: Schedule, name: Str, link: Str, d
 inline fn Schedule.change_site(edit self, name: Str, change: fn(edit Site)) {
   edit site = @sites.get_or_insert(name, Site {})
   if site.listed_at is some(before) { _ = @agenda.remove((before, name)) }
+  if site.lane_entry(name) is some(before) { @lane.remove(before) }
   change(edit site)
   site.listed_at = site.ready_at()
   if site.listed_at is some(after) { _ = @agenda.put((after, name), ()) }
+  if site.lane_entry(name) is some(after) { @lane.add(after) }
 }
 
-pub fn Schedule.enqueue(edit self, name: Str, link: Str, due: Moment) {
+pub fn Schedule.enqueue(edit self, name: Str, link: Str, due: Moment, rank: Int? = none) {
   claim every any_site: Text { @agrees_on(old self, any_site) }
   claim @has_waiting(name, link, due)
   claim every any_link: Text { @keeps_places(old self, any_link) }
 
-  @change_site(name, (edit site) => { _ = site.queue.put((due, link), ()) })
+  @change_site(name, (edit site) => {
+    _ = site.queue.put((due, link), ())
+    if rank is some(number) { _ = site.ranked.put((number, due, link), ()) }
+  })
 }
 
-pub fn Schedule.dequeue(edit self, name: Str, link: Str, due: Moment) {
+pub fn Schedule.dequeue(edit self, name: Str, link: Str, due: Moment, rank: Int? = none) {
   claim every any_site: Text { @agrees_on(old self, any_site) }
   claim every other: Text { other == link or @keeps_places(old self, other) }
 
-  @change_site(name, (edit site) => { _ = site.queue.remove((due, link)) })
+  @change_site(name, (edit site) => site.remove(link, due, rank))
 }
 
 // When `start` will next have a request, unless something else changes first.
 pub fn Schedule.next_start(self) -> Moment? { (try @agenda.first()).key.0 }
 
-// Opens the request that has been ready for the longest, if any is ready.
+// Opens a request, if any is ready. It's the one with the lowest rank, or else the one that has
+// been ready for the longest.
 pub fn Schedule.start(edit self, now: Moment) -> Turn? {
   claim (result is not none) == ((old self).next_start() is some(time) and time <= now)
   claim if result is some(turn) {
@@ -119,13 +149,13 @@ pub fn Schedule.start(edit self, now: Moment) -> Turn? {
 
   claim every link: Text { result?.link == link or @keeps_places(old self, link) }
 
-  (ready_at, name) = copy (try @agenda.first()).key
+  (ready_at, longest_ready) = copy (try @agenda.first()).key
   if ready_at > now { return none }
 
-  (due, link) =
-    copy @sites.get(name)?.queue.first()?.key else panic("a site on the agenda has a queue")
+  name = @lane.first_ready(now)?.site else longest_ready
+  (rank, due, link) = @sites.get(name)?.first_in_line() else panic("a site that's listed is known")
   @change_site(name, (edit site) => {
-    _ = site.queue.remove((due, link))
+    site.remove(link, due, rank)
     site.is_open = true
   })
 

@@ -35,3 +35,73 @@ test "a link that leaves the queue isn't served" {
   schedule.dequeue("a.org", "a1", at(0))
   expect schedule.next_start() is none
 }
+
+test "a link with a rank goes ahead on any site, but waits for its own site's rest" {
+  var schedule = Schedule.new()
+  schedule.enqueue("a.org", "oldest", at(0))
+  schedule.enqueue("b.org", "older", at(1))
+  schedule.enqueue("b.org", "second", at(5), rank: 2)
+  schedule.enqueue("c.org", "first", at(5), rank: 1)
+  schedule.finish("c.org", resting_until(20))
+  expect schedule.start(at(19))?.link == "second"
+  expect schedule.start(at(20))?.link == "first"
+  expect schedule.start(at(20))?.link == "oldest"
+  expect schedule.start(at(20)) is none
+}
+
+type SiteNumber = Int where 0 <= it < 4
+type Second = Int where 0 <= it < 10
+
+type Step =
+  | enqueue(SiteNumber, Second, Second?)
+  | dequeue(Second)
+  | start(Second)
+  | finish(SiteNumber, Second)
+
+data Waiting { site: Text, link: Text, due: Moment, rank: Int? }
+
+// A plain model, which searches all of the links for each turn.
+data Model {
+  waiting: List<Waiting> = [],
+  open: Set<Text> = Set(),
+  rests: Map<Text, Moment> = Map(),
+}
+
+fn Model.ready_at(self, site: Str) -> Moment {
+  due = @waiting.filter(w => w.site == site).map(w => w.due).min() else panic("a link waits there")
+  max(due, @rests.get(site) else due)
+}
+
+fn Model.start(edit self, now: Moment) -> Turn? {
+  ready = @waiting.filter(w => not @open.has(w.site) and @ready_at(w.site) <= now)
+  first = try ready.min_by(
+    w => (w.rank is none, w.rank else 0, @ready_at(w.site), w.site[..], w.due, w.link[..])
+  )
+
+  @waiting.retain(w => w.link != first.link)
+  @open.add(first.site)
+  Turn { site: first.site, link: first.link }
+}
+
+test "the turns match a plain model, even if the clock jumps about" (rounds: List<[Step; 8]>) {
+  var schedule = Schedule.new(), model = Model {}
+  for i, step in rounds.flat_map(round => copy round[..]) {
+    match step {
+      :enqueue(site, due, urgency) => {
+        rank = urgency.map(number => number * 1_000_000 + i)
+        schedule.enqueue("{site}", "{i}", at(due), rank)
+        model.waiting.push(Waiting { site: "{site}", link: "{i}", due: at(due), rank })
+      }
+      :dequeue(position) => if position < model.waiting.size {
+        Waiting { site, link, due, rank } = model.waiting.remove(position)
+        schedule.dequeue(site, link, due, rank)
+      }
+      :start(now) => { expect schedule.start(at(now)) == model.start(at(now)) }
+      :finish(site, end) => {
+        schedule.finish("{site}", resting_until(end))
+        model.open.swap_remove("{site}")
+        model.rests["{site}"] = at(end)
+      }
+    }
+  }
+}

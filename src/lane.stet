@@ -1,0 +1,43 @@
+// The sites where a link waits to go ahead of the others. It finds the lowest rank among those that
+// are ready, without going through all that are resting.
+
+import sorted { SortedMap }
+
+// A site, the time from which it could start a request, and the lowest rank that waits there.
+pub data Entry { site: Text, time: Moment, rank: Int }
+
+pub type Lane {
+  resting: SortedMap<(Moment, Int, Text), ()> = SortedMap.new(),
+  // The entries whose time had come when they were last looked at.
+  ready: SortedMap<(Int, Moment, Text), ()> = SortedMap.new(),
+}
+  claim @resting.is_valid() and @ready.is_valid()
+
+pub fn Lane.new() -> Lane { Lane {} }
+
+pub fn Lane.add(edit self, entry: Entry) {
+  _ = @resting.put((entry.time, entry.rank, entry.site), ())
+}
+
+pub fn Lane.remove(edit self, entry: Entry) {
+  _ = @resting.remove((entry.time, entry.rank, entry.site))
+  _ = @ready.remove((entry.rank, entry.time, entry.site))
+}
+
+// The entry with the lowest rank, of those whose time has come.
+pub fn Lane.first_ready(edit self, now: Moment) -> Entry? {
+  while @resting.first() is some(first) and first.key.0 <= now {
+    (time, rank, site) = copy first.key
+    _ = @resting.remove((time, rank, site))
+    _ = @ready.put((rank, time, site), ())
+  }
+
+  loop {
+    (rank, time, site) = copy (try @ready.first()).key
+    if time <= now { return Entry { site, time, rank } }
+
+    // The clock has been set back.
+    _ = @ready.remove((rank, time, site))
+    _ = @resting.put((time, rank, site), ())
+  }
+}
