@@ -31,6 +31,8 @@ pub type Patrol {
   schedule: Schedule = Schedule.new(),
   requests: Map<Int, Request> = Map(),
   next_ticket: Int = 1,
+  // No link has a higher rank. This isn't saved.
+  last_rank: Int = 0,
   probes: Probes = Probes.new(),
   // By site, the link that last worked there, or the next to try if that has closed.
   witnesses: Map<Text, Witness> = Map(),
@@ -115,6 +117,8 @@ type Link {
   ticket: Int? = none,
   // The question about it that's open. Read it by `open_question`.
   asked: Box<Asked>? = none,
+  // Its place among the links that are to be checked now, until that check has ended.
+  rank: Int? = none,
 }
 
 Link is Bytes
@@ -137,7 +141,8 @@ pub data Fetch { ticket: Int, site: Text, url: Text }
 // Tells the bot what to do about a link, which is spelled as it was added.
 pub data Instruction { link: Text, decision: Decision }
 
-pub data Status { standing: Standing, failures: List<Moment>, due: Moment }
+// `is_requested` says that a check was asked for by `check_now`, and hasn't ended.
+pub data Status { standing: Standing, failures: List<Moment>, due: Moment, is_requested: Bool }
 
 pub type Problem =
   | bad_policy(Text)
@@ -146,6 +151,7 @@ pub type Problem =
   | unknown_ticket
   | damaged_snapshot
   | future_ruling
+  | unknown_link
 
 export fn default_policy() -> Policy { Policy {} }
 
@@ -187,10 +193,29 @@ export fn Patrol.remove(edit self, url: Str) -> Bool {
 
   link = @links.swap_remove(url) else return false
   if link.ticket is none {
-    @schedule.dequeue(link.next_address(url).site, url, link.due)
+    @schedule.dequeue(link.next_address(url).site, url, link.due, link.rank)
   }
 
   if edit @asked_about.get(address_of(url).site) is some(urls) { urls.swap_remove(url) }
+  true
+}
+
+// Makes a link due, and puts its check ahead of all but those that were asked for earlier. Returns
+// false if it has been asked for already.
+export fn Patrol.check_now(edit self, url: Str, now: Moment) -> Bool fails Problem {
+  edit link = @links.get(url) else fail :unknown_link
+  if link.rank is not none { return false }
+
+  was_due = link.due
+  link.due = min(was_due, now)
+  @last_rank += 1
+  link.rank = @last_rank
+  if link.ticket is none {
+    site = link.next_address(url).site
+    @schedule.dequeue(site, url, was_due)
+    @schedule.enqueue(site, url, link.due, link.rank)
+  }
+
   true
 }
 
@@ -207,7 +232,12 @@ export fn Patrol.urls(self) -> List<Text> { @links.keys() }
 
 export fn Patrol.status(self, url: Str) -> Status? {
   link = try @links.get(url)
-  Status { standing: link.evidence.standing, failures: link.evidence.failures.times, due: link.due }
+  Status {
+    standing: link.evidence.standing,
+    failures: link.evidence.failures.times,
+    due: link.due,
+    is_requested: link.rank is not none,
+  }
 }
 
 // The open questions, by site and reason. The largest group is first.
@@ -311,7 +341,8 @@ fn Link.settle(edit self, url: Str, ruling: Ruling) -> Settled? {
   Settled { link: url, new_url }
 }
 
-// When `next_fetch` will next have something, unless a link is added or a fetch is reported first.
+// When `next_fetch` will next have something, unless a link is added or asked for, or a fetch is
+// reported first.
 export fn Patrol.next_fetch_time(self) -> Moment? { @schedule.next_start() }
 
 // Returns a request that the bot may start now. Its site gets no other until it has been reported.
@@ -373,6 +404,7 @@ const many_strikes = 6
 fn Patrol.comparison_for(self, turn: Turn, now: Moment) -> Comparison? {
   inquiry = try @inquiries.get(turn.site)
   link = @waiting_link(turn.link)
+  if link.rank is not none { return none }
 
   // If the comparison failed with few links behind this one, there'd be no turn left for a second.
   // So a few blocks are waited out, and a link that's known to work serves as its own comparison.
@@ -605,7 +637,7 @@ fn Patrol.end_inquiry(edit self, request: Request) {
   inquiry = @inquiries.swap_remove(site) else return
   for url, due in inquiry.passed_over {
     edit link = @links.get(url) else continue
-    if link.check is not none { continue }
+    if link.check is not none or link.rank is not none { continue }
     cited_site = link.next_address(url).site
     @schedule.dequeue(cited_site, url, link.due)
     link.due = due
@@ -714,9 +746,10 @@ fn Patrol.advance(
   if link.ticket != ticket { return none }
   link.ticket = none
 
-  // A check that has reached its page isn't passed over, since what it found mustn't be lost.
+  // A check that has reached its page isn't passed over, since what it found mustn't be lost. Nor
+  // is one that was asked for.
   var decision: Decision? = none, conclusion: Conclusion? = none
-  if is_passed_over and not link.has_reached_page() {
+  if is_passed_over and not link.has_reached_page() and link.rank is none {
     decision = link.pass_over(trouble_in(response) else :outage, now, @policy)
   } else if request.comparison is none
       and link.step(response, now, edit @probes, witness) is some(found) {
@@ -725,7 +758,7 @@ fn Patrol.advance(
     conclusion = found
   }
 
-  @schedule.enqueue(link.next_address(url).site, url, link.due)
+  @schedule.enqueue(link.next_address(url).site, url, link.due, link.rank)
   if conclusion is some(found) {
     found.findings.share_success(edit @served)
     @update_witnesses(url, found, now)
@@ -822,6 +855,7 @@ fn Link.conclude(
   }
 
   decision = @evidence.record(verdict, found.findings.page.at, policy)
+  @rank = none
   @end_check(decision, now, policy)
   decision
 }
@@ -915,7 +949,8 @@ export fn Patrol.restore(saved: [u8], policy: Policy, now: Moment) -> Patrol fai
     }
 
     cited = Address.parse(url) else fail :damaged_snapshot
-    patrol.schedule.enqueue(link.next_address(url).site, url, link.due)
+    patrol.schedule.enqueue(link.next_address(url).site, url, link.due, link.rank)
+    if link.rank is some(rank) { patrol.last_rank = max(patrol.last_rank, rank) }
     if link.open_question() is not none {
       patrol.asked_about.get_or_insert(cited.site, Set()).add(url)
     }
