@@ -88,7 +88,7 @@
 - If a comparison fails, the link whose turn it took counts as having met the same trouble, unless it's
   on its way to being marked dead or updated. It gets its place back as soon as the site serves anything,
   and never loses two turns in a row.
-- A comparison only goes ahead of a requested link if another link is due at its site, and requested links
+- A comparison only goes ahead of a requested link if another link waits at its site, and requested links
   have had bad responses there since an ordinary link's last turn. Those responses and the requested links
   that still wait there have to number more than 6. If a comparison fails in a requested link's turn, that
   says nothing about the link, which goes next.

@@ -204,7 +204,7 @@ export fn Patrol.remove(edit self, url: Str) -> Bool {
 // false if it has been asked for already.
 export fn Patrol.check_now(edit self, url: Str, now: Moment) -> Bool fails Problem {
   edit link = @links.get(url) else fail :unknown_link
-  if link.rank is not none { return false }
+  if link.is_requested() { return false }
 
   was_due = link.due
   link.due = min(was_due, now)
@@ -218,6 +218,8 @@ export fn Patrol.check_now(edit self, url: Str, now: Moment) -> Bool fails Probl
 
   true
 }
+
+fn Link.is_requested(self) -> Bool { @rank is not none }
 
 fn Link.next_address(self, url: Str) -> Address {
   if @check is some(check) { return check.next_address() }
@@ -236,7 +238,7 @@ export fn Patrol.status(self, url: Str) -> Status? {
     standing: link.evidence.standing,
     failures: link.evidence.failures.times,
     due: link.due,
-    is_requested: link.rank is not none,
+    is_requested: link.is_requested(),
   }
 }
 
@@ -404,13 +406,15 @@ const many_strikes = 6
 fn Patrol.comparison_for(self, turn: Turn, now: Moment) -> Comparison? {
   inquiry = try @inquiries.get(turn.site)
   link = @waiting_link(turn.link)
-  if link.rank is not none { return none }
+  if link.is_requested() and not @is_held_up_by_requests(turn.site, inquiry) { return none }
 
   // If the comparison failed with few links behind this one, there'd be no turn left for a second.
   // So a few blocks are waited out, and a link that's known to work serves as its own comparison.
   // Errors aren't waited out, since they come two to a check and soon add up to a day's rest.
   has_waited = @schedule.pace(turn.site).strikes() >= many_strikes or inquiry.errors >= 2
-  is_pressing = @schedule.has_backlog(turn.site, now) or (has_waited and not link.can_be_witness())
+  is_pressing = link.is_requested()
+    or @schedule.has_backlog(turn.site, now)
+    or (has_waited and not link.can_be_witness())
   if not inquiry.wants_turn_of(turn.link, is_pressing, link.has_reached_page()) { return none }
   if inquiry.redirected is some(comparison) { return comparison }
 
@@ -423,6 +427,14 @@ fn Patrol.comparison_for(self, turn: Turn, now: Moment) -> Comparison? {
 
   address = witness?.address else @home_for(turn, inquiry)
   Comparison { walk: Walk.new(address), link: witness?.link }
+}
+
+// A requested link doesn't wait for a comparison, unless so many fail that the site's other links
+// could be kept waiting for days, or be sent to a person with them.
+fn Patrol.is_held_up_by_requests(self, site: Str, inquiry: Inquiry) -> Bool {
+  inquiry.requested_strikes > 0
+    and @schedule.count_ranked_at(site) >= many_strikes - inquiry.requested_strikes
+    and @schedule.has_links_at(site)
 }
 
 // A site has a home page for each scheme, port and "www.", and only some of them may be down. This
@@ -615,6 +627,7 @@ export fn Patrol.report(
 fn Patrol.inquire(edit self, request: Request, response: Response) -> Bool {
   edit inquiry = @inquiries.get_or_insert(request.address.site, Inquiry.new())
   if request.compared is some(start) and start == start.home() { inquiry.note_try(start) }
+  inquiry.note_turn(@links.get(request.link)?.is_requested() else false, response)
   if request.comparison is some(comparison) {
     return inquiry.record_comparison(comparison, response, request.link, request.due)
   }
@@ -637,7 +650,7 @@ fn Patrol.end_inquiry(edit self, request: Request) {
   inquiry = @inquiries.swap_remove(site) else return
   for url, due in inquiry.passed_over {
     edit link = @links.get(url) else continue
-    if link.check is not none or link.rank is not none { continue }
+    if link.check is not none or link.is_requested() { continue }
     cited_site = link.next_address(url).site
     @schedule.dequeue(cited_site, url, link.due)
     link.due = due
@@ -749,7 +762,7 @@ fn Patrol.advance(
   // A check that has reached its page isn't passed over, since what it found mustn't be lost. Nor
   // is one that was asked for.
   var decision: Decision? = none, conclusion: Conclusion? = none
-  if is_passed_over and not link.has_reached_page() and link.rank is none {
+  if is_passed_over and not link.has_reached_page() and not link.is_requested() {
     decision = link.pass_over(trouble_in(response) else :outage, now, @policy)
   } else if request.comparison is none
       and link.step(response, now, edit @probes, witness) is some(found) {

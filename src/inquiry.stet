@@ -29,6 +29,8 @@ pub type Inquiry {
   pub readonly redirected: Comparison? = none,
   // The links that lost their last turn to a comparison that failed, and when each had been due.
   pub readonly passed_over: Map<Text, Moment> = Map(),
+  // The bad responses in requested links' turns, since any other link last had a turn.
+  pub readonly requested_strikes: Size = 0,
 }
 
 pub Inquiry is Bytes
@@ -62,6 +64,14 @@ pub fn Inquiry.pick(self, links: [Text]) -> read Text? {
 pub fn Inquiry.tries_of(self, home: Address) -> Size { @home_tries.get(home) else 0 }
 
 pub fn Inquiry.note_try(edit self, home: Address) { @home_tries.get_or_insert(home, 0) += 1 }
+
+pub fn Inquiry.note_turn(edit self, is_requested: Bool, response: Response) {
+  if not is_requested {
+    @requested_strikes = 0
+  } else if trouble_in(response) is not none {
+    @requested_strikes += 1
+  }
+}
 
 // Whether both the home page and a working link, if there is one, have had their chance.
 pub fn Inquiry.shows_refusal(self) -> Bool { @failed_comparisons >= 2 }

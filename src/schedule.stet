@@ -188,6 +188,12 @@ pub fn Schedule.has_backlog(self, name: Str, now: Moment) -> Bool {
   site.queue.iter().get(1) is some(second) and second.key.0 <= now
 }
 
+pub fn Schedule.has_links_at(self, name: Str) -> Bool {
+  @sites.get(name) is some(site) and not site.queue.is_empty()
+}
+
+pub fn Schedule.count_ranked_at(self, name: Str) -> Int { @sites.get(name)?.ranked.size else 0 }
+
 pub fn Schedule.links_waiting_at(self, name: Str) -> List<Text> {
   site = @sites.get(name) else return []
   site.queue.keys().map(((_, link)) => link)

@@ -81,7 +81,12 @@ table can_be_judged(fate: Fate, kind: Home) -> Bool {
   _         | _                    => true
 }
 
-fn expect_each_link_judged_alone(sections: [Section], kind: Home, restarts_daily: Bool) {
+fn expect_each_link_judged_alone(
+  sections: [Section],
+  kind: Home,
+  restarts_daily: Bool,
+  are_requested: Bool = false,
+) {
   var site = Newspaper { change_day }, links = List<Cited>()
   site.add_home(kind)
   site.pages[old_port] = steady(:no_answer)
@@ -111,6 +116,10 @@ fn expect_each_link_judged_alone(sections: [Section], kind: Home, restarts_daily
 
   var bot = Bot { patrol: Patrol.new(Policy {}), restarts_daily }
   for link in links { _ = bot.patrol.add(link.url, link.due) }
+  if are_requested {
+    for link in links.sorted_by(cited => cited.due) { _ = bot.patrol.check_now(link.url, link.due) }
+  }
+
   bot.run(site, 80)
 
   for link in links {
@@ -146,6 +155,15 @@ test "forbidden and stranded pages concern no other link" (
 ) {
   set_time_limit(120s)
   expect_each_link_judged_alone(sections, kind, restarts_daily)
+}
+
+test "nor do they if every link's first check is asked for" (
+  sections: Sections,
+  kind: Home,
+  restarts_daily: Bool,
+) {
+  set_time_limit(120s)
+  expect_each_link_judged_alone(sections, kind, restarts_daily, are_requested: true)
 }
 
 // Each of these links needs a probe at the resolver, and those come together once its links have

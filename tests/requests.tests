@@ -1,7 +1,7 @@
 // Asking for a link to be checked now.
 
 import ../patrol { Patrol }
-import ../src/evidence { Question }
+import ../src/evidence { Question, Reason }
 import ../src/policy { Policy }
 import ../src/response { Response }
 import ../src/web { Web, code, page, redirect }
@@ -226,4 +226,75 @@ test "an older snapshot has no requests, and takes new ones" {
   request(edit bot, story(3))
   request(edit bot, story(1))
   expect run(edit bot, 21) == [story(3), story(1)]
+}
+
+test "up to six forbidden links that are asked for are fetched one after another" {
+  forbidden = List.filled_by(each(1..=6), paid).reversed()
+  var bot = Bot.new(stories[..5] + forbidden)
+  for url in forbidden { request(edit bot, url) }
+  expect run(edit bot, 1)[..forbidden.size] == forbidden
+}
+
+test "many forbidden links that are asked for don't keep a working one from being rechecked" {
+  forbidden = List.filled_by(each(7, 12, 300), paid).reversed()
+  var bot = bot_on_day(30, [story(1)])
+  for url in forbidden {
+    _ = bot.patrol.add(url, bot.now)
+    request(edit bot, url)
+  }
+
+  if each(false, true) { request(edit bot, story(1)) }
+  expect run(edit bot, 31).filter(url => url != story(1)) == forbidden
+  expect due_day(bot, story(1)) == 60 and bot.given.is_empty()
+}
+
+test "nor does one that's asked for before each of the site's fetches" {
+  var bot = bot_on_day(1, [story(1), paid(1)])
+  for number in 1..=32 {
+    bot.now = on_day(number) + number * 5m
+    restart(edit bot)
+    _ = bot.patrol.check_now(paid(1), bot.now)
+
+    // Like linkbot, it runs for ten minutes a day. A comparison follows each six blocks.
+    end = bot.now + 10m
+    while bot.patrol.next_fetch_time() is some(time) and time < end {
+      bot.now = max(bot.now, time)
+      fetch = bot.patrol.next_fetch(bot.now) else panic("a fetch was promised for now")
+      expect fetch.url == paid(1) or (number > 6 and number % 6 == 1) or number >= 30
+      given = bot.patrol.report(fetch.ticket, usual_response(fetch.url), bot.now)
+      expect given.all(instruction => instruction.link == paid(1))
+    }
+
+    expect not is_requested(bot.patrol, paid(1))
+  }
+
+  // Day 30 had a sixth block, whose rest outlasted the run.
+  expect due_day(bot, story(1)) == 31 + 30
+}
+
+test "a kept site that goes down reaches a person on time, though all its links are asked for" {
+  var bot = Bot.new(stories[..200])
+  (status, reason) = each((403, Reason.blocked), (429, Reason.throttled))
+  bot.run_on([("*", code(status))], 40)
+  expect bot.rule_on_group(:keep, "news.example", reason).size == 200
+  for url in stories[..200] { request(edit bot, url) }
+  bot.run_on([("*", :no_answer)], 72)
+  for url in stories[..200] {
+    expect bot.decisions(url)[1..] == [(70, ask(:outage))]
+    expect is_requested(bot.patrol, url) or bot.visits[url].any(time => time >= on_day(40))
+  }
+}
+
+test "nor does asking for one every day send working links to a person" {
+  var bot = bot_on_day(1, stories[..3] + [paid(1)])
+
+  // The first two comparisons will fail, since /story/3 is the link that last worked.
+  for number in 2..=40 {
+    _ = bot.patrol.check_now(paid(1), bot.now)
+    bot.run_against(number, (url, _, _) => {
+      if url == home or url == story(3) { code(403) } else { usual_response(url) }
+    })
+  }
+
+  for url in stories[..2] { bot.expect_working(url) }
 }
