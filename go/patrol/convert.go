@@ -237,6 +237,8 @@ func fromProblem(problem *C.patrol_Problem) error {
 		return ErrBadResponse
 	case C.patrol_Problem_unknown_ticket:
 		return ErrUnknownTicket
+	case C.patrol_Problem_unknown_link:
+		return ErrUnknownLink
 	case C.patrol_Problem_damaged_snapshot:
 		return ErrDamagedSnapshot
 	case C.patrol_Problem_future_ruling:

@@ -108,6 +108,26 @@ func (p *Patrol) Remove(url string) (bool, error) {
 	return bool(wasThere), err
 }
 
+// CheckNow makes a link due, and puts its check ahead of all but those that were asked for earlier. Its
+// site still gets its rest. It returns false if the link has been asked for already.
+func (p *Patrol) CheckNow(url string, now time.Time) (isNew bool, err error) {
+	if !utf8.ValidString(url) {
+		return false, ErrBadURL
+	}
+	err = p.callAt(now, func(moment C.patrol_Moment) error {
+		var result C.patrol_BoolOrProblem
+		if err := p.check(C.patrol_try_Patrol_check_now(p.heap, p.handle, borrow(url), moment, &result)); err != nil {
+			return err
+		}
+		if result.kind != C.patrol_BoolOrProblem_ok {
+			return fromProblem(member[C.patrol_Problem](&result.anon0))
+		}
+		isNew = *member[bool](&result.anon0)
+		return nil
+	})
+	return isNew, err
+}
+
 // Links returns every link on patrol, in no particular order.
 func (p *Patrol) Links() (urls []string, err error) {
 	err = p.call(func() error {
@@ -137,7 +157,9 @@ func (p *Patrol) Status(url string) (status Status, err error) {
 			return ErrUnknownLink
 		}
 		found := result.value
-		status = Status{standings[found.standing], fromMoments(found.failures), fromMoment(found.due)}
+		status = Status{
+			standings[found.standing], fromMoments(found.failures), fromMoment(found.due), bool(found.is_requested),
+		}
 		return p.check(C.patrol_try_drop_StatusOrNone(p.heap, &result))
 	})
 	return status, err
@@ -159,7 +181,7 @@ func (p *Patrol) NextFetch(now time.Time) (fetch *Fetch, err error) {
 }
 
 // NextFetchTime says when NextFetch will next have something, which may be in the past. If ok is
-// false, it has nothing until a link is added or a fetch is reported.
+// false, it has nothing until a link is added or asked for, or a fetch is reported.
 func (p *Patrol) NextFetchTime() (at time.Time, ok bool, err error) {
 	var result C.patrol_MomentOrNone
 	err = p.call(func() error {

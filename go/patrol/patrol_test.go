@@ -117,6 +117,9 @@ func TestBadInputIsRefusedAndLosesNothing(t *testing.T) {
 	expect(patrol.ErrBadURL)(p.Remove("\xff"))
 	expect(patrol.ErrBadURL)(p.Status("\xff"))
 	expect(patrol.ErrUnknownLink)(p.Status("https://a.org/y"))
+	expect(patrol.ErrBadURL)(p.CheckNow("\xff", start))
+	expect(patrol.ErrUnknownLink)(p.CheckNow("https://a.org/y", start))
+	expect(patrol.ErrBadTime)(p.CheckNow("https://a.org/x", start.AddDate(20_000, 0, 0)))
 	expect(patrol.ErrBadTime)(p.NextFetch(start.AddDate(20_000, 0, 0)))
 	expect(patrol.ErrBadResponse)(p.Report(fetch.Ticket, nil, start))
 	expect(patrol.ErrBadResponse)(p.Report(fetch.Ticket, patrol.Answer{}, start))

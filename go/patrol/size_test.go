@@ -103,3 +103,30 @@ func TestAMillionQuestions(t *testing.T) {
 		t.Errorf("%d questions were settled, and %d groups are left", settled, len(left))
 	}
 }
+
+// Most of the earlier requests are at sites that are resting, so those mustn't be searched for each fetch.
+func TestAMillionRequests(t *testing.T) {
+	t.Parallel()
+	lap := stopwatch(t)
+	p := millionLinks(t)
+	links := must(p.Links())
+	for _, link := range links {
+		must(p.CheckNow(link, start))
+	}
+	lap("added and asked for")
+
+	fetches := 0
+	for now := start; now.Sub(start) < 30*day; now, _, _ = p.NextFetchTime() {
+		fetch := must(p.NextFetch(now))
+		answer := patrol.Answer{Status: 404}
+		if strings.Contains(fetch.URL, "/news/2019/") {
+			answer.Status = 200
+			fetches++
+		}
+		must(p.Report(fetch.Ticket, answer, now))
+	}
+	lap("checked")
+	if last := must(p.Status(links[count-1])); fetches != count || last.Requested {
+		t.Errorf("%d pages were fetched, and the last is %v", fetches, last)
+	}
+}

@@ -125,9 +125,10 @@ type Settled struct {
 
 // Status is what's known about a link.
 type Status struct {
-	Standing Standing
-	Failures []time.Time // The failures that have counted since its own check last succeeded, or it was kept.
-	Due      time.Time   // When the next check is due, or when the one under way was.
+	Standing  Standing
+	Failures  []time.Time // The failures that have counted since its own check last succeeded, or it was kept.
+	Due       time.Time   // When the next check is due, or when the one under way was.
+	Requested bool        // Whether CheckNow has asked for a check that hasn't ended.
 }
 
 type Standing string
