@@ -1,6 +1,7 @@
 // Linkbot is a small caller of the patrol. It checks the links in a file that are due, prints each
 // instruction as a line of JSON, and keeps its evidence in a state file. Run it every day.
-// It also lists the questions that wait for a person, and applies that person's rulings.
+// It also lists the questions that wait for a person, applies that person's rulings, and checks
+// the links that they ask for first.
 package main
 
 import (
@@ -30,6 +31,7 @@ type bot struct {
 	now       func() time.Time
 	out       io.Writer
 	rulings   string // The path of a file of rulings, if there is one.
+	checks    string // The path of a file of links to check now, if there is one.
 }
 
 func main() {
@@ -41,11 +43,12 @@ func main() {
 	allowPrivate := flag.Bool("allow-private", false, "also fetch loopback and private addresses")
 	list := flag.Bool("list", false, "print the open questions, and fetch nothing")
 	flag.StringVar(&b.rulings, "rulings", "", "a file with one ruling on each line, to apply before fetching")
+	flag.StringVar(&b.checks, "check", "", "a file with one cited address on each line, to check before the others")
 	flag.DurationVar(&b.policy.SiteGap, "gap", b.policy.SiteGap, "the rest between visits to a site")
 	flag.Parse()
 	if *list {
-		if b.rulings != "" {
-			log.Fatal("-list changes nothing, so give -rulings in a run of its own")
+		if b.rulings != "" || b.checks != "" {
+			log.Fatal("-list changes nothing, so give -rulings or -check in a run of its own")
 		}
 		if err := b.list(*state); err != nil {
 			log.Fatal(err)
@@ -81,11 +84,18 @@ func (b bot) run(ctx context.Context, linksPath, statePath string, limit time.Du
 	if err := b.syncLinks(p, linksPath); err != nil {
 		return err
 	}
-	// If either fails, nothing is saved, so a line that wasn't printed is given again.
+	// If any of these fails, nothing is saved, so a line that wasn't printed is given again.
 	if err := b.applyRulings(p); err != nil {
 		return err
 	}
+	requested, err := b.requestChecks(p)
+	if err != nil {
+		return err
+	}
 	if err := b.checkLinks(ctx, p, b.now().Add(limit)); err != nil {
+		return err
+	}
+	if err := b.printOutcomes(p, requested); err != nil {
 		return err
 	}
 	return save(p, statePath)
