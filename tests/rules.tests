@@ -8,6 +8,7 @@ import ../src/policy { Policy, day }
 import ../src/questions { Choice }
 import ../src/response { Response }
 import ../src/web { code }
+import ./editor { Editor }
 import ./erratic { ErraticWeb, error_page, home_page, links, path_of, pick, real_page, site_of }
 import ./person { Person }
 import ./visits { Visit, Visits, redirect_target }
@@ -33,6 +34,7 @@ type World {
   web: ErraticWeb,
   patrol: Patrol,
   person: Person?,
+  editor: Editor?,
   now: Moment = Moment.epoch(),
   open: List<Fetch> = [],
   rests: Map<Text, Rest> = Map.of(links, link => (site_of(link), Rest {})),
@@ -47,6 +49,10 @@ fn World.start_fetches(edit self) {
     site = site_of(fetch.url)
     expect not @open.any(other => site_of(other.url) == site)
     expect @now >= @rests[site].until
+    if @editor?.site_passed_by(fetch, @visits, @now) is some(passed) {
+      expect @now < @rests[passed].until or @open.any(other => other.site == passed)
+    }
+
     @open.push(fetch)
   }
 }
@@ -66,6 +72,7 @@ fn World.report(edit self, fetch: Fetch, response: Response) {
   }
 
   if edit @person is some(person) { person.hear(instructions, @patrol, @now) }
+  if edit @editor is some(editor) { editor.look(@patrol, @visits, @now) }
   if instructions is [_, second, ..] { @site_questions.push(second.decision) }
   @instructions.append(instructions)
 }
@@ -127,7 +134,10 @@ fn World.wait(edit self) {
     expect status.due <= @now + 30 * day
 
     // At worst it loses one turn, and waits both times behind 20 links at a request a day.
-    expect @now - (@visits.last_time(links[i]) else Moment.epoch()) <= 2 * (30 + 20) * day
+    // Requested links go ahead of all that.
+    last = @visits.last_time(links[i]) else Moment.epoch()
+    yielded = @editor?.time_taken_at(site_of(links[i]), since: last) else 0s
+    expect @now - last - yielded <= 2 * (30 + 20) * day
     if status.due >= next { continue }
 
     if not (@visits.last_time(links[i]) is some(time) and time >= status.due) {
@@ -142,6 +152,7 @@ fn World.wait(edit self) {
     }
   }
 
+  if edit @editor is some(editor) { editor.wait(@visits, @now, max(@now, next)) }
   @now = max(@now, next)
 }
 
@@ -149,12 +160,14 @@ fn World.step(edit self) {
   @start_fetches()
   @now += pick(edit @rng, [1s, 9s, 1m])
   if edit @person is some(person) { person.act(edit @patrol, @now) }
+  if edit @editor is some(editor) { editor.act(edit @patrol, @now) }
   if @rng.chance(0.02) {
     @restart()
   } else if @rng.chance(0.01) {
     link = pick(edit @rng, links)
     expect @patrol.remove(link) and @patrol.add(link, @now)
     if edit @person is some(person) { person.forget(link) }
+    if edit @editor is some(editor) { editor.forget(link) }
   } else if @open.is_empty() {
     @wait()
   } else {
@@ -176,12 +189,13 @@ fn World.recover(edit self) {
   }
 }
 
-fn run(seed: Int, person: Person? = none) -> World {
+fn run(seed: Int, person: Person? = none, editor: Editor? = none) -> World {
   var world = World {
     rng: random.new(~seed),
     web: ErraticWeb.new(seed),
     patrol: Patrol.new(Policy {}),
     person,
+    editor,
   }
 
   for link in links { _ = world.patrol.add(link, world.now) }
@@ -224,4 +238,11 @@ test "that person makes use of each ruling" {
   for choice in Choice.all {
     expect people.any(person => person?.used.has(choice) == true)
   }
+}
+
+test "they still hold while an editor asks for checks, and each request is answered" (seed: Int) {
+  set_time_limit(120s)
+  world = run(seed, Person.new(seed ^ 1), Editor.new(seed ^ 2))
+  expect world.editor is some(editor) and editor.answered > 0
+  expect not world.statuses().any(status => status.is_requested)
 }
