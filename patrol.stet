@@ -97,6 +97,14 @@ pub type Patrol {
     if (old self).can_free_each_site() { @can_free_each_site() }
   }
 
+  // A link that's asked for keeps its place, until a report ends its check or it's removed.
+  claim every pub method except [check_now, report, remove] {
+    every url: Text { @rank_of(url) == (old self).rank_of(url) }
+  }
+  claim every _, link in @links {
+    if link.rank is some(rank) { rank <= @last_rank }
+  }
+
   // Only a report closes a request, or changes a site's rest.
   claim every method except [report] {
     every ticket, request in old @requests { @requests.get(ticket) == request }
@@ -179,6 +187,10 @@ export fn Patrol.add(edit self, url: Str, due: Moment) -> Bool fails Problem {
 export fn Patrol.remove(edit self, url: Str) -> Bool {
   claim @failures_of(url).is_empty() and @check_of(url) is none
   claim every other: Text {
+    @rank_of(other) == if other == url { none } else { (old self).rank_of(other) }
+  }
+
+  claim every other: Text {
     @question_of(other) == if other == url { none } else { (old self).question_of(other) }
   }
 
@@ -203,6 +215,30 @@ export fn Patrol.remove(edit self, url: Str) -> Bool {
 // Makes a link due, and puts its check ahead of all but those that were asked for earlier. Returns
 // false if it has been asked for already.
 export fn Patrol.check_now(edit self, url: Str, now: Moment) -> Bool fails Problem {
+  claim succeeds == (old self).has_link(url)
+  claim if succeeds { result == ((old self).rank_of(url) is none) }
+  claim if fails or not result { identical(self, old self) }
+
+  // It changes no other link, and only this one's due time and rank.
+  claim every other: Text {
+    other == url or identical(@links.get(other), (old @links).get(other))
+  }
+
+  claim if (old @links).get(url) is some(before) {
+    @links.get(url) is some(link)
+      and identical(link, Link { ..before, due: link.due, rank: link.rank })
+  }
+
+  // The link is due, and behind just those that were asked for earlier.
+  claim if succeeds and result {
+    @links.get(url) is some(link)
+      and link.due <= now
+      and link.rank is some(rank)
+      and every other: Text {
+        if (old self).rank_of(other) is some(earlier) { earlier < rank }
+      }
+  }
+
   edit link = @links.get(url) else fail :unknown_link
   if link.is_requested() { return false }
 
@@ -518,6 +554,11 @@ export fn Patrol.report(
     }
   }
 
+  // And it's all that ends a request for a check.
+  claim if succeeds {
+    every url: Text { @keeps_request(old self, url) }
+  }
+
   // A new question dates from this report, and any address that one has is from its link's checks.
   claim if succeeds {
     every url: Text {
@@ -644,6 +685,7 @@ fn Patrol.end_inquiry(edit self, request: Request) {
       and @links.get(url)?.ticket == (old @links).get(url)?.ticket
       and @links.get(url)?.evidence == (old @links).get(url)?.evidence
       and @question_of(url) == (old self).question_of(url)
+      and @rank_of(url) == (old self).rank_of(url)
   }
 
   site = request.address.site
@@ -676,7 +718,9 @@ fn Patrol.refer_links_at(edit self, site: Str, reason: Reason, now: Moment) -> L
   }
 
   claim every url: Text {
-    @has_same_evidence(old self, url) and @check_of(url) == (old self).check_of(url)
+    @has_same_evidence(old self, url)
+      and @check_of(url) == (old self).check_of(url)
+      and @rank_of(url) == (old self).rank_of(url)
   }
 
   pace = @schedule.pace(site)
@@ -689,7 +733,9 @@ fn Patrol.refer_links_at(edit self, site: Str, reason: Reason, now: Moment) -> L
     }
 
     invariant every other: Text {
-      @has_same_evidence(old self, other) and @check_of(other) == (old self).check_of(other)
+      @has_same_evidence(old self, other)
+        and @check_of(other) == (old self).check_of(other)
+        and @rank_of(other) == (old self).rank_of(other)
     }
 
     edit link = @links.get(url) else panic("a link leaves the schedule when it's removed")
@@ -737,6 +783,7 @@ fn Patrol.advance(
   claim if (old @links).get(request.link)?.ticket == ticket { @keeps_track_of(request.link) }
   claim if result is some(decision) { @has_grounds(old self, request.link, decision) }
   claim if @ended is some(ended) { @remembers(ended.findings) }
+  claim every url: Text { @keeps_request(old self, url) }
   claim every url: Text {
     is_new_or_left(@question_of(url), (old self).question_of(url), now)
       and @has_grounds_for_new_url(old self, url)
@@ -957,8 +1004,9 @@ export fn Patrol.restore(saved: [u8], policy: Policy, now: Moment) -> Patrol fai
     read_snapshot(saved) else fail :damaged_snapshot
   for url, link in links {
     invariant every earlier, queued in links {
-      _rest.has(earlier)
-        or any site: Text { patrol.schedule.has_waiting(site, earlier, queued.due) }
+      _rest.has(earlier) or any site: Text {
+        patrol.schedule.has_waiting(site, earlier, queued.due, queued.rank)
+      }
     }
 
     cited = Address.parse(url) else fail :damaged_snapshot
@@ -971,7 +1019,7 @@ export fn Patrol.restore(saved: [u8], policy: Policy, now: Moment) -> Patrol fai
 
   for site, pace in paces {
     invariant every url, link in links {
-      any name: Text { patrol.schedule.has_waiting(name, url, link.due) }
+      any name: Text { patrol.schedule.has_waiting(name, url, link.due, link.rank) }
     }
 
     invariant every name, earlier in paces {

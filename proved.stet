@@ -99,13 +99,14 @@ pub fn updated(history: [Checked], policy: Policy) -> Update? {
   latest
 }
 
-// Saving and restoring keeps all the evidence, and never shortens a site's rest.
+// Saving and restoring keeps all the evidence and requests, and never shortens a site's rest.
 pub fn restarted(patrol: Patrol, policy: Policy, now: Moment) -> Patrol {
   claim if succeeds {
     result.follows(policy) and every url: Text {
       result.has_same_evidence(patrol, url)
         and result.check_of(url) == patrol.check_of(url)
         and result.question_of(url) == patrol.question_of(url)
+        and result.rank_of(url) == patrol.rank_of(url)
     }
   }
 
@@ -225,6 +226,8 @@ pub fn Watched.remove(edit self, url: Str) -> Bool {
   if url == @url { @is_added = false }
   @patrol.remove(url)
 }
+
+pub fn Watched.check_now(edit self, url: Str, now: Moment) -> Bool { @patrol.check_now(url, now) }
 
 pub fn Watched.next_fetch(edit self, now: Moment) -> Fetch? {
   // `new` sees to this. A type's claim can't say it, since parsing isn't proved never to panic.

@@ -25,6 +25,12 @@ pub type Schedule {
       and site.listed_at == site.ready_at()
       and if site.listed_at is some(time) { @agenda.has((time, name)) }
   }
+  claim every entry: Entry {
+    if @lane.has(entry) { @lane_entry(entry.site) == entry }
+  }
+  claim every name, site in @sites {
+    if site.lane_entry(name) is some(entry) { @lane.has(entry) }
+  }
 
 type Site {
   pace: Pace = Pace.new(),
@@ -58,6 +64,10 @@ fn Site.lane_entry(self, name: Str) -> Entry? {
 
 // The rank, due time and link of the one that goes next here.
 fn Site.first_in_line(self) -> (Int?, Moment, Text) {
+  proved require @ranked.is_valid()
+  claim result.0 == @ranked.first()?.key.0
+  claim if result.0 is some(rank) { @ranked.has((rank, result.1, result.2)) }
+
   if @ranked.first()?.key is some((rank, due, link)) { return (rank, due, link) }
   (due, link) = @queue.first()?.key else panic("a site on the agenda has a queue")
   (none, due, link)
@@ -80,24 +90,57 @@ pub spec fn Schedule.agrees_on(self, other: Schedule, name: Str) -> Bool {
   @is_open(name) == other.is_open(name) and @rests_until(name) == other.rests_until(name)
 }
 
-pub spec fn Schedule.has_waiting(self, name: Str, link: Str, due: Moment) -> Bool {
-  @sites.get(name) is some(site) and site.queue.has((due, link))
+pub spec fn Schedule.has_waiting(self, name: Str, link: Str, due: Moment, rank: Int?) -> Bool {
+  @sites.get(name) is some(site)
+    and site.queue.has((due, link))
+    and if rank is some(number) { site.ranked.has((number, due, link)) }
+}
+
+spec fn Schedule.has_rank_up_to(self, turn: Turn, rank: Int) -> Bool {
+  @sites.get(turn.site) is some(site)
+    and site.ranked.first() is some(first)
+    and first.key.2 == turn.link
+    and first.key.0 <= rank
 }
 
 // Whether the link still waits wherever it did before.
 pub spec fn Schedule.keeps_places(self, before: Schedule, link: Str) -> Bool {
   every name: Text {
     every due: Moment {
-      if before.has_waiting(name, link, due) { @has_waiting(name, link, due) }
+      every rank: Int? {
+        if before.has_waiting(name, link, due, rank) { @has_waiting(name, link, due, rank) }
+      }
     }
   }
 }
 
 // A link that waits is only held up by its site's open request or its rest.
-pub proof fn waiting_link_is_offered(schedule: Schedule, name: Str, link: Str, due: Moment) {
-  require schedule.has_waiting(name, link, due) and not schedule.is_open(name)
+pub proof fn waiting_link_is_offered(
+  schedule: Schedule,
+  name: Str,
+  link: Str,
+  due: Moment,
+  rank: Int?,
+) {
+  require schedule.has_waiting(name, link, due, rank) and not schedule.is_open(name)
   claim schedule.next_start() is some(time)
     and time <= max(due, schedule.rests_until(name) else due)
+}
+
+spec fn Schedule.lane_entry(self, name: Str) -> Entry? { (try @sites.get(name)).lane_entry(name) }
+
+// The same goes for its place ahead of other sites' links, if it has a rank.
+pub proof fn ranked_link_is_in_lane(
+  schedule: Schedule,
+  name: Str,
+  link: Str,
+  due: Moment,
+  rank: Int,
+) {
+  require schedule.has_waiting(name, link, due, rank) and not schedule.is_open(name)
+  claim schedule.lane_entry(name) is some(entry)
+    and entry.rank <= rank
+    and entry.time <= max(due, schedule.rests_until(name) else due)
 }
 
 // Every change to a site goes through here, which keeps the agenda in step with it.
@@ -105,6 +148,7 @@ inline fn Schedule.change_site(edit self, name: Str, change: fn(edit Site)) {
   edit site = @sites.get_or_insert(name, Site {})
   if site.listed_at is some(before) { _ = @agenda.remove((before, name)) }
   if site.lane_entry(name) is some(before) { @lane.remove(before) }
+  prove every entry in @agenda.entries() { entry.key.1 != name }
   change(edit site)
   site.listed_at = site.ready_at()
   if site.listed_at is some(after) { _ = @agenda.put((after, name), ()) }
@@ -113,7 +157,7 @@ inline fn Schedule.change_site(edit self, name: Str, change: fn(edit Site)) {
 
 pub fn Schedule.enqueue(edit self, name: Str, link: Str, due: Moment, rank: Int? = none) {
   claim every any_site: Text { @agrees_on(old self, any_site) }
-  claim @has_waiting(name, link, due)
+  claim @has_waiting(name, link, due, rank)
   claim every any_link: Text { @keeps_places(old self, any_link) }
 
   @change_site(name, (edit site) => {
@@ -148,6 +192,13 @@ pub fn Schedule.start(edit self, now: Moment) -> Turn? {
   }
 
   claim every link: Text { result?.link == link or @keeps_places(old self, link) }
+
+  // Nothing overtakes a link with a rank, once its site is ready.
+  claim every name: Text {
+    if (old self).lane_entry(name) is some(entry) and entry.time <= now {
+      result is some(turn) and (old self).has_rank_up_to(turn, entry.rank)
+    }
+  }
 
   (ready_at, longest_ready) = copy (try @agenda.first()).key
   if ready_at > now { return none }
