@@ -691,6 +691,11 @@ fn Patrol.end_inquiry(edit self, request: Request) {
   site = request.address.site
   inquiry = @inquiries.swap_remove(site) else return
   for url, due in inquiry.passed_over {
+    // The prover only finds this by a long search.
+    invariant every other: Text {
+      if (old self).keeps_track_of(other) { @keeps_track_of(other) }
+    }
+
     edit link = @links.get(url) else continue
     if link.check is not none or link.is_requested() { continue }
     cited_site = link.next_address(url).site

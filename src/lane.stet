@@ -50,7 +50,6 @@ pub fn Lane.first_ready(edit self, now: Moment) -> Entry? {
   }
 
   loop {
-    invariant every entry: Entry { @has(entry) == (old self).has(entry) }
     invariant every entry in @resting.entries() { entry.key.0 > now }
 
     (rank, time, site) = copy (try @ready.first()).key
