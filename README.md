@@ -57,6 +57,26 @@ updated or found alive. Being found alive doesn't close `revived`. A question lo
 check finds the link missing or leading anywhere else. A ruling leaves due times and rests alone, and
 removing a link forgets its ruling.
 
+## Check a link now
+When an editor says that a citation has broken or works again, put it in a file, with a link on each line.
+linkbot asks for them after any rulings, and prints a line for each as the run ends:
+
+    $ go run ./linkbot -links /tmp/links.txt -state /tmp/patrol.state -check /tmp/check.txt
+    {"link":"https://news.example/story/1","checked":true,"standing":"alive"}
+
+`checked` is false if the request is still waiting, and the next run then takes it up. A link that isn't on
+patrol is reported by its line's number on standard error, and skipped.
+
+A requested link is due at once, whatever its standing. Its whole check goes ahead of the other links, on any
+site, and several go in the order of asking. If its check has begun, that's the one that goes ahead. It counts
+like any other, so a mark still takes two weeks, and it sets when the link is next due. Asking again for a link
+that's waiting changes nothing. Requests survive a restart, and removing a link forgets its request.
+
+A site still gets its rest and one request at a time, and other sites carry on meanwhile. So at a site that's
+refusing the bot, a requested link can wait a day for each fetch ahead of it. If requested links look set to
+meet more than six blocks or errors in a row at a site that has other links, comparisons are fetched between
+them. Until then the rests double, to about half an hour, which can cost a daily ten-minute run two or three days.
+
 ## Call it from Go
 The package is `citationpatrol/patrol`, in go/patrol. This is its example, without error handling:
 
@@ -93,6 +113,9 @@ The bot has to:
 - **Do the same with the links that `Rule` returns.** `Questions` gives the list, and a ruling on it
   carries a time from just before that call. A bad ruling gives `ErrBadRuling`, and changes nothing.
 
+`CheckNow(link, now)` asks for a check, and the link's `Status` has `Requested` until that has ended. A link
+that isn't on patrol gives `ErrUnknownLink`.
+
 ## What it decides
 | Instruction | When, under the default policy |
 |-|-|
@@ -126,8 +149,9 @@ A page is inside a **section** if its path has two or more non-empty parts, and 
 only with one at the top of its site.
 
 NOTES.md has the finer rules. A million links take about 15 seconds to add, check once, save and
-restore, with a peak of 1.2 GB of memory and a 143 MB snapshot. If each has a question, the peak is 1.4 GB,
-and it takes about a second to list them all and another to rule on them.
+restore, with a peak of 1.3 GB of memory and a 146 MB snapshot. If each has a question, the peak is 1.5 GB,
+and it takes about a second to list them all and another to rule on them. Asking for them all to be checked
+now adds about 4 seconds.
 
 ## Forbidden pages, and sites that are partly down
 Every block rests its site for at least a minute. After a few in a row, the patrol fetches a link that
@@ -176,8 +200,8 @@ The rule of sections:
   always throttled. A site whose links each have a section of their own gets a probe for each.
 
 ## What's proved
-The first four hold of what a report or a ruling returns, after any series of calls, responses, rulings and
-restarts. proved.stet states them.
+The first four hold of what a report or a ruling returns, after any series of calls, responses, rulings,
+requests and restarts. proved.stet states them.
 - **Dead links.** A link is marked dead only after the required failures, at least 24 hours apart and
   over the required span. Since the first, none of its checks has been served a page, other than the one
   that an invented address at the top of the site gave. Nor has another link's check that has ended, or a
@@ -222,6 +246,13 @@ restarts. proved.stet states them.
 - **Questions.** A page, a redirect, a 404, a 410 or an abandoned fetch never leads to a question about
   another link. If a report opens a question, or changes its reason or gives it an address, the question
   dates from that report. When else a person is asked, and when a question closes, are only tested.
+- **Asking for a check.** It's refused exactly if the link isn't on patrol. That changes nothing, and nor does
+  asking again. Otherwise the link is due, and is ranked behind every request that's waiting. Nothing else about
+  it or any other link changes, and no rest. The request keeps its rank until a check of that link ends or
+  the link is removed, and no longer.
+- **The order of requests.** Once a requested link is due and its site is free, the schedule only gives a turn
+  to that link or to one that it holds with no later rank. That it holds no stale ranks, and that the turn is
+  used for the link's own fetch and not for a comparison, are only tested.
 - **No link is lost.** Until it's removed, a link has a fetch open or waits at a site. A site where a due
   link waits offers a fetch as soon as it has rested and its open fetch has been reported. Any valid
   report is accepted, and the one that finds a link dead says so.
@@ -230,7 +261,7 @@ restarts. proved.stet states them.
 - **Rests.** A report starts a rest of at least the site gap, and no fetch is handed out for a site
   that's resting. A rest covers any Retry-After up to the policy's patience.
 - **Restarts.** Restoring what was saved keeps every link, its failures, the days on which it was seen
-  to have moved, its open question and the check that's under way, and shortens no rest.
+  to have moved, its open question, its request and the check that's under way, and shortens no rest.
 
 Where the proofs stop:
 - They cover the calls that return. Some guards are only checked at run time: that a queued link exists,
@@ -259,6 +290,9 @@ Where the proofs stop:
 - All of this together, from outside. A generated test runs 40 links for a year on an erratic web, with
   overlapping fetches, restarts, and blocks and outages that last for weeks. It checks each failure and
   update against the visits, and at each wait that no link is overdue without cause. A second has a
-  person rule at random, and checks the list and each ruling against a plain model.
-- The Go package and linkbot, with many goroutines, a real local server and a million links and questions.
-  test/hosts.sh runs those tests. It leaves an unproved build in go/patrol/lib, so build again to ship.
+  person rule at random, and checks the list and each ruling against a plain model. A third adds an editor
+  who asks for checks.
+- That requests for forbidden pages neither send working links to a person nor keep them from being rechecked,
+  and that a patrol that's never asked takes its turns as it did before there were requests.
+- The Go package and linkbot, with many goroutines, a real local server and a million links, questions and
+  requests. test/hosts.sh runs those tests. It leaves an unproved build in go/patrol/lib, so build again to ship.
