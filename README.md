@@ -200,7 +200,7 @@ The rule of sections:
   always throttled. A site whose links each have a section of their own gets a probe for each.
 
 ## What's proved
-The first four hold of what a report or a ruling returns, after any series of calls, responses, rulings,
+The first five hold of what a report or a ruling returns, after any series of calls, responses, rulings,
 requests and restarts. proved.stet states them.
 - **Dead links.** A link is marked dead only after the required failures, at least 24 hours apart and
   over the required span. Since the first, none of its checks has been served a page, other than the one
@@ -212,13 +212,15 @@ requests and restarts. proved.stet states them.
   instead. An error page that claims success has to differ from the home page, and be at the link's own
   path. A page that's blocked or throttled is never a failure, and nor is a turn that's lost to a
   comparison.
-- **Updates.** A citation is only replaced by an address that its checks reached on the required days,
-  at least 24 hours apart and over the required span. Its path isn't `/`, and on none of those days was
+- **Updates.** A citation is only replaced by an address that its checks reached on the required
+  days, at least 24 hours apart and over the required span. Its path isn't `/`, and on none of those days was
   it the page that the old or the new site's `/` led to, by either address or fingerprint. Nor was the
-  link redirected to a plain `/` on its way there, other than the one that it cites. The new address
-  keeps the link's name, unless one of its checks was served a page in some other way than by a permanent
-  redirect to another page, or it cites a home page or was sent from https to http. Comparing names is
-  only tested, and so is that such a check has to find the link alive.
+  link redirected to a plain `/` on its way there, other than the one that it cites. That it's the same page
+  as was last seen alive is only tested.
+- **Names.** If a link has only ever led to a page by permanent redirects to another page, it's only updated
+  to an address that keeps its name. The proof leaves out a link that cites a home page or was once sent from
+  https to http. Comparing names is only tested, and so is that the rule holds for every link that was never
+  found alive.
 - **Approvals.** An approval only returns an address that one of the link's checks found it to have moved
   to, with the same tests for a home page as one day of an update. No check of the link that has ended
   since was served a page at another address, or was redirected to another page. That a missing page takes
@@ -227,35 +229,36 @@ requests and restarts. proved.stet states them.
   link or its reason. Each is then closed, and its link stands as the ruling says. No other link changes,
   and no due time or rest. A ruling adds no failure or day of a move, and has no link count as seen alive.
   One that's well formed is refused exactly if its time is in the future, and then changes nothing. One
-  that names a link with such a question settles it, unless it's an approval with no address. Finding a
-  site's links, and refusing a malformed ruling, are only tested.
+  that names a link with such a question settles it, unless it's an approval with no address. That a ruling
+  on a site reaches all of its links and no other site's is only tested, as is refusing a malformed ruling.
 - **Retired and kept links.** A retired link is never marked dead or updated, and a check only takes it
   out of retirement by asking as `revived`. While a `keep` lasts, its question isn't asked again, and a
   check only ends it early by a mark or an update. That's proved of one link's evidence, a step at a time.
-- **Kept sites.** While its 365 days last, a kept link isn't asked about along with its site, other than in
-  a turn of its own, if its kind of trouble counts as going on there. A kind does from when the site gives
-  it, until the patience has passed since a response of another kind or the run of bad responses has ended.
-  That's proved a response at a time. Which kind a response is, what ends a run, that those times are kept
-  between reports and over a restart, and that the links are asked about in the end, are only tested.
-- **Working links.** A check only finds a link alive or moved if it was served a page that differs from
-  an invented address's at the top of its site and in its section, or if it cites a home page. That may
-  rest on a probe that's shared between links, and the sharing is only tested. Each day of an update
-  rests on that check's own probe of the section. Which section a page is in is only tested.
-- **Home pages.** A check only finds a link alive at another page if it fetched that site's `/`, and that
+- **Kept sites.** For 365 days, a kept link isn't asked about along with its whole site while the site is still
+  taken to have the trouble that it was kept for. That lasts until other trouble has gone on for the patience,
+  or the site recovers. The link can still be asked about in its own turn. This is proved a response at a time.
+  Telling the kinds of trouble apart, noticing a recovery, remembering those times between reports and over a
+  restart, and asking about the links in the end are only tested.
+- **Working links.** A check only finds a link alive or moved if it was served a page that invented addresses
+  didn't give, at the top of its site or in its section, or if it cites a home page. That may rest on a probe
+  that's shared between links, and the sharing is only tested. Each day of an update rests on an answer to that
+  check's own probe of the section. Which section a page is in is only tested.
+- **Home pages.** A check only finds a link alive at another page if it tried that site's `/`, and that
   didn't lead to the same path or fingerprint, or if the link cites a home page.
 - **Questions.** A page, a redirect, a 404, a 410 or an abandoned fetch never leads to a question about
   another link. If a report opens a question, or changes its reason or gives it an address, the question
   dates from that report. When else a person is asked, and when a question closes, are only tested.
 - **Asking for a check.** It's refused exactly if the link isn't on patrol. That changes nothing, and nor does
-  asking again. Otherwise the link is due, and is ranked behind every request that's waiting. Nothing else about
-  it or any other link changes, and no rest. The request keeps its rank until a check of that link ends or
-  the link is removed, and no longer.
-- **The order of requests.** Once a requested link is due and its site is free, the schedule only gives a turn
-  to that link or to one that it holds with no later rank. That it holds no stale ranks, and that the turn is
-  used for the link's own fetch and not for a comparison, are only tested.
-- **No link is lost.** Until it's removed, a link has a fetch open or waits at a site. A site where a due
-  link waits offers a fetch as soon as it has rested and its open fetch has been reported. Any valid
-  report is accepted, and the one that finds a link dead says so.
+  asking again. Otherwise the link is due, and in line behind every request that's waiting. Nothing else about
+  it or any other link changes, and no rest. The request keeps its place until a check of that link ends or
+  the link is removed, and no longer. That check may have fetched the page before it was asked for.
+- **The order of requests.** Once a requested link is due and its site is free, the next turn goes to it or to
+  one that's ahead of it in line. That a link leaves the line when its request ends, and that the turn is used
+  for the link's own fetch and not for a comparison, are only tested.
+- **No link is lost.** Until it's removed, a link has a fetch open or waits at a site. Once a waiting link is
+  due and its site is free, some fetch is on offer, though it may be another link's. So it isn't proved that
+  each link's turn comes, and requests can put that off for ever. Any valid report is accepted, and the one
+  that finds a link dead says so.
 - **One request for each site.** A patrol never has two fetches open for one site, and only a report
   closes one.
 - **Rests.** A report starts a rest of at least the site gap, and no fetch is handed out for a site
@@ -264,6 +267,10 @@ requests and restarts. proved.stet states them.
   to have moved, its open question, its request and the check that's under way, and shortens no rest.
 
 Where the proofs stop:
+- They take the bot's word for what's blocked, and its fingerprints for which pages are the same. linkbot can
+  get both wrong, and then mark a link dead during an outage or update it to another page. REVIEWS.md has cases.
+- A link that's found alive may still lead to a home page or an error page, if the `/` or the invented address
+  that it was compared with couldn't be fetched.
 - They cover the calls that return. Some guards are only checked at run time: that a queued link exists,
   has a readable address and waits at the right site, and that a site whose turn it is has one.
 - They take a restart to be from a snapshot that was just saved. What was reported after the last save
@@ -293,6 +300,8 @@ Where the proofs stop:
   person rule at random, and checks the list and each ruling against a plain model. A third adds an editor
   who asks for checks.
 - That requests for forbidden pages neither send working links to a person nor keep them from being rechecked,
-  and that a patrol that's never asked takes its turns as it did before there were requests.
+  if the bot runs all day or asks for one a day. In daily ten-minute runs, four a day at one site do keep its
+  other links waiting, as REVIEWS.md shows.
+- That a patrol that's never asked takes its turns as it did before there were requests.
 - The Go package and linkbot, with many goroutines, a real local server and a million links, questions and
   requests. test/hosts.sh runs those tests. It leaves an unproved build in go/patrol/lib, so build again to ship.
