@@ -2,6 +2,7 @@ package main
 
 import (
 	"fmt"
+	"html"
 	"net/http"
 	"net/http/httptest"
 	"net/url"
@@ -99,5 +100,40 @@ func TestAnErrorPageThatQuotesItsAddressIsMarkedIfTheHomePageWorks(t *testing.T)
 	})
 	if want := []string{"day 14: mark-dead https://news.example/story/1"}; !slices.Equal(got, want) {
 		t.Errorf("got %q, want %q", got, want)
+	}
+}
+
+// If the home page isn't reported like the rest, an outage is taken for a site with missing pages.
+func TestANoticeIsTheSameAtEveryAddressOfItsSite(t *testing.T) {
+	notices := []string{
+		"QUOTE", "<p>QUOTE is down.</p>", "<p>We can't show QUOTE.</p>", "<p>Down:<b>QUOTE</b>Sorry</p>",
+		`<p>"QUOTE" (QUOTE), &quot;QUOTE&quot; or “QUOTE”?</p>`, "<p>您请求的QUOTE暂时不可用。</p>",
+		"Home / Help / QUOTE / Down", "QUOTE is down. Call 24/7 and/or see https://help.example/ or /help.",
+		`<a href="QUOTE">Try again</a>`, `<img src="down.png" alt="QUOTE"/>`,
+	}
+	quotings := []func(*url.URL) string{
+		func(*url.URL) string { return "it" },
+		(*url.URL).String,
+		(*url.URL).RequestURI,
+		(*url.URL).EscapedPath,
+		func(a *url.URL) string { return a.Path },
+		func(a *url.URL) string { return a.Host + a.RequestURI() },
+		func(a *url.URL) string { return html.EscapeString(a.String()) },
+		func(a *url.URL) string { return "http://backend:8080" + a.RequestURI() },
+		func(a *url.URL) string { return "https://www.news.example/" + a.RequestURI() },
+	}
+	paths := []string{"/", "/?p=8&q=it's", "/story/1", "/story/", "/view?id=5&x=/", "/Z%C3%BCrich", "/a%20b.pdf"}
+	for _, notice := range notices {
+		for _, quote := range quotings {
+			site := pages(func(a *url.URL) string { return strings.ReplaceAll(notice, "QUOTE", quote(a)) })
+			for _, origin := range []string{"https://news.example", "http://www.news.example:8080"} {
+				want := fetch(t.Context(), site, origin+"/link-patrol-probe-0af3")
+				for _, path := range paths {
+					if fetch(t.Context(), site, origin+path) != want {
+						t.Errorf("%s differs, with %q", origin+path, site(must(url.Parse(origin+path))))
+					}
+				}
+			}
+		}
 	}
 }
