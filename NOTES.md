@@ -142,6 +142,8 @@
 - The bot's clock is trusted. If it jumps back, things only wait longer. A time far in the future
   delays the links and sites that were given it until then. One restore with such a time rests every
   site, and only an earlier snapshot undoes it.
+- linkbot's fingerprints leave out any slash that no ASCII letter, digit or `_` follows. So if a page with one, as
+  most PDFs have, was last seen alive by a release that kept them, its move goes to a person as `content-changed`.
 - linkbot doesn't fetch loopback or private addresses unless it's told to, and reports them as blocked.
 - linkbot refuses a run that's no longer than the site gap, in which it could fetch nothing.
 - linkbot won't list the questions during another run, whose own questions would be missing from the list.

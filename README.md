@@ -105,8 +105,8 @@ The bot has to:
 - **Make one request for each fetch, and follow no redirects.** Each hop comes back as a fetch of its
   own, when its site is free.
 - **Report every fetch,** as `Abandoned` if need be. Its site gets no other until then.
-- **Fingerprint each page's text,** without what varies, such as dates and the requested address. For a
-  304, give the fingerprint that the page had before.
+- **Fingerprint each page's text,** without what varies, such as dates and the requested address, even
+  if that's just `/`. For a 304, give the fingerprint that the page had before.
 - **Report `Blocked` for a CAPTCHA, a sign-in wall or an empty script-driven page** with a 200.
 - **Carry out or store each instruction before it saves,** since each is given once. After an update,
   `Remove` the old link and `Add` the new one. `Save` and `Restore` keep the evidence between runs.
@@ -182,6 +182,11 @@ A site that refuses its home page has these limits:
 A temporary redirect to a home page with an unusual address, such as `/portal/front`, leaves the link
 alive if that site's `/` can't be seen, or if only its `www.` name leads there. A working link goes to a
 person if it's redirected to the same path as `/` is, and only the query tells their pages apart.
+
+linkbot recognizes a page that quotes its own address or path, as it was sent, decoded or with the usual HTML
+escapes. If an outage notice quotes it in another way, such as `%2Fstory%2F1` or `story/1`, the links stay alive.
+If the notice has other words at `/` than elsewhere, such as `/index.html` or `the home page`, the site seems to
+be up, and its links are marked dead.
 
 Nothing can always tell a move from a redirect to an error, subscription or front page. For a link that
 was never seen alive, the rule of names:

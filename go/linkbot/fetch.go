@@ -140,13 +140,16 @@ func fingerprint(body string, address *url.URL) uint64 {
 	return hash.Sum64()
 }
 
+// Any slash that no name follows could be the home page's path. They're left out of every page,
+// since a notice has to read the same there as at its site's other addresses.
+var bareSlashes = regexp.MustCompile(`/+([^/\w]|$)`)
+
 func withoutAddress(text string, address *url.URL) string {
-	if address.Path == "/" {
-		return text
-	}
 	var pairs []string
 	for _, spelling := range []string{address.RequestURI(), address.EscapedPath(), address.Path} {
-		pairs = append(pairs, html.EscapeString(spelling), "", spelling, "")
+		if spelling != "/" {
+			pairs = append(pairs, html.EscapeString(spelling), "", spelling, "")
+		}
 	}
-	return strings.NewReplacer(pairs...).Replace(text)
+	return bareSlashes.ReplaceAllString(strings.NewReplacer(pairs...).Replace(text), "$1")
 }
