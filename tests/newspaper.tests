@@ -70,6 +70,30 @@ pub fn Bot.run_against(edit self, until_day: Int, respond: fn(Str, Moment, Patro
   }
 }
 
+// A job like linkbot's, which restarts as each day begins, asks for some links and runs for a
+// while.
+pub data Job { length: Duration = 10m, asks_for: List<Text> = [] }
+
+pub fn Bot.run_job(edit self, job: Job, until_day: Int, respond: fn(Str, Moment) -> Response) {
+  for number in day_of(@now)..until_day {
+    @patrol = Patrol.restore(@patrol.save(), Policy {}, @now)
+    for url in job.asks_for { _ = @patrol.check_now(url, @now) }
+    @run_until(@now + job.length, (url, now, _) => respond(url, now))
+    @now = on_day(number + 1)
+  }
+}
+
+// On every site, the pages under /paid/ are forbidden, and all others but invented ones work.
+pub fn usual_response(url: Str) -> Response {
+  if url.contains("link-patrol-probe") { return code(404) }
+  if url.contains("/paid/") { return code(403) }
+  page(if url.ends_with("/") { 0 } else { 1 })
+}
+
+pub fn stories_at(top: Str, count: Int) -> List<Text> {
+  List.filled_by(count, i => "{top}story/{i + 1}")
+}
+
 fn Bot.run_until(edit self, end: Moment, respond: fn(Str, Moment, Patrol) -> Response) {
   while @patrol.next_fetch_time() is some(time) and time < end {
     @now = max(@now, time)

@@ -15,15 +15,12 @@ const a = "https://a.example/x"
 const b = "https://b.example/x"
 const c = "https://c.example/x"
 
-// Every site's pages work, but for those under /paid/.
 fn usual_response(url: Str) -> Response {
-  if url.contains("link-patrol-probe") { return code(404) }
-  if url.contains("/paid/") { return code(403) }
   if url.strip_prefix("https://old.example/story/") is some(name) {
     return redirect(301, "{home}story/{name}")
   }
 
-  page(if url.ends_with("/") { 0 } else { 1 })
+  newspaper.usual_response(url)
 }
 
 fn request(edit bot: Bot, url: Str) {
