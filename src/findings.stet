@@ -25,6 +25,7 @@ pub data NeedsControl { address: Address }
 
 pub fn Findings.verdict(self, probes: Probes) -> Verdict fails NeedsControl {
   // A failure takes a page that's gone or is the same as an invented one, on a site that's up.
+  // The link's own site has to be up too, wherever it has led.
   claim if succeeds and result is :missing { @show_failure() }
 
   // So a page that's blocked or throttled is never a failure, and a success is never overlooked.
@@ -60,8 +61,14 @@ pub fn Findings.verdict(self, probes: Probes) -> Verdict fails NeedsControl {
 }
 
 pub spec fn Findings.show_failure(self) -> Bool {
+  Walk { start: cited, address: reached, .. } = @page.walk
   (@page.outcome is :gone or @show_error_page())
-    and (@home_worked() or (@page.outcome is :gone and @witness_worked_for_home()))
+    and @show_site_up(reached)
+    and (cited.site == reached.site or @show_site_up(cited))
+}
+
+spec fn Findings.show_site_up(self, address: Address) -> Bool {
+  @home_worked(address) or (@page.outcome is :gone and @witness_worked_for_home(address))
 }
 
 // An invented address gave the same page and the home page didn't, as it would in an outage. The
@@ -200,24 +207,22 @@ spec fn Findings.probe_gave_the_page(self) -> Bool {
   }
 }
 
-spec fn Findings.home_worked(self) -> Bool {
+spec fn Findings.home_worked(self, address: Address) -> Bool {
   any home in @controls {
-    is_home_of(home, @page.walk.address)
+    is_home_of(home, address)
       and home.outcome is :page(_)
       and 0s <= home.at - @page.at <= 24h
   }
 }
 
 // The home page was refused, it isn't the page that's gone, and the same site served the witness.
-spec fn Findings.witness_worked_for_home(self) -> Bool {
-  (any home in @controls {
-    is_home_of(home, @page.walk.address) and home.outcome is :blocked
-  })
-    and not (@page.walk.address.path == "/" and @page.walk.address.query is none)
+spec fn Findings.witness_worked_for_home(self, address: Address) -> Bool {
+  (any home in @controls { is_home_of(home, address) and home.outcome is :blocked })
+    and not (address.path == "/" and address.query is none)
     and any other in @controls {
       other.walk.start == @witness
-        and other.walk.start.site == @page.walk.address.site
-        and not other.walk.start.is_same_page(@page.walk.address)
+        and other.walk.start.site == address.site
+        and not other.walk.start.is_same_page(address)
         and other.outcome is :page(_)
         and 0s <= other.at - @page.at <= 24h
     }

@@ -90,10 +90,18 @@ fn Visits.shows_site_up(self, failure: Visit) -> Bool {
     and others.any(other => @was_served(other.url, failure.at))
 }
 
-// Whether the link's page was missing at that time, on a site that was then shown to be up.
+// Whether the link's own site was up when it sent the link on to this failure.
+fn Visits.shows_own_site_up(self, link: Str, failure: Visit) -> Bool {
+  @shows_site_up(Visit { ..failure, url: link })
+    and @between(link, failure.at - day, failure.at + day).any(visit => visit.url == link)
+}
+
+// Whether the link's page was missing at that time, on a site that was then shown to be up, as the
+// link's own was.
 pub fn Visits.shows_failure(self, link: Str, time: Moment) -> Bool {
-  @between(link, time, time)
-    .any(visit => [code(404), error_page].has(visit.response) and @shows_site_up(visit))
+  @between(link, time, time).any(visit => [code(404), error_page].has(visit.response)
+    and @shows_site_up(visit)
+    and (site_of(visit.url) == site_of(link) or @shows_own_site_up(link, visit)))
 }
 
 pub fn Visits.shows_success(self, link: Str, first: Moment, last: Moment) -> Bool {
