@@ -8,11 +8,15 @@
 - **Should requests ever give way to a link that has waited too long?** Not here, as the ticket says. So if a
   bot asks as fast as a site can be visited, its other links wait until the asking stops. At a site that
   throttles the bot or fails its comparisons, one request a day is enough for that.
+- **Should the sites between a link's own and its missing page have to be up too?** The ticket only names the
+  link's own, so they don't. If a resolver sends a link to a site that's suspended, and that sends it on to its
+  host's 404, it's a failure. Asking for more would end the marks for any link that passes through a tracker.
 
 ## Rules that must always hold
 1. A link is marked dead only after the required failures, on separate days, with no success between
    them, whether in its own check, in another link's or in a fetch for comparison.
-2. Being blocked or throttled never counts as a failure, and neither does a site's outage.
+2. Being blocked or throttled never counts as a failure, and neither does a site's outage. A link isn't
+   marked dead on checks made while its own site was down, wherever its redirects lead.
 3. A site never has two requests open, even when links on other sites redirect to it.
 4. A site gets its rest between visits, and a longer one when it asks for that. One that refuses every
    request is visited less and less often.
@@ -56,6 +60,9 @@
 - A site whose home page is missing or down can't have its links marked dead. They go to a person. If
   the home page is refused, a 404 or 410 counts so long as the link that last worked there is served. If
   that isn't served, the site's next working link takes its place, at most once a day.
+- For a missing page on another site, that goes for the link's own site first, and then for the other. So a
+  resolver with no home page can't have its links marked dead, and nor can a cited `/`. If the link's own
+  site is only seen to be up over a day after its redirect, the link is fetched again, and has to fail again.
 - No link stands in for a home page that is itself the missing page, as when a link redirects there.
 - A home page or a working link shows that its site is up if it leads to any page, even by a redirect.
 - Failures don't lapse. So the record of served pages is never pruned, and grows by about 17 bytes of

@@ -120,14 +120,14 @@ that isn't on patrol gives `ErrUnknownLink`.
 | Instruction | When, under the default policy |
 |-|-|
 | fetch | A link is due: every 30 days, or every 7 while it's in question. Once a person has been asked, it's 7 only after a check that finds a failure or a move that isn't decided yet. A site rests 10 seconds between requests. Home pages, invented addresses and links that worked are fetched for comparison. |
-| mark-dead | On 3 separate days, over at least 14, the page gave a 404, a 410 or the same page as an invented address at the top of its site, while its home page worked. For a 404 or 410, a working link can stand in for a home page that's refused. There was no success in between, even in a fetch for comparison or for another link to the page. |
+| mark-dead | On 3 separate days, over at least 14, the page gave a 404, a 410 or the same page as an invented address at the top of its site, while its home page worked. If it was redirected to another site, both home pages have to work. For a 404 or 410, a working link can stand in for a home page that's refused. There was no success in between, even in a fetch for comparison or for another link to the page. |
 | update | On 3 separate days, over at least 14, the link redirected permanently to one working page, which isn't a home page or reached through one, and isn't what invented addresses give. It's the page that was last seen alive, or if none was, its address keeps the link's name. |
 | ask-a-person | The link has been in question for 30 days. `content-changed`, `unconfirmed-move` and `revived` don't wait for that. |
 
 | Reason | Meaning |
 |-|-|
 | blocked, throttled | The site refuses the bot this page or all of them, or tells it to slow down. |
-| outage | The home page doesn't work either. |
+| outage | The home page doesn't work either, at the link's own site or at the one that it leads to. |
 | broken | The site is up, but the page has a server error, no answer or a bad redirect. |
 | home-redirect | The link is redirected to a home page, or to where the `/` of that page's site leads. |
 | catch-all-redirect | The link leads where invented addresses do, such as an error or sign-in page. |
@@ -214,9 +214,10 @@ requests and restarts. proved.stet states them.
 - **Failures.** A check is a failure only if the bot reported a 404, a 410 or the same page as for an
   invented address at the top of the site, and reported that the site's home page worked within the next
   day. For a 404 or 410, if the home page was refused, another address on the site may have worked
-  instead. An error page that claims success has to differ from the home page, and be at the link's own
-  path. A page that's blocked or throttled is never a failure, and nor is a turn that's lost to a
-  comparison.
+  instead. If the link led to another site, all that holds of its own site too. That its own site's redirect
+  was also given within a day of then is only tested. An error page that claims success has to differ from the
+  home page, and be at the link's own path. A page that's blocked or throttled is never a failure, and nor is
+  a turn that's lost to a comparison.
 - **Updates.** A citation is only replaced by an address that its checks reached on the required
   days, at least 24 hours apart and over the required span. Its path isn't `/`, and on none of those days was
   it the page that the old or the new site's `/` led to, by either address or fingerprint. Nor was the

@@ -804,7 +804,7 @@ fn Patrol.advance(
 
   @ended = proof_only(none)
   url = request.link
-  witness = @witness_for(request, response)
+  (witness, own_witness) = @witnesses_for(request, response)
 
   // The link may have been removed since, and even added again.
   edit link = try @links.get(url)
@@ -817,7 +817,7 @@ fn Patrol.advance(
   if is_passed_over and not link.has_reached_page() and not link.is_requested() {
     decision = link.pass_over(trouble_in(response) else :outage, now, @policy)
   } else if request.comparison is none
-      and link.step(response, now, edit @probes, witness) is some(found) {
+      and link.step(response, now, edit @probes, witness, own_witness) is some(found) {
     decision = link.conclude(found, @served, now, @policy)
     @ended = proof_only(Ended { link: url, findings: found.findings })
     conclusion = found
@@ -834,7 +834,7 @@ fn Patrol.advance(
 
 fn Patrol.update_witnesses(edit self, url: Str, found: Conclusion, now: Moment) {
   Walk { start, address, .. } = found.findings.page.walk
-  if found.findings.lacked_witness() { @change_witness(address.site, now) }
+  if found.findings.site_lacking_witness() is some(site) { @change_witness(site, now) }
   if found.verdict is not :alive(_) | :moved(_) { return }
 
   // A retired link can't be a witness, so it mustn't take the place of one.
@@ -858,11 +858,17 @@ fn Patrol.change_witness(edit self, site: Str, now: Moment) {
   @witnesses[site] = @as_witness(url)
 }
 
-// Another link that can show that the site is up, if this response says that a page is gone.
-fn Patrol.witness_for(self, request: Request, response: Response) -> Address? {
-  if not (response is :answer(answer) and answer.meaning() is :gone) { return none }
-  witness = try @witness_at(request.address.site)
-  if witness.link == request.link { none } else { witness.address }
+// If this response says that a page is gone, other links that can show that its site and the link's
+// own are up.
+fn Patrol.witnesses_for(self, request: Request, response: Response) -> (Address?, Address?) {
+  if not (response is :answer(answer) and answer.meaning() is :gone) { return (none, none) }
+  url = request.link
+  (@witness_for(url, request.address.site), @witness_for(url, address_of(url).site))
+}
+
+fn Patrol.witness_for(self, url: Str, site: Str) -> Address? {
+  witness = try @witness_at(site)
+  if witness.link == url { none } else { witness.address }
 }
 
 fn Link.step(
@@ -871,9 +877,10 @@ fn Link.step(
   now: Moment,
   edit probes: Probes,
   witness: Address?,
+  own_witness: Address?,
 ) -> Conclusion? {
   edit check = @check else panic("a link with a request open is being checked")
-  conclusion = check.step(response, now, edit probes, witness)
+  conclusion = check.step(response, now, edit probes, witness, own_witness)
 
   // The rest of a check can wait for days, and a ruling may come first.
   if edit @asked is some(asked) { asked.value = asked.after_leading_to(check.led_to()) }

@@ -212,3 +212,15 @@ test "a resolver that refuses its home page is shown to be up by a link that it 
   expect bot.run(web, 16) is [Instruction { link: dead, decision: :mark_dead(_) }]
     and dead == missing
 }
+
+// It was saved before addresses were hashed. The store's home page was served on day 10, for
+// another link's sake.
+const old_snapshot: [u8] = embed "tests/day-11.snapshot"
+
+test "a success in an older snapshot still counts" {
+  patrol = Patrol.restore(old_snapshot, Policy {}, on_day(11))
+  store = "https://files.example/"
+  expect patrol.status(store)?.failures.size == 2
+  expect patrol.served.since(address_of(store), on_day(10))
+  expect not patrol.served.since(address_of(store), on_day(11))
+}

@@ -13,6 +13,8 @@ pub type Check {
   walk: Walk,
   // This is none until the walk to the page has ended.
   findings: Findings? = none,
+  // When the link's own address answered.
+  began_at: Moment? = none,
 }
 
 pub Check is Bytes
@@ -33,6 +35,7 @@ pub spec fn Check.grows_into(self, next: Findings, response: Response, now: Mome
     none => next.controls.is_empty() and @lands(next.page, response, now)
     some(earlier) => next.page == earlier.page
       and next.witness == earlier.witness
+      and next.own_witness == earlier.own_witness
       and next.invented_name == earlier.invented_name
       and next.controls.last() is some(landing)
       and next.controls == earlier.controls + [landing]
@@ -51,24 +54,31 @@ pub fn Check.has_reached_page(self) -> Bool { @findings is not none }
 // Where the link has led, if the check has shown that yet.
 pub fn Check.led_to(self) -> Text? { (try @findings).led_to() }
 
-// Where the walk that's under way began, if it's to a home page or to another link.
+// Where the walk that's under way began, if it's to a home page or to a link, for comparison.
 pub fn Check.compared_address(self) -> Address? {
-  claim if @findings is some(found) and (@walk.start.path == "/" or @walk.start == found.witness) {
+  claim if @findings is some(found)
+      and (@walk.start.path == "/"
+        or @walk.start == found.witness
+        or @walk.start == found.own_witness
+        or @walk.start == @cited()) {
     result == @walk.start
   }
 
-  findings = try @findings
-  if @walk.start.path == "/" or @walk.start == findings.witness { @walk.start } else { none }
+  Findings { page, witness, own_witness, .. } = try @findings
+  start = @walk.start
+  is_link = start == witness or start == own_witness or start == page.walk.start
+  if start.path == "/" or is_link { start } else { none }
 }
 
 // Takes in the response for `next_address`. Returns none if another request is needed.
-// `witness` is where another link last worked at that site.
+// `witness` is where another link last worked at that site, and `own_witness` at the link's own.
 pub fn Check.step(
   edit self,
   response: Response,
   now: Moment,
   edit probes: Probes,
   witness: Address? = none,
+  own_witness: Address? = none,
 ) -> Conclusion? {
   // Findings are only added to, by the responses that were given, and no page is left out of them.
   claim match result {
@@ -79,11 +89,18 @@ pub fn Check.step(
         or (@findings == old @findings and not is_page(response)))
   }
 
+  if @findings is none and @walk.redirects == 0 { @began_at = now }
   outcome = try @walk.step(response)
   landing = Landing { walk: @walk, outcome, at: now }
   var findings = match @findings.take() {
     some(earlier) => Findings { ..earlier, controls: earlier.controls + [landing] }
-    none => Findings { page: landing, invented_name: invented_name(@walk.start, now), witness }
+    none => Findings {
+      page: landing,
+      invented_name: invented_name(@walk.start, now),
+      witness,
+      own_witness,
+      began_at: @began_at,
+    }
   }
 
   verdict = findings.verdict(probes) catch needed {

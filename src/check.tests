@@ -8,7 +8,7 @@ fn verdict_for(url: Str, web: Web, pause: Duration = 10s, witness: Address? = no
   loop {
     now += pause
     response = respond(web, check.next_address().request_url())
-    if check.step(response, now, edit probes, witness) is some(conclusion) {
+    if check.step(response, now, edit probes, witness, own_witness: witness) is some(conclusion) {
       return conclusion.verdict
     }
   }
@@ -54,10 +54,19 @@ test "a home page that's fetched over a day later doesn't show that the site was
   expect verdict_for(link, [(home, page(2))], pause: 25h) == :unknown(:unverified)
 }
 
-test "after a redirect, it's the site where the page is gone that has to be up" {
+test "after a redirect, the site where the page is gone has to be up" {
   web: Web = [(link, redirect(302, "https://b.org/y")), (home, page(2))]
   expect verdict_for(link, web) == :unknown(:outage)
   expect verdict_for(link, web + [("https://b.org/", page(3))]) == :missing
+}
+
+test "so does the link's own, by the same rules as for a 404 that it gives itself" {
+  home_page = each(page(2), code(403), code(404), code(429), code(500), :no_answer)
+  other = "https://a.org/news/y"
+  witness = each(Address.parse(other), none)
+  own: Web = [(home, home_page), (other, each(page(1), code(403), code(404)))]
+  web = own + [(link, redirect(302, "https://b.org/y")), ("https://b.org/", page(3))]
+  expect verdict_for(link, web, witness: witness) == verdict_for(link, own, witness: witness)
 }
 
 test "a cited home page that fails once and then works isn't missing" {

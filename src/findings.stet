@@ -18,6 +18,10 @@ pub data Findings {
   invented_name: Text,
   // If the page is gone, the address of another link that last worked at its site.
   witness: Address? = none,
+  // The same for the link's own site.
+  own_witness: Address? = none,
+  // When the link's own address answered. An older snapshot doesn't say.
+  began_at: Moment? = none,
 }
 
 // There's no verdict until this address has been walked, and its landing added to the controls.
@@ -63,12 +67,12 @@ pub fn Findings.verdict(self, probes: Probes) -> Verdict fails NeedsControl {
 pub spec fn Findings.show_failure(self) -> Bool {
   Walk { start: cited, address: reached, .. } = @page.walk
   (@page.outcome is :gone or @show_error_page())
-    and @show_site_up(reached)
-    and (cited.site == reached.site or @show_site_up(cited))
+    and @show_site_up(reached, @witness)
+    and (cited.site == reached.site or @show_site_up(cited, @own_witness))
 }
 
-spec fn Findings.show_site_up(self, address: Address) -> Bool {
-  @home_worked(address) or (@page.outcome is :gone and @witness_worked_for_home(address))
+spec fn Findings.show_site_up(self, address: Address, witness: Address?) -> Bool {
+  @home_worked(address) or (@page.outcome is :gone and @witness_worked_for_home(address, witness))
 }
 
 // An invented address gave the same page and the home page didn't, as it would in an outage. The
@@ -209,18 +213,16 @@ spec fn Findings.probe_gave_the_page(self) -> Bool {
 
 spec fn Findings.home_worked(self, address: Address) -> Bool {
   any home in @controls {
-    is_home_of(home, address)
-      and home.outcome is :page(_)
-      and 0s <= home.at - @page.at <= 24h
+    is_home_of(home, address) and home.outcome is :page(_) and 0s <= home.at - @page.at <= 24h
   }
 }
 
 // The home page was refused, it isn't the page that's gone, and the same site served the witness.
-spec fn Findings.witness_worked_for_home(self, address: Address) -> Bool {
+spec fn Findings.witness_worked_for_home(self, address: Address, witness: Address?) -> Bool {
   (any home in @controls { is_home_of(home, address) and home.outcome is :blocked })
     and not (address.path == "/" and address.query is none)
     and any other in @controls {
-      other.walk.start == @witness
+      other.walk.start == witness
         and other.walk.start.site == address.site
         and not other.walk.start.is_same_page(address)
         and other.outcome is :page(_)
@@ -242,28 +244,37 @@ spec fn Findings.is_unlike(self, control: Landing) -> Bool {
 }
 
 fn Findings.control(self, address: Address) -> read Landing fails NeedsControl {
+  from self
+
   @controls.first_where(control => control.walk.start == address) else fail NeedsControl { address }
 }
 
-// The address that shows whether the site is up. A file store refuses its home page, and serves the
-// rest.
-fn Findings.sign_of_life(self) -> Address {
-  home = @page.walk.address.home()
-  witness = @witness else return home
-  if @needs_witness() and witness.site == home.site { witness } else { home }
+// The control that shows whether this address's site is up. A file store refuses its home page, and
+// serves the rest.
+fn Findings.sign_of_life(self, address: Address, witness: Address?) -> read Landing {
+  home = address.home()
+  other = witness else home
+  @control(if other.site == home.site and @needs_witness(address) { other } else { home })
 }
 
 // A home page that was missing a moment ago isn't simply refused, and nothing stands in for it.
-fn Findings.needs_witness(self) -> Bool {
-  home = @control(@page.walk.address.home())
+fn Findings.needs_witness(self, address: Address) -> Bool {
+  home = @control(address.home())
   home.outcome is :blocked and not @is_the_link(home)
 }
 
-// Whether the page is gone, and it took another link to show that the site is up, but none did.
-pub fn Findings.lacked_witness(self) -> Bool {
-  @page.outcome is :gone
-    and (@needs_witness() catch _ { false })
-    and not @controls.any(control => control.outcome is :page(_))
+// If the page is gone, the site that it took another link to show to be up, though none did.
+pub fn Findings.site_lacking_witness(self) -> Text? {
+  Walk { start: cited, address: reached, .. } = @page.walk
+  if @page.outcome is not :gone { return none }
+  if @lacked_witness(reached, @witness) { return reached.site }
+  if @lacked_witness(cited, @own_witness) { cited.site } else { none }
+}
+
+fn Findings.lacked_witness(self, address: Address, witness: Address?) -> Bool {
+  (@needs_witness(address) and @sign_of_life(address, witness).outcome is not :page(_)) catch _ {
+    false
+  }
 }
 
 // Where the link led, unless it was neither served a page nor sent on to another.
@@ -276,10 +287,32 @@ pub fn Findings.led_to(self) -> Text? {
 }
 
 fn Findings.judge_gone(self) -> Verdict {
-  sign = @control(@sign_of_life())
+  Walk { start: cited, address: reached, .. } = @page.walk
+
+  // A site that's suspended sends every address to its host's missing page.
+  if cited.site != reached.site and @doubt_from_own_site() is some(verdict) { return verdict }
+  @doubt_from_sign(@sign_of_life(reached, @witness)) else :missing
+}
+
+fn Findings.doubt_from_own_site(self) -> Verdict? {
+  sign = @sign_of_life(@page.walk.start, @own_witness)
+  if @doubt_from_sign(sign) is some(verdict) { return verdict }
+  if @began_at is some(began) and sign.at - began <= day { return none }
+
+  // The redirect is old, so it may be from an outage that has ended since.
+  again = @control(@page.walk.start)
+  match again.outcome {
+    :gone if @is_timely(again) => none
+    :page(_) => :doubtful(:inconsistent)
+    else => :unknown(:unverified)
+  }
+}
+
+// The verdict on a page that's gone, unless this control shows that its site was up.
+fn Findings.doubt_from_sign(self, sign: Landing) -> Verdict? {
   match sign.outcome {
     :page(_) if @is_the_link(sign) => :doubtful(:inconsistent)
-    :page(_) => if @is_timely(sign) { :missing } else { :unknown(:unverified) }
+    :page(_) => if @is_timely(sign) { none } else { :unknown(:unverified) }
     :blocked => :unknown(:blocked)
     :throttled => :unknown(:throttled)
     :gone | :error | :no_answer => :unknown(:outage)

@@ -1,6 +1,7 @@
 // Links that are redirected to a missing page on another site.
 
-import ../src/response { Response }
+import ../src/policy { day }
+import ../src/response { Answer, Response }
 import ../src/web { Web, code, page, redirect }
 import ./newspaper { Bot, Job, day_of, home, stories_at, usual_response }
 
@@ -34,4 +35,42 @@ test "a link that leads to a missing page is marked if both sites are up" {
   var bot = Bot.new(stories[..1])
   bot.run_job(Job {}, 60, (url, _) => web.respond(routes, url))
   expect bot.decisions(stories[0]) is [(14, :mark_dead(_))]
+}
+
+test "a working link can stand in for its own site's home page, if that's refused" {
+  routes: Web = [
+    (home, code(403)),
+    (stories[1], redirect(301, "https://new.example/gone")),
+    ("https://new.example/gone", code(404)),
+  ]
+
+  var bot = Bot.new(stories[..1])
+  _ = bot.patrol.add(stories[1], bot.now + day)
+  bot.run_job(Job {}, 60, (url, _) => {
+    routes.first_where(route => route.0 == url)?.1 else usual_response(url)
+  })
+
+  expect bot.decisions(stories[1]) is [(15, :mark_dead(_))]
+}
+
+// The link is redirected on day 0, when the other site has just asked for a rest of three days.
+test "a redirect that's over a day old only leads to a failure if it's given again" {
+  (busy, has_recovered) = ("https://host.example/busy", each(true, false))
+  var bot = Bot.new([busy, stories[0]])
+  bot.run_job(Job {}, 4, (url, now) => {
+    if url == busy { return :answer(Answer { status: 429, retry_after: 3 * day }) }
+    if url == stories[0] and (day_of(now) == 0 or not has_recovered) {
+      return redirect(302, suspended)
+    }
+
+    if url == suspended { code(404) } else { usual_response(url) }
+  })
+
+  expect bot.patrol.status(stories[0])?.failures.map(day_of) == if has_recovered { [] } else { [3] }
+}
+
+test "a cited home page that leads to a missing page is an outage" {
+  var bot = Bot.new([home])
+  bot.run_job(Job {}, 100, (url, now) => suspended_until(100, url, now))
+  bot.expect_asked(home, :outage, 65, 66)
 }

@@ -9,6 +9,7 @@ import ./newspaper { Bot, Newspaper, Page, home, on_day, steady }
 const change_day = 20
 
 const old_port = "http://news.example:8080/"
+const resolver = "https://doi.example/"
 const front = "{home}portal/front"
 const no_such_story = page(404_404)
 
@@ -63,9 +64,9 @@ fn Newspaper.add_section(edit self, name: Str, section: Section, start: Moment) 
     }
 
     if section.is_resolved and section.fate is not :moves {
-      resolver = "https://doi.example/{name}/story{i}"
-      @pages[resolver] = steady(redirect(302, url))
-      url = resolver
+      resolved = "{resolver}{name}/story{i}"
+      @pages[resolved] = steady(redirect(302, url))
+      url = resolved
     }
 
     links.push(Cited { url, fate: section.fate, due: start + section.first_due * 1h })
@@ -85,12 +86,13 @@ fn expect_each_link_judged_alone(
   sections: [Section],
   kind: Home,
   restarts_daily: Bool,
+  resolver_has_home: Bool = false,
   are_requested: Bool = false,
 ) {
   var site = Newspaper { change_day }, links = List<Cited>()
   site.add_home(kind)
   site.pages[old_port] = steady(:no_answer)
-  site.pages["https://doi.example/"] = steady(code(404))
+  site.pages[resolver] = steady(if resolver_has_home { page(0) } else { code(404) })
 
   // A site whose home page is refused can only be known by links that have worked, so some go
   // first.
@@ -140,6 +142,9 @@ fn expect_each_link_judged_alone(
       :sent_home if kind is :missing | :refused => bot.expect_working(link.url)
       :sent_home => bot.expect_asked(link.url, :home_redirect, 30, 40)
       :closes => bot.expect_asked(link.url, :blocked, 60, 70)
+      :vanishes if link.url.starts_with(resolver) and not resolver_has_home => {
+        bot.expect_asked(link.url, :outage, 60, 70)
+      }
       :vanishes => bot.expect_dead(link.url, 50)
       :moves => expect bot.given.get(link.url) is some([only])
         and only.instruction.decision is :update(_)
@@ -152,18 +157,26 @@ test "forbidden and stranded pages concern no other link" (
   sections: Sections,
   kind: Home,
   restarts_daily: Bool,
+  resolver_has_home: Bool,
 ) {
   set_time_limit(120s)
-  expect_each_link_judged_alone(sections, kind, restarts_daily)
+  expect_each_link_judged_alone(sections, kind, restarts_daily, resolver_has_home)
 }
 
 test "nor do they if every link's first check is asked for" (
   sections: Sections,
   kind: Home,
   restarts_daily: Bool,
+  resolver_has_home: Bool,
 ) {
   set_time_limit(120s)
-  expect_each_link_judged_alone(sections, kind, restarts_daily, are_requested: true)
+  expect_each_link_judged_alone(
+    sections,
+    kind,
+    restarts_daily,
+    resolver_has_home,
+    are_requested: true,
+  )
 }
 
 // Each of these links needs a probe at the resolver, and those come together once its links have

@@ -234,7 +234,9 @@ test "they still hold while a person rules on the questions" (seed: Int) {
 
 test "that person makes use of each ruling" {
   set_time_limit(120s)
-  people = List.filled_by(12, seed => run(seed, Person.new(seed ^ 1)).person)
+
+  // Only about one world in eight has an approval.
+  people = List.filled_by(48, seed => run(seed, Person.new(seed ^ 1)).person)
   for choice in Choice.all {
     expect people.any(person => person?.used.has(choice) == true)
   }

@@ -48,17 +48,19 @@ test "a link that went to a person with its whole site isn't served between its 
   for link in stories { bot.expect_no_success_between_failures(link, link) }
 }
 
-// The store's home page is cited too. Whenever that citation is due, it leads to a missing page.
+// The page that the store's home page leads to is cited too, and is missing whenever that's due.
 test "nor is a home page that's fetched for another link's sake" {
-  cited = each(store, "https://files.example", "HTTPS://Files.Example/#top")
+  front = "https://b.example/front"
+  cited = each(front, "https://b.example:443/front", "HTTPS://B.Example/front#top")
   var bot = Bot { ..Bot.new([cited]), restarts_daily: each(false, true) }
   _ = bot.patrol.add(story(1), on_day(3))
   bot.run_against(60, (url, now, patrol) => {
-    if url == store and is_due(patrol, cited, now) { return redirect(302, "https://b.example/x") }
+    if url == store { return redirect(302, front) }
+    if url == front and not is_due(patrol, cited, now) { return page(1) }
     if url.ends_with("/") { page(0) } else { code(404) }
   })
 
-  bot.expect_no_success_between_failures(cited, store)
+  bot.expect_no_success_between_failures(cited, front)
   bot.expect_dead(story(1), 18)
 
   // Once the other link is dead, it's seldom checked, and the failures can add up.
@@ -74,9 +76,10 @@ fn Bot.fetch(edit self, url: Str) -> Int {
 }
 
 test "nor is a link that fails just after it was chosen to show that its site is up" {
-  resolved = "https://doi.example/1"
+  (resolver, resolved) = ("https://doi.example/", "https://doi.example/1")
   sent_on = redirect(302, story(1))
   var site = Newspaper { pages: Map.of_pairs([(resolved, steady(sent_on))]) }
+  site.pages[resolver] = steady(page(0))
   site.pages[story(1)] = steady(page(1))
   var bot = Bot.new([resolved])
   bot.run(site, 30)
@@ -86,7 +89,8 @@ test "nor is a link that fails just after it was chosen to show that its site is
   slow = bot.fetch(resolved)
   _ = bot.patrol.report(bot.fetch(story(2)), code(404), bot.now)
   _ = bot.patrol.report(slow, sent_on, bot.now)
-  for (url, response) in [(story(1), code(404)), (store, page(0)), (store, code(403))] {
+  _ = bot.patrol.report(bot.fetch(story(1)), code(404), bot.now)
+  for (url, response) in [(resolver, page(0)), (store, page(0)), (store, code(403))] {
     _ = bot.patrol.report(bot.fetch(url), response, bot.now)
   }
 
@@ -131,19 +135,4 @@ test "but links to one error page don't keep each other from being marked dead" 
   })
 
   bot.expect_dead(story(1), 15)
-}
-
-// It was saved before addresses were hashed. The store's home page is cited, and has failed twice.
-// It was then served on day 10, for the first story's sake.
-const old_snapshot: [u8] = embed "day-11.snapshot"
-
-test "a success in an older snapshot still counts" {
-  var bot = Bot { patrol: Patrol.restore(old_snapshot, Policy {}, on_day(11)), now: on_day(11) }
-  expect bot.patrol.status(store)?.failures.size == 2
-  bot.run_against(15, (url, _, _) => {
-    if url == store { return redirect(302, "https://b.example/x") }
-    if url.ends_with("/") { page(0) } else { code(404) }
-  })
-
-  expect bot.given.is_empty() and bot.patrol.status(store)?.failures.size == 0
 }

@@ -99,9 +99,11 @@ fn Visits.shows_own_site_up(self, link: Str, failure: Visit) -> Bool {
 // Whether the link's page was missing at that time, on a site that was then shown to be up, as the
 // link's own was.
 pub fn Visits.shows_failure(self, link: Str, time: Moment) -> Bool {
-  @between(link, time, time).any(visit => [code(404), error_page].has(visit.response)
-    and @shows_site_up(visit)
-    and (site_of(visit.url) == site_of(link) or @shows_own_site_up(link, visit)))
+  @between(link, time, time).any(
+    visit => [code(404), error_page].has(visit.response)
+      and @shows_site_up(visit)
+      and (site_of(visit.url) == site_of(link) or @shows_own_site_up(link, visit))
+  )
 }
 
 pub fn Visits.shows_success(self, link: Str, first: Moment, last: Moment) -> Bool {
