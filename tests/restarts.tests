@@ -2,6 +2,7 @@
 
 import ../patrol { Patrol }
 import ../src/policy { Policy }
+import ../src/web { code, page }
 import ./newspaper { Bot, on_day, stories_at, usual_response }
 
 // Restarts, waits for a minute and takes some fetches. Returns their sites.
@@ -34,4 +35,47 @@ test "7,000 sites are all visited in two days of 6,000 fetches" {
   var visited = Set<Text>()
   for number in 0..2 { visited.extend(run_on_day(edit patrol, number, 6000, 100ms)) }
   expect visited.size == sites.size
+}
+
+type Few = Int where 0 <= it < 5
+
+// A link is added with a due time up to two days either side of now. A fetch's number chooses its
+// response.
+type Step = add(Few, Few) | fetch(Few) | wait(Few) | restart
+
+// No link gets a page, since a restart does forget the probes that those share.
+test "a restart rests each known site, and doesn't change whose turn it is" (
+  rounds: List<[Step; 8]>,
+) {
+  var steady = Patrol.new(Policy {}), restarted = Patrol.new(Policy {})
+  var now = on_day(0), rested_at = now, known = Set<Text>(), resting = Set<Text>()
+  for i, step in rounds.flat_map(round => copy round[..]) {
+    match step {
+      :add(site, due) => {
+        (url, time) = ("https://s{site}.example/{i}", now + (due - 2) * 24h)
+        expect steady.add(url, time) and restarted.add(url, time)
+        known.add("s{site}.example")
+      }
+      :wait(minutes) => now += minutes * 1m
+      :restart => {
+        restarted = Patrol.restore(restarted.save(), Policy {}, now)
+        (rested_at, resting) = (now + 10s, known)
+      }
+      :fetch(number) => {
+        if now < rested_at {
+          var early = copy restarted
+          while early.next_fetch(now) is some(fetch) { expect not resting.has(fetch.site) }
+          now = rested_at
+        }
+
+        expected = steady.next_fetch(now)
+        expect restarted.next_fetch(now) == expected
+        fetch = expected else continue
+        usual = if fetch.url.ends_with("/") { page(0) } else { code(404) }
+        response = [code(403), code(429), usual, usual, usual][number]
+        expect restarted.report(fetch.ticket, response, now)
+          == steady.report(fetch.ticket, response, now)
+      }
+    }
+  }
 }
