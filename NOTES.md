@@ -145,7 +145,7 @@
   a comparison can be that trouble too, but once the 365 days are over it's no reason to ask at once.
 - A question about some other trouble stays open when its link becomes `kept` again. If that was a move,
   it has to be seen on the required days again.
-- After a restore, every known site rests for one gap. A damaged snapshot is refused.
+- After a restore, every known site rests for one gap, and keeps its place in line. A damaged snapshot is refused.
 - The bot's clock is trusted. If it jumps back, things only wait longer. A time far in the future
   delays the links and sites that were given it until then. One restore with such a time rests every
   site, and only an earlier snapshot undoes it.

@@ -16,6 +16,10 @@ linkbot is a small caller, meant to be run every day. It checks the links that a
 each instruction as a line of JSON, so it prints nothing in its first two weeks. It doesn't edit
 articles or read robots.txt.
 
+If a run is too short for all that's due, the sites that have waited longest go first in the next. So every link
+gets its turn, but such a job may still be too slow for a mark, which needs a page and its home page to be fetched
+within a day of each other. Those links go to a person as `unverified`. Give the job longer with `-for`.
+
 ## Rule on its questions
 `-list` prints the open questions and fetches nothing. Each line has one site's questions for one reason,
 and the largest group is first. Here the first line is cut short:
@@ -297,6 +301,7 @@ Where the proofs stop:
   plain models.
 - Sharing probes, that a good snapshot is accepted and a damaged one refused, and that a restore keeps
   the rest of the patrol's state, such as when each link is due and how it was ruled on.
+- That a restart doesn't change whose turn it is, against a patrol that's never restarted.
 - The list's contents and order, when a retired link is revived, and what a kept link's checks lead to.
 - That a kept site's links are all asked about at the response that makes other trouble 30 days old, and no
   sooner, on drawn spells of trouble with restarts.

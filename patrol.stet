@@ -976,7 +976,7 @@ Snapshot is Bytes { is_saved = true }
 export fn Patrol.save(self) -> List<u8> {
   claim read_snapshot(result) is some(snapshot)
     and @matches(snapshot)
-    and every site: Text { snapshot.paces.get(site)?.rests_until == @rests_until(site) }
+    and every site: Text { snapshot.paces.get(site)?.free_at() == @rests_until(site) }
 
   snapshot = Snapshot {
     links: @links,
@@ -1001,7 +1001,7 @@ export fn Patrol.restore(saved: [u8], policy: Policy, now: Moment) -> Patrol fai
       and result.matches(snapshot)
       and every site, pace in snapshot.paces {
         result.rests_until(site) is some(end)
-          and end >= max(now + policy.site_gap, pace.rests_until else now)
+          and end >= max(now + policy.site_gap, pace.free_at() else now)
       }
   }
 
@@ -1037,12 +1037,12 @@ export fn Patrol.restore(saved: [u8], policy: Policy, now: Moment) -> Patrol fai
     invariant every name, earlier in paces {
       _rest.has(name)
         or (patrol.rests_until(name) is some(end)
-          and end >= max(now + policy.site_gap, earlier.rests_until else now))
+          and end >= max(now + policy.site_gap, earlier.free_at() else now))
     }
 
     // Any site may have been visited after the snapshot was made.
     var resumed = copy pace
-    resumed.rest_until(now + policy.site_gap)
+    resumed.hold_until(now + policy.site_gap)
     patrol.schedule.finish(site, resumed)
   }
 

@@ -1,9 +1,9 @@
-// The sites where a link waits to go ahead of the others. It finds the lowest rank among those that
-// are ready, without going through all that are resting.
+// Sites that go in some other order than that of when they're ready. It finds the lowest rank among
+// those that are ready, without going through all that are resting.
 
 import sorted { SortedMap }
 
-// A site, the time from which it could start a request, and the lowest rank that waits there.
+// A site, the time from which it could start a request, and its place in the order.
 pub data Entry { site: Text, time: Moment, rank: Int }
 
 pub type Lane {

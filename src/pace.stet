@@ -12,9 +12,11 @@ const first_backoff = 1m
 const max_strikes = 12
 
 pub type Pace {
-  // No request may start before this. It's none if the site has never been visited.
+  // When the rest after its last visit ends. It's none if the site has never been visited.
   pub readonly rests_until: Moment? = none,
   trouble: Trouble? = none,
+  // When the rest after the last restart ends. That one doesn't cost the site its place in line.
+  held_until: Moment? = none,
 }
 
 pub Pace is Bytes
@@ -76,6 +78,14 @@ pub fn Pace.record(edit self, address: Address, response: Response, now: Moment,
 
 // Makes the rest last at least until `end`.
 pub fn Pace.rest_until(edit self, end: Moment) { @rests_until = max(@rests_until else end, end) }
+
+pub fn Pace.hold_until(edit self, end: Moment) { @held_until = max(@held_until else end, end) }
+
+// No request may start before this.
+pub fn Pace.free_at(self) -> Moment? {
+  held = @held_until else return @rests_until
+  max(held, @rests_until else held)
+}
 
 // How many bad responses the site has given in a row, up to the number that matters.
 pub fn Pace.strikes(self) -> Int { @trouble?.strikes else 0 }

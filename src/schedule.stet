@@ -12,6 +12,8 @@ pub type Schedule {
   agenda: SortedMap<(Moment, Text), ()> = SortedMap.new(),
   // Those of them where a link with a rank waits.
   lane: Lane = Lane.new(),
+  // Those of them that a restart has put off, ranked by when they'd have been ready without it.
+  held: Lane = Lane.new(),
 }
   claim @agenda.is_valid()
   claim every entry in @agenda.entries() {
@@ -27,6 +29,9 @@ pub type Schedule {
   }
   claim every entry: Entry {
     if @lane.has(entry) { @lane_entry(entry.site) == entry }
+  }
+  claim every entry: Entry {
+    if @held.has(entry) { @held_entry(entry.site) == entry }
   }
   claim every name, site in @sites {
     if site.lane_entry(name) is some(entry) { @lane.has(entry) }
@@ -45,7 +50,7 @@ type Site {
 }
 
 spec fn Site.is_free_at(self, time: Moment) -> Bool {
-  not @is_open and time >= (@pace.rests_until else time)
+  not @is_open and time >= (@pace.free_at() else time)
 }
 
 pub data Turn { site: Text, link: Text }
@@ -54,12 +59,19 @@ pub data Turn { site: Text, link: Text }
 fn Site.ready_at(self) -> Moment? {
   if @is_open { return none }
   (due, _) = (try @queue.first()).key
-  max(due, @pace.rests_until else due)
+  max(due, @pace.free_at() else due)
 }
 
 fn Site.lane_entry(self, name: Str) -> Entry? {
   rank = (try @ranked.first()).key.0
   Entry { site: name, time: try @listed_at, rank }
+}
+
+fn Site.held_entry(self, name: Str) -> Entry? {
+  time = try @listed_at
+  (due, _) = (try @queue.first()).key
+  since = max(due, @pace.rests_until else due)
+  if since < time { Entry { site: name, time, rank: since.micros() } } else { none }
 }
 
 // The rank, due time and link of the one that goes next here.
@@ -84,7 +96,9 @@ pub spec fn Schedule.is_open(self, name: Str) -> Bool {
   @sites.get(name) is some(site) and site.is_open
 }
 
-pub spec fn Schedule.rests_until(self, name: Str) -> Moment? { @sites.get(name)?.pace.rests_until }
+pub spec fn Schedule.rests_until(self, name: Str) -> Moment? {
+  (try @sites.get(name)).pace.free_at()
+}
 
 pub spec fn Schedule.agrees_on(self, other: Schedule, name: Str) -> Bool {
   @is_open(name) == other.is_open(name) and @rests_until(name) == other.rests_until(name)
@@ -129,6 +143,8 @@ pub proof fn waiting_link_is_offered(
 
 spec fn Schedule.lane_entry(self, name: Str) -> Entry? { (try @sites.get(name)).lane_entry(name) }
 
+spec fn Schedule.held_entry(self, name: Str) -> Entry? { (try @sites.get(name)).held_entry(name) }
+
 // The same goes for its place ahead of other sites' links, if it has a rank.
 pub proof fn ranked_link_is_in_lane(
   schedule: Schedule,
@@ -148,11 +164,13 @@ inline fn Schedule.change_site(edit self, name: Str, change: fn(edit Site)) {
   edit site = @sites.get_or_insert(name, Site {})
   if site.listed_at is some(before) { _ = @agenda.remove((before, name)) }
   if site.lane_entry(name) is some(before) { @lane.remove(before) }
+  if site.held_entry(name) is some(before) { @held.remove(before) }
   prove every entry in @agenda.entries() { entry.key.1 != name }
   change(edit site)
   site.listed_at = site.ready_at()
   if site.listed_at is some(after) { _ = @agenda.put((after, name), ()) }
   if site.lane_entry(name) is some(after) { @lane.add(after) }
+  if site.held_entry(name) is some(after) { @held.add(after) }
 }
 
 pub fn Schedule.enqueue(edit self, name: Str, link: Str, due: Moment, rank: Int? = none) {
@@ -177,7 +195,7 @@ pub fn Schedule.dequeue(edit self, name: Str, link: Str, due: Moment, rank: Int?
 pub fn Schedule.next_start(self) -> Moment? { (try @agenda.first()).key.0 }
 
 // Opens a request, if any is ready. It's the one with the lowest rank, or else the one that has
-// been ready for the longest.
+// been ready for the longest, leaving restarts aside.
 pub fn Schedule.start(edit self, now: Moment) -> Turn? {
   claim (result is not none) == ((old self).next_start() is some(time) and time <= now)
   claim if result is some(turn) {
@@ -200,8 +218,13 @@ pub fn Schedule.start(edit self, now: Moment) -> Turn? {
     }
   }
 
-  (ready_at, longest_ready) = copy (try @agenda.first()).key
+  (ready_at, first) = copy (try @agenda.first()).key
   if ready_at > now { return none }
+
+  longest_ready = match @held.first_ready(now) {
+    some(held) if (held.rank, held.site[..]) < (ready_at.micros(), first[..]) => held.site
+    else => first
+  }
 
   name = @lane.first_ready(now)?.site else longest_ready
   (rank, due, link) = @sites.get(name)?.first_in_line() else panic("a site that's listed is known")
@@ -216,14 +239,14 @@ pub fn Schedule.start(edit self, now: Moment) -> Turn? {
 pub fn Schedule.pace(self, name: Str) -> Pace { @sites.get(name)?.pace else Pace.new() }
 
 pub fn Schedule.paces(self) -> Map<Text, Pace> {
-  claim every name: Text { result.get(name)?.rests_until == @rests_until(name) }
+  claim every name: Text { result.get(name)?.free_at() == @rests_until(name) }
 
   Map.of_pairs(@sites.map((name, site) => (name, site.pace)))
 }
 
 // Closes the site's request, if it has one. The pace says how long it now rests.
 pub fn Schedule.finish(edit self, name: Str, pace: Pace) {
-  claim not @is_open(name) and @rests_until(name) == pace.rests_until
+  claim not @is_open(name) and @rests_until(name) == pace.free_at()
   claim every other: Text { other == name or @agrees_on(old self, other) }
   claim every link: Text { @keeps_places(old self, link) }
 
