@@ -2,8 +2,8 @@
 
 import ../src/evidence { Reason }
 import ../src/policy { day }
-import ../src/response { Response }
-import ../src/web { code, redirect }
+import ../src/response { Answer, Response }
+import ../src/web { code, page, redirect }
 import ./newspaper { Bot, Job, day_of, home, on_day, stories_at, usual_response }
 
 const maintenance = "https://maintenance.example/"
@@ -40,4 +40,71 @@ test "if the redirect lasts, the links go to a person, and the other site gets i
   // With few links, it takes longer to meet enough errors for a day's rest.
   visits = bot.visits[maintenance].filter(time => day_of(time) >= if count < 50 { 110 } else { 40 })
   for i in 1..visits.size { expect visits[i] - visits[i - 1] >= day }
+}
+
+table Habit | response: Response {
+  works     | page(7)
+  missing   | code(404)
+  refuses   | code(403)
+  errs      | code(503)
+  silent    | Response.no_answer
+  throttles | code(429)
+  sulks     | Response.answer(Answer { status: 429, retry_after: 30 * day })
+  loops     | redirect(302, "/again")
+  passes_on | redirect(302, "https://third.example/down")
+}
+
+// What another site gives for the address that links are sent to, its home page and the rest. It
+// may have cited links of its own, and so have been in trouble for a month already.
+data Other { notice: Habit, home: Habit, rest: Habit, is_cited: Bool }
+
+fn Other.respond(self, url: Str) -> Response {
+  if url == "{maintenance}down" { return @notice.response }
+  if url == maintenance { @home.response } else { @rest.response }
+}
+
+// Which addresses are redirected. If it's only the home page, the stories give errors meanwhile.
+type Sent = everything | stories | home_page | invented
+
+fn Sent.respond(self, url: Str) -> Response {
+  is_invented = url.contains("link-patrol-probe")
+  is_sent = match self {
+    :everything => true
+    :stories => url != home and not is_invented
+    :home_page => url == home
+    :invented => is_invented
+  }
+
+  if is_sent { return redirect(302, "{maintenance}down") }
+  if self is :home_page { code(503) } else { usual_response(url) }
+}
+
+type Days = Int where 1 <= it <= 13
+type Count = Int where 1 <= it <= 25
+
+// A link is retried after a week, and its last check may have spent another at the other site.
+test "links that are served again are soon found alive, whatever the other site does" (
+  other: Other,
+  sent: Sent,
+  days: Days,
+  count: Count,
+  runs_all_day: Bool,
+) {
+  set_time_limit(120s)
+  (stories, job) = (stories_at(home, count), Job { length: if runs_all_day { 23h } else { 30m } })
+  var bot = Bot.new(stories + stories_at(maintenance, if other.is_cited { 40 } else { 0 }))
+  for end_day in [30 + days + 16, 100] {
+    bot.run_job(job, end_day, (url, now) => {
+      if url.starts_with(maintenance) { return other.respond(url) }
+      if not url.starts_with(home) { return :no_answer }
+      if 30 <= day_of(now) < 30 + days { sent.respond(url) } else { usual_response(url) }
+    })
+
+    for url in stories {
+      expect bot.given.get(url) is none
+      expect bot.patrol.status(url) is some(status)
+        and status.standing == :alive
+        and status.due >= bot.now - day
+    }
+  }
 }
