@@ -21,7 +21,8 @@
 4. A site gets its rest between visits, and a longer one when it asks for that. One that refuses every
    request is visited less and less often.
 5. A redirect to a home page never replaces a citation.
-6. No link is forgotten: each one is checked again, even after the bot restarts.
+6. No link is forgotten: each one gets its turn, despite restarts or trouble at a site that it was once
+   redirected to.
 7. On a site that goes on serving its working pages, pages that are blocked or down never send a working
    link to a person, or keep it from being rechecked. README.md gives the limits.
 8. A link that was never seen alive is never updated to an address that doesn't keep its name.
@@ -73,6 +74,10 @@
   one in a row, up to a day.
 - After 12 or more of those in a row, over at least the policy's patience, every link that waits at the
   site goes to a person. Unless the last was throttling, two comparisons must have failed too.
+- A link that was redirected there only goes with them once its own site has been seen to send it away for
+  the whole patience, with nothing but trouble at other sites since. So it's fetched again when that's up.
+- A check that starts again, after waiting at another site, keeps its due time and any request. It adds no
+  evidence, but if it had been served its page, that counts as a page served for comparison would.
 - While its 365 days last, a link that was kept as `blocked`, `throttled` or `outage` only goes with them
   once other trouble has lasted for the patience. That runs from the first bad response since the site last
   gave the kept kind, and the other two kinds count together. A question gives the latest response's reason.

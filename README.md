@@ -167,6 +167,10 @@ Errors are treated in the same way, since an old port or a `www.` name can be do
 site works. All of a site may still be taken to be down if none of its links works, or if its home page is
 down too and none is known to work yet.
 
+A link never depends on a site that it was redirected to. If its check has waited there for a week, it starts again
+at the link's own address, or after a month if a person has been asked or the link's case is decided. If the
+redirect and the trouble both last for 30 days, the link goes to a person.
+
 A site that refuses its home page has these limits:
 - **If no link is known to work, the site may be taken to refuse everything.** That happens when the
   first links to be checked there are forbidden, and then working ones can wait or go to a person.
@@ -301,6 +305,8 @@ Where the proofs stop:
   plain models.
 - Sharing probes, that a good snapshot is accepted and a damaged one refused, and that a restore keeps
   the rest of the patrol's state, such as when each link is due and how it was ruled on.
+- That links are soon found alive after a redirect has ended, with drawn kinds of trouble at the other site, and
+  that they reach a person if it lasts.
 - That a restart doesn't change whose turn it is, against a patrol that's never restarted.
 - The list's contents and order, when a retired link is revived, and what a kept link's checks lead to.
 - That a kept site's links are all asked about at the response that makes other trouble 30 days old, and no

@@ -27,7 +27,8 @@ pub type Patrol {
   policy: Policy,
   // Each link is under its address as it was cited, which is what the bot has to find and edit.
   links: Map<Text, Link> = Map(),
-  // A link waits in here, unless it has a request open.
+  // A link waits in here, unless it has a request open. If it waits at another site than its own,
+  // it also has a later turn at its own, so that it never depends on the other.
   schedule: Schedule = Schedule.new(),
   requests: Map<Int, Request> = Map(),
   next_ticket: Int = 1,
@@ -127,9 +128,14 @@ type Link {
   asked: Box<Asked>? = none,
   // Its place among the links that are to be checked now, until that check has ended.
   rank: Int? = none,
+  detour: Box<Detour>? = none,
 }
 
 Link is Bytes
+
+// It begins when a check is sent to another site, and lasts through any that end in trouble there.
+// At `recall_at`, a check that still waits there starts again at the link's own address.
+data Detour { since: Moment, recall_at: Moment }
 
 // A fetch that hasn't been reported yet.
 data Request {
@@ -204,10 +210,7 @@ export fn Patrol.remove(edit self, url: Str) -> Bool {
   }
 
   link = @links.swap_remove(url) else return false
-  if link.ticket is none {
-    @schedule.dequeue(link.next_address(url).site, url, link.due, link.rank)
-  }
-
+  if link.ticket is none { link.dequeue(url, edit @schedule, @policy) }
   if edit @asked_about.get(address_of(url).site) is some(urls) { urls.swap_remove(url) }
   true
 }
@@ -242,17 +245,33 @@ export fn Patrol.check_now(edit self, url: Str, now: Moment) -> Bool fails Probl
   edit link = @links.get(url) else fail :unknown_link
   if link.is_requested() { return false }
 
-  was_due = link.due
-  link.due = min(was_due, now)
+  if link.ticket is none { link.dequeue(url, edit @schedule, @policy) }
+  link.due = min(link.due, now)
   @last_rank += 1
   link.rank = @last_rank
-  if link.ticket is none {
-    site = link.next_address(url).site
-    @schedule.dequeue(site, url, was_due)
-    @schedule.enqueue(site, url, link.due, link.rank)
-  }
-
+  if link.ticket is none { link.enqueue(url, edit @schedule, @policy) }
   true
+}
+
+fn Link.enqueue(self, url: Str, edit schedule: Schedule, policy: Policy) {
+  schedule.enqueue(@next_address(url).site, url, @due, @rank)
+  if @recall(policy) is some((site, time)) { schedule.enqueue(site, url, time) }
+}
+
+fn Link.dequeue(self, url: Str, edit schedule: Schedule, policy: Policy) {
+  schedule.dequeue(@next_address(url).site, url, @due, @rank)
+  if @recall(policy) is some((site, time)) { schedule.dequeue(site, url, time) }
+}
+
+// Whether its check's next request is to another site than its own.
+fn Link.is_away(self) -> Bool {
+  @check is some(check) and check.next_address().site != check.cited().site
+}
+
+// Its own site and its turn there, if it's away. An older snapshot has no detours.
+fn Link.recall(self, policy: Policy) -> (Text, Moment)? {
+  if not @is_away() { return none }
+  ((try @check).cited().site, @detour?.recall_at else (@due + policy.retry_interval))
 }
 
 fn Link.is_requested(self) -> Bool { @rank is not none }
@@ -414,6 +433,7 @@ export fn Patrol.next_fetch(edit self, now: Moment) -> Fetch? {
   }
 
   turn = try @schedule.start(now)
+  @leave_other_site(turn)
   comparison = @comparison_for(turn, now)
   edit link = @links.get(turn.link) else panic("a link leaves the schedule when it's removed")
   if link.check is none { link.check = Box.of(Check.new(link.next_address(turn.link))) }
@@ -433,6 +453,16 @@ export fn Patrol.next_fetch(edit self, now: Moment) -> Fetch? {
   }
 
   Fetch { ticket, site: turn.site, url: address.request_url() }
+}
+
+// A link that's away takes whichever of its two turns comes first. If that's at its own site, its
+// check starts again. It keeps its due time, and so its place if it's sent to the other once more.
+fn Patrol.leave_other_site(edit self, turn: Turn) {
+  edit link = @links.get(turn.link) else panic("a link leaves the schedule when it's removed")
+  if not link.is_away() { return }
+  link.dequeue(turn.link, edit @schedule, @policy)
+  if link.next_address(turn.link).site == turn.site { return }
+  if link.check.take() is some(check) { check.give_up(edit @served) }
 }
 
 // After this many bad responses in a row, a site rests for over half an hour.
@@ -478,7 +508,7 @@ fn Patrol.is_held_up_by_requests(self, site: Str, inquiry: Inquiry) -> Bool {
 fn Patrol.home_for(self, turn: Turn, inquiry: Inquiry) -> Address {
   var best = @home_of(turn.link)
   if inquiry.tries_of(best) == 0 { return best }
-  for url in @schedule.links_waiting_at(turn.site) {
+  for url in @links_next_at(turn.site) {
     home = @home_of(url)
     if inquiry.tries_of(home) == 0 { return home }
     if inquiry.tries_of(home) < inquiry.tries_of(best) { best = home }
@@ -503,7 +533,12 @@ fn Patrol.other_witness_at(self, site: Str, inquiry: Inquiry) -> Witness? {
 }
 
 fn Patrol.working_links_at(self, site: Str) -> List<Text> {
-  @schedule.links_waiting_at(site).filter(url => @waiting_link(url).can_be_witness())
+  @links_next_at(site).filter(url => @waiting_link(url).can_be_witness())
+}
+
+// The links whose next request is to this site.
+fn Patrol.links_next_at(self, site: Str) -> List<Text> {
+  @schedule.links_waiting_at(site).filter(url => @waiting_link(url).recall(@policy)?.0 != site)
 }
 
 fn Patrol.as_witness(self, url: Str) -> Witness {
@@ -750,6 +785,7 @@ fn Patrol.refer_links_at(edit self, site: Str, reason: Reason, now: Moment) -> L
       continue
     }
 
+    if not link.shares_trouble_of(site, @policy) { continue }
     if link.evidence.refer(reason, now) is some(decision) {
       link.note(decision, now)
       instructions.push(Instruction { link: url, decision })
@@ -757,6 +793,15 @@ fn Patrol.refer_links_at(edit self, site: Str, reason: Reason, now: Moment) -> L
   }
 
   instructions
+}
+
+// Another site's trouble is only the link's once its own has sent it away for the whole patience.
+fn Link.shares_trouble_of(self, site: Str, policy: Policy) -> Bool {
+  check = @check else return true
+  check.cited().site == site
+    or (@detour is some(detour)
+      and check.began_at is some(began)
+      and began - detour.since >= policy.patience)
 }
 
 // Gives a response to the link that was waiting for it, and queues that link's next request.
@@ -810,6 +855,7 @@ fn Patrol.advance(
   edit link = try @links.get(url)
   if link.ticket != ticket { return none }
   link.ticket = none
+  met_trouble_away = link.is_away() and trouble_in(response) is not none
 
   // A check that has reached its page isn't passed over, since what it found mustn't be lost. Nor
   // is one that was asked for.
@@ -823,13 +869,28 @@ fn Patrol.advance(
     conclusion = found
   }
 
-  @schedule.enqueue(link.next_address(url).site, url, link.due, link.rank)
+  link.note_detour(met_trouble_away, now, @policy)
+  link.enqueue(url, edit @schedule, @policy)
   if conclusion is some(found) {
     found.findings.share_success(edit @served)
     @update_witnesses(url, found, now)
   }
 
   decision
+}
+
+fn Link.note_detour(edit self, met_trouble_away: Bool, now: Moment, policy: Policy) {
+  if @is_away() {
+    // The other site's usual rest doesn't count, or a long gap would let no check end there.
+    var recall_at = now + policy.site_gap + @evidence.time_to_retry(policy)
+
+    // A person isn't asked until the redirect has been seen to outlast the patience.
+    since = @detour?.since else now
+    if now < since + policy.patience { recall_at = min(recall_at, since + policy.patience) }
+    @detour = Box.of(Detour { since, recall_at })
+  } else if @check is none and not met_trouble_away {
+    @detour = none
+  }
 }
 
 fn Patrol.update_witnesses(edit self, url: Str, found: Conclusion, now: Moment) {
@@ -1022,7 +1083,7 @@ export fn Patrol.restore(saved: [u8], policy: Policy, now: Moment) -> Patrol fai
     }
 
     cited = Address.parse(url) else fail :damaged_snapshot
-    patrol.schedule.enqueue(link.next_address(url).site, url, link.due, link.rank)
+    link.enqueue(url, edit patrol.schedule, policy)
     if link.rank is some(rank) { patrol.last_rank = max(patrol.last_rank, rank) }
     if link.open_question() is not none {
       patrol.asked_about.get_or_insert(cited.site, Set()).add(url)

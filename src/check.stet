@@ -7,6 +7,7 @@ import ./evidence { Verdict }
 import ./findings { Findings, Landing }
 import ./probes { Probes }
 import ./response { Response }
+import ./served { Served }
 import ./walk { Walk, is_outcome_of, is_page }
 
 pub type Check {
@@ -14,7 +15,7 @@ pub type Check {
   // This is none until the walk to the page has ended.
   findings: Findings? = none,
   // When the link's own address answered.
-  began_at: Moment? = none,
+  pub readonly began_at: Moment? = none,
 }
 
 pub Check is Bytes
@@ -25,7 +26,9 @@ pub data Conclusion { verdict: Verdict, findings: Findings }
 pub fn Check.new(cited: Address) -> Check { Check { walk: Walk.new(cited) } }
 
 // The address of the link that's being checked.
-pub spec fn Check.cited(self) -> Address { @findings?.page.walk.start else @walk.start }
+pub fn Check.cited(self) -> read Address {
+  if @findings is some(found) { found.page.walk.start } else { @walk.start }
+}
 
 pub spec fn Check.found(self) -> Findings? { @findings }
 
@@ -50,6 +53,11 @@ spec fn Check.lands(self, landing: Landing, response: Response, now: Moment) -> 
 pub fn Check.next_address(self) -> read Address { @walk.address }
 
 pub fn Check.has_reached_page(self) -> Bool { @findings is not none }
+
+// Ends the check with no verdict. If it was served its page, that's still a success.
+pub fn Check.give_up(self, edit served: Served) {
+  if @findings is some(found) { found.share_success(edit served) }
+}
 
 // Where the link has led, if the check has shown that yet.
 pub fn Check.led_to(self) -> Text? { (try @findings).led_to() }

@@ -1,7 +1,8 @@
 // Links that are redirected to a site that's in trouble.
 
+import ../patrol { Patrol }
 import ../src/evidence { Reason }
-import ../src/policy { day }
+import ../src/policy { Policy, day }
 import ../src/response { Answer, Response }
 import ../src/web { code, page, redirect }
 import ./newspaper { Bot, Job, day_of, home, on_day, stories_at, usual_response }
@@ -42,6 +43,72 @@ test "if the redirect lasts, the links go to a person, and the other site gets i
   for i in 1..visits.size { expect visits[i] - visits[i - 1] >= day }
 }
 
+test "once a person has been asked, a link that waits at the other site is fetched monthly" {
+  stories = stories_at(home, 50)
+  var bot = Bot.new(stories)
+  bot.run_job(Job {}, 200, (url, now) => redirected_until(200, code(503), url, now))
+  for url in stories {
+    visits = bot.visits[url].filter(time => day_of(time) >= 70)
+    for i in 1..visits.size { expect visits[i] - visits[i - 1] >= 30 * day }
+
+    // A check can end at the other site just before its month is up, and the next is a month later.
+    expect bot.longest_wait(url) <= 62 * day
+  }
+}
+
+test "a link keeps its place at another site that's only busy" {
+  (link, backlog) = ("https://old.example/story/9999", stories_at(home, 2000))
+  var bot = Bot.new(backlog + [link])
+  bot.run_job(Job {}, 40, (url, _) => {
+    if url == link { redirect(302, "{home}story/9999") } else { usual_response(url) }
+  })
+
+  expect bot.visits[link].size > 4 and bot.standing(link) == :alive and bot.given.is_empty()
+}
+
+const sulking = Response.answer(Answer { status: 429, retry_after: 30 * day })
+
+test "a page that was served in a check that starts again is still a success" {
+  link = "{home}story/1"
+  var bot = Bot.new([link, "{maintenance}cited"])
+  bot.run_job(Job {}, 29, (url, now) => {
+    if url.starts_with(maintenance) { return sulking }
+    if url == home { return page(0) }
+    if day_of(now) != 14 { return code(404) }
+    if url == link { page(1) } else { redirect(302, maintenance) }
+  })
+
+  expect bot.visits[link].map(day_of) == [0, 7, 14, 21, 28]
+  expect bot.given.is_empty() and bot.patrol.status(link)?.failures.map(day_of) == [28]
+}
+
+test "a link that waits at another site can be asked for, or removed" {
+  link = "{home}story/1"
+  var bot = Bot.new([link, "{maintenance}cited"])
+  bot.run_job(Job {}, 1, (url, _) => if url == link { redirect(302, maintenance) } else { sulking })
+  expect bot.patrol.check_now(link, bot.now)
+  is_removed = each(true, false)
+  if is_removed { expect bot.patrol.remove(link) }
+  bot.run_job(Job {}, 20, (url, _) => usual_response(url))
+  expect bot.visits[link].map(day_of) == if is_removed { [0] } else { [0, 7] }
+  expect bot.patrol.status(link)?.is_requested != true
+}
+
+// It was saved before checks could start again. Its 60 stories were redirected on day 30, and most
+// still wait at the other site.
+const old_snapshot: [u8] = embed "day-55.snapshot"
+
+test "the links that wait at another site in an older snapshot are found alive" {
+  var bot = Bot { patrol: Patrol.restore(old_snapshot, Policy {}, on_day(55)), now: on_day(55) }
+  bot.run_job(Job {}, 63, (url, now) => redirected_until(31, code(503), url, now))
+  expect bot.given.is_empty()
+  for url in stories_at(home, 60) {
+    expect bot.patrol.status(url) is some(status)
+      and status.standing == :alive
+      and status.due > on_day(62)
+  }
+}
+
 table Habit | response: Response {
   works     | page(7)
   missing   | code(404)
@@ -49,7 +116,7 @@ table Habit | response: Response {
   errs      | code(503)
   silent    | Response.no_answer
   throttles | code(429)
-  sulks     | Response.answer(Answer { status: 429, retry_after: 30 * day })
+  sulks     | sulking
   loops     | redirect(302, "/again")
   passes_on | redirect(302, "https://third.example/down")
 }
