@@ -65,20 +65,22 @@ pub fn Bot.run_on(edit self, routes: Web, until_day: Int = 120) {
 // For a site whose answers depend on what the patrol is doing.
 pub fn Bot.run_against(edit self, until_day: Int, respond: fn(Str, Moment, Patrol) -> Response) {
   for number in (@now - on_day(0)) / day..until_day {
-    @run_until(on_day(number + 1), respond)
+    @run_until(on_day(number + 1), [], respond)
     if @restarts_daily { @patrol = Patrol.restore(@patrol.save(), Policy {}, @now) }
   }
 }
 
 // A job like linkbot's, which restarts as each day begins, asks for some links and runs for a
 // while.
-pub data Job { length: Duration = 10m, asks_for: List<Text> = [] }
+// It may also ask for them again after every fetch.
+pub data Job { length: Duration = 10m, asks_for: List<Text> = [], keeps_asking: Bool = false }
 
 pub fn Bot.run_job(edit self, job: Job, until_day: Int, respond: fn(Str, Moment) -> Response) {
   for number in day_of(@now)..until_day {
     @patrol = Patrol.restore(@patrol.save(), Policy {}, @now)
     for url in job.asks_for { _ = @patrol.check_now(url, @now) }
-    @run_until(@now + job.length, (url, now, _) => respond(url, now))
+    asks_again = if job.keeps_asking { job.asks_for[..] } else { [] }
+    @run_until(@now + job.length, asks_again, (url, now, _) => respond(url, now))
     @now = on_day(number + 1)
   }
 }
@@ -94,7 +96,7 @@ pub fn stories_at(top: Str, count: Int) -> List<Text> {
   List.filled_by(count, i => "{top}story/{i + 1}")
 }
 
-fn Bot.run_until(edit self, end: Moment, respond: fn(Str, Moment, Patrol) -> Response) {
+fn Bot.run_until(edit self, end: Moment, asks_again: [Text], respond: fn(Str, Moment, Patrol) -> Response) {
   while @patrol.next_fetch_time() is some(time) and time < end {
     @now = max(@now, time)
     fetch = @patrol.next_fetch(@now) else panic("a fetch was promised for now")
@@ -111,6 +113,8 @@ fn Bot.run_until(edit self, end: Moment, respond: fn(Str, Moment, Patrol) -> Res
     for instruction in @patrol.report(fetch.ticket, response, @now) {
       @given.get_or_insert(instruction.link, []).push(Given { instruction, at: @now })
     }
+
+    for url in asks_again { _ = @patrol.check_now(url, @now) }
   }
 
   @now = end

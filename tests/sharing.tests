@@ -1,7 +1,8 @@
 // Links that are asked for so often that they could take all of their site's turns.
 
 import ../src/policy { day }
-import ../src/web { code }
+import ../src/response { Answer, Response }
+import ../src/web { code, page, redirect }
 import ./backlog { paid }
 import ./newspaper { Bot, Job, day_of, home, on_day, stories_at, usual_response }
 
@@ -45,4 +46,36 @@ test "an occasional request still goes ahead of a backlog" {
     bot.run_job(Job { asks_for: [link] }, number + 1, (url, _) => usual_response(url))
     expect bot.visits[link] == [on_day(number) + 10s]
   }
+}
+
+table Fate  | response: Response {
+  works     | page(1)
+  missing   | code(404)
+  forbidden | code(403)
+  broken    | code(500)
+  throttled | code(429)
+  put_off   | Response.answer(Answer { status: 429, retry_after: 2 * day })
+  sent_on   | redirect(302, "https://other.example/story")
+}
+
+type Fates = List<Fate> where 1 <= it.size <= 6
+type Count = Int where 1 <= it <= 5
+type Minutes = Int where 2 <= it <= 12
+
+// Without requests, each story would be fetched every 30 days.
+test "however often links are asked for, they and the others all get their turns" (
+  fates: Fates,
+  count: Count,
+  minutes: Minutes,
+  keeps_asking: Bool,
+) {
+  set_time_limit(120s)
+  (stories, asks_for) = (stories_at(home, count), List.filled_by(fates.size, i => "{home}ask/{i}"))
+  var bot = Bot.new(stories + asks_for)
+  bot.run_job(Job {}, 1, (url, _) => usual_response(url))
+  bot.run_job(Job { length: minutes * 1m, asks_for, keeps_asking }, 100, (url, _) => {
+    if asks_for.find(url) is some(i) { fates[i].response } else { usual_response(url) }
+  })
+
+  for url in stories + asks_for { expect bot.longest_wait(url) <= 45 * day }
 }
