@@ -1,13 +1,6 @@
 # Notes
 
 ## Open questions about the spec
-- **May anything be fetched before a link that was asked for?** The ticket says that the next fetch is its own,
-  but rules 3, 4, 7 and 14 outrank that. So it waits for its site's open fetch and rest, while other sites
-  carry on, even with links that were asked for later. And a comparison can go first if many requested links
-  meet blocks or errors at one site, as the other rules below say.
-- **Should requests ever give way to a link that has waited too long?** Not here, as the ticket says. So if a
-  bot asks as fast as a site can be visited, its other links wait until the asking stops. At a site that
-  throttles the bot or fails its comparisons, one request a day is enough for that.
 - **Should the sites between a link's own and its missing page have to be up too?** The ticket only names the
   link's own, so they don't. If a resolver sends a link to a site that's suspended, and that sends it on to its
   host's 404, it's a failure. Asking for more would end the marks for any link that passes through a tracker.
@@ -21,8 +14,8 @@
 4. A site gets its rest between visits, and a longer one when it asks for that. One that refuses every
    request is visited less and less often.
 5. A redirect to a home page never replaces a citation.
-6. No link is forgotten: each one gets its turn, despite restarts or trouble at a site that it was once
-   redirected to.
+6. No link is forgotten: each one gets its turn, despite restarts, requests at its site, or trouble at a
+   site that it was once redirected to.
 7. On a site that goes on serving its working pages, pages that are blocked or down never send a working
    link to a person, or keep it from being rechecked. README.md gives the limits.
 8. A link that was never seen alive is never updated to an address that doesn't keep its name.
@@ -100,6 +93,12 @@
 - If a comparison fails, the link whose turn it took counts as having met the same trouble, unless it's
   on its way to being marked dead or updated. It gets its place back as soon as the site serves anything,
   and never loses two turns in a row.
+- A requested link waits for its site's open fetch and rest, while other sites carry on, even with links that
+  were asked for later.
+- The day after which requests give way runs from the first turn that one takes while another link is due at
+  its site. Any other link's check there, or its part of one that's redirected, ends that day early. The day of
+  giving way runs from its own first turn, and ends early if no other link is due. In it, the site's links
+  take the request's place ahead of other sites.
 - A comparison only goes ahead of a requested link if another link waits at its site, and requested links
   have had bad responses there since an ordinary link's last turn. Those responses and the requested links
   that still wait there have to number more than 6. If a comparison fails in a requested link's turn, that

@@ -76,6 +76,10 @@ site, and several go in the order of asking. If its check has begun, that's the 
 like any other, so a mark still takes two weeks, and it sets when the link is next due. Asking again for a link
 that's waiting changes nothing. Requests survive a restart, and removing a link forgets its request.
 
+**Requests give way for a day once they've kept a site to themselves for a day,** with another link due there and
+none checked. The site's other due links then go first, and the requests keep their order and follow. So links
+can be left in a daily `-check` file, though the others are checked more slowly if those take up most of a run.
+
 A site still gets its rest and one request at a time, and other sites carry on meanwhile. So at a site that's
 refusing the bot, a requested link can wait a day for each fetch ahead of it. If requested links look set to
 meet more than six blocks or errors in a row at a site that has other links, comparisons are fetched between
@@ -267,12 +271,12 @@ requests and restarts. proved.stet states them.
   it or any other link changes, and no rest. The request keeps its place until a check of that link ends or
   the link is removed, and no longer. That check may have fetched the page before it was asked for.
 - **The order of requests.** Once a requested link is due and its site is free, the next turn goes to it or to
-  one that's ahead of it in line. That a link leaves the line when its request ends, and that the turn is used
-  for the link's own fetch and not for a comparison, are only tested.
+  one that's ahead of it in line. If that one is giving way and another link is due at its site, it goes to the
+  one that has been due there the longest. When requests give way, that a link leaves the line when its request
+  ends, and that the turn is used for the link's own fetch and not for a comparison, are only tested.
 - **No link is lost.** Until it's removed, a link has a fetch open or waits at a site. Once a waiting link is
   due and its site is free, some fetch is on offer, though it may be another link's. So it isn't proved that
-  each link's turn comes, and requests can put that off for ever. Any valid report is accepted, and the one
-  that finds a link dead says so.
+  each link's turn comes. Any valid report is accepted, and the one that finds a link dead says so.
 - **One request for each site.** A patrol never has two fetches open for one site, and only a report
   closes one.
 - **Rests.** A report starts a rest of at least the site gap, and no fetch is handed out for a site
@@ -316,9 +320,8 @@ Where the proofs stop:
   update against the visits, and at each wait that no link is overdue without cause. A second has a
   person rule at random, and checks the list and each ruling against a plain model. A third adds an editor
   who asks for checks.
-- That requests for forbidden pages neither send working links to a person nor keep them from being rechecked,
-  if the bot runs all day or asks for one a day. In daily ten-minute runs, four a day at one site do keep its
-  other links waiting, as REVIEWS.md shows.
+- That requests keep no link from being rechecked, with drawn pages, lengths of run and ways of asking. Nor do
+  they send working links to a person, unless they're all that the site gets for a month, and are all throttled.
 - That a patrol that's never asked takes its turns as it did before there were requests.
 - The Go package and linkbot, with many goroutines, a real local server and a million links, questions and
   requests. test/hosts.sh runs those tests. It leaves an unproved build in go/patrol/lib, so build again to ship.

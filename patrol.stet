@@ -15,6 +15,7 @@ import ./src/findings { Findings, Landing }
 import ./src/inquiry { Comparison, Inquiry, Witness }
 import ./src/pace { Pace, trouble_in }
 import ./src/policy { Policy, day }
+import ./src/precedence { Precedence }
 import ./src/probes { Probes }
 import ./src/questions { Asked, Group, OpenQuestion, Ruling, Settled, Subject, groups_at }
 import ./src/response { Response }
@@ -34,6 +35,7 @@ pub type Patrol {
   next_ticket: Int = 1,
   // No link has a higher rank. This isn't saved.
   last_rank: Int = 0,
+  precedence: Precedence = Precedence.new(),
   probes: Probes = Probes.new(),
   // By site, the link that last worked there, or the next to try if that has closed.
   witnesses: Map<Text, Witness> = Map(),
@@ -215,8 +217,8 @@ export fn Patrol.remove(edit self, url: Str) -> Bool {
   true
 }
 
-// Makes a link due, and puts its check ahead of all but those that were asked for earlier. Returns
-// false if it has been asked for already.
+// Makes a link due, and puts its check ahead of all but those that were asked for earlier, unless
+// its site's requests are giving way. Returns false if it has been asked for already.
 export fn Patrol.check_now(edit self, url: Str, now: Moment) -> Bool fails Problem {
   claim succeeds == (old self).has_link(url)
   claim if succeeds { result == ((old self).rank_of(url) is none) }
@@ -432,7 +434,7 @@ export fn Patrol.next_fetch(edit self, now: Moment) -> Fetch? {
     }
   }
 
-  turn = try @schedule.start(now)
+  turn = try @schedule.start(now, edit @precedence)
   @leave_other_site(turn)
   comparison = @comparison_for(turn, now)
   edit link = @links.get(turn.link) else panic("a link leaves the schedule when it's removed")
@@ -855,6 +857,7 @@ fn Patrol.advance(
   edit link = try @links.get(url)
   if link.ticket != ticket { return none }
   link.ticket = none
+  was_requested = link.is_requested()
   met_trouble_away = link.is_away() and trouble_in(response) is not none
 
   // A check that has reached its page isn't passed over, since what it found mustn't be lost. Nor
@@ -871,6 +874,12 @@ fn Patrol.advance(
 
   link.note_detour(met_trouble_away, now, @policy)
   link.enqueue(url, edit @schedule, @policy)
+  site = request.address.site
+  has_left = link.check is some(check) and check.next_address().site != site
+  if not was_requested and (conclusion is not none or has_left) {
+    @precedence.note_other_check(site)
+  }
+
   if conclusion is some(found) {
     found.findings.share_success(edit @served)
     @update_witnesses(url, found, now)
@@ -1029,6 +1038,7 @@ data Snapshot {
   witnesses: Map<Text, Witness> = Map(),
   inquiries: Map<Text, Inquiry> = Map(),
   served: Served = Served.new(),
+  precedence: Precedence = Precedence.new(),
 }
 
 Snapshot is Bytes { is_saved = true }
@@ -1046,6 +1056,7 @@ export fn Patrol.save(self) -> List<u8> {
     witnesses: @witnesses,
     inquiries: @inquiries,
     served: @served,
+    precedence: @precedence,
   }
 
   var saved = bytes.encode(snapshot)
@@ -1073,7 +1084,7 @@ export fn Patrol.restore(saved: [u8], policy: Policy, now: Moment) -> Patrol fai
   }
 
   var patrol = Patrol.new(policy)
-  Snapshot { links, paces, next_ticket, witnesses, inquiries, served } =
+  Snapshot { links, paces, next_ticket, witnesses, inquiries, served, precedence } =
     read_snapshot(saved) else fail :damaged_snapshot
   for url, link in links {
     invariant every earlier, queued in links {
@@ -1113,6 +1124,7 @@ export fn Patrol.restore(saved: [u8], policy: Policy, now: Moment) -> Patrol fai
   patrol.witnesses = witnesses
   patrol.inquiries = inquiries
   patrol.served = served
+  patrol.precedence = precedence
   patrol
 }
 

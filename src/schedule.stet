@@ -1,10 +1,12 @@
 // Decides whose turn it is. Each link waits at the site that its next request goes to, and each
 // site serves one request at a time, for the link that has been due the longest. A link that's
 // given a rank goes ahead of those that have none, on any site, and the lowest rank goes first.
+// While it's giving way, its site uses its turn for one that has none.
 
 import sorted { SortedMap }
 import ./lane { Entry, Lane }
 import ./pace { Pace }
+import ./precedence { Precedence }
 
 pub type Schedule {
   sites: Map<Text, Site> = Map(),
@@ -24,6 +26,7 @@ pub type Schedule {
   claim every name, site in @sites {
     site.queue.is_valid()
       and site.ranked.is_valid()
+      and site.ranked_queue.is_valid()
       and site.listed_at == site.ready_at()
       and if site.listed_at is some(time) { @agenda.has((time, name)) }
   }
@@ -39,9 +42,11 @@ pub type Schedule {
 
 type Site {
   pace: Pace = Pace.new(),
-  // Each link that waits here, under the time when it was due.
+  // Each link that waits here with no rank, under the time when it was due.
   queue: SortedMap<(Moment, Text), ()> = SortedMap.new(),
-  // Those of them that have a rank, under that.
+  // The same for those that have one.
+  ranked_queue: SortedMap<(Moment, Text), ()> = SortedMap.new(),
+  // Those again, under their ranks.
   ranked: SortedMap<(Int, Moment, Text), ()> = SortedMap.new(),
   // Whether a request has been handed out and not yet reported.
   is_open: Bool = false,
@@ -55,10 +60,20 @@ spec fn Site.is_free_at(self, time: Moment) -> Bool {
 
 pub data Turn { site: Text, link: Text }
 
+fn Site.first_due(self) -> Moment? {
+  unranked = @queue.first()?.key.0
+  ranked = @ranked_queue.first()?.key.0 else return unranked
+  min(ranked, unranked else ranked)
+}
+
+fn Site.has_unranked_due(self, now: Moment) -> Bool {
+  @queue.first() is some(first) and first.key.0 <= now
+}
+
 // When the site can start its next request, or none if it's busy or has nothing to do.
 fn Site.ready_at(self) -> Moment? {
   if @is_open { return none }
-  (due, _) = (try @queue.first()).key
+  due = try @first_due()
   max(due, @pace.free_at() else due)
 }
 
@@ -69,25 +84,32 @@ fn Site.lane_entry(self, name: Str) -> Entry? {
 
 fn Site.held_entry(self, name: Str) -> Entry? {
   time = try @listed_at
-  (due, _) = (try @queue.first()).key
+  due = try @first_due()
   since = max(due, @pace.rests_until else due)
   if since < time { Entry { site: name, time, rank: since.micros() } } else { none }
 }
 
 // The rank, due time and link of the one that goes next here.
-fn Site.first_in_line(self) -> (Int?, Moment, Text) {
+fn Site.first_in_line(self, is_giving_way: Bool) -> (Int?, Moment, Text) {
   proved require @ranked.is_valid()
-  claim result.0 == @ranked.first()?.key.0
+  claim result.0 == if is_giving_way { none } else { @ranked.first()?.key.0 }
   claim if result.0 is some(rank) { @ranked.has((rank, result.1, result.2)) }
 
-  if @ranked.first()?.key is some((rank, due, link)) { return (rank, due, link) }
+  if not is_giving_way and @ranked.first()?.key is some((rank, due, link)) {
+    return (rank, due, link)
+  }
+
   (due, link) = @queue.first()?.key else panic("a site on the agenda has a queue")
   (none, due, link)
 }
 
 fn Site.remove(edit self, link: Str, due: Moment, rank: Int?) {
-  _ = @queue.remove((due, link))
-  if rank is some(number) { _ = @ranked.remove((number, due, link)) }
+  if rank is some(number) {
+    _ = @ranked_queue.remove((due, link))
+    _ = @ranked.remove((number, due, link))
+  } else {
+    _ = @queue.remove((due, link))
+  }
 }
 
 pub fn Schedule.new() -> Schedule { Schedule {} }
@@ -105,16 +127,23 @@ pub spec fn Schedule.agrees_on(self, other: Schedule, name: Str) -> Bool {
 }
 
 pub spec fn Schedule.has_waiting(self, name: Str, link: Str, due: Moment, rank: Int?) -> Bool {
-  @sites.get(name) is some(site)
-    and site.queue.has((due, link))
-    and if rank is some(number) { site.ranked.has((number, due, link)) }
+  @sites.get(name) is some(site) and match rank {
+    some(number) => site.ranked_queue.has((due, link)) and site.ranked.has((number, due, link))
+    none => site.queue.has((due, link))
+  }
 }
 
-spec fn Schedule.has_rank_up_to(self, turn: Turn, rank: Int) -> Bool {
+// The turn is that of a link with this rank or a lower one. It goes to that link, unless another is
+// due at its site and it has to give way. Then it goes to the one that has been due the longest.
+spec fn Schedule.has_rank_up_to(self, turn: Turn, rank: Int, gives_way: Bool, now: Moment) -> Bool {
   @sites.get(turn.site) is some(site)
     and site.ranked.first() is some(first)
-    and first.key.2 == turn.link
     and first.key.0 <= rank
+    and if gives_way and site.queue.first() is some(other) and other.key.0 <= now {
+      other.key.1 == turn.link
+    } else {
+      first.key.2 == turn.link
+    }
 }
 
 // Whether the link still waits wherever it did before.
@@ -179,8 +208,12 @@ pub fn Schedule.enqueue(edit self, name: Str, link: Str, due: Moment, rank: Int?
   claim every any_link: Text { @keeps_places(old self, any_link) }
 
   @change_site(name, (edit site) => {
-    _ = site.queue.put((due, link), ())
-    if rank is some(number) { _ = site.ranked.put((number, due, link), ()) }
+    if rank is some(number) {
+      _ = site.ranked_queue.put((due, link), ())
+      _ = site.ranked.put((number, due, link), ())
+    } else {
+      _ = site.queue.put((due, link), ())
+    }
   })
 }
 
@@ -196,7 +229,7 @@ pub fn Schedule.next_start(self) -> Moment? { (try @agenda.first()).key.0 }
 
 // Opens a request, if any is ready. It's the one with the lowest rank, or else the one that has
 // been ready for the longest, leaving restarts aside.
-pub fn Schedule.start(edit self, now: Moment) -> Turn? {
+pub fn Schedule.start(edit self, now: Moment, edit precedence: Precedence) -> Turn? {
   claim (result is not none) == ((old self).next_start() is some(time) and time <= now)
   claim if result is some(turn) {
     not (old self).is_open(turn.site)
@@ -211,10 +244,17 @@ pub fn Schedule.start(edit self, now: Moment) -> Turn? {
 
   claim every link: Text { result?.link == link or @keeps_places(old self, link) }
 
-  // Nothing overtakes a link with a rank, once its site is ready.
+  // Once its site is ready, a link with a rank is only overtaken when it or an earlier one gives
+  // way.
   claim every name: Text {
     if (old self).lane_entry(name) is some(entry) and entry.time <= now {
-      result is some(turn) and (old self).has_rank_up_to(turn, entry.rank)
+      result is some(turn)
+        and (old self).has_rank_up_to(
+          turn,
+          entry.rank,
+          (old precedence).gives_way(turn.site, now),
+          now,
+        )
     }
   }
 
@@ -227,7 +267,15 @@ pub fn Schedule.start(edit self, now: Moment) -> Turn? {
   }
 
   name = @lane.first_ready(now)?.site else longest_ready
-  (rank, due, link) = @sites.get(name)?.first_in_line() else panic("a site that's listed is known")
+  chosen = @sites.get(name) else panic("a site that's listed is known")
+  var is_giving_way = false
+  if not chosen.ranked.is_empty() {
+    is_other_due = chosen.has_unranked_due(now)
+    is_giving_way = is_other_due and precedence.gives_way(name, now)
+    precedence.note_turn(name, is_other_due, now)
+  }
+
+  (rank, due, link) = chosen.first_in_line(is_giving_way)
   @change_site(name, (edit site) => {
     site.remove(link, due, rank)
     site.is_open = true
@@ -259,16 +307,21 @@ pub fn Schedule.finish(edit self, name: Str, pace: Pace) {
 // Whether more than one of the links that wait at the site is due.
 pub fn Schedule.has_backlog(self, name: Str, now: Moment) -> Bool {
   site = @sites.get(name) else return false
-  site.queue.iter().get(1) is some(second) and second.key.0 <= now
+  count_two_due(site.queue, now) + count_two_due(site.ranked_queue, now) >= 2
+}
+
+// How many of the first two are due.
+fn count_two_due(queue: SortedMap<(Moment, Text), ()>, now: Moment) -> Int {
+  [0, 1].count(i => queue.iter().get(i) is some(entry) and entry.key.0 <= now)
 }
 
 pub fn Schedule.has_links_at(self, name: Str) -> Bool {
-  @sites.get(name) is some(site) and not site.queue.is_empty()
+  @sites.get(name) is some(site) and site.first_due() is not none
 }
 
 pub fn Schedule.count_ranked_at(self, name: Str) -> Int { @sites.get(name)?.ranked.size else 0 }
 
 pub fn Schedule.links_waiting_at(self, name: Str) -> List<Text> {
   site = @sites.get(name) else return []
-  site.queue.keys().map(((_, link)) => link)
+  (site.queue.keys() + site.ranked_queue.keys()).sorted().map(((_, link)) => link)
 }

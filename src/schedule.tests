@@ -7,25 +7,25 @@ fn resting_until(seconds: Int) -> Pace {
 }
 
 test "a site serves one request at a time, and rests between them" {
-  var schedule = Schedule.new()
+  var schedule = Schedule.new(), precedence = Precedence.new()
   schedule.enqueue("a.org", "later", at(2))
   schedule.enqueue("a.org", "sooner", at(1))
-  expect schedule.start(at(0)) is none and schedule.next_start() == at(1)
-  expect schedule.start(at(5))?.link == "sooner"
-  expect schedule.start(at(1_000_000)) is none and schedule.next_start() is none
+  expect schedule.start(at(0), edit precedence) is none and schedule.next_start() == at(1)
+  expect schedule.start(at(5), edit precedence)?.link == "sooner"
+  expect schedule.start(at(1_000_000), edit precedence) is none and schedule.next_start() is none
 
   schedule.finish("a.org", resting_until(20))
-  expect schedule.start(at(19)) is none
-  expect schedule.start(at(20))?.link == "later"
+  expect schedule.start(at(19), edit precedence) is none
+  expect schedule.start(at(20), edit precedence)?.link == "later"
 }
 
 test "a busy site doesn't hold up another" {
-  var schedule = Schedule.new()
+  var schedule = Schedule.new(), precedence = Precedence.new()
   schedule.enqueue("a.org", "a1", at(0))
   schedule.enqueue("a.org", "a2", at(0))
   schedule.enqueue("b.org", "b1", at(1))
-  expect schedule.start(at(1))?.link == "a1"
-  expect schedule.start(at(1))?.link == "b1"
+  expect schedule.start(at(1), edit precedence)?.link == "a1"
+  expect schedule.start(at(1), edit precedence)?.link == "b1"
   expect schedule.links_waiting_at("a.org") == ["a2"]
 }
 
@@ -37,16 +37,16 @@ test "a link that leaves the queue isn't served" {
 }
 
 test "a link with a rank goes ahead on any site, but waits for its own site's rest" {
-  var schedule = Schedule.new()
+  var schedule = Schedule.new(), precedence = Precedence.new()
   schedule.enqueue("a.org", "oldest", at(0))
   schedule.enqueue("b.org", "older", at(1))
   schedule.enqueue("b.org", "second", at(5), rank: 2)
   schedule.enqueue("c.org", "first", at(5), rank: 1)
   schedule.finish("c.org", resting_until(20))
-  expect schedule.start(at(19))?.link == "second"
-  expect schedule.start(at(20))?.link == "first"
-  expect schedule.start(at(20))?.link == "oldest"
-  expect schedule.start(at(20)) is none
+  expect schedule.start(at(19), edit precedence)?.link == "second"
+  expect schedule.start(at(20), edit precedence)?.link == "first"
+  expect schedule.start(at(20), edit precedence)?.link == "oldest"
+  expect schedule.start(at(20), edit precedence) is none
 }
 
 type SiteNumber = Int where 0 <= it < 4
@@ -84,7 +84,7 @@ fn Model.start(edit self, now: Moment) -> Turn? {
 }
 
 test "the turns match a plain model, even if the clock jumps about" (rounds: List<[Step; 8]>) {
-  var schedule = Schedule.new(), model = Model {}
+  var schedule = Schedule.new(), precedence = Precedence.new(), model = Model {}
   for i, step in rounds.flat_map(round => copy round[..]) {
     match step {
       :enqueue(site, due, urgency) => {
@@ -96,7 +96,9 @@ test "the turns match a plain model, even if the clock jumps about" (rounds: Lis
         Waiting { site, link, due, rank } = model.waiting.remove(position)
         schedule.dequeue(site, link, due, rank)
       }
-      :start(now) => { expect schedule.start(at(now)) == model.start(at(now)) }
+      :start(now) => {
+        expect schedule.start(at(now), edit precedence) == model.start(at(now))
+      }
       :finish(site, end) => {
         schedule.finish("{site}", resting_until(end))
         model.open.swap_remove("{site}")

@@ -96,7 +96,12 @@ pub fn stories_at(top: Str, count: Int) -> List<Text> {
   List.filled_by(count, i => "{top}story/{i + 1}")
 }
 
-fn Bot.run_until(edit self, end: Moment, asks_again: [Text], respond: fn(Str, Moment, Patrol) -> Response) {
+fn Bot.run_until(
+  edit self,
+  end: Moment,
+  asks_again: [Text],
+  respond: fn(Str, Moment, Patrol) -> Response,
+) {
   while @patrol.next_fetch_time() is some(time) and time < end {
     @now = max(@now, time)
     fetch = @patrol.next_fetch(@now) else panic("a fetch was promised for now")

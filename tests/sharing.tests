@@ -48,6 +48,16 @@ test "an occasional request still goes ahead of a backlog" {
   }
 }
 
+test "requests that take a whole day give way for the next, and then carry on in order" {
+  (stories, asked) = (stories_at(home, 300), stories_at("{home}old/", 100).reversed())
+  var bot = Bot.new(stories + asked)
+  bot.run_job(Job { asks_for: asked }, 1, (url, _) => usual_response(url))
+  bot.run_job(Job {}, 3, (url, _) => usual_response(url))
+  times = asked.map(url => bot.visits[url][0])
+  expect times.is_sorted() and Set.of(times.map(day_of)) == Set.of([0, 2])
+  expect Set.of(stories.flat_map(url => bot.visits.get(url) else []).map(day_of)) == Set.of([1, 2])
+}
+
 table Fate  | response: Response {
   works     | page(1)
   missing   | code(404)
@@ -78,4 +88,9 @@ test "however often links are asked for, they and the others all get their turns
   })
 
   for url in stories + asks_for { expect bot.longest_wait(url) <= 45 * day }
+
+  // A month of nothing but throttling sends a whole site to a person.
+  if not fates.any(fate => fate is :throttled | :put_off) {
+    expect not stories.any(url => bot.given.has(url))
+  }
 }

@@ -109,7 +109,8 @@ func (p *Patrol) Remove(url string) (bool, error) {
 }
 
 // CheckNow makes a link due, and puts its check ahead of all but those that were asked for earlier. Its
-// site still gets its rest. It returns false if the link has been asked for already.
+// site still gets its rest, and requests that have kept a site to themselves for a day give way for
+// another. It returns false if the link has been asked for already.
 func (p *Patrol) CheckNow(url string, now time.Time) (isNew bool, err error) {
 	if !utf8.ValidString(url) {
 		return false, ErrBadURL
