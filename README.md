@@ -294,8 +294,8 @@ Where the proofs stop:
 - They take a restart to be from a snapshot that was just saved. What was reported after the last save
   is lost, successes included, and a fetch that was open is handed out again. The failures and moves in a
   snapshot from an earlier release are taken as they stand, and so is a link that it saw alive.
-- A page that's served in another link's check only counts from when that check ends, and never if that
-  link is removed first.
+- A page that's served in another link's check only counts from when that check ends or starts again, and never
+  if that link is removed first.
 - They say when an instruction may be given, and not that a check ever leads to one.
 
 ## What's only tested

@@ -77,11 +77,12 @@ pub type Patrol {
   }
 
   // Only a report or a ruling changes the evidence about a link that stays on patrol, or what its
-  // check has found.
+  // check has found, unless that check starts again.
   claim every pub method except [report, remove, rule] {
-    every url: Text {
-      @has_same_evidence(old self, url) and @findings_of(url) == (old self).findings_of(url)
-    }
+    every url: Text { @has_same_evidence(old self, url) }
+  }
+  claim every pub method except [next_fetch, report, remove, rule] {
+    every url: Text { @findings_of(url) == (old self).findings_of(url) }
   }
   claim every pub method except [report, remove, rule] {
     every url: Text { @question_of(url) == (old self).question_of(url) }
@@ -414,12 +415,17 @@ export fn Patrol.next_fetch(edit self, now: Moment) -> Fetch? {
       and now >= (@schedule.rests_until(fetch.site) else now)
   }
 
-  // A new check begins at the link's own address.
+  // A new check begins at the link's own address. It only replaces one that waits at another site,
+  // and any success of that one's is remembered.
   claim every url: Text {
     @check_of(url) == (old self).check_of(url)
-      or ((old self).check_of(url) is none
-        and @check_of(url) is some(check)
-        and Address.parse(url) == check.cited())
+      or (@check_of(url) is some(check)
+        and Address.parse(url) == check.cited()
+        and check.found() is none
+        and if (old self).check_of(url) is some(earlier) {
+          earlier.next_address().site != earlier.cited().site
+            and if earlier.found() is some(found) { @remembers(found) }
+        })
   }
 
   // A fetch is either part of a link's check, or known to be for comparison. It's both if that
@@ -435,16 +441,17 @@ export fn Patrol.next_fetch(edit self, now: Moment) -> Fetch? {
   }
 
   turn = try @schedule.start(now, edit @precedence)
-  @leave_other_site(turn)
+  ticket = @next_ticket
+  @next_ticket += 1
+  edit taker = @links.get(turn.link) else panic("a link leaves the schedule when it's removed")
+  taker.take_turn(turn, edit @schedule, edit @served, @policy)
+  taker.ticket = ticket
+
   comparison = @comparison_for(turn, now)
-  edit link = @links.get(turn.link) else panic("a link leaves the schedule when it's removed")
-  if link.check is none { link.check = Box.of(Check.new(link.next_address(turn.link))) }
+  link = @waiting_link(turn.link)
   address = comparison?.walk.address else link.next_address(turn.link)
   if address.site != turn.site { panic("a link waits at the site of its next request") }
 
-  ticket = @next_ticket
-  @next_ticket += 1
-  link.ticket = ticket
   @requests[ticket] = Request {
     link: turn.link,
     due: link.due,
@@ -459,12 +466,21 @@ export fn Patrol.next_fetch(edit self, now: Moment) -> Fetch? {
 
 // A link that's away takes whichever of its two turns comes first. If that's at its own site, its
 // check starts again. It keeps its due time, and so its place if it's sent to the other once more.
-fn Patrol.leave_other_site(edit self, turn: Turn) {
-  edit link = @links.get(turn.link) else panic("a link leaves the schedule when it's removed")
-  if not link.is_away() { return }
-  link.dequeue(turn.link, edit @schedule, @policy)
-  if link.next_address(turn.link).site == turn.site { return }
-  if link.check.take() is some(check) { check.give_up(edit @served) }
+fn Link.take_turn(
+  edit self,
+  turn: Turn,
+  edit schedule: Schedule,
+  edit served: Served,
+  policy: Policy,
+) {
+  if @is_away() {
+    @dequeue(turn.link, edit schedule, policy)
+    if @next_address(turn.link).site != turn.site and @check.take() is some(check) {
+      check.give_up(edit served)
+    }
+  }
+
+  if @check is none { @check = Box.of(Check.new(address_of(turn.link))) }
 }
 
 // After this many bad responses in a row, a site rests for over half an hour.

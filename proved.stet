@@ -149,7 +149,7 @@ pub type Watched {
   reports: ProofOnly<List<Report>> = proof_only([]),
   // Those checks, in the order that they ended.
   checks: ProofOnly<List<Findings>> = proof_only([]),
-  // The checks of all the links.
+  // The checks of all the links, and those of this one's that were given up to start again.
   all_checks: ProofOnly<List<Findings>> = proof_only([]),
   // When the link's address gave a page in a fetch for comparison.
   served: ProofOnly<List<Moment>> = proof_only([]),
@@ -233,7 +233,17 @@ pub fn Watched.next_fetch(edit self, now: Moment) -> Fetch? {
   // `new` sees to this. A type's claim can't say it, since parsing isn't proved never to panic.
   require Address.parse(@url) == @cited
 
-  @patrol.next_fetch(now)
+  spec before = @patrol.findings_of(@url)
+  fetch = @patrol.next_fetch(now)
+  @all_checks = proof_only(
+    if before is some(found) and @patrol.findings_of(@url) != before {
+      @all_checks + [found]
+    } else {
+      @all_checks
+    }
+  )
+
+  fetch
 }
 
 pub fn Watched.rule(edit self, ruling: Ruling, now: Moment) -> List<Settled> {

@@ -56,6 +56,18 @@ pub fn Check.has_reached_page(self) -> Bool { @findings is not none }
 
 // Ends the check with no verdict. If it was served its page, that's still a success.
 pub fn Check.give_up(self, edit served: Served) {
+  claim every address: Address {
+    if @findings is some(found) and found.show_success_at(address) {
+      served.covers(address, found.page.at)
+    }
+  }
+
+  claim every address: Address {
+    every time: Moment {
+      if (old served).covers(address, time) { served.covers(address, time) }
+    }
+  }
+
   if @findings is some(found) { found.share_success(edit served) }
 }
 
