@@ -157,7 +157,7 @@ A page is inside a **section** if its path has two or more non-empty parts, and 
 only with one at the top of its site.
 
 NOTES.md has the finer rules. A million links take about 15 seconds to add, check once, save and
-restore, with a peak of 1.3 GB of memory and a 146 MB snapshot. If each has a question, the peak is 1.5 GB,
+restore, with a peak of 1.3 GB of memory and a 149 MB snapshot. If each has a question, the peak is 1.5 GB,
 and it takes about a second to list them all and another to rule on them. Asking for them all to be checked
 now adds about 4 seconds.
 

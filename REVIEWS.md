@@ -1,4 +1,5 @@
 # Reviews
+Bugs 1 and 2 of the first review, and 1 to 3 of the second, have since been fixed.
 
 ## 2027-01-09, of edabe42
 I read the library, the Go package and linkbot, and tried a release build. linkbot's own code ran once a day
