@@ -69,6 +69,8 @@
   site goes to a person. Unless the last was throttling, two comparisons must have failed too.
 - A link that was redirected there only goes with them once its own site has been seen to send it away for
   the whole patience, with nothing but trouble at other sites since. So it's fetched again when that's up.
+- The week that a check waits at another site runs from its last response. In the first 30 days, one that leaves
+  that site in trouble doesn't count. If a check that spent days there settles nothing, the next is that much sooner.
 - A check that starts again, after waiting at another site, keeps its due time and any request. It adds no
   evidence, but if it had been served its page, that counts as a page served for comparison would.
 - While its 365 days last, a link that was kept as `blocked`, `throttled` or `outage` only goes with them

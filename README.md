@@ -157,7 +157,7 @@ A page is inside a **section** if its path has two or more non-empty parts, and 
 only with one at the top of its site.
 
 NOTES.md has the finer rules. A million links take about 15 seconds to add, check once, save and
-restore, with a peak of 1.3 GB of memory and a 149 MB snapshot. If each has a question, the peak is 1.5 GB,
+restore, with a peak of 1.4 GB of memory and a 149 MB snapshot. If each has a question, the peak is 1.5 GB,
 and it takes about a second to list them all and another to rule on them. Asking for them all to be checked
 now adds about 4 seconds.
 
@@ -171,7 +171,7 @@ Errors are treated in the same way, since an old port or a `www.` name can be do
 site works. All of a site may still be taken to be down if none of its links works, or if its home page is
 down too and none is known to work yet.
 
-A link never depends on a site that it was redirected to. If its check has waited there for a week, it starts again
+A site that a link was redirected to can't hold it up for long. If its check has waited there for a week, it starts again
 at the link's own address, or after a month if a person has been asked or the link's case is decided. If the
 redirect and the trouble both last for 30 days, the link goes to a person.
 

@@ -866,15 +866,15 @@ fn Patrol.advance(
   }
 
   @ended = proof_only(none)
-  url = request.link
+  (url, site) = (request.link, request.address.site)
   (witness, own_witness) = @witnesses_for(request, response)
 
   // The link may have been removed since, and even added again.
   edit link = try @links.get(url)
   if link.ticket != ticket { return none }
   link.ticket = none
-  was_requested = link.is_requested()
-  met_trouble_away = link.is_away() and trouble_in(response) is not none
+  (was_requested, began_at) = (link.is_requested(), link.check?.began_at)
+  is_held_up = link.is_away() and @schedule.pace(site).strikes() > 0
 
   // A check that has reached its page isn't passed over, since what it found mustn't be lost. Nor
   // is one that was asked for.
@@ -888,9 +888,10 @@ fn Patrol.advance(
     conclusion = found
   }
 
-  link.note_detour(met_trouble_away, now, @policy)
+  is_unsettled = conclusion?.verdict is none | some(:unknown(_) | :doubtful(_))
+  if link.check is none and is_unsettled { link.make_up_for_detour(began_at else now, now) }
+  link.note_detour(is_held_up and is_unsettled, now, @policy)
   link.enqueue(url, edit @schedule, @policy)
-  site = request.address.site
   has_left = link.check is some(check) and check.next_address().site != site
   if not was_requested and (conclusion is not none or has_left) {
     @precedence.note_other_check(site)
@@ -904,18 +905,32 @@ fn Patrol.advance(
   decision
 }
 
-fn Link.note_detour(edit self, met_trouble_away: Bool, now: Moment, policy: Policy) {
-  if @is_away() {
-    // The other site's usual rest doesn't count, or a long gap would let no check end there.
-    var recall_at = now + policy.site_gap + @evidence.time_to_retry(policy)
+// A check has settled nothing, so the days that it spent at other sites come off the wait for the
+// next.
+fn Link.make_up_for_detour(edit self, began_at: Moment, now: Moment) {
+  if @detour is none or now - began_at < day { return }
+  @due = max(@due - (now - began_at), now + day)
+}
 
-    // A person isn't asked until the redirect has been seen to outlast the patience.
-    since = @detour?.since else now
-    if now < since + policy.patience { recall_at = min(recall_at, since + policy.patience) }
-    @detour = Box.of(Detour { since, recall_at })
-  } else if @check is none and not met_trouble_away {
-    @detour = none
+// `is_held_up` says that this response left another site in trouble, and settled nothing.
+fn Link.note_detour(edit self, is_held_up: Bool, now: Moment, policy: Policy) {
+  if not @is_away() {
+    if @check is none and not is_held_up { @detour = none }
+    return
   }
+
+  // The other site's usual rest doesn't count, or a long gap would let no check end there.
+  var recall_at = now + policy.site_gap + @evidence.time_to_retry(policy)
+
+  // Until the redirect is seen to outlast the patience, a site in trouble gains no time by
+  // answering. After that it does, so that even the slowest check ends.
+  since = @detour?.since else now
+  if now < since + policy.patience {
+    if is_held_up and @detour is not none { return }
+    recall_at = min(recall_at, since + policy.patience)
+  }
+
+  @detour = Box.of(Detour { since, recall_at })
 }
 
 fn Patrol.update_witnesses(edit self, url: Str, found: Conclusion, now: Moment) {

@@ -149,15 +149,8 @@ fn Sent.respond(self, url: Str) -> Response {
 type Days = Int where 1 <= it <= 13
 type Count = Int where 1 <= it <= 25
 
-// A link is retried after a week, and its last check may have spent another at the other site.
-test "links that are served again are soon found alive, whatever the other site does" (
-  other: Other,
-  sent: Sent,
-  days: Days,
-  count: Count,
-  runs_all_day: Bool,
-) {
-  set_time_limit(120s)
+// A link can wait for a week at the other site, and for another at a third.
+fn expect_soon_found_alive(other: Other, sent: Sent, days: Days, count: Count, runs_all_day: Bool) {
   (stories, job) = (stories_at(home, count), Job { length: if runs_all_day { 23h } else { 30m } })
   var bot = Bot.new(stories + stories_at(maintenance, if other.is_cited { 40 } else { 0 }))
   for end_day in [30 + days + 16, 100] {
@@ -174,4 +167,25 @@ test "links that are served again are soon found alive, whatever the other site 
         and status.due >= bot.now - day
     }
   }
+}
+
+test "links that are served again are soon found alive, whatever the other site does" (
+  other: Other,
+  sent: Sent,
+  days: Days,
+  count: Count,
+  runs_all_day: Bool,
+) {
+  set_time_limit(120s)
+  expect_soon_found_alive(other, sent, days, count, runs_all_day)
+}
+
+test "even if it keeps them waiting, and then sends them on to another that's down" {
+  other = Other { notice: :passes_on, home: :errs, rest: :errs, is_cited: true }
+  expect_soon_found_alive(other, :stories, days: 1, count: 7, runs_all_day: false)
+}
+
+test "or leads each comparison round in circles, at a hop a day" {
+  other = Other { notice: :refuses, home: :loops, rest: :loops, is_cited: false }
+  expect_soon_found_alive(other, :stories, days: 8, count: 5, runs_all_day: false)
 }
