@@ -257,6 +257,10 @@ export fn Patrol.check_now(edit self, url: Str, now: Moment) -> Bool fails Probl
 }
 
 fn Link.enqueue(self, url: Str, edit schedule: Schedule, policy: Policy) {
+  claim any site: Text { schedule.has_waiting(site, url, @due, @rank) }
+  claim every site: Text { schedule.agrees_on(old schedule, site) }
+  claim every link: Text { schedule.keeps_places(old schedule, link) }
+
   schedule.enqueue(@next_address(url).site, url, @due, @rank)
   if @recall(policy) is some((site, time)) { schedule.enqueue(site, url, time) }
 }

@@ -221,6 +221,7 @@ test "a success in an older snapshot still counts" {
   patrol = Patrol.restore(old_snapshot, Policy {}, on_day(11))
   store = "https://files.example/"
   expect patrol.status(store)?.failures.size == 2
-  expect patrol.served.since(address_of(store), on_day(10))
-  expect not patrol.served.since(address_of(store), on_day(11))
+  expect Address.parse(store) is some(address)
+    and patrol.served.since(address, on_day(10))
+    and not patrol.served.since(address, on_day(11))
 }
