@@ -191,6 +191,10 @@ A site that refuses its home page has these limits:
 - Each link that's redirected to another page there costs the site a minute's rest, for the refused `/`.
 
 ## What it can't tell
+The sites between a link's own and its missing page needn't be up. If a resolver sends a link to a site that's
+suspended, and that sends it on to its host's 404, it's a failure. Asking for more would end the marks for any
+link that passes through a tracker.
+
 A temporary redirect to a home page with an unusual address, such as `/portal/front`, leaves the link
 alive if that site's `/` can't be seen, or if only its `www.` name leads there. A working link goes to a
 person if it's redirected to the same path as `/` is, and only the query tells their pages apart.
