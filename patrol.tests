@@ -1,6 +1,6 @@
 import ./src/evidence { Question, Update }
 import ./src/response { Answer }
-import ./src/web { Web, code, page, redirect, respond }
+import ./tests/helpers/web { Web, code, page, redirect, respond }
 
 const link = "https://a.org/news/x"
 const home = "https://a.org/"

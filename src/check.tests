@@ -1,5 +1,5 @@
 import ./evidence { Destination, Reason }
-import ./web { Web, code, page, redirect, respond }
+import ../tests/helpers/web { Web, code, page, redirect, respond }
 
 // Checks a link to its end, with a pause before each request.
 fn verdict_for(url: Str, web: Web, pause: Duration = 10s, witness: Address? = none) -> Verdict {

@@ -1,5 +1,5 @@
 import ./response { Answer }
-import ./web { code, page, redirect }
+import ../tests/helpers/web { code, page, redirect }
 
 // Gives each response as soon as the rest before it has ended. Returns the pace and the last rest.
 fn after(responses: [Response]) -> (Pace, Duration) {

@@ -1,5 +1,5 @@
 import ./response { Answer }
-import ./web { redirect }
+import ../tests/helpers/web { redirect }
 
 fn new_walk() -> Walk {
   Walk.new(Address.parse("http://a.org/x") else panic("it's valid"))

@@ -4,9 +4,9 @@ import ../patrol { Patrol }
 import ../src/evidence { Question, Reason }
 import ../src/policy { Policy }
 import ../src/response { Response }
-import ../src/web { Web, code, page, redirect }
-import ./backlog { ask, paid }
-import ./newspaper { Bot, day_of, home, on_day }
+import ./helpers/backlog { ask, paid }
+import ./helpers/newspaper { Bot, day_of, home, on_day }
+import ./helpers/web { code, page, redirect }
 
 fn story(number: Int) -> Text { "{home}story/{number}" }
 

@@ -4,8 +4,8 @@ import ../patrol { Patrol }
 import ../src/evidence { Reason }
 import ../src/policy { Policy, day }
 import ../src/response { Response }
-import ../src/web { code, page }
-import ./newspaper { Bot, day_of, on_day }
+import ./helpers/newspaper { Bot, day_of, on_day }
+import ./helpers/web { code, page }
 
 const paper = "https://paper.example/"
 

@@ -5,9 +5,9 @@ import ../src/evidence { Question, Reason }
 import ../src/policy { Policy }
 import ../src/questions { Asked }
 import ../src/response { Response }
-import ../src/web { Web, code, page, redirect }
-import ./backlog { backlog_on, flood, moved_story, paid, paywall, story, vanished }
-import ./newspaper { Bot, day_of, home, on_day }
+import ./helpers/backlog { backlog_on, flood, moved_story, paid, paywall, story, vanished }
+import ./helpers/newspaper { Bot, day_of, home, on_day }
+import ./helpers/web { Web, code, page, redirect }
 
 fn Bot.groups(self) -> List<(Text, Reason, List<Text>)> {
   @patrol.questions()

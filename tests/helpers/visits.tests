@@ -1,11 +1,11 @@
 // What a bot has fetched from the erratic web, and what an onlooker could conclude from that.
 
 import url
-import ../src/evidence { Reason }
-import ../src/policy { day }
-import ../src/response { Response }
-import ../src/web { code }
+import ../../src/evidence { Reason }
+import ../../src/policy { day }
+import ../../src/response { Response }
 import ./erratic { error_page, links, path_of, real_page, site_of }
+import ./web { code }
 
 pub data Visit { url: Text, response: Response, at: Moment }
 

@@ -7,11 +7,13 @@ import ../src/evidence { Decision, Question, Reason }
 import ../src/policy { Policy, day }
 import ../src/questions { Choice }
 import ../src/response { Response }
-import ../src/web { code }
-import ./editor { Editor }
-import ./erratic { ErraticWeb, error_page, home_page, links, path_of, pick, real_page, site_of }
-import ./person { Person }
-import ./visits { Visit, Visits, redirect_target }
+import ./helpers/editor { Editor }
+import ./helpers/erratic {
+  ErraticWeb, error_page, home_page, links, path_of, pick, real_page, site_of,
+}
+import ./helpers/person { Person }
+import ./helpers/visits { Visit, Visits, redirect_target }
+import ./helpers/web { code }
 
 // A plain model of how long a site is left alone.
 data Rest { until: Moment = Moment.epoch(), backoff: Duration = 0s }

@@ -2,8 +2,8 @@
 
 import ../src/evidence { Question }
 import ../src/response { Response }
-import ../src/web { code, page, redirect }
-import ./newspaper { Bot, day_of, home }
+import ./helpers/newspaper { Bot, day_of, home }
+import ./helpers/web { code, page, redirect }
 
 const link = "{home}story/1"
 const moved = "{home}archive/1"

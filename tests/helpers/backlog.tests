@@ -1,8 +1,8 @@
 // A patrol with many questions for a person, which the tests of the list and of rulings share.
 
-import ../src/evidence { Decision, Question, Reason }
-import ../src/web { Web, code, page, redirect }
+import ../../src/evidence { Decision, Question, Reason }
 import ./newspaper { Bot, home }
+import ./web { Web, code, page, redirect }
 
 pub const story = "{home}story/8"
 pub const flood = "{home}2020/big-flood"

@@ -4,8 +4,8 @@
 
 import ../patrol { Patrol }
 import ../src/policy { Policy, day }
-import ../src/web { code }
-import ./newspaper { Bot, Newspaper, home, on_day, steady }
+import ./helpers/newspaper { Bot, Newspaper, home, on_day, steady }
+import ./helpers/web { code }
 
 data ModelLink { due: Moment, first_blocked: Moment? = none, is_asked: Bool = false }
 

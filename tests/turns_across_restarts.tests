@@ -2,8 +2,8 @@
 
 import ../patrol { Patrol }
 import ../src/policy { Policy }
-import ../src/web { code, page }
-import ./newspaper { Bot, on_day, stories_at, usual_response }
+import ./helpers/newspaper { Bot, on_day, stories_at, usual_response }
+import ./helpers/web { code, page }
 
 // Restarts, waits for a minute and takes some fetches. Returns their sites.
 fn run_on_day(edit patrol: Patrol, number: Int, fetches: Int, pause: Duration) -> List<Text> {

@@ -2,10 +2,9 @@
 // be marked dead by failures on both sides of it.
 
 import ../patrol { Patrol }
-import ../src/policy { Policy }
 import ../src/response { Response }
-import ../src/web { code, page, redirect }
-import ./newspaper { Bot, Newspaper, on_day, steady }
+import ./helpers/newspaper { Bot, Newspaper, on_day, steady }
+import ./helpers/web { code, page, redirect }
 
 const store = "https://files.example/"
 

@@ -4,8 +4,8 @@ import ../patrol { Patrol }
 import ../src/evidence { Reason }
 import ../src/policy { Policy, day }
 import ../src/response { Response }
-import ../src/web { code, page, redirect }
-import ./newspaper { Bot, Newspaper, Page, home, on_day, steady }
+import ./helpers/newspaper { Bot, Newspaper, Page, home, on_day, steady }
+import ./helpers/web { code, page, redirect }
 
 fn story(number: Int) -> Text { "{home}story/{number}" }
 

@@ -3,8 +3,8 @@
 
 import ../patrol { Patrol }
 import ../src/policy { Policy, day }
-import ../src/web { code, page, redirect }
-import ./newspaper { Bot, Newspaper, Page, home, on_day, steady }
+import ./helpers/newspaper { Bot, Newspaper, Page, home, on_day, steady }
+import ./helpers/web { code, page, redirect }
 
 const change_day = 20
 

@@ -1,8 +1,8 @@
 // A section of a site can have an error page of its own, which claims success.
 
 import ../src/policy { day }
-import ../src/web { Web, page, redirect }
-import ./newspaper { Bot, home, on_day }
+import ./helpers/newspaper { Bot, home, on_day }
+import ./helpers/web { Web, page, redirect }
 
 fn story(number: Int) -> Text { "{home}story/{number}" }
 

@@ -1,7 +1,7 @@
 // An editor who asks for the erratic web's links at random, and a plain model of what's waiting.
 
 import random
-import ../patrol { Fetch, Patrol, Status }
+import ../../patrol { Fetch, Patrol, Status }
 import ./erratic { links, pick, site_of }
 import ./visits { Visits }
 

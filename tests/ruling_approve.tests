@@ -2,9 +2,9 @@
 
 import ../src/evidence { Question }
 import ../src/questions { Settled }
-import ../src/web { Web, page, redirect }
-import ./backlog { ask, backlog_on, flood, moved_story, paid, story, troubled_web }
-import ./newspaper { Bot, day_of, home }
+import ./helpers/backlog { ask, backlog_on, flood, moved_story, paid, story, troubled_web }
+import ./helpers/newspaper { Bot, day_of, home }
+import ./helpers/web { Web, page, redirect }
 
 test "an approval returns the new address, and the link gets no further instruction" {
   var bot = backlog_on(40)

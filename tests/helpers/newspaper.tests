@@ -1,11 +1,11 @@
 // One site with many pages, and a bot that fetches as soon as it may and is answered at once.
 
-import ../patrol { Instruction, Patrol }
-import ../src/evidence { Decision, Question, Reason, Standing }
-import ../src/policy { Policy, day }
-import ../src/questions { Choice, GroupName, Ruling, Settled }
-import ../src/response { Response }
-import ../src/web { Web, code, page }
+import ../../patrol { Instruction, Patrol }
+import ../../src/evidence { Decision, Question, Reason, Standing }
+import ../../src/policy { Policy, day }
+import ../../src/questions { Choice, GroupName, Ruling, Settled }
+import ../../src/response { Response }
+import ./web { Web, code, page }
 
 pub const home = "https://news.example/"
 

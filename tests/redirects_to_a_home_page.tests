@@ -1,8 +1,8 @@
 // A home page can have any address, and a link may be sent to it by a temporary redirect.
 
 import ../src/response { Response }
-import ../src/web { Web, code, page, redirect }
-import ./newspaper { Bot, home }
+import ./helpers/newspaper { Bot, home }
+import ./helpers/web { Web, code, page, redirect }
 
 const front = "{home}portal/front"
 const removed = "{home}story/1"

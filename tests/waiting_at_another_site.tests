@@ -4,8 +4,8 @@ import ../patrol { Patrol }
 import ../src/evidence { Reason }
 import ../src/policy { Policy, day }
 import ../src/response { Answer, Response }
-import ../src/web { code, page, redirect }
-import ./newspaper { Bot, Job, day_of, home, on_day, stories_at, usual_response }
+import ./helpers/newspaper { Bot, Job, day_of, home, on_day, stories_at, usual_response }
+import ./helpers/web { code, page, redirect }
 
 const maintenance = "https://maintenance.example/"
 

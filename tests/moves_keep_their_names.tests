@@ -3,8 +3,8 @@
 
 import ../patrol { Patrol }
 import ../src/policy { Policy }
-import ../src/web { Web, page, redirect }
-import ./newspaper { Bot, home, on_day }
+import ./helpers/newspaper { Bot, home, on_day }
+import ./helpers/web { Web, page, redirect }
 
 fn story(number: Int) -> Text { "{home}story/{number}" }
 

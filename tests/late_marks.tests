@@ -1,7 +1,7 @@
 // How late a mark can be on a site that refuses its home page, when links that worked there close.
 
-import ../src/web { code, page }
-import ./newspaper { Bot, Newspaper, Page, home, on_day, steady }
+import ./helpers/newspaper { Bot, Newspaper, Page, home, on_day, steady }
+import ./helpers/web { code, page }
 
 const missing = "{home}b"
 const working: List<Text> = List.filled_by(10, i => "{home}a/{i}")

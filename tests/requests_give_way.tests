@@ -2,9 +2,9 @@
 
 import ../src/policy { day }
 import ../src/response { Answer, Response }
-import ../src/web { code, page, redirect }
-import ./backlog { paid }
-import ./newspaper { Bot, Job, day_of, home, on_day, stories_at, usual_response }
+import ./helpers/backlog { paid }
+import ./helpers/newspaper { Bot, Job, day_of, home, on_day, stories_at, usual_response }
+import ./helpers/web { code, page, redirect }
 
 test "four forbidden links that are asked for daily leave the others their turns" {
   (stories, forbidden) = (stories_at(home, 5), List.filled_by(4, i => paid(i + 1)))

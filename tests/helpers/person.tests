@@ -2,10 +2,10 @@
 // asked and have decided.
 
 import random
-import ../patrol { Instruction, Patrol }
-import ../src/evidence { Question, Reason, Standing }
-import ../src/policy { day }
-import ../src/questions { Choice, GroupName, Ruling, Settled, Subject }
+import ../../patrol { Instruction, Patrol }
+import ../../src/evidence { Question, Reason, Standing }
+import ../../src/policy { day }
+import ../../src/questions { Choice, GroupName, Ruling, Settled, Subject }
 import ./erratic { links, path_of, pick, site_of }
 
 data Note { question: Question, at: Moment }

@@ -2,9 +2,9 @@
 
 import random
 import url
-import ../src/policy { day }
-import ../src/response { Answer, Response }
-import ../src/web { code, page, redirect }
+import ../../src/policy { day }
+import ../../src/response { Answer, Response }
+import ./web { code, page, redirect }
 
 const hosts: List<Text> = ["a.org", "www.a.org", "b.org", "c.org"]
 

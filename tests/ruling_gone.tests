@@ -4,11 +4,11 @@ import ../patrol { Patrol }
 import ../src/evidence { Question }
 import ../src/policy { Policy }
 import ../src/questions { Ruling, Settled }
-import ../src/web { Web, code, page, redirect }
-import ./backlog {
+import ./helpers/backlog {
   ask, backlog_on, flood, moved_story, paid, paywall, story, troubled_web, vanished,
 }
-import ./newspaper { Bot, day_of, home, on_day }
+import ./helpers/newspaper { Bot, day_of, home, on_day }
+import ./helpers/web { Web, code, page, redirect }
 
 test "one ruling retires a vanished site, and each link is asked about once if it comes back" {
   var bot = backlog_on(40)

@@ -2,9 +2,9 @@
 
 import ../src/evidence { Question }
 import ../src/questions { Settled }
-import ../src/web { Web, code, page, redirect }
-import ./backlog { ask, flood, moved_story, paywall, story, vanished }
-import ./newspaper { Bot, day_of, home }
+import ./helpers/backlog { ask, flood, moved_story, paywall, story, vanished }
+import ./helpers/newspaper { Bot, day_of, home }
+import ./helpers/web { Web, code, page, redirect }
 
 const link = "{home}paid/1"
 

@@ -2,8 +2,8 @@
 
 import ../src/policy { day }
 import ../src/response { Answer, Response }
-import ../src/web { Web, code, page, redirect }
-import ./newspaper { Bot, Job, day_of, home, stories_at, usual_response }
+import ./helpers/newspaper { Bot, Job, day_of, home, stories_at, usual_response }
+import ./helpers/web { Web, code, page, redirect }
 
 const stories: List<Text> = stories_at(home, 2)
 const suspended = "https://host.example/suspended"

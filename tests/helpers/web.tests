@@ -1,6 +1,6 @@
 // A fake web for the other tests.
 
-import ./response { Answer, Response }
+import ../../src/response { Answer, Response }
 
 // Each route is an address and its response. One that ends in * covers all that begin with the
 // rest. The first that matches wins, and anything else is a 404.
