@@ -7,6 +7,7 @@ import ../src/evidence { Decision, Question, Reason }
 import ../src/policy { Policy, day }
 import ../src/questions { Choice }
 import ../src/response { Response }
+import ./helpers/bot { restart }
 import ./helpers/editor { Editor }
 import ./helpers/erratic {
   ErraticWeb, error_page, home_page, links, path_of, pick, real_page, site_of,
@@ -123,7 +124,7 @@ fn World.check_new_failures(self, before: [Status]) {
 
 fn World.restart(edit self) {
   before = @statuses()
-  @patrol = Patrol.restore(@patrol.save(), Policy {}, @now)
+  restart(edit @patrol, @now)
   @open = []
   for _, edit rest in @rests { rest.until = max(rest.until, @now + 10s) }
   expect @statuses() == before

@@ -2,7 +2,8 @@
 
 import ../src/evidence { Question }
 import ../src/response { Response }
-import ./helpers/newspaper { Bot, day_of, home }
+import ./helpers/bot { Bot }
+import ./helpers/newspaper { day_of, home }
 import ./helpers/web { code, page, redirect }
 
 const link = "{home}story/1"
@@ -10,7 +11,7 @@ const moved = "{home}archive/1"
 
 // The link is forbidden until day 60, and then gives this response.
 fn blocked_until_day_60(after: Response, until_day: Int = 150) -> Bot {
-  var bot = Bot { ..Bot.new([link]), restarts_daily: each(false, true) }
+  var bot = Bot.new([link], restarts_daily: each(false, true))
   bot.run_on([(link, code(403))], 60)
   bot.run_on([(link, after), (moved, page(1))], until_day)
   bot

@@ -1,10 +1,10 @@
 // A site that forbids some of its pages, and one that refuses everything.
 
-import ../patrol { Patrol }
 import ../src/evidence { Reason }
-import ../src/policy { Policy, day }
+import ../src/policy { day }
 import ../src/response { Response }
-import ./helpers/newspaper { Bot, Newspaper, Page, home, on_day, steady }
+import ./helpers/bot { Bot, restart }
+import ./helpers/newspaper { Newspaper, Page, home, on_day, steady }
 import ./helpers/web { code, page, redirect }
 
 fn story(number: Int) -> Text { "{home}story/{number}" }
@@ -103,7 +103,7 @@ test "so is a site that starts to refuse everything" {
 
 test "a restart every day changes nothing" {
   set_time_limit(120s)
-  var bot = Bot { ..Bot.new(stories), restarts_daily: true }
+  var bot = Bot.new(stories, restarts_daily: true)
   bot.run(paywalled())
   bot.expect_paywall_found()
 }
@@ -180,7 +180,7 @@ test "a comparison waits its turn, follows redirects and survives a restart" {
     fetch = patrol.next_fetch(now) else panic("the site has rested")
     expect fetch.url == url and patrol.next_fetch(now + day) is none
     expect patrol.report(fetch.ticket, response, now).is_empty()
-    patrol = Patrol.restore(patrol.save(), Policy {}, now)
+    restart(edit patrol, now)
     now += rest
     expect patrol.next_fetch_time() == now
   }
@@ -193,7 +193,7 @@ const old_snapshot: [u8] = embed "day-29.snapshot"
 test "a site that an older snapshot took to be refusing is found not to be" {
   var site = closing(45, 0, number => number == 1 or 10 <= number <= 14)
   if each(false, true) { site.refuse_home_and_invented() }
-  var bot = Bot { patrol: Patrol.restore(old_snapshot, Policy {}, on_day(29)), now: on_day(29) }
+  var bot = Bot.from_snapshot(old_snapshot, 29)
   bot.run(site)
   for number in 1..=45 {
     if number == 1 or 10 <= number <= 14 {

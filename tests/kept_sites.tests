@@ -1,10 +1,10 @@
 // A site whose links were all kept for one trouble, and which then has a spell of another.
 
-import ../patrol { Patrol }
 import ../src/evidence { Reason }
-import ../src/policy { Policy, day }
+import ../src/policy { day }
 import ../src/response { Response }
-import ./helpers/newspaper { Bot, day_of, on_day }
+import ./helpers/bot { Bot }
+import ./helpers/newspaper { day_of, on_day }
 import ./helpers/web { code, page }
 
 const paper = "https://paper.example/"
@@ -79,7 +79,8 @@ test "a kept site that goes down for good reaches a person after the patience" {
 
 test "that patience is the policy's, and starts again with one response of the kept kind" {
   var bot = kept_site(stories())
-  bot.patrol = Patrol.restore(bot.patrol.save(), Policy { patience: 5 * day }, bot.now)
+  bot.policy.patience = 5 * day
+  bot.restart()
   bot.run_against(120, (_, now, _) => {
     if day_of(now) < 100 or day_of(now) == 105 { code(403) } else { :no_answer }
   })
@@ -133,7 +134,7 @@ test "a kept site's pages are marked dead if they go missing" {
 const old_snapshot: [u8] = embed "day-102.snapshot"
 
 test "a site in an older snapshot gets all of its patience" {
-  var bot = Bot { patrol: Patrol.restore(old_snapshot, Policy {}, on_day(102)), now: on_day(102) }
+  var bot = Bot.from_snapshot(old_snapshot, 102)
   bot.run_against(200, (url, now, _) => {
     if url.starts_with(paper) and day_of(now) < 110 { :no_answer } else { code(403) }
   })

@@ -1,6 +1,7 @@
 // How late a mark can be on a site that refuses its home page, when links that worked there close.
 
-import ./helpers/newspaper { Bot, Newspaper, Page, home, on_day, steady }
+import ./helpers/bot { Bot }
+import ./helpers/newspaper { Newspaper, Page, home, on_day, steady }
 import ./helpers/web { code, page }
 
 const missing = "{home}b"

@@ -1,12 +1,11 @@
 // The list of open questions, and when a question leaves it or loses its new address.
 
-import ../patrol { Patrol }
 import ../src/evidence { Question, Reason }
-import ../src/policy { Policy }
 import ../src/questions { Asked }
 import ../src/response { Response }
 import ./helpers/backlog { backlog_on, flood, moved_story, paid, paywall, story, vanished }
-import ./helpers/newspaper { Bot, day_of, home, on_day }
+import ./helpers/bot { Bot }
+import ./helpers/newspaper { day_of, home }
 import ./helpers/web { Web, code, page, redirect }
 
 fn Bot.groups(self) -> List<(Text, Reason, List<Text>)> {
@@ -15,7 +14,7 @@ fn Bot.groups(self) -> List<(Text, Reason, List<Text>)> {
 }
 
 test "the list has the largest group first, and is the same after a restart" {
-  bot = backlog_on(40)
+  var bot = backlog_on(40)
   expect bot.groups() == [
     ("gone.example", :outage, vanished.sorted()),
     ("news.example", :blocked, [paid(1), paid(2), paid(3)]),
@@ -29,7 +28,8 @@ test "the list has the largest group first, and is the same after a restart" {
     for open in group.questions { expect open.asked.at == bot.given[open.link][0].at }
   }
 
-  expect Patrol.restore(bot.patrol.save(), Policy {}, bot.now).questions() == groups
+  bot.restart()
+  expect bot.patrol.questions() == groups
 }
 
 test "ties go by the cited site, and then by the name of the reason" {
@@ -123,10 +123,9 @@ test "but not for a check that learns nothing new" {
 const old_snapshot: [u8] = embed "day-40.snapshot"
 
 test "the links that an older snapshot sent to a person are listed as unrecorded" {
-  patrol = Patrol.restore(old_snapshot, Policy {}, on_day(40))
-  var bot = Bot { patrol, now: on_day(40), restarts_daily: each(false, true) }
+  var bot = Bot { ..Bot.from_snapshot(old_snapshot, 40), restarts_daily: each(false, true) }
   expect bot.groups() == [("news.example", :unrecorded, [paid(1), paid(2), story])]
-  expect patrol.questions()[0].questions.all(open => open.asked == Asked.unrecorded())
+  expect bot.patrol.questions()[0].questions.all(open => open.asked == Asked.unrecorded())
 
   bot.run_on([(paid(1), page(1)), ("{home}story/3", page(3))] + paywall() + moved_story())
   expect bot.groups() == [("news.example", :unrecorded, [paid(2), story])] and bot.given.is_empty()

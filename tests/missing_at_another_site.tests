@@ -2,7 +2,8 @@
 
 import ../src/policy { day }
 import ../src/response { Answer, Response }
-import ./helpers/newspaper { Bot, Job, day_of, home, stories_at, usual_response }
+import ./helpers/bot { Bot, Job }
+import ./helpers/newspaper { day_of, home, stories_at, usual_response }
 import ./helpers/web { Web, code, page, redirect }
 
 const stories: List<Text> = stories_at(home, 2)

@@ -1,9 +1,9 @@
 // Draws sites with any mix of working and failing pages, in any order. Each link has to get what
 // it would if it were the only one.
 
-import ../patrol { Patrol }
-import ../src/policy { Policy, day }
-import ./helpers/newspaper { Bot, Newspaper, Page, home, on_day, steady }
+import ../src/policy { day }
+import ./helpers/bot { Bot }
+import ./helpers/newspaper { Newspaper, Page, home, on_day, steady }
 import ./helpers/web { code, page, redirect }
 
 const change_day = 20
@@ -116,7 +116,7 @@ fn expect_each_link_judged_alone(
     links.append(site.add_section("last", last, on_day(0)))
   }
 
-  var bot = Bot { patrol: Patrol.new(Policy {}), restarts_daily }
+  var bot = Bot.new([], restarts_daily)
   for link in links { _ = bot.patrol.add(link.url, link.due) }
   if are_requested {
     for link in links.sorted_by(cited => cited.due) { _ = bot.patrol.check_now(link.url, link.due) }

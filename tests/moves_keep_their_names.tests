@@ -1,9 +1,8 @@
 // A removed page can redirect just as a moved one does, so a link that was never seen alive is only
 // updated if it keeps its name.
 
-import ../patrol { Patrol }
-import ../src/policy { Policy }
-import ./helpers/newspaper { Bot, home, on_day }
+import ./helpers/bot { Bot }
+import ./helpers/newspaper { home }
 import ./helpers/web { Web, page, redirect }
 
 fn story(number: Int) -> Text { "{home}story/{number}" }
@@ -16,7 +15,7 @@ test "removed stories aren't updated to an error, subscription or section page" 
   stories = List.filled_by(50, i => story(i + 1))
   target = home + each("errors/404.html", "subscribe?next=/story/N", "story/")
   targets = List.filled_by(50, i => target.replace("N", "{i + 1}"))
-  var routes: Web = [], bot = Bot { ..Bot.new(stories), restarts_daily: each(false, true) }
+  var routes: Web = [], bot = Bot.new(stories, restarts_daily: each(false, true))
   for i, url in stories { routes.append(moved(url, targets[i])) }
   bot.run_on(routes)
   for i, url in stories { bot.expect_unconfirmed(url, targets[i], 14) }
@@ -76,7 +75,7 @@ const old_snapshot: [u8] = embed "day-44.snapshot"
 
 test "the moves that are under way in an older snapshot follow the same rule" {
   (error, titled, dated) = ("{home}errors/404.html", "{story(7)}/big-flood", "{home}2020/big-flood")
-  var bot = Bot { patrol: Patrol.restore(old_snapshot, Policy {}, on_day(44)), now: on_day(44) }
+  var bot = Bot.from_snapshot(old_snapshot, 44)
   bot.run_on(moved(story(1), error, 404) + moved(story(7), titled, 7) + moved(story(8), dated, 8))
   bot.expect_unconfirmed(story(1), error, 44)
   bot.expect_updated(story(7), titled, 44)

@@ -1,6 +1,7 @@
 // A site that's partly down, as when an old port or its "www." name no longer answers.
 
-import ./helpers/newspaper { Bot, Newspaper, Page, home, steady }
+import ./helpers/bot { Bot }
+import ./helpers/newspaper { Newspaper, Page, home, steady }
 import ./helpers/web { code, page }
 
 const stories: List<Text> = List.filled_by(200, i => "{home}story/{i}")

@@ -1,7 +1,8 @@
 // A home page can have any address, and a link may be sent to it by a temporary redirect.
 
 import ../src/response { Response }
-import ./helpers/newspaper { Bot, home }
+import ./helpers/bot { Bot }
+import ./helpers/newspaper { home }
 import ./helpers/web { Web, code, page, redirect }
 
 const front = "{home}portal/front"
@@ -20,7 +21,7 @@ fn portal(home_page: Response) -> Web {
 
 test "a story that's sent to where / leads goes to a person, and no other link does" {
   others = [working, home, front, "https://old.example/"]
-  var bot = Bot { ..Bot.new(others + [removed]), restarts_daily: each(false, true) }
+  var bot = Bot.new(others + [removed], restarts_daily: each(false, true))
   bot.run_on(portal(redirect(302, front)) + [("https://old.example/", redirect(302, front))])
   bot.expect_asked(removed, :home_redirect, 35, 36)
   for url in others { bot.expect_working(url) }

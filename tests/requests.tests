@@ -2,10 +2,10 @@
 
 import ../patrol { Patrol }
 import ../src/evidence { Question, Reason }
-import ../src/policy { Policy }
 import ../src/response { Response }
 import ./helpers/backlog { ask, paid }
-import ./helpers/newspaper { Bot, day_of, home, on_day }
+import ./helpers/bot { Bot }
+import ./helpers/newspaper { day_of, home, on_day }
 import ./helpers/web { code, page, redirect }
 
 fn story(number: Int) -> Text { "{home}story/{number}" }
@@ -31,8 +31,8 @@ fn is_requested(patrol: Patrol, url: Str) -> Bool { patrol.status(url)?.is_reque
 
 fn due_day(bot: Bot, url: Str) -> Int? { day_of(try bot.patrol.status(url)?.due) }
 
-fn restart(edit bot: Bot) {
-  bot.patrol = Patrol.restore(bot.patrol.save(), Policy {}, bot.now)
+fn restart_and_rest(edit bot: Bot) {
+  bot.restart()
   bot.now += 1m
 }
 
@@ -140,11 +140,11 @@ test "requests go in the order of asking, across restarts too" {
   var bot = bot_on_day(10, [a, b, c])
   request(edit bot, c)
   request(edit bot, a)
-  if each(false, true) { restart(edit bot) }
+  if each(false, true) { restart_and_rest(edit bot) }
   request(edit bot, b)
   before = bot.patrol.save()
   expect not bot.patrol.check_now(c, bot.now) and bot.patrol.save() == before
-  if each(false, true) { restart(edit bot) }
+  if each(false, true) { restart_and_rest(edit bot) }
   expect run(edit bot, 11) == [c, a, b]
   expect [a, b, c].all(url => due_day(bot, url) == 40)
 }
@@ -218,7 +218,7 @@ test "a requested link that had lost a turn is checked once when its site recove
 const old_snapshot: [u8] = embed "day-20.snapshot"
 
 test "an older snapshot has no requests, and takes new ones" {
-  var bot = Bot { patrol: Patrol.restore(old_snapshot, Policy {}, on_day(20)), now: on_day(20) }
+  var bot = Bot.from_snapshot(old_snapshot, 20)
   expect bot.patrol.urls().count(url => not is_requested(bot.patrol, url)) == 4
   request(edit bot, story(3))
   request(edit bot, story(1))
@@ -249,7 +249,7 @@ test "nor does one that's asked for before each of the site's fetches" {
   var bot = bot_on_day(1, [story(1), paid(1)])
   for number in 1..=32 {
     bot.now = on_day(number) + number * 5m
-    restart(edit bot)
+    restart_and_rest(edit bot)
     _ = bot.patrol.check_now(paid(1), bot.now)
 
     // Like linkbot, it runs for ten minutes a day. A comparison follows each six blocks.

@@ -3,7 +3,8 @@
 import ../src/policy { day }
 import ../src/response { Answer, Response }
 import ./helpers/backlog { paid }
-import ./helpers/newspaper { Bot, Job, day_of, home, on_day, stories_at, usual_response }
+import ./helpers/bot { Bot, Job }
+import ./helpers/newspaper { day_of, home, on_day, stories_at, usual_response }
 import ./helpers/web { code, page, redirect }
 
 test "four forbidden links that are asked for daily leave the others their turns" {

@@ -3,7 +3,8 @@
 import ../src/evidence { Question }
 import ../src/questions { Settled }
 import ./helpers/backlog { ask, backlog_on, flood, moved_story, paid, story, troubled_web }
-import ./helpers/newspaper { Bot, day_of, home }
+import ./helpers/bot { Bot }
+import ./helpers/newspaper { day_of, home }
 import ./helpers/web { Web, page, redirect }
 
 test "an approval returns the new address, and the link gets no further instruction" {
@@ -62,7 +63,7 @@ test "an approval of a group only settles the questions that still have an addre
 test "a revived link's move can be approved before it has been seen on the required days" {
   archived = "{home}archive/8"
   routes: Web = [(story, redirect(301, archived)), (archived, page(8))]
-  var bot = Bot { ..Bot.new([story]), restarts_daily: each(false, true) }
+  var bot = Bot.new([story], restarts_daily: each(false, true))
   bot.run_on([], 40)
   bot.run_on(routes, each(45, 55))
   expect bot.rule(:approve, story) == [Settled { link: story, new_url: archived }]

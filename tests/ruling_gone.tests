@@ -1,13 +1,12 @@
 // Which questions a ruling settles, and what becomes of a link that's ruled to be gone.
 
-import ../patrol { Patrol }
 import ../src/evidence { Question }
-import ../src/policy { Policy }
 import ../src/questions { Ruling, Settled }
 import ./helpers/backlog {
   ask, backlog_on, flood, moved_story, paid, paywall, story, troubled_web, vanished,
 }
-import ./helpers/newspaper { Bot, day_of, home, on_day }
+import ./helpers/bot { Bot }
+import ./helpers/newspaper { day_of, home, on_day }
 import ./helpers/web { Web, code, page, redirect }
 
 test "one ruling retires a vanished site, and each link is asked about once if it comes back" {
@@ -69,7 +68,7 @@ fn removed_story() -> Web {
 }
 
 fn retired_on_day_20() -> Bot {
-  var bot = Bot { ..Bot.new([story]), restarts_daily: each(false, true) }
+  var bot = Bot.new([story], restarts_daily: each(false, true))
   bot.run_on(removed_story(), 20)
   expect bot.decisions(story) == [(14, ask(:unconfirmed_move, error_page))]
   expect bot.rule(:gone, story) == [Settled { link: story }]
@@ -96,7 +95,7 @@ test "it's revived if it's found alive, or at another address" {
 }
 
 test "but not if it was retired after being revived" {
-  var bot = Bot { ..Bot.new([story]), restarts_daily: each(false, true) }
+  var bot = Bot.new([story], restarts_daily: each(false, true))
   bot.run_on([], 40)
   bot.run_on([(story, page(2))], 80)
   expect bot.visits[story].last().map(day_of) == 74
@@ -131,8 +130,9 @@ test "a retired link doesn't hold up a mark at a site that refuses its home page
 const old_snapshot: [u8] = embed "day-40.snapshot"
 
 test "an unrecorded question counts as asked before any ruling" {
-  var bot = Bot { patrol: Patrol.restore(old_snapshot, Policy {}, on_day(40)), now: on_day(40) }
+  var bot = Bot.from_snapshot(old_snapshot, 40)
   expect bot.rule_on_group(:gone, "news.example", :unrecorded, seen_on: -1)
     == [paid(1), paid(2), story]
-  expect Patrol.restore(bot.patrol.save(), Policy {}, bot.now).questions().is_empty()
+  bot.restart()
+  expect bot.patrol.questions().is_empty()
 }

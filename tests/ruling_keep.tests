@@ -3,14 +3,15 @@
 import ../src/evidence { Question }
 import ../src/questions { Settled }
 import ./helpers/backlog { ask, flood, moved_story, paywall, story, vanished }
-import ./helpers/newspaper { Bot, day_of, home }
+import ./helpers/bot { Bot }
+import ./helpers/newspaper { day_of, home }
 import ./helpers/web { Web, code, page, redirect }
 
 const link = "{home}paid/1"
 
 // The link is forbidden until day 60. It's asked about on day 35, and kept on day 40.
 fn kept_paywall() -> Bot {
-  var bot = Bot { ..Bot.new([link]), restarts_daily: each(false, true) }
+  var bot = Bot.new([link], restarts_daily: each(false, true))
   bot.run_on(paywall(), 40)
   expect bot.decisions(link) == [(35, ask(:blocked))]
   expect bot.rule(:keep, link) == [Settled { link }] and bot.standing(link) == :kept
@@ -91,7 +92,7 @@ test "a ruling clears the failures, and leaves the link due when it was" {
 
 // The story's move is asked about on day 14, and it's kept on day 20.
 fn kept_story() -> Bot {
-  var bot = Bot { ..Bot.new([story]), restarts_daily: each(false, true) }
+  var bot = Bot.new([story], restarts_daily: each(false, true))
   bot.run_on(moved_story(), 20)
   expect bot.rule(:keep, story) == [Settled { link: story }]
   bot.given.clear()

@@ -1,7 +1,8 @@
 // A section of a site can have an error page of its own, which claims success.
 
 import ../src/policy { day }
-import ./helpers/newspaper { Bot, home, on_day }
+import ./helpers/bot { Bot }
+import ./helpers/newspaper { home, on_day }
 import ./helpers/web { Web, page, redirect }
 
 fn story(number: Int) -> Text { "{home}story/{number}" }
@@ -15,7 +16,7 @@ fn half_removed() -> Web {
 }
 
 test "stories that give their section's error page go to a person" {
-  var bot = Bot { ..Bot.new(stories), restarts_daily: each(false, true) }
+  var bot = Bot.new(stories, restarts_daily: each(false, true))
   bot.run_on(half_removed(), 365)
   for url in stories[..50] { bot.expect_asked(url, :section_error, 35, 36) }
   for url in stories[50..] { bot.expect_working(url) }

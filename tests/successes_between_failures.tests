@@ -3,7 +3,8 @@
 
 import ../patrol { Patrol }
 import ../src/response { Response }
-import ./helpers/newspaper { Bot, Newspaper, on_day, steady }
+import ./helpers/bot { Bot }
+import ./helpers/newspaper { Newspaper, on_day, steady }
 import ./helpers/web { code, page, redirect }
 
 const store = "https://files.example/"
@@ -41,7 +42,7 @@ fn reopened_store(url: Str, now: Moment, patrol: Patrol) -> Response {
 
 test "a link that went to a person with its whole site isn't served between its failures" {
   stories = List.filled_by(100, i => story(i + 1))
-  var bot = Bot { ..Bot.new(stories), restarts_daily: each(false, true) }
+  var bot = Bot.new(stories, restarts_daily: each(false, true))
   bot.run_against(200, reopened_store)
   expect stories.any(link => bot.failures_of(link) is not none)
   for link in stories { bot.expect_no_success_between_failures(link, link) }
@@ -51,7 +52,7 @@ test "a link that went to a person with its whole site isn't served between its 
 test "nor is a home page that's fetched for another link's sake" {
   front = "https://b.example/front"
   cited = each(front, "https://b.example:443/front", "HTTPS://B.Example/front#top")
-  var bot = Bot { ..Bot.new([cited]), restarts_daily: each(false, true) }
+  var bot = Bot.new([cited], restarts_daily: each(false, true))
   _ = bot.patrol.add(story(1), on_day(3))
   bot.run_against(60, (url, now, patrol) => {
     if url == store { return redirect(302, front) }
@@ -111,7 +112,7 @@ const twins: List<Text> = ["{story(1)}#page=2", "HTTPS://Files.Example/story/1",
 
 // The story is only missing on every seventh day, which is when its own link is checked.
 test "nor is a page that's served in the check of another link to it" {
-  var bot = Bot { ..Bot.new([story(1)]), restarts_daily: each(false, true) }
+  var bot = Bot.new([story(1)], restarts_daily: each(false, true))
   _ = bot.patrol.add(each(twins), on_day(each(3, 10)))
   bot.run_against(20, (url, now, _) => {
     if url == store { return page(0) }

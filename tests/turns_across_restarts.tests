@@ -2,12 +2,13 @@
 
 import ../patrol { Patrol }
 import ../src/policy { Policy }
-import ./helpers/newspaper { Bot, on_day, stories_at, usual_response }
+import ./helpers/bot { Bot, restart }
+import ./helpers/newspaper { on_day, stories_at, usual_response }
 import ./helpers/web { code, page }
 
 // Restarts, waits for a minute and takes some fetches. Returns their sites.
 fn run_on_day(edit patrol: Patrol, number: Int, fetches: Int, pause: Duration) -> List<Text> {
-  patrol = Patrol.restore(patrol.save(), Policy {}, on_day(number))
+  restart(edit patrol, on_day(number))
   var sites = List<Text>()
   for i in 0..fetches {
     now = on_day(number) + 1m + i * pause
@@ -58,7 +59,7 @@ test "a restart rests each known site, and doesn't change whose turn it is" (
       }
       :wait(minutes) => now += minutes * 1m
       :restart => {
-        restarted = Patrol.restore(restarted.save(), Policy {}, now)
+        restart(edit restarted, now)
         (rested_at, resting) = (now + 10s, known)
       }
       :fetch(number) => {

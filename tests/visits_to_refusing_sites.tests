@@ -2,9 +2,9 @@
 // visited. Requests for comparison mustn't add to what a bot that only checked the links would
 // make.
 
-import ../patrol { Patrol }
-import ../src/policy { Policy, day }
-import ./helpers/newspaper { Bot, Newspaper, home, on_day, steady }
+import ../src/policy { day }
+import ./helpers/bot { Bot }
+import ./helpers/newspaper { Newspaper, home, on_day, steady }
 import ./helpers/web { code }
 
 data ModelLink { due: Moment, first_blocked: Moment? = none, is_asked: Bool = false }
@@ -41,7 +41,7 @@ fn model_requests(dues: [Moment], requests_per_check: Int = 1) -> List<Moment> {
 fn story(index: Int) -> Text { "{home}story/{index.zero_pad(6)}" }
 
 fn expect_no_extra_requests(dues: [Moment]) {
-  var bot = Bot { patrol: Patrol.new(Policy {}) }
+  var bot = Bot.new([])
   for i, due in dues { _ = bot.patrol.add(story(i), due) }
   bot.run(Newspaper { pages: Map(), invented: steady(code(403)) })
   expect bot.requests == model_requests(dues)
@@ -60,7 +60,7 @@ test "links that are added over a month" (hours: List<Hours>) {
 
 // Each check of a site that's down takes two requests, for the page and for the home page.
 fn expect_no_extra_requests_when_down(dues: [Moment]) {
-  var bot = Bot { patrol: Patrol.new(Policy {}) }
+  var bot = Bot.new([])
   for i, due in dues { _ = bot.patrol.add(story(i), due) }
   bot.run(Newspaper { pages: Map(), invented: steady(:no_answer) })
   expect bot.requests.size <= model_requests(dues, requests_per_check: 2).size

@@ -1,10 +1,10 @@
 // Links that are redirected to a site that's in trouble.
 
-import ../patrol { Patrol }
 import ../src/evidence { Reason }
-import ../src/policy { Policy, day }
+import ../src/policy { day }
 import ../src/response { Answer, Response }
-import ./helpers/newspaper { Bot, Job, day_of, home, on_day, stories_at, usual_response }
+import ./helpers/bot { Bot, Job }
+import ./helpers/newspaper { day_of, home, on_day, stories_at, usual_response }
 import ./helpers/web { code, page, redirect }
 
 const maintenance = "https://maintenance.example/"
@@ -99,7 +99,7 @@ test "a link that waits at another site can be asked for, or removed" {
 const old_snapshot: [u8] = embed "day-55.snapshot"
 
 test "the links that wait at another site in an older snapshot are found alive" {
-  var bot = Bot { patrol: Patrol.restore(old_snapshot, Policy {}, on_day(55)), now: on_day(55) }
+  var bot = Bot.from_snapshot(old_snapshot, 55)
   bot.run_job(Job {}, 63, (url, now) => redirected_until(31, code(503), url, now))
   expect bot.given.is_empty()
   for url in stories_at(home, 60) {

@@ -1,7 +1,8 @@
 // A patrol with many questions for a person, which the tests of the list and of rulings share.
 
 import ../../src/evidence { Decision, Question, Reason }
-import ./newspaper { Bot, home }
+import ./bot { Bot }
+import ./newspaper { home }
 import ./web { Web, code, page, redirect }
 
 pub const story = "{home}story/8"
