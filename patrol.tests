@@ -1,56 +1,38 @@
 import ./src/evidence { Question, Update }
 import ./src/response { Answer }
-import ./tests/helpers/web { Web, code, page, redirect, respond }
+import ./tests/helpers/bot { Bot }
+import ./tests/helpers/newspaper { day_of, on_day }
+import ./tests/helpers/web { Web, code, page, redirect }
 
 const link = "https://a.org/news/x"
 const home = "https://a.org/"
 
-fn on_day(number: Int) -> Moment { Moment.epoch() + number * day }
-
-// A bot that makes each request as soon as it may, and gets its answer at once.
-type Bot { patrol: Patrol, now: Moment = Moment.epoch(), fetched: List<Text> = [] }
-
-fn Bot.new(urls: [Str]) -> Bot {
-  var patrol = Patrol.new(Policy {})
-  for url in urls { _ = patrol.add(url, on_day(0)) }
-  Bot { patrol }
-}
-
-fn Bot.run(edit self, web: Web, until_day: Int) -> List<Instruction> {
-  var instructions = List<Instruction>()
-  while @patrol.next_fetch_time() is some(time) and time < on_day(until_day) {
-    @now = max(@now, time)
-    fetch = @patrol.next_fetch(@now) else panic("a fetch was promised for now")
-    @fetched.push(fetch.url)
-    instructions.append(@patrol.report(fetch.ticket, respond(web, fetch.url), @now))
-  }
-
-  instructions
-}
-
-fn Bot.standing(self, url: Str) -> Standing? { @patrol.status(url)?.standing }
-
 test "a healthy link is checked once a month" {
   var bot = Bot.new([link])
   expect bot.standing(link) == :unchecked
-  expect bot.run([(link, page(1))], 100).is_empty()
-  expect bot.standing(link) == :alive and bot.fetched.count(url => url == link) == 4
+  bot.run_on([(link, page(1))], 100)
+  expect bot.given.is_empty()
+  expect bot.standing(link) == :alive and bot.visits[link].size == 4
 }
 
 test "a missing page is marked dead after two weeks" {
   var bot = Bot.new([link])
-  expect bot.run([(home, page(2))], 14).is_empty() and bot.standing(link) == :suspect
-  expect bot.run([(home, page(2))], 365) is [Instruction { link: dead, decision: :mark_dead(days) }]
+  bot.run_on([(home, page(2))], 14)
+  expect bot.given.is_empty() and bot.standing(link) == :suspect
+  bot.run_on([(home, page(2))], 365)
+  expect bot.instructions() is [Instruction { link: dead, decision: :mark_dead(days) }]
     and dead == link
-    and days.map(time => (time - on_day(0)) / day) == [0, 7, 14]
+    and days.map(day_of) == [0, 7, 14]
 }
 
 test "a moved page is updated after two weeks, under the spelling that was cited" {
   cited = "HTTPS://A.org/news/x#part"
   var bot = Bot.new([cited])
   web: Web = [(link, redirect(301, "https://b.org/x")), ("https://b.org/x", page(1))]
-  expect bot.run(web, 14).is_empty()
-  expect bot.run(web, 365)
+  bot.run_on(web, 14)
+  expect bot.given.is_empty()
+  bot.run_on(web, 365)
+  expect bot.instructions()
       is [Instruction { link: moved, decision: :update(Update { new_url, .. }) }]
     and moved == cited
     and new_url == "https://b.org/x#part"
@@ -65,11 +47,12 @@ test "a year of blocks, throttling, outage or home redirects only leads to one q
   )
 
   var bot = Bot.new([link])
-  expect bot.run([("*", response)], 365)
-    == [Instruction { link, decision: :ask(Question { reason }) }]
+  bot.run_on([("*", response)], 365)
+  expect bot.instructions() == [Instruction { link, decision: :ask(Question { reason }) }]
 
   bot = Bot.new([link])
-  expect bot.run([(home, page(2)), ("*", redirect(301, "/"))], 365)
+  bot.run_on([(home, page(2)), ("*", redirect(301, "/"))], 365)
+  expect bot.instructions()
     == [Instruction { link, decision: :ask(Question { reason: :home_redirect }) }]
 }
 
@@ -118,19 +101,22 @@ test "bad input is refused, and a bad report leaves the fetch open" {
 
 test "a large site that stays down is left in peace, and all its links go to a person" {
   urls = List.filled_by(500, i => "https://a.org/{i}/x")
-  var bot = Bot.new(urls.map(url => url[..]))
-  expect bot.run([("*", :no_answer)], 30).is_empty()
+  var bot = Bot.new(urls)
+  bot.run_on([("*", :no_answer)], 30)
+  expect bot.given.is_empty()
 
-  asked = bot.run([("*", :no_answer)], 60)
+  bot.run_on([("*", :no_answer)], 60)
+  asked = bot.instructions()
   expect asked.all(instruction => instruction.decision == :ask(Question { reason: :outage }))
   expect asked.map(instruction => instruction.link).sorted() == urls.sorted()
-  expect bot.fetched.size <= 12 + 60
+  expect bot.requests.size <= 12 + 60
 }
 
 test "a site that has come back isn't taken to be down because it begins with a redirect" {
   urls = List.filled_by(50, i => "https://a.org/{i}/x")
-  var bot = Bot.new(urls.map(url => url[..]))
-  expect bot.run([("*", :no_answer)], 3).is_empty()
+  var bot = Bot.new(urls)
+  bot.run_on([("*", :no_answer)], 3)
+  expect bot.given.is_empty()
 
   // The bot is switched off for four weeks.
   fetch = bot.patrol.next_fetch(on_day(31)) else panic("a.org has rested")
@@ -139,38 +125,42 @@ test "a site that has come back isn't taken to be down because it begins with a 
 }
 
 fn Bot.probes_in(self, folder: Str) -> Int {
-  @fetched.count(url => url.starts_with("{folder}link-patrol-probe-"))
+  @visits
+    .map((url, times) => if url.starts_with("{folder}link-patrol-probe-") { times.size } else { 0 })
+    .sum()
 }
 
 test "one probe a day serves a site's healthy links, but each error page gets its own" {
   var bot = Bot.new(["{link}1", "{link}2", "{link}3"])
-  _ = bot.run([("{link}*", page(1)), (home, page(2)), ("*", page(9))], 1)
+  bot.run_on([("{link}*", page(1)), (home, page(2)), ("*", page(9))], 1)
   expect bot.probes_in(home) == 1 and bot.probes_in("{home}news/") == 1
 
-  _ = bot.run([("{link}1", page(1)), (home, page(2)), ("*", page(9))], 31)
+  bot.run_on([("{link}1", page(1)), (home, page(2)), ("*", page(9))], 31)
   expect bot.probes_in(home) == 4 and bot.probes_in("{home}news/") == 2
   expect bot.standing("{link}1") == :alive and bot.standing("{link}3") == :suspect
 }
 
-fn Bot.restart(edit self) { @patrol = Patrol.restore(@patrol.save(), Policy {}, @now) }
-
 test "evidence survives a restart, and an instruction isn't repeated after one" {
   var bot = Bot.new([link])
-  expect bot.run([(home, page(2))], 10).is_empty()
+  bot.run_on([(home, page(2))], 10)
+  expect bot.given.is_empty()
   bot.restart()
-  expect bot.run([(home, page(2))], 15) is [Instruction { decision: :mark_dead(_), .. }]
+  bot.run_on([(home, page(2))], 15)
+  expect bot.instructions() is [Instruction { decision: :mark_dead(_), .. }]
   bot.restart()
-  expect bot.run([(home, page(2))], 100).is_empty() and bot.standing(link) == :dead
+  bot.run_on([(home, page(2))], 100)
+  expect bot.instructions().size == 1 and bot.standing(link) == :dead
 }
 
 test "a success isn't lost if the bot restarts before its check has ended" {
   var bot = Bot.new([link])
-  _ = bot.run([(home, page(2))], 10)
+  bot.run_on([(home, page(2))], 10)
   bot.now = on_day(15)
   fetch = bot.patrol.next_fetch(bot.now) else panic("the third check is due")
   _ = bot.patrol.report(fetch.ticket, page(1), bot.now)
   bot.restart()
-  expect bot.run([(home, page(2))], 50).is_empty()
+  bot.run_on([(home, page(2))], 50)
+  expect bot.given.is_empty()
 }
 
 test "after a restart, an open fetch is made again, and every site rests first" {
@@ -209,7 +199,8 @@ test "a resolver that refuses its home page is shown to be up by a link that it 
   var bot = Bot.new([working])
   _ = bot.patrol.add(missing, on_day(1))
   web: Web = [("https://doi.example/", code(403)), (working, redirect(302, link)), (link, page(1))]
-  expect bot.run(web, 16) is [Instruction { link: dead, decision: :mark_dead(_) }]
+  bot.run_on(web, 16)
+  expect bot.instructions() is [Instruction { link: dead, decision: :mark_dead(_) }]
     and dead == missing
 }
 
@@ -218,7 +209,7 @@ test "a resolver that refuses its home page is shown to be up by a link that it 
 const old_snapshot: [u8] = embed "tests/day-11.snapshot"
 
 test "a success in an older snapshot still counts" {
-  patrol = Patrol.restore(old_snapshot, Policy {}, on_day(11))
+  patrol = Bot.from_snapshot(old_snapshot, 11).patrol
   store = "https://files.example/"
   expect patrol.status(store)?.failures.size == 2
   expect Address.parse(store) is some(address)

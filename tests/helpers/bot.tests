@@ -111,6 +111,11 @@ pub fn Bot.question(self, url: Str) -> Question? {
 
 pub fn Bot.standing(self, url: Str) -> Standing? { @patrol.status(url)?.standing }
 
+// Every instruction so far, a link at a time.
+pub fn Bot.instructions(self) -> List<Instruction> {
+  @given.values().flat_map(all => all.map(given => given.instruction))
+}
+
 // The instructions about a link, with their days.
 pub fn Bot.decisions(self, url: Str) -> List<(Int, Decision)> {
   (@given.get(url) else []).map(given => (day_of(given.at), given.instruction.decision))
