@@ -3,10 +3,10 @@
 import ../src/evidence { Question }
 import ../src/response { Response }
 import ./helpers/bot { Bot }
-import ./helpers/newspaper { day_of, home }
+import ./helpers/newspaper { day_of, home, story }
 import ./helpers/web { code, page, redirect }
 
-const link = "{home}story/1"
+const link = story(1)
 const moved = "{home}archive/1"
 
 // The link is forbidden until day 60, and then gives this response.

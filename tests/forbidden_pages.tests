@@ -4,12 +4,10 @@ import ../src/evidence { Reason }
 import ../src/policy { day }
 import ../src/response { Response }
 import ./helpers/bot { Bot, restart }
-import ./helpers/newspaper { Newspaper, Page, home, on_day, steady }
+import ./helpers/newspaper { Newspaper, Page, home, on_day, pages_in, steady, stories_at, story }
 import ./helpers/web { code, page, redirect }
 
-fn story(number: Int) -> Text { "{home}story/{number}" }
-
-const stories: List<Text> = List.filled_by(2000, i => story(i + 1))
+const stories: List<Text> = stories_at(home, 2000)
 
 // Every twentieth story is for subscribers.
 fn paywalled(refusal: Response = code(403)) -> Newspaper {
@@ -67,8 +65,8 @@ test "a file store that refuses its home page is known by its working links" {
 }
 
 test "working links that wait behind forbidden ones are visited on the first day" {
-  forbidden = List.filled_by(100, i => "{home}a/{i}")
-  working = List.filled_by(200, i => "{home}p/{i}")
+  forbidden = pages_in("{home}a/", 100)
+  working = pages_in("{home}p/", 200)
   var site = Newspaper {}, bot = Bot.new(forbidden + working)
   for url in forbidden { site.pages[url] = steady(code(403)) }
   for i, url in working { site.pages[url] = steady(page(u64(i + 1))) }

@@ -4,12 +4,11 @@ import ../src/evidence { Reason }
 import ../src/policy { day }
 import ../src/response { Response }
 import ./helpers/bot { Bot }
-import ./helpers/newspaper { day_of, on_day }
+import ./helpers/newspaper { day_of, on_day, pages_in }
 import ./helpers/web { code, page }
 
 const paper = "https://paper.example/"
-
-fn stories(count: Int = 2000) -> List<Text> { List.filled_by(count, i => "{paper}{i}") }
+const links: List<Text> = pages_in(paper, 2000)
 
 // Every address gives the usual response, and the links are kept for it on day 40.
 fn kept_site(urls: [Text], usual: Response = code(403), reason: Reason = :blocked) -> Bot {
@@ -36,33 +35,33 @@ fn Bot.expect_no_question(self) { expect @given.size == 0 and @patrol.questions(
 
 test "one timeout, server error or 429 doesn't undo the year" {
   set_time_limit(120s)
-  var bot = Bot { ..kept_site(stories()), restarts_daily: each(false, true) }
+  var bot = Bot { ..kept_site(links), restarts_daily: each(false, true) }
   bot.run_with_one(each(:no_answer, code(500), code(429)), from_day: 100)
   bot.expect_no_question()
   bot.run_on([("*", code(403))], 450)
-  for url in stories() { bot.expect_asked(url, :blocked, 405, 407) }
+  for url in links { bot.expect_asked(url, :blocked, 405, 407) }
 }
 
 test "nor does it on a site with few links" {
-  var bot = kept_site(stories(each(1, 3, 20)))
+  var bot = kept_site(links[..each(1, 3, 20)])
   bot.run_with_one(:no_answer, from_day: 300)
   bot.expect_no_question()
 }
 
 test "nor does one block, on a site that was kept for its outage" {
-  var bot = kept_site(stories(), usual: :no_answer, reason: :outage)
+  var bot = kept_site(links, usual: :no_answer, reason: :outage)
   bot.run_with_one(code(403), from_day: 100, usual: :no_answer)
   bot.expect_no_question()
 }
 
 test "nor do twenty days with no answer" {
-  var bot = kept_site(stories())
+  var bot = kept_site(links)
   bot.run_against(405, (_, now, _) => if 100 <= day_of(now) < 120 { :no_answer } else { code(403) })
   bot.expect_no_question()
 }
 
 test "short spells don't add up" {
-  var bot = kept_site(stories())
+  var bot = kept_site(links)
   bot.run_against(405, (_, now, _) => {
     code(if day_of(now) >= 60 and day_of(now) % 20 == 0 { 429 } else { 403 })
   })
@@ -71,21 +70,21 @@ test "short spells don't add up" {
 }
 
 test "a kept site that goes down for good reaches a person after the patience" {
-  var bot = Bot { ..kept_site(stories()), restarts_daily: each(false, true) }
+  var bot = Bot { ..kept_site(links), restarts_daily: each(false, true) }
   bot.run_on([("*", code(403))], 100)
   bot.run_on([("*", :no_answer)], 200)
-  for url in stories() { bot.expect_asked(url, :outage, 130, 132) }
+  for url in links { bot.expect_asked(url, :outage, 130, 132) }
 }
 
 test "that patience is the policy's, and starts again with one response of the kept kind" {
-  var bot = kept_site(stories())
+  var bot = kept_site(links)
   bot.policy.patience = 5 * day
   bot.restart()
   bot.run_against(120, (_, now, _) => {
     if day_of(now) < 100 or day_of(now) == 105 { code(403) } else { :no_answer }
   })
 
-  for url in stories() { bot.expect_asked(url, :outage, 111, 112) }
+  for url in links { bot.expect_asked(url, :outage, 111, 112) }
 }
 
 test "a link whose year is over, or that was kept for something else, gets no more patience" {
@@ -110,7 +109,7 @@ test "a link whose year is over, or that was kept for something else, gets no mo
 
 test "a link that's added later is asked about alone" {
   added = "{paper}new"
-  var bot = kept_site(stories())
+  var bot = kept_site(links)
   bot.run_on([("*", code(403))], 200)
   _ = bot.patrol.add(added, on_day(200))
   bot.run_on([("*", code(403))], 405)
@@ -119,12 +118,12 @@ test "a link that's added later is asked about alone" {
 }
 
 test "a kept site's pages are marked dead if they go missing" {
-  var bot = kept_site(stories())
+  var bot = kept_site(links)
   bot.run_on([("*", code(403))], 100)
   bot.run_on([(paper, page(1))], 150)
 
   // A link that was checked just before day 100 isn't due for a month.
-  for url in stories() { bot.expect_dead(url, 145) }
+  for url in links { bot.expect_dead(url, 145) }
   expect bot.given.values().map(given => day_of(given[0].at)).min() == 114
 }
 
@@ -165,7 +164,7 @@ test "a kept site is asked about just when other trouble has lasted for the pati
   spells: [Spell; 6],
 ) {
   set_time_limit(120s)
-  urls = stories(300)
+  urls = links[..300]
   var bot = kept_site(urls, usual.response, usual.reason)
   var other_since: Moment? = none, expected: (Moment, Reason)? = none
   for Spell { trouble, days, restarts_daily } in spells {

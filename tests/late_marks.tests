@@ -1,11 +1,11 @@
 // How late a mark can be on a site that refuses its home page, when links that worked there close.
 
 import ./helpers/bot { Bot }
-import ./helpers/newspaper { Newspaper, Page, home, on_day, steady }
+import ./helpers/newspaper { Newspaper, Page, day_of, home, pages_in, steady }
 import ./helpers/web { code, page }
 
 const missing = "{home}b"
-const working: List<Text> = List.filled_by(10, i => "{home}a/{i}")
+const working: List<Text> = pages_in("{home}a/", 10)
 
 // /b is always missing. The other links work, but those in `closed` only until the given day.
 fn file_store(closed: [Int], change_day: Int, status: Int = 403) -> Newspaper {
@@ -22,7 +22,7 @@ fn file_store(closed: [Int], change_day: Int, status: Int = 403) -> Newspaper {
 // The day of the mark.
 fn Bot.day_marked(self) -> Int? {
   given = try @given.get(missing)?.last()
-  if given.instruction.decision is :mark_dead(_) { (given.at - on_day(0)) / 24h } else { none }
+  if given.instruction.decision is :mark_dead(_) { day_of(given.at) } else { none }
 }
 
 fn day_marked(site: Newspaper) -> Int? {

@@ -3,9 +3,9 @@
 import ../src/evidence { Question, Reason }
 import ../src/questions { Asked }
 import ../src/response { Response }
-import ./helpers/backlog { backlog_on, flood, moved_story, paid, paywall, story, vanished }
+import ./helpers/backlog { backlog_on, flood, moved_link, moved_story, paywall, vanished }
 import ./helpers/bot { Bot }
-import ./helpers/newspaper { day_of, home }
+import ./helpers/newspaper { day_of, home, paid, story }
 import ./helpers/web { Web, code, page, redirect }
 
 fn Bot.groups(self) -> List<(Text, Reason, List<Text>)> {
@@ -18,7 +18,7 @@ test "the list has the largest group first, and is the same after a restart" {
   expect bot.groups() == [
     ("gone.example", :outage, vanished.sorted()),
     ("news.example", :blocked, [paid(1), paid(2), paid(3)]),
-    ("news.example", :unconfirmed_move, [story]),
+    ("news.example", :unconfirmed_move, [moved_link]),
   ]
 
   groups = bot.patrol.questions()
@@ -66,42 +66,42 @@ test "or removed, even if it's added again" {
 }
 
 test "a later question replaces it" {
-  var bot = Bot.new([story])
-  bot.run_on([(story, code(403))], 60)
+  var bot = Bot.new([moved_link])
+  bot.run_on([(moved_link, code(403))], 60)
   bot.run_on(moved_story(), 79)
-  expect bot.question(story) == Question { reason: :blocked }
+  expect bot.question(moved_link) == Question { reason: :blocked }
   bot.run_on(moved_story(), 80)
-  expect bot.groups() == [("news.example", :unconfirmed_move, [story])]
+  expect bot.groups() == [("news.example", :unconfirmed_move, [moved_link])]
 }
 
 test "a revived link stays on the list when it's found alive, but without a new address" {
-  var bot = Bot.new([story])
+  var bot = Bot.new([moved_link])
   bot.run_on([], 40)
   bot.run_on(moved_story(), 50)
-  expect bot.question(story) == Question { reason: :revived, new_url: flood }
-  bot.run_on([(story, page(8))], 120)
-  expect bot.standing(story) == :alive
-  expect bot.question(story) == Question { reason: :revived }
+  expect bot.question(moved_link) == Question { reason: :revived, new_url: flood }
+  bot.run_on([(moved_link, page(8))], 120)
+  expect bot.standing(moved_link) == :alive
+  expect bot.question(moved_link) == Question { reason: :revived }
 }
 
 // The story's question after one more check, with these routes in place of the usual ones.
 fn question_after(routes: Web) -> Question? {
-  var bot = Bot.new([story])
+  var bot = Bot.new([moved_link])
   bot.run_on(moved_story(), 30)
   bot.run_on(routes + moved_story(), 45)
-  bot.question(story)
+  bot.question(moved_link)
 }
 
 test "a question loses its address if the link is missing, or leads anywhere else" {
   other = "{home}other"
   routes = each<Web>(
-    [(story, code(404))],
+    [(moved_link, code(404))],
     [(flood, code(410))],
-    [(story, redirect(301, "/"))],
-    [(story, redirect(301, other)), (other, page(8))],
-    [(story, redirect(302, other)), (other, code(403))],
+    [(moved_link, redirect(301, "/"))],
+    [(moved_link, redirect(301, other)), (other, page(8))],
+    [(moved_link, redirect(302, other)), (other, code(403))],
     [(flood, redirect(301, other)), (other, :no_answer)],
-    [(story, page(8)), ("{home}link-patrol-*", code(429))],
+    [(moved_link, page(8)), ("{home}link-patrol-*", code(429))],
   )
 
   expect question_after(routes) == Question { reason: :unconfirmed_move }
@@ -114,7 +114,7 @@ test "or if that address has become a home page or an error page" {
 
 test "but not for a check that learns nothing new" {
   trouble = each(code(403), code(429), code(500), Response.no_answer)
-  expect question_after([(each<Text>(story, flood, home), trouble)])
+  expect question_after([(each<Text>(moved_link, flood, home), trouble)])
     == Question { reason: :unconfirmed_move, new_url: flood }
 }
 
@@ -124,9 +124,10 @@ const old_snapshot: [u8] = embed "day-40.snapshot"
 
 test "the links that an older snapshot sent to a person are listed as unrecorded" {
   var bot = Bot { ..Bot.from_snapshot(old_snapshot, 40), restarts_daily: each(false, true) }
-  expect bot.groups() == [("news.example", :unrecorded, [paid(1), paid(2), story])]
+  expect bot.groups() == [("news.example", :unrecorded, [paid(1), paid(2), moved_link])]
   expect bot.patrol.questions()[0].questions.all(open => open.asked == Asked.unrecorded())
 
-  bot.run_on([(paid(1), page(1)), ("{home}story/3", page(3))] + paywall() + moved_story())
-  expect bot.groups() == [("news.example", :unrecorded, [paid(2), story])] and bot.given.is_empty()
+  bot.run_on([(paid(1), page(1)), (story(3), page(3))] + paywall() + moved_story())
+  expect bot.groups() == [("news.example", :unrecorded, [paid(2), moved_link])]
+    and bot.given.is_empty()
 }

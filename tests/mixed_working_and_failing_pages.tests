@@ -3,7 +3,7 @@
 
 import ../src/policy { day }
 import ./helpers/bot { Bot }
-import ./helpers/newspaper { Newspaper, Page, home, on_day, steady }
+import ./helpers/newspaper { Newspaper, Page, home, on_day, steady, story }
 import ./helpers/web { code, page, redirect }
 
 const change_day = 20

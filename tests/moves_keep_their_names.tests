@@ -2,17 +2,15 @@
 // updated if it keeps its name.
 
 import ./helpers/bot { Bot }
-import ./helpers/newspaper { home }
+import ./helpers/newspaper { home, stories_at, story }
 import ./helpers/web { Web, page, redirect }
-
-fn story(number: Int) -> Text { "{home}story/{number}" }
 
 fn moved(url: Str, target: Str, fingerprint: u64 = 1) -> Web {
   [(url, redirect(301, target)), (target, page(fingerprint))]
 }
 
 test "removed stories aren't updated to an error, subscription or section page" {
-  stories = List.filled_by(50, i => story(i + 1))
+  stories = stories_at(home, 50)
   target = home + each("errors/404.html", "subscribe?next=/story/N", "story/")
   targets = List.filled_by(50, i => target.replace("N", "{i + 1}"))
   var routes: Web = [], bot = Bot.new(stories, restarts_daily: each(false, true))

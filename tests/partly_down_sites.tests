@@ -1,10 +1,10 @@
 // A site that's partly down, as when an old port or its "www." name no longer answers.
 
 import ./helpers/bot { Bot }
-import ./helpers/newspaper { Newspaper, Page, home, steady }
+import ./helpers/newspaper { Newspaper, Page, home, pages_in, steady }
 import ./helpers/web { code, page }
 
-const stories: List<Text> = List.filled_by(200, i => "{home}story/{i}")
+const stories: List<Text> = pages_in("{home}story/", 200)
 
 fn with_stories() -> Newspaper {
   var site = Newspaper {}
@@ -14,7 +14,7 @@ fn with_stories() -> Newspaper {
 
 test "only the links to the part that's down go to a person" {
   part = each("http://news.example:8080/", "https://www.news.example/")
-  stranded = List.filled_by(each(6, 100), i => "{part}{i}")
+  stranded = pages_in(part, each(6, 100))
   var site = with_stories(), bot = Bot.new(stranded + stories)
   for url in stranded + [part] { site.pages[url] = steady(:no_answer) }
   bot.run(site)
@@ -23,7 +23,7 @@ test "only the links to the part that's down go to a person" {
 }
 
 test "the same goes for pages that break along with the home page, while the others work" {
-  broken = List.filled_by(100, i => "{home}app/{i}")
+  broken = pages_in("{home}app/", 100)
   var site = Newspaper { ..with_stories(), change_day: 10 }, bot = Bot.new(broken + stories)
   for url in broken + [home] { site.pages[url] = Page { before: page(0), after: code(500) } }
   bot.run(site)

@@ -2,12 +2,12 @@
 
 import ../src/response { Response }
 import ./helpers/bot { Bot }
-import ./helpers/newspaper { home }
+import ./helpers/newspaper { home, story }
 import ./helpers/web { Web, code, page, redirect }
 
 const front = "{home}portal/front"
-const removed = "{home}story/1"
-const working = "{home}story/2"
+const removed = story(1)
+const working = story(2)
 
 fn portal(home_page: Response) -> Web {
   [

@@ -3,14 +3,12 @@
 import ../patrol { Patrol }
 import ../src/evidence { Question, Reason }
 import ../src/response { Response }
-import ./helpers/backlog { ask, paid }
+import ./helpers/backlog { ask }
 import ./helpers/bot { Bot }
-import ./helpers/newspaper { day_of, home, on_day }
+import ./helpers/newspaper { day_of, home, on_day, paid, stories_at, story }
 import ./helpers/web { code, page, redirect }
 
-fn story(number: Int) -> Text { "{home}story/{number}" }
-
-const stories: List<Text> = List.filled_by(2000, i => story(i + 1))
+const stories: List<Text> = stories_at(home, 2000)
 const a = "https://a.example/x"
 const b = "https://b.example/x"
 const c = "https://c.example/x"

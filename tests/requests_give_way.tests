@@ -2,9 +2,8 @@
 
 import ../src/policy { day }
 import ../src/response { Answer, Response }
-import ./helpers/backlog { paid }
 import ./helpers/bot { Bot, Job }
-import ./helpers/newspaper { day_of, home, on_day, stories_at, usual_response }
+import ./helpers/newspaper { day_of, home, on_day, pages_in, paid, stories_at, usual_response }
 import ./helpers/web { code, page, redirect }
 
 test "four forbidden links that are asked for daily leave the others their turns" {
@@ -81,7 +80,7 @@ test "however often links are asked for, they and the others all get their turns
   keeps_asking: Bool,
 ) {
   set_time_limit(120s)
-  (stories, asks_for) = (stories_at(home, count), List.filled_by(fates.size, i => "{home}ask/{i}"))
+  (stories, asks_for) = (stories_at(home, count), pages_in("{home}ask/", fates.size))
   var bot = Bot.new(stories + asks_for)
   bot.run_job(Job {}, 1, (url, _) => usual_response(url))
   bot.run_job(Job { length: minutes * 1m, asks_for, keeps_asking }, 100, (url, _) => {

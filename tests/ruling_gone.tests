@@ -3,10 +3,10 @@
 import ../src/evidence { Question }
 import ../src/questions { Ruling, Settled }
 import ./helpers/backlog {
-  ask, backlog_on, flood, moved_story, paid, paywall, story, troubled_web, vanished,
+  ask, backlog_on, flood, moved_link, moved_story, paywall, troubled_web, vanished,
 }
 import ./helpers/bot { Bot }
-import ./helpers/newspaper { day_of, home, on_day }
+import ./helpers/newspaper { day_of, home, on_day, paid, story }
 import ./helpers/web { Web, code, page, redirect }
 
 test "one ruling retires a vanished site, and each link is asked about once if it comes back" {
@@ -40,14 +40,14 @@ test "a ruling leaves the questions that came after the list, and those that hav
 }
 
 test "nor does it settle one that was asked at its very time, by a check that began earlier" {
-  var bot = Bot.new([story])
+  var bot = Bot.new([moved_link])
   bot.run_on(moved_story(), 20)
-  asked_at = bot.given[story][0].at
+  asked_at = bot.given[moved_link][0].at
   expect bot.visits[flood].last() is some(fetched_at) and fetched_at < asked_at
-  ruling = Ruling { choice: :gone, subject: :link(story), time: asked_at }
+  ruling = Ruling { choice: :gone, subject: :link(moved_link), time: asked_at }
   expect bot.patrol.rule(ruling, bot.now).is_empty()
   expect bot.patrol.rule(Ruling { ..ruling, time: asked_at + 1us }, bot.now)
-    == [Settled { link: story }]
+    == [Settled { link: moved_link }]
 }
 
 test "a ruling from the future is refused, and one about something else settles nothing" {
@@ -64,66 +64,71 @@ test "a ruling from the future is refused, and one about something else settles 
 const error_page = "{home}errors/404.html"
 
 fn removed_story() -> Web {
-  [(story, redirect(301, error_page)), (error_page, page(404))]
+  [(moved_link, redirect(301, error_page)), (error_page, page(404))]
 }
 
 fn retired_on_day_20() -> Bot {
-  var bot = Bot.new([story], restarts_daily: each(false, true))
+  var bot = Bot.new([moved_link], restarts_daily: each(false, true))
   bot.run_on(removed_story(), 20)
-  expect bot.decisions(story) == [(14, ask(:unconfirmed_move, error_page))]
-  expect bot.rule(:gone, story) == [Settled { link: story }]
+  expect bot.decisions(moved_link) == [(14, ask(:unconfirmed_move, error_page))]
+  expect bot.rule(:gone, moved_link) == [Settled { link: moved_link }]
   bot.given.clear()
   bot
 }
 
 test "a retired link is checked monthly, and left alone at its question's address or in trouble" {
   var bot = retired_on_day_20()
-  bot.run_on(each(removed_story(), [], [(story, code(403))], [(story, redirect(301, "/"))]), 400)
-  expect bot.standing(story) == :retired and bot.given.is_empty()
-  expect bot.visits[story].map(day_of)[3..] == List.filled_by(12, month => 44 + 30 * month)
+  bot.run_on(
+    each(removed_story(), [], [(moved_link, code(403))], [(moved_link, redirect(301, "/"))]),
+    400,
+  )
+  expect bot.standing(moved_link) == :retired and bot.given.is_empty()
+  expect bot.visits[moved_link].map(day_of)[3..] == List.filled_by(12, month => 44 + 30 * month)
 }
 
 test "it's revived if it's found alive, or at another address" {
   (routes, expected) = each<(Web, Question)>(
-    ([(story, page(8))], Question { reason: :revived }),
+    ([(moved_link, page(8))], Question { reason: :revived }),
     (moved_story(), Question { reason: :revived, new_url: flood }),
   )
 
   var bot = retired_on_day_20()
   bot.run_on(routes, 50)
-  expect bot.decisions(story) == [(44, :ask(expected))] and bot.standing(story) == :referred
+  expect bot.decisions(moved_link) == [(44, :ask(expected))]
+    and bot.standing(moved_link) == :referred
 }
 
 test "but not if it was retired after being revived" {
-  var bot = Bot.new([story], restarts_daily: each(false, true))
+  var bot = Bot.new([moved_link], restarts_daily: each(false, true))
   bot.run_on([], 40)
-  bot.run_on([(story, page(2))], 80)
-  expect bot.visits[story].last().map(day_of) == 74
-  expect bot.question(story) == Question { reason: :revived }
-  expect bot.rule(:gone, story).size == 1
-  bot.run_on(each([(story, page(2))], moved_story()), 400)
-  expect bot.decisions(story) is [(14, :mark_dead(_)), (44, asked)] and asked == ask(:revived)
+  bot.run_on([(moved_link, page(2))], 80)
+  expect bot.visits[moved_link].last().map(day_of) == 74
+  expect bot.question(moved_link) == Question { reason: :revived }
+  expect bot.rule(:gone, moved_link).size == 1
+  bot.run_on(each([(moved_link, page(2))], moved_story()), 400)
+  expect bot.decisions(moved_link) is [(14, :mark_dead(_)), (44, asked)] and asked == ask(:revived)
 }
 
 test "removing a link forgets its ruling" {
   var bot = retired_on_day_20()
-  expect bot.patrol.remove(story) and bot.patrol.add(story, bot.now)
+  expect bot.patrol.remove(moved_link) and bot.patrol.add(moved_link, bot.now)
   bot.run_on(removed_story(), 40)
-  bot.expect_unconfirmed(story, error_page, 34)
+  bot.expect_unconfirmed(moved_link, error_page, 34)
 }
 
 test "a retired link doesn't hold up a mark at a site that refuses its home page" {
-  (working, missing) = ("{home}story/1", "{home}story/2")
-  var bot = Bot.new([working, story])
+  (working, missing) = (story(1), story(2))
+  var bot = Bot.new([working, moved_link])
   routes: Web = [(home, code(403)), (working, page(1))]
-  bot.run_on(routes + [(story, code(403))], 40)
-  expect bot.rule(:gone, story).size == 1
-  bot.run_on(routes + [(story, page(8))], 70)
-  expect bot.question(story) == Question { reason: :revived } and bot.rule(:gone, story).size == 1
+  bot.run_on(routes + [(moved_link, code(403))], 40)
+  expect bot.rule(:gone, moved_link).size == 1
+  bot.run_on(routes + [(moved_link, page(8))], 70)
+  expect bot.question(moved_link) == Question { reason: :revived }
+    and bot.rule(:gone, moved_link).size == 1
 
   // The retired link is the last to be served, on day 95.
   _ = bot.patrol.add(missing, on_day(96))
-  bot.run_on(routes + [(story, page(8))], 120)
+  bot.run_on(routes + [(moved_link, page(8))], 120)
   bot.expect_dead(missing, 111)
 }
 
@@ -132,7 +137,7 @@ const old_snapshot: [u8] = embed "day-40.snapshot"
 test "an unrecorded question counts as asked before any ruling" {
   var bot = Bot.from_snapshot(old_snapshot, 40)
   expect bot.rule_on_group(:gone, "news.example", :unrecorded, seen_on: -1)
-    == [paid(1), paid(2), story]
+    == [paid(1), paid(2), moved_link]
   bot.restart()
   expect bot.patrol.questions().is_empty()
 }

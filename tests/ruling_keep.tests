@@ -2,12 +2,12 @@
 
 import ../src/evidence { Question }
 import ../src/questions { Settled }
-import ./helpers/backlog { ask, flood, moved_story, paywall, story, vanished }
+import ./helpers/backlog { ask, flood, moved_link, moved_story, paywall, vanished }
 import ./helpers/bot { Bot }
-import ./helpers/newspaper { day_of, home }
+import ./helpers/newspaper { day_of, home, paid }
 import ./helpers/web { Web, code, page, redirect }
 
-const link = "{home}paid/1"
+const link = paid(1)
 
 // The link is forbidden until day 60. It's asked about on day 35, and kept on day 40.
 fn kept_paywall() -> Bot {
@@ -92,9 +92,9 @@ test "a ruling clears the failures, and leaves the link due when it was" {
 
 // The story's move is asked about on day 14, and it's kept on day 20.
 fn kept_story() -> Bot {
-  var bot = Bot.new([story], restarts_daily: each(false, true))
+  var bot = Bot.new([moved_link], restarts_daily: each(false, true))
   bot.run_on(moved_story(), 20)
-  expect bot.rule(:keep, story) == [Settled { link: story }]
+  expect bot.rule(:keep, moved_link) == [Settled { link: moved_link }]
   bot.given.clear()
   bot.visits.clear()
   bot
@@ -103,36 +103,36 @@ fn kept_story() -> Bot {
 test "a kept move isn't updated, since the link doesn't count as seen alive" {
   var bot = kept_story()
   bot.run_on(moved_story(), 400)
-  expect bot.standing(story) == :kept
+  expect bot.standing(moved_link) == :kept
   bot.run_on(moved_story(), 500)
-  expect bot.visits[story].map(day_of) == List.filled_by(16, month => 44 + 30 * month)
-  bot.expect_unconfirmed(story, flood, 404)
-  expect bot.rule(:approve, story) == [Settled { link: story, new_url: flood }]
+  expect bot.visits[moved_link].map(day_of) == List.filled_by(16, month => 44 + 30 * month)
+  bot.expect_unconfirmed(moved_link, flood, 404)
+  expect bot.rule(:approve, moved_link) == [Settled { link: moved_link, new_url: flood }]
 }
 
 test "a move to another address, or a block, counts as it would for a working link" {
   other = "{home}2021/big-fire"
   (routes, expected) = each<(Web, (Int, Question))>(
     (
-      [(story, redirect(301, other)), (other, page(9))],
+      [(moved_link, redirect(301, other)), (other, page(9))],
       (58, Question { reason: :unconfirmed_move, new_url: other }),
     ),
-    ([(story, code(403))], (79, Question { reason: :blocked })),
+    ([(moved_link, code(403))], (79, Question { reason: :blocked })),
   )
 
   var bot = kept_story()
   bot.run_on(routes)
-  expect bot.decisions(story) == [(expected.0, :ask(expected.1))]
+  expect bot.decisions(moved_link) == [(expected.0, :ask(expected.1))]
 }
 
 test "a kept move to changed content is updated two weeks after the old page is back" {
-  var bot = Bot.new([story])
-  bot.run_on([(story, page(7))], 20)
+  var bot = Bot.new([moved_link])
+  bot.run_on([(moved_link, page(7))], 20)
   bot.run_on(moved_story(), 50)
-  expect bot.question(story) == Question { reason: :content_changed, new_url: flood }
-  expect bot.rule(:keep, story).size == 1
+  expect bot.question(moved_link) == Question { reason: :content_changed, new_url: flood }
+  expect bot.rule(:keep, moved_link).size == 1
   bot.run_on(moved_story(), 120)
   bot.run_on([(flood, page(7))] + moved_story(), 200)
-  expect bot.decisions(story) is [(44, :ask(_)), (148, :update(update))]
+  expect bot.decisions(moved_link) is [(44, :ask(_)), (148, :update(update))]
     and update.seen.map(day_of) == [134, 141, 148]
 }

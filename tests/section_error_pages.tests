@@ -1,13 +1,10 @@
 // A section of a site can have an error page of its own, which claims success.
 
-import ../src/policy { day }
 import ./helpers/bot { Bot }
-import ./helpers/newspaper { home, on_day }
+import ./helpers/newspaper { day_of, home, on_day, stories_at, story }
 import ./helpers/web { Web, page, redirect }
 
-fn story(number: Int) -> Text { "{home}story/{number}" }
-
-const stories: List<Text> = List.filled_by(100, i => story(i + 1))
+const stories: List<Text> = stories_at(home, 100)
 const no_such_story = page(404)
 
 // Stories 51 to 100 work, and every other address in their section gives its error page.
@@ -60,7 +57,7 @@ test "nor if that page has the day's headlines, and another link's probe saw the
   bot.run_against(70, (url, now, _) => {
     if url == cited { return redirect(301, story(1)) }
     if url.starts_with("{story(51)}?") { return page(51) }
-    if url.starts_with("{home}story/") { return page(u64(1000 + (now - on_day(0)) / day)) }
+    if url.starts_with("{home}story/") { return page(u64(1000 + day_of(now))) }
     web.respond([(home, page(0))], url)
   })
 

@@ -4,12 +4,12 @@
 import ../patrol { Patrol }
 import ../src/response { Response }
 import ./helpers/bot { Bot }
-import ./helpers/newspaper { Newspaper, on_day, steady }
+import ./helpers/newspaper { Newspaper, day_of, on_day, steady, stories_at, story }
 import ./helpers/web { code, page, redirect }
 
 const store = "https://files.example/"
-
-fn story(number: Int) -> Text { "{store}story/{number}" }
+const first_story = story(1, store)
+const second_story = story(2, store)
 
 fn is_due(patrol: Patrol, link: Str, now: Moment) -> Bool {
   patrol.status(link) is some(status) and status.due <= now
@@ -41,7 +41,7 @@ fn reopened_store(url: Str, now: Moment, patrol: Patrol) -> Response {
 }
 
 test "a link that went to a person with its whole site isn't served between its failures" {
-  stories = List.filled_by(100, i => story(i + 1))
+  stories = stories_at(store, 100)
   var bot = Bot.new(stories, restarts_daily: each(false, true))
   bot.run_against(200, reopened_store)
   expect stories.any(link => bot.failures_of(link) is not none)
@@ -53,7 +53,7 @@ test "nor is a home page that's fetched for another link's sake" {
   front = "https://b.example/front"
   cited = each(front, "https://b.example:443/front", "HTTPS://B.Example/front#top")
   var bot = Bot.new([cited], restarts_daily: each(false, true))
-  _ = bot.patrol.add(story(1), on_day(3))
+  _ = bot.patrol.add(first_story, on_day(3))
   bot.run_against(60, (url, now, patrol) => {
     if url == store { return redirect(302, front) }
     if url == front and not is_due(patrol, cited, now) { return page(1) }
@@ -61,7 +61,7 @@ test "nor is a home page that's fetched for another link's sake" {
   })
 
   bot.expect_no_success_between_failures(cited, front)
-  bot.expect_dead(story(1), 18)
+  bot.expect_dead(first_story, 18)
 
   // Once the other link is dead, it's seldom checked, and the failures can add up.
   expect bot.failures_of(cited) is some([first, ..]) and first > on_day(17)
@@ -77,30 +77,30 @@ fn Bot.fetch(edit self, url: Str) -> Int {
 
 test "nor is a link that fails just after it was chosen to show that its site is up" {
   (resolver, resolved) = ("https://doi.example/", "https://doi.example/1")
-  sent_on = redirect(302, story(1))
+  sent_on = redirect(302, first_story)
   var site = Newspaper { pages: Map.of_pairs([(resolved, steady(sent_on))]) }
   site.pages[resolver] = steady(page(0))
-  site.pages[story(1)] = steady(page(1))
+  site.pages[first_story] = steady(page(1))
   var bot = Bot.new([resolved])
   bot.run(site, 30)
-  _ = bot.patrol.add(story(2), on_day(30) + 1h)
+  _ = bot.patrol.add(second_story, on_day(30) + 1h)
 
   // The resolver is slow, so the link that's due first reaches the store second.
   slow = bot.fetch(resolved)
-  _ = bot.patrol.report(bot.fetch(story(2)), code(404), bot.now)
+  _ = bot.patrol.report(bot.fetch(second_story), code(404), bot.now)
   _ = bot.patrol.report(slow, sent_on, bot.now)
-  _ = bot.patrol.report(bot.fetch(story(1)), code(404), bot.now)
+  _ = bot.patrol.report(bot.fetch(first_story), code(404), bot.now)
   for (url, response) in [(resolver, page(0)), (store, page(0)), (store, code(403))] {
     _ = bot.patrol.report(bot.fetch(url), response, bot.now)
   }
 
   // The success counts even if the link that it was fetched for has gone.
-  compared = bot.fetch(story(1))
-  if each(false, true) { expect bot.patrol.remove(story(2)) }
+  compared = bot.fetch(first_story)
+  if each(false, true) { expect bot.patrol.remove(second_story) }
   expect bot.patrol.status(resolved)?.failures.size == 1
   _ = bot.patrol.report(compared, page(1), bot.now)
 
-  site.pages[story(1)] = steady(code(404))
+  site.pages[first_story] = steady(code(404))
   site.pages[store] = steady(page(0))
   served_at = bot.now
   bot.run(site)
@@ -108,31 +108,31 @@ test "nor is a link that fails just after it was chosen to show that its site is
 }
 
 // Each leads to the first story.
-const twins: List<Text> = ["{story(1)}#page=2", "HTTPS://Files.Example/story/1", "{store}short"]
+const twins: List<Text> = ["{first_story}#page=2", "HTTPS://Files.Example/story/1", "{store}short"]
 
 // The story is only missing on every seventh day, which is when its own link is checked.
 test "nor is a page that's served in the check of another link to it" {
-  var bot = Bot.new([story(1)], restarts_daily: each(false, true))
+  var bot = Bot.new([first_story], restarts_daily: each(false, true))
   _ = bot.patrol.add(each(twins), on_day(each(3, 10)))
   bot.run_against(20, (url, now, _) => {
     if url == store { return page(0) }
-    if url == "{store}short" { return redirect(302, story(1)) }
-    if url == story(1) and (now - on_day(0)) / 24h % 7 != 0 { page(1) } else { code(404) }
+    if url == "{store}short" { return redirect(302, first_story) }
+    if url == first_story and day_of(now) % 7 != 0 { page(1) } else { code(404) }
   })
 
-  expect bot.served.has(story(1)) and bot.failures_of(story(1)) is none
+  expect bot.served.has(first_story) and bot.failures_of(first_story) is none
 }
 
 test "but links to one error page don't keep each other from being marked dead" {
-  var bot = Bot.new([story(1)])
+  var bot = Bot.new([first_story])
   _ = bot.patrol.add(each(twins), on_day(each(0, 3)))
   bot.run_against(20, (url, now, _) => {
     if url == store { return page(0) }
-    if url == "{store}short" { return redirect(302, story(1)) }
+    if url == "{store}short" { return redirect(302, first_story) }
 
     // The error page has the day's headlines.
-    page(u64(1 + (now - on_day(0)) / 24h))
+    page(u64(1 + day_of(now)))
   })
 
-  bot.expect_dead(story(1), 15)
+  bot.expect_dead(first_story, 15)
 }

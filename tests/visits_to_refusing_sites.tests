@@ -38,14 +38,14 @@ fn model_requests(dues: [Moment], requests_per_check: Int = 1) -> List<Moment> {
 }
 
 // Links that are due together go in the order of their text, which this makes the model's order.
-fn story(index: Int) -> Text { "{home}story/{index.zero_pad(6)}" }
+fn link_at(index: Int) -> Text { "{home}story/{index.zero_pad(6)}" }
 
 fn expect_no_extra_requests(dues: [Moment]) {
   var bot = Bot.new([])
-  for i, due in dues { _ = bot.patrol.add(story(i), due) }
+  for i, due in dues { _ = bot.patrol.add(link_at(i), due) }
   bot.run(Newspaper { pages: Map(), invented: steady(code(403)) })
   expect bot.requests == model_requests(dues)
-  for i in 0..dues.size { bot.expect_asked(story(i), :blocked, 30, 70) }
+  for i in 0..dues.size { bot.expect_asked(link_at(i), :blocked, 30, 70) }
 }
 
 test "links that are added together" {
@@ -61,10 +61,10 @@ test "links that are added over a month" (hours: List<Hours>) {
 // Each check of a site that's down takes two requests, for the page and for the home page.
 fn expect_no_extra_requests_when_down(dues: [Moment]) {
   var bot = Bot.new([])
-  for i, due in dues { _ = bot.patrol.add(story(i), due) }
+  for i, due in dues { _ = bot.patrol.add(link_at(i), due) }
   bot.run(Newspaper { pages: Map(), invented: steady(:no_answer) })
   expect bot.requests.size <= model_requests(dues, requests_per_check: 2).size
-  for i in 0..dues.size { bot.expect_asked(story(i), :outage, 30, 70) }
+  for i in 0..dues.size { bot.expect_asked(link_at(i), :outage, 30, 70) }
 }
 
 test "links that are added together to a site that's down" {

@@ -4,7 +4,7 @@ import ../src/evidence { Reason }
 import ../src/policy { day }
 import ../src/response { Answer, Response }
 import ./helpers/bot { Bot, Job }
-import ./helpers/newspaper { day_of, home, on_day, stories_at, usual_response }
+import ./helpers/newspaper { day_of, home, on_day, stories_at, story, usual_response }
 import ./helpers/web { code, page, redirect }
 
 const maintenance = "https://maintenance.example/"
@@ -69,7 +69,7 @@ test "a link keeps its place at another site that's only busy" {
 const sulking = Response.answer(Answer { status: 429, retry_after: 30 * day })
 
 test "a page that was served in a check that starts again is still a success" {
-  link = "{home}story/1"
+  link = story(1)
   var bot = Bot.new([link, "{maintenance}cited"])
   bot.run_job(Job {}, 29, (url, now) => {
     if url.starts_with(maintenance) { return sulking }
@@ -83,7 +83,7 @@ test "a page that was served in a check that starts again is still a success" {
 }
 
 test "a link that waits at another site can be asked for, or removed" {
-  link = "{home}story/1"
+  link = story(1)
   var bot = Bot.new([link, "{maintenance}cited"])
   bot.run_job(Job {}, 1, (url, _) => if url == link { redirect(302, maintenance) } else { sulking })
   expect bot.patrol.check_now(link, bot.now)

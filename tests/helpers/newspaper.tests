@@ -6,9 +6,16 @@ import ./web { code, page }
 
 pub const home = "https://news.example/"
 
+pub fn story(number: Int, top: Str = home) -> Text { "{top}story/{number}" }
+
 pub fn stories_at(top: Str, count: Int) -> List<Text> {
-  List.filled_by(count, i => "{top}story/{i + 1}")
+  List.filled_by(count, i => story(i + 1, top))
 }
+
+pub fn paid(number: Int) -> Text { "{home}paid/{number}" }
+
+// Pages directly in a folder, which are named by their numbers from 0.
+pub fn pages_in(folder: Str, count: Int) -> List<Text> { List.filled_by(count, i => "{folder}{i}") }
 
 // On every site, the pages under /paid/ are forbidden, and all others but invented ones work.
 pub fn usual_response(url: Str) -> Response {
