@@ -3,7 +3,7 @@
 import ../src/policy { day }
 import ../src/response { Answer, Response }
 import ./helpers/bot { Bot, Job }
-import ./helpers/newspaper { day_of, home, stories_at, usual_response }
+import ./helpers/newspaper { day_of, home, stories_at, story, usual_response }
 import ./helpers/web { Web, code, page, redirect }
 
 const stories: List<Text> = stories_at(home, 2)
@@ -74,4 +74,16 @@ test "a cited home page that leads to a missing page is an outage" {
   var bot = Bot.new([home])
   bot.run_job(Job {}, 100, (url, now) => suspended_until(100, url, now))
   bot.expect_asked(home, :outage, 65, 66)
+}
+
+test "a site between the link's own and its missing page needn't be up" {
+  link = "https://resolver.example/1"
+  var bot = Bot.new([link])
+  bot.run_against(60, (url, _, _) => {
+    if url == link { return redirect(302, story(1)) }
+    if url.starts_with(home) { return redirect(302, suspended) }
+    if url == suspended { code(404) } else { usual_response(url) }
+  })
+
+  expect bot.decisions(link) is [(14, :mark_dead(_))] and not bot.visits.has(home)
 }

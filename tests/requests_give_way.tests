@@ -2,8 +2,10 @@
 
 import ../src/policy { day }
 import ../src/response { Answer, Response }
-import ./helpers/bot { Bot, Job }
-import ./helpers/newspaper { day_of, home, on_day, pages_in, paid, stories_at, usual_response }
+import ./helpers/bot { Bot, Job, restart }
+import ./helpers/newspaper {
+  day_of, home, on_day, pages_in, paid, stories_at, story, usual_response,
+}
 import ./helpers/web { code, page, redirect }
 
 test "four forbidden links that are asked for daily leave the others their turns" {
@@ -93,4 +95,21 @@ test "however often links are asked for, they and the others all get their turns
   if not fates.any(fate => fate is :throttled | :put_off) {
     expect not stories.any(url => bot.given.has(url))
   }
+}
+
+test "at one fetch a day, requests and their site's other links take turns, ahead of other sites" {
+  (other, forbidden) = (story(1, "https://a.example/"), [paid(1), paid(2), paid(3)])
+  var patrol = Bot.new([other] + stories_at(home, 3) + forbidden).patrol, fetched = List<Text>()
+  for url in forbidden { expect patrol.check_now(url, on_day(0)) }
+  restarts_daily = each(false, true)
+  for number in 0..=5 {
+    if restarts_daily { restart(edit patrol, on_day(number)) }
+    noon = on_day(number) + 12h
+    fetch = patrol.next_fetch(noon) else panic("a link is due")
+    expect patrol.report(fetch.ticket, usual_response(fetch.url), noon).is_empty()
+    is_invented = fetch.url.starts_with(home) and fetch.url.contains("link-patrol-probe")
+    fetched.push(if is_invented { "invented" } else { fetch.url })
+  }
+
+  expect fetched == [paid(1), story(1), paid(2), "invented", paid(3), other]
 }

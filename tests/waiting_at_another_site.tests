@@ -1,7 +1,7 @@
 // Links that are redirected to a site that's in trouble.
 
 import ../src/evidence { Reason }
-import ../src/policy { day }
+import ../src/policy { Policy, day }
 import ../src/response { Answer, Response }
 import ./helpers/bot { Bot, Job }
 import ./helpers/newspaper { day_of, home, on_day, stories_at, story, usual_response }
@@ -188,4 +188,26 @@ test "even if it keeps them waiting, and then sends them on to another that's do
 test "or leads each comparison round in circles, at a hop a day" {
   other = Other { notice: :refuses, home: :loops, rest: :loops, is_cited: false }
   expect_soon_found_alive(other, :stories, days: 8, count: 5, runs_all_day: false)
+}
+
+test "a check that waits at a resting site starts again after the policy's retry interval" {
+  brisk = Policy {
+    site_gap: 1m,
+    required_days: 4,
+    evidence_span: 10 * day,
+    retry_interval: 2 * day,
+    recheck_interval: 20 * day,
+    patience: 9 * day,
+  }
+
+  (policy, second_day) = each((Policy {}, 7), (brisk, 2))
+  (busy, link) = ("https://busy.example/", story(1))
+  var bot = Bot.new([link, "{busy}cited"], policy: policy)
+  bot.run_against(8, (url, now, _) => {
+    if url.starts_with(busy) { return :answer(Answer { status: 429, retry_after: 9 * day }) }
+    if url == link and day_of(now) == 0 { redirect(302, "{busy}wait") } else { usual_response(url) }
+  })
+
+  expect not bot.visits.has("{busy}wait") and bot.visits[link].map(day_of) == [0, second_day]
+  expect bot.standing(link) == :alive and bot.given.is_empty()
 }
