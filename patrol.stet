@@ -28,10 +28,10 @@ pub type Patrol {
   policy: Policy,
   // Each link is under its address as it was cited, which is what the bot has to find and edit.
   links: Map<Text, Link> = Map(),
-  // A link waits in here, unless it has a request open. If it waits at another site than its own,
+  // A link waits in here, unless it has a fetch open. If it waits at another site than its own,
   // it also has a later turn at its own, so that it never depends on the other.
   schedule: Schedule = Schedule.new(),
-  requests: Map<Int, Request> = Map(),
+  open_fetches: Map<Int, OpenFetch> = Map(),
   next_ticket: Int = 1,
   // No link has a higher rank. This isn't saved.
   last_rank: Int = 0,
@@ -49,20 +49,20 @@ pub type Patrol {
   // The check that the last report ended, if it ended one.
   pub readonly ended: ProofOnly<Ended?> = proof_only(none),
 }
-  // No site has two requests open.
-  claim every ticket, request in @requests {
-    every other_ticket, other in @requests {
-      ticket == other_ticket or request.address.site != other.address.site
+  // No site has two fetches open.
+  claim every ticket, fetch in @open_fetches {
+    every other_ticket, other in @open_fetches {
+      ticket == other_ticket or fetch.address.site != other.address.site
     }
   }
-  claim every ticket, request in @requests {
-    ticket < @next_ticket and @schedule.is_open(request.address.site)
+  claim every ticket, fetch in @open_fetches {
+    ticket < @next_ticket and @schedule.is_open(fetch.address.site)
   }
 
   // A fetch for a link's check goes to the address that the check is waiting for.
-  claim every ticket, request in @requests {
+  claim every ticket, fetch in @open_fetches {
     if @link_awaiting(ticket) is some(url) {
-      @check_of(url) is some(check) and check.next_address() == request.address
+      @check_of(url) is some(check) and check.next_address() == fetch.address
     }
   }
 
@@ -109,9 +109,9 @@ pub type Patrol {
     if link.rank is some(rank) { rank <= @last_rank }
   }
 
-  // Only a report closes a request, or changes a site's rest.
+  // Only a report closes a fetch, or changes a site's rest.
   claim every method except [report] {
-    every ticket, request in old @requests { @requests.get(ticket) == request }
+    every ticket, fetch in old @open_fetches { @open_fetches.get(ticket) == fetch }
   }
   claim every method except [report] {
     every site: Text {
@@ -124,7 +124,7 @@ type Link {
   evidence: Evidence = Evidence.new(),
   // It's boxed because most links are between checks.
   check: Box<Check>? = none,
-  // The request that's open for this link. A restore clears it. It's saved all the same, since a
+  // The fetch that's open for this link. A restore clears it. It's saved all the same, since a
   // type that skips a field can't be proved to read back.
   ticket: Int? = none,
   // The question about it that's open. Read it by `open_question`.
@@ -141,7 +141,7 @@ Link is Bytes
 data Detour { since: Moment, recall_at: Moment }
 
 // A fetch that hasn't been reported yet.
-data Request {
+data OpenFetch {
   link: Text,
   due: Moment,
   address: Address,
@@ -152,7 +152,7 @@ data Request {
   compared: Address?,
 }
 
-// Tells the bot to request one address, without following redirects, and to report by the ticket.
+// Tells the bot to fetch one address, without following redirects, and to report by the ticket.
 pub data Fetch { ticket: Int, site: Text, url: Text }
 
 // Tells the bot what to do about a link, which is spelled as it was added.
@@ -270,7 +270,7 @@ fn Link.dequeue(self, url: Str, edit schedule: Schedule, policy: Policy) {
   if @recall(policy) is some((site, time)) { schedule.dequeue(site, url, time) }
 }
 
-// Whether its check's next request is to another site than its own.
+// Whether its check's next fetch is to another site than its own.
 fn Link.is_away(self) -> Bool {
   @check is some(check) and check.next_address().site != check.cited().site
 }
@@ -409,13 +409,13 @@ fn Link.settle(edit self, url: Str, ruling: Ruling) -> Settled? {
 // reported first.
 export fn Patrol.next_fetch_time(self) -> Moment? { @schedule.next_start() }
 
-// Returns a request that the bot may start now. Its site gets no other until it has been reported.
+// Returns a fetch that the bot may start now. Its site gets no other until it has been reported.
 export fn Patrol.next_fetch(edit self, now: Moment) -> Fetch? {
   claim (result is not none) == ((old self).next_fetch_time() is some(time) and time <= now)
   claim if result is some(fetch) {
-    @requests.get(fetch.ticket) is some(request)
-      and fetch.site == request.address.site
-      and fetch.url == request.address.request_url()
+    @open_fetches.get(fetch.ticket) is some(open)
+      and fetch.site == open.address.site
+      and fetch.url == open.address.fetch_url()
       and now >= (@schedule.rests_until(fetch.site) else now)
   }
 
@@ -439,7 +439,7 @@ export fn Patrol.next_fetch(edit self, now: Moment) -> Fetch? {
       @check_of(url) is some(check)
         and if check.compared_address() is some(start) { @is_comparing(fetch.ticket, start) }
     } else {
-      @requests.get(fetch.ticket)?.comparison is some(comparison)
+      @open_fetches.get(fetch.ticket)?.comparison is some(comparison)
         and @is_comparing(fetch.ticket, comparison.walk.start)
     }
   }
@@ -454,9 +454,9 @@ export fn Patrol.next_fetch(edit self, now: Moment) -> Fetch? {
   comparison = @comparison_for(turn, now)
   link = @waiting_link(turn.link)
   address = comparison?.walk.address else link.next_address(turn.link)
-  if address.site != turn.site { panic("a link waits at the site of its next request") }
+  if address.site != turn.site { panic("a link waits at the site of its next fetch") }
 
-  @requests[ticket] = Request {
+  @open_fetches[ticket] = OpenFetch {
     link: turn.link,
     due: link.due,
     address,
@@ -465,7 +465,7 @@ export fn Patrol.next_fetch(edit self, now: Moment) -> Fetch? {
     comparison,
   }
 
-  Fetch { ticket, site: turn.site, url: address.request_url() }
+  Fetch { ticket, site: turn.site, url: address.fetch_url() }
 }
 
 // A link that's away takes whichever of its two turns comes first. If that's at its own site, its
@@ -558,7 +558,7 @@ fn Patrol.working_links_at(self, site: Str) -> List<Text> {
   @links_next_at(site).filter(url => @waiting_link(url).can_be_witness())
 }
 
-// The links whose next request is to this site.
+// The links whose next fetch is to this site.
 fn Patrol.links_next_at(self, site: Str) -> List<Text> {
   @schedule.links_waiting_at(site).filter(url => @waiting_link(url).recall(@policy)?.0 != site)
 }
@@ -582,15 +582,15 @@ export fn Patrol.report(
   response: Response,
   now: Moment,
 ) -> List<Instruction> fails Problem {
-  // Only this request is closed, and its site now rests.
+  // Only this fetch is closed, and its site now rests.
   claim every other: Int {
-    other == ticket or @requests.get(other) == (old @requests).get(other)
+    other == ticket or @open_fetches.get(other) == (old @open_fetches).get(other)
   }
 
   claim if succeeds {
-    not @requests.has(ticket)
-      and (old @requests).get(ticket) is some(request)
-      and @schedule.rests_until(request.address.site) is some(end)
+    not @open_fetches.has(ticket)
+      and (old @open_fetches).get(ticket) is some(fetch)
+      and @schedule.rests_until(fetch.address.site) is some(end)
       and end >= now + @policy.site_gap
       and if response is :answer(answer) { end >= now + min(answer.retry_after, @policy.patience) }
   }
@@ -649,15 +649,15 @@ export fn Patrol.report(
 
   // Only a bad response can send other links to a person.
   claim if succeeds and is_harmless(response) {
-    every given in result { given.link == (old @requests).get(ticket)?.link }
+    every given in result { given.link == (old @open_fetches).get(ticket)?.link }
   }
 
   // And it sends none that's kept for trouble that may still be what's wrong at its site.
-  claim if succeeds and (old @requests).get(ticket) is some(request) {
+  claim if succeeds and (old @open_fetches).get(ticket) is some(fetch) {
     every given in result {
-      given.link == request.link
+      given.link == fetch.link
         or not @is_kept_for_trouble_at(
-          request.address.site,
+          fetch.address.site,
           given.link,
           (old self).end_of(ticket, now),
         )
@@ -675,35 +675,31 @@ export fn Patrol.report(
 
   // Any valid report of an open fetch is accepted, and one that's refused changes nothing.
   claim succeeds
-    == ((old @requests).has(ticket)
+    == ((old @open_fetches).has(ticket)
       and if response is :answer(answer) { 100 <= answer.status <= 999 })
   claim if fails { identical(self, old self) }
 
   if response is :answer(answer) and not 100 <= answer.status <= 999 { fail :bad_status }
-  request = @requests.swap_remove(ticket) else fail :unknown_ticket
-  site = request.address.site
+  fetch = @open_fetches.swap_remove(ticket) else fail :unknown_ticket
+  site = fetch.address.site
 
-  // If the clock was set back during the request, the site still gets all of its rest.
-  ended_at = max(now, request.started_at)
+  // If the clock was set back during the fetch, the site still gets all of its rest.
+  ended_at = max(now, fetch.started_at)
   var pace = @schedule.pace(site)
-  pace.record(request.address, response, ended_at, @policy)
+  pace.record(fetch.address, response, ended_at, @policy)
   @schedule.finish(site, pace)
 
-  if request.compared is some(start) and response.is_page() {
+  if fetch.compared is some(start) and response.is_page() {
     @served.note(start, ended_at)
-    @served.note(request.address, ended_at)
+    @served.note(fetch.address, ended_at)
   }
 
   var is_passed_over = false
-  if pace.strikes() == 0 {
-    @end_inquiry(request)
-  } else {
-    is_passed_over = @inquire(request, response)
-  }
+  if pace.strikes() == 0 { @end_inquiry(fetch) } else { is_passed_over = @inquire(fetch, response) }
 
   var instructions = List<Instruction>()
-  if @advance(request, ticket, response, is_passed_over, ended_at) is some(decision) {
-    instructions.push(Instruction { link: request.link, decision })
+  if @advance(fetch, ticket, response, is_passed_over, ended_at) is some(decision) {
+    instructions.push(Instruction { link: fetch.link, decision })
   }
 
   if trouble_in(response) is not none
@@ -722,20 +718,20 @@ export fn Patrol.report(
 }
 
 // Takes in a response that leaves its site in trouble. Returns true if the link has lost its turn.
-fn Patrol.inquire(edit self, request: Request, response: Response) -> Bool {
-  edit inquiry = @inquiries.get_or_insert(request.address.site, Inquiry.new())
-  if request.compared is some(start) and start == start.home() { inquiry.note_try(start) }
-  inquiry.note_turn(@links.get(request.link)?.is_requested() else false, response)
-  if request.comparison is some(comparison) {
-    return inquiry.record_comparison(comparison, response, request.link, request.due)
+fn Patrol.inquire(edit self, fetch: OpenFetch, response: Response) -> Bool {
+  edit inquiry = @inquiries.get_or_insert(fetch.address.site, Inquiry.new())
+  if fetch.compared is some(start) and start == start.home() { inquiry.note_try(start) }
+  inquiry.note_turn(@links.get(fetch.link)?.is_requested() else false, response)
+  if fetch.comparison is some(comparison) {
+    return inquiry.record_comparison(comparison, response, fetch.link, fetch.due)
   }
 
-  inquiry.record(request.link, response)
+  inquiry.record(fetch.link, response)
   false
 }
 
-// The site has served this request, so the links that were passed over get their places back.
-fn Patrol.end_inquiry(edit self, request: Request) {
+// The site has served this fetch, so the links that were passed over get their places back.
+fn Patrol.end_inquiry(edit self, fetch: OpenFetch) {
   claim every url: Text {
     @has_same_evidence(old self, url)
       and @check_of(url) == (old self).check_of(url)
@@ -745,7 +741,7 @@ fn Patrol.end_inquiry(edit self, request: Request) {
       and @rank_of(url) == (old self).rank_of(url)
   }
 
-  site = request.address.site
+  site = fetch.address.site
   inquiry = @inquiries.swap_remove(site) else return
   for url, due in inquiry.passed_over {
     // The prover only finds this by a long search.
@@ -762,9 +758,9 @@ fn Patrol.end_inquiry(edit self, request: Request) {
   }
 
   // The next inquiry starts with the page that settled this one.
-  comparison = request.comparison else return
+  comparison = fetch.comparison else return
   match comparison.link {
-    some(link) => @witnesses[site] = Witness { link, address: request.address }
+    some(link) => @witnesses[site] = Witness { link, address: fetch.address }
     none => _ = @witnesses.swap_remove(site)
   }
 }
@@ -826,20 +822,18 @@ fn Link.shares_trouble_of(self, site: Str, policy: Policy) -> Bool {
       and began - detour.since >= policy.patience)
 }
 
-// Gives a response to the link that was waiting for it, and queues that link's next request.
+// Gives a response to the link that was waiting for it, and queues that link's next fetch.
 fn Patrol.advance(
   edit self,
-  request: Request,
+  fetch: OpenFetch,
   ticket: Int,
   response: Response,
   is_passed_over: Bool,
   now: Moment,
 ) -> Decision? {
-  proved require if is_passed_over { request.comparison is not none }
+  proved require if is_passed_over { fetch.comparison is not none }
   claim every url: Text {
-    if url == request.link
-        and request.comparison is none
-        and (old @links).get(url)?.ticket == ticket {
+    if url == fetch.link and fetch.comparison is none and (old @links).get(url)?.ticket == ticket {
       @has_heard(old self, url, response, now)
     } else {
       @has_heard_nothing(old self, url)
@@ -848,12 +842,12 @@ fn Patrol.advance(
 
   claim every url: Text {
     if @is_dead(url) and not (old self).is_dead(url) {
-      url == request.link and result is some(:mark_dead(_))
+      url == fetch.link and result is some(:mark_dead(_))
     }
   }
 
-  claim if (old @links).get(request.link)?.ticket == ticket { @keeps_track_of(request.link) }
-  claim if result is some(decision) { @has_grounds(old self, request.link, decision) }
+  claim if (old @links).get(fetch.link)?.ticket == ticket { @keeps_track_of(fetch.link) }
+  claim if result is some(decision) { @has_grounds(old self, fetch.link, decision) }
   claim if @ended is some(ended) { @remembers(ended.findings) }
   claim every url: Text { @keeps_request(old self, url) }
   claim every url: Text {
@@ -870,8 +864,8 @@ fn Patrol.advance(
   }
 
   @ended = proof_only(none)
-  (url, site) = (request.link, request.address.site)
-  (witness, own_witness) = @witnesses_for(request, response)
+  (url, site) = (fetch.link, fetch.address.site)
+  (witness, own_witness) = @witnesses_for(fetch, response)
 
   // The link may have been removed since, and even added again.
   edit link = try @links.get(url)
@@ -885,7 +879,7 @@ fn Patrol.advance(
   var decision: Decision? = none, conclusion: Conclusion? = none
   if is_passed_over and not link.has_reached_page() and not link.is_requested() {
     decision = link.pass_over(trouble_in(response) else :outage, now, @policy)
-  } else if request.comparison is none
+  } else if fetch.comparison is none
       and link.step(response, now, edit @probes, witness, own_witness) is some(found) {
     decision = link.conclude(found, @served, now, @policy)
     @ended = proof_only(Ended { link: url, findings: found.findings })
@@ -965,10 +959,10 @@ fn Patrol.change_witness(edit self, site: Str, now: Moment) {
 
 // If this response says that a page is gone, other links that can show that its site and the link's
 // own are up.
-fn Patrol.witnesses_for(self, request: Request, response: Response) -> (Address?, Address?) {
+fn Patrol.witnesses_for(self, fetch: OpenFetch, response: Response) -> (Address?, Address?) {
   if not (response is :answer(answer) and answer.meaning() is :gone) { return (none, none) }
-  url = request.link
-  (@witness_for(url, request.address.site), @witness_for(url, address_of(url).site))
+  url = fetch.link
+  (@witness_for(url, fetch.address.site), @witness_for(url, address_of(url).site))
 }
 
 fn Patrol.witness_for(self, url: Str, site: Str) -> Address? {
@@ -984,7 +978,7 @@ fn Link.step(
   witness: Address?,
   own_witness: Address?,
 ) -> Conclusion? {
-  edit check = @check else panic("a link with a request open is being checked")
+  edit check = @check else panic("a link with a fetch open is being checked")
   conclusion = check.step(response, now, edit probes, witness, own_witness)
 
   // The rest of a check can wait for days, and a ruling may come first.

@@ -109,7 +109,7 @@ test "a large site that stays down is left in peace, and all its links go to a p
   asked = bot.instructions()
   expect asked.all(instruction => instruction.decision == :ask(Question { reason: :outage }))
   expect asked.map(instruction => instruction.link).sorted() == urls.sorted()
-  expect bot.requests.size <= 12 + 60
+  expect bot.fetch_times.size <= 12 + 60
 }
 
 test "a site that has come back isn't taken to be down because it begins with a redirect" {

@@ -41,19 +41,19 @@ pub fn Address.parse(text: Str) -> Address? {
 }
 
 // What to fetch, which leaves out the fragment.
-pub fn Address.request_url(self) -> Text {
+pub fn Address.fetch_url(self) -> Text {
   if @query is some(query) { "{@origin}{@path}?{query}" } else { "{@origin}{@path}" }
 }
 
 // What to cite, which includes the fragment.
 pub fn Address.citation_url(self) -> Text {
-  if @fragment is some(fragment) { "{@request_url()}#{fragment}" } else { @request_url() }
+  if @fragment is some(fragment) { "{@fetch_url()}#{fragment}" } else { @fetch_url() }
 }
 
 // Follows a Location header. As in a browser, the fragment is kept unless the header has its own.
 pub fn Address.follow(self, location: Str) -> Address? {
   if location.is_blank() { return none }
-  target = try Address.parse(try url.resolve(@request_url(), location.trim()))
+  target = try Address.parse(try url.resolve(@fetch_url(), location.trim()))
   Address { ..target, fragment: target.fragment else @fragment }
 }
 

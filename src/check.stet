@@ -90,7 +90,7 @@ pub fn Check.compared_address(self) -> Address? {
   if start.path == "/" or is_link { start } else { none }
 }
 
-// Takes in the response for `next_address`. Returns none if another request is needed.
+// Takes in the response for `next_address`. Returns none if another fetch is needed.
 // `witness` is where another link last worked at that site, and `own_witness` at the link's own.
 pub fn Check.step(
   edit self,
@@ -133,8 +133,8 @@ pub fn Check.step(
   Conclusion { verdict, findings }
 }
 
-// The name tells a webmaster what the request was for. It only has to be new, and needn't be
+// The name tells a webmaster what the fetch was for. It only has to be new, and needn't be
 // secret, so the hash has no key.
 fn invented_name(cited: Address, now: Moment) -> Text {
-  "link-patrol-probe-{siphash.siphash([0; 16], "{cited.request_url()} {now}").hex(16)}"
+  "link-patrol-probe-{siphash.siphash([0; 16], "{cited.fetch_url()} {now}").hex(16)}"
 }

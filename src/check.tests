@@ -1,13 +1,13 @@
 import ./evidence { Destination, Reason }
 import ../tests/helpers/web { Web, code, page, redirect, respond }
 
-// Checks a link to its end, with a pause before each request.
+// Checks a link to its end, with a pause before each fetch.
 fn verdict_for(url: Str, web: Web, pause: Duration = 10s, witness: Address? = none) -> Verdict {
   var check = Check.new(Address.parse(url) else panic("not an address")), now = Moment.epoch()
   var probes = Probes.new()
   loop {
     now += pause
-    response = respond(web, check.next_address().request_url())
+    response = respond(web, check.next_address().fetch_url())
     if check.step(response, now, edit probes, witness, own_witness: witness) is some(conclusion) {
       return conclusion.verdict
     }

@@ -38,7 +38,7 @@ pub type Reason =
   | catch_all_redirect
   // The link, the home page and invented addresses all give one page, as a parked domain does.
   | all_alike
-  // The page claims success, but the requests that would confirm it got no usable answer.
+  // The page claims success, but the fetches that would confirm it got no usable answer.
   | unverified
   // The checks keep contradicting each other, as when each redirect names a different address.
   | inconsistent

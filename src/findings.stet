@@ -154,7 +154,7 @@ pub spec fn Findings.show_alive(self) -> Bool {
   @page.outcome is :page(_)
     and (not is_permanent
       or reached.is_same_page(cited)
-      or reached.request_url() == cited.request_url()
+      or reached.fetch_url() == cited.fetch_url()
       or (cited.is_secure() and not reached.is_secure())
       or (cited.looks_like_home() and reached.site == cited.site))
 }
@@ -356,7 +356,7 @@ fn Findings.judge_page(self, fingerprint: Fingerprint, probes: Probes) -> Verdic
   }
 
   is_downgrade = cited.is_secure() and not reached.is_secure()
-  is_new = reached.request_url() != cited.request_url()
+  is_new = reached.fetch_url() != cited.fetch_url()
   if @page.walk.is_permanent and is_new and not is_downgrade { return @judge_move(fingerprint) }
   :alive(fingerprint)
 }

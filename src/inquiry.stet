@@ -1,6 +1,6 @@
 // Finds out whether a site's blocks and errors concern all of it or only some pages, by fetching a
 // page that ought to work. Such a comparison takes the turn of a link and isn't added to it, so a
-// site that does refuse everything, or is down, gets no more requests.
+// site that does refuse everything, or is down, gets no more fetches.
 
 import bytes { Bytes }
 import ./address { Address }
@@ -25,7 +25,7 @@ pub type Inquiry {
   pub readonly failed_comparisons: Size = 0,
   // How many of the run's responses were for each home page.
   home_tries: Map<Address, Size> = Map(),
-  // A comparison that has been redirected within the site, and needs another request.
+  // A comparison that has been redirected within the site, and needs another fetch.
   pub readonly redirected: Comparison? = none,
   // The links that lost their last turn to a comparison that failed, and when each had been due.
   pub readonly passed_over: Map<Text, Moment> = Map(),
@@ -76,7 +76,7 @@ pub fn Inquiry.note_turn(edit self, is_requested: Bool, response: Response) {
 // Whether both the home page and a working link, if there is one, have had their chance.
 pub fn Inquiry.shows_refusal(self) -> Bool { @failed_comparisons >= 2 }
 
-// Takes in the response to a link's own request, which didn't end the run.
+// Takes in the response to a link's own fetch, which didn't end the run.
 pub fn Inquiry.record(edit self, link: Str, response: Response) {
   reason = trouble_in(response) else return
   _ = @passed_over.swap_remove(link)

@@ -3,7 +3,7 @@
 
 import sorted { SortedMap }
 
-// A site, the time from which it could start a request, and its place in the order.
+// A site, the time from which it could start a fetch, and its place in the order.
 pub data Entry { site: Text, time: Moment, rank: Int }
 
 pub type Lane {

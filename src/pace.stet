@@ -1,4 +1,4 @@
-// How long one site is left alone after each request.
+// How long one site is left alone after each fetch.
 
 import bytes { Bytes }
 import ./address { Address }
@@ -39,7 +39,7 @@ fn Absences.after(self, reason: Reason, now: Moment) -> Absences {
 
 pub fn Pace.new() -> Pace { Pace {} }
 
-// Starts the site's rest, now that a request for `address` has ended.
+// Starts the site's rest, now that a fetch of `address` has ended.
 pub fn Pace.record(edit self, address: Address, response: Response, now: Moment, policy: Policy) {
   claim @rests_until is some(end) and end >= now + policy.site_gap
   claim if response is :answer(answer) {
@@ -81,7 +81,7 @@ pub fn Pace.rest_until(edit self, end: Moment) { @rests_until = max(@rests_until
 
 pub fn Pace.hold_until(edit self, end: Moment) { @held_until = max(@held_until else end, end) }
 
-// No request may start before this.
+// No fetch may start before this.
 pub fn Pace.free_at(self) -> Moment? {
   held = @held_until else return @rests_until
   max(held, @rests_until else held)

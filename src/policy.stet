@@ -3,7 +3,7 @@
 pub const day = 24h
 
 pub data Policy {
-  // The least time from the end of one request to a site until the start of the next.
+  // The least time from the end of one fetch at a site until the start of the next.
   site_gap: Duration = 10s,
   // On how many separate days a link has to fail, or redirect to one place, before it's acted on.
   required_days: Int = 3,

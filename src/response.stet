@@ -1,14 +1,14 @@
-// What the bot reports about one request, and what its status code means.
+// What the bot reports about one fetch, and what its status code means.
 
 import ./evidence { Fingerprint }
 
 pub type Response =
   | answer(Answer)
-  // The name wasn't found, the connection or its encryption failed, or the request timed out.
+  // The name wasn't found, the connection or its encryption failed, or the fetch timed out.
   | no_answer
-  // The bot met a CAPTCHA or a sign-in wall, or robots.txt forbids the request.
+  // The bot met a CAPTCHA or a sign-in wall, or robots.txt forbids the fetch.
   | blocked
-  // The bot gave up for reasons of its own. The request will be handed out again.
+  // The bot gave up for reasons of its own. The fetch will be handed out again.
   | abandoned
 
 pub data Answer {

@@ -1,5 +1,5 @@
-// Decides whose turn it is. Each link waits at the site that its next request goes to, and each
-// site serves one request at a time, for the link that has been due the longest. A link that's
+// Decides whose turn it is. Each link waits at the site that its next fetch goes to, and each
+// site serves one fetch at a time, for the link that has been due the longest. A link that's
 // given a rank goes ahead of those that have none, on any site, and the lowest rank goes first.
 // While it's giving way, its site uses its turn for one that has none.
 
@@ -10,7 +10,7 @@ import ./precedence { Precedence }
 
 pub type Schedule {
   sites: Map<Text, Site> = Map(),
-  // Each site that could start a request, under the time from which it could.
+  // Each site that could start a fetch, under the time from which it could.
   agenda: SortedMap<(Moment, Text), ()> = SortedMap.new(),
   // Those of them where a link with a rank waits.
   lane: Lane = Lane.new(),
@@ -48,7 +48,7 @@ type Site {
   ranked_queue: SortedMap<(Moment, Text), ()> = SortedMap.new(),
   // Those again, under their ranks.
   ranked: SortedMap<(Int, Moment, Text), ()> = SortedMap.new(),
-  // Whether a request has been handed out and not yet reported.
+  // Whether a fetch has been handed out and not yet reported.
   is_open: Bool = false,
   // Its time on the agenda.
   listed_at: Moment? = none,
@@ -70,7 +70,7 @@ fn Site.has_unranked_due(self, now: Moment) -> Bool {
   @queue.first() is some(first) and first.key.0 <= now
 }
 
-// When the site can start its next request, or none if it's busy or has nothing to do.
+// When the site can start its next fetch, or none if it's busy or has nothing to do.
 fn Site.ready_at(self) -> Moment? {
   if @is_open { return none }
   due = try @first_due()
@@ -157,7 +157,7 @@ pub spec fn Schedule.keeps_places(self, before: Schedule, link: Str) -> Bool {
   }
 }
 
-// A link that waits is only held up by its site's open request or its rest.
+// A link that waits is only held up by its site's open fetch or its rest.
 pub proof fn waiting_link_is_offered(
   schedule: Schedule,
   name: Str,
@@ -224,10 +224,10 @@ pub fn Schedule.dequeue(edit self, name: Str, link: Str, due: Moment, rank: Int?
   @change_site(name, (edit site) => site.remove(link, due, rank))
 }
 
-// When `start` will next have a request, unless something else changes first.
+// When `start` will next have a fetch, unless something else changes first.
 pub fn Schedule.next_start(self) -> Moment? { (try @agenda.first()).key.0 }
 
-// Opens a request, if any is ready. It's the one with the lowest rank, or else the one that has
+// Opens a fetch, if any is ready. It's the one with the lowest rank, or else the one that has
 // been ready for the longest, leaving restarts aside.
 pub fn Schedule.start(edit self, now: Moment, edit precedence: Precedence) -> Turn? {
   claim (result is not none) == ((old self).next_start() is some(time) and time <= now)
@@ -292,7 +292,7 @@ pub fn Schedule.paces(self) -> Map<Text, Pace> {
   Map.of_pairs(@sites.map((name, site) => (name, site.pace)))
 }
 
-// Closes the site's request, if it has one. The pace says how long it now rests.
+// Closes the site's fetch, if it has one. The pace says how long it now rests.
 pub fn Schedule.finish(edit self, name: Str, pace: Pace) {
   claim not @is_open(name) and @rests_until(name) == pace.free_at()
   claim every other: Text { other == name or @agrees_on(old self, other) }

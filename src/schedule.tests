@@ -6,7 +6,7 @@ fn resting_until(seconds: Int) -> Pace {
   pace
 }
 
-test "a site serves one request at a time, and rests between them" {
+test "a site serves one fetch at a time, and rests between them" {
   var schedule = Schedule.new(), precedence = Precedence.new()
   schedule.enqueue("a.org", "later", at(2))
   schedule.enqueue("a.org", "sooner", at(1))

@@ -182,9 +182,9 @@ pub spec fn Patrol.has_gained_nothing(self, before: Patrol, url: Str) -> Bool {
 // The link whose own check is waiting for this fetch. A comparison that takes its turn doesn't
 // count.
 pub spec fn Patrol.link_awaiting(self, ticket: Int) -> Text? {
-  request = try @requests.get(ticket)
-  link = try @links.get(request.link)
-  if link.ticket == ticket and request.comparison is none { request.link } else { none }
+  fetch = try @open_fetches.get(ticket)
+  link = try @links.get(fetch.link)
+  if link.ticket == ticket and fetch.comparison is none { fetch.link } else { none }
 }
 
 pub spec fn Patrol.findings_of(self, url: Str) -> Findings? { (try @check_of(url)).found() }
@@ -215,19 +215,19 @@ pub spec fn Patrol.has_heard_nothing(self, before: Patrol, url: Str) -> Bool {
       or (@check_of(url) is none and before.findings_of(url) is none))
 }
 
-pub spec fn Patrol.address_of(self, ticket: Int) -> Address? { @requests.get(ticket)?.address }
+pub spec fn Patrol.address_of(self, ticket: Int) -> Address? { @open_fetches.get(ticket)?.address }
 
 // When a fetch that's reported now counts as having ended. That's never before it began.
 pub spec fn Patrol.end_of(self, ticket: Int, now: Moment) -> Moment {
-  max(now, @requests.get(ticket)?.started_at else now)
+  max(now, @open_fetches.get(ticket)?.started_at else now)
 }
 
 // Whether this is a fetch for comparison, in a walk that began at the address or has got to it.
 pub spec fn Patrol.is_comparing(self, ticket: Int, address: Address) -> Bool {
-  @requests.get(ticket) is some(request)
-    and request.compared is some(start)
+  @open_fetches.get(ticket) is some(fetch)
+    and fetch.compared is some(start)
     and (address.without_fragment() == start.without_fragment()
-      or address.without_fragment() == request.address.without_fragment())
+      or address.without_fragment() == fetch.address.without_fragment())
 }
 
 pub spec fn Patrol.was_served(self, address: Address, since: Moment) -> Bool {
@@ -268,7 +268,7 @@ pub spec fn Patrol.has_link(self, url: Str) -> Bool { @links.has(url) }
 pub spec fn Patrol.keeps_track_of(self, url: Str) -> Bool {
   link = @links.get(url) else return false
   match link.ticket {
-    some(ticket) => @requests.get(ticket)?.link == url
+    some(ticket) => @open_fetches.get(ticket)?.link == url
     none => any site: Text { @schedule.has_waiting(site, url, link.due, link.rank) }
   }
 }
@@ -277,7 +277,7 @@ pub spec fn Patrol.keeps_track_of(self, url: Str) -> Bool {
 pub spec fn Patrol.can_free_each_site(self) -> Bool {
   every site: Text {
     if @schedule.is_open(site) {
-      any _, request in @requests { request.address.site == site }
+      any _, fetch in @open_fetches { fetch.address.site == site }
     }
   }
 }

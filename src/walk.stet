@@ -1,4 +1,4 @@
-// Follows an address through its redirects. Each hop is a request of its own, so that it waits for
+// Follows an address through its redirects. Each hop is a fetch of its own, so that it waits for
 // its own site's turn.
 
 import ./address { Address }
@@ -45,7 +45,7 @@ pub spec fn is_page(response: Response) -> Bool {
 
 pub fn Walk.new(start: Address) -> Walk { Walk { start, address: start } }
 
-// Takes in the response to a request for `address`. Returns none if another request is needed.
+// Takes in the response to a fetch of `address`. Returns none if another fetch is needed.
 pub fn Walk.step(edit self, response: Response) -> Outcome? {
   claim (result is some(:gone)) == (response is :answer(given) and given.status is 404 | 410)
   claim (result is some(:page(_))) == is_page(response)

@@ -16,7 +16,7 @@ test "a loop ends" {
   expect walk.step(redirect(302, "/x")) == :error
 }
 
-test "an abandoned request is made again" {
+test "an abandoned fetch is made again" {
   var walk = new_walk()
   expect walk.step(:abandoned) is none and walk == new_walk()
 }

@@ -136,7 +136,7 @@ fn World.wait(edit self) {
   for i, status in @statuses() {
     expect status.due <= @now + 30 * day
 
-    // At worst it loses one turn, and waits both times behind 20 links at a request a day.
+    // At worst it loses one turn, and waits both times behind 20 links at a fetch a day.
     // Requested links go ahead of all that.
     last = @visits.last_time(links[i]) else Moment.epoch()
     yielded = @editor?.time_taken_at(site_of(links[i]), since: last) else 0s
@@ -147,7 +147,7 @@ fn World.wait(edit self) {
       site = site_of(links[i])
       expect @rests[site].until >= next
 
-      // Nor is it passed over for ever. Each link that's ahead of it needs a few requests.
+      // Nor is it passed over for ever. Each link that's ahead of it needs a few fetches.
       expect @visits.count_at(site, since: status.due) <= 5 * links.size
     } else {
       // Its check has begun, and may have been redirected to any site.

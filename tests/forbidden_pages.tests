@@ -83,7 +83,7 @@ test "a site that refuses or throttles everything is left in peace" {
   (response, reason) = each((code(403), Reason.blocked), (code(429), Reason.throttled))
   var bot = Bot.new(stories)
   bot.run(Newspaper { pages: Map(), invented: steady(response) })
-  expect bot.requests.size <= 130
+  expect bot.fetch_times.size <= 130
   for url in stories { bot.expect_asked(url, reason, 30, 32) }
 }
 
@@ -95,7 +95,7 @@ test "so is a site that starts to refuse everything" {
 
   var bot = Bot.new(stories)
   bot.run(site)
-  expect bot.requests.count(time => time >= on_day(10)) <= 110
+  expect bot.fetch_times.count(time => time >= on_day(10)) <= 110
   for url in stories { bot.expect_asked(url, :blocked, 40, 65) }
 }
 

@@ -19,7 +19,7 @@ fn kept_site(urls: [Text], usual: Response = code(403), reason: Reason = :blocke
   bot
 }
 
-// Runs until day 405. Only the first request from this day on gets the odd response.
+// Runs until day 405. Only the first fetch from this day on gets the odd response.
 fn Bot.run_with_one(edit self, odd: Response, from_day: Int, usual: Response = code(403)) {
   var is_given = false
   @run_against(405, (_, now, _) => {
@@ -157,7 +157,7 @@ type Days = Int where 1 <= it <= 40
 
 data Spell { trouble: Trouble, days: Days, restarts_daily: Bool }
 
-// The site gets about a request a day, so none of these links has two turns, and each question is
+// The site gets about a fetch a day, so none of these links has two turns, and each question is
 // about the whole site.
 test "a kept site is asked about just when other trouble has lasted for the patience" (
   usual: Trouble,

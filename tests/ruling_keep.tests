@@ -68,7 +68,7 @@ test "a mark, an update or a later ruling does" {
   expect bot.decisions(link).last()?.1 == ask(:blocked)
 }
 
-test "nobody is asked for a year about a kept site that refuses every request" {
+test "nobody is asked for a year about a kept site that refuses every fetch" {
   refusing: Web = [("*", code(403))]
   var bot = Bot.new(vanished)
   bot.run_on(refusing, 40)

@@ -166,7 +166,7 @@ func (p *Patrol) Status(url string) (status Status, err error) {
 	return status, err
 }
 
-// NextFetch returns a request that the bot may start now, or nil if there's none. Every fetch has to
+// NextFetch returns a fetch that the bot may start now, or nil if there's none. Every fetch has to
 // be reported, since its site gets no other until then.
 func (p *Patrol) NextFetch(now time.Time) (fetch *Fetch, err error) {
 	err = p.callAt(now, func(moment C.patrol_Moment) error {

@@ -161,7 +161,7 @@ func TestManyGoroutinesNeverShareASite(t *testing.T) {
 					continue
 				}
 				if _, wasOpen := open.LoadOrStore(fetch.Site, true); wasOpen {
-					t.Errorf("%s has two requests open", fetch.Site)
+					t.Errorf("%s has two fetches open", fetch.Site)
 				}
 				runtime.Gosched()
 				answer := patrol.Answer{Status: 200}

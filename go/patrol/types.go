@@ -7,7 +7,7 @@ import (
 
 // Policy has the numbers that a wiki's administrators choose. Start from DefaultPolicy.
 type Policy struct {
-	SiteGap         time.Duration // From the end of one request to a site until the next.
+	SiteGap         time.Duration // From the end of one fetch at a site until the next.
 	RequiredDays    int           // The separate days of evidence that an edit needs.
 	EvidenceSpan    time.Duration // The least time from the first of those days to the last.
 	RetryInterval   time.Duration // Until a link that's in question is checked again.
@@ -15,7 +15,7 @@ type Policy struct {
 	Patience        time.Duration // Until a person is asked about a link that stays in question.
 }
 
-// Fetch tells the bot to request URL once, without following redirects, and then to call Report.
+// Fetch tells the bot to fetch URL once, without following redirects, and then to call Report.
 type Fetch struct {
 	Ticket int64
 	Site   string
@@ -29,14 +29,14 @@ type Response interface{ isResponse() }
 type Answer struct {
 	Status      int
 	Location    string        // The Location header, as it was sent.
-	Fingerprint uint64        // A hash of the page's text, without parts that vary between requests.
+	Fingerprint uint64        // A hash of the page's text, without parts that vary between fetches.
 	RetryAfter  time.Duration // The wait that a Retry-After header asks for.
 }
 
-// NoAnswer means that DNS, the connection or TLS failed, or that the request timed out.
+// NoAnswer means that DNS, the connection or TLS failed, or that the fetch timed out.
 type NoAnswer struct{}
 
-// Blocked means that the bot met a CAPTCHA or a sign-in wall, or that robots.txt forbids the request.
+// Blocked means that the bot met a CAPTCHA or a sign-in wall, or that robots.txt forbids the fetch.
 type Blocked struct{}
 
 // Abandoned means that the bot gave up for reasons of its own. The fetch will be handed out again.

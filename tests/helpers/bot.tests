@@ -17,7 +17,7 @@ pub data Bot {
   now: Moment = Moment.epoch(),
   // Every block rests its site for at least a minute.
   blocked_until: Map<Text, Moment> = Map(),
-  requests: List<Moment> = [],
+  fetch_times: List<Moment> = [],
   visits: Map<Text, List<Moment>> = Map(),
   // The visits that were answered with a 200.
   served: Map<Text, List<Moment>> = Map(),
@@ -87,7 +87,7 @@ fn Bot.run_until(
     expect @now >= (@blocked_until.get(fetch.site) else @now)
     if response == code(403) or response is :blocked { @blocked_until[fetch.site] = @now + 1m }
 
-    @requests.push(@now)
+    @fetch_times.push(@now)
     @visits.get_or_insert(fetch.url, []).push(@now)
     if response is :answer(answer) and answer.status == 200 {
       @served.get_or_insert(fetch.url, []).push(@now)

@@ -33,7 +33,7 @@ data Spell<T> { kind: T, until: Moment }
 
 pub type ErraticWeb {
   rng: random.Rng,
-  // How often a request gets some other response than the usual one.
+  // How often a fetch gets some other response than the usual one.
   noise: F64,
   habits: Map<Text, Spell<Habit>> = Map(),
   weather: Map<Text, Spell<Weather>> = Map(),
