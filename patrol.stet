@@ -19,7 +19,7 @@ import ./src/precedence { Precedence }
 import ./src/probes { Probes }
 import ./src/questions { Asked, Group, OpenQuestion, Ruling, Settled, Subject, groups_at }
 import ./src/response { Response }
-import ./src/schedule { Schedule, Turn }
+import ./src/schedule { RequestNumber, Schedule, Turn }
 import ./src/served { Served }
 import ./src/streak { are_required_days }
 import ./src/walk { Walk, is_page }
@@ -33,8 +33,8 @@ pub type Patrol {
   schedule: Schedule = Schedule.new(),
   open_fetches: Map<Int, OpenFetch> = Map(),
   next_ticket: Int = 1,
-  // No link has a higher rank. This isn't saved.
-  last_rank: Int = 0,
+  // No request that's waiting has a higher number. This isn't saved.
+  last_request: RequestNumber = 0,
   precedence: Precedence = Precedence.new(),
   probes: Probes = Probes.new(),
   // By site, the link that last worked there, or the next to try if that has closed.
@@ -103,10 +103,10 @@ pub type Patrol {
 
   // A link that's asked for keeps its place, until a report ends its check or it's removed.
   claim every pub method except [check_now, report, remove] {
-    every url: Text { @rank_of(url) == (old self).rank_of(url) }
+    every url: Text { @request_of(url) == (old self).request_of(url) }
   }
   claim every _, link in @links {
-    if link.rank is some(rank) { rank <= @last_rank }
+    if link.request is some(number) { number <= @last_request }
   }
 
   // Only a report closes a fetch, or changes a site's rest.
@@ -129,12 +129,12 @@ type Link {
   ticket: Int? = none,
   // The question about it that's open. Read it by `open_question`.
   asked: Box<Asked>? = none,
-  // Its place among the links that are to be checked now, until that check has ended.
-  rank: Int? = none,
+  // The request to check it now, until that check has ended.
+  request: RequestNumber? = none,
   detour: Box<Detour>? = none,
 }
 
-Link is Bytes
+Link is Bytes { request as "rank" }
 
 // It begins when a check is sent to another site, and lasts through any that end in trouble there.
 // At `recall_at`, a check that still waits there starts again at the link's own address.
@@ -196,7 +196,7 @@ export fn Patrol.add(edit self, url: Str, due: Moment) -> Bool fails Problem {
 export fn Patrol.remove(edit self, url: Str) -> Bool {
   claim @failures_of(url).is_empty() and @check_of(url) is none
   claim every other: Text {
-    @rank_of(other) == if other == url { none } else { (old self).rank_of(other) }
+    @request_of(other) == if other == url { none } else { (old self).request_of(other) }
   }
 
   claim every other: Text {
@@ -222,26 +222,26 @@ export fn Patrol.remove(edit self, url: Str) -> Bool {
 // its site's requests are giving way. Returns false if it has been asked for already.
 export fn Patrol.check_now(edit self, url: Str, now: Moment) -> Bool fails Problem {
   claim succeeds == (old self).has_link(url)
-  claim if succeeds { result == ((old self).rank_of(url) is none) }
+  claim if succeeds { result == ((old self).request_of(url) is none) }
   claim if fails or not result { identical(self, old self) }
 
-  // It changes no other link, and only this one's due time and rank.
+  // It changes no other link, and only this one's due time and request.
   claim every other: Text {
     other == url or identical(@links.get(other), (old @links).get(other))
   }
 
   claim if (old @links).get(url) is some(before) {
     @links.get(url) is some(link)
-      and identical(link, Link { ..before, due: link.due, rank: link.rank })
+      and identical(link, Link { ..before, due: link.due, request: link.request })
   }
 
   // The link is due, and behind just those that were asked for earlier.
   claim if succeeds and result {
     @links.get(url) is some(link)
       and link.due <= now
-      and link.rank is some(rank)
+      and link.request is some(number)
       and every other: Text {
-        if (old self).rank_of(other) is some(earlier) { earlier < rank }
+        if (old self).request_of(other) is some(earlier) { earlier < number }
       }
   }
 
@@ -250,23 +250,23 @@ export fn Patrol.check_now(edit self, url: Str, now: Moment) -> Bool fails Probl
 
   if link.ticket is none { link.dequeue(url, edit @schedule, @policy) }
   link.due = min(link.due, now)
-  @last_rank += 1
-  link.rank = @last_rank
+  @last_request += 1
+  link.request = @last_request
   if link.ticket is none { link.enqueue(url, edit @schedule, @policy) }
   true
 }
 
 fn Link.enqueue(self, url: Str, edit schedule: Schedule, policy: Policy) {
-  claim any site: Text { schedule.has_waiting(site, url, @due, @rank) }
+  claim any site: Text { schedule.has_waiting(site, url, @due, @request) }
   claim every site: Text { schedule.agrees_on(old schedule, site) }
   claim every link: Text { schedule.keeps_places(old schedule, link) }
 
-  schedule.enqueue(@next_address(url).site, url, @due, @rank)
+  schedule.enqueue(@next_address(url).site, url, @due, @request)
   if @recall(policy) is some((site, time)) { schedule.enqueue(site, url, time) }
 }
 
 fn Link.dequeue(self, url: Str, edit schedule: Schedule, policy: Policy) {
-  schedule.dequeue(@next_address(url).site, url, @due, @rank)
+  schedule.dequeue(@next_address(url).site, url, @due, @request)
   if @recall(policy) is some((site, time)) { schedule.dequeue(site, url, time) }
 }
 
@@ -281,7 +281,7 @@ fn Link.recall(self, policy: Policy) -> (Text, Moment)? {
   ((try @check).cited().site, @detour?.recall_at else (@due + policy.retry_interval))
 }
 
-fn Link.is_requested(self) -> Bool { @rank is not none }
+fn Link.is_requested(self) -> Bool { @request is not none }
 
 fn Link.next_address(self, url: Str) -> Address {
   if @check is some(check) { return check.next_address() }
@@ -521,7 +521,7 @@ fn Patrol.comparison_for(self, turn: Turn, now: Moment) -> Comparison? {
 // could be kept waiting for days, or be sent to a person with them.
 fn Patrol.is_held_up_by_requests(self, site: Str, inquiry: Inquiry) -> Bool {
   inquiry.requested_strikes > 0
-    and @schedule.count_ranked_at(site) >= many_strikes - inquiry.requested_strikes
+    and @schedule.count_requests_at(site) >= many_strikes - inquiry.requested_strikes
     and @schedule.has_links_at(site)
 }
 
@@ -738,7 +738,7 @@ fn Patrol.end_inquiry(edit self, fetch: OpenFetch) {
       and @links.get(url)?.ticket == (old @links).get(url)?.ticket
       and @links.get(url)?.evidence == (old @links).get(url)?.evidence
       and @question_of(url) == (old self).question_of(url)
-      and @rank_of(url) == (old self).rank_of(url)
+      and @request_of(url) == (old self).request_of(url)
   }
 
   site = fetch.address.site
@@ -778,7 +778,7 @@ fn Patrol.refer_links_at(edit self, site: Str, reason: Reason, now: Moment) -> L
   claim every url: Text {
     @has_same_evidence(old self, url)
       and @check_of(url) == (old self).check_of(url)
-      and @rank_of(url) == (old self).rank_of(url)
+      and @request_of(url) == (old self).request_of(url)
   }
 
   pace = @schedule.pace(site)
@@ -793,7 +793,7 @@ fn Patrol.refer_links_at(edit self, site: Str, reason: Reason, now: Moment) -> L
     invariant every other: Text {
       @has_same_evidence(old self, other)
         and @check_of(other) == (old self).check_of(other)
-        and @rank_of(other) == (old self).rank_of(other)
+        and @request_of(other) == (old self).request_of(other)
     }
 
     edit link = @links.get(url) else panic("a link leaves the schedule when it's removed")
@@ -982,7 +982,7 @@ fn Link.step(
   conclusion = check.step(response, now, edit probes, witness, own_witness)
 
   // The rest of a check can wait for days, and a ruling may come first.
-  if edit @asked is some(asked) { asked.value = asked.after_leading_to(check.led_to()) }
+  if edit @asked is some(asked) { asked.value = asked.after_leading_to(check.reached_url()) }
   conclusion
 }
 
@@ -1022,11 +1022,11 @@ fn Link.conclude(
 
   verdict = @weigh(found, served)
   if @asked is some(asked) {
-    @asked = asked.after(verdict, found.findings.led_to()).map(left => Box.of(left))
+    @asked = asked.after(verdict, found.findings.reached_url()).map(left => Box.of(left))
   }
 
   decision = @evidence.record(verdict, found.findings.page.at, policy)
-  @rank = none
+  @request = none
   @end_check(decision, now, policy)
   decision
 }
@@ -1118,13 +1118,13 @@ export fn Patrol.restore(saved: [u8], policy: Policy, now: Moment) -> Patrol fai
   for url, link in links {
     invariant every earlier, queued in links {
       _rest.has(earlier) or any site: Text {
-        patrol.schedule.has_waiting(site, earlier, queued.due, queued.rank)
+        patrol.schedule.has_waiting(site, earlier, queued.due, queued.request)
       }
     }
 
     cited = Address.parse(url) else fail :damaged_snapshot
     link.enqueue(url, edit patrol.schedule, policy)
-    if link.rank is some(rank) { patrol.last_rank = max(patrol.last_rank, rank) }
+    if link.request is some(number) { patrol.last_request = max(patrol.last_request, number) }
     if link.open_question() is not none {
       patrol.asked_about.get_or_insert(cited.site, Set()).add(url)
     }
@@ -1132,7 +1132,9 @@ export fn Patrol.restore(saved: [u8], policy: Policy, now: Moment) -> Patrol fai
 
   for site, pace in paces {
     invariant every url, link in links {
-      any name: Text { patrol.schedule.has_waiting(name, url, link.due, link.rank) }
+      any name: Text {
+        patrol.schedule.has_waiting(name, url, link.due, link.request)
+      }
     }
 
     invariant every name, earlier in paces {

@@ -106,7 +106,7 @@ pub fn restarted(patrol: Patrol, policy: Policy, now: Moment) -> Patrol {
       result.has_same_evidence(patrol, url)
         and result.check_of(url) == patrol.check_of(url)
         and result.question_of(url) == patrol.question_of(url)
-        and result.rank_of(url) == patrol.rank_of(url)
+        and result.request_of(url) == patrol.request_of(url)
     }
   }
 

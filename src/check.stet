@@ -72,7 +72,7 @@ pub fn Check.give_up(self, edit served: Served) {
 }
 
 // Where the link has led, if the check has shown that yet.
-pub fn Check.led_to(self) -> Text? { (try @findings).led_to() }
+pub fn Check.reached_url(self) -> Text? { (try @findings).reached_url() }
 
 // Where the walk that's under way began, if it's to a home page or to a link, for comparison.
 pub fn Check.compared_address(self) -> Address? {

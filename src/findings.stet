@@ -278,7 +278,7 @@ fn Findings.lacked_witness(self, address: Address, witness: Address?) -> Bool {
 }
 
 // Where the link led, unless it was neither served a page nor sent on to another.
-pub fn Findings.led_to(self) -> Text? {
+pub fn Findings.reached_url(self) -> Text? {
   if @page.outcome is :page(_) or @page.has_left_page() {
     @page.walk.address.citation_url()
   } else {
@@ -335,7 +335,7 @@ fn Findings.judge_page(self, fingerprint: Fingerprint, probes: Probes) -> Verdic
 
   if @page.has_left_page() {
     if @page.came_to_home() { return :doubtful(:home_redirect) }
-    if not cites_home and @control(reached.home()).led_to(reached, fingerprint) {
+    if not cites_home and @control(reached.home()).matches_page(reached, fingerprint) {
       return :doubtful(:home_redirect)
     }
   }
@@ -352,7 +352,7 @@ fn Findings.judge_page(self, fingerprint: Fingerprint, probes: Probes) -> Verdic
     // A site that drops a section often sends all of its pages to one place.
     beside = @control(cited.sibling(@invented_name))
     if beside.is_unanswered() { return :doubtful(:unverified) }
-    if beside.led_to(reached, fingerprint) { return :doubtful(:catch_all_redirect) }
+    if beside.matches_page(reached, fingerprint) { return :doubtful(:catch_all_redirect) }
   }
 
   is_downgrade = cited.is_secure() and not reached.is_secure()
@@ -459,7 +459,7 @@ fn Findings.judge_move(self, fingerprint: Fingerprint) -> Verdict {
 // A home page can have any address, so this compares the page with where a site's "/" leads.
 fn Findings.doubt_from_home(self, on_site: Address, fingerprint: Fingerprint) -> Reason? {
   home = @control(on_site.home())
-  if home.led_to(@page.walk.address, fingerprint) { return :home_redirect }
+  if home.matches_page(@page.walk.address, fingerprint) { return :home_redirect }
   if home.outcome is :page(_) | :gone { none } else { :unverified }
 }
 
@@ -509,7 +509,7 @@ fn Landing.is_other_home(self, hop: Address) -> Bool {
 }
 
 // Whether it ended at this page, going by either the path or the content.
-fn Landing.led_to(self, page: Address, fingerprint: Fingerprint) -> Bool {
+fn Landing.matches_page(self, page: Address, fingerprint: Fingerprint) -> Bool {
   @walk.address.has_same_path(page) or @outcome == :page(fingerprint)
 }
 

@@ -13,9 +13,9 @@ pub fn Asked.unrecorded() -> Asked {
   Asked { question: Question { reason: :unrecorded }, at: none }
 }
 
-// What's left of the question after another check, or none if that closes it. `led_to` is where the
-// link led in that check, if it showed that.
-pub fn Asked.after(self, verdict: Verdict, led_to: Text?) -> Asked? {
+// What's left of the question after another check, or none if that closes it. `reached_url` is
+// where the link led in that check, if it showed that.
+pub fn Asked.after(self, verdict: Verdict, reached_url: Text?) -> Asked? {
   claim (result is none) == (verdict is :alive(_) and @question.reason is not :revived)
   claim if result is some(left) { left.at == @at and left.question.reason == @question.reason }
 
@@ -28,7 +28,7 @@ pub fn Asked.after(self, verdict: Verdict, led_to: Text?) -> Asked? {
   if verdict is :alive(_) and @question.reason is not :revived { return none }
   match verdict {
     :moved(destination) => @after_leading_to(destination.url)
-    :unknown(_) | :doubtful(:unverified) => @after_leading_to(led_to)
+    :unknown(_) | :doubtful(:unverified) => @after_leading_to(reached_url)
 
     // Any other doubt means that it has led to a home page or an error page.
     :alive(_) | :missing | :doubtful(_) => @without_new_url()

@@ -1,18 +1,21 @@
 // Decides whose turn it is. Each link waits at the site that its next fetch goes to, and each
-// site serves one fetch at a time, for the link that has been due the longest. A link that's
-// given a rank goes ahead of those that have none, on any site, and the lowest rank goes first.
-// While it's giving way, its site uses its turn for one that has none.
+// site serves one fetch at a time, for the link that has been due the longest. A link that has
+// been requested goes ahead of the ordinary ones, on any site, and the earliest request goes first.
+// While it's giving way, its site uses its turn for an ordinary link.
 
 import sorted { SortedMap }
 import ./lane { Entry, Lane }
 import ./pace { Pace }
 import ./precedence { Precedence }
 
+// Requests for a check are numbered in the order of asking.
+pub type RequestNumber = Int
+
 pub type Schedule {
   sites: Map<Text, Site> = Map(),
   // Each site that could start a fetch, under the time from which it could.
   agenda: SortedMap<(Moment, Text), ()> = SortedMap.new(),
-  // Those of them where a link with a rank waits.
+  // Those of them where a requested link waits.
   lane: Lane = Lane.new(),
   // Those of them that a restart has put off, ranked by when they'd have been ready without it.
   held: Lane = Lane.new(),
@@ -25,8 +28,8 @@ pub type Schedule {
   }
   claim every name, site in @sites {
     site.queue.is_valid()
-      and site.ranked.is_valid()
-      and site.ranked_queue.is_valid()
+      and site.requests_by_number.is_valid()
+      and site.requests_by_due.is_valid()
       and site.listed_at == site.ready_at()
       and if site.listed_at is some(time) { @agenda.has((time, name)) }
   }
@@ -42,12 +45,12 @@ pub type Schedule {
 
 type Site {
   pace: Pace = Pace.new(),
-  // Each link that waits here with no rank, under the time when it was due.
+  // Each ordinary link that waits here, under the time when it was due.
   queue: SortedMap<(Moment, Text), ()> = SortedMap.new(),
-  // The same for those that have one.
-  ranked_queue: SortedMap<(Moment, Text), ()> = SortedMap.new(),
-  // Those again, under their ranks.
-  ranked: SortedMap<(Int, Moment, Text), ()> = SortedMap.new(),
+  // The same for the requested links.
+  requests_by_due: SortedMap<(Moment, Text), ()> = SortedMap.new(),
+  // Those again, under their requests' numbers.
+  requests_by_number: SortedMap<(RequestNumber, Moment, Text), ()> = SortedMap.new(),
   // Whether a fetch has been handed out and not yet reported.
   is_open: Bool = false,
   // Its time on the agenda.
@@ -61,12 +64,12 @@ spec fn Site.is_free_at(self, time: Moment) -> Bool {
 pub data Turn { site: Text, link: Text }
 
 fn Site.first_due(self) -> Moment? {
-  unranked = @queue.first()?.key.0
-  ranked = @ranked_queue.first()?.key.0 else return unranked
-  min(ranked, unranked else ranked)
+  ordinary = @queue.first()?.key.0
+  requested = @requests_by_due.first()?.key.0 else return ordinary
+  min(requested, ordinary else requested)
 }
 
-fn Site.has_unranked_due(self, now: Moment) -> Bool {
+fn Site.has_ordinary_due(self, now: Moment) -> Bool {
   @queue.first() is some(first) and first.key.0 <= now
 }
 
@@ -78,8 +81,7 @@ fn Site.ready_at(self) -> Moment? {
 }
 
 fn Site.lane_entry(self, name: Str) -> Entry? {
-  rank = (try @ranked.first()).key.0
-  Entry { site: name, time: try @listed_at, rank }
+  Entry { site: name, time: try @listed_at, rank: (try @requests_by_number.first()).key.0 }
 }
 
 fn Site.held_entry(self, name: Str) -> Entry? {
@@ -89,24 +91,24 @@ fn Site.held_entry(self, name: Str) -> Entry? {
   if since < time { Entry { site: name, time, rank: since.micros() } } else { none }
 }
 
-// The rank, due time and link of the one that goes next here.
-fn Site.first_in_line(self, is_giving_way: Bool) -> (Int?, Moment, Text) {
-  proved require @ranked.is_valid()
-  claim result.0 == if is_giving_way { none } else { @ranked.first()?.key.0 }
-  claim if result.0 is some(rank) { @ranked.has((rank, result.1, result.2)) }
+// The request, due time and link of the one that goes next here.
+fn Site.first_in_line(self, is_giving_way: Bool) -> (RequestNumber?, Moment, Text) {
+  proved require @requests_by_number.is_valid()
+  claim result.0 == if is_giving_way { none } else { @requests_by_number.first()?.key.0 }
+  claim if result.0 is some(request) { @requests_by_number.has((request, result.1, result.2)) }
 
-  if not is_giving_way and @ranked.first()?.key is some((rank, due, link)) {
-    return (rank, due, link)
+  if not is_giving_way and @requests_by_number.first()?.key is some((request, due, link)) {
+    return (request, due, link)
   }
 
   (due, link) = @queue.first()?.key else panic("a site on the agenda has a queue")
   (none, due, link)
 }
 
-fn Site.remove(edit self, link: Str, due: Moment, rank: Int?) {
-  if rank is some(number) {
-    _ = @ranked_queue.remove((due, link))
-    _ = @ranked.remove((number, due, link))
+fn Site.remove(edit self, link: Str, due: Moment, request: RequestNumber?) {
+  if request is some(number) {
+    _ = @requests_by_due.remove((due, link))
+    _ = @requests_by_number.remove((number, due, link))
   } else {
     _ = @queue.remove((due, link))
   }
@@ -126,19 +128,32 @@ pub spec fn Schedule.agrees_on(self, other: Schedule, name: Str) -> Bool {
   @is_open(name) == other.is_open(name) and @rests_until(name) == other.rests_until(name)
 }
 
-pub spec fn Schedule.has_waiting(self, name: Str, link: Str, due: Moment, rank: Int?) -> Bool {
-  @sites.get(name) is some(site) and match rank {
-    some(number) => site.ranked_queue.has((due, link)) and site.ranked.has((number, due, link))
+pub spec fn Schedule.has_waiting(
+  self,
+  name: Str,
+  link: Str,
+  due: Moment,
+  request: RequestNumber?,
+) -> Bool {
+  @sites.get(name) is some(site) and match request {
+    some(number) =>
+      site.requests_by_due.has((due, link)) and site.requests_by_number.has((number, due, link))
     none => site.queue.has((due, link))
   }
 }
 
-// The turn is that of a link with this rank or a lower one. It goes to that link, unless another is
+// The turn is that of this request or an earlier one. It goes to its link, unless another is
 // due at its site and it has to give way. Then it goes to the one that has been due the longest.
-spec fn Schedule.has_rank_up_to(self, turn: Turn, rank: Int, gives_way: Bool, now: Moment) -> Bool {
+spec fn Schedule.serves_request_up_to(
+  self,
+  turn: Turn,
+  request: RequestNumber,
+  gives_way: Bool,
+  now: Moment,
+) -> Bool {
   @sites.get(turn.site) is some(site)
-    and site.ranked.first() is some(first)
-    and first.key.0 <= rank
+    and site.requests_by_number.first() is some(first)
+    and first.key.0 <= request
     and if gives_way and site.queue.first() is some(other) and other.key.0 <= now {
       other.key.1 == turn.link
     } else {
@@ -150,8 +165,8 @@ spec fn Schedule.has_rank_up_to(self, turn: Turn, rank: Int, gives_way: Bool, no
 pub spec fn Schedule.keeps_places(self, before: Schedule, link: Str) -> Bool {
   every name: Text {
     every due: Moment {
-      every rank: Int? {
-        if before.has_waiting(name, link, due, rank) { @has_waiting(name, link, due, rank) }
+      every request: RequestNumber? {
+        if before.has_waiting(name, link, due, request) { @has_waiting(name, link, due, request) }
       }
     }
   }
@@ -163,9 +178,9 @@ pub proof fn waiting_link_is_offered(
   name: Str,
   link: Str,
   due: Moment,
-  rank: Int?,
+  request: RequestNumber?,
 ) {
-  require schedule.has_waiting(name, link, due, rank) and not schedule.is_open(name)
+  require schedule.has_waiting(name, link, due, request) and not schedule.is_open(name)
   claim schedule.next_start() is some(time)
     and time <= max(due, schedule.rests_until(name) else due)
 }
@@ -174,17 +189,17 @@ spec fn Schedule.lane_entry(self, name: Str) -> Entry? { (try @sites.get(name)).
 
 spec fn Schedule.held_entry(self, name: Str) -> Entry? { (try @sites.get(name)).held_entry(name) }
 
-// The same goes for its place ahead of other sites' links, if it has a rank.
-pub proof fn ranked_link_is_in_lane(
+// The same goes for its place ahead of other sites' links, if it's requested.
+pub proof fn requested_link_is_in_lane(
   schedule: Schedule,
   name: Str,
   link: Str,
   due: Moment,
-  rank: Int,
+  request: RequestNumber,
 ) {
-  require schedule.has_waiting(name, link, due, rank) and not schedule.is_open(name)
+  require schedule.has_waiting(name, link, due, request) and not schedule.is_open(name)
   claim schedule.lane_entry(name) is some(entry)
-    and entry.rank <= rank
+    and entry.rank <= request
     and entry.time <= max(due, schedule.rests_until(name) else due)
 }
 
@@ -202,32 +217,44 @@ inline fn Schedule.change_site(edit self, name: Str, change: fn(edit Site)) {
   if site.held_entry(name) is some(after) { @held.add(after) }
 }
 
-pub fn Schedule.enqueue(edit self, name: Str, link: Str, due: Moment, rank: Int? = none) {
+pub fn Schedule.enqueue(
+  edit self,
+  name: Str,
+  link: Str,
+  due: Moment,
+  request: RequestNumber? = none,
+) {
   claim every any_site: Text { @agrees_on(old self, any_site) }
-  claim @has_waiting(name, link, due, rank)
+  claim @has_waiting(name, link, due, request)
   claim every any_link: Text { @keeps_places(old self, any_link) }
 
   @change_site(name, (edit site) => {
-    if rank is some(number) {
-      _ = site.ranked_queue.put((due, link), ())
-      _ = site.ranked.put((number, due, link), ())
+    if request is some(number) {
+      _ = site.requests_by_due.put((due, link), ())
+      _ = site.requests_by_number.put((number, due, link), ())
     } else {
       _ = site.queue.put((due, link), ())
     }
   })
 }
 
-pub fn Schedule.dequeue(edit self, name: Str, link: Str, due: Moment, rank: Int? = none) {
+pub fn Schedule.dequeue(
+  edit self,
+  name: Str,
+  link: Str,
+  due: Moment,
+  request: RequestNumber? = none,
+) {
   claim every any_site: Text { @agrees_on(old self, any_site) }
   claim every other: Text { other == link or @keeps_places(old self, other) }
 
-  @change_site(name, (edit site) => site.remove(link, due, rank))
+  @change_site(name, (edit site) => site.remove(link, due, request))
 }
 
 // When `start` will next have a fetch, unless something else changes first.
 pub fn Schedule.next_start(self) -> Moment? { (try @agenda.first()).key.0 }
 
-// Opens a fetch, if any is ready. It's the one with the lowest rank, or else the one that has
+// Opens a fetch, if any is ready. It's for the earliest request, or else at the site that has
 // been ready for the longest, leaving restarts aside.
 pub fn Schedule.start(edit self, now: Moment, edit precedence: Precedence) -> Turn? {
   claim (result is not none) == ((old self).next_start() is some(time) and time <= now)
@@ -244,12 +271,12 @@ pub fn Schedule.start(edit self, now: Moment, edit precedence: Precedence) -> Tu
 
   claim every link: Text { result?.link == link or @keeps_places(old self, link) }
 
-  // Once its site is ready, a link with a rank is only overtaken when it or an earlier one gives
+  // Once its site is ready, a requested link is only overtaken when it or an earlier one gives
   // way.
   claim every name: Text {
     if (old self).lane_entry(name) is some(entry) and entry.time <= now {
       result is some(turn)
-        and (old self).has_rank_up_to(
+        and (old self).serves_request_up_to(
           turn,
           entry.rank,
           (old precedence).gives_way(turn.site, now),
@@ -269,15 +296,15 @@ pub fn Schedule.start(edit self, now: Moment, edit precedence: Precedence) -> Tu
   name = @lane.first_ready(now)?.site else longest_ready
   chosen = @sites.get(name) else panic("a site that's listed is known")
   var is_giving_way = false
-  if not chosen.ranked.is_empty() {
-    is_other_due = chosen.has_unranked_due(now)
+  if not chosen.requests_by_number.is_empty() {
+    is_other_due = chosen.has_ordinary_due(now)
     is_giving_way = is_other_due and precedence.gives_way(name, now)
     precedence.note_turn(name, is_other_due, now)
   }
 
-  (rank, due, link) = chosen.first_in_line(is_giving_way)
+  (request, due, link) = chosen.first_in_line(is_giving_way)
   @change_site(name, (edit site) => {
-    site.remove(link, due, rank)
+    site.remove(link, due, request)
     site.is_open = true
   })
 
@@ -307,7 +334,7 @@ pub fn Schedule.finish(edit self, name: Str, pace: Pace) {
 // Whether more than one of the links that wait at the site is due.
 pub fn Schedule.has_backlog(self, name: Str, now: Moment) -> Bool {
   site = @sites.get(name) else return false
-  count_two_due(site.queue, now) + count_two_due(site.ranked_queue, now) >= 2
+  count_two_due(site.queue, now) + count_two_due(site.requests_by_due, now) >= 2
 }
 
 // How many of the first two are due.
@@ -319,9 +346,11 @@ pub fn Schedule.has_links_at(self, name: Str) -> Bool {
   @sites.get(name) is some(site) and site.first_due() is not none
 }
 
-pub fn Schedule.count_ranked_at(self, name: Str) -> Int { @sites.get(name)?.ranked.size else 0 }
+pub fn Schedule.count_requests_at(self, name: Str) -> Int {
+  @sites.get(name)?.requests_by_number.size else 0
+}
 
 pub fn Schedule.links_waiting_at(self, name: Str) -> List<Text> {
   site = @sites.get(name) else return []
-  (site.queue.keys() + site.ranked_queue.keys()).sorted().map(((_, link)) => link)
+  (site.queue.keys() + site.requests_by_due.keys()).sorted().map(((_, link)) => link)
 }

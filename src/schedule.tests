@@ -36,12 +36,12 @@ test "a link that leaves the queue isn't served" {
   expect schedule.next_start() is none
 }
 
-test "a link with a rank goes ahead on any site, but waits for its own site's rest" {
+test "a requested link goes ahead on any site, but waits for its own site's rest" {
   var schedule = Schedule.new(), precedence = Precedence.new()
   schedule.enqueue("a.org", "oldest", at(0))
   schedule.enqueue("b.org", "older", at(1))
-  schedule.enqueue("b.org", "second", at(5), rank: 2)
-  schedule.enqueue("c.org", "first", at(5), rank: 1)
+  schedule.enqueue("b.org", "second", at(5), request: 2)
+  schedule.enqueue("c.org", "first", at(5), request: 1)
   schedule.finish("c.org", resting_until(20))
   expect schedule.start(at(19), edit precedence)?.link == "second"
   expect schedule.start(at(20), edit precedence)?.link == "first"
@@ -58,7 +58,7 @@ type Step =
   | start(Second)
   | finish(SiteNumber, Second)
 
-data Waiting { site: Text, link: Text, due: Moment, rank: Int? }
+data Waiting { site: Text, link: Text, due: Moment, request: Int? }
 
 // A plain model, which searches all of the links for each turn.
 data Model {
@@ -75,7 +75,7 @@ fn Model.ready_at(self, site: Str) -> Moment {
 fn Model.start(edit self, now: Moment) -> Turn? {
   ready = @waiting.filter(w => not @open.has(w.site) and @ready_at(w.site) <= now)
   first = try ready.min_by(
-    w => (w.rank is none, w.rank else 0, @ready_at(w.site), w.site[..], w.due, w.link[..])
+    w => (w.request is none, w.request else 0, @ready_at(w.site), w.site[..], w.due, w.link[..])
   )
 
   @waiting.retain(w => w.link != first.link)
@@ -88,13 +88,13 @@ test "the turns match a plain model, even if the clock jumps about" (rounds: Lis
   for i, step in rounds.flat_map(round => copy round[..]) {
     match step {
       :enqueue(site, due, urgency) => {
-        rank = urgency.map(number => number * 1_000_000 + i)
-        schedule.enqueue("{site}", "{i}", at(due), rank)
-        model.waiting.push(Waiting { site: "{site}", link: "{i}", due: at(due), rank })
+        request = urgency.map(number => number * 1_000_000 + i)
+        schedule.enqueue("{site}", "{i}", at(due), request)
+        model.waiting.push(Waiting { site: "{site}", link: "{i}", due: at(due), request })
       }
       :dequeue(position) => if position < model.waiting.size {
-        Waiting { site, link, due, rank } = model.waiting.remove(position)
-        schedule.dequeue(site, link, due, rank)
+        Waiting { site, link, due, request } = model.waiting.remove(position)
+        schedule.dequeue(site, link, due, request)
       }
       :start(now) => {
         expect schedule.start(at(now), edit precedence) == model.start(at(now))

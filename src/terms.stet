@@ -171,7 +171,7 @@ pub spec fn Patrol.has_gained_nothing(self, before: Patrol, url: Str) -> Bool {
     and @was_seen_alive(url) == before.was_seen_alive(url)
     and @check_of(url) == before.check_of(url)
     and @links.get(url)?.due == before.links.get(url)?.due
-    and @rank_of(url) == before.rank_of(url)
+    and @request_of(url) == before.request_of(url)
     and @links.get(url)?.ticket == before.links.get(url)?.ticket
     and every new_url: Text {
       seen = @sightings_of(url, new_url)
@@ -244,32 +244,32 @@ pub spec fn Patrol.rests_until(self, site: Str) -> Moment? { @schedule.rests_unt
 
 pub spec fn Patrol.follows(self, policy: Policy) -> Bool { @policy == policy }
 
-// Whether the snapshot has these links with their evidence, checks, questions and ranks, and the
+// Whether the snapshot has these links with their evidence, checks, questions and requests, and the
 // pages that were served.
 spec fn Patrol.matches(self, snapshot: Snapshot) -> Bool {
   @served == snapshot.served and every url: Text {
     @links.get(url)?.evidence == snapshot.links.get(url)?.evidence
       and @links.get(url)?.check == snapshot.links.get(url)?.check
       and @links.get(url)?.asked == snapshot.links.get(url)?.asked
-      and @rank_of(url) == snapshot.links.get(url)?.rank
+      and @request_of(url) == snapshot.links.get(url)?.request
   }
 }
 
-pub spec fn Patrol.rank_of(self, url: Str) -> Int? { @links.get(url)?.rank }
+pub spec fn Patrol.request_of(self, url: Str) -> RequestNumber? { @links.get(url)?.request }
 
 // Whether the link's request is as it was, unless a check that fetched it has just ended.
 spec fn Patrol.keeps_request(self, before: Patrol, url: Str) -> Bool {
-  @rank_of(url) == if @ended?.link == url { none } else { before.rank_of(url) }
+  @request_of(url) == if @ended?.link == url { none } else { before.request_of(url) }
 }
 
 pub spec fn Patrol.has_link(self, url: Str) -> Bool { @links.has(url) }
 
-// Whether the link has a fetch open, or waits at some site with its due time and any rank.
+// Whether the link has a fetch open, or waits at some site with its due time and any request.
 pub spec fn Patrol.keeps_track_of(self, url: Str) -> Bool {
   link = @links.get(url) else return false
   match link.ticket {
     some(ticket) => @open_fetches.get(ticket)?.link == url
-    none => any site: Text { @schedule.has_waiting(site, url, link.due, link.rank) }
+    none => any site: Text { @schedule.has_waiting(site, url, link.due, link.request) }
   }
 }
 
