@@ -4,7 +4,9 @@
 // A panic would cost the bot all that it had learned since its last snapshot.
 must only panic explicitly
 
-part src/terms
+part src/patrol/rulings
+part src/patrol/snapshots
+part src/patrol/terms
 
 import bytes { Bytes }
 import crc
@@ -302,107 +304,6 @@ export fn Patrol.status(self, url: Str) -> Status? {
     due: link.due,
     is_requested: link.is_requested(),
   }
-}
-
-// The open questions, by site and reason. The largest group is first.
-export fn Patrol.questions(self) -> List<Group> {
-  var groups = List<Group>()
-  for site, _ in @asked_about { groups.append(groups_at(site, @questions_at(site))) }
-  groups.sort_by(group => (-group.questions.size, group.site[..], group.reason.name))
-  groups
-}
-
-fn Patrol.questions_at(self, site: Str) -> List<OpenQuestion> {
-  urls = @asked_about.get(site) else return []
-  urls.filter_map(url => OpenQuestion {
-    link: url,
-    asked: try (try @links.get(url)).open_question(),
-  })
-}
-
-fn Link.open_question(self) -> Asked? {
-  if @asked is some(asked) { return asked.value }
-
-  // Only an earlier release leaves a link referred without its question.
-  if @evidence.standing is :referred { Asked.unrecorded() } else { none }
-}
-
-// Settles the open questions that a person has ruled on, and returns their links in text order.
-export fn Patrol.rule(edit self, ruling: Ruling, now: Moment) -> List<Settled> fails Problem {
-  claim fails == (ruling.time > now)
-  claim if fails { identical(self, old self) }
-
-  // It only settles open questions that were asked before its time, and changes no other link.
-  claim if succeeds {
-    every done in result {
-      (old self).is_open_to(ruling, done.link) and @has_settled(old self, ruling, done)
-    }
-  }
-
-  claim if succeeds {
-    every url: Text {
-      identical(@links.get(url), (old @links).get(url)) or any done in result { done.link == url }
-    }
-  }
-
-  // One that names such a question's link does settle it.
-  claim if succeeds and ruling.subject is :link(url) and (old self).is_open_to(ruling, url) {
-    result.size == 1
-  }
-
-  // It's no evidence, and it leaves due times and rests alone.
-  claim every url: Text { @has_gained_nothing(old self, url) }
-  claim identical(self, Patrol { ..old self, links: @links })
-
-  if ruling.time > now { fail :future_ruling }
-
-  var settled = List<Settled>()
-  for at, url in @links_named_by(ruling.subject) {
-    invariant every done in settled {
-      (old self).is_open_to(ruling, done.link) and @has_settled(old self, ruling, done)
-    }
-
-    invariant every other: Text {
-      identical(@links.get(other), (old @links).get(other))
-        or any done in settled { done.link == other }
-    }
-
-    invariant if ruling.subject is :link(named) and (old self).is_open_to(ruling, named) {
-      settled.size == at
-    }
-
-    invariant every other: Text { @has_gained_nothing(old self, other) }
-
-    edit link = @links.get(url) else continue
-    if link.settle(url, ruling) is some(done) { settled.push(done) }
-  }
-
-  settled
-}
-
-fn Patrol.links_named_by(self, subject: Subject) -> List<Text> {
-  match subject {
-    :link(url) => [url]
-    :group(name) => @asked_about.get(name.site)?.keys().sorted() else []
-  }
-}
-
-fn Link.settle(edit self, url: Str, ruling: Ruling) -> Settled? {
-  asked = try @open_question()
-  if not ruling.covers(asked) { return none }
-  var new_url: Text? = none
-  match ruling.choice {
-    :gone => @evidence.retire(asked.question)
-    :approve => {
-      approved = try asked.question.new_url
-      @evidence.approve(approved)
-      new_url = approved
-    }
-    :keep => @evidence.keep(asked.question, ruling.time)
-  }
-
-  @asked = none
-  Settled { link: url, new_url }
 }
 
 // When `next_fetch` will next have something, unless a link is added or asked for, or a fetch is
@@ -1057,110 +958,4 @@ fn Link.end_check(edit self, decision: Decision?, now: Moment, policy: Policy) {
   if decision is some(made) { @note(made, now) }
   @check = none
   @due = now + @evidence.time_to_next_check(policy)
-}
-
-// A snapshot is this record's bytes, followed by their CRC-32.
-data Snapshot {
-  links: Map<Text, Link>,
-  paces: Map<Text, Pace>,
-  next_ticket: Int,
-  witnesses: Map<Text, Witness> = Map(),
-  inquiries: Map<Text, Inquiry> = Map(),
-  served: Served = Served.new(),
-  precedence: Precedence = Precedence.new(),
-}
-
-Snapshot is Bytes { is_saved = true }
-
-// Returns the links, their evidence and the sites' rests, for the bot to store.
-export fn Patrol.save(self) -> List<u8> {
-  claim read_snapshot(result) is some(snapshot)
-    and @matches(snapshot)
-    and every site: Text { snapshot.paces.get(site)?.free_at() == @rests_until(site) }
-
-  snapshot = Snapshot {
-    links: @links,
-    paces: @schedule.paces(),
-    next_ticket: @next_ticket,
-    witnesses: @witnesses,
-    inquiries: @inquiries,
-    served: @served,
-    precedence: @precedence,
-  }
-
-  var saved = bytes.encode(snapshot)
-  saved.put_le32(crc.crc32(0, saved))
-  saved
-}
-
-// Carries on from a snapshot. The bot that saved it has to have stopped, since the fetches that it
-// had open are handed out again.
-export fn Patrol.restore(saved: [u8], policy: Policy, now: Moment) -> Patrol fails Problem {
-  claim if succeeds {
-    result.follows(policy)
-      and read_snapshot(saved) is some(snapshot)
-      and result.matches(snapshot)
-      and every site, pace in snapshot.paces {
-        result.rests_until(site) is some(end)
-          and end >= max(now + policy.site_gap, pace.free_at() else now)
-      }
-  }
-
-  claim if succeeds {
-    result.can_free_each_site() and every url: Text {
-      if result.has_link(url) { result.keeps_track_of(url) }
-    }
-  }
-
-  var patrol = Patrol.new(policy)
-  Snapshot { links, paces, next_ticket, witnesses, inquiries, served, precedence } =
-    read_snapshot(saved) else fail :damaged_snapshot
-  for url, link in links {
-    invariant every earlier, queued in links {
-      _rest.has(earlier) or any site: Text {
-        patrol.schedule.has_waiting(site, earlier, queued.due, queued.request)
-      }
-    }
-
-    cited = Address.parse(url) else fail :damaged_snapshot
-    link.enqueue(url, edit patrol.schedule, policy)
-    if link.request is some(number) { patrol.last_request = max(patrol.last_request, number) }
-    if link.open_question() is not none {
-      patrol.asked_about.get_or_insert(cited.site, Set()).add(url)
-    }
-  }
-
-  for site, pace in paces {
-    invariant every url, link in links {
-      any name: Text {
-        patrol.schedule.has_waiting(name, url, link.due, link.request)
-      }
-    }
-
-    invariant every name, earlier in paces {
-      _rest.has(name)
-        or (patrol.rests_until(name) is some(end)
-          and end >= max(now + policy.site_gap, earlier.free_at() else now))
-    }
-
-    // Any site may have been visited after the snapshot was made.
-    var resumed = copy pace
-    resumed.hold_until(now + policy.site_gap)
-    patrol.schedule.finish(site, resumed)
-  }
-
-  patrol.links = links
-  for _, edit link in patrol.links { link.ticket = none }
-  patrol.next_ticket = next_ticket
-  patrol.witnesses = witnesses
-  patrol.inquiries = inquiries
-  patrol.served = served
-  patrol.precedence = precedence
-  patrol
-}
-
-fn read_snapshot(saved: [u8]) -> Snapshot? {
-  size = try Size.of(saved.size - 4)
-  if saved.le32(size) != crc.crc32(0, saved[..size]) { return none }
-  bytes.try_decode<Snapshot>(saved[..size])
 }
