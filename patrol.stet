@@ -4,9 +4,11 @@
 // A panic would cost the bot all that it had learned since its last snapshot.
 must only panic explicitly
 
+part src/patrol/comparisons
 part src/patrol/rulings
 part src/patrol/snapshots
 part src/patrol/terms
+part src/patrol/witnesses
 
 import bytes { Bytes }
 import crc
@@ -388,75 +390,8 @@ fn Link.take_turn(
   if @check is none { @check = Box.of(Check.new(address_of(turn.link))) }
 }
 
-// After this many bad responses in a row, a site rests for over half an hour.
-const many_strikes = 6
-
-// What to fetch in place of the link's own page, if its site's trouble calls for a comparison.
-fn Patrol.comparison_for(self, turn: Turn, now: Moment) -> Comparison? {
-  inquiry = try @inquiries.get(turn.site)
-  link = @waiting_link(turn.link)
-  if link.is_requested() and not @is_held_up_by_requests(turn.site, inquiry) { return none }
-
-  // If the comparison failed with few links behind this one, there'd be no turn left for a second.
-  // So a few blocks are waited out, and a link that's known to work serves as its own comparison.
-  // Errors aren't waited out, since they come two to a check and soon add up to a day's rest.
-  has_waited = @schedule.pace(turn.site).strikes() >= many_strikes or inquiry.errors >= 2
-  is_pressing = link.is_requested()
-    or @schedule.has_backlog(turn.site, now)
-    or (has_waited and not link.can_be_witness())
-  if not inquiry.wants_turn_of(turn.link, is_pressing, link.has_reached_page()) { return none }
-  if inquiry.redirected is some(comparison) { return comparison }
-
-  latest = @witness_at(turn.site)
-  witness = match inquiry.target(has_witness: latest is not none, () => @home_for(turn, inquiry)) {
-    :latest_witness => latest
-    :home => none
-    :other_witness => @other_witness_at(turn.site, inquiry) else latest
-  }
-
-  address = witness?.address else @home_for(turn, inquiry)
-  Comparison { walk: Walk.new(address), link: witness?.link }
-}
-
-// A requested link doesn't wait for a comparison, unless so many fail that the site's other links
-// could be kept waiting for days, or be sent to a person with them.
-fn Patrol.is_held_up_by_requests(self, site: Str, inquiry: Inquiry) -> Bool {
-  inquiry.requested_strikes > 0
-    and @schedule.count_requests_at(site) >= many_strikes - inquiry.requested_strikes
-    and @schedule.has_links_at(site)
-}
-
-// A site has a home page for each scheme, port and "www.", and only some of them may be down. This
-// is the one that has been tried the least.
-fn Patrol.home_for(self, turn: Turn, inquiry: Inquiry) -> Address {
-  var best = @home_of(turn.link)
-  if inquiry.tries_of(best) == 0 { return best }
-  for url in @links_next_at(turn.site) {
-    home = @home_of(url)
-    if inquiry.tries_of(home) == 0 { return home }
-    if inquiry.tries_of(home) < inquiry.tries_of(best) { best = home }
-  }
-
-  best
-}
-
-fn Patrol.home_of(self, url: Str) -> Address { @waiting_link(url).next_address(url).home() }
-
 fn Patrol.waiting_link(self, url: Str) -> read Link {
   @links.get(url) else panic("a link leaves the schedule when it's removed")
-}
-
-fn Patrol.witness_at(self, site: Str) -> Witness? {
-  witness = try @witnesses.get(site)
-  if @links.get(witness.link) is some(link) and link.can_be_witness() { witness } else { none }
-}
-
-fn Patrol.other_witness_at(self, site: Str, inquiry: Inquiry) -> Witness? {
-  @as_witness(try inquiry.pick(@working_links_at(site)))
-}
-
-fn Patrol.working_links_at(self, site: Str) -> List<Text> {
-  @links_next_at(site).filter(url => @waiting_link(url).can_be_witness())
 }
 
 // The links whose next fetch is to this site.
@@ -464,16 +399,9 @@ fn Patrol.links_next_at(self, site: Str) -> List<Text> {
   @schedule.links_waiting_at(site).filter(url => @waiting_link(url).recall(@policy)?.0 != site)
 }
 
-fn Patrol.as_witness(self, url: Str) -> Witness {
-  Witness { link: url, address: @waiting_link(url).next_address(url) }
-}
-
 fn Link.has_reached_page(self) -> Bool { @check is some(check) and check.has_reached_page() }
 
 fn Link.compared_address(self) -> Address? { (try @check).compared_address() }
-
-// A check that has reached its page may be about to find that the link no longer works.
-fn Link.can_be_witness(self) -> Bool { @evidence.is_known_to_work() and not @has_reached_page() }
 
 // Takes in how a fetch ended, and returns what the bot should now do. Each instruction is given
 // once.
@@ -618,102 +546,6 @@ export fn Patrol.report(
   instructions
 }
 
-// Takes in a response that leaves its site in trouble. Returns true if the link has lost its turn.
-fn Patrol.inquire(edit self, fetch: OpenFetch, response: Response) -> Bool {
-  edit inquiry = @inquiries.get_or_insert(fetch.address.site, Inquiry.new())
-  if fetch.compared is some(start) and start == start.home() { inquiry.note_try(start) }
-  inquiry.note_turn(@links.get(fetch.link)?.is_requested() else false, response)
-  if fetch.comparison is some(comparison) {
-    return inquiry.record_comparison(comparison, response, fetch.link, fetch.due)
-  }
-
-  inquiry.record(fetch.link, response)
-  false
-}
-
-// The site has served this fetch, so the links that were passed over get their places back.
-fn Patrol.end_inquiry(edit self, fetch: OpenFetch) {
-  claim every url: Text {
-    @has_same_evidence(old self, url)
-      and @check_of(url) == (old self).check_of(url)
-      and @links.get(url)?.ticket == (old @links).get(url)?.ticket
-      and @links.get(url)?.evidence == (old @links).get(url)?.evidence
-      and @question_of(url) == (old self).question_of(url)
-      and @request_of(url) == (old self).request_of(url)
-  }
-
-  site = fetch.address.site
-  inquiry = @inquiries.swap_remove(site) else return
-  for url, due in inquiry.passed_over {
-    // The prover only finds this by a long search.
-    invariant every other: Text {
-      if (old self).keeps_track_of(other) { @keeps_track_of(other) }
-    }
-
-    edit link = @links.get(url) else continue
-    if link.check is not none or link.is_requested() { continue }
-    cited_site = link.next_address(url).site
-    @schedule.dequeue(cited_site, url, link.due)
-    link.due = due
-    @schedule.enqueue(cited_site, url, due)
-  }
-
-  // The next inquiry starts with the page that settled this one.
-  comparison = fetch.comparison else return
-  match comparison.link {
-    some(link) => @witnesses[site] = Witness { link, address: fetch.address }
-    none => _ = @witnesses.swap_remove(site)
-  }
-}
-
-// A site in lasting trouble is visited once a day, so with many links it would take years for each
-// to be checked and to reach a person by itself.
-fn Patrol.refer_links_at(edit self, site: Str, reason: Reason, now: Moment) -> List<Instruction> {
-  claim every given in result { given.decision is :ask(_) }
-  claim every given in result { not @is_kept_for_trouble_at(site, given.link, now) }
-  claim every url: Text {
-    @question_of(url) == (old self).question_of(url)
-      or @question_of(url) == Asked { question: Question { reason }, at: now }
-  }
-
-  claim every url: Text {
-    @has_same_evidence(old self, url)
-      and @check_of(url) == (old self).check_of(url)
-      and @request_of(url) == (old self).request_of(url)
-  }
-
-  pace = @schedule.pace(site)
-  var instructions = List<Instruction>()
-  for url in @schedule.links_waiting_at(site) {
-    invariant every given in instructions { not @is_kept_for_trouble_at(site, given.link, now) }
-    invariant every other: Text {
-      @question_of(other) == (old self).question_of(other)
-        or @question_of(other) == Asked { question: Question { reason }, at: now }
-    }
-
-    invariant every other: Text {
-      @has_same_evidence(old self, other)
-        and @check_of(other) == (old self).check_of(other)
-        and @request_of(other) == (old self).request_of(other)
-    }
-
-    edit link = @links.get(url) else panic("a link leaves the schedule when it's removed")
-
-    // The trouble that a person has ruled on doesn't count toward the patience for any other.
-    if link.evidence.kept_for(now) is some(kept) and pace.may_still_have(kept, now, @policy) {
-      continue
-    }
-
-    if not link.shares_trouble_of(site, @policy) { continue }
-    if link.evidence.refer(reason, now) is some(decision) {
-      link.note(decision, now)
-      instructions.push(Instruction { link: url, decision })
-    }
-  }
-
-  instructions
-}
-
 // Another site's trouble is only the link's once its own has sent it away for the whole patience.
 fn Link.shares_trouble_of(self, site: Str, policy: Policy) -> Bool {
   check = @check else return true
@@ -830,45 +662,6 @@ fn Link.note_detour(edit self, is_held_up: Bool, now: Moment, policy: Policy) {
   }
 
   @detour = Box.of(Detour { since, recall_at })
-}
-
-fn Patrol.update_witnesses(edit self, url: Str, found: Conclusion, now: Moment) {
-  Walk { start, address, .. } = found.findings.page.walk
-  if found.findings.site_lacking_witness() is some(site) { @change_witness(site, now) }
-  if found.verdict is not :alive(_) | :moved(_) { return }
-
-  // A retired link can't be a witness, so it mustn't take the place of one.
-  if @links.get(url)?.evidence.standing == :retired { return }
-  if start.site != address.site {
-    @witnesses[start.site] = Witness { link: url, address: start }
-  }
-
-  @witnesses[address.site] = Witness { link: url, address }
-}
-
-// Moves on to the site's next working link. Otherwise no page there could be found missing until
-// one of them was rechecked, which can take a month.
-fn Patrol.change_witness(edit self, site: Str, now: Moment) {
-  // A search goes through all of the site's links, so one for each missing page would be too slow.
-  if @searched_at.get(site) is some(last) and now - last < day { return }
-  @searched_at[site] = now
-  working = @working_links_at(site)
-  last_tried = working.find_where(url => url == @witnesses.get(site)?.link) else -1
-  url = working.get(last_tried + 1) else working.first() else return
-  @witnesses[site] = @as_witness(url)
-}
-
-// If this response says that a page is gone, other links that can show that its site and the link's
-// own are up.
-fn Patrol.witnesses_for(self, fetch: OpenFetch, response: Response) -> (Address?, Address?) {
-  if not (response is :answer(answer) and answer.meaning() is :gone) { return (none, none) }
-  url = fetch.link
-  (@witness_for(url, fetch.address.site), @witness_for(url, address_of(url).site))
-}
-
-fn Patrol.witness_for(self, url: Str, site: Str) -> Address? {
-  witness = try @witness_at(site)
-  if witness.link == url { none } else { witness.address }
 }
 
 fn Link.step(
