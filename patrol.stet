@@ -5,6 +5,8 @@
 must only panic explicitly
 
 part src/patrol/comparisons
+part src/patrol/detours
+part src/patrol/link
 part src/patrol/rulings
 part src/patrol/snapshots
 part src/patrol/terms
@@ -123,27 +125,6 @@ pub type Patrol {
     }
   }
 
-type Link {
-  due: Moment,
-  evidence: Evidence = Evidence.new(),
-  // It's boxed because most links are between checks.
-  check: Box<Check>? = none,
-  // The fetch that's open for this link. A restore clears it. It's saved all the same, since a
-  // type that skips a field can't be proved to read back.
-  ticket: Int? = none,
-  // The question about it that's open. Read it by `open_question`.
-  asked: Box<Asked>? = none,
-  // The request to check it now, until that check has ended.
-  request: RequestNumber? = none,
-  detour: Box<Detour>? = none,
-}
-
-Link is Bytes { request as "rank" }
-
-// It begins when a check is sent to another site, and lasts through any that end in trouble there.
-// At `recall_at`, a check that still waits there starts again at the link's own address.
-data Detour { since: Moment, recall_at: Moment }
-
 // A fetch that hasn't been reported yet.
 data OpenFetch {
   link: Text,
@@ -260,42 +241,6 @@ export fn Patrol.check_now(edit self, url: Str, now: Moment) -> Bool fails Probl
   true
 }
 
-fn Link.enqueue(self, url: Str, edit schedule: Schedule, policy: Policy) {
-  claim any site: Text { schedule.has_waiting(site, url, @due, @request) }
-  claim every site: Text { schedule.agrees_on(old schedule, site) }
-  claim every link: Text { schedule.keeps_places(old schedule, link) }
-
-  schedule.enqueue(@next_address(url).site, url, @due, @request)
-  if @recall(policy) is some((site, time)) { schedule.enqueue(site, url, time) }
-}
-
-fn Link.dequeue(self, url: Str, edit schedule: Schedule, policy: Policy) {
-  schedule.dequeue(@next_address(url).site, url, @due, @request)
-  if @recall(policy) is some((site, time)) { schedule.dequeue(site, url, time) }
-}
-
-// Whether its check's next fetch is to another site than its own.
-fn Link.is_away(self) -> Bool {
-  @check is some(check) and check.next_address().site != check.cited().site
-}
-
-// Its own site and its turn there, if it's away. An older snapshot has no detours.
-fn Link.recall(self, policy: Policy) -> (Text, Moment)? {
-  if not @is_away() { return none }
-  ((try @check).cited().site, @detour?.recall_at else (@due + policy.retry_interval))
-}
-
-fn Link.is_requested(self) -> Bool { @request is not none }
-
-fn Link.next_address(self, url: Str) -> Address {
-  if @check is some(check) { return check.next_address() }
-  address_of(url)
-}
-
-fn address_of(url: Str) -> Address {
-  Address.parse(url) else panic("a link's address was read when it was added")
-}
-
 export fn Patrol.urls(self) -> List<Text> { @links.keys() }
 
 export fn Patrol.status(self, url: Str) -> Status? {
@@ -371,37 +316,9 @@ export fn Patrol.next_fetch(edit self, now: Moment) -> Fetch? {
   Fetch { ticket, site: turn.site, url: address.fetch_url() }
 }
 
-// A link that's away takes whichever of its two turns comes first. If that's at its own site, its
-// check starts again. It keeps its due time, and so its place if it's sent to the other once more.
-fn Link.take_turn(
-  edit self,
-  turn: Turn,
-  edit schedule: Schedule,
-  edit served: Served,
-  policy: Policy,
-) {
-  if @is_away() {
-    @dequeue(turn.link, edit schedule, policy)
-    if @next_address(turn.link).site != turn.site and @check.take() is some(check) {
-      check.give_up(edit served)
-    }
-  }
-
-  if @check is none { @check = Box.of(Check.new(address_of(turn.link))) }
-}
-
 fn Patrol.waiting_link(self, url: Str) -> read Link {
   @links.get(url) else panic("a link leaves the schedule when it's removed")
 }
-
-// The links whose next fetch is to this site.
-fn Patrol.links_next_at(self, site: Str) -> List<Text> {
-  @schedule.links_waiting_at(site).filter(url => @waiting_link(url).recall(@policy)?.0 != site)
-}
-
-fn Link.has_reached_page(self) -> Bool { @check is some(check) and check.has_reached_page() }
-
-fn Link.compared_address(self) -> Address? { (try @check).compared_address() }
 
 // Takes in how a fetch ended, and returns what the bot should now do. Each instruction is given
 // once.
@@ -546,15 +463,6 @@ export fn Patrol.report(
   instructions
 }
 
-// Another site's trouble is only the link's once its own has sent it away for the whole patience.
-fn Link.shares_trouble_of(self, site: Str, policy: Policy) -> Bool {
-  check = @check else return true
-  check.cited().site == site
-    or (@detour is some(detour)
-      and check.began_at is some(began)
-      and began - detour.since >= policy.patience)
-}
-
 // Gives a response to the link that was waiting for it, and queues that link's next fetch.
 fn Patrol.advance(
   edit self,
@@ -634,121 +542,4 @@ fn Patrol.advance(
   }
 
   decision
-}
-
-// A check has settled nothing, so the days that it spent at other sites come off the wait for the
-// next.
-fn Link.make_up_for_detour(edit self, began_at: Moment, now: Moment) {
-  if @detour is none or now - began_at < day { return }
-  @due = max(@due - (now - began_at), now + day)
-}
-
-// `is_held_up` says that this response left another site in trouble, and settled nothing.
-fn Link.note_detour(edit self, is_held_up: Bool, now: Moment, policy: Policy) {
-  if not @is_away() {
-    if @check is none and not is_held_up { @detour = none }
-    return
-  }
-
-  // The other site's usual rest doesn't count, or a long gap would let no check end there.
-  var recall_at = now + policy.site_gap + @evidence.time_to_retry(policy)
-
-  // Until the redirect is seen to outlast the patience, a site in trouble gains no time by
-  // answering. After that it does, so that even the slowest check ends.
-  since = @detour?.since else now
-  if now < since + policy.patience {
-    if is_held_up and @detour is not none { return }
-    recall_at = min(recall_at, since + policy.patience)
-  }
-
-  @detour = Box.of(Detour { since, recall_at })
-}
-
-fn Link.step(
-  edit self,
-  response: Response,
-  now: Moment,
-  edit probes: Probes,
-  witness: Address?,
-  own_witness: Address?,
-) -> Conclusion? {
-  edit check = @check else panic("a link with a fetch open is being checked")
-  conclusion = check.step(response, now, edit probes, witness, own_witness)
-
-  // The rest of a check can wait for days, and a ruling may come first.
-  if edit @asked is some(asked) { asked.value = asked.after_leading_to(check.reached_url()) }
-  conclusion
-}
-
-// A failure doesn't count if the page has been served since the failures began.
-fn Link.weigh(self, found: Conclusion, served: Served) -> Verdict {
-  if found.verdict is not :missing { return found.verdict }
-  Landing { walk, at, .. } = found.findings.page
-  first = @evidence.failures.times.first() else at
-  is_contradicted = served.since(walk.start, first) or served.since(walk.address, first)
-  if is_contradicted { :doubtful(:inconsistent) } else { :missing }
-}
-
-// Ends a check with what it found.
-fn Link.conclude(
-  edit self,
-  found: Conclusion,
-  served: Served,
-  now: Moment,
-  policy: Policy,
-) -> Decision? {
-  proved require found.findings.support(found.verdict)
-  claim @check is none and @has_taken_in(old self, found.findings)
-  claim if result is some(decision) {
-    @has_grounds(old self, decision, found.findings, served, policy)
-  }
-
-  claim if @evidence.standing is :dead and old @evidence.standing is not :dead {
-    result is some(:mark_dead(_))
-  }
-
-  claim is_new_or_left(@open_question(), (old self).open_question(), now)
-  claim if @open_question()?.question.new_url is some(url) {
-    found.findings.show_move_to(url)
-      or ((old self).open_question()?.question.new_url == url
-        and not found.findings.show_other_end_than(url))
-  }
-
-  verdict = @weigh(found, served)
-  if @asked is some(asked) {
-    @asked = asked.after(verdict, found.findings.reached_url()).map(left => Box.of(left))
-  }
-
-  decision = @evidence.record(verdict, found.findings.page.at, policy)
-  @request = none
-  @end_check(decision, now, policy)
-  decision
-}
-
-// Ends a check that has lost its turn to a comparison.
-fn Link.pass_over(edit self, reason: Reason, now: Moment, policy: Policy) -> Decision? {
-  claim @check is none and result is none | some(:ask(_))
-  claim @open_failures() == (old self).open_failures()
-    and (@evidence.standing is :dead) == (old @evidence.standing is :dead)
-    and @evidence.was_seen_alive() == (old @evidence).was_seen_alive()
-    and every url: Text { @evidence.sightings(url) == (old @evidence).sightings(url) }
-  claim @open_question() == (old self).open_question()
-    or @open_question() == Asked { question: Question { reason }, at: now }
-    or @open_question() is none
-
-  decision = @evidence.pass_over(reason, now, policy)
-  @end_check(decision, now, policy)
-  decision
-}
-
-// A question replaces any that's open, and a mark or an update closes it. It dates from the report
-// and not from the page's fetch, since a list that was made in between didn't have it.
-fn Link.note(edit self, decision: Decision, now: Moment) {
-  @asked = if decision is :ask(question) { Box.of(Asked { question, at: now }) } else { none }
-}
-
-fn Link.end_check(edit self, decision: Decision?, now: Moment, policy: Policy) {
-  if decision is some(made) { @note(made, now) }
-  @check = none
-  @due = now + @evidence.time_to_next_check(policy)
 }
