@@ -34,8 +34,7 @@ pub type Patrol {
   policy: Policy,
   // Each link is under its address as it was cited, which is what the bot has to find and edit.
   links: Map<Text, Link> = Map(),
-  // A link waits in here, unless it has a fetch open. If it waits at another site than its own,
-  // it also has a later turn at its own, so that it never depends on the other.
+  // A link waits in here, unless it has a fetch open.
   schedule: Schedule = Schedule.new(),
   open_fetches: Map<Int, OpenFetch> = Map(),
   next_ticket: Int = 1,
@@ -440,11 +439,15 @@ export fn Patrol.report(
     @served.note(fetch.address, ended_at)
   }
 
-  var is_passed_over = false
-  if pace.strikes() == 0 { @end_inquiry(fetch) } else { is_passed_over = @inquire(fetch, response) }
+  var has_comparison_failed = false
+  if pace.strikes() == 0 {
+    @end_inquiry(fetch)
+  } else {
+    has_comparison_failed = @inquire(fetch, response)
+  }
 
   var instructions = List<Instruction>()
-  if @advance(fetch, ticket, response, is_passed_over, ended_at) is some(decision) {
+  if @advance(fetch, ticket, response, has_comparison_failed, ended_at) is some(decision) {
     instructions.push(Instruction { link: fetch.link, decision })
   }
 
@@ -469,10 +472,9 @@ fn Patrol.advance(
   fetch: OpenFetch,
   ticket: Int,
   response: Response,
-  is_passed_over: Bool,
+  has_comparison_failed: Bool,
   now: Moment,
 ) -> Decision? {
-  proved require if is_passed_over { fetch.comparison is not none }
   claim every url: Text {
     if url == fetch.link and fetch.comparison is none and (old @links).get(url)?.ticket == ticket {
       @has_heard(old self, url, response, now)
@@ -512,31 +514,24 @@ fn Patrol.advance(
   edit link = try @links.get(url)
   if link.ticket != ticket { return none }
   link.ticket = none
-  (was_requested, began_at) = (link.is_requested(), link.check?.began_at)
-  is_held_up = link.is_away() and @schedule.pace(site).strikes() > 0
 
-  // A check that has reached its page isn't passed over, since what it found mustn't be lost. Nor
-  // is one that was asked for.
-  var decision: Decision? = none, conclusion: Conclusion? = none
-  if is_passed_over and not link.has_reached_page() and not link.is_requested() {
-    decision = link.pass_over(trouble_in(response) else :outage, now, @policy)
-  } else if fetch.comparison is none
-      and link.step(response, now, edit @probes, witness, own_witness) is some(found) {
-    decision = link.conclude(found, @served, now, @policy)
-    @ended = proof_only(Ended { link: url, findings: found.findings })
-    conclusion = found
+  leg = link.leg_to(site, @schedule, now)
+  progress = match fetch.comparison {
+    none => link.step(response, now, edit @probes, witness, own_witness)
+    some(_) if has_comparison_failed => link.after_failed_comparison(response)
+    some(_) => Progress.goes_on
   }
 
-  is_unsettled = conclusion?.verdict is none | some(:unknown(_) | :doubtful(_))
-  if link.check is none and is_unsettled { link.make_up_for_detour(began_at else now, now) }
-  link.note_detour(is_held_up and is_unsettled, now, @policy)
-  link.enqueue(url, edit @schedule, @policy)
-  has_left = link.check is some(check) and check.next_address().site != site
-  if not was_requested and (conclusion is not none or has_left) {
+  if not link.is_requested() and link.is_done_at(site, progress) {
     @precedence.note_other_check(site)
   }
 
-  if conclusion is some(found) {
+  decision = link.act_on(progress, @served, now, @policy)
+  link.update_detour(leg, progress, now, @policy)
+  link.enqueue(url, edit @schedule, @policy)
+
+  if progress is :concluded(found) {
+    @ended = proof_only(Ended { link: url, findings: found.findings })
     found.findings.share_success(edit @served)
     @update_witnesses(url, found, now)
   }

@@ -447,11 +447,6 @@ pub fn Evidence.is_known_to_work(self) -> Bool {
   @move is not none or (@fingerprint is not none and @suspect_since == Moment.epoch())
 }
 
-// What `time_to_next_check` would be after a check that learned nothing.
-pub fn Evidence.time_to_retry(self, policy: Policy) -> Duration {
-  if @standing is :unchecked | :alive { policy.retry_interval } else { @time_to_next_check(policy) }
-}
-
 pub fn Evidence.time_to_next_check(self, policy: Policy) -> Duration {
   is_undecided = @is_gathering and not @is_marked() and not @has_decided_move()
   if @standing is :suspect or is_undecided {

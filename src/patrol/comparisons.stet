@@ -57,7 +57,8 @@ fn Patrol.home_for(self, turn: Turn, inquiry: Inquiry) -> Address {
 
 fn Patrol.home_of(self, url: Str) -> Address { @waiting_link(url).next_address(url).home() }
 
-// Takes in a response that leaves its site in trouble. Returns true if the link has lost its turn.
+// Takes in a response that leaves its site in trouble. Returns true if it ends a comparison, which
+// has then failed.
 fn Patrol.inquire(edit self, fetch: OpenFetch, response: Response) -> Bool {
   edit inquiry = @inquiries.get_or_insert(fetch.address.site, Inquiry.new())
   if fetch.compared is some(start) and start == start.home() { inquiry.note_try(start) }

@@ -14,6 +14,7 @@ type Link {
   asked: Box<Asked>? = none,
   // The request to check it now, until that check has ended.
   request: RequestNumber? = none,
+  // See detours.stet.
   detour: Box<Detour>? = none,
 }
 
@@ -48,8 +49,7 @@ fn Link.dequeue(self, url: Str, edit schedule: Schedule, policy: Policy) {
   if @recall(policy) is some((site, time)) { schedule.dequeue(site, url, time) }
 }
 
-// A link that's away takes whichever of its two turns comes first. If that's at its own site, its
-// check starts again. It keeps its due time, and so its place if it's sent to the other once more.
+// Begins a check, unless one is under way and goes on in this turn.
 fn Link.take_turn(
   edit self,
   turn: Turn,
@@ -58,15 +58,21 @@ fn Link.take_turn(
   policy: Policy,
 ) {
   if @is_away() {
-    @dequeue(turn.link, edit schedule, policy)
-    if @next_address(turn.link).site != turn.site and @check.take() is some(check) {
-      check.give_up(edit served)
-    }
+    @take_turn_while_away(turn, edit schedule, edit served, policy)
   }
 
   if @check is none { @check = Box.of(Check.new(address_of(turn.link))) }
 }
 
+// What a response means for the check of the link whose turn it was.
+type Progress =
+  // The check needs another fetch.
+  | goes_on
+  // The check has lost its turn to a comparison, which met this trouble.
+  | passed_over(Reason)
+  | concluded(Conclusion)
+
+// Takes in the response to a fetch for the link's own check.
 fn Link.step(
   edit self,
   response: Response,
@@ -74,13 +80,46 @@ fn Link.step(
   edit probes: Probes,
   witness: Address?,
   own_witness: Address?,
-) -> Conclusion? {
+) -> Progress {
   edit check = @check else panic("a link with a fetch open is being checked")
   conclusion = check.step(response, now, edit probes, witness, own_witness)
 
   // The rest of a check can wait for days, and a ruling may come first.
   if edit @asked is some(asked) { asked.value = asked.after_leading_to(check.reached_url()) }
-  conclusion
+  :concluded(conclusion else return :goes_on)
+}
+
+// A check that has reached its page isn't passed over, since what it found mustn't be lost. Nor is
+// one that was asked for.
+fn Link.after_failed_comparison(self, response: Response) -> Progress {
+  if @has_reached_page() or @is_requested() { return :goes_on }
+  :passed_over(trouble_in(response) else :outage)
+}
+
+// Whether this site has done its part in the link's check.
+fn Link.is_done_at(self, site: Str, progress: Progress) -> Bool {
+  match progress {
+    :goes_on => @check is some(check) and check.next_address().site != site
+    :passed_over(_) => false
+    :concluded(_) => true
+  }
+}
+
+// Ends the check, unless it goes on.
+fn Link.act_on(
+  edit self,
+  progress: Progress,
+  served: Served,
+  now: Moment,
+  policy: Policy,
+) -> Decision? {
+  proved require if progress is :concluded(found) { found.findings.support(found.verdict) }
+
+  match progress {
+    :goes_on => none
+    :passed_over(reason) => @pass_over(reason, now, policy)
+    :concluded(found) => @conclude(found, served, now, policy)
+  }
 }
 
 // A failure doesn't count if the page has been served since the failures began.
