@@ -17,7 +17,7 @@ import crc
 import ./src/address { Address }
 import ./src/check { Check, Conclusion }
 import ./src/evidence { Decision, Evidence, Question, Reason, Standing, Verdict }
-import ./src/findings { Findings, Landing }
+import ./src/findings { Findings, Landing, WitnessPair }
 import ./src/inquiry { Comparison, Inquiry, Witness }
 import ./src/pace { Pace, trouble_in }
 import ./src/policy { Policy, day }
@@ -508,7 +508,7 @@ fn Patrol.advance(
 
   @ended = proof_only(none)
   (url, site) = (fetch.link, fetch.address.site)
-  (witness, own_witness) = @witnesses_for(fetch, response)
+  witnesses = @witnesses_for(fetch, response)
 
   // The link may have been removed since, and even added again.
   edit link = try @links.get(url)
@@ -517,7 +517,7 @@ fn Patrol.advance(
 
   leg = link.leg_to(site, @schedule, now)
   progress = match fetch.comparison {
-    none => link.step(response, now, edit @probes, witness, own_witness)
+    none => link.step(response, now, edit @probes, witnesses)
     some(_) if has_comparison_failed => link.after_failed_comparison(response)
     some(_) => Progress.goes_on
   }

@@ -4,7 +4,7 @@ import bytes { Bytes }
 import siphash
 import ./address { Address }
 import ./evidence { Verdict }
-import ./findings { Findings, Landing }
+import ./findings { Findings, Landing, WitnessPair }
 import ./probes { Probes }
 import ./response { Response }
 import ./served { Served }
@@ -91,14 +91,12 @@ pub fn Check.compared_address(self) -> Address? {
 }
 
 // Takes in the response for `next_address`. Returns none if another fetch is needed.
-// `witness` is where another link last worked at that site, and `own_witness` at the link's own.
 pub fn Check.step(
   edit self,
   response: Response,
   now: Moment,
   edit probes: Probes,
-  witness: Address? = none,
-  own_witness: Address? = none,
+  witnesses: WitnessPair = WitnessPair {},
 ) -> Conclusion? {
   // Findings are only added to, by the responses that were given, and no page is left out of them.
   claim match result {
@@ -117,8 +115,8 @@ pub fn Check.step(
     none => Findings {
       page: landing,
       invented_name: invented_name(@walk.start, now),
-      witness,
-      own_witness,
+      witness: witnesses.at_page_site,
+      own_witness: witnesses.at_own_site,
       began_at: @began_at,
     }
   }

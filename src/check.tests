@@ -5,10 +5,11 @@ import ../tests/helpers/web { Web, code, page, redirect, respond }
 fn verdict_for(url: Str, web: Web, pause: Duration = 10s, witness: Address? = none) -> Verdict {
   var check = Check.new(Address.parse(url) else panic("not an address")), now = Moment.epoch()
   var probes = Probes.new()
+  witnesses = WitnessPair { at_page_site: witness, at_own_site: witness }
   loop {
     now += pause
     response = respond(web, check.next_address().fetch_url())
-    if check.step(response, now, edit probes, witness, own_witness: witness) is some(conclusion) {
+    if check.step(response, now, edit probes, witnesses) is some(conclusion) {
       return conclusion.verdict
     }
   }
@@ -86,10 +87,10 @@ test "nor is a link that redirects to a home page which fails once and then lead
 
 test "nor is either of them if the home page fails once and is then refused" {
   (url, hops) = each<(Str, List<Response>)>((home, []), (link, [redirect(301, "/")]))
-  witness = Address.parse("https://a.org/news/y")
+  witnesses = WitnessPair { at_page_site: Address.parse("https://a.org/news/y") }
   var check = Check.new(Address.parse(url) else panic("it's valid")), probes = Probes.new()
   for response in hops + [code(404)] {
-    expect check.step(response, Moment.epoch(), edit probes, witness) is none
+    expect check.step(response, Moment.epoch(), edit probes, witnesses) is none
   }
 
   expect check.step(code(403), Moment.epoch(), edit probes)?.verdict == :unknown(:blocked)

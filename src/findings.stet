@@ -13,14 +13,16 @@ import ./walk { Outcome, Walk }
 // A walk that has ended.
 pub data Landing { walk: Walk, outcome: Outcome, at: Moment }
 
+// Where other links last worked. Each can stand in for its site's home page, if that's refused.
+pub data WitnessPair { at_page_site: Address? = none, at_own_site: Address? = none }
+
 pub data Findings {
   page: Landing,
   controls: List<Landing> = [],
   // A page name that no site has.
   invented_name: Text,
-  // If the page is gone, the address of another link that last worked at its site.
+  // If the page is gone, its WitnessPair. These are two fields because snapshots have them so.
   witness: Address? = none,
-  // The same for the link's own site.
   own_witness: Address? = none,
   // When the link's own address answered. An older snapshot doesn't say.
   began_at: Moment? = none,
@@ -140,12 +142,7 @@ fn Findings.judge_page(self, fingerprint: Fingerprint, probes: Probes) -> Verdic
     }
   }
 
-  if not probes.clears(@probe_address(), fingerprint, @page.at) {
-    probe = @control(@probe_address())
-    if probe.is_unanswered() { return :doubtful(:unverified) }
-    if probe.outcome == :page(fingerprint) { return @judge_error_page(fingerprint, probe) }
-  }
-
+  if @doubt_from_probe(fingerprint, probes) is some(verdict) { return verdict }
   if @doubt_from_section(fingerprint, probes) is some(reason) { return :doubtful(reason) }
 
   if @page.has_left_page() {
@@ -166,23 +163,38 @@ fn Findings.judge_page(self, fingerprint: Fingerprint, probes: Probes) -> Verdic
 fn Findings.judge_cited_home(self, fingerprint: Fingerprint, probes: Probes) -> Verdict {
   if @page.walk.start.path == "/" { return :alive(fingerprint) }
 
-  if not probes.clears(@probe_address(), fingerprint, @page.at) {
-    probe = @control(@probe_address())
-    if probe.is_unanswered() { return :doubtful(:unverified) }
-    if probe.outcome == :page(fingerprint) {
-      return match @judge_error_page(fingerprint, probe) {
-        :doubtful(:all_alike) => :alive(fingerprint)
-        :doubtful(reason) => :doubtful(reason)
+  if @doubt_from_probe(fingerprint, probes) is some(verdict) {
+    return match verdict {
+      :doubtful(:all_alike) => :alive(fingerprint)
+      :doubtful(reason) => :doubtful(reason)
 
-        // It isn't a failure, since a site may give its English home page for any unknown address.
-        else => :doubtful(:unverified)
-      }
+      // It isn't a failure, since a site may give its English home page for any unknown address.
+      else => :doubtful(:unverified)
     }
   }
 
   reason = @doubt_from_section(fingerprint, probes) else return :alive(fingerprint)
   home = @control(@page.walk.address.home())
   if home.outcome == :page(fingerprint) { :alive(fingerprint) } else { :doubtful(reason) }
+}
+
+// The verdict on a page, unless an invented address at the top of its site gives something else.
+fn Findings.doubt_from_probe(self, fingerprint: Fingerprint, probes: Probes) -> Verdict? {
+  if probes.clears(@probe_address(), fingerprint, @page.at) { return none }
+  probe = @control(@probe_address())
+  if probe.is_unanswered() { return :doubtful(:unverified) }
+  if probe.outcome == :page(fingerprint) { @judge_error_page(fingerprint, probe) } else { none }
+}
+
+// Judges a page that's the same as the one that an invented address gave.
+fn Findings.judge_error_page(self, fingerprint: Fingerprint, probe: Landing) -> Verdict {
+  home = @control(@page.walk.address.home())
+  :page(home_fingerprint) = home.outcome else return :doubtful(:unverified)
+  if home_fingerprint == fingerprint { return :doubtful(:all_alike) }
+
+  // A shared page that's reached by a redirect is as likely to be a sign-in wall as an error.
+  if @page.has_left_page() or probe.has_left_page() { return :doubtful(:catch_all_redirect) }
+  if @is_timely(home) and not @is_the_link(home) { :missing } else { :doubtful(:unverified) }
 }
 
 // A section's error page is never a failure, since some sites give a working page for any address.
@@ -255,17 +267,6 @@ fn Findings.doubt_from_homes_passed(self, fingerprint: Fingerprint) -> Reason? {
   }
 
   none
-}
-
-// Judges a page that's the same as the one that an invented address gave.
-fn Findings.judge_error_page(self, fingerprint: Fingerprint, probe: Landing) -> Verdict {
-  home = @control(@page.walk.address.home())
-  :page(home_fingerprint) = home.outcome else return :doubtful(:unverified)
-  if home_fingerprint == fingerprint { return :doubtful(:all_alike) }
-
-  // A shared page that's reached by a redirect is as likely to be a sign-in wall as an error.
-  if @page.has_left_page() or probe.has_left_page() { return :doubtful(:catch_all_redirect) }
-  if @is_timely(home) and not @is_the_link(home) { :missing } else { :doubtful(:unverified) }
 }
 
 // If the page is gone, the site that it took another link to show to be up, though none did.

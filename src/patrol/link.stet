@@ -78,11 +78,10 @@ fn Link.step(
   response: Response,
   now: Moment,
   edit probes: Probes,
-  witness: Address?,
-  own_witness: Address?,
+  witnesses: WitnessPair,
 ) -> Progress {
   edit check = @check else panic("a link with a fetch open is being checked")
-  conclusion = check.step(response, now, edit probes, witness, own_witness)
+  conclusion = check.step(response, now, edit probes, witnesses)
 
   // The rest of a check can wait for days, and a ruling may come first.
   if edit @asked is some(asked) { asked.value = asked.after_leading_to(check.reached_url()) }

@@ -14,10 +14,13 @@ fn Patrol.other_witness_at(self, site: Str, inquiry: Inquiry) -> Witness? {
 
 // If this response says that a page is gone, other links that can show that its site and the link's
 // own are up.
-fn Patrol.witnesses_for(self, fetch: OpenFetch, response: Response) -> (Address?, Address?) {
-  if not (response is :answer(answer) and answer.meaning() is :gone) { return (none, none) }
+fn Patrol.witnesses_for(self, fetch: OpenFetch, response: Response) -> WitnessPair {
+  if not (response is :answer(answer) and answer.meaning() is :gone) { return WitnessPair {} }
   url = fetch.link
-  (@witness_for(url, fetch.address.site), @witness_for(url, address_of(url).site))
+  WitnessPair {
+    at_page_site: @witness_for(url, fetch.address.site),
+    at_own_site: @witness_for(url, address_of(url).site),
+  }
 }
 
 fn Patrol.witness_for(self, url: Str, site: Str) -> Address? {
