@@ -73,12 +73,11 @@ pub fn Pace.record(edit self, address: Address, response: Response, now: Moment,
 
   // A wrong Retry-After could otherwise hide all of a site's links for years.
   asked = if response is :answer(answer) { min(answer.retry_after, policy.patience) } else { 0s }
-  @rest_until(now + max(policy.site_gap, max(asked, @backoff())))
+  end = now + max(policy.site_gap, max(asked, @backoff()))
+  @rests_until = max(@rests_until else end, end)
 }
 
-// Makes the rest last at least until `end`.
-pub fn Pace.rest_until(edit self, end: Moment) { @rests_until = max(@rests_until else end, end) }
-
+// Keeps the site waiting after a restart, at least until `end`.
 pub fn Pace.hold_until(edit self, end: Moment) { @held_until = max(@held_until else end, end) }
 
 // No fetch may start before this.

@@ -15,10 +15,11 @@ pub type Schedule {
   sites: Map<Text, Site> = Map(),
   // Each site that could start a fetch, under the time from which it could.
   agenda: SortedMap<(Moment, Text), ()> = SortedMap.new(),
-  // Those of them where a requested link waits.
-  lane: Lane = Lane.new(),
-  // Those of them that a restart has put off, ranked by when they'd have been ready without it.
-  held: Lane = Lane.new(),
+  // Those of them where a requested link waits, in the order of their earliest requests.
+  requested: Lane<RequestNumber> = Lane.new(),
+  // Those of them that a restart has put off, in the order of when they'd have been ready without
+  // it.
+  put_off: Lane<Moment> = Lane.new(),
 }
   claim @agenda.is_valid()
   claim every entry in @agenda.entries() {
@@ -28,33 +29,38 @@ pub type Schedule {
   }
   claim every name, site in @sites {
     site.queue.is_valid()
-      and site.requests_by_number.is_valid()
-      and site.requests_by_due.is_valid()
+      and site.requests.by_number.is_valid()
+      and site.requests.by_due.is_valid()
       and site.listed_at == site.ready_at()
       and if site.listed_at is some(time) { @agenda.has((time, name)) }
   }
-  claim every entry: Entry {
-    if @lane.has(entry) { @lane_entry(entry.site) == entry }
+  claim every entry: Entry<RequestNumber> {
+    if @requested.has(entry) { @requested_entry(entry.site) == entry }
   }
-  claim every entry: Entry {
-    if @held.has(entry) { @held_entry(entry.site) == entry }
+  claim every entry: Entry<Moment> {
+    if @put_off.has(entry) { @put_off_entry(entry.site) == entry }
   }
   claim every name, site in @sites {
-    if site.lane_entry(name) is some(entry) { @lane.has(entry) }
+    if site.requested_entry(name) is some(entry) { @requested.has(entry) }
   }
 
 type Site {
   pace: Pace = Pace.new(),
   // Each ordinary link that waits here, under the time when it was due.
   queue: SortedMap<(Moment, Text), ()> = SortedMap.new(),
-  // The same for the requested links.
-  requests_by_due: SortedMap<(Moment, Text), ()> = SortedMap.new(),
-  // Those again, under their requests' numbers.
-  requests_by_number: SortedMap<(RequestNumber, Moment, Text), ()> = SortedMap.new(),
+  requests: Requests = Requests {},
   // Whether a fetch has been handed out and not yet reported.
   is_open: Bool = false,
   // Its time on the agenda.
   listed_at: Moment? = none,
+}
+
+// The requested links that wait at a site, each in two orders. They take their turns in the order
+// of asking. But the site's place on the agenda goes by the one that has been due the longest,
+// which may have been asked for last, and a search for that would be too slow.
+type Requests {
+  by_number: SortedMap<(RequestNumber, Moment, Text), ()> = SortedMap.new(),
+  by_due: SortedMap<(Moment, Text), ()> = SortedMap.new(),
 }
 
 spec fn Site.is_free_at(self, time: Moment) -> Bool {
@@ -65,7 +71,7 @@ pub data Turn { site: Text, link: Text }
 
 fn Site.first_due(self) -> Moment? {
   ordinary = @queue.first()?.key.0
-  requested = @requests_by_due.first()?.key.0 else return ordinary
+  requested = @requests.by_due.first()?.key.0 else return ordinary
   min(requested, ordinary else requested)
 }
 
@@ -80,24 +86,24 @@ fn Site.ready_at(self) -> Moment? {
   max(due, @pace.free_at() else due)
 }
 
-fn Site.lane_entry(self, name: Str) -> Entry? {
-  Entry { site: name, time: try @listed_at, rank: (try @requests_by_number.first()).key.0 }
+fn Site.requested_entry(self, name: Str) -> Entry<RequestNumber>? {
+  Entry { site: name, time: try @listed_at, place: (try @requests.by_number.first()).key.0 }
 }
 
-fn Site.held_entry(self, name: Str) -> Entry? {
+fn Site.put_off_entry(self, name: Str) -> Entry<Moment>? {
   time = try @listed_at
   due = try @first_due()
   since = max(due, @pace.rests_until else due)
-  if since < time { Entry { site: name, time, rank: since.micros() } } else { none }
+  if since < time { Entry { site: name, time, place: since } } else { none }
 }
 
 // The request, due time and link of the one that goes next here.
 fn Site.first_in_line(self, is_giving_way: Bool) -> (RequestNumber?, Moment, Text) {
-  proved require @requests_by_number.is_valid()
-  claim result.0 == if is_giving_way { none } else { @requests_by_number.first()?.key.0 }
-  claim if result.0 is some(request) { @requests_by_number.has((request, result.1, result.2)) }
+  proved require @requests.by_number.is_valid()
+  claim result.0 == if is_giving_way { none } else { @requests.by_number.first()?.key.0 }
+  claim if result.0 is some(request) { @requests.by_number.has((request, result.1, result.2)) }
 
-  if not is_giving_way and @requests_by_number.first()?.key is some((request, due, link)) {
+  if not is_giving_way and @requests.by_number.first()?.key is some((request, due, link)) {
     return (request, due, link)
   }
 
@@ -105,10 +111,28 @@ fn Site.first_in_line(self, is_giving_way: Bool) -> (RequestNumber?, Moment, Tex
   (none, due, link)
 }
 
+// Notes the turn that the site is about to have. Returns true if its requests give way in it.
+fn Site.note_turn(self, name: Str, now: Moment, edit precedence: Precedence) -> Bool {
+  if @requests.by_number.is_empty() { return false }
+  is_other_due = @has_ordinary_due(now)
+  is_giving_way = is_other_due and precedence.gives_way(name, now)
+  precedence.note_turn(name, is_other_due, now)
+  is_giving_way
+}
+
+fn Site.add(edit self, link: Str, due: Moment, request: RequestNumber?) {
+  if request is some(number) {
+    _ = @requests.by_due.put((due, link), ())
+    _ = @requests.by_number.put((number, due, link), ())
+  } else {
+    _ = @queue.put((due, link), ())
+  }
+}
+
 fn Site.remove(edit self, link: Str, due: Moment, request: RequestNumber?) {
   if request is some(number) {
-    _ = @requests_by_due.remove((due, link))
-    _ = @requests_by_number.remove((number, due, link))
+    _ = @requests.by_due.remove((due, link))
+    _ = @requests.by_number.remove((number, due, link))
   } else {
     _ = @queue.remove((due, link))
   }
@@ -137,7 +161,7 @@ pub spec fn Schedule.has_waiting(
 ) -> Bool {
   @sites.get(name) is some(site) and match request {
     some(number) =>
-      site.requests_by_due.has((due, link)) and site.requests_by_number.has((number, due, link))
+      site.requests.by_due.has((due, link)) and site.requests.by_number.has((number, due, link))
     none => site.queue.has((due, link))
   }
 }
@@ -152,7 +176,7 @@ spec fn Schedule.serves_request_up_to(
   now: Moment,
 ) -> Bool {
   @sites.get(turn.site) is some(site)
-    and site.requests_by_number.first() is some(first)
+    and site.requests.by_number.first() is some(first)
     and first.key.0 <= request
     and if gives_way and site.queue.first() is some(other) and other.key.0 <= now {
       other.key.1 == turn.link
@@ -185,9 +209,13 @@ pub proof fn waiting_link_is_offered(
     and time <= max(due, schedule.rests_until(name) else due)
 }
 
-spec fn Schedule.lane_entry(self, name: Str) -> Entry? { (try @sites.get(name)).lane_entry(name) }
+spec fn Schedule.requested_entry(self, name: Str) -> Entry<RequestNumber>? {
+  (try @sites.get(name)).requested_entry(name)
+}
 
-spec fn Schedule.held_entry(self, name: Str) -> Entry? { (try @sites.get(name)).held_entry(name) }
+spec fn Schedule.put_off_entry(self, name: Str) -> Entry<Moment>? {
+  (try @sites.get(name)).put_off_entry(name)
+}
 
 // The same goes for its place ahead of other sites' links, if it's requested.
 pub proof fn requested_link_is_in_lane(
@@ -198,8 +226,8 @@ pub proof fn requested_link_is_in_lane(
   request: RequestNumber,
 ) {
   require schedule.has_waiting(name, link, due, request) and not schedule.is_open(name)
-  claim schedule.lane_entry(name) is some(entry)
-    and entry.rank <= request
+  claim schedule.requested_entry(name) is some(entry)
+    and entry.place <= request
     and entry.time <= max(due, schedule.rests_until(name) else due)
 }
 
@@ -207,14 +235,14 @@ pub proof fn requested_link_is_in_lane(
 inline fn Schedule.change_site(edit self, name: Str, change: fn(edit Site)) {
   edit site = @sites.get_or_insert(name, Site {})
   if site.listed_at is some(before) { _ = @agenda.remove((before, name)) }
-  if site.lane_entry(name) is some(before) { @lane.remove(before) }
-  if site.held_entry(name) is some(before) { @held.remove(before) }
+  if site.requested_entry(name) is some(before) { @requested.remove(before) }
+  if site.put_off_entry(name) is some(before) { @put_off.remove(before) }
   prove every entry in @agenda.entries() { entry.key.1 != name }
   change(edit site)
   site.listed_at = site.ready_at()
   if site.listed_at is some(after) { _ = @agenda.put((after, name), ()) }
-  if site.lane_entry(name) is some(after) { @lane.add(after) }
-  if site.held_entry(name) is some(after) { @held.add(after) }
+  if site.requested_entry(name) is some(after) { @requested.add(after) }
+  if site.put_off_entry(name) is some(after) { @put_off.add(after) }
 }
 
 pub fn Schedule.enqueue(
@@ -228,14 +256,7 @@ pub fn Schedule.enqueue(
   claim @has_waiting(name, link, due, request)
   claim every any_link: Text { @keeps_places(old self, any_link) }
 
-  @change_site(name, (edit site) => {
-    if request is some(number) {
-      _ = site.requests_by_due.put((due, link), ())
-      _ = site.requests_by_number.put((number, due, link), ())
-    } else {
-      _ = site.queue.put((due, link), ())
-    }
-  })
+  @change_site(name, (edit site) => site.add(link, due, request))
 }
 
 pub fn Schedule.dequeue(
@@ -254,8 +275,7 @@ pub fn Schedule.dequeue(
 // When `start` will next have a fetch, unless something else changes first.
 pub fn Schedule.next_start(self) -> Moment? { (try @agenda.first()).key.0 }
 
-// Opens a fetch, if any is ready. It's for the earliest request, or else at the site that has
-// been ready for the longest, leaving restarts aside.
+// Opens a fetch, if any is ready.
 pub fn Schedule.start(edit self, now: Moment, edit precedence: Precedence) -> Turn? {
   claim (result is not none) == ((old self).next_start() is some(time) and time <= now)
   claim if result is some(turn) {
@@ -274,34 +294,20 @@ pub fn Schedule.start(edit self, now: Moment, edit precedence: Precedence) -> Tu
   // Once its site is ready, a requested link is only overtaken when it or an earlier one gives
   // way.
   claim every name: Text {
-    if (old self).lane_entry(name) is some(entry) and entry.time <= now {
+    if (old self).requested_entry(name) is some(entry) and entry.time <= now {
       result is some(turn)
         and (old self).serves_request_up_to(
           turn,
-          entry.rank,
+          entry.place,
           (old precedence).gives_way(turn.site, now),
           now,
         )
     }
   }
 
-  (ready_at, first) = copy (try @agenda.first()).key
-  if ready_at > now { return none }
-
-  longest_ready = match @held.first_ready(now) {
-    some(held) if (held.rank, held.site[..]) < (ready_at.micros(), first[..]) => held.site
-    else => first
-  }
-
-  name = @lane.first_ready(now)?.site else longest_ready
+  name = try @next_site(now)
   chosen = @sites.get(name) else panic("a site that's listed is known")
-  var is_giving_way = false
-  if not chosen.requests_by_number.is_empty() {
-    is_other_due = chosen.has_ordinary_due(now)
-    is_giving_way = is_other_due and precedence.gives_way(name, now)
-    precedence.note_turn(name, is_other_due, now)
-  }
-
+  is_giving_way = chosen.note_turn(name, now, edit precedence)
   (request, due, link) = chosen.first_in_line(is_giving_way)
   @change_site(name, (edit site) => {
     site.remove(link, due, request)
@@ -309,6 +315,16 @@ pub fn Schedule.start(edit self, now: Moment, edit precedence: Precedence) -> Tu
   })
 
   Turn { site: name, link }
+}
+
+// Of the sites that are ready, the one with the earliest request, or else the one that has been
+// ready for the longest. One that a restart has put off counts from when it would have been ready.
+fn Schedule.next_site(edit self, now: Moment) -> Text? {
+  (ready_at, longest_ready) = copy (try @agenda.first()).key
+  if ready_at > now { return none }
+  if @requested.first_ready(now) is some(entry) { return entry.site }
+  entry = @put_off.first_ready(now) else return longest_ready
+  min((ready_at, longest_ready), (entry.place, entry.site)).1
 }
 
 pub fn Schedule.pace(self, name: Str) -> Pace { @sites.get(name)?.pace else Pace.new() }
@@ -334,12 +350,18 @@ pub fn Schedule.finish(edit self, name: Str, pace: Pace) {
 // Whether more than one of the links that wait at the site is due.
 pub fn Schedule.has_backlog(self, name: Str, now: Moment) -> Bool {
   site = @sites.get(name) else return false
-  count_two_due(site.queue, now) + count_two_due(site.requests_by_due, now) >= 2
+  count_due(site.queue, now, limit: 2) + count_due(site.requests.by_due, now, limit: 2) >= 2
 }
 
-// How many of the first two are due.
-fn count_two_due(queue: SortedMap<(Moment, Text), ()>, now: Moment) -> Int {
-  [0, 1].count(i => queue.iter().get(i) is some(entry) and entry.key.0 <= now)
+// It stops at the limit, since a site can have a great many links that are due.
+fn count_due(queue: SortedMap<(Moment, Text), ()>, now: Moment, limit: Size) -> Size {
+  var count: Size = 0
+  for entry in queue.iter() {
+    if count >= limit or entry.key.0 > now { break }
+    count += 1
+  }
+
+  count
 }
 
 pub fn Schedule.has_links_at(self, name: Str) -> Bool {
@@ -347,10 +369,10 @@ pub fn Schedule.has_links_at(self, name: Str) -> Bool {
 }
 
 pub fn Schedule.count_requests_at(self, name: Str) -> Int {
-  @sites.get(name)?.requests_by_number.size else 0
+  @sites.get(name)?.requests.by_number.size else 0
 }
 
 pub fn Schedule.links_waiting_at(self, name: Str) -> List<Text> {
   site = @sites.get(name) else return []
-  (site.queue.keys() + site.requests_by_due.keys()).sorted().map(((_, link)) => link)
+  (site.queue.keys() + site.requests.by_due.keys()).sorted().map(((_, link)) => link)
 }

@@ -1,8 +1,13 @@
+import ../tests/helpers/web { page }
+import ./address { Address }
+import ./policy { Policy }
+
 fn at(seconds: Int) -> Moment { Moment.epoch() + seconds * 1s }
 
 fn resting_until(seconds: Int) -> Pace {
+  address = Address.parse("https://a.org/") else panic("it's valid")
   var pace = Pace.new()
-  pace.rest_until(at(seconds))
+  pace.record(address, page(1), at(seconds - 1), Policy { site_gap: 1s })
   pace
 }
 
