@@ -1,14 +1,11 @@
 package main
 
 import (
-	"encoding/json"
 	"fmt"
 	"html"
 	"net/http"
 	"net/http/httptest"
 	"net/url"
-	"os"
-	"path/filepath"
 	"slices"
 	"strings"
 	"sync/atomic"
@@ -20,9 +17,9 @@ import (
 
 func TestWeeklyRunsAgainstARealServer(t *testing.T) {
 	var open atomic.Int32
-	server := httptest.NewServer(http.HandlerFunc(func(w http.ResponseWriter, r *http.Request) {
+	d := newDesk(t, func(w http.ResponseWriter, r *http.Request) {
 		if open.Add(1) > 1 {
-			t.Error("the site has two requests open")
+			t.Error("the site has two fetches open")
 		}
 		defer open.Add(-1)
 		time.Sleep(time.Millisecond)
@@ -40,50 +37,21 @@ func TestWeeklyRunsAgainstARealServer(t *testing.T) {
 		default:
 			fmt.Fprintf(w, "<p>Sorry, %s wasn't found at %d.</p>", r.URL.Path, time.Now().UnixNano())
 		}
-	}))
-	defer server.Close()
+	})
 
-	folder := t.TempDir()
-	links, state := filepath.Join(folder, "links"), filepath.Join(folder, "state")
-	paths := []string{"/alive", "/old", "/new.php", "/retired", "/gone", "/soft", "/uncited"}
-	var got []string
-	for run := range 6 {
-		if run == 1 {
-			paths = paths[:len(paths)-1]
-		}
-		text := server.URL + strings.Join(paths, "\n"+server.URL)
-		if err := os.WriteFile(links, []byte(text), 0o644); err != nil {
-			t.Fatal(err)
-		}
-
-		var out strings.Builder
-		b := bot{policy: patrol.DefaultPolicy(), transport: newTransport(true), out: &out}
-		b.policy.SiteGap = time.Millisecond
-		b.now = func() time.Time { return time.Now().Add(time.Duration(run) * 8 * 24 * time.Hour) }
-		if err := b.run(t.Context(), links, state, time.Minute); err != nil {
-			t.Fatal(err)
-		}
-		for line := range strings.Lines(strings.ReplaceAll(out.String(), server.URL, "")) {
-			var i patrol.Instruction
-			if err := json.Unmarshal([]byte(line), &i); err != nil {
-				t.Fatal(err)
-			}
-			detail := strings.TrimSpace(i.NewURL + " " + string(i.Reason))
-			got = append(got, fmt.Sprintf("day %d: %s %s [%s]", run*8, i.Action, i.Link, detail))
-		}
-	}
-
+	paths := []string{"/alive", "/old", "/new.php", "/retired", "/gone", "/soft"}
+	d.cite(append(paths, "/uncited")...)
+	got := d.runUntil(1, weekly)
+	d.cite(paths...)
+	got = append(got, d.runUntil(42, weekly)...)
 	slices.Sort(got)
-	want := []string{
-		"day 16: ask-a-person /old [/new unconfirmed-move]",
-		"day 16: mark-dead /gone []",
-		"day 16: mark-dead /soft []",
-		"day 16: update /new.php [/new]",
-		"day 32: ask-a-person /retired [home-redirect]",
-	}
-	if !slices.Equal(got, want) {
-		t.Errorf("got %q, want %q", got, want)
-	}
+	d.expect(got,
+		"day 16: ask-a-person /old /new unconfirmed-move",
+		"day 16: mark-dead /gone",
+		"day 16: mark-dead /soft",
+		"day 16: update /new.php /new",
+		"day 32: ask-a-person /retired home-redirect",
+	)
 }
 
 func TestAPrivateAddressIsNotFetched(t *testing.T) {
@@ -128,62 +96,32 @@ func TestRetryAfter(t *testing.T) {
 	}
 }
 
-// weeklyRuns checks one path on a server for six weeks, and returns the instructions.
-func weeklyRuns(t *testing.T, path string, respond func(*http.Request) string) []patrol.Instruction {
-	server := httptest.NewServer(http.HandlerFunc(func(w http.ResponseWriter, r *http.Request) {
+// besideHomePage serves a working home page, and a 200 with this body at every other address.
+func besideHomePage(body func(*http.Request) string) http.HandlerFunc {
+	return func(w http.ResponseWriter, r *http.Request) {
 		if r.URL.Path == "/" {
 			fmt.Fprint(w, "<h1>Welcome</h1>")
 		} else {
-			fmt.Fprint(w, respond(r))
-		}
-	}))
-	defer server.Close()
-
-	folder := t.TempDir()
-	links, state := filepath.Join(folder, "links"), filepath.Join(folder, "state")
-	if err := os.WriteFile(links, []byte(server.URL+path), 0o644); err != nil {
-		t.Fatal(err)
-	}
-	var out strings.Builder
-	for run := range 6 {
-		b := bot{policy: patrol.DefaultPolicy(), transport: newTransport(true), out: &out}
-		b.policy.SiteGap = time.Millisecond
-		b.now = func() time.Time { return time.Now().Add(time.Duration(run) * 8 * 24 * time.Hour) }
-		if err := b.run(t.Context(), links, state, time.Second); err != nil {
-			t.Fatal(err)
+			fmt.Fprint(w, body(r))
 		}
 	}
-
-	var given []patrol.Instruction
-	for line := range strings.Lines(out.String()) {
-		var instruction patrol.Instruction
-		if err := json.Unmarshal([]byte(line), &instruction); err != nil {
-			t.Fatal(err)
-		}
-		given = append(given, instruction)
-	}
-	return given
 }
 
 func TestAScriptDrivenPageGoesToAPerson(t *testing.T) {
-	given := weeklyRuns(t, "/story/1", func(*http.Request) string {
+	d := newDesk(t, besideHomePage(func(*http.Request) string {
 		return `<title>Reader</title><div id="root"></div><script src="/app.js"></script>`
-	})
-	if len(given) != 1 || given[0].Reason != patrol.ReasonBlocked {
-		t.Errorf("got %v, want one question", given)
-	}
+	}), "/story/1")
+	d.expect(d.runUntil(42, weekly), "day 32: ask-a-person /story/1 blocked")
 }
 
 func TestAPageWithoutWordsIsNotTakenForABlankOne(t *testing.T) {
-	given := weeklyRuns(t, "/scan", func(r *http.Request) string {
+	d := newDesk(t, besideHomePage(func(r *http.Request) string {
 		if r.URL.Path == "/scan" {
 			return `<img src="page1.jpg">`
 		}
 		return ""
-	})
-	if len(given) != 0 {
-		t.Errorf("got %v, want nothing", given)
-	}
+	}), "/scan")
+	d.expect(d.runUntil(42, weekly))
 }
 
 func fetchBody(t *testing.T, path, body string) patrol.Response {
@@ -228,10 +166,8 @@ func errorPage(address string) string {
 }
 
 func TestAnErrorPageThatQuotesItsAddressIsMarkedDead(t *testing.T) {
-	given := weeklyRuns(t, "/view?id=5&lang=en", func(r *http.Request) string { return errorPage(r.RequestURI) })
-	if len(given) != 1 || given[0].Action != patrol.MarkDead {
-		t.Errorf("got %v, want a mark", given)
-	}
+	d := newDesk(t, besideHomePage(func(r *http.Request) string { return errorPage(r.RequestURI) }), "/view?id=5&lang=en")
+	d.expect(d.runUntil(42, weekly), "day 16: mark-dead /view?id=5&lang=en")
 }
 
 func TestAnErrorPageIsTheSameAtEveryAddress(t *testing.T) {
@@ -250,15 +186,11 @@ func TestAnErrorPageIsTheSameAtEveryAddress(t *testing.T) {
 
 // Each site rests for a gap after a restore, so a run that's no longer could never visit one.
 func TestARunThatIsTooShortToFetchIsRefused(t *testing.T) {
-	folder := t.TempDir()
-	links, state := filepath.Join(folder, "links"), filepath.Join(folder, "state")
-	if err := os.WriteFile(links, nil, 0o644); err != nil {
-		t.Fatal(err)
-	}
-	b := bot{policy: patrol.DefaultPolicy(), now: time.Now}
-	b.policy.SiteGap = 15 * time.Minute
+	d := newDesk(t, newspaper)
+	d.policy.SiteGap = 15 * time.Minute
 	for minutes, isRefused := range map[time.Duration]bool{-1: true, 10: true, 15: true, 16: false} {
-		if err := b.run(t.Context(), links, state, minutes*time.Minute); (err != nil) != isRefused {
+		d.limit = minutes * time.Minute
+		if err := d.runOnce(); (err != nil) != isRefused {
 			t.Errorf("for %d minutes: got %v", minutes, err)
 		}
 	}

@@ -6,12 +6,9 @@ import (
 	"net/http"
 	"net/http/httptest"
 	"net/url"
-	"slices"
 	"strings"
+	"sync/atomic"
 	"testing"
-	"time"
-
-	"citationpatrol/patrol"
 )
 
 // pages is a web that serves a 200 with this body for each address, or a 404 if that's empty.
@@ -34,73 +31,36 @@ func must[T any](value T, err error) T {
 	return value
 }
 
-// dailyRuns reads the pages as linkbot does, for ten minutes on each of 100 days, and returns the
-// instructions.
-func dailyRuns(t *testing.T, links []string, web func(day int) pages) []string {
-	start := time.Date(2027, 1, 4, 0, 0, 0, 0, time.UTC)
-	p := must(patrol.New(patrol.DefaultPolicy()))
-	defer func() { p.Close() }()
-	for _, link := range links {
-		must(p.Add(link, start))
-	}
-
-	var given []string
-	for day := range 100 {
-		began, snapshot := start.AddDate(0, 0, day), must(p.Save())
-		p.Close()
-		p = must(patrol.Restore(snapshot, patrol.DefaultPolicy(), began))
-		for now, _, _ := p.NextFetchTime(); now.Sub(began) < 10*time.Minute; now, _, _ = p.NextFetchTime() {
-			job := must(p.NextFetch(now))
-			for _, i := range must(p.Report(job.Ticket, fetch(t.Context(), web(day), job.URL), now)) {
-				given = append(given, strings.TrimSpace(fmt.Sprintf("day %d: %s %s %s", day, i.Action, i.Link, i.Reason)))
-			}
-		}
-	}
-	return given
-}
-
-func workingSite(address *url.URL) string {
-	return map[string]string{"/": "Welcome", "/story/1": "A flood", "/story/2": "A fire"}[address.Path]
-}
+func fullAddress(r *http.Request) string { return "http://" + r.Host + r.RequestURI }
 
 func TestAnOutageNoticeThatQuotesItsAddressGoesToAPerson(t *testing.T) {
-	links := []string{"https://news.example/story/1", "https://news.example/story/2"}
-	want := []string{
-		"day 65: ask-a-person https://news.example/story/1 all-alike",
-		"day 65: ask-a-person https://news.example/story/2 all-alike",
-	}
 	for _, notice := range []string{
 		"<h1>Down for maintenance</h1><p>URL is temporarily unavailable.</p>",
 		"<h1>Down for maintenance</h1><p>PATH is temporarily unavailable.</p>",
 		"<h1>Access denied</h1><p>Your request for URL was blocked.</p>",
 		"<h1>Access denied</h1><p>Your request for PATH was blocked.</p>",
 	} {
-		got := dailyRuns(t, links, func(day int) pages {
-			if day < 20 {
-				return workingSite
-			}
-			return func(address *url.URL) string {
-				return strings.NewReplacer("URL", address.String(), "PATH", address.Path).Replace(notice)
-			}
+		t.Run(notice, func(t *testing.T) {
+			var isDown atomic.Bool
+			d := newDesk(t, func(w http.ResponseWriter, r *http.Request) {
+				if isDown.Load() {
+					fmt.Fprint(w, strings.NewReplacer("URL", fullAddress(r), "PATH", r.URL.Path).Replace(notice))
+				} else {
+					newspaper(w, r)
+				}
+			}, "/story/1", "/story/2")
+			d.expect(d.runUntil(20, daily))
+			isDown.Store(true)
+			d.expect(d.runUntil(100, daily), "day 65: ask-a-person /story/1 all-alike", "day 65: ask-a-person /story/2 all-alike")
 		})
-		if !slices.Equal(got, want) {
-			t.Errorf("%s: got %q, want %q", notice, got, want)
-		}
 	}
 }
 
 func TestAnErrorPageThatQuotesItsAddressIsMarkedIfTheHomePageWorks(t *testing.T) {
-	got := dailyRuns(t, []string{"https://news.example/story/1"}, func(int) pages {
-		return func(address *url.URL) string {
-			if address.Path == "/" {
-				return "Welcome"
-			}
-			return fmt.Sprintf("<h1>Not found</h1><p>%s is not here.</p>", address)
-		}
-	})
-	if want := []string{"day 14: mark-dead https://news.example/story/1"}; !slices.Equal(got, want) {
-		t.Errorf("got %q, want %q", got, want)
-	}
+	d := newDesk(t, besideHomePage(func(r *http.Request) string {
+		return fmt.Sprintf("<h1>Not found</h1><p>%s is not here.</p>", fullAddress(r))
+	}), "/story/1")
+	d.expect(d.runUntil(100, daily), "day 14: mark-dead /story/1")
 }
 
 // If the home page isn't reported like the rest, an outage is taken for a site with missing pages.

@@ -3,88 +3,19 @@ package main
 import (
 	"bytes"
 	"encoding/json"
-	"fmt"
-	"log"
-	"net/http"
-	"net/http/httptest"
 	"os"
-	"path/filepath"
 	"regexp"
 	"strings"
-	"sync/atomic"
 	"testing"
 	"time"
-
-	"citationpatrol/patrol"
 )
 
-// A desk has a bot's files, after six weeks on a site with two forbidden pages and a moved one.
-type desk struct {
-	bot
-	t            *testing.T
-	site         string
-	links, state string
-	day          int
-	requests     atomic.Int32
-	printed      strings.Builder
-}
-
-func newDesk(t *testing.T) *desk {
-	folder := t.TempDir()
-	d := &desk{t: t, links: filepath.Join(folder, "links"), state: filepath.Join(folder, "state")}
-	server := httptest.NewServer(http.HandlerFunc(func(w http.ResponseWriter, r *http.Request) {
-		d.requests.Add(1)
-		switch r.URL.Path {
-		case "/":
-			fmt.Fprint(w, "<h1>Welcome</h1>")
-		case "/new":
-			fmt.Fprint(w, "<p>A story</p>")
-		case "/old":
-			http.Redirect(w, r, "/new", http.StatusMovedPermanently)
-		case "/paid1", "/paid2":
-			w.WriteHeader(http.StatusForbidden)
-		default:
-			w.WriteHeader(http.StatusNotFound)
-		}
-	}))
-	t.Cleanup(server.Close)
-
-	d.site = server.URL
-	d.bot = bot{policy: patrol.DefaultPolicy(), transport: newTransport(true), out: &d.printed}
-	d.policy.SiteGap = time.Millisecond
-	d.now = func() time.Time { return time.Now().Add(time.Duration(d.day) * 24 * time.Hour) }
-	d.check(os.WriteFile(d.links, fmt.Appendf(nil, "%[1]s/old\n%[1]s/paid2\n%[1]s/paid1", d.site), 0o644))
-
-	// A block rests the site for longer than a run, so the checks take a few days.
-	for d.day = 0; d.day < 42; d.day++ {
-		d.output(d.runOnce())
-	}
-	return d
-}
-
-func (d *desk) check(err error) {
-	d.t.Helper()
-	if err != nil {
-		d.t.Fatal(err)
-	}
-}
-
-func (d *desk) runOnce() error { return d.run(d.t.Context(), d.links, d.state, 30*time.Second) }
-
-// output returns what a command printed, without the server's address.
-func (d *desk) output(err error) string {
-	d.t.Helper()
-	d.check(err)
-	defer d.printed.Reset()
-	return strings.ReplaceAll(d.printed.String(), d.site, "")
-}
-
 func TestTheListIsPrintedWithoutFetchingOrSaving(t *testing.T) {
-	d := newDesk(t)
+	d := deskWithQuestions(t)
 	d.day = 100
 	saved, err := os.ReadFile(d.state)
 	d.check(err)
-	d.requests.Store(0)
+	d.fetches.Store(0)
 	before := d.now()
 	printed := d.output(d.list(d.state))
 
@@ -101,13 +32,13 @@ func TestTheListIsPrintedWithoutFetchingOrSaving(t *testing.T) {
 	if first.Time.Before(before.Truncate(time.Microsecond)) || first.Time.After(d.now()) {
 		t.Errorf("the time is %v, want just after %v", first.Time, before)
 	}
-	if after, _ := os.ReadFile(d.state); d.requests.Load() != 0 || !bytes.Equal(after, saved) {
+	if after, _ := os.ReadFile(d.state); d.fetches.Load() != 0 || !bytes.Equal(after, saved) {
 		t.Error("it fetched or saved")
 	}
 }
 
 func TestTheListIsRefusedDuringARun(t *testing.T) {
-	d := newDesk(t)
+	d := deskWithQuestions(t)
 	lock, err := lockState(d.state)
 	d.check(err)
 	defer lock.Close()
@@ -121,12 +52,11 @@ func (d *desk) giveRulings(lines ...string) {
 	var first struct{ Time string }
 	d.check(json.NewDecoder(strings.NewReader(d.output(d.list(d.state)))).Decode(&first))
 	text := strings.NewReplacer("TIME", first.Time, "SITE", d.site).Replace(strings.Join(lines, "\r\n"))
-	d.rulings = filepath.Join(d.t.TempDir(), "rulings")
-	d.check(os.WriteFile(d.rulings, []byte(text), 0o644))
+	d.rulings = d.writeLines(text)
 }
 
 func TestRulingsMakeTheRoundTripOnce(t *testing.T) {
-	d := newDesk(t)
+	d := deskWithQuestions(t)
 	d.giveRulings(
 		`{"ruling":"keep","link":"SITE/paid2","time":"TIME"}`,
 		`{"ruling":"gone","site":"127.0.0.1","reason":"blocked","time":"TIME"}`,
@@ -154,18 +84,18 @@ func TestRulingsMakeTheRoundTripOnce(t *testing.T) {
 }
 
 func TestRulingsAreAppliedBeforeAnyFetch(t *testing.T) {
-	d := newDesk(t)
+	d := deskWithQuestions(t)
 	d.giveRulings(`{"ruling":"approve","link":"SITE/old","time":"TIME"}`)
 	d.day = 100
 	d.out = writerFunc(func(line []byte) (int, error) {
-		if d.requests.Load() != 0 {
+		if d.fetches.Load() != 0 {
 			t.Errorf("%s came after a fetch", line)
 		}
 		return d.printed.Write(line)
 	})
-	d.requests.Store(0)
-	if got := d.output(d.runOnce()); got == "" || d.requests.Load() == 0 {
-		t.Errorf("got %q and %d requests, want some of each", got, d.requests.Load())
+	d.fetches.Store(0)
+	if got := d.output(d.runOnce()); got == "" || d.fetches.Load() == 0 {
+		t.Errorf("got %q and %d fetches, want some of each", got, d.fetches.Load())
 	}
 }
 
@@ -174,7 +104,7 @@ type writerFunc func([]byte) (int, error)
 func (write writerFunc) Write(text []byte) (int, error) { return write(text) }
 
 func TestABadRulingIsReportedByItsLineAndSkipped(t *testing.T) {
-	d := newDesk(t)
+	d := deskWithQuestions(t)
 	d.giveRulings(
 		`gone SITE/paid1`,
 		``,
@@ -186,9 +116,7 @@ func TestABadRulingIsReportedByItsLineAndSkipped(t *testing.T) {
 		`{"ruling":"approve","link":"SITE/old","new_url":"SITE/other","time":"TIME"}`,
 		`{"ruling":"gone","link":"SITE/paid2","time":"TIME"}`,
 	)
-	var logged strings.Builder
-	log.SetOutput(&logged)
-	defer log.SetOutput(os.Stderr)
+	logged := captureLog(t)
 	if got, want := d.output(d.runOnce()), `{"ruling":"gone","link":"/paid2"}`+"\n"; got != want {
 		t.Errorf("got %s, want %s", got, want)
 	}
