@@ -195,3 +195,12 @@ func TestARunThatIsTooShortToFetchIsRefused(t *testing.T) {
 		}
 	}
 }
+
+func TestALinkThatIsLeftOutOfOneRunLosesItsEvidence(t *testing.T) {
+	d := newDesk(t, newspaper, "/story/3")
+	d.expect(d.runUntil(10, daily))
+	d.cite()
+	d.expect(d.runUntil(11, daily))
+	d.cite("/story/3")
+	d.expect(d.runUntil(40, daily), "day 25: mark-dead /story/3")
+}
