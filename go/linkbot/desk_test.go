@@ -102,6 +102,13 @@ func (d *desk) expect(got []string, want ...string) {
 	}
 }
 
+func must[T any](value T, err error) T {
+	if err != nil {
+		panic(err)
+	}
+	return value
+}
+
 func captureLog(t *testing.T) *strings.Builder {
 	var logged strings.Builder
 	log.SetOutput(&logged)

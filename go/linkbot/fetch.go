@@ -1,19 +1,13 @@
 package main
 
 import (
-	"cmp"
 	"context"
 	"errors"
-	"hash/fnv"
-	"html"
 	"io"
 	"net"
 	"net/http"
 	"net/netip"
-	"net/url"
-	"regexp"
 	"strconv"
-	"strings"
 	"syscall"
 	"time"
 
@@ -25,10 +19,7 @@ const (
 	maxBodyBytes = 1 << 20
 )
 
-var (
-	errPrivate = errors.New("not a public address")
-	errWall    = errors.New("a CAPTCHA, a sign-in form or a script in place of the page")
-)
+var errPrivate = errors.New("not a public address")
 
 // newTransport refuses private addresses unless they're allowed, since anyone can add a citation.
 func newTransport(allowPrivate bool) http.RoundTripper {
@@ -43,7 +34,7 @@ func newTransport(allowPrivate bool) http.RoundTripper {
 	return &http.Transport{DialContext: dialer.DialContext, DisableKeepAlives: true}
 }
 
-// fetch makes exactly one request. An http.Client would follow redirects, out of their sites' turn.
+// fetch makes exactly one HTTP request. An http.Client would follow redirects, out of their sites' turn.
 func fetch(ctx context.Context, transport http.RoundTripper, address string) patrol.Response {
 	limited, cancel := context.WithTimeout(ctx, fetchTimeout)
 	defer cancel()
@@ -85,10 +76,10 @@ func get(ctx context.Context, transport http.RoundTripper, address string) (patr
 		if err != nil {
 			return patrol.Answer{}, err
 		}
-		if isWall(string(body)) || isShell(string(body)) {
-			return patrol.Answer{}, errWall
+		answer.Fingerprint, err = readPage(string(body), request.URL)
+		if err != nil {
+			return patrol.Answer{}, err
 		}
-		answer.Fingerprint = fingerprint(string(body), request.URL)
 	}
 	return answer, nil
 }
@@ -103,53 +94,4 @@ func retryAfter(header string, now time.Time) time.Duration {
 		return date.Sub(now)
 	}
 	return 0
-}
-
-const markupPattern = `(?is)<script.*?</script>|<style.*?</style>|<[^>]*>`
-
-var (
-	markup  = regexp.MustCompile(markupPattern)
-	notText = regexp.MustCompile(markupPattern + `|[0-9]+`)
-)
-
-var wallSigns = regexp.MustCompile(`(?i)captcha|type=["']?password`)
-
-// isWall spots a CAPTCHA or a sign-in form that's served with a 200, which the patrol would take
-// for an error page. A long page with one is probably an article with a form beside it.
-func isWall(body string) bool {
-	const maxWallWords = 200
-	return wallSigns.MatchString(body) && len(words(body)) <= maxWallWords
-}
-
-// isShell spots a page that a script has to fill in, which is the same at every address. It counts
-// bytes, since some languages have no spaces between words.
-func isShell(body string) bool {
-	const maxShellBytes = 200
-	return strings.Contains(strings.ToLower(body), "<script") &&
-		len(strings.Join(words(body), " ")) <= maxShellBytes
-}
-
-func words(body string) []string { return strings.Fields(notText.ReplaceAllString(body, " ")) }
-
-// fingerprint hashes a page's words. It leaves out what makes one error page differ from the next:
-// markup, numbers and the address that was asked for. With no words, those are all that a page has.
-func fingerprint(body string, address *url.URL) uint64 {
-	text := withoutAddress(markup.ReplaceAllString(body, " "), address)
-	hash := fnv.New64a()
-	io.WriteString(hash, cmp.Or(strings.Join(words(text), " "), withoutAddress(body, address)))
-	return hash.Sum64()
-}
-
-// Any slash that no name follows could be the home page's path. They're left out of every page,
-// since a notice has to read the same there as at its site's other addresses.
-var bareSlashes = regexp.MustCompile(`/+([^/\w]|$)`)
-
-func withoutAddress(text string, address *url.URL) string {
-	var pairs []string
-	for _, spelling := range []string{address.RequestURI(), address.EscapedPath(), address.Path} {
-		if spelling != "/" {
-			pairs = append(pairs, html.EscapeString(spelling), "", spelling, "")
-		}
-	}
-	return bareSlashes.ReplaceAllString(strings.NewReplacer(pairs...).Replace(text), "$1")
 }
