@@ -16,7 +16,6 @@ import (
 	"net/http"
 	"os"
 	"os/signal"
-	"strings"
 	"syscall"
 	"time"
 
@@ -103,16 +102,13 @@ func (b bot) run(ctx context.Context, linksPath, statePath string, limit time.Du
 
 // syncLinks makes the patrol's links those in the file.
 func (b bot) syncLinks(p *patrol.Patrol, path string) error {
-	text, err := os.ReadFile(path)
+	lines, err := readLines(path)
 	if err != nil {
 		return err
 	}
 	isCited := map[string]bool{}
-	for line := range strings.Lines(string(text)) {
-		url := strings.TrimSpace(line)
-		if url == "" {
-			continue
-		}
+	for line := range lines {
+		url := line.link()
 		isCited[url] = true
 		if _, err := p.Add(url, b.now()); errors.Is(err, patrol.ErrBadURL) {
 			log.Printf("skipping %q: %v", url, err)

@@ -4,8 +4,6 @@ import (
 	"encoding/json"
 	"errors"
 	"fmt"
-	"log"
-	"os"
 	"strings"
 	"time"
 
@@ -59,17 +57,14 @@ func (b bot) applyRulings(p *patrol.Patrol) error {
 	if b.rulings == "" {
 		return nil
 	}
-	text, err := os.ReadFile(b.rulings)
+	lines, err := readLines(b.rulings)
 	if err != nil {
 		return err
 	}
-	for i, line := range strings.Split(string(text), "\n") {
-		if strings.TrimSpace(line) == "" {
-			continue
-		}
-		settled, err := b.applyRuling(p, line)
+	for line := range lines {
+		settled, err := b.applyRuling(p, line.text)
 		if errors.Is(err, patrol.ErrBadRuling) {
-			log.Printf("skipping line %d of %s: %v", i+1, b.rulings, err)
+			line.logSkipped(err)
 		} else if err != nil {
 			return err
 		}
@@ -82,15 +77,15 @@ func (b bot) applyRulings(p *patrol.Patrol) error {
 	return nil
 }
 
-func (b bot) applyRuling(p *patrol.Patrol, line string) ([]patrol.Settled, error) {
+func (b bot) applyRuling(p *patrol.Patrol, text string) ([]patrol.Settled, error) {
 	// A person who adds a field such as "new_url" means something that wouldn't be done.
-	decoder := json.NewDecoder(strings.NewReader(line))
+	decoder := json.NewDecoder(strings.NewReader(text))
 	decoder.DisallowUnknownFields()
 	var ruling patrol.Ruling
 	if err := decoder.Decode(&ruling); err != nil {
 		return nil, fmt.Errorf("%w: %v", patrol.ErrBadRuling, err)
 	}
-	if strings.TrimSpace(line[decoder.InputOffset():]) != "" {
+	if strings.TrimSpace(text[decoder.InputOffset():]) != "" {
 		return nil, fmt.Errorf("%w: there's more on its line", patrol.ErrBadRuling)
 	}
 	return p.Rule(ruling, b.now())

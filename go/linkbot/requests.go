@@ -3,9 +3,6 @@ package main
 import (
 	"encoding/json"
 	"errors"
-	"log"
-	"os"
-	"strings"
 
 	"citationpatrol/patrol"
 )
@@ -22,20 +19,20 @@ func (b bot) requestChecks(p *patrol.Patrol) ([]string, error) {
 	if b.checks == "" {
 		return nil, nil
 	}
-	text, err := os.ReadFile(b.checks)
+	lines, err := readLines(b.checks)
 	if err != nil {
 		return nil, err
 	}
 	var urls []string
 	isListed := map[string]bool{}
-	for i, line := range strings.Split(string(text), "\n") {
-		url := strings.TrimSpace(line)
-		if url == "" || isListed[url] {
+	for line := range lines {
+		url := line.link()
+		if isListed[url] {
 			continue
 		}
 		_, err := p.CheckNow(url, b.now())
 		if errors.Is(err, patrol.ErrUnknownLink) || errors.Is(err, patrol.ErrBadURL) {
-			log.Printf("skipping line %d of %s: %v", i+1, b.checks, err)
+			line.logSkipped(err)
 			continue
 		} else if err != nil {
 			return nil, err
