@@ -87,7 +87,9 @@ fn Site.ready_at(self) -> Moment? {
 }
 
 fn Site.requested_entry(self, name: Str) -> Entry<RequestNumber>? {
-  Entry { site: name, time: try @listed_at, place: (try @requests.by_number.first()).key.0 }
+  // Most sites have no request, so this comes before the name is copied.
+  number = (try @requests.by_number.first()).key.0
+  Entry { site: name, time: try @listed_at, place: number }
 }
 
 fn Site.put_off_entry(self, name: Str) -> Entry<Moment>? {
